@@ -1,0 +1,89 @@
+// The power levels that one transmitter permits, and which of them it's on.
+
+import ./decibels { Decibels, Gain, Rise }
+
+// `step_too_wide` holds the neighboring levels that are further apart than the margin.
+pub type BadLevels = no_levels | step_too_wide(Decibels, Decibels)
+
+BadLevels is Shown {
+  fn text(self) -> Text {
+    match self {
+      :no_levels => "a link needs at least one power level"
+      :step_too_wide(low, high) => "the step from {low} to {high} dB is wider than the margin"
+    }
+  }
+}
+
+// The levels are in rising order, and a rung is a position among them.
+pub type Ladder { pub readonly levels: List<Decibels>, pub readonly rung: Size }
+  where rung < levels.size
+  claim every high in 0..@levels.size {
+    every low in 0..high { @levels[low] < @levels[high] }
+  }
+
+// Takes the levels in any order, and starts on the lowest. A step that's wider than the margin is
+// refused, since taking it could drown a link that has its whole margin.
+pub fn Ladder.new(permitted: [Decibels], margin: Rise) -> Ladder fails BadLevels {
+  claim if succeeds { result.rung == 0 }
+  claim if succeeds {
+    every level in result.levels { permitted.has(level) }
+  }
+
+  claim if succeeds {
+    every level in permitted { result.levels.has(level) }
+  }
+
+  var levels = permitted.sorted()
+  levels.dedup()
+  if levels.is_empty() { fail :no_levels }
+  for rung in 1..levels.size {
+    if levels[rung] - levels[rung - 1] > margin {
+      fail :step_too_wide(levels[rung - 1], levels[rung])
+    }
+  }
+
+  Ladder { levels, rung: 0 }
+}
+
+pub fn Ladder.power(self) -> Decibels { @levels[@rung] }
+
+pub fn Ladder.is_at_top(self) -> Bool { @rung == @levels.size - 1 }
+
+// How much louder the given rung is than the present one.
+pub fn Ladder.gain_to(self, rung: Size) -> Gain {
+  require rung < @levels.size
+
+  @levels[rung] - @levels[@rung]
+}
+
+pub fn Ladder.move_to(edit self, rung: Size) {
+  require rung < @levels.size
+
+  @rung = rung
+}
+
+// Returns the lowest rung that adds the wanted gain, or else the highest that's within the limit.
+pub fn Ladder.rung_up(self, wanted: Gain, limit: Gain) -> Size {
+  claim @rung <= result < @levels.size
+  claim result == @rung or @gain_to(result) <= limit
+  claim result == @rung or @gain_to(result - 1) < wanted
+  claim @gain_to(result) >= wanted or result == @levels.size - 1 or @gain_to(result + 1) > limit
+
+  var rung = @rung
+  while rung + 1 < @levels.size and @gain_to(rung) < wanted and @gain_to(rung + 1) <= limit {
+    rung += 1
+  }
+
+  rung
+}
+
+// Returns the lowest rung that gives up no more than the limit.
+pub fn Ladder.rung_down(self, limit: Gain) -> Size {
+  claim result <= @rung
+  claim result == @rung or -@gain_to(result) <= limit
+  claim result == 0 or -@gain_to(result - 1) > limit
+
+  var rung = @rung
+  while rung > 0 and -@gain_to(rung - 1) <= limit { rung -= 1 }
+  rung
+}
