@@ -1,0 +1,24 @@
+import loudenough { Controller, Decibels, Round, Settings }
+
+// Every whole number of decibels from low to high.
+pub fn whole_levels(low: Int, high: Int) -> List<Decibels> {
+  List.filled_by(high - low + 1, i => Decibels(low + i))
+}
+
+// Reports these ratios for the present round, and goes on to the next.
+pub fn step(edit control: Controller, ratios: [(Str, Decibels)]) -> Round {
+  for (name, ratio) in ratios { expect control.report(name, control.round, ratio) }
+  control.advance()
+}
+
+// Adds a link with levels from 0 to 30 dB and a target of 10 dB.
+pub fn join(edit control: Controller, name: Str) { control.join(name, whole_levels(0, 30), 10) }
+
+// Returns a controller with a margin of 3 dB, whose links were all admitted at a power of 0 dB.
+pub fn with_established(names: [Str]) -> Controller {
+  var control = Controller.new(Settings { margin: 3 })
+  for name in names { join(edit control, name) }
+  _ = control.advance()
+  _ = step(edit control, names.map(name => (name, Decibels(13))))
+  control
+}
