@@ -11,6 +11,7 @@ must only panic explicitly
 import ./src/decibels
 import ./src/ladder { Ladder }
 import ./src/link { Link }
+import ./src/planning
 import ./src/settings
 
 pub type Decibels = decibels.Decibels
@@ -18,6 +19,7 @@ pub type Gain = decibels.Gain
 pub type Rise = decibels.Rise
 pub type BadLevels = ladder.BadLevels
 pub type Status = link.Status
+pub type Rounds = settings.Rounds
 pub type Settings = settings.Settings
 
 // Converts a plain ratio of two powers, so that 100.0 is 20 dB. It rounds down, so that a link is
@@ -92,9 +94,13 @@ pub fn Controller.report(edit self, name: Str, round: Int, ratio: Decibels) -> B
 
 // Ends the present round, and decides the next from what was reported in it.
 pub fn Controller.advance(edit self) -> Round {
-  admitted =
-    @links.filter_map((name, each) => if each.earns_admission() { copy name } else { none })
-  for _, edit each in @links { each.advance(@settings) }
+  plan = planning.plan(@links, @settings.margin)
+  var admitted = List<Text>()
+  for name, edit each in @links {
+    if each.earns_admission(plan.is_calm) { admitted.push(name) }
+    each.advance(@settings, plan)
+  }
+
   @round += 1
   Round { number: @round, powers: @powers(), admitted }
 }

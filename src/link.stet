@@ -1,4 +1,8 @@
 // One link's state, and how it moves in a round.
+//
+// Protection rests on one fact. If no transmitter rises by more than some limit, then nobody's
+// interference does, whatever the paths between them. So a link's ratio changes by at least its own
+// change of power, less that limit.
 
 import ./decibels { Decibels, Gain }
 import ./ladder { Ladder }
@@ -7,6 +11,27 @@ import ./settings { Settings }
 // A link that's waiting has joined, but hasn't been on the air yet.
 pub type Status = waiting | newcomer | established
 
+// How far a link is above its target.
+pub type Headroom = Gain where 0 <= it <= 20_000
+
+// The most that any link rises in a round.
+pub type Limit = Gain where 0 <= it <= 10_000
+
+// What's known of an established link. It's `assured` of at least that much headroom, or `at_risk`
+// if it may be below its target. A link is `unprotected` if it isn't established, or has gone
+// unmeasured for too long.
+pub type Protection = assured(Headroom) | at_risk | unprotected
+
+// What all the links go by in one round.
+pub data Plan {
+  // No link is at risk, so newcomers may start, rise and be admitted.
+  is_calm: Bool,
+  limit: Limit,
+
+  // A link comes on the air, which adds an amount of interference that nobody can predict.
+  has_start: Bool,
+}
+
 pub type Link {
   pub readonly ladder: Ladder,
   pub readonly target: Decibels,
@@ -14,6 +39,8 @@ pub type Link {
 
   // The ratio that was measured at this round's powers, if any was.
   pub readonly measured: Decibels? = none,
+  pub readonly protection: Protection = :unprotected,
+  unmeasured_rounds: Size = 0,
 }
 
 pub fn Link.new(take ladder: Ladder, target: Decibels) -> Link { Link { ladder, target } }
@@ -24,42 +51,81 @@ pub fn Link.power(self) -> Decibels? {
   if @is_on_air() { @ladder.power() } else { none }
 }
 
-pub fn Link.record(edit self, ratio: Decibels) { @measured = ratio }
+pub fn Link.record(edit self, ratio: Decibels) {
+  @measured = ratio
+  @unmeasured_rounds = 0
+  if @status == :established { @protection = protection_with(ratio - @target) }
+}
 
-pub fn Link.earns_admission(self) -> Bool {
-  @status == :newcomer and @measured is some(ratio) and ratio >= @target
+fn protection_with(headroom: Gain) -> Protection {
+  if headroom >= 0 { :assured(headroom) } else { :at_risk }
+}
+
+// Whether the link is established, and was just measured below its target.
+pub fn Link.needs_rescue(self) -> Bool {
+  @status == :established and @measured is some(ratio) and ratio < @target
+}
+
+pub fn Link.starts(self, is_calm: Bool) -> Bool { is_calm and @status == :waiting }
+
+// A newcomer isn't admitted while another link is at risk. It may be the cause, and then it has to
+// be the one that withdraws.
+pub fn Link.earns_admission(self, is_calm: Bool) -> Bool {
+  is_calm and @status == :newcomer and @measured is some(ratio) and ratio >= @target
+}
+
+// Returns the headroom that this round mustn't overspend, or none if the link has none to protect.
+pub fn Link.headroom(self, is_calm: Bool) -> Headroom? {
+  if @earns_admission(is_calm) { return (try @measured) - @target }
+  if @protection is :assured(headroom) { headroom } else { none }
 }
 
 // Returns the rung that takes the link toward its target and margin, or its present rung if it
 // shouldn't rise.
-fn Link.raised_rung(self, margin: Gain) -> Size {
+fn Link.raised_rung(self, margin: Gain, is_calm: Bool, limit: Limit) -> Size {
   ratio = @measured else return @ladder.rung
-  rung = @ladder.rung_up(@target + margin - ratio, margin)
+  rung = @ladder.rung_up(@target + margin - ratio, limit)
   match @status {
     :established => rung
-    :newcomer => min(rung, @ladder.rung + 1)
-    :waiting => @ladder.rung
+    :newcomer if is_calm => min(rung, @ladder.rung + 1)
+    :newcomer | :waiting => @ladder.rung
   }
 }
 
-// A link gives up only the power that it doesn't need for its margin. It drops by no more than the
-// margin, so that a single measurement that's too good can't cost it its target.
-fn Link.next_rung(self, margin: Gain) -> Size {
+// How much the link would rise under this limit.
+pub fn Link.rise(self, margin: Gain, is_calm: Bool, limit: Limit) -> Limit {
+  @ladder.gain_to(@raised_rung(margin, is_calm, limit))
+}
+
+// A link gives up only the power that it won't need for its margin once the others have risen, or
+// two links could trade places for ever. It drops by no more than the margin, so that a single
+// measurement that's too good can't cost it its target.
+fn Link.next_rung(self, margin: Gain, plan: Plan) -> Size {
   if @status == :established and @measured is some(ratio) and ratio >= @target + margin {
-    return @ladder.rung_down(min(ratio - @target - margin, margin))
+    return @ladder.rung_down(min(ratio - @target - margin - plan.limit, margin))
   }
 
-  @raised_rung(margin)
+  @raised_rung(margin, plan.is_calm, plan.limit)
+}
+
+fn Link.next_protection(self, change: Gain, plan: Plan) -> Protection {
+  headroom = @headroom(plan.is_calm) else return @protection
+  if plan.has_start { :at_risk } else { protection_with(headroom + change - plan.limit) }
 }
 
 // Moves the link on to the next round.
-pub fn Link.advance(edit self, settings: Settings) {
-  @ladder.move_to(@next_rung(settings.margin))
-  if @earns_admission() {
+pub fn Link.advance(edit self, settings: Settings, plan: Plan) {
+  rung = @next_rung(settings.margin, plan)
+  @protection = @next_protection(@ladder.gain_to(rung), plan)
+  @ladder.move_to(rung)
+
+  if @earns_admission(plan.is_calm) {
     @status = :established
-  } else if @status == :waiting {
+  } else if @starts(plan.is_calm) {
     @status = :newcomer
   }
 
+  if @measured is none { @unmeasured_rounds += 1 }
+  if @unmeasured_rounds >= settings.patience { @protection = :unprotected }
   @measured = none
 }

@@ -22,3 +22,14 @@ pub fn with_established(names: [Str]) -> Controller {
   _ = step(edit control, names.map(name => (name, Decibels(13))))
   control
 }
+
+// Returns a controller with a margin of 3 dB, an established link "old" that has a single level,
+// and a newcomer "new" that has just come on the air.
+pub fn with_pinned_link_and_newcomer() -> Controller {
+  var control = Controller.new(Settings { margin: 3 })
+  control.join("old", [0], 10)
+  _ = control.advance()
+  join(edit control, "new")
+  _ = step(edit control, [("old", 13)])
+  control
+}
