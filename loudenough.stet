@@ -8,6 +8,7 @@ pub module
 
 must only panic explicitly
 
+import random { Rng }
 import ./src/decibels
 import ./src/ladder { Ladder }
 import ./src/link { Link }
@@ -42,6 +43,10 @@ Mistake is Shown {
   }
 }
 
+// A link that has to fall silent. It comes back by itself as a newcomer, in `retry_round` or the
+// first round after that in which no established link is at risk.
+pub data Withdrawal { name: Text, was_established: Bool, retry_round: Int }
+
 // What to do until the next call of `advance`.
 pub data Round {
   // Pass this to `report` with each measurement that's taken at these powers.
@@ -52,6 +57,7 @@ pub data Round {
 
   // The newcomers that met their targets, and are now established.
   admitted: List<Text>,
+  withdrawn: List<Withdrawal>,
 }
 
 // Controls the links that share one space.
@@ -61,9 +67,12 @@ pub type Controller {
   // The number of the latest round, or 0 before the first.
   pub readonly round: Int = 0,
   links: Map<Text, Link> = Map(),
+  rng: Rng,
 }
 
-pub fn Controller.new(settings: Settings) -> Controller { Controller { settings } }
+pub fn Controller.new(settings: Settings) -> Controller {
+  Controller { settings, rng: random.new(settings.seed) }
+}
 
 // Adds a link, with the powers that its transmitter permits, in any order, and the ratio that it
 // needs. It has to be silent until a round gives it a power.
@@ -94,15 +103,27 @@ pub fn Controller.report(edit self, name: Str, round: Int, ratio: Decibels) -> B
 
 // Ends the present round, and decides the next from what was reported in it.
 pub fn Controller.advance(edit self) -> Round {
-  plan = planning.plan(@links, @settings.margin)
-  var admitted = List<Text>()
+  @round += 1
+  for _, edit each in @links { each.watch_progress(@settings) }
+  leaving = planning.withdrawals(@links, @settings.patience)
+  plan = planning.plan(@links, @settings.margin, @round, not leaving.is_empty())
+
+  var admitted = List<Text>(), withdrawn = List<Withdrawal>()
   for name, edit each in @links {
+    if leaving.has(name) {
+      was_established = each.status == :established
+      retry_round = each.withdraw(@settings, @round, edit @rng)
+      withdrawn.push(Withdrawal { name, was_established, retry_round })
+      continue
+    }
+
+    // Those that stay get time to show whether a withdrawal has helped them.
+    if not leaving.is_empty() { each.extend_patience() }
     if each.earns_admission(plan.is_calm) { admitted.push(name) }
     each.advance(@settings, plan)
   }
 
-  @round += 1
-  Round { number: @round, powers: @powers(), admitted }
+  Round { number: @round, powers: @powers(), admitted, withdrawn }
 }
 
 fn Controller.powers(self) -> Map<Text, Decibels?> {

@@ -4,12 +4,15 @@
 // interference does, whatever the paths between them. So a link's ratio changes by at least its own
 // change of power, less that limit.
 
+import random { Rng }
 import ./decibels { Decibels, Gain }
 import ./ladder { Ladder }
-import ./settings { Settings }
+import ./settings { Rounds, Settings }
+import ./watch { Watch }
 
-// A link that's waiting has joined, but hasn't been on the air yet.
-pub type Status = waiting | newcomer | established
+// A link that's `waiting` has joined, but hasn't been on the air yet. One that's `withdrawn` holds
+// the first round in which it may try again.
+pub type Status = waiting | newcomer | established | withdrawn(Int)
 
 // How far a link is above its target.
 pub type Headroom = Gain where 0 <= it <= 20_000
@@ -24,6 +27,9 @@ pub type Protection = assured(Headroom) | at_risk | unprotected
 
 // What all the links go by in one round.
 pub data Plan {
+  // The number of the round that's being decided.
+  round: Int,
+
   // No link is at risk, so newcomers may start, rise and be admitted.
   is_calm: Bool,
   limit: Limit,
@@ -41,6 +47,10 @@ pub type Link {
   pub readonly measured: Decibels? = none,
   pub readonly protection: Protection = :unprotected,
   unmeasured_rounds: Size = 0,
+  watch: Watch = Watch.new(),
+
+  // The most that its last rest could have been, if it has withdrawn since it was last admitted.
+  rest_limit: Rounds? = none,
 }
 
 pub fn Link.new(take ladder: Ladder, target: Decibels) -> Link { Link { ladder, target } }
@@ -66,7 +76,31 @@ pub fn Link.needs_rescue(self) -> Bool {
   @status == :established and @measured is some(ratio) and ratio < @target
 }
 
-pub fn Link.starts(self, is_calm: Bool) -> Bool { is_calm and @status == :waiting }
+// Counts the round that's ending toward a stall. A newcomer's unmeasured rounds count, since it may
+// be too weak to be heard at all. An established link's don't, since it may be working well.
+pub fn Link.watch_progress(edit self, settings: Settings) {
+  if @status == :newcomer or @needs_rescue() {
+    @watch.observe(@measured, @ladder.rung, settings)
+  } else if @measured is not none {
+    @watch = Watch.new()
+  }
+}
+
+pub fn Link.extend_patience(edit self) { @watch.extend_patience() }
+
+pub fn Link.has_stalled(self, patience: Rounds) -> Bool { @watch.has_stalled(patience) }
+
+// How far the link is below its target. A link that wasn't measured goes by its earlier progress,
+// and one that has never been heard is taken to have no signal.
+pub fn Link.shortfall(self) -> Gain { @target - (@measured else @watch.mark else -10_000) }
+
+pub fn Link.starts(self, is_calm: Bool, round: Int) -> Bool {
+  match @status {
+    :waiting => is_calm
+    :withdrawn(retry_round) => is_calm and round >= retry_round
+    :newcomer | :established => false
+  }
+}
 
 // A newcomer isn't admitted while another link is at risk. It may be the cause, and then it has to
 // be the one that withdraws.
@@ -88,7 +122,7 @@ fn Link.raised_rung(self, margin: Gain, is_calm: Bool, limit: Limit) -> Size {
   match @status {
     :established => rung
     :newcomer if is_calm => min(rung, @ladder.rung + 1)
-    :newcomer | :waiting => @ladder.rung
+    :newcomer | :waiting | :withdrawn(_) => @ladder.rung
   }
 }
 
@@ -121,11 +155,26 @@ pub fn Link.advance(edit self, settings: Settings, plan: Plan) {
 
   if @earns_admission(plan.is_calm) {
     @status = :established
-  } else if @starts(plan.is_calm) {
+    @watch = Watch.new()
+    @rest_limit = none
+  } else if @starts(plan.is_calm, plan.round) {
     @status = :newcomer
   }
 
   if @measured is none { @unmeasured_rounds += 1 }
   if @unmeasured_rounds >= settings.patience { @protection = :unprotected }
   @measured = none
+}
+
+// Silences the link from the given round, and returns the first round in which it may try again.
+// The rest is drawn at random, so that links that withdraw together don't come back together.
+pub fn Link.withdraw(edit self, settings: Settings, round: Int, edit rng: Rng) -> Int {
+  doubled = if @rest_limit is some(last) { 2 * last } else { settings.first_rest }
+  rest_limit = min(doubled, settings.longest_rest)
+  rest = rng.between(rest_limit.ceil_div(2), rest_limit)
+  retry_round = round.checked_add(rest) else panic("rounds are counted one at a time")
+
+  @ladder.move_to(0)
+  self = Link { ladder: @ladder, target: @target, status: :withdrawn(retry_round), rest_limit }
+  retry_round
 }

@@ -1,12 +1,58 @@
-// Decides how far the links may rise in a round.
+// Decides which links withdraw in a round, and how far the others may rise.
 
 import ./decibels { Rise }
 import ./link { Limit, Link, Plan }
+import ./settings { Rounds }
 
-pub fn plan(links: Map<Text, Link>, margin: Rise) -> Plan {
-  is_calm = links.all((_, link) => link.protection != :at_risk)
-  has_start = links.any((_, link) => link.starts(is_calm))
-  Plan { is_calm, limit: safe_limit(links, margin, is_calm), has_start }
+fn is_calm_among(links: Map<Text, Link>) -> Bool {
+  links.all((_, link) => link.protection != :at_risk)
+}
+
+// Returns the names of the links that have to withdraw.
+pub fn withdrawals(links: Map<Text, Link>, patience: Rounds) -> Set<Text> {
+  if not links.any((_, link) => link.status == :newcomer) {
+    // One at a time, since that may be enough to save the others.
+    stalled = worst_first(links, link => link.needs_rescue() and link.has_stalled(patience))
+    return Set.of(stalled.first_items(1))
+  }
+
+  if links.any((_, link) => is_in_distress(link, patience)) {
+    return Set.of(worst_first(links, link => link.status == :newcomer))
+  }
+
+  // Newcomers may only be in each other's way, so the better half gets another chance. One at a
+  // time would be too slow for a crowd, whose first to go would be back before the last had gone.
+  is_calm = is_calm_among(links)
+  stalled = worst_first(links, link => {
+    link.status == :newcomer and link.has_stalled(patience) and not link.earns_admission(is_calm)
+  })
+
+  Set.of(stalled.first_items(stalled.size.ceil_div(2)))
+}
+
+// Whether an established link is below its target, and can't get back by itself.
+fn is_in_distress(link: Link, patience: Rounds) -> Bool {
+  link.needs_rescue() and (link.ladder.is_at_top() or link.has_stalled(patience))
+}
+
+// Names the links that match, starting with the furthest below its target. In a tie, the last to
+// join comes first.
+fn worst_first(links: Map<Text, Link>, matches: fn(Link) -> Bool) -> List<Text> {
+  var names = List<Text>()
+  for name, link in links {
+    if matches(link) { names.push(name) }
+  }
+
+  names.sort_by(name => links[name].shortfall())
+  names.reverse()
+  names
+}
+
+// Nobody rises in a round that has a withdrawal, since the power may no longer be needed.
+pub fn plan(links: Map<Text, Link>, margin: Rise, round: Int, has_withdrawal: Bool) -> Plan {
+  is_calm = is_calm_among(links)
+  limit = if has_withdrawal { 0 } else { safe_limit(links, margin, is_calm) }
+  Plan { round, is_calm, limit, has_start: links.any((_, link) => link.starts(is_calm, round)) }
 }
 
 // Returns the widest rise that every protected link can bear. A lower limit also holds back the

@@ -8,6 +8,14 @@ pub data Settings {
   // in a round, so it has to be at least the widest step between a link's levels.
   margin: Rise,
 
-  // An established link that goes unmeasured for this long no longer holds the others back.
+  // A link has stalled if its ratio hasn't improved by `least_progress` in this many rounds. An
+  // established link that goes unmeasured for as long no longer holds the others back.
   patience: Rounds = 10,
+  least_progress: Rise = 0.5,
+
+  // A withdrawn link rests for between half and all of `first_rest`. That doubles each time that it
+  // fails again, up to `longest_rest`. The seed decides the draws, so a run can be repeated.
+  first_rest: Rounds = 40,
+  longest_rest: Rounds = 1280,
+  seed: Int = 0,
 }

@@ -33,3 +33,24 @@ pub fn with_pinned_link_and_newcomer() -> Controller {
   _ = step(edit control, [("old", 13)])
   control
 }
+
+// Reports the same ratios in each round until some link withdraws. Returns how many rounds that
+// took, and the last of them.
+pub fn until_withdrawal(edit control: Controller, ratios: [(Str, Decibels)]) -> (Int, Round) {
+  for count in 1..=100 {
+    round = step(edit control, ratios)
+    if not round.withdrawn.is_empty() { return (count, round) }
+  }
+
+  panic("nobody withdrew")
+}
+
+pub fn withdrawn_names(round: Round) -> List<Text> { round.withdrawn.map(each => each.name) }
+
+// Returns a controller with a margin of 3 dB, and newcomers that have just come on the air.
+pub fn with_newcomers(established: [Str], newcomers: [Str]) -> Controller {
+  var control = with_established(established)
+  for name in newcomers { join(edit control, name) }
+  _ = control.advance()
+  control
+}
