@@ -55,7 +55,7 @@ pub data Round {
   // Every link's power, in the order that they joined. A link with none has to be silent.
   powers: Map<Text, Decibels?>,
 
-  // The newcomers that met their targets, and are now established.
+  // The newcomers that are now established.
   admitted: List<Text>,
   withdrawn: List<Withdrawal>,
 }
@@ -105,8 +105,8 @@ pub fn Controller.report(edit self, name: Str, round: Int, ratio: Decibels) -> B
 pub fn Controller.advance(edit self) -> Round {
   @round += 1
   for _, edit each in @links { each.watch_progress(@settings) }
-  leaving = planning.withdrawals(@links, @settings.patience)
-  plan = planning.plan(@links, @settings.margin, @round, not leaving.is_empty())
+  leaving = planning.withdrawals(@links, @settings)
+  plan = planning.plan(@links, @settings, @round, not leaving.is_empty())
 
   var admitted = List<Text>(), withdrawn = List<Withdrawal>()
   for name, edit each in @links {
@@ -117,9 +117,7 @@ pub fn Controller.advance(edit self) -> Round {
       continue
     }
 
-    // Those that stay get time to show whether a withdrawal has helped them.
-    if not leaving.is_empty() { each.extend_patience() }
-    if each.earns_admission(plan.is_calm) { admitted.push(name) }
+    if each.earns_admission(@settings, plan.is_calm) { admitted.push(name) }
     each.advance(@settings, plan)
   }
 

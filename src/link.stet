@@ -36,6 +36,7 @@ pub data Plan {
 
   // A link comes on the air, which adds an amount of interference that nobody can predict.
   has_start: Bool,
+  has_withdrawal: Bool,
 }
 
 pub type Link {
@@ -86,8 +87,6 @@ pub fn Link.watch_progress(edit self, settings: Settings) {
   }
 }
 
-pub fn Link.extend_patience(edit self) { @watch.extend_patience() }
-
 pub fn Link.has_stalled(self, patience: Rounds) -> Bool { @watch.has_stalled(patience) }
 
 // How far the link is below its target. A link that wasn't measured goes by its earlier progress,
@@ -104,13 +103,21 @@ pub fn Link.starts(self, is_calm: Bool, round: Int) -> Bool {
 
 // A newcomer isn't admitted while another link is at risk. It may be the cause, and then it has to
 // be the one that withdraws.
-pub fn Link.earns_admission(self, is_calm: Bool) -> Bool {
-  is_calm and @status == :newcomer and @measured is some(ratio) and ratio >= @target
+pub fn Link.earns_admission(self, settings: Settings, is_calm: Bool) -> Bool {
+  is_calm and @status == :newcomer and @measured is some(ratio) and @is_enough(ratio, settings)
+}
+
+// The bare target is a last resort. Two links with no headroom and unlike steps may be unable to
+// rise without endangering each other, and then no newcomer can rise either.
+fn Link.is_enough(self, ratio: Decibels, settings: Settings) -> Bool {
+  if ratio >= @target + settings.margin { return true }
+  is_stuck = @ladder.is_at_top() or @has_stalled(settings.patience)
+  ratio >= @target and is_stuck and not settings.must_have_margin
 }
 
 // Returns the headroom that this round mustn't overspend, or none if the link has none to protect.
-pub fn Link.headroom(self, is_calm: Bool) -> Headroom? {
-  if @earns_admission(is_calm) { return (try @measured) - @target }
+pub fn Link.headroom(self, settings: Settings, is_calm: Bool) -> Headroom? {
+  if @earns_admission(settings, is_calm) { return (try @measured) - @target }
   if @protection is :assured(headroom) { headroom } else { none }
 }
 
@@ -142,18 +149,17 @@ fn Link.next_rung(self, margin: Gain, plan: Plan) -> Size {
   @raised_rung(margin, plan.is_calm, plan.limit)
 }
 
-fn Link.next_protection(self, change: Gain, plan: Plan) -> Protection {
-  headroom = @headroom(plan.is_calm) else return @protection
+fn Link.next_protection(self, change: Gain, settings: Settings, plan: Plan) -> Protection {
+  headroom = @headroom(settings, plan.is_calm) else return @protection
   if plan.has_start { :at_risk } else { protection_with(headroom + change - plan.limit) }
 }
 
 // Moves the link on to the next round.
 pub fn Link.advance(edit self, settings: Settings, plan: Plan) {
   rung = @next_rung(settings.margin, plan)
-  @protection = @next_protection(@ladder.gain_to(rung), plan)
-  @ladder.move_to(rung)
+  @protection = @next_protection(@ladder.gain_to(rung), settings, plan)
 
-  if @earns_admission(plan.is_calm) {
+  if @earns_admission(settings, plan.is_calm) {
     @status = :established
     @watch = Watch.new()
     @rest_limit = none
@@ -161,6 +167,10 @@ pub fn Link.advance(edit self, settings: Settings, plan: Plan) {
     @status = :newcomer
   }
 
+  @ladder.move_to(rung)
+
+  // Those that stay get time to show whether a withdrawal has helped them.
+  if plan.has_withdrawal { @watch.extend_patience() }
   if @measured is none { @unmeasured_rounds += 1 }
   if @unmeasured_rounds >= settings.patience { @protection = :unprotected }
   @measured = none

@@ -2,14 +2,15 @@
 
 import ./decibels { Rise }
 import ./link { Limit, Link, Plan }
-import ./settings { Rounds }
+import ./settings { Rounds, Settings }
 
 fn is_calm_among(links: Map<Text, Link>) -> Bool {
   links.all((_, link) => link.protection != :at_risk)
 }
 
 // Returns the names of the links that have to withdraw.
-pub fn withdrawals(links: Map<Text, Link>, patience: Rounds) -> Set<Text> {
+pub fn withdrawals(links: Map<Text, Link>, settings: Settings) -> Set<Text> {
+  patience = settings.patience
   if not links.any((_, link) => link.status == :newcomer) {
     // One at a time, since that may be enough to save the others.
     stalled = worst_first(links, link => link.needs_rescue() and link.has_stalled(patience))
@@ -24,7 +25,9 @@ pub fn withdrawals(links: Map<Text, Link>, patience: Rounds) -> Set<Text> {
   // time would be too slow for a crowd, whose first to go would be back before the last had gone.
   is_calm = is_calm_among(links)
   stalled = worst_first(links, link => {
-    link.status == :newcomer and link.has_stalled(patience) and not link.earns_admission(is_calm)
+    link.status == :newcomer
+      and link.has_stalled(patience)
+      and not link.earns_admission(settings, is_calm)
   })
 
   Set.of(stalled.first_items(stalled.size.ceil_div(2)))
@@ -49,22 +52,24 @@ fn worst_first(links: Map<Text, Link>, matches: fn(Link) -> Bool) -> List<Text> 
 }
 
 // Nobody rises in a round that has a withdrawal, since the power may no longer be needed.
-pub fn plan(links: Map<Text, Link>, margin: Rise, round: Int, has_withdrawal: Bool) -> Plan {
+pub fn plan(links: Map<Text, Link>, settings: Settings, round: Int, has_withdrawal: Bool) -> Plan {
   is_calm = is_calm_among(links)
-  limit = if has_withdrawal { 0 } else { safe_limit(links, margin, is_calm) }
-  Plan { round, is_calm, limit, has_start: links.any((_, link) => link.starts(is_calm, round)) }
+  limit = if has_withdrawal { 0 } else { safe_limit(links, settings, is_calm) }
+  has_start = links.any((_, link) => link.starts(is_calm, round))
+  Plan { round, is_calm, limit, has_start, has_withdrawal }
 }
 
 // Returns the widest rise that every protected link can bear. A lower limit also holds back the
 // rises by which those links keep up, so it's lowered until it's consistent. A link that's already
 // below its target may rise in any case, or one with no headroom could keep it there.
-fn safe_limit(links: Map<Text, Link>, margin: Rise, is_calm: Bool) -> Limit {
+fn safe_limit(links: Map<Text, Link>, settings: Settings, is_calm: Bool) -> Limit {
+  margin = settings.margin
   rescue = widest_rescue(links, margin)
   var limit: Limit = margin
   loop {
     decreases limit.units
 
-    bearable = max(bearable_rise(links, margin, is_calm, limit), rescue)
+    bearable = max(bearable_rise(links, settings, is_calm, limit), rescue)
     next = min(widest_rise(links, margin, is_calm, limit), bearable)
     if next >= limit { return limit }
     limit = next
@@ -88,11 +93,11 @@ fn widest_rise(links: Map<Text, Link>, margin: Rise, is_calm: Bool, limit: Limit
 
 // How much more interference all the protected links can take, up to the limit, once they've made
 // their own rises.
-fn bearable_rise(links: Map<Text, Link>, margin: Rise, is_calm: Bool, limit: Limit) -> Limit {
+fn bearable_rise(links: Map<Text, Link>, settings: Settings, is_calm: Bool, limit: Limit) -> Limit {
   var bearable = limit
   for _, link in links {
-    headroom = link.headroom(is_calm) else continue
-    bearable = min(bearable, headroom + link.rise(margin, is_calm, limit))
+    headroom = link.headroom(settings, is_calm) else continue
+    bearable = min(bearable, headroom + link.rise(settings.margin, is_calm, limit))
   }
 
   bearable

@@ -8,6 +8,11 @@ pub data Settings {
   // in a round, so it has to be at least the widest step between a link's levels.
   margin: Rise,
 
+  // A newcomer is admitted when it has its target and margin. One that meets its target and can get
+  // no further is admitted too, unless this is set. Set it if measurements are noisy or paths fade,
+  // since such a link leaves the others with no margin either.
+  must_have_margin: Bool = false,
+
   // A link has stalled if its ratio hasn't improved by `least_progress` in this many rounds. An
   // established link that goes unmeasured for as long no longer holds the others back.
   patience: Rounds = 10,

@@ -13,10 +13,19 @@ test "a newcomer starts at its lowest level, and rises one level at a time until
   expect control.status("a") == :waiting
   expect control.advance().powers["a"] == -10 and control.status("a") == :newcomer
   expect step(edit control, [("a", -20)]).powers["a"] == -9
-  expect step(edit control, [("a", 9.99)]).powers["a"] == -7 and control.status("a") == :newcomer
+  expect step(edit control, [("a", 12.99)]).powers["a"] == -7 and control.status("a") == :newcomer
 
-  round = step(edit control, [("a", 10)])
-  expect round.admitted == ["a"] and round.powers["a"] == -6 and control.status("a") == :established
+  round = step(edit control, [("a", 13)])
+  expect round.admitted == ["a"] and round.powers["a"] == -7 and control.status("a") == :established
+}
+
+test "a newcomer at its highest level is admitted on its bare target, unless it must have margin" {
+  must_have_margin = each(false, true)
+  var control = Controller.new(Settings { margin: 3, must_have_margin })
+  control.join("a", [0], 10)
+  _ = control.advance()
+  expect step(edit control, [("a", 9.99)]).admitted.is_empty()
+  expect step(edit control, [("a", 10)]).admitted.is_empty() == must_have_margin
 }
 
 test "an established link is scaled to the lowest level that gives its target and margin" {

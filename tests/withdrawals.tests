@@ -28,7 +28,7 @@ test "a newcomer that's never heard withdraws" {
   expect until_withdrawal(edit control, []).0 == 10
 }
 
-test "a newcomer that meets its target in its last round is admitted" {
+test "a newcomer that stalls at its bare target is admitted" {
   var control = with_newcomers([], ["a"])
   for _ in 0..10 { _ = step(edit control, [("a", 9.9)]) }
   round = step(edit control, [("a", 10)])
@@ -100,6 +100,6 @@ test "rests double up to the longest, and start over once a link is admitted" (s
   join(edit control, "a")
   _ = control.advance()
   for limit in [8, 16, 32, 50, 50] { expect limit / 2 <= next_rest(edit control) <= limit }
-  expect step(edit control, [("a", 10)]).admitted == ["a"]
+  expect step(edit control, [("a", 13)]).admitted == ["a"]
   expect 4 <= next_rest(edit control) <= 8
 }
