@@ -1,0 +1,220 @@
+// Runs the controller against simulated rooms, and judges it only by what it returns and by the
+// true ratios.
+
+import loudenough { Controller, Decibels, Gain, Round, Settings }
+import random { Rng }
+import ../demo/room { Pair, Point, Room }
+import ./helpers { step, whole_levels }
+
+const target: Decibels = 10
+const margin: Decibels = 3
+
+type Trial { room: Room, levels: Map<Text, List<Decibels>>, control: Controller, last: Round }
+
+fn Trial.new(settings: Settings = Settings { margin }) -> Trial {
+  var control = Controller.new(settings)
+  last = control.advance()
+  Trial { room: Room {}, levels: Map(), control, last }
+}
+
+// Adds a link that points east from x and y.
+fn Trial.add(edit self, name: Str, x: F64, y: F64, length: F64, levels: [Decibels]) {
+  @room.pairs[name] = Pair { transmitter: Point { x, y }, receiver: Point { x: x + length, y } }
+  @levels[name] = levels
+  @control.join(name, levels, target)
+}
+
+// Scatters links so closely that often they don't all fit.
+fn Trial.scatter(edit self, count: Int, has_even_steps: Bool, edit rng: Rng) {
+  side = 25.0 * F64(count).sqrt()
+  for i in 0..count {
+    levels = if has_even_steps { whole_levels(-40, 10) } else { uneven_levels(edit rng) }
+    @add("{i}", side * rng.float(), side * rng.float(), 2.0 + 4.0 * rng.float(), levels)
+  }
+}
+
+fn uneven_levels(edit rng: Rng) -> List<Decibels> {
+  var levels: List<Decibels> = [-40]
+  while levels.last() is some(top) and top < 10 {
+    levels.push(top + Gain.units(rng.between(50, 300)))
+  }
+
+  levels
+}
+
+fn Trial.ratio(self, name: Str) -> Decibels? {
+  if @last.powers.has(name) { @room.measure(name, @last.powers) } else { none }
+}
+
+fn Trial.established(self) -> List<Text> {
+  @levels.keys().filter(name => @control.status(name) == :established)
+}
+
+// Runs a round in which only these links report, and checks the rules that hold in every round.
+fn Trial.run_round(edit self, reporting: [Text]) {
+  before = copy self
+  for name in reporting {
+    if @ratio(name) is some(ratio) { expect @control.report(name, @last.number, ratio) }
+  }
+
+  @last = @control.advance()
+  for name, levels in @levels {
+    power = @last.powers[name] else continue
+    rung = levels.find(power) else panic("{power} isn't permitted")
+    if before.last.powers.get(name) is some(some(earlier)) {
+      if not reporting.has(name) { expect power == earlier }
+      if before.control.status(name) == :newcomer {
+        expect rung == 0 or levels[rung - 1] <= earlier
+      }
+    } else {
+      expect rung == 0
+    }
+  }
+
+  for each in @last.withdrawn {
+    if not each.was_established { continue }
+    expect reporting.has(each.name) and before.ratio(each.name) is some(ratio) and ratio < target
+    expect @levels.all((name, _) => before.control.status(name) != :newcomer)
+  }
+}
+
+// Runs rounds in which every link reports, and returns the names of those that withdrew.
+fn Trial.run(edit self, rounds: Int) -> List<Text> {
+  var withdrawn = List<Text>()
+  for _ in 0..rounds {
+    @run_round(@levels.keys())
+    for each in @last.withdrawn { withdrawn.push(each.name) }
+  }
+
+  withdrawn
+}
+
+fn Trial.meets_targets(self, names: [Text]) -> Bool {
+  names.all(name => @ratio(name) is some(ratio) and ratio >= target)
+}
+
+// The lowest powers that give every link its target and margin, if there are any. Raising a link
+// only ever hurts the others, so raising whichever falls short can't overshoot them.
+fn Trial.least_powers(self) -> Map<Text, Decibels?>? {
+  var powers = Map<Text, Decibels?>()
+  for name, levels in @levels { powers[name] = levels[0] }
+  loop {
+    short = @levels.keys().first_where(name => {
+      @room.measure(name, powers) is some(ratio) and ratio < target + margin
+    }) else return powers
+
+    present = try powers[short]
+    powers[short] = try @levels[short].first_where(level => level > present)
+  }
+}
+
+test "links that all fit are all admitted, and settle on the lowest powers that will do" {
+  has_even_steps = each(true, false)
+  var fitting = 0
+  for seed in 0..60 {
+    var rng = random.new(seed), trial = Trial.new()
+    trial.scatter(2 + seed % 4, has_even_steps, edit rng)
+    least = trial.least_powers() else continue
+    fitting += 1
+    expect trial.run(150).is_empty() and trial.established().size == trial.levels.size
+    expect trial.last.powers == least
+  }
+
+  expect fitting >= 20
+}
+
+test "only a start or a rescue takes an established link below its target, even if reports are lost" {
+  has_even_steps = each(true, false)
+  var protected_rounds = 0, withdrawals = 0
+  for seed in 0..12 {
+    var rng = random.new(seed), trial = Trial.new(Settings { margin, seed })
+    trial.scatter(7, has_even_steps, edit rng)
+    for _ in 0..200 {
+      on_air = trial.levels.keys().filter(name => trial.ratio(name) is not none)
+      was_well = trial.meets_targets(trial.established())
+      trial.run_round(on_air.filter(_ => rng.chance(0.8)))
+      withdrawals += trial.last.withdrawn.size
+      has_start = trial.last.powers.any((name, power) => power is not none and not on_air.has(name))
+      if was_well and not has_start {
+        expect trial.meets_targets(trial.established())
+        protected_rounds += 1
+      }
+    }
+  }
+
+  expect protected_rounds >= 2000 and withdrawals >= 10
+}
+
+test "a newcomer that can't fit keeps withdrawing, and gets in once there's room" {
+  var trial = Trial.new()
+  trial.add("old", 0.0, 0.0, 10.0, whole_levels(-40, 10))
+  _ = trial.run(60)
+  trial.add("new", 0.0, 8.0, 10.0, whole_levels(-40, 10))
+  var withdrawn = List<Text>()
+  for _ in 0..400 {
+    withdrawn.append(trial.run(1))
+    expect trial.meets_targets(["old"])
+  }
+
+  expect withdrawn.size >= 3 and withdrawn.all(name => name == "new")
+  trial.control.leave("old")
+  trial.levels.swap_remove("old")
+  _ = trial.run(700)
+  expect trial.established() == ["new"]
+}
+
+test "of two newcomers that jam each other, one gets in" {
+  var trial = Trial.new()
+  for name in ["a", "b"] { trial.add(name, 0.0, 0.0, 10.0, whole_levels(-40, 10)) }
+  _ = trial.run(300)
+  expect trial.established() == ["a"] and trial.meets_targets(["a"])
+}
+
+test "a newcomer whose lowest level drowns a link goes, and doesn't keep a harmless one out" {
+  var trial = Trial.new()
+  trial.add("old", 0.0, 0.0, 10.0, whole_levels(-40, 0))
+  _ = trial.run(60)
+  trial.add("loud", 11.0, 0.0, 100.0, [20])
+  trial.add("harmless", 0.0, 900.0, 3.0, whole_levels(-40, 0))
+  withdrawn = trial.run(600)
+  expect withdrawn.has("loud") and not withdrawn.has("old")
+  expect trial.established() == ["old", "harmless"]
+}
+
+test "a link rides out a fade that it has the power for, and withdraws from one that it hasn't" {
+  var trial = Trial.new()
+  trial.add("a", 0.0, 0.0, 3.0, whole_levels(-40, 20))
+  trial.add("b", 0.0, 300.0, 3.0, whole_levels(-40, 20))
+  _ = trial.run(40)
+  trial.room.pairs["a"].fade = 35.0
+  expect trial.run(40).is_empty() and trial.meets_targets(["a", "b"])
+  trial.room.pairs["a"].fade = 70.0
+  expect trial.run(25) == ["a"] and trial.meets_targets(["b"])
+  trial.room.pairs["a"].fade = 0.0
+  expect trial.run(80).is_empty() and trial.last.powers == trial.least_powers()
+}
+
+test "links that take turns to report are all admitted" {
+  var trial = Trial.new()
+  for i in 0..3 {
+    trial.add("{i}", 0.0, 30.0 * F64(i), 4.0, whole_levels(-40, 10))
+  }
+
+  for round in 0..200 { trial.run_round(["{round % 3}"]) }
+  expect trial.established().size == 3 and trial.meets_targets(trial.established())
+}
+
+test "two links that hear only each other don't trade places for ever" {
+  var control = Controller.new(Settings { margin })
+  for name in ["a", "b"] { control.join(name, whole_levels(0, 30), target) }
+  _ = control.advance()
+  _ = step(edit control, [("a", 13), ("b", 13)])
+  var round = step(edit control, [("a", 13), ("b", 12)])
+  for _ in 0..4 {
+    lead =
+      (round.powers["a"] else panic("on the air")) - (round.powers["b"] else panic("on the air"))
+    round = step(edit control, [("a", 13.5 + lead), ("b", 13.5 - lead)])
+  }
+
+  expect round.powers["a"] == round.powers["b"]
+}
