@@ -11,7 +11,7 @@ must only panic explicitly
 import random { Rng }
 import ./src/decibels
 import ./src/ladder { Ladder }
-import ./src/link { Link }
+import ./src/link { Link, Plan }
 import ./src/planning
 import ./src/settings
 
@@ -78,12 +78,23 @@ pub fn Controller.new(settings: Settings) -> Controller {
 // needs. It has to be silent until a round gives it a power.
 pub fn Controller.join(edit self, name: Str, levels: [Decibels], target: Decibels)
     fails Mistake | BadLevels {
+  claim if fails { identical(self, old self) }
+  claim if succeeds { @status(name) == :waiting and @links[name].target == target }
+  claim if succeeds {
+    every level: Decibels { @links[name].ladder.levels.has(level) == levels.has(level) }
+  }
+
+  claim others_are_unchanged(old @links, @links, name)
+
   if @links.has(name) { fail Mistake.name_in_use(name) }
   @links[name] = Link.new(Ladder.new(levels, @settings.margin), target)
 }
 
 // Forgets a link that has stopped transmitting for good.
 pub fn Controller.leave(edit self, name: Str) fails Mistake {
+  claim fails == not (old @links).has(name)
+  claim not @links.has(name) and others_are_unchanged(old @links, @links, name)
+
   if not @links.has(name) { fail Mistake.unknown_link(name) }
   @links.retain((other, _) => other != name)
 }
@@ -94,6 +105,19 @@ pub fn Controller.status(self, name: Str) -> Status? { @links.get(name)?.status 
 // Records a link's ratio of signal to interference and noise, as measured at the powers of the
 // given round. Returns false, and records nothing, if that round is over or the link is silent.
 pub fn Controller.report(edit self, name: Str, round: Int, ratio: Decibels) -> Bool fails Mistake {
+  claim fails == (not (old @links).has(name) or round > @round)
+  claim if succeeds {
+    result == (round == @round and (old @links)[name].is_on_air())
+  }
+
+  claim if succeeds and result {
+    @links[name].measured == ratio and @links[name].is_same_but_for_reports((old @links)[name])
+  } else {
+    identical(self, old self)
+  }
+
+  claim others_are_unchanged(old @links, @links, name)
+
   edit reported = @links.get(name) else fail Mistake.unknown_link(name)
   if round > @round { fail Mistake.future_round(round) }
   if round < @round or not reported.is_on_air() { return false }
@@ -103,29 +127,95 @@ pub fn Controller.report(edit self, name: Str, round: Int, ratio: Decibels) -> B
 
 // Ends the present round, and decides the next from what was reported in it.
 pub fn Controller.advance(edit self) -> Round {
-  @round += 1
-  for _, edit each in @links { each.watch_progress(@settings) }
-  leaving = planning.withdrawals(@links, @settings)
-  plan = planning.plan(@links, @settings, @round, not leaving.is_empty())
+  spec links = old @links
 
-  var admitted = List<Text>(), withdrawn = List<Withdrawal>()
-  for name, edit each in @links {
-    if leaving.has(name) {
-      was_established = each.status == :established
-      retry_round = each.withdraw(@settings, @round, edit @rng)
-      withdrawn.push(Withdrawal { name, was_established, retry_round })
-      continue
-    }
-
-    if each.earns_admission(@settings, plan.is_calm) { admitted.push(name) }
-    each.advance(@settings, plan)
+  // The result gives every link's power, and no measurement is used twice.
+  claim result.number == @round and @round == old @round + 1
+  claim every name: Text {
+    @links.has(name) == links.has(name) and result.powers.has(name) == links.has(name)
   }
 
+  claim every name, before in links {
+    after = @links[name]
+    result.powers[name] == after.power()
+      and after.measured is none
+      and after.ladder.levels == before.ladder.levels
+      and after.target == before.target
+  }
+
+  // Power is always one of the link's permitted levels.
+  claim every name, before in links {
+    if result.powers[name] is some(power) { before.ladder.levels.has(power) }
+  }
+
+  // A newcomer starts at its lowest level, and never skips one.
+  claim every name, before in links {
+    if before.status != :established and result.powers[name] is some(power) {
+      every level in before.ladder.levels {
+        level >= power or (before.power() is some(earlier) and level <= earlier)
+      }
+    }
+  }
+
+  // A link with no fresh measurement keeps its power, or falls silent.
+  claim every name, before in links {
+    if before.is_on_air() and before.measured is none {
+      result.powers[name] is none or result.powers[name] == before.power()
+    }
+  }
+
+  @round += 1
+  watch_progress(edit @links, @settings)
+  leaving = planning.withdrawals(@links, @settings)
+  plan = planning.plan(@links, @settings, @round, not leaving.is_empty())
+  (admitted, withdrawn) = carry_out(edit @links, plan, leaving, @settings, edit @rng)
   Round { number: @round, powers: @powers(), admitted, withdrawn }
 }
 
+fn watch_progress(edit links: Map<Text, Link>, settings: Settings) {
+  claim every name: Text { links.has(name) == (old links).has(name) }
+  claim every name, before in old links { links[name].is_same_but_for_watch(before) }
+
+  for _, edit each in links { each.watch_progress(settings) }
+}
+
+// Moves every link on to the next round. Returns the admissions and the withdrawals.
+fn carry_out(
+  edit links: Map<Text, Link>,
+  plan: Plan,
+  leaving: Set<Text>,
+  settings: Settings,
+  edit rng: Rng,
+) -> (List<Text>, List<Withdrawal>) {
+  claim every name: Text { links.has(name) == (old links).has(name) }
+  claim every name, before in old links { links[name].follows(before) }
+
+  var admitted = List<Text>(), withdrawn = List<Withdrawal>()
+  for name, edit each in links {
+    if leaving.has(name) {
+      was_established = each.status == :established
+      retry_round = each.withdraw(settings, plan.round, edit rng)
+      withdrawn.push(Withdrawal { name, was_established, retry_round })
+    } else {
+      if each.earns_admission(settings, plan.is_calm) { admitted.push(name) }
+      each.advance(settings, plan)
+    }
+  }
+
+  (admitted, withdrawn)
+}
+
 fn Controller.powers(self) -> Map<Text, Decibels?> {
+  claim every name: Text { result.has(name) == @links.has(name) }
+  claim every name, each in @links { result[name] == each.power() }
+
   var powers = Map<Text, Decibels?>()
   for name, each in @links { powers[name] = each.power() }
   powers
+}
+
+spec fn others_are_unchanged(before: Map<Text, Link>, after: Map<Text, Link>, name: Str) -> Bool {
+  every other: Text {
+    other == name or identical(after.get(other), before.get(other))
+  }
 }

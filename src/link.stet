@@ -5,7 +5,7 @@
 // change of power, less that limit.
 
 import random { Rng }
-import ./decibels { Decibels, Gain }
+import ./decibels { Decibels, Gain, Rise }
 import ./ladder { Ladder }
 import ./settings { Rounds, Settings }
 import ./watch { Watch }
@@ -53,8 +53,17 @@ pub type Link {
   // The most that its last rest could have been, if it has withdrawn since it was last admitted.
   rest_limit: Rounds? = none,
 }
+  claim @is_on_air() or (@ladder.rung == 0 and @measured is none)
+  claim @status == :established or @protection == :unprotected
+  claim if @status == :established and @measured is some(ratio) {
+    @protection == protection_with(ratio - @target)
+  }
 
-pub fn Link.new(take ladder: Ladder, target: Decibels) -> Link { Link { ladder, target } }
+pub fn Link.new(take ladder: Ladder, target: Decibels) -> Link {
+  require ladder.rung == 0
+
+  Link { ladder, target }
+}
 
 pub fn Link.is_on_air(self) -> Bool { @status is :newcomer | :established }
 
@@ -63,12 +72,16 @@ pub fn Link.power(self) -> Decibels? {
 }
 
 pub fn Link.record(edit self, ratio: Decibels) {
+  require @is_on_air()
+
   @measured = ratio
   @unmeasured_rounds = 0
   if @status == :established { @protection = protection_with(ratio - @target) }
 }
 
 fn protection_with(headroom: Gain) -> Protection {
+  require headroom <= 20_000
+
   if headroom >= 0 { :assured(headroom) } else { :at_risk }
 }
 
@@ -80,6 +93,8 @@ pub fn Link.needs_rescue(self) -> Bool {
 // Counts the round that's ending toward a stall. A newcomer's unmeasured rounds count, since it may
 // be too weak to be heard at all. An established link's don't, since it may be working well.
 pub fn Link.watch_progress(edit self, settings: Settings) {
+  claim @is_same_but_for_watch(old self)
+
   if @status == :newcomer or @needs_rescue() {
     @watch.observe(@measured, @ladder.rung, settings)
   } else if @measured is not none {
@@ -123,7 +138,7 @@ pub fn Link.headroom(self, settings: Settings, is_calm: Bool) -> Headroom? {
 
 // Returns the rung that takes the link toward its target and margin, or its present rung if it
 // shouldn't rise.
-fn Link.raised_rung(self, margin: Gain, is_calm: Bool, limit: Limit) -> Size {
+fn Link.raised_rung(self, margin: Rise, is_calm: Bool, limit: Limit) -> Size {
   ratio = @measured else return @ladder.rung
   rung = @ladder.rung_up(@target + margin - ratio, limit)
   match @status {
@@ -134,14 +149,14 @@ fn Link.raised_rung(self, margin: Gain, is_calm: Bool, limit: Limit) -> Size {
 }
 
 // How much the link would rise under this limit.
-pub fn Link.rise(self, margin: Gain, is_calm: Bool, limit: Limit) -> Limit {
+pub fn Link.rise(self, margin: Rise, is_calm: Bool, limit: Limit) -> Limit {
   @ladder.gain_to(@raised_rung(margin, is_calm, limit))
 }
 
 // A link gives up only the power that it won't need for its margin once the others have risen, or
 // two links could trade places for ever. It drops by no more than the margin, so that a single
 // measurement that's too good can't cost it its target.
-fn Link.next_rung(self, margin: Gain, plan: Plan) -> Size {
+fn Link.next_rung(self, margin: Rise, plan: Plan) -> Size {
   if @status == :established and @measured is some(ratio) and ratio >= @target + margin {
     return @ladder.rung_down(min(ratio - @target - margin - plan.limit, margin))
   }
@@ -150,15 +165,18 @@ fn Link.next_rung(self, margin: Gain, plan: Plan) -> Size {
 }
 
 fn Link.next_protection(self, change: Gain, settings: Settings, plan: Plan) -> Protection {
+  require -20_000 <= change <= plan.limit
+
   headroom = @headroom(settings, plan.is_calm) else return @protection
   if plan.has_start { :at_risk } else { protection_with(headroom + change - plan.limit) }
 }
 
 // Moves the link on to the next round.
 pub fn Link.advance(edit self, settings: Settings, plan: Plan) {
-  rung = @next_rung(settings.margin, plan)
-  @protection = @next_protection(@ladder.gain_to(rung), settings, plan)
+  claim @follows(old self)
 
+  rung = @next_rung(settings.margin, plan)
+  protection = @next_protection(@ladder.gain_to(rung), settings, plan)
   if @earns_admission(settings, plan.is_calm) {
     @status = :established
     @watch = Watch.new()
@@ -172,13 +190,16 @@ pub fn Link.advance(edit self, settings: Settings, plan: Plan) {
   // Those that stay get time to show whether a withdrawal has helped them.
   if plan.has_withdrawal { @watch.extend_patience() }
   if @measured is none { @unmeasured_rounds += 1 }
-  if @unmeasured_rounds >= settings.patience { @protection = :unprotected }
+  @protection = if @unmeasured_rounds < settings.patience { protection } else { :unprotected }
   @measured = none
 }
 
 // Silences the link from the given round, and returns the first round in which it may try again.
 // The rest is drawn at random, so that links that withdraw together don't come back together.
 pub fn Link.withdraw(edit self, settings: Settings, round: Int, edit rng: Rng) -> Int {
+  claim @status == :withdrawn(result) and round < result <= round + settings.longest_rest
+  claim @follows(old self)
+
   doubled = if @rest_limit is some(last) { 2 * last } else { settings.first_rest }
   rest_limit = min(doubled, settings.longest_rest)
   rest = rng.between(rest_limit.ceil_div(2), rest_limit)
@@ -187,4 +208,24 @@ pub fn Link.withdraw(edit self, settings: Settings, round: Int, edit rng: Rng) -
   @ladder.move_to(0)
   self = Link { ladder: @ladder, target: @target, status: :withdrawn(retry_round), rest_limit }
   retry_round
+}
+
+pub spec fn Link.is_same_but_for_reports(self, other: Link) -> Bool {
+  identical(@ladder, other.ladder) and @target == other.target and @status == other.status
+}
+
+pub spec fn Link.is_same_but_for_watch(self, other: Link) -> Bool {
+  @is_same_but_for_reports(other)
+    and @measured == other.measured
+    and @protection == other.protection
+}
+
+// What holds of every link from one round to the next, whatever the plan.
+pub spec fn Link.follows(self, before: Link) -> Bool {
+  @ladder.levels == before.ladder.levels
+    and @target == before.target
+    and @measured is none
+    and (before.is_on_air() or @ladder.rung == 0)
+    and (before.status != :newcomer or @ladder.rung <= before.ladder.rung + 1)
+    and (before.measured is not none or not @is_on_air() or @ladder.rung == before.ladder.rung)
 }
