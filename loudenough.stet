@@ -164,6 +164,51 @@ pub fn Controller.advance(edit self) -> Round {
     }
   }
 
+  // An established link withdraws only if it was just measured below its target, and no newcomer
+  // is on the air in this round or the next.
+  claim every name, before in links {
+    if before.status == :established and @links[name].status != :established {
+      before.measured is some(ratio) and ratio < before.target and every other, link in links {
+        link.status != :newcomer and @links[other].status != :newcomer
+      }
+    }
+  }
+
+  // Admission takes a measurement that meets the target, while no link is at risk. A newcomer that
+  // has its margin too is never refused.
+  spec is_calm = every _, link in links { link.protection != :at_risk }
+
+  claim every name, before in links {
+    is_admitted = before.status != :established and @links[name].status == :established
+    result.admitted.has(name) == is_admitted
+      and if is_calm and before.status == :newcomer and before.measured is some(ratio) {
+        (not is_admitted or ratio >= before.target)
+          and (is_admitted or ratio < before.target + @settings.margin)
+      } else {
+        not is_admitted
+      }
+  }
+
+  // Every link that falls silent is told when it may retry, and comes back no sooner. After that,
+  // only a link that's at risk keeps it waiting.
+  claim every name, before in links {
+    if before.is_on_air() and result.powers[name] is none {
+      any each in result.withdrawn { each.name == name }
+    }
+  }
+
+  claim every each in result.withdrawn {
+    @status(each.name) == :withdrawn(each.retry_round)
+      and @round < each.retry_round <= @round + @settings.longest_rest
+  }
+
+  claim every name, before in links {
+    if before.status is :withdrawn(retry_round) {
+      @links[name].status
+        == if is_calm and @round >= retry_round { :newcomer } else { before.status }
+    }
+  }
+
   @round += 1
   watch_progress(edit @links, @settings)
   leaving = planning.withdrawals(@links, @settings)
@@ -189,9 +234,33 @@ fn carry_out(
 ) -> (List<Text>, List<Withdrawal>) {
   claim every name: Text { links.has(name) == (old links).has(name) }
   claim every name, before in old links { links[name].follows(before) }
+  claim every name, before in old links {
+    if leaving.has(name) {
+      links[name].status is :withdrawn(_) and any each in result.1 { each.name == name }
+    } else {
+      links[name].obeys(plan, before, settings)
+    }
+  }
+
+  claim every name, before in old links {
+    result.0.has(name) == (not leaving.has(name) and before.earns_admission(settings, plan.is_calm))
+  }
+
+  claim every each in result.1 {
+    links.has(each.name)
+      and links[each.name].status == :withdrawn(each.retry_round)
+      and plan.round < each.retry_round <= plan.round + settings.longest_rest
+  }
 
   var admitted = List<Text>(), withdrawn = List<Withdrawal>()
   for name, edit each in links {
+    invariant every done in admitted { not _rest.has(done) }
+    invariant every done in withdrawn {
+      not _rest.has(done.name)
+        and links.has(done.name)
+        and links[done.name].status == :withdrawn(done.retry_round)
+    }
+
     if leaving.has(name) {
       was_established = each.status == :established
       retry_round = each.withdraw(settings, plan.round, edit rng)

@@ -173,7 +173,7 @@ fn Link.next_protection(self, change: Gain, settings: Settings, plan: Plan) -> P
 
 // Moves the link on to the next round.
 pub fn Link.advance(edit self, settings: Settings, plan: Plan) {
-  claim @follows(old self)
+  claim @follows(old self) and @obeys(plan, old self, settings)
 
   rung = @next_rung(settings.margin, plan)
   protection = @next_protection(@ladder.gain_to(rung), settings, plan)
@@ -228,4 +228,15 @@ pub spec fn Link.follows(self, before: Link) -> Bool {
     and (before.is_on_air() or @ladder.rung == 0)
     and (before.status != :newcomer or @ladder.rung <= before.ladder.rung + 1)
     and (before.measured is not none or not @is_on_air() or @ladder.rung == before.ladder.rung)
+}
+
+// What holds of a link that hasn't withdrawn in this round.
+pub spec fn Link.obeys(self, plan: Plan, before: Link, settings: Settings) -> Bool {
+  if before.earns_admission(settings, plan.is_calm) {
+    @status == :established
+  } else if before.starts(plan.is_calm, plan.round) {
+    @status == :newcomer
+  } else {
+    @status == before.status
+  }
 }

@@ -4,12 +4,21 @@ import ./decibels { Rise }
 import ./link { Limit, Link, Plan }
 import ./settings { Rounds, Settings }
 
-fn is_calm_among(links: Map<Text, Link>) -> Bool {
+pub fn is_calm_among(links: Map<Text, Link>) -> Bool {
+  claim result == every _, link in links { link.protection != :at_risk }
+
   links.all((_, link) => link.protection != :at_risk)
 }
 
 // Returns the names of the links that have to withdraw.
 pub fn withdrawals(links: Map<Text, Link>, settings: Settings) -> Set<Text> {
+  claim every name, link in links {
+    if result.has(name) {
+      (link.status == :newcomer and not link.earns_admission(settings, is_calm_among(links)))
+        or (link.needs_rescue() and every _, other in links { other.status != :newcomer })
+    }
+  }
+
   patience = settings.patience
   if not links.any((_, link) => link.status == :newcomer) {
     // One at a time, since that may be enough to save the others.
@@ -41,6 +50,8 @@ fn is_in_distress(link: Link, patience: Rounds) -> Bool {
 // Names the links that match, starting with the furthest below its target. In a tie, the last to
 // join comes first.
 fn worst_first(links: Map<Text, Link>, matches: fn(Link) -> Bool) -> List<Text> {
+  claim every name in result { links.has(name) and matches(links[name]) }
+
   var names = List<Text>()
   for name, link in links {
     if matches(link) { names.push(name) }
@@ -53,6 +64,8 @@ fn worst_first(links: Map<Text, Link>, matches: fn(Link) -> Bool) -> List<Text> 
 
 // Nobody rises in a round that has a withdrawal, since the power may no longer be needed.
 pub fn plan(links: Map<Text, Link>, settings: Settings, round: Int, has_withdrawal: Bool) -> Plan {
+  claim result.round == round and result.is_calm == is_calm_among(links)
+
   is_calm = is_calm_among(links)
   limit = if has_withdrawal { 0 } else { safe_limit(links, settings, is_calm) }
   has_start = links.any((_, link) => link.starts(is_calm, round))
