@@ -105,6 +105,7 @@ pub fn Controller.status(self, name: Str) -> Status? { @links.get(name)?.status 
 // Records a link's ratio of signal to interference and noise, as measured at the powers of the
 // given round. Returns false, and records nothing, if that round is over or the link is silent.
 pub fn Controller.report(edit self, name: Str, round: Int, ratio: Decibels) -> Bool fails Mistake {
+  claim @round == old @round
   claim fails == (not (old @links).has(name) or round > @round)
   claim if succeeds {
     result == (round == @round and (old @links)[name].is_on_air())
@@ -209,6 +210,37 @@ pub fn Controller.advance(edit self) -> Round {
     }
   }
 
+  // A newcomer rises only while no link is at risk, and so never during a rescue.
+  spec has_rescue = any _, link in links {
+    link.status == :established and link.measured is some(ratio) and ratio < link.target
+  }
+
+  claim every name, before in links {
+    if before.status == :newcomer and @links[name].change_from(before) > 0 {
+      is_calm and not has_rescue
+    }
+  }
+
+  // Except in a rescue, a link that met its target would still meet it if all of its interference
+  // came from whichever link rose most.
+  claim every name, before in links {
+    if not has_rescue and spare_ratio(before, @links[name]) is some(spare) {
+      spare >= 0 and every other, link in links { @links[other].change_from(link) <= spare }
+    }
+  }
+
+  // The headroom that a link carries over, in case it isn't measured, assumes that same worst case.
+  claim every name, before in links {
+    if @links[name].protection is :assured(left) {
+      spare_ratio(before, @links[name]) is some(spare)
+        and left <= spare
+        and every other, link in links {
+          left <= spare - @links[other].change_from(link)
+            and (link.is_on_air() or not @links[other].is_on_air())
+        }
+    }
+  }
+
   @round += 1
   watch_progress(edit @links, @settings)
   leaving = planning.withdrawals(@links, @settings)
@@ -236,9 +268,11 @@ fn carry_out(
   claim every name, before in old links { links[name].follows(before) }
   claim every name, before in old links {
     if leaving.has(name) {
-      links[name].status is :withdrawn(_) and any each in result.1 { each.name == name }
+      links[name].status is :withdrawn(_)
+        and links[name].change_from(before) <= 0
+        and any each in result.1 { each.name == name }
     } else {
-      links[name].obeys(plan, before, settings)
+      links[name].obeys(plan, before, settings) and links[name].keeps_within(plan, before, settings)
     }
   }
 
@@ -287,4 +321,17 @@ spec fn others_are_unchanged(before: Map<Text, Link>, after: Map<Text, Link>, na
   every other: Text {
     other == name or identical(after.get(other), before.get(other))
   }
+}
+
+// How far above its target a protected link would be after a round, if its interference stayed as
+// it was. A link is protected from the round that admits it.
+spec fn spare_ratio(before: Link, after: Link) -> Gain? {
+  if before.protection is :assured(headroom) { return headroom + after.change_from(before) }
+  if before.status == :newcomer
+      and after.status == :established
+      and before.measured is some(ratio) {
+    return ratio - before.target + after.change_from(before)
+  }
+
+  none
 }

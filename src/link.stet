@@ -68,6 +68,9 @@ pub fn Link.new(take ladder: Ladder, target: Decibels) -> Link {
 pub fn Link.is_on_air(self) -> Bool { @status is :newcomer | :established }
 
 pub fn Link.power(self) -> Decibels? {
+  claim (result is none) == (@status is :waiting | :withdrawn(_))
+  claim if result is some(power) { power == @ladder.levels[@ladder.rung] }
+
   if @is_on_air() { @ladder.power() } else { none }
 }
 
@@ -174,6 +177,7 @@ fn Link.next_protection(self, change: Gain, settings: Settings, plan: Plan) -> P
 // Moves the link on to the next round.
 pub fn Link.advance(edit self, settings: Settings, plan: Plan) {
   claim @follows(old self) and @obeys(plan, old self, settings)
+  claim @keeps_within(plan, old self, settings)
 
   rung = @next_rung(settings.margin, plan)
   protection = @next_protection(@ladder.gain_to(rung), settings, plan)
@@ -198,7 +202,7 @@ pub fn Link.advance(edit self, settings: Settings, plan: Plan) {
 // The rest is drawn at random, so that links that withdraw together don't come back together.
 pub fn Link.withdraw(edit self, settings: Settings, round: Int, edit rng: Rng) -> Int {
   claim @status == :withdrawn(result) and round < result <= round + settings.longest_rest
-  claim @follows(old self)
+  claim @follows(old self) and @change_from(old self) <= 0
 
   doubled = if @rest_limit is some(last) { 2 * last } else { settings.first_rest }
   rest_limit = min(doubled, settings.longest_rest)
@@ -238,5 +242,29 @@ pub spec fn Link.obeys(self, plan: Plan, before: Link, settings: Settings) -> Bo
     @status == :newcomer
   } else {
     @status == before.status
+  }
+}
+
+pub spec fn Link.change_from(self, before: Link) -> Gain { @ladder.power() - before.ladder.power() }
+
+// The link rises by no more than the limit. If it could bear that limit it still can, and the
+// headroom that it carries into the next round allows for it.
+pub spec fn Link.keeps_within(self, plan: Plan, before: Link, settings: Settings) -> Bool {
+  change = @change_from(before)
+  change <= plan.limit
+    and (before.status != :newcomer or plan.is_calm or change == 0)
+    and if before.headroom(settings, plan.is_calm) is some(headroom) {
+      (not before.can_bear(plan.limit, settings, plan.is_calm) or plan.limit <= headroom + change)
+        and if @protection is :assured(left) {
+          not plan.has_start and left <= headroom + change - plan.limit
+        }
+    } else {
+      @protection is not :assured(_)
+    }
+}
+
+pub spec fn Link.can_bear(self, limit: Limit, settings: Settings, is_calm: Bool) -> Bool {
+  if @headroom(settings, is_calm) is some(headroom) {
+    limit <= headroom + @rise(settings.margin, is_calm, limit)
   }
 }

@@ -65,6 +65,10 @@ fn worst_first(links: Map<Text, Link>, matches: fn(Link) -> Bool) -> List<Text> 
 // Nobody rises in a round that has a withdrawal, since the power may no longer be needed.
 pub fn plan(links: Map<Text, Link>, settings: Settings, round: Int, has_withdrawal: Bool) -> Plan {
   claim result.round == round and result.is_calm == is_calm_among(links)
+  claim every _, link in links { result.has_start or not link.starts(result.is_calm, round) }
+  claim if every _, link in links { not link.needs_rescue() } {
+    every _, link in links { link.can_bear(result.limit, settings, result.is_calm) }
+  }
 
   is_calm = is_calm_among(links)
   limit = if has_withdrawal { 0 } else { safe_limit(links, settings, is_calm) }
@@ -76,6 +80,10 @@ pub fn plan(links: Map<Text, Link>, settings: Settings, round: Int, has_withdraw
 // rises by which those links keep up, so it's lowered until it's consistent. A link that's already
 // below its target may rise in any case, or one with no headroom could keep it there.
 fn safe_limit(links: Map<Text, Link>, settings: Settings, is_calm: Bool) -> Limit {
+  claim if every _, link in links { not link.needs_rescue() } {
+    every _, link in links { link.can_bear(result, settings, is_calm) }
+  }
+
   margin = settings.margin
   rescue = widest_rescue(links, margin)
   var limit: Limit = margin
@@ -90,6 +98,8 @@ fn safe_limit(links: Map<Text, Link>, settings: Settings, is_calm: Bool) -> Limi
 }
 
 fn widest_rescue(links: Map<Text, Link>, margin: Rise) -> Limit {
+  claim result == 0 or any _, link in links { link.needs_rescue() }
+
   var widest: Limit = 0
   for _, link in links {
     if link.needs_rescue() { widest = max(widest, link.rise(margin, false, margin)) }
@@ -107,6 +117,12 @@ fn widest_rise(links: Map<Text, Link>, margin: Rise, is_calm: Bool, limit: Limit
 // How much more interference all the protected links can take, up to the limit, once they've made
 // their own rises.
 fn bearable_rise(links: Map<Text, Link>, settings: Settings, is_calm: Bool, limit: Limit) -> Limit {
+  claim every _, link in links {
+    if link.headroom(settings, is_calm) is some(headroom) {
+      result <= headroom + link.rise(settings.margin, is_calm, limit)
+    }
+  }
+
   var bearable = limit
   for _, link in links {
     headroom = link.headroom(settings, is_calm) else continue
