@@ -107,6 +107,17 @@ pub fn Link.watch_progress(edit self, settings: Settings) {
 
 pub fn Link.has_stalled(self, patience: Rounds) -> Bool { @watch.has_stalled(patience) }
 
+// Whether the link is established, and needs the newcomers to go. Either it can't get back to its
+// target by itself, or it's about to lose its protection for going unmeasured, which may be because
+// a newcomer has drowned it altogether.
+pub fn Link.is_in_distress(self, patience: Rounds) -> Bool {
+  if @measured is none {
+    return @protection == :at_risk and @unmeasured_rounds + 1 >= patience
+  }
+
+  @needs_rescue() and (@ladder.is_at_top() or @has_stalled(patience))
+}
+
 // How far the link is below its target. A link that wasn't measured goes by its earlier progress,
 // and one that has never been heard is taken to have no signal.
 pub fn Link.shortfall(self) -> Gain { @target - (@measured else @watch.mark else -10_000) }

@@ -2,7 +2,7 @@
 
 import ./decibels { Rise }
 import ./link { Limit, Link, Plan }
-import ./settings { Rounds, Settings }
+import ./settings { Settings }
 
 pub fn is_calm_among(links: Map<Text, Link>) -> Bool {
   claim result == every _, link in links { link.protection != :at_risk }
@@ -26,7 +26,7 @@ pub fn withdrawals(links: Map<Text, Link>, settings: Settings) -> Set<Text> {
     return Set.of(stalled.first_items(1))
   }
 
-  if links.any((_, link) => is_in_distress(link, patience)) {
+  if links.any((_, link) => link.is_in_distress(patience)) {
     return Set.of(worst_first(links, link => link.status == :newcomer))
   }
 
@@ -40,11 +40,6 @@ pub fn withdrawals(links: Map<Text, Link>, settings: Settings) -> Set<Text> {
   })
 
   Set.of(stalled.first_items(stalled.size.ceil_div(2)))
-}
-
-// Whether an established link is below its target, and can't get back by itself.
-fn is_in_distress(link: Link, patience: Rounds) -> Bool {
-  link.needs_rescue() and (link.ladder.is_at_top() or link.has_stalled(patience))
 }
 
 // Names the links that match, starting with the furthest below its target. In a tie, the last to

@@ -103,3 +103,14 @@ test "rests double up to the longest, and start over once a link is admitted" (s
   expect step(edit control, [("a", 13)]).admitted == ["a"]
   expect 4 <= next_rest(edit control) <= 8
 }
+
+test "a newcomer that deafens an established link altogether withdraws, and isn't admitted" {
+  var control = with_newcomers(["old"], ["new"])
+  (count, round) = until_withdrawal(edit control, [("new", 30)])
+  expect withdrawn_names(round) == ["new"] and not round.withdrawn[0].was_established
+  expect count == 9  // The first of its ten unmeasured rounds was before the newcomer's start.
+
+  // If the link stays unheard, the newcomer wasn't the cause.
+  while control.advance().powers["new"] is none {}
+  expect step(edit control, [("new", 30)]).admitted == ["new"]
+}
