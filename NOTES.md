@@ -10,6 +10,18 @@
 2. A newcomer starts at its lowest level, and rises by at most one level in a round.
 3. A link with no fresh measurement never raises its power.
 4. No established link is withdrawn while a newcomer is on the air.
-5. Easing a newcomer up never takes an established link below its target.
+5. Easing a newcomer up never takes an established link below its target, as long as that link is being measured.
 6. A newcomer is admitted only if it meets its target, and always if it has its margin too and no established link is at risk. An established link that meets its target is never withdrawn.
 7. A link that can't fit doesn't keep trying for ever. It's withdrawn for a stated time, and stays silent until then.
+
+## Other rules that a user would notice
+- Nobody rises in a round in which a link withdraws, and the links that stay get their whole patience again.
+- All the newcomers withdraw at once if an established link is measured below its target at its highest level, or is at risk and has gone unmeasured for `patience` rounds.
+- An established link is never withdrawn for going unmeasured. After `patience` such rounds it keeps its power, but no longer holds the others back.
+- A newcomer's rounds count toward a stall even when it's unmeasured or held back.
+- A fade of more than the margin starts a climbing link's count toward a stall again.
+- A link keeps spare power that this round's rises could use up, so with noisy measurements powers sit above the lowest that would do.
+- Among stalled links that are equally far below their targets, the last to join withdraws first.
+- Admission sets a link's rest back to `first_rest`.
+- If a link reports twice in a round, the last report counts.
+- Conversions from floats round down. No signal counts as -10,000 dB, and no interference as 10,000 dB.

@@ -1,3 +1,75 @@
 # loudenough
 
-Adjusts the power of transmitters that interfere with one another until each just meets its quality target, easing newcomers in and withdrawing those that can't fit.
+Adjusts the power of transmitters that interfere with one another until each just meets its quality target, easing newcomers in and withdrawing those that can't fit. You report each link's measured ratio of signal to interference, and it returns power levels, admissions and timed withdrawals. It needs to know nothing about the paths between the links, reads no clock, and does no input or output.
+
+## Using it
+Add the package with `stet add PATH/TO/THIS/FOLDER radio/loudenough`, and make one controller for the links that share a space.
+
+```stet
+import radio/loudenough { Controller, Settings }
+
+fn main() {
+  var control = Controller.new(Settings { margin: 3, must_have_margin: true })
+  control.join("beacon", levels: [-12, -9, -6, -3, 0, 3], target: 10)
+
+  for _ in 0..5 {
+    round = control.advance()
+    for name in round.admitted { Console.print("{name} is admitted") }
+    for name, power in round.powers {
+      level = power else continue  // A link with no power has to be silent.
+      Console.print("{name} sends at {level} dBm")
+
+      // Set that power, and measure. This pretends that the ratio is the power plus 17 dB.
+      _ = control.report(name, round.number, level + 17)
+    }
+  }
+}
+```
+The beacon climbs from -12 to -3 dBm, is admitted, and stays there. demo/main.stet is a longer program, with four radios in a simulated hall. Build it with `stet build demo/main.stet`.
+
+| Call | What it does |
+|-|-|
+| `join(name, levels, target)` | Adds a link, which stays silent until a round gives it a power. No two neighboring levels may be further apart than the margin. |
+| `advance()` | Decides the next round, and returns its `number`, `powers`, `admitted` and `withdrawn`. |
+| `report(name, round, ratio)` | Records a measurement. It's *fresh* only if it was taken at the latest round's powers, so make rounds long enough to measure. Returns false if it's late or the link is silent. |
+| `status(name)` | Returns `:waiting`, `:newcomer`, `:established` or `:withdrawn(retry_round)`. |
+| `leave(name)` | Forgets a link. |
+
+Powers and ratios are `Decibels`, with two decimal places. `from_float` converts a float in decibels, and `from_ratio` a plain ratio, or a power in milliwatts. Time is counted in rounds.
+
+## How it decides
+- **An established link** is scaled toward the lowest level that gives it its target plus the margin, by at most the margin in a round.
+- **A newcomer** starts at its lowest level and rises one level a round, until it has its target and margin and is admitted.
+- **Rises are limited** to what every established link could bear in the worst case. So a link at its highest level with less than a step to spare holds back every newcomer, however distant.
+- **An established link is *at risk*** if it was last measured below its target, or may have fallen below it since, until it has gone unmeasured for `patience` rounds. Newcomers then don't start, rise or get admitted. A link that's measured below its target is *rescued*: it rises whatever the others can bear.
+- **When newcomers stall,** the worse half of them withdraw. When an established link stalls, all the newcomers do. Only when there are none does an established link withdraw, the furthest below its target first. A withdrawn link comes back by itself as a newcomer.
+
+| Setting | Default | Meaning |
+|-|-|-|
+| `margin` | none | How far above its target a link aims, in dB. It should also cover the noise in your measurements. |
+| `must_have_margin` | false | If false, a newcomer that meets its bare target and can get no further is admitted. Set it if measurements are noisy or paths fade. |
+| `patience`, `least_progress` | 10, 0.5 | A link has stalled if its ratio gains less than `least_progress` dB in `patience` rounds. Allow for very fine steps, rare reports, and low levels that a receiver can't tell apart. |
+| `first_rest`, `longest_rest` | 40, 1280 | A withdrawal lasts between half and all of a limit, which starts at `first_rest` rounds and doubles with each failure up to `longest_rest`. |
+| `seed` | 0 | Decides the lengths of rests. |
+
+Nothing can predict what a link's lowest level will do to the others, so a start can take an established link below its target until it's rescued or the newcomer withdraws. Give links as low a lowest level as you can.
+
+A round takes about 0.1 ms for 1,000 links, and 40 ms for 100,000.
+
+## What's proved
+For any levels, settings and measurements:
+- A link's power is always one of the levels that it joined with, or it's silent.
+- A newcomer starts at its lowest level, and rises by at most one level in a round.
+- A link on the air with no fresh measurement keeps its power or falls silent. A late measurement changes nothing, and none is fresh for two rounds.
+- An established link is withdrawn only if it was just measured below its target, and no newcomer is on the air.
+- A newcomer is admitted only on a fresh measurement that meets its target. It always is if it has its margin too and no link is at risk.
+- Unless a link is being rescued, no link that's on the air rises by more than a protected link has to spare, after that link's own change. A newcomer never rises during a rescue. A link is *protected* if it's established, isn't at risk, and hasn't gone unmeasured for `patience` rounds, and what it has to spare allows for every change of power since it was measured.
+- A link that's silenced is listed with a retry round, at most `longest_rest` away. It stays silent until then, and is back in the first round from then on in which no link is at risk.
+
+## What's only tested
+- That links get anywhere. In simulated rooms with steady paths, links that all fit with their margins are all admitted, and settle on exactly the lowest powers that a separate search finds.
+- That the limit on rises keeps true ratios at their targets, in simulated rooms where a fifth of the reports are lost. It assumes that paths hold still between a measurement and the next.
+- When a stall is noticed, which of the stalled links withdraw, how rests grow, and when an unmeasured link's protection ends.
+- Which levels and names `join` refuses, and the conversions from floats.
+
+It hasn't been tried on real radios.
