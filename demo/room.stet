@@ -11,10 +11,13 @@ pub data Pair { transmitter: Point, receiver: Point, fade: F64 = 0.0 }
 // Powers are in dBm, and so is the noise at each receiver.
 pub data Room { pairs: Map<Text, Pair> = Map(), noise: F64 = -90.0 }
 
-// Returns a link's ratio of signal to interference and noise, or none if it's silent.
+// Returns a link's ratio of signal to interference and noise, or none if it isn't on the air.
 pub fn Room.measure(self, name: Str, powers: Map<Text, Decibels?>) -> Decibels? {
+  require powers.all((other, _) => @pairs.has(other))
+
+  own_power = try (try powers.get(name))
   pair = @pairs[name]
-  signal = received(F64(try powers[name]) - pair.fade, pair.transmitter, pair.receiver)
+  signal = received(F64(own_power) - pair.fade, pair.transmitter, pair.receiver)
   var interference = milliwatts(@noise)
   for other, power in powers {
     if other != name and power is some(level) {

@@ -42,9 +42,7 @@ fn uneven_levels(edit rng: Rng) -> List<Decibels> {
   levels
 }
 
-fn Trial.ratio(self, name: Str) -> Decibels? {
-  if @last.powers.has(name) { @room.measure(name, @last.powers) } else { none }
-}
+fn Trial.ratio(self, name: Str) -> Decibels? { @room.measure(name, @last.powers) }
 
 fn Trial.established(self) -> List<Text> {
   @levels.keys().filter(name => @control.status(name) == :established)
@@ -218,3 +216,5 @@ test "two links that hear only each other don't trade places for ever" {
 
   expect round.powers["a"] == round.powers["b"]
 }
+
+test "a link that the round doesn't name has no ratio" { expect Room {}.measure("", Map()) is none }
