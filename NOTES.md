@@ -16,6 +16,7 @@
 
 ## Other rules that a user would notice
 - Nobody rises in a round in which a link withdraws, and the links that stay get their whole patience again.
+- A link that makes no progress waits for only as many more withdrawals as there were other links left on the air at the first. That's its *last chance*: it gets no more patience, and goes at its next stall even if others are worse.
 - All the newcomers withdraw at once if an established link is measured below its target at its highest level, or is at risk and has gone unmeasured for `patience` rounds.
 - An established link is never withdrawn for going unmeasured. After `patience` such rounds it keeps its power, but no longer holds the others back.
 - A newcomer's rounds count toward a stall even when it's unmeasured or held back.

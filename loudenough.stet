@@ -244,7 +244,7 @@ pub fn Controller.advance(edit self) -> Round {
   @round += 1
   watch_progress(edit @links, @settings)
   leaving = planning.withdrawals(@links, @settings)
-  plan = planning.plan(@links, @settings, @round, not leaving.is_empty())
+  plan = planning.plan(@links, @settings, @round, leaving)
   (admitted, withdrawn) = carry_out(edit @links, plan, leaving, @settings, edit @rng)
   Round { number: @round, powers: @powers(), admitted, withdrawn }
 }

@@ -36,7 +36,10 @@ pub data Plan {
 
   // A link comes on the air, which adds an amount of interference that nobody can predict.
   has_start: Bool,
-  has_withdrawal: Bool,
+
+  // Of the links that were on the air, how many withdraw and how many stay.
+  leaving: Size,
+  staying: Size,
 }
 
 pub type Link {
@@ -106,6 +109,8 @@ pub fn Link.watch_progress(edit self, settings: Settings) {
 }
 
 pub fn Link.has_stalled(self, patience: Rounds) -> Bool { @watch.has_stalled(patience) }
+
+pub fn Link.is_on_last_chance(self) -> Bool { @watch.is_on_last_chance() }
 
 // Whether the link is established, and needs the newcomers to go. Either it can't get back to its
 // target by itself, or it's about to lose its protection for going unmeasured, which may be because
@@ -198,12 +203,11 @@ pub fn Link.advance(edit self, settings: Settings, plan: Plan) {
     @rest_limit = none
   } else if @starts(plan.is_calm, plan.round) {
     @status = :newcomer
+  } else if plan.leaving > 0 and @is_on_air() {
+    @watch.extend_patience(plan.leaving, plan.staying)
   }
 
   @ladder.move_to(rung)
-
-  // Those that stay get time to show whether a withdrawal has helped them.
-  if plan.has_withdrawal { @watch.extend_patience() }
   if @measured is none { @unmeasured_rounds += 1 }
   @protection = if @unmeasured_rounds < settings.patience { protection } else { :unprotected }
   @measured = none

@@ -23,7 +23,7 @@ pub fn withdrawals(links: Map<Text, Link>, settings: Settings) -> Set<Text> {
   if not links.any((_, link) => link.status == :newcomer) {
     // One at a time, since that may be enough to save the others.
     stalled = worst_first(links, link => link.needs_rescue() and link.has_stalled(patience))
-    return Set.of(stalled.first_items(1))
+    return choose_among(links, stalled, 1)
   }
 
   if links.any((_, link) => link.is_in_distress(patience)) {
@@ -39,7 +39,16 @@ pub fn withdrawals(links: Map<Text, Link>, settings: Settings) -> Set<Text> {
       and not link.earns_admission(settings, is_calm)
   })
 
-  Set.of(stalled.first_items(stalled.size.ceil_div(2)))
+  choose_among(links, stalled, stalled.size.ceil_div(2))
+}
+
+// Returns that many of the first stalled links, and any other that has had its last chance.
+fn choose_among(links: Map<Text, Link>, stalled: [Text], count: Size) -> Set<Text> {
+  proved require every name in stalled { links.has(name) }
+
+  var chosen = Set.of(stalled.first_items(count))
+  chosen.extend(stalled.filter(name => links[name].is_on_last_chance()))
+  chosen
 }
 
 // Names the links that match, starting with the furthest below its target. In a tie, the last to
@@ -58,7 +67,7 @@ fn worst_first(links: Map<Text, Link>, matches: fn(Link) -> Bool) -> List<Text> 
 }
 
 // Nobody rises in a round that has a withdrawal, since the power may no longer be needed.
-pub fn plan(links: Map<Text, Link>, settings: Settings, round: Int, has_withdrawal: Bool) -> Plan {
+pub fn plan(links: Map<Text, Link>, settings: Settings, round: Int, leaving: Set<Text>) -> Plan {
   claim result.round == round and result.is_calm == is_calm_among(links)
   claim every _, link in links { result.has_start or not link.starts(result.is_calm, round) }
   claim if every _, link in links { not link.needs_rescue() } {
@@ -66,9 +75,10 @@ pub fn plan(links: Map<Text, Link>, settings: Settings, round: Int, has_withdraw
   }
 
   is_calm = is_calm_among(links)
-  limit = if has_withdrawal { 0 } else { safe_limit(links, settings, is_calm) }
+  limit = if leaving.is_empty() { safe_limit(links, settings, is_calm) } else { 0 }
   has_start = links.any((_, link) => link.starts(is_calm, round))
-  Plan { round, is_calm, limit, has_start, has_withdrawal }
+  staying = links.count((name, link) => link.is_on_air() and not leaving.has(name))
+  Plan { round, is_calm, limit, has_start, leaving: leaving.size, staying }
 }
 
 // Returns the widest rise that every protected link can bear. A lower limit also holds back the

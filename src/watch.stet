@@ -3,14 +3,21 @@
 import ./decibels { Decibels }
 import ./settings { Rounds, Settings }
 
-// The mark is the ratio to beat, and the rung is where the link was when it set that mark.
-pub type Watch { pub readonly mark: Decibels?, rung: Size, idle_rounds: Size }
+pub type Watch {
+  // The ratio to beat, and where the link was when it set that mark.
+  pub readonly mark: Decibels? = none,
+  rung: Size = 0,
+  idle_rounds: Size = 0,
 
-pub fn Watch.new() -> Watch { Watch { mark: none, rung: 0, idle_rounds: 0 } }
+  // How many more withdrawals the link may wait for, or none if there's been none since its mark.
+  rivals: Size? = none,
+}
+
+pub fn Watch.new() -> Watch { Watch {} }
 
 pub fn Watch.observe(edit self, measured: Decibels?, rung: Size, settings: Settings) {
   if measured is some(ratio) and @is_new_mark(ratio, rung, settings) {
-    self = Watch { mark: ratio, rung, idle_rounds: 0 }
+    self = Watch { mark: ratio, rung }
   } else {
     @idle_rounds += 1
   }
@@ -26,4 +33,13 @@ fn Watch.is_new_mark(self, ratio: Decibels, rung: Size, settings: Settings) -> B
 
 pub fn Watch.has_stalled(self, patience: Rounds) -> Bool { @idle_rounds >= patience }
 
-pub fn Watch.extend_patience(edit self) { @idle_rounds = 0 }
+pub fn Watch.is_on_last_chance(self) -> Bool { @rivals == 0 }
+
+// Gives a link that stays some time to show whether a withdrawal has helped it. It can wait for
+// each of the links that were on the air with it, and no more, or worse links that kept coming back
+// would put off its own withdrawal for ever.
+pub fn Watch.extend_patience(edit self, leaving: Size, staying: Size) {
+  if @is_on_last_chance() { return }
+  @idle_rounds = 0
+  @rivals = max(if @rivals is some(rivals) { rivals - leaving } else { staying - 1 }, 0)
+}

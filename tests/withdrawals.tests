@@ -35,6 +35,13 @@ test "a newcomer that stalls at its bare target is admitted" {
   expect round.admitted == ["a"] and round.withdrawn.is_empty()
 }
 
+test "a newcomer that stalls at its bare target is admitted even as another withdraws" {
+  var control = with_newcomers([], ["a", "b"])
+  round = until_withdrawal(edit control, [("a", 10), ("b", 0)]).1
+  expect round.admitted == ["a"] and control.status("a") == :established
+  expect withdrawn_names(round) == ["b"]
+}
+
 test "the worse half of the stalled newcomers goes, and the rest get more time" {
   var control = with_newcomers([], ["a", "b", "c", "d"])
   first = until_withdrawal(edit control, [("a", 1), ("b", 5), ("c", 4)]).1
