@@ -190,6 +190,35 @@ pub fn Controller.advance(edit self) -> Round {
       }
   }
 
+  // With `must_have_margin`, nothing less will do. Without it, the bare target is enough for a
+  // newcomer that's at its highest level.
+  claim every name, before in links {
+    if is_calm and before.status == :newcomer and before.measured is some(ratio) {
+      if @settings.must_have_margin {
+        result.admitted.has(name) == (ratio >= before.target + @settings.margin)
+      } else if before.ladder.is_at_top() {
+        result.admitted.has(name) == (ratio >= before.target)
+      }
+    }
+  }
+
+  // The lists name no link twice, and none that wasn't on the air.
+  claim result.admitted.all_distinct(name => name)
+  claim every name in result.admitted { links.has(name) }
+  claim result.withdrawn.all_distinct(each => each.name)
+  claim every each in result.withdrawn {
+    links.has(each.name)
+      and links[each.name].is_on_air()
+      and each.was_established == (links[each.name].status == :established)
+  }
+
+  // A link that has joined comes on the air as soon as no link is at risk.
+  claim every name, before in links {
+    if before.status == :waiting {
+      @links[name].status == if is_calm { :newcomer } else { :waiting }
+    }
+  }
+
   // Every link that falls silent is told when it may retry, and comes back no sooner. After that,
   // only a link that's at risk keeps it waiting.
   claim every name, before in links {
@@ -280,8 +309,12 @@ fn carry_out(
     result.0.has(name) == (not leaving.has(name) and before.earns_admission(settings, plan.is_calm))
   }
 
+  claim result.0.all_distinct(name => name) and result.1.all_distinct(each => each.name)
+  claim every name in result.0 { links.has(name) }
   claim every each in result.1 {
     links.has(each.name)
+      and leaving.has(each.name)
+      and each.was_established == ((old links)[each.name].status == :established)
       and links[each.name].status == :withdrawn(each.retry_round)
       and plan.round < each.retry_round <= plan.round + settings.longest_rest
   }
