@@ -13,6 +13,7 @@ import ./src/decibels
 import ./src/ladder { Ladder }
 import ./src/link { Link, Plan }
 import ./src/planning
+import ./src/rules
 import ./src/settings
 
 pub type Decibels = decibels.Decibels
@@ -131,7 +132,7 @@ pub fn Controller.advance(edit self) -> Round {
   spec links = old @links
 
   // The result gives every link's power, and no measurement is used twice.
-  claim result.number == @round and @round == old @round + 1
+  claim result.number == @round and @round == old @round + 1 and @settings == old @settings
   claim every name: Text {
     @links.has(name) == links.has(name) and result.powers.has(name) == links.has(name)
   }
@@ -172,6 +173,26 @@ pub fn Controller.advance(edit self) -> Round {
       before.measured is some(ratio) and ratio < before.target and every other, link in links {
         link.status != :newcomer and @links[other].status != :newcomer
       }
+    }
+  }
+
+  // A newcomer withdraws only if it has stalled, or an established link needs room, and then they
+  // all do. An established link withdraws only if it has stalled.
+  spec is_crowded = any _, link in links { rules.needs_room(link, old @settings) }
+
+  claim every name, before in links {
+    if before.status == :newcomer and is_crowded {
+      result.powers[name] is none
+    } else if before.is_on_air() and result.powers[name] is none {
+      rules.stalls(before, @settings)
+    }
+  }
+
+  // A stall is counted from the link's start, admission or last progress. A withdrawal gives the
+  // links that stay their whole patience again, unless they're on their last chance.
+  claim every name, before in links {
+    if result.powers[name] is not none {
+      rules.is_counted(before, @links[name], @settings, not result.withdrawn.is_empty())
     }
   }
 
@@ -272,15 +293,25 @@ pub fn Controller.advance(edit self) -> Round {
 
   @round += 1
   watch_progress(edit @links, @settings)
+  spec watched = @links
   leaving = planning.withdrawals(@links, @settings)
   plan = planning.plan(@links, @settings, @round, leaving)
   (admitted, withdrawn) = carry_out(edit @links, plan, leaving, @settings, edit @rng)
+  prove withdrawn.is_empty() == (plan.leaving == 0)
+  prove every name, before in links {
+    if not leaving.has(name) {
+      rules.is_counted(before, @links[name], @settings, plan.leaving > 0)
+    }
+  } by {
+    link.stall_is_counted(before, watched[name], @links[name], @settings, plan)
+  }
+
   Round { number: @round, powers: @powers(), admitted, withdrawn }
 }
 
 fn watch_progress(edit links: Map<Text, Link>, settings: Settings) {
   claim every name: Text { links.has(name) == (old links).has(name) }
-  claim every name, before in old links { links[name].is_same_but_for_watch(before) }
+  claim every name, before in old links { links[name].is_watched_from(before, settings) }
 
   for _, edit each in links { each.watch_progress(settings) }
 }
@@ -306,11 +337,16 @@ fn carry_out(
   }
 
   claim every name, before in old links {
+    leaving.has(name) or links[name].keeps_watch(plan, before)
+  }
+
+  claim every name, before in old links {
     result.0.has(name) == (not leaving.has(name) and before.earns_admission(settings, plan.is_calm))
   }
 
   claim result.0.all_distinct(name => name) and result.1.all_distinct(each => each.name)
   claim every name in result.0 { links.has(name) }
+  claim if every name in leaving { links.has(name) } { result.1.is_empty() == leaving.is_empty() }
   claim every each in result.1 {
     links.has(each.name)
       and leaving.has(each.name)

@@ -7,6 +7,7 @@
 import random { Rng }
 import ./decibels { Decibels, Gain, Rise }
 import ./ladder { Ladder }
+import ./rules
 import ./settings { Rounds, Settings }
 import ./watch { Watch }
 
@@ -50,13 +51,13 @@ pub type Link {
   // The ratio that was measured at this round's powers, if any was.
   pub readonly measured: Decibels? = none,
   pub readonly protection: Protection = :unprotected,
-  unmeasured_rounds: Size = 0,
-  watch: Watch = Watch.new(),
+  pub readonly unmeasured_rounds: Size = 0,
+  pub readonly watch: Watch = Watch.new(),
 
   // The most that its last rest could have been, if it has withdrawn since it was last admitted.
   rest_limit: Rounds? = none,
 }
-  claim @is_on_air() or (@ladder.rung == 0 and @measured is none)
+  claim @is_on_air() or (@ladder.rung == 0 and @measured is none and @watch == Watch.new())
   claim @status == :established or @protection == :unprotected
   claim if @status == :established and @measured is some(ratio) {
     @protection == protection_with(ratio - @target)
@@ -99,7 +100,7 @@ pub fn Link.needs_rescue(self) -> Bool {
 // Counts the round that's ending toward a stall. A newcomer's unmeasured rounds count, since it may
 // be too weak to be heard at all. An established link's don't, since it may be working well.
 pub fn Link.watch_progress(edit self, settings: Settings) {
-  claim @is_same_but_for_watch(old self)
+  claim @is_watched_from(old self, settings)
 
   if @status == :newcomer or @needs_rescue() {
     @watch.observe(@measured, @ladder.rung, settings)
@@ -193,7 +194,7 @@ fn Link.next_protection(self, change: Gain, settings: Settings, plan: Plan) -> P
 // Moves the link on to the next round.
 pub fn Link.advance(edit self, settings: Settings, plan: Plan) {
   claim @follows(old self) and @obeys(plan, old self, settings)
-  claim @keeps_within(plan, old self, settings)
+  claim @keeps_within(plan, old self, settings) and @keeps_watch(plan, old self)
 
   rung = @next_rung(settings.margin, plan)
   protection = @next_protection(@ladder.gain_to(rung), settings, plan)
@@ -230,13 +231,39 @@ pub fn Link.withdraw(edit self, settings: Settings, round: Int, edit rng: Rng) -
 }
 
 pub spec fn Link.is_same_but_for_reports(self, other: Link) -> Bool {
+  @has_same_place(other) and @watch == other.watch
+}
+
+spec fn Link.has_same_place(self, other: Link) -> Bool {
   identical(@ladder, other.ladder) and @target == other.target and @status == other.status
 }
 
-pub spec fn Link.is_same_but_for_watch(self, other: Link) -> Bool {
-  @is_same_but_for_reports(other)
-    and @measured == other.measured
-    and @protection == other.protection
+// The round that's ending has been counted toward a stall, and nothing else has changed.
+pub spec fn Link.is_watched_from(self, before: Link, settings: Settings) -> Bool {
+  @has_same_place(before)
+    and @measured == before.measured
+    and @protection == before.protection
+    and @unmeasured_rounds == before.unmeasured_rounds
+    and if rules.is_idle(before, settings) {
+      @watch.is_one_round_after(before.watch)
+    } else if rules.is_trying(before) {
+      @watch.mark == @measured and @watch.rung == @ladder.rung and @watch.is_fresh()
+    } else {
+      @watch == if @measured is none { before.watch } else { Watch.new() }
+    }
+}
+
+// A link that hasn't withdrawn keeps its watch, apart from the patience that it gets back when
+// others do. A change of status starts a new one.
+pub spec fn Link.keeps_watch(self, plan: Plan, before: Link) -> Bool {
+  opaque
+
+  if @status != before.status { return @watch == Watch.new() }
+  if plan.leaving == 0 or before.watch.rivals == 0 or not @is_on_air() {
+    return @watch == before.watch
+  }
+
+  @watch.mark == before.watch.mark and @watch.rung == before.watch.rung and @watch.idle_rounds == 0
 }
 
 // What holds of every link from one round to the next, whatever the plan.
@@ -282,4 +309,16 @@ pub spec fn Link.can_bear(self, limit: Limit, settings: Settings, is_calm: Bool)
   if @headroom(settings, is_calm) is some(headroom) {
     limit <= headroom + @rise(settings.margin, is_calm, limit)
   }
+}
+
+pub proof fn stall_is_counted(
+  before: Link,
+  watched: Link,
+  after: Link,
+  settings: Settings,
+  plan: Plan,
+) {
+  require watched.is_watched_from(before, settings), after.keeps_watch(plan, watched)
+
+  claim rules.is_counted(before, after, settings, plan.leaving > 0)
 }

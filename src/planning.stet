@@ -19,6 +19,19 @@ pub fn withdrawals(links: Map<Text, Link>, settings: Settings) -> Set<Text> {
     }
   }
 
+  // A link withdraws only if it has stalled, or to make room for an established one.
+  spec has_newcomer = any _, link in links { link.status == :newcomer }
+  spec has_distress = any _, link in links { link.is_in_distress(settings.patience) }
+
+  claim every name in result { links.has(name) }
+  claim every name, link in links {
+    if has_newcomer and has_distress {
+      result.has(name) == (link.status == :newcomer)
+    } else {
+      link.has_stalled(settings.patience) or not result.has(name)
+    }
+  }
+
   patience = settings.patience
   if not links.any((_, link) => link.status == :newcomer) {
     // One at a time, since that may be enough to save the others.
@@ -55,6 +68,7 @@ fn choose_among(links: Map<Text, Link>, stalled: [Text], count: Size) -> Set<Tex
 // join comes first.
 fn worst_first(links: Map<Text, Link>, matches: fn(Link) -> Bool) -> List<Text> {
   claim every name in result { links.has(name) and matches(links[name]) }
+  claim every name, link in links { result.has(name) or not matches(link) }
 
   var names = List<Text>()
   for name, link in links {
@@ -69,6 +83,7 @@ fn worst_first(links: Map<Text, Link>, matches: fn(Link) -> Bool) -> List<Text> 
 // Nobody rises in a round that has a withdrawal, since the power may no longer be needed.
 pub fn plan(links: Map<Text, Link>, settings: Settings, round: Int, leaving: Set<Text>) -> Plan {
   claim result.round == round and result.is_calm == is_calm_among(links)
+  claim result.leaving == leaving.size
   claim every _, link in links { result.has_start or not link.starts(result.is_calm, round) }
   claim if every _, link in links { not link.needs_rescue() } {
     every _, link in links { link.can_bear(result.limit, settings, result.is_calm) }

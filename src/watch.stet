@@ -6,11 +6,11 @@ import ./settings { Rounds, Settings }
 pub type Watch {
   // The ratio to beat, and where the link was when it set that mark.
   pub readonly mark: Decibels? = none,
-  rung: Size = 0,
-  idle_rounds: Size = 0,
+  pub readonly rung: Size = 0,
+  pub readonly idle_rounds: Size = 0,
 
   // How many more withdrawals the link may wait for, or none if there's been none since its mark.
-  rivals: Size? = none,
+  pub readonly rivals: Size? = none,
 }
 
 pub fn Watch.new() -> Watch { Watch {} }
@@ -42,4 +42,13 @@ pub fn Watch.extend_patience(edit self, leaving: Size, staying: Size) {
   if @is_on_last_chance() { return }
   @idle_rounds = 0
   @rivals = max(if @rivals is some(rivals) { rivals - leaving } else { staying - 1 }, 0)
+}
+
+pub spec fn Watch.is_fresh(self) -> Bool { @idle_rounds == 0 and @rivals is none }
+
+pub spec fn Watch.is_one_round_after(self, earlier: Watch) -> Bool {
+  @mark == earlier.mark
+    and @rung == earlier.rung
+    and @rivals == earlier.rivals
+    and @idle_rounds == earlier.idle_rounds + 1
 }
