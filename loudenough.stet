@@ -8,6 +8,8 @@ pub module
 
 must only panic explicitly
 
+part proofs/round
+
 import random { Rng }
 import ./src/decibels
 import ./src/ladder { Ladder }
@@ -260,6 +262,20 @@ pub fn Controller.advance(edit self) -> Round {
     }
   }
 
+  // A link that stays on the air moves toward its target and margin, by at most the margin.
+  claim every name, before in links {
+    if result.powers[name] is not none { rules.moves_toward_aim(before, @links[name], @settings) }
+  }
+
+  // Nobody rises in a round that has a withdrawal.
+  claim every name, before in links {
+    result.withdrawn.is_empty() or @links[name].change_from(before) <= 0
+  }
+
+  // Links move as far as they may, unless another link gives them cause not to.
+  claim if result.withdrawn.is_empty() { rules.all_rise(links, @links, @settings, is_calm) }
+  claim rules.all_drop(links, @links, @settings)
+
   // A newcomer rises only while no link is at risk, and so never during a rescue.
   spec has_rescue = any _, link in links {
     link.status == :established and link.measured is some(ratio) and ratio < link.target
@@ -271,41 +287,56 @@ pub fn Controller.advance(edit self) -> Round {
     }
   }
 
-  // Except in a rescue, a link that met its target would still meet it if all of its interference
-  // came from whichever link rose most.
-  claim every name, before in links {
-    if not has_rescue and spare_ratio(before, @links[name]) is some(spare) {
-      spare >= 0 and every other, link in links { @links[other].change_from(link) <= spare }
-    }
-  }
-
-  // The headroom that a link carries over, in case it isn't measured, assumes that same worst case.
-  claim every name, before in links {
-    if @links[name].protection is :assured(left) {
-      spare_ratio(before, @links[name]) is some(spare)
-        and left <= spare
-        and every other, link in links {
-          left <= spare - @links[other].change_from(link)
-            and (link.is_on_air() or not @links[other].is_on_air())
-        }
-    }
-  }
+  // Except in a rescue, no rise is more than a protected link has to spare. The headroom that a
+  // link carries over, in case it isn't measured, allows for those rises.
+  claim has_rescue or rules.all_are_spared(links, @links)
+  claim rules.all_carry_over_safely(links, @links)
 
   @round += 1
   watch_progress(edit @links, @settings)
   spec watched = @links
+  prove every name, before in links {
+    watched[name].is_in_distress(@settings.patience) == rules.needs_room(before, @settings)
+  }
+
   leaving = planning.withdrawals(@links, @settings)
+  prove every name, before in links {
+    if before.status == :newcomer and is_crowded {
+      leaving.has(name)
+    } else {
+      rules.stalls(before, @settings) or not leaving.has(name)
+    }
+  }
+
   plan = planning.plan(@links, @settings, @round, leaving)
   (admitted, withdrawn) = carry_out(edit @links, plan, leaving, @settings, edit @rng)
+  prove plan.is_calm == is_calm
+  prove not (is_calm and has_rescue)
+  prove every name, before in links {
+    leaving.has(name) == (before.is_on_air() and not @links[name].is_on_air())
+  }
+
+  prove every name, before in links {
+    plan.is_calm or before.status != :newcomer or @links[name].change_from(before) <= 0
+  }
+
   prove withdrawn.is_empty() == (plan.leaving == 0)
   prove every name, before in links {
     if not leaving.has(name) {
       rules.is_counted(before, @links[name], @settings, plan.leaving > 0)
     }
   } by {
-    link.stall_is_counted(before, watched[name], @links[name], @settings, plan)
+    stall_is_counted(before, watched[name], @links[name], @settings, plan)
   }
 
+  prove every name, before in links {
+    leaving.has(name) or rules.moves_toward_aim(before, @links[name], @settings)
+  } by {
+    moves_as_watched(before, watched[name], @links[name], @settings, plan)
+  }
+
+  proof rises_are_borne(links, watched, @links, leaving, plan, @settings)
+  proof moves_are_widest(links, watched, @links, leaving, plan, @settings)
   Round { number: @round, powers: @powers(), admitted, withdrawn }
 }
 
@@ -337,7 +368,8 @@ fn carry_out(
   }
 
   claim every name, before in old links {
-    leaving.has(name) or links[name].keeps_watch(plan, before)
+    leaving.has(name)
+      or (links[name].keeps_watch(plan, before) and links[name].moves_by(plan, before, settings))
   }
 
   claim every name, before in old links {
@@ -390,17 +422,4 @@ spec fn others_are_unchanged(before: Map<Text, Link>, after: Map<Text, Link>, na
   every other: Text {
     other == name or identical(after.get(other), before.get(other))
   }
-}
-
-// How far above its target a protected link would be after a round, if its interference stayed as
-// it was. A link is protected from the round that admits it.
-spec fn spare_ratio(before: Link, after: Link) -> Gain? {
-  if before.protection is :assured(headroom) { return headroom + after.change_from(before) }
-  if before.status == :newcomer
-      and after.status == :established
-      and before.measured is some(ratio) {
-    return ratio - before.target + after.change_from(before)
-  }
-
-  none
 }

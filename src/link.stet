@@ -195,6 +195,7 @@ fn Link.next_protection(self, change: Gain, settings: Settings, plan: Plan) -> P
 pub fn Link.advance(edit self, settings: Settings, plan: Plan) {
   claim @follows(old self) and @obeys(plan, old self, settings)
   claim @keeps_within(plan, old self, settings) and @keeps_watch(plan, old self)
+  claim @moves_by(plan, old self, settings)
 
   rung = @next_rung(settings.margin, plan)
   protection = @next_protection(@ladder.gain_to(rung), settings, plan)
@@ -305,20 +306,47 @@ pub spec fn Link.keeps_within(self, plan: Plan, before: Link, settings: Settings
     }
 }
 
+// The link moves toward its target and margin, as far as the plan lets it.
+pub spec fn Link.moves_by(self, plan: Plan, before: Link, settings: Settings) -> Bool {
+  opaque
+
+  margin = settings.margin
+  rise = before.rise(margin, plan.is_calm, plan.limit)
+  (plan.limit > margin or rules.moves_toward_aim(before, self, settings))
+    and max(@change_from(before), 0) == rise
+    and (if (plan.is_calm or before.status == :established)
+        and rules.forgone_rise(before, self, settings) is some(forgone) {
+          before.denied_rise(margin, plan.is_calm, plan.limit) == forgone
+        })
+    and if rules.forgone_drop(before, self, settings) is some(surplus) { 0 <= surplus < plan.limit }
+}
+
+// The next rise that the link would have made, but for this limit.
+pub spec fn Link.denied_rise(self, margin: Rise, is_calm: Bool, limit: Limit) -> Gain? {
+  opaque
+
+  rung = @raised_rung(margin, is_calm, limit)
+  if rung < @raised_rung(margin, is_calm, margin) { @ladder.gain_to(rung + 1) } else { none }
+}
+
 pub spec fn Link.can_bear(self, limit: Limit, settings: Settings, is_calm: Bool) -> Bool {
   if @headroom(settings, is_calm) is some(headroom) {
     limit <= headroom + @rise(settings.margin, is_calm, limit)
   }
 }
 
-pub proof fn stall_is_counted(
-  before: Link,
-  watched: Link,
-  after: Link,
-  settings: Settings,
-  plan: Plan,
-) {
-  require watched.is_watched_from(before, settings), after.keeps_watch(plan, watched)
+// A lower limit never lets a link rise further. What it denies is either what the higher one did,
+// or part of what the higher one allowed.
+pub proof fn lower_limit(link: Link, margin: Rise, is_calm: Bool, low: Limit, high: Limit) {
+  require low <= high <= margin
 
-  claim rules.is_counted(before, after, settings, plan.leaving > 0)
+  claim link.rise(margin, is_calm, low) <= link.rise(margin, is_calm, high)
+  claim link.rise(margin, is_calm, high) <= high
+  claim link.denied_rise(margin, is_calm, margin) is none
+  claim if link.denied_rise(margin, is_calm, low) is some(denied) {
+    low < denied
+      and (not link.needs_rescue() or denied <= link.rise(margin, false, margin))
+      and (denied <= link.rise(margin, is_calm, high)
+        or link.denied_rise(margin, is_calm, high) == denied)
+  }
 }

@@ -1,6 +1,6 @@
 // Decides which links withdraw in a round, and how far the others may rise.
 
-import ./decibels { Rise }
+import ./decibels { Gain, Rise }
 import ./link { Limit, Link, Plan }
 import ./settings { Settings }
 
@@ -83,7 +83,13 @@ fn worst_first(links: Map<Text, Link>, matches: fn(Link) -> Bool) -> List<Text> 
 // Nobody rises in a round that has a withdrawal, since the power may no longer be needed.
 pub fn plan(links: Map<Text, Link>, settings: Settings, round: Int, leaving: Set<Text>) -> Plan {
   claim result.round == round and result.is_calm == is_calm_among(links)
-  claim result.leaving == leaving.size
+  claim result.leaving == leaving.size and result.limit <= settings.margin
+  claim if leaving.is_empty() {
+    is_widest(result.limit, links, settings, result.is_calm)
+  } else {
+    result.limit == 0
+  }
+
   claim every _, link in links { result.has_start or not link.starts(result.is_calm, round) }
   claim if every _, link in links { not link.needs_rescue() } {
     every _, link in links { link.can_bear(result.limit, settings, result.is_calm) }
@@ -104,21 +110,45 @@ fn safe_limit(links: Map<Text, Link>, settings: Settings, is_calm: Bool) -> Limi
     every _, link in links { link.can_bear(result, settings, is_calm) }
   }
 
+  claim is_widest(result, links, settings, is_calm)
+
   margin = settings.margin
   rescue = widest_rescue(links, margin)
   var limit: Limit = margin
+  prove every _, each in links { each.denied_rise(margin, is_calm, margin) is none } by {
+    link.lower_limit(each, margin, is_calm, margin, margin)
+  }
+
   loop {
     decreases limit.units
+    invariant limit <= margin and denies_with_cause(limit, links, settings, is_calm)
 
     bearable = max(bearable_rise(links, settings, is_calm, limit), rescue)
     next = min(widest_rise(links, margin, is_calm, limit), bearable)
     if next >= limit { return limit }
+    prove every _, each in links {
+      each.rise(margin, is_calm, next) <= each.rise(margin, is_calm, limit)
+    } by {
+      link.lower_limit(each, margin, is_calm, next, limit)
+    }
+
+    prove every name, each in links {
+      if each.denied_rise(margin, is_calm, next) is some(denied) {
+        not each.needs_rescue() and is_too_much(denied, name, next, links, settings, is_calm)
+      }
+    } by {
+      link.lower_limit(each, margin, is_calm, next, limit)
+    }
+
     limit = next
   }
 }
 
 fn widest_rescue(links: Map<Text, Link>, margin: Rise) -> Limit {
   claim result == 0 or any _, link in links { link.needs_rescue() }
+  claim every _, link in links {
+    if link.needs_rescue() { link.rise(margin, false, margin) <= result }
+  }
 
   var widest: Limit = 0
   for _, link in links {
@@ -129,6 +159,10 @@ fn widest_rescue(links: Map<Text, Link>, margin: Rise) -> Limit {
 }
 
 fn widest_rise(links: Map<Text, Link>, margin: Rise, is_calm: Bool, limit: Limit) -> Limit {
+  claim every _, link in links { link.rise(margin, is_calm, limit) <= result }
+  claim result <= limit
+  claim result == 0 or any _, link in links { link.rise(margin, is_calm, limit) == result }
+
   var widest: Limit = 0
   for _, link in links { widest = max(widest, link.rise(margin, is_calm, limit)) }
   widest
@@ -143,6 +177,11 @@ fn bearable_rise(links: Map<Text, Link>, settings: Settings, is_calm: Bool, limi
     }
   }
 
+  claim result == limit or any _, link in links {
+    link.headroom(settings, is_calm) is some(headroom)
+      and result == headroom + link.rise(settings.margin, is_calm, limit)
+  }
+
   var bearable = limit
   for _, link in links {
     headroom = link.headroom(settings, is_calm) else continue
@@ -150,4 +189,47 @@ fn bearable_rise(links: Map<Text, Link>, settings: Settings, is_calm: Bool, limi
   }
 
   bearable
+}
+
+// Some link rises by the whole limit, and none is held back without cause.
+pub spec fn is_widest(
+  limit: Limit,
+  links: Map<Text, Link>,
+  settings: Settings,
+  is_calm: Bool,
+) -> Bool {
+  opaque
+
+  limit <= settings.margin
+    and (limit == 0 or any _, link in links { link.rise(settings.margin, is_calm, limit) == limit })
+    and denies_with_cause(limit, links, settings, is_calm)
+}
+
+spec fn denies_with_cause(
+  limit: Limit,
+  links: Map<Text, Link>,
+  settings: Settings,
+  is_calm: Bool,
+) -> Bool {
+  every name, link in links {
+    if link.denied_rise(settings.margin, is_calm, limit) is some(denied) {
+      not link.needs_rescue() and is_too_much(denied, name, limit, links, settings, is_calm)
+    }
+  }
+}
+
+// Some other link hasn't enough to spare for the named one's rise.
+spec fn is_too_much(
+  rise: Gain,
+  name: Str,
+  limit: Limit,
+  links: Map<Text, Link>,
+  settings: Settings,
+  is_calm: Bool,
+) -> Bool {
+  any other, link in links {
+    other != name
+      and link.headroom(settings, is_calm) is some(headroom)
+      and headroom + link.rise(settings.margin, is_calm, limit) < rise
+  }
 }

@@ -4,6 +4,7 @@
 // They're written from NOTES.md, and are kept apart from the code that decides, however alike they
 // look, so that one slip can't change both.
 
+import ./decibels { Gain }
 import ./link { Link }
 import ./settings { Settings }
 
@@ -68,4 +69,140 @@ pub spec fn is_counted(
   watch.mark == earlier.mark
     and watch.rung == earlier.rung
     and watch.idle_rounds == if has_withdrawal and earlier.rivals != 0 { 0 } else { idle_rounds }
+}
+
+// How far a measured link would be above its target and margin on the given rung, if its
+// interference stayed as it was.
+spec fn surplus_on(rung: Int, link: Link, settings: Settings) -> Gain? {
+  level = try link.ladder.levels.get(rung)
+  (try link.measured) + level - link.ladder.power() - link.target - settings.margin
+}
+
+// A link moves by at most the margin. It rises only as far as the first level that gives it its
+// target and margin, and only an established link drops, to a level that still gives them.
+pub spec fn moves_toward_aim(before: Link, after: Link, settings: Settings) -> Bool {
+  opaque
+
+  change = after.change_from(before)
+  rung = after.ladder.rung
+  -settings.margin <= change <= settings.margin
+    and if change > 0 {
+      surplus_on(rung - 1, before, settings) is some(surplus) and surplus < 0
+    } else if change < 0 {
+      before.status == :established
+        and surplus_on(rung, before, settings) is some(surplus)
+        and surplus >= 0
+    }
+}
+
+// An established link that's below its target rises as far as it may. So does any other link,
+// unless some link hasn't that much to spare, or it's a newcomer that has to wait for calm.
+pub spec fn all_rise(
+  links: Map<Text, Link>,
+  after: Map<Text, Link>,
+  settings: Settings,
+  is_calm: Bool,
+) -> Bool {
+  opaque
+
+  every name, before in links {
+    if (is_calm or before.status == :established)
+        and after.get(name) is some(moved)
+        and forgone_rise(before, moved, settings) is some(rise) {
+      not is_short(before) and any other, link in links {
+        other != name
+          and after.has(other)
+          and spare_ratio(link, after[other]) is some(spare)
+          and spare < rise
+      }
+    }
+  }
+}
+
+// The rise that would have taken a link one level further, if it's still short of its target and
+// margin and that rise is one that it's allowed to make in a round.
+pub spec fn forgone_rise(before: Link, after: Link, settings: Settings) -> Gain? {
+  opaque
+
+  rung = after.ladder.rung
+  rise = (try before.ladder.levels.get(rung + 1)) - before.ladder.power()
+  is_allowed =
+    rise <= settings.margin and (before.status == :established or rung == before.ladder.rung)
+  if is_allowed and (try surplus_on(rung, before, settings)) < 0 { rise } else { none }
+}
+
+// An established link drops as far as it may, unless another's rise could use up that power.
+pub spec fn all_drop(links: Map<Text, Link>, after: Map<Text, Link>, settings: Settings) -> Bool {
+  opaque
+
+  every name, before in links {
+    if after.get(name) is some(moved)
+        and moved.is_on_air()
+        and forgone_drop(before, moved, settings) is some(surplus) {
+      any other, link in links {
+        after.has(other) and after[other].change_from(link) > surplus
+      }
+    }
+  }
+}
+
+// What an established link would have beyond its target and margin one level lower, if it could
+// have dropped that far in a round and still had them.
+pub spec fn forgone_drop(before: Link, after: Link, settings: Settings) -> Gain? {
+  opaque
+
+  rung = after.ladder.rung - 1
+  drop = before.ladder.power() - (try before.ladder.levels.get(rung))
+  surplus = try surplus_on(rung, before, settings)
+  if before.status == :established and drop <= settings.margin and surplus >= 0 {
+    surplus
+  } else {
+    none
+  }
+}
+
+// A link that met its target would still meet it if all of its interference came from whichever
+// link rose most.
+pub spec fn all_are_spared(links: Map<Text, Link>, after: Map<Text, Link>) -> Bool {
+  opaque
+
+  every name, before in links {
+    after.has(name)
+      and if spare_ratio(before, after[name]) is some(spare) {
+        spare >= 0 and every other, link in links {
+          after.has(other) and after[other].change_from(link) <= spare
+        }
+      }
+  }
+}
+
+// The headroom that a link carries over assumes that same worst case, and doesn't outlast a start.
+pub spec fn all_carry_over_safely(links: Map<Text, Link>, after: Map<Text, Link>) -> Bool {
+  opaque
+
+  every name, before in links {
+    after.has(name)
+      and if after[name].protection is :assured(left) {
+        spare_ratio(before, after[name]) is some(spare)
+          and left <= spare
+          and every other, link in links {
+            after.has(other)
+              and left <= spare - after[other].change_from(link)
+              and (link.is_on_air() or not after[other].is_on_air())
+          }
+      }
+  }
+}
+
+// How far above its target a protected link would be after a round, if its interference stayed as
+// it was. A link is protected from the round that admits it.
+pub spec fn spare_ratio(before: Link, after: Link) -> Gain? {
+  if before.protection is :assured(headroom) { return headroom + after.change_from(before) }
+  if before.status == :newcomer
+      and after.status == :established
+      and before.measured is some(ratio) {
+    return ratio - before.target + after.change_from(before)
+  }
+
+  none
 }

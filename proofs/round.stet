@@ -1,0 +1,118 @@
+// Lemmas for the claims on `advance`. A round takes each link from `before` to `watched`, where the
+// round has been counted toward a stall, and from there to `after`.
+
+part of loudenough
+
+proof fn stall_is_counted(
+  before: Link,
+  watched: Link,
+  after: Link,
+  settings: Settings,
+  plan: Plan,
+) {
+  require watched.is_watched_from(before, settings), after.keeps_watch(plan, watched)
+
+  claim rules.is_counted(before, after, settings, plan.leaving > 0)
+}
+
+proof fn moves_as_watched(
+  before: Link,
+  watched: Link,
+  after: Link,
+  settings: Settings,
+  plan: Plan,
+) {
+  claim if watched.is_watched_from(before, settings)
+      and after.moves_by(plan, watched, settings)
+      and plan.limit <= settings.margin {
+    rules.moves_toward_aim(before, after, settings)
+  }
+}
+
+spec fn is_watched(
+  links: Map<Text, Link>,
+  watched: Map<Text, Link>,
+  after: Map<Text, Link>,
+  settings: Settings,
+) -> Bool {
+  (every name: Text {
+    watched.has(name) == links.has(name) and after.has(name) == links.has(name)
+  }) and every name, before in links { watched[name].is_watched_from(before, settings) }
+}
+
+proof fn rises_are_borne(
+  links: Map<Text, Link>,
+  watched: Map<Text, Link>,
+  after: Map<Text, Link>,
+  leaving: Set<Text>,
+  plan: Plan,
+  settings: Settings,
+) {
+  require is_watched(links, watched, after, settings)
+  require every name, before in watched {
+    if leaving.has(name) {
+      after[name].status is :withdrawn(_)
+        and after[name].change_from(before) <= 0
+        and before.headroom(settings, plan.is_calm) is none
+    } else {
+      after[name].obeys(plan, before, settings) and after[name].keeps_within(plan, before, settings)
+    }
+  }
+
+  require every _, link in watched { plan.has_start or not link.starts(plan.is_calm, plan.round) }
+
+  claim if every _, link in watched { link.can_bear(plan.limit, settings, plan.is_calm) } {
+    rules.all_are_spared(links, after)
+  }
+
+  claim rules.all_carry_over_safely(links, after)
+}
+
+proof fn moves_are_widest(
+  links: Map<Text, Link>,
+  watched: Map<Text, Link>,
+  after: Map<Text, Link>,
+  leaving: Set<Text>,
+  plan: Plan,
+  settings: Settings,
+) {
+  require is_watched(links, watched, after, settings)
+  require every name, before in watched {
+    if leaving.has(name) {
+      not after[name].is_on_air()
+    } else {
+      after[name].moves_by(plan, before, settings) and after[name].obeys(plan, before, settings)
+    }
+  }
+
+  require if leaving.is_empty() {
+    planning.is_widest(plan.limit, watched, settings, plan.is_calm)
+  } else {
+    plan.limit == 0
+  }
+
+  claim if leaving.is_empty() { rules.all_rise(links, after, settings, plan.is_calm) }
+  claim rules.all_drop(links, after, settings)
+
+  prove every name, before in links {
+    rules.forgone_rise(before, after[name], settings)
+        == rules.forgone_rise(watched[name], after[name], settings)
+      and rules.forgone_drop(before, after[name], settings)
+        == rules.forgone_drop(watched[name], after[name], settings)
+  }
+
+  prove every name, link in watched {
+    if not leaving.has(name) and link.headroom(settings, plan.is_calm) is some(headroom) {
+      rules.spare_ratio(links[name], after[name]) is some(spare)
+        and spare <= headroom + link.rise(settings.margin, plan.is_calm, plan.limit)
+    }
+  }
+
+  prove every name, before in links {
+    if leaving.is_empty()
+        and (plan.is_calm or before.status == :established)
+        and rules.forgone_rise(before, after[name], settings) is some(rise) {
+      watched[name].denied_rise(settings.margin, plan.is_calm, plan.limit) == rise
+    }
+  }
+}
