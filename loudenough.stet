@@ -292,6 +292,10 @@ pub fn Controller.advance(edit self) -> Round {
   claim has_rescue or rules.all_are_spared(links, @links)
   claim rules.all_carry_over_safely(links, @links)
 
+  // A link is at risk only with cause, and loses its protection only by going unmeasured.
+  claim rules.all_risks_have_cause(links, @links)
+  claim every name, before in links { rules.keeps_protection(before, @links[name], @settings) }
+
   @round += 1
   watch_progress(edit @links, @settings)
   spec watched = @links
@@ -335,6 +339,11 @@ pub fn Controller.advance(edit self) -> Round {
     moves_as_watched(before, watched[name], @links[name], @settings, plan)
   }
 
+  prove every name, before in links { rules.keeps_protection(before, @links[name], @settings) } by {
+    protection_as_watched(before, watched[name], @links[name], @settings)
+  }
+
+  proof risks_have_cause(links, watched, @links, leaving, plan, @settings)
   proof rises_are_borne(links, watched, @links, leaving, plan, @settings)
   proof moves_are_widest(links, watched, @links, leaving, plan, @settings)
   Round { number: @round, powers: @powers(), admitted, withdrawn }
@@ -356,7 +365,10 @@ fn carry_out(
   edit rng: Rng,
 ) -> (List<Text>, List<Withdrawal>) {
   claim every name: Text { links.has(name) == (old links).has(name) }
-  claim every name, before in old links { links[name].follows(before) }
+  claim every name, before in old links {
+    links[name].follows(before) and rules.keeps_protection(before, links[name], settings)
+  }
+
   claim every name, before in old links {
     if leaving.has(name) {
       links[name].status is :withdrawn(_)
@@ -369,7 +381,9 @@ fn carry_out(
 
   claim every name, before in old links {
     leaving.has(name)
-      or (links[name].keeps_watch(plan, before) and links[name].moves_by(plan, before, settings))
+      or (links[name].keeps_watch(plan, before)
+        and links[name].moves_by(plan, before, settings)
+        and links[name].is_put_at_risk_by(plan, before))
   }
 
   claim every name, before in old links {

@@ -116,3 +116,52 @@ proof fn moves_are_widest(
     }
   }
 }
+
+proof fn protection_as_watched(before: Link, watched: Link, after: Link, settings: Settings) {
+  require watched.is_watched_from(before, settings),
+    rules.keeps_protection(watched, after, settings)
+
+  claim rules.keeps_protection(before, after, settings)
+}
+
+proof fn risks_have_cause(
+  links: Map<Text, Link>,
+  watched: Map<Text, Link>,
+  after: Map<Text, Link>,
+  leaving: Set<Text>,
+  plan: Plan,
+  settings: Settings,
+) {
+  require is_watched(links, watched, after, settings)
+  require every name, before in watched {
+    if leaving.has(name) {
+      before.is_on_air() and not after[name].is_on_air()
+    } else {
+      after[name].moves_by(plan, before, settings)
+        and after[name].obeys(plan, before, settings)
+        and after[name].is_put_at_risk_by(plan, before)
+    }
+  }
+
+  require if leaving.is_empty() {
+    planning.is_widest(plan.limit, watched, settings, plan.is_calm)
+  } else {
+    plan.limit == 0
+  }
+
+  require if plan.has_start {
+    any _, link in watched { link.starts(plan.is_calm, plan.round) }
+  }
+
+  claim rules.all_risks_have_cause(links, after)
+
+  prove if plan.has_start {
+    any name, link in links { not link.is_on_air() and after[name].is_on_air() }
+  }
+
+  prove if plan.limit > 0 {
+    any name, link in links {
+      link.is_on_air() and after[name].change_from(link) == plan.limit
+    }
+  }
+}

@@ -59,8 +59,13 @@ pub type Link {
 }
   claim @is_on_air() or (@ladder.rung == 0 and @measured is none and @watch == Watch.new())
   claim @status == :established or @protection == :unprotected
+  claim @measured is none or @unmeasured_rounds == 0
   claim if @status == :established and @measured is some(ratio) {
-    @protection == protection_with(ratio - @target)
+    if ratio < @target {
+      @protection == :at_risk
+    } else {
+      @protection is :assured(headroom) and headroom == ratio - @target
+    }
   }
 
 pub fn Link.new(take ladder: Ladder, target: Decibels) -> Link {
@@ -195,7 +200,8 @@ fn Link.next_protection(self, change: Gain, settings: Settings, plan: Plan) -> P
 pub fn Link.advance(edit self, settings: Settings, plan: Plan) {
   claim @follows(old self) and @obeys(plan, old self, settings)
   claim @keeps_within(plan, old self, settings) and @keeps_watch(plan, old self)
-  claim @moves_by(plan, old self, settings)
+  claim @moves_by(plan, old self, settings) and @is_put_at_risk_by(plan, old self)
+  claim rules.keeps_protection(old self, self, settings)
 
   rung = @next_rung(settings.margin, plan)
   protection = @next_protection(@ladder.gain_to(rung), settings, plan)
@@ -220,6 +226,7 @@ pub fn Link.advance(edit self, settings: Settings, plan: Plan) {
 pub fn Link.withdraw(edit self, settings: Settings, round: Int, edit rng: Rng) -> Int {
   claim @status == :withdrawn(result) and round < result <= round + settings.longest_rest
   claim @follows(old self) and @change_from(old self) <= 0
+  claim rules.keeps_protection(old self, self, settings)
 
   doubled = if @rest_limit is some(last) { 2 * last } else { settings.first_rest }
   rest_limit = min(doubled, settings.longest_rest)
@@ -319,6 +326,16 @@ pub spec fn Link.moves_by(self, plan: Plan, before: Link, settings: Settings) ->
           before.denied_rise(margin, plan.is_calm, plan.limit) == forgone
         })
     and if rules.forgone_drop(before, self, settings) is some(surplus) { 0 <= surplus < plan.limit }
+}
+
+// If the link wasn't at risk and now is, the plan has a start, or a limit that it can't spare.
+pub spec fn Link.is_put_at_risk_by(self, plan: Plan, before: Link) -> Bool {
+  opaque
+
+  if @protection == :at_risk and before.protection != :at_risk {
+    plan.has_start
+      or (rules.spare_ratio(before, self) is some(spare) and spare < plan.limit and plan.limit > 0)
+  }
 }
 
 // The next rise that the link would have made, but for this limit.

@@ -90,7 +90,7 @@ pub fn plan(links: Map<Text, Link>, settings: Settings, round: Int, leaving: Set
     result.limit == 0
   }
 
-  claim every _, link in links { result.has_start or not link.starts(result.is_calm, round) }
+  claim result.has_start == any _, link in links { link.starts(result.is_calm, round) }
   claim if every _, link in links { not link.needs_rescue() } {
     every _, link in links { link.can_bear(result.limit, settings, result.is_calm) }
   }

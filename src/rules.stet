@@ -194,6 +194,39 @@ pub spec fn all_carry_over_safely(links: Map<Text, Link>, after: Map<Text, Link>
   }
 }
 
+// A round puts a link at risk only if another starts, or rises by more than it has to spare.
+pub spec fn all_risks_have_cause(links: Map<Text, Link>, after: Map<Text, Link>) -> Bool {
+  opaque
+
+  every name, before in links {
+    after.has(name)
+      and if after[name].protection == :at_risk and before.protection != :at_risk {
+        any other, link in links {
+          after.has(other)
+            and if link.is_on_air() {
+              spare_ratio(before, after[name]) is some(spare)
+                and after[other].change_from(link) > spare
+            } else {
+              after[other].is_on_air()
+            }
+        }
+      }
+  }
+}
+
+// An established link loses its protection when it has gone unmeasured for `patience` rounds in a
+// row, and has none until it's measured again.
+pub spec fn keeps_protection(before: Link, after: Link, settings: Settings) -> Bool {
+  opaque
+
+  unmeasured = if before.measured is none { before.unmeasured_rounds + 1 } else { 0 }
+  had_lost_it = before.status == :established and before.protection == :unprotected
+  if after.status == :established {
+    after.unmeasured_rounds == unmeasured
+      and (after.protection == :unprotected) == (had_lost_it or unmeasured >= settings.patience)
+  }
+}
+
 // How far above its target a protected link would be after a round, if its interference stayed as
 // it was. A link is protected from the round that admits it.
 pub spec fn spare_ratio(before: Link, after: Link) -> Gain? {
