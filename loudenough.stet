@@ -198,6 +198,30 @@ pub fn Controller.advance(edit self) -> Round {
     }
   }
 
+  // A link that stalls and isn't admitted stays only if others withdraw in its place, and it has
+  // only so many chances. On its last it goes, once no newcomer is left to go first. proved.stet
+  // shows what this comes to over many rounds.
+  spec has_newcomer = any _, link in links { link.status == :newcomer }
+
+  claim every name, before in links {
+    if rules.stalls(before, @settings) and @links[name].status == before.status {
+      not result.withdrawn.is_empty()
+        and (before.watch.rivals != 0 or (before.status == :established and has_newcomer))
+    }
+  }
+
+  claim every name, before in links {
+    if result.powers[name] is not none {
+      rules.spends_chance(
+        before,
+        @links[name],
+        @settings,
+        not result.withdrawn.is_empty(),
+        links.size,
+      )
+    }
+  }
+
   // Admission takes a measurement that meets the target, while no link is at risk. A newcomer that
   // has its margin too is never refused.
   spec is_calm = every _, link in links { link.protection != :at_risk }
@@ -312,6 +336,15 @@ pub fn Controller.advance(edit self) -> Round {
     }
   }
 
+  prove every name, before in links {
+    if rules.stalls(before, @settings) and not watched[name].earns_admission(@settings, is_calm) {
+      not leaving.is_empty()
+        and (leaving.has(name)
+          or before.watch.rivals != 0
+          or (before.status == :established and has_newcomer))
+    }
+  }
+
   plan = planning.plan(@links, @settings, @round, leaving)
   (admitted, withdrawn) = carry_out(edit @links, plan, leaving, @settings, edit @rng)
   prove plan.is_calm == is_calm
@@ -326,11 +359,12 @@ pub fn Controller.advance(edit self) -> Round {
 
   prove withdrawn.is_empty() == (plan.leaving == 0)
   prove every name, before in links {
-    if not leaving.has(name) {
+    if not leaving.has(name) and @links[name].is_on_air() {
       rules.is_counted(before, @links[name], @settings, plan.leaving > 0)
+        and rules.spends_chance(before, @links[name], @settings, plan.leaving > 0, links.size)
     }
   } by {
-    stall_is_counted(before, watched[name], @links[name], @settings, plan)
+    stall_is_counted(before, watched[name], @links[name], @settings, plan, links.size)
   }
 
   prove every name, before in links {
@@ -350,6 +384,7 @@ pub fn Controller.advance(edit self) -> Round {
 }
 
 fn watch_progress(edit links: Map<Text, Link>, settings: Settings) {
+  claim links.size == (old links).size
   claim every name: Text { links.has(name) == (old links).has(name) }
   claim every name, before in old links { links[name].is_watched_from(before, settings) }
 

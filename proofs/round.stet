@@ -9,10 +9,15 @@ proof fn stall_is_counted(
   after: Link,
   settings: Settings,
   plan: Plan,
+  link_count: Size,
 ) {
-  require watched.is_watched_from(before, settings), after.keeps_watch(plan, watched)
+  require watched.is_watched_from(before, settings),
+    after.keeps_watch(plan, watched),
+    after.is_on_air()
+  require plan.leaving == 0 or not before.is_on_air() or 0 < plan.staying < link_count
 
   claim rules.is_counted(before, after, settings, plan.leaving > 0)
+  claim rules.spends_chance(before, after, settings, plan.leaving > 0, link_count)
 }
 
 proof fn moves_as_watched(

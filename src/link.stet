@@ -271,7 +271,11 @@ pub spec fn Link.keeps_watch(self, plan: Plan, before: Link) -> Bool {
     return @watch == before.watch
   }
 
-  @watch.mark == before.watch.mark and @watch.rung == before.watch.rung and @watch.idle_rounds == 0
+  @watch.mark == before.watch.mark
+    and @watch.rung == before.watch.rung
+    and @watch.idle_rounds == 0
+    and @watch.rivals is some(left)
+    and left < (before.watch.rivals else max(plan.staying, 1))
 }
 
 // What holds of every link from one round to the next, whatever the plan.

@@ -32,6 +32,19 @@ pub fn withdrawals(links: Map<Text, Link>, settings: Settings) -> Set<Text> {
     }
   }
 
+  // If a link has stalled, some link withdraws. If it's on its last chance, that link is itself, or
+  // a newcomer that has to go first.
+  claim every name, link in links {
+    is_failing = link.needs_rescue()
+      or (link.status == :newcomer and not link.earns_admission(settings, is_calm_among(links)))
+    if is_failing and link.has_stalled(settings.patience) {
+      not result.is_empty()
+        and (result.has(name)
+          or not link.is_on_last_chance()
+          or (link.needs_rescue() and has_newcomer))
+    }
+  }
+
   patience = settings.patience
   if not links.any((_, link) => link.status == :newcomer) {
     // One at a time, since that may be enough to save the others.
@@ -58,6 +71,9 @@ pub fn withdrawals(links: Map<Text, Link>, settings: Settings) -> Set<Text> {
 // Returns that many of the first stalled links, and any other that has had its last chance.
 fn choose_among(links: Map<Text, Link>, stalled: [Text], count: Size) -> Set<Text> {
   proved require every name in stalled { links.has(name) }
+  claim every name in result { stalled.has(name) }
+  claim every name in stalled { result.has(name) or not links[name].is_on_last_chance() }
+  claim stalled.is_empty() or count == 0 or result.has(stalled[0])
 
   var chosen = Set.of(stalled.first_items(count))
   chosen.extend(stalled.filter(name => links[name].is_on_last_chance()))
@@ -88,6 +104,14 @@ pub fn plan(links: Map<Text, Link>, settings: Settings, round: Int, leaving: Set
     is_widest(result.limit, links, settings, result.is_calm)
   } else {
     result.limit == 0
+  }
+
+  claim every name, link in links {
+    if link.is_on_air() and not leaving.has(name) { result.staying > 0 }
+  }
+
+  claim every name in leaving {
+    if links.has(name) { result.staying < links.size }
   }
 
   claim result.has_start == any _, link in links { link.starts(result.is_calm, round) }

@@ -71,6 +71,29 @@ pub spec fn is_counted(
     and watch.idle_rounds == if has_withdrawal and earlier.rivals != 0 { 0 } else { idle_rounds }
 }
 
+// Each withdrawal that a link waits for leaves it fewer rivals to wait for. At the first since its
+// start, admission or last progress, those are at most the other links that didn't withdraw.
+pub spec fn spends_chance(
+  before: Link,
+  after: Link,
+  settings: Settings,
+  has_withdrawal: Bool,
+  link_count: Int,
+) -> Bool {
+  opaque
+
+  if after.status != before.status { return after.watch.rivals is none }
+  rivals = if before.measured is none or is_idle(before, settings) {
+    before.watch.rivals
+  } else {
+    none
+  }
+
+  if not has_withdrawal or rivals == 0 { return after.watch.rivals == rivals }
+  after.watch.rivals is some(left)
+    and if rivals is some(earlier) { left < earlier } else { left <= link_count - 2 }
+}
+
 // How far a measured link would be above its target and margin on the given rung, if its
 // interference stayed as it was.
 spec fn surplus_on(rung: Int, link: Link, settings: Settings) -> Gain? {
