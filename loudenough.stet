@@ -69,7 +69,9 @@ pub type Controller {
 
   // The number of the latest round, or 0 before the first.
   pub readonly round: Int = 0,
-  links: Map<Text, Link> = Map(),
+
+  // Only proved.stet reads this from outside.
+  internal readonly links: Map<Text, Link> = Map(),
   rng: Rng,
 }
 

@@ -1,0 +1,164 @@
+// Proves that a link that can't fit doesn't keep trying for ever, over any series of calls. This
+// file is only here for its proofs, and the package's users can't import it.
+
+import ./loudenough { Controller, Decibels, Settings }
+import ./src/link { Link }
+import ./src/rules
+
+// What has happened to a link since it came on the air, was admitted, or last met its target as an
+// established link.
+spec data Attempt {
+  // How often it has made progress, and how many rounds it has tried for since it last did.
+  progress_count: Int = 0,
+  idle_rounds: Int = 0,
+}
+
+// A controller that may have had any calls at all, and an account of one of its links.
+pub type History {
+  control: Controller,
+  name: Text,
+  attempt: ProofOnly<Attempt> = proof_only(Attempt {}),
+
+  // The most links that the controller has had at once.
+  most_links: Size = 1,
+}
+  // With n links, none stays on the air through n times `patience` rounds without progress.
+  claim @attempt.idle_rounds < @most_links * @control.settings.patience
+
+  // Nor can progress go on for ever, since a link has only so many levels, and ratios are bounded.
+  claim if @control.links.get(@name) is some(link) {
+    @attempt.progress_count <= link.ladder.levels.size * ratio_count
+  }
+
+  // This is why those two hold after the next call too.
+  claim 0 < @most_links and @control.links.size <= @most_links
+  claim if @control.links.get(@name) is some(link) {
+    is_on_course(@attempt, link, @control.settings, @most_links)
+  } else {
+    @attempt == Attempt {}
+  }
+
+pub fn History.new(settings: Settings, name: Str) -> History {
+  History { control: Controller.new(settings), name }
+}
+
+pub fn History.join(edit self, name: Str, levels: [Decibels], target: Decibels) {
+  @control.join(name, levels, target)
+  @most_links = max(@most_links, @control.links.size)
+}
+
+pub fn History.leave(edit self, name: Str) {
+  @control.leave(name)
+  if name == @name { @attempt = proof_only(Attempt {}) }
+}
+
+pub fn History.report(edit self, name: Str, round: Int, ratio: Decibels) {
+  _ = @control.report(name, round, ratio)
+}
+
+pub fn History.advance(edit self) {
+  spec before = @control
+  round = @control.advance()
+  if not @control.links.has(@name) { return }
+
+  // An established link can't be withdrawn while a newcomer is on the air, so a round in which the
+  // last of them go doesn't count against it.
+  spec is_excused = has_newcomer(before) and not has_newcomer(@control)
+  spec link = before.links[@name]
+  spec after = @control.links[@name]
+  spec settings = @control.settings
+  prove if link.status == :established and rules.stalls(link, settings) {
+    not has_newcomer(@control)
+  } by {
+    prove rules.needs_room(link, settings) and link.protection == :at_risk
+  }
+
+  proof stays_on_course(
+    @attempt,
+    link,
+    after,
+    settings,
+    is_excused,
+    not round.withdrawn.is_empty(),
+    before.links.size,
+    @most_links,
+  )
+  @attempt = proof_only(after_round(@attempt, link, after, settings, is_excused))
+}
+
+// A round in which an established link isn't measured doesn't count either.
+spec fn after_round(
+  attempt: Attempt,
+  link: Link,
+  after: Link,
+  settings: Settings,
+  is_excused: Bool,
+) -> Attempt {
+  if after.status != link.status { return Attempt {} }
+  if not rules.is_trying(link) {
+    return if link.measured is none { attempt } else { Attempt {} }
+  }
+
+  if rules.makes_progress(link, settings) {
+    return Attempt { progress_count: attempt.progress_count + 1 }
+  }
+
+  if is_excused { attempt } else { Attempt { ..attempt, idle_rounds: attempt.idle_rounds + 1 } }
+}
+
+spec fn has_newcomer(control: Controller) -> Bool {
+  any _, link in control.links { link.status == :newcomer }
+}
+
+// How many different ratios can be reported.
+const ratio_count = 2_000_001
+
+spec fn is_on_course(attempt: Attempt, link: Link, settings: Settings, link_count: Int) -> Bool {
+  attempt.idle_rounds + rounds_left(link, settings, link_count) <= link_count * settings.patience
+    and attempt.progress_count + progress_left(link) <= link.ladder.levels.size * ratio_count
+    and (link.watch.mark is none or link.watch.rung <= link.ladder.rung)
+}
+
+// The rest of the link's patience, and all of it again for each rival that it may wait for.
+spec fn rounds_left(link: Link, settings: Settings, link_count: Int) -> Int {
+  rivals = if link.watch.rivals is some(count) { count } else { link_count - 1 }
+  max(settings.patience - link.watch.idle_rounds, 1) + rivals * settings.patience
+}
+
+// Each new mark is on a higher rung than the last, or on the same rung and a higher ratio.
+spec fn progress_left(link: Link) -> Int {
+  level_count = link.ladder.levels.size
+  mark = link.watch.mark else return level_count * ratio_count
+  (level_count - 1 - link.watch.rung) * ratio_count + (10_000 - mark).units
+}
+
+// Its conditions are what `advance` claims of each link.
+proof fn stays_on_course(
+  attempt: Attempt,
+  link: Link,
+  after: Link,
+  settings: Settings,
+  is_excused: Bool,
+  has_withdrawal: Bool,
+  link_count: Size,
+  most_links: Size,
+) {
+  require is_on_course(attempt, link, settings, most_links), 0 < link_count <= most_links
+  require after.ladder.levels == link.ladder.levels
+  require if after.is_on_air() {
+    rules.is_counted(link, after, settings, has_withdrawal)
+      and rules.spends_chance(link, after, settings, has_withdrawal, link_count)
+      and rules.moves_toward_aim(link, after, settings)
+  }
+
+  require if rules.stalls(link, settings) and after.status == link.status {
+    has_withdrawal and (link.watch.rivals != 0 or is_excused)
+  }
+
+  claim is_on_course(
+    after_round(attempt, link, after, settings, is_excused),
+    after,
+    settings,
+    most_links,
+  )
+}
