@@ -89,6 +89,8 @@ pub fn Controller.join(edit self, name: Str, levels: [Decibels], target: Decibel
     every level: Decibels { @links[name].ladder.levels.has(level) == levels.has(level) }
   }
 
+  claim fails == ((old @links).has(name) or not rules.are_usable(levels, @settings.margin))
+  claim if succeeds { @links[name].rest_limit is none }
   claim others_are_unchanged(old @links, @links, name)
 
   if @links.has(name) { fail Mistake.name_in_use(name) }
@@ -288,6 +290,9 @@ pub fn Controller.advance(edit self) -> Round {
     }
   }
 
+  // Rests grow with each failure, and start over once the link is admitted.
+  claim every name, before in links { rules.rests_in_turn(before, @links[name], @settings, @round) }
+
   // A link that stays on the air moves toward its target and margin, by at most the margin.
   claim every name, before in links {
     if result.powers[name] is not none { rules.moves_toward_aim(before, @links[name], @settings) }
@@ -375,8 +380,11 @@ pub fn Controller.advance(edit self) -> Round {
     moves_as_watched(before, watched[name], @links[name], @settings, plan)
   }
 
-  prove every name, before in links { rules.keeps_protection(before, @links[name], @settings) } by {
-    protection_as_watched(before, watched[name], @links[name], @settings)
+  prove every name, before in links {
+    rules.keeps_protection(before, @links[name], @settings)
+      and rules.rests_in_turn(before, @links[name], @settings, @round)
+  } by {
+    counters_as_watched(before, watched[name], @links[name], @settings, @round)
   }
 
   proof risks_have_cause(links, watched, @links, leaving, plan, @settings)
@@ -425,6 +433,12 @@ fn carry_out(
 
   claim every name, before in old links {
     result.0.has(name) == (not leaving.has(name) and before.earns_admission(settings, plan.is_calm))
+  }
+
+  claim every name, before in old links {
+    if before.is_on_air() or not leaving.has(name) {
+      rules.rests_in_turn(before, links[name], settings, plan.round)
+    }
   }
 
   claim result.0.all_distinct(name => name) and result.1.all_distinct(each => each.name)

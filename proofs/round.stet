@@ -122,11 +122,19 @@ proof fn moves_are_widest(
   }
 }
 
-proof fn protection_as_watched(before: Link, watched: Link, after: Link, settings: Settings) {
-  require watched.is_watched_from(before, settings),
-    rules.keeps_protection(watched, after, settings)
+proof fn counters_as_watched(
+  before: Link,
+  watched: Link,
+  after: Link,
+  settings: Settings,
+  round: Int,
+) {
+  require watched.is_watched_from(before, settings)
+  require rules.keeps_protection(watched, after, settings)
+  require rules.rests_in_turn(watched, after, settings, round)
 
   claim rules.keeps_protection(before, after, settings)
+  claim rules.rests_in_turn(before, after, settings, round)
 }
 
 proof fn risks_have_cause(

@@ -1,6 +1,7 @@
 // The power levels that one transmitter permits, and which of them it's on.
 
 import ./decibels { Decibels, Gain, Rise }
+import ./rules
 
 // `step_too_wide` holds the neighboring levels that are further apart than the margin.
 pub type BadLevels = no_levels | step_too_wide(Decibels, Decibels)
@@ -24,6 +25,7 @@ pub type Ladder { pub readonly levels: List<Decibels>, pub readonly rung: Size }
 // Takes the levels in any order, and starts on the lowest. A step that's wider than the margin is
 // refused, since taking it could drown a link that has its whole margin.
 pub fn Ladder.new(permitted: [Decibels], margin: Rise) -> Ladder fails BadLevels {
+  claim succeeds == rules.are_usable(permitted, margin)
   claim if succeeds { result.rung == 0 }
   claim if succeeds {
     every level in result.levels { permitted.has(level) }
@@ -42,6 +44,7 @@ pub fn Ladder.new(permitted: [Decibels], margin: Rise) -> Ladder fails BadLevels
     }
   }
 
+  proof close_steps_are_usable(permitted, levels, margin)
   Ladder { levels, rung: 0 }
 }
 
@@ -86,4 +89,23 @@ pub fn Ladder.rung_down(self, limit: Gain) -> Size {
   var rung = @rung
   while rung > 0 and -@gain_to(rung - 1) <= limit { rung -= 1 }
   rung
+}
+
+proof fn close_steps_are_usable(permitted: [Decibels], levels: [Decibels], margin: Rise) {
+  require not levels.is_empty(), every level in levels { permitted.has(level) }
+  require every level in permitted { levels.has(level) }
+  require every rung in 1..levels.size { 0 < levels[rung] - levels[rung - 1] <= margin }
+  require every level in levels { level <= levels[levels.size - 1] }
+
+  claim rules.are_usable(permitted, margin)
+
+  prove permitted.has(levels[0])
+  prove every low in permitted {
+    (every other in permitted { other <= low })
+      or any high in permitted { low < high <= low + margin }
+  } by {
+    if levels.find(low) is some(rung) and rung + 1 < levels.size {
+      prove permitted.has(levels[rung + 1]) and low < levels[rung + 1] <= low + margin
+    }
+  }
 }

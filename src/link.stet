@@ -55,7 +55,7 @@ pub type Link {
   pub readonly watch: Watch = Watch.new(),
 
   // The most that its last rest could have been, if it has withdrawn since it was last admitted.
-  rest_limit: Rounds? = none,
+  pub readonly rest_limit: Rounds? = none,
 }
   claim @is_on_air() or (@ladder.rung == 0 and @measured is none and @watch == Watch.new())
   claim @status == :established or @protection == :unprotected
@@ -202,6 +202,7 @@ pub fn Link.advance(edit self, settings: Settings, plan: Plan) {
   claim @keeps_within(plan, old self, settings) and @keeps_watch(plan, old self)
   claim @moves_by(plan, old self, settings) and @is_put_at_risk_by(plan, old self)
   claim rules.keeps_protection(old self, self, settings)
+  claim rules.rests_in_turn(old self, self, settings, plan.round)
 
   rung = @next_rung(settings.margin, plan)
   protection = @next_protection(@ladder.gain_to(rung), settings, plan)
@@ -227,6 +228,7 @@ pub fn Link.withdraw(edit self, settings: Settings, round: Int, edit rng: Rng) -
   claim @status == :withdrawn(result) and round < result <= round + settings.longest_rest
   claim @follows(old self) and @change_from(old self) <= 0
   claim rules.keeps_protection(old self, self, settings)
+  claim if (old self).is_on_air() { rules.rests_in_turn(old self, self, settings, round) }
 
   doubled = if @rest_limit is some(last) { 2 * last } else { settings.first_rest }
   rest_limit = min(doubled, settings.longest_rest)
@@ -243,7 +245,10 @@ pub spec fn Link.is_same_but_for_reports(self, other: Link) -> Bool {
 }
 
 spec fn Link.has_same_place(self, other: Link) -> Bool {
-  identical(@ladder, other.ladder) and @target == other.target and @status == other.status
+  identical(@ladder, other.ladder)
+    and @target == other.target
+    and @status == other.status
+    and @rest_limit == other.rest_limit
 }
 
 // The round that's ending has been counted toward a stall, and nothing else has changed.

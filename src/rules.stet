@@ -4,9 +4,16 @@
 // They're written from NOTES.md, and are kept apart from the code that decides, however alike they
 // look, so that one slip can't change both.
 
-import ./decibels { Gain }
+import ./decibels { Decibels, Gain, Rise }
 import ./link { Link }
 import ./settings { Settings }
+
+// There's a level, and each but the highest has another above it within the margin.
+pub spec fn are_usable(levels: [Decibels], margin: Rise) -> Bool {
+  not levels.is_empty() and every low in levels {
+    (every other in levels { other <= low }) or any high in levels { low < high <= low + margin }
+  }
+}
 
 // The link is established, and was just measured below its target.
 pub spec fn is_short(link: Link) -> Bool {
@@ -92,6 +99,23 @@ pub spec fn spends_chance(
   if not has_withdrawal or rivals == 0 { return after.watch.rivals == rivals }
   after.watch.rivals is some(left)
     and if rivals is some(earlier) { left < earlier } else { left <= link_count - 2 }
+}
+
+// A rest lasts between half and all of a limit, which is `first_rest` for a link that hasn't
+// withdrawn since it joined or was admitted, and otherwise twice its last, up to `longest_rest`.
+pub spec fn rests_in_turn(before: Link, after: Link, settings: Settings, round: Int) -> Bool {
+  opaque
+
+  if before.is_on_air() and after.status is :withdrawn(retry_round) {
+    wanted = if before.rest_limit is some(last) { last + last } else { settings.first_rest }
+    rest = retry_round - round
+    return after.rest_limit is some(limit)
+      and limit == min(wanted, settings.longest_rest)
+      and rest <= limit <= 2 * rest
+  }
+
+  is_admitted = before.status == :newcomer and after.status == :established
+  after.rest_limit == if is_admitted { none } else { before.rest_limit }
 }
 
 // How far a measured link would be above its target and margin on the given rung, if its
