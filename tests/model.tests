@@ -1,0 +1,127 @@
+// Checks which links withdraw against a plain model of NOTES.md, which sees only what a user would.
+
+import loudenough { Controller, Decibels, Round, Settings }
+import random { Rng }
+import ./helpers { whole_levels, withdrawn_names }
+
+const target: Decibels = 10
+const top_level: Decibels = 5
+
+// A link that's on the air.
+type Account {
+  name: Text,
+  power: Decibels,
+  is_established: Bool = false,
+  ratio: Decibels? = none,
+
+  // Its ratio and power when it last made progress, and what has happened since.
+  mark: (Decibels, Decibels)? = none,
+  idle_rounds: Int = 0,
+  withdrawals_left: Int? = none,
+}
+
+fn Account.is_trying(self) -> Bool {
+  not @is_established or (@ratio is some(ratio) and ratio < target)
+}
+
+fn Account.count_round(edit self, settings: Settings) {
+  afresh = Account { name: @name, power: @power, is_established: @is_established, ratio: @ratio }
+  if not @is_trying() {
+    self = afresh
+  } else if @ratio is some(ratio) and @is_progress(ratio, settings) {
+    self = Account { ..afresh, mark: (ratio, @power) }
+  } else {
+    @idle_rounds += 1
+  }
+}
+
+fn Account.is_progress(self, ratio: Decibels, settings: Settings) -> Bool {
+  (best, power) = @mark else return true
+  ratio - best >= settings.least_progress or (best - ratio > settings.margin and @power > power)
+}
+
+fn Account.is_on_last_chance(self) -> Bool { @withdrawals_left is some(left) and left <= 0 }
+
+fn Account.standing(self) -> Decibels { @ratio else @mark.map(mark => mark.0) else -10_000 }
+
+// The accounts are in the order that the links joined, and so is the result.
+fn expected_withdrawals(accounts: [Account], admitted: [Text], patience: Int) -> List<Text> {
+  newcomers = accounts.filter(each => not each.is_established)
+  needs_room = accounts.any(each => {
+    each.is_established
+      and each.is_trying()
+      and (each.power == top_level or each.idle_rounds >= patience)
+  })
+
+  if needs_room and not newcomers.is_empty() { return newcomers.map(each => each.name) }
+
+  stalled = accounts.filter(each => each.idle_rounds >= patience and not admitted.has(each.name))
+  count = if newcomers.is_empty() { 1 } else { (stalled.size + 1) / 2 }
+  worst =
+    stalled.reversed().sorted_by(each => each.standing()).first_items(count).map(each => each.name)
+  stalled.filter(each => worst.has(each.name) or each.is_on_last_chance()).map(each => each.name)
+}
+
+fn next_accounts(accounts: [Account], round: Round) -> List<Account> {
+  var next = List<Account>()
+  for name, level in round.powers {
+    power = level else continue
+    is_admitted = round.admitted.has(name)
+    if is_admitted or not accounts.any(each => each.name == name) {
+      next.push(Account { name, power, is_established: is_admitted })
+      continue
+    }
+
+    before = accounts.first_where(each => each.name == name) else panic("it was just found")
+    var account = Account { ..before, power }
+    gone = round.withdrawn.size
+    if gone > 0 and not account.is_on_last_chance() {
+      account.idle_rounds = 0
+      account.withdrawals_left =
+        account.withdrawals_left.map(left => left - gone) else (accounts.size - gone - 1)
+    }
+
+    next.push(account)
+  }
+
+  next
+}
+
+// Ratios mostly hold still, so that links stall, and take few values, so that they tie. Rests are
+// short, so that links are back before the others have gone. Established links always report.
+test "the links that withdraw are the ones that a plain model names" (seed: Int) {
+  var rng = random.new(seed)
+  rest = rng.between(1, 6)
+  settings = Settings {
+    margin: 3,
+    patience: rng.between(1, 5),
+    first_rest: rest,
+    longest_rest: rest,
+    seed,
+  }
+
+  var control = Controller.new(settings), ratios = Map<Text, Decibels>(), accounts = List<Account>()
+  for i in 0..rng.between(2, 8) {
+    control.join("{i}", whole_levels(0, 5), target)
+    ratios["{i}"] = any_ratio(edit rng)
+  }
+
+  for _ in 0..200 {
+    for edit each in accounts {
+      if rng.chance(0.05) { ratios[each.name] = any_ratio(edit rng) }
+      each.ratio = if each.is_established or rng.chance(0.9) { ratios[each.name] } else { none }
+      if each.ratio is some(ratio) { expect control.report(each.name, control.round, ratio) }
+      each.count_round(settings)
+    }
+
+    round = control.advance()
+    expect withdrawn_names(round)
+      == expected_withdrawals(accounts, round.admitted, settings.patience)
+    accounts = next_accounts(accounts, round)
+  }
+}
+
+fn any_ratio(edit rng: Rng) -> Decibels {
+  ratios: [Decibels] = [-5, 0, 0, 0.5, 6, 9, 9.4, 10, 13]
+  ratios[rng.below(ratios.size)]
+}
