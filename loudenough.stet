@@ -327,6 +327,8 @@ pub fn Controller.advance(edit self) -> Round {
   claim rules.all_risks_have_cause(links, @links)
   claim every name, before in links { rules.keeps_protection(before, @links[name], @settings) }
 
+  // The helpers' claims start from the watched links, and the steps below carry them back to the
+  // links as they were found. The lemmas are in proofs/round.stet.
   @round += 1
   watch_progress(edit @links, @settings)
   spec watched = @links

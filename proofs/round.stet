@@ -45,6 +45,7 @@ spec fn is_watched(
   }) and every name, before in links { watched[name].is_watched_from(before, settings) }
 }
 
+// No link rises by more than the limit, so a link that can bear the limit can bear each rise.
 proof fn rises_are_borne(
   links: Map<Text, Link>,
   watched: Map<Text, Link>,
@@ -73,6 +74,8 @@ proof fn rises_are_borne(
   claim rules.all_carry_over_safely(links, after)
 }
 
+// What a link forgoes is down to the limit. Some link can't spare a higher one, and some link rises
+// by all of this one.
 proof fn moves_are_widest(
   links: Map<Text, Link>,
   watched: Map<Text, Link>,
@@ -137,6 +140,7 @@ proof fn counters_as_watched(
   claim rules.rests_in_turn(before, after, settings, round)
 }
 
+// A plan's start and its limit are both real: some link makes that start, or that rise.
 proof fn risks_have_cause(
   links: Map<Text, Link>,
   watched: Map<Text, Link>,

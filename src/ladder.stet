@@ -99,7 +99,6 @@ proof fn close_steps_are_usable(permitted: [Decibels], levels: [Decibels], margi
 
   claim rules.are_usable(permitted, margin)
 
-  prove permitted.has(levels[0])
   prove every low in permitted {
     (every other in permitted { other <= low })
       or any high in permitted { low < high <= low + margin }

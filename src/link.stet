@@ -368,7 +368,6 @@ pub proof fn lower_limit(link: Link, margin: Rise, is_calm: Bool, low: Limit, hi
 
   claim link.rise(margin, is_calm, low) <= link.rise(margin, is_calm, high)
   claim link.rise(margin, is_calm, high) <= high
-  claim link.denied_rise(margin, is_calm, margin) is none
   claim if link.denied_rise(margin, is_calm, low) is some(denied) {
     low < denied
       and (not link.needs_rescue() or denied <= link.rise(margin, false, margin))

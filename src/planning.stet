@@ -139,10 +139,6 @@ fn safe_limit(links: Map<Text, Link>, settings: Settings, is_calm: Bool) -> Limi
   margin = settings.margin
   rescue = widest_rescue(links, margin)
   var limit: Limit = margin
-  prove every _, each in links { each.denied_rise(margin, is_calm, margin) is none } by {
-    link.lower_limit(each, margin, is_calm, margin, margin)
-  }
-
   loop {
     decreases limit.units
     invariant limit <= margin and denies_with_cause(limit, links, settings, is_calm)
@@ -152,8 +148,6 @@ fn safe_limit(links: Map<Text, Link>, settings: Settings, is_calm: Bool) -> Limi
     if next >= limit { return limit }
     prove every _, each in links {
       each.rise(margin, is_calm, next) <= each.rise(margin, is_calm, limit)
-    } by {
-      link.lower_limit(each, margin, is_calm, next, limit)
     }
 
     prove every name, each in links {

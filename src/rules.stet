@@ -1,5 +1,5 @@
-// The terms that the claims on a round use. Each takes a link as it is when the round ends, with
-// its measurement.
+// The terms that the controller's claims use. A `link` or a `before` is as `advance` finds it, with
+// its measurement, and an `after` is as `advance` leaves it.
 //
 // They're written from NOTES.md, and are kept apart from the code that decides, however alike they
 // look, so that one slip can't change both.
