@@ -15,6 +15,12 @@ test "a link that can keep up doesn't hold a newcomer back" {
   expect round.powers["old"] == 3 and round.powers["new"] == 1
 }
 
+test "links with nothing to spare rise together" {
+  var control = with_established(["a", "b"])
+  round = step(edit control, [("a", 10), ("b", 10)])
+  expect round.powers["a"] == 3 and round.powers["b"] == 3
+}
+
 test "a newcomer's start has to be measured by the others before it rises" {
   var control = with_pinned_link_and_newcomer()
   expect step(edit control, [("new", 0)]).powers["new"] == 0

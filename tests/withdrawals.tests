@@ -121,3 +121,9 @@ test "a newcomer that deafens an established link altogether withdraws, and isn'
   while control.advance().powers["new"] is none {}
   expect step(edit control, [("new", 30)]).admitted == ["new"]
 }
+
+test "links that withdraw together don't all come back together" {
+  var control = with_newcomers([], ["a", "b", "c", "d", "e", "f"])
+  retry_rounds = until_withdrawal(edit control, []).1.withdrawn.map(each => each.retry_round)
+  expect retry_rounds.size == 3 and Set.of(retry_rounds).size > 1
+}
