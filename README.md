@@ -42,7 +42,7 @@ Powers and ratios are `Decibels`, with two decimal places. `from_float` converts
 - **A newcomer** starts at its lowest level and rises one level a round, until it has its target and margin and is admitted.
 - **Rises are limited** to what every established link could bear in the worst case. So a link at its highest level with less than a step to spare holds back every newcomer, however distant.
 - **An established link is *at risk*** if it was last measured below its target, or may have fallen below it since, until it has gone unmeasured for `patience` rounds. Newcomers then don't start, rise or get admitted. A link that's measured below its target is *rescued*: it rises whatever the others can bear.
-- **When newcomers stall,** the worse half of them withdraw. When an established link stalls, all the newcomers do. Only when there are none does an established link withdraw, the furthest below its target first. A withdrawn link comes back by itself as a newcomer.
+- **When newcomers stall,** the worse half of them withdraw. When an established link stalls, all the newcomers do. Only when there are none does an established link withdraw, the furthest below its target first. A link that makes no progress waits only so long for others to go first, and then goes however well it ranks. A withdrawn link comes back by itself as a newcomer.
 
 | Setting | Default | Meaning |
 |-|-|-|
@@ -57,19 +57,38 @@ Nothing can predict what a link's lowest level will do to the others, so a start
 A round takes about 0.1 ms for 1,000 links, and 40 ms for 100,000.
 
 ## What's proved
-For any levels, settings and measurements:
+These hold for any levels, settings and measurements. Most are claims on `advance`, in the terms of src/rules.stet, and those about many rounds are in proved.stet.
+
+**Powers**
 - A link's power is always one of the levels that it joined with, or it's silent.
 - A newcomer starts at its lowest level, and rises by at most one level in a round.
 - A link on the air with no fresh measurement keeps its power or falls silent. A late measurement changes nothing, and none is fresh for two rounds.
-- An established link is withdrawn only if it was just measured below its target, and no newcomer is on the air.
-- A newcomer is admitted only on a fresh measurement that meets its target. It always is if it has its margin too and no link is at risk.
+- A link that stays on the air moves by at most the margin, and only toward its target and margin. Going by its measurement, it never rises past the first level that gives them, or drops to one that doesn't. Nobody rises in a round that has a withdrawal.
+- In any other round, an established link that's measured below its target rises as far as those limits allow. So does any other measured link, unless some other link hasn't that much to spare, or it's a newcomer and a link is at risk.
+- An established link drops as far as those limits allow, unless some link's rise in that round could use up the power.
+
+**Protection**
 - Unless a link is being rescued, no link that's on the air rises by more than a protected link has to spare, after that link's own change. A newcomer never rises during a rescue. A link is *protected* if it's established, isn't at risk, and hasn't gone unmeasured for `patience` rounds, and what it has to spare allows for every change of power since it was measured.
-- A link that's silenced is listed with a retry round, at most `longest_rest` away. It stays silent until then, and is back in the first round from then on in which no link is at risk.
+- A link comes to be at risk only if it's measured below its target, or another link starts, or rises by more than it has to spare. It stops holding the others back exactly when it has gone unmeasured for `patience` rounds.
+
+**Admission**
+- `join` refuses just a name that's in use, an empty list of levels, and a gap that's wider than the margin. The link starts in the first round in which no link is at risk.
+- A newcomer is admitted only on a fresh measurement that meets its target, and with `must_have_margin` its margin too. If no link is at risk, it always is when it has its margin, or when it's at its highest level and the bare target is allowed.
+
+**Withdrawal**
+- An established link is withdrawn only if it was just measured below its target, it has stalled, and no newcomer is on the air.
+- A newcomer is withdrawn only if it has stalled, or an established link needs room, and in that case they all are. A link *needs room* if it's measured below its target and has stalled or is at its highest level, or if it's at risk and has gone unmeasured for `patience` rounds.
+- A stall takes `patience` rounds without progress. *Progress* is a link's first measurement since it began trying, a gain of `least_progress` over its last progress, or a fade of more than the margin in a link that has risen since.
+- No link keeps trying for ever, whatever the others do. If the controller never has more than n links, then within n × `patience` rounds a link makes progress, is admitted or is withdrawn, or if it's established, meets its target. For an established link that leaves out the rounds in which it's unmeasured, and those in which the newcomers all withdraw. Progress can't go on for ever either, though the proved limit on that is too large to plan by.
+- A round lists exactly the links that it admits and those that it silences, each once, and `was_established` is right.
+- A rest lasts between half and all of its limit, which grows as the table above says and starts over on admission. The link stays silent until its retry round, and is back in the first round from then on in which no link is at risk.
 
 ## What's only tested
-- That links get anywhere. In simulated rooms with steady paths, links that all fit with their margins are all admitted, and settle on exactly the lowest powers that a separate search finds.
+- That links end up where they should, since the proofs know nothing of how powers turn into ratios. In simulated rooms with steady paths, links that all fit with their margins are all admitted, and settle on exactly the lowest powers that a separate search finds.
 - That the limit on rises keeps true ratios at their targets, in simulated rooms where a fifth of the reports are lost. It assumes that paths hold still between a measurement and the next.
-- When a stall is noticed, which of the stalled links withdraw, how rests grow, and when an unmeasured link's protection ends.
-- Which levels and names `join` refuses, and the conversions from floats.
+- That links with little to spare rise together when each can keep up with the others.
+- Which of the stalled links go first, and that none has its last chance too soon. These are checked against a plain model, on generated histories.
+- That a newcomer that stalls at its bare target, below its highest level, is admitted and not withdrawn.
+- That the lengths of rests differ from link to link, which failure a refused call gives, and the conversions from floats.
 
-It hasn't been tried on real radios.
+The proofs take some of the standard library's claims on trust, and don't cover time or memory. It hasn't been tried on real radios.
