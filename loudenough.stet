@@ -318,9 +318,9 @@ pub fn Controller.advance(edit self) -> Round {
     }
   }
 
-  // Except in a rescue, no rise is more than a protected link has to spare. The headroom that a
-  // link carries over, in case it isn't measured, allows for those rises.
-  claim has_rescue or rules.all_are_spared(links, @links)
+  // Only a link that's being rescued rises by more than an established link can bear. The headroom
+  // that a link carries over, in case it isn't measured, allows for every rise.
+  claim rules.all_are_spared(links, @links)
   claim rules.all_carry_over_safely(links, @links)
 
   // A link is at risk only with cause, and loses its protection only by going unmeasured.

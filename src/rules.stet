@@ -208,16 +208,16 @@ pub spec fn forgone_drop(before: Link, after: Link, settings: Settings) -> Gain?
   }
 }
 
-// A link that met its target would still meet it if all of its interference came from whichever
-// link rose most.
+// Rescues aside, say that all of a link's interference came from whichever link rose most. If it
+// met its target it still would, and if it may not have, it would be no worse off.
 pub spec fn all_are_spared(links: Map<Text, Link>, after: Map<Text, Link>) -> Bool {
   opaque
 
   every name, before in links {
     after.has(name)
-      and if spare_ratio(before, after[name]) is some(spare) {
-        spare >= 0 and every other, link in links {
-          after.has(other) and after[other].change_from(link) <= spare
+      and if bearable_rise(before, after[name]) is some(bearable) {
+        bearable >= 0 and every other, link in links {
+          after.has(other) and (is_short(link) or after[other].change_from(link) <= bearable)
         }
       }
   }
@@ -285,4 +285,11 @@ pub spec fn spare_ratio(before: Link, after: Link) -> Gain? {
   }
 
   none
+}
+
+// How far a link's interference may rise in a round. One that's at risk has nothing to spare, and
+// can bear only as much as it rises itself.
+pub spec fn bearable_rise(before: Link, after: Link) -> Gain? {
+  if before.protection != :at_risk { return spare_ratio(before, after) }
+  if after.is_on_air() { after.change_from(before) } else { none }
 }

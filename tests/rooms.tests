@@ -143,6 +143,63 @@ test "only a start or a rescue takes an established link below its target, even 
   expect protected_rounds >= 2000 and withdrawals >= 10
 }
 
+// Half the links lose their higher levels, so that some can't keep up with their neighbors.
+fn Trial.cap_levels(edit self, edit rng: Rng) {
+  for name, edit levels in @levels {
+    if rng.chance(0.5) { continue }
+    top = Decibels(rng.between(-20, 0))
+    levels.retain(level => level <= top)
+    @control.leave(name)
+    @control.join(name, levels, target)
+  }
+}
+
+// The latest powers, as they'd be if no link had started and none had been rescued.
+fn Trial.powers_without_starts_or_rescues(
+  self,
+  before: Trial,
+  listener: Str,
+) -> Map<Text, Decibels?> {
+  var powers = copy @last.powers
+  for name, edit power in powers {
+    is_short = before.control.status(name) == :established and not before.meets_targets([name])
+    if before.ratio(name) is none or (is_short and name != listener) {
+      power = before.last.powers[name]
+    }
+  }
+
+  powers
+}
+
+test "starts and rescues aside, no round takes an established link below its target or further below" {
+  (has_even_steps, fade_chance) = (each(true, false), each(0.0, 0.05))
+  var short_rounds = 0
+  for seed in 0..12 {
+    var rng = random.new(seed), trial = Trial.new(Settings { margin, first_rest: 10, seed })
+    trial.scatter(7, has_even_steps, edit rng)
+    trial.cap_levels(edit rng)
+    _ = trial.run(1)
+    for _ in 0..200 {
+      // A fade that isn't reported can't be allowed for.
+      reporting = trial.levels.keys().filter(_ => rng.chance(0.7))
+      for name in reporting {
+        if rng.chance(fade_chance) { trial.room.pairs[name].fade = 6.0 * rng.float() }
+      }
+
+      before = copy trial
+      trial.run_round(reporting)
+      for name in trial.established() {
+        earlier = before.ratio(name) else panic("it was on the air")
+        powers = trial.powers_without_starts_or_rescues(before, name)
+        expect trial.room.measure(name, powers) is some(ratio) and ratio >= min(earlier, target)
+        if earlier < target { short_rounds += 1 }
+      }
+    }
+  }
+
+  expect fade_chance == 0.0 or short_rounds >= 100
+}
+
 test "a newcomer that can't fit keeps withdrawing, and gets in once there's room" {
   var trial = Trial.new()
   trial.add("old", 0.0, 0.0, 10.0, whole_levels(-40, 10))
