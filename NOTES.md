@@ -11,7 +11,7 @@
 2. A newcomer starts at its lowest level, and rises by at most one level in a round.
 3. A link with no fresh measurement never raises its power.
 4. No established link is withdrawn while a newcomer is on the air.
-5. Easing a newcomer up never takes an established link below its target, as long as that link is being measured.
+5. Of all changes of power, only a start or a rescue takes an established link below its target, or further below, as long as that link is being measured. Easing a newcomer up never does, and nor does gaining margin.
 6. A newcomer is admitted only if it meets its target, and always if it has its margin too and no established link is at risk. An established link that meets its target is never withdrawn.
 7. A link that can't fit doesn't keep trying for ever. It's withdrawn for a stated time, and stays silent until then.
 

@@ -41,7 +41,7 @@ Powers and ratios are `Decibels`, with two decimal places. `from_float` converts
 - **An established link** is scaled toward the lowest level that gives it its target plus the margin, by at most the margin in a round.
 - **A newcomer** starts at its lowest level and rises one level a round, until it has its target and margin and is admitted.
 - **Rises are limited** to what every established link could bear in the worst case. So a link at its highest level with less than a step to spare holds back every newcomer, however distant.
-- **An established link is *at risk*** if it was last measured below its target, or may have fallen below it since, until it has gone unmeasured for `patience` rounds. Newcomers then don't start, rise or get admitted. A link that's measured below its target is *rescued*: it rises whatever the others can bear.
+- **An established link is *at risk*** if it was last measured below its target, or may have fallen below it since, until it has gone unmeasured for `patience` rounds. Newcomers then don't start, rise or get admitted, and established links gain margin no faster than it rises itself. A link that's measured below its target is *rescued*: it alone rises whatever the others can bear.
 - **When newcomers stall,** the worse half of them withdraw. When an established link stalls, all the newcomers do. Only when there are none does an established link withdraw, the furthest below its target first. A link that makes no progress waits only so long for others to go first, and then goes however well it ranks. A withdrawn link comes back by itself as a newcomer.
 
 | Setting | Default | Meaning |
@@ -64,11 +64,11 @@ These hold for any levels, settings and measurements. Most are claims on `advanc
 - A newcomer starts at its lowest level, and rises by at most one level in a round.
 - A link on the air with no fresh measurement keeps its power or falls silent. A late measurement changes nothing, and none is fresh for two rounds.
 - A link that stays on the air moves by at most the margin, and only toward its target and margin. Going by its measurement, it never rises past the first level that gives them, or drops to one that doesn't. Nobody rises in a round that has a withdrawal.
-- In any other round, an established link that's measured below its target rises as far as those limits allow. So does any other measured link, unless some other link hasn't that much to spare, or it's a newcomer and a link is at risk.
+- In any other round, an established link that's measured below its target rises as far as those limits allow. So does any other measured link, unless some other link can't bear that much, or it's a newcomer and a link is at risk.
 - An established link drops as far as those limits allow, unless some link's rise in that round could use up the power.
 
 **Protection**
-- Unless a link is being rescued, no link that's on the air rises by more than a protected link has to spare, after that link's own change. A newcomer never rises during a rescue. A link is *protected* if it's established, isn't at risk, and hasn't gone unmeasured for `patience` rounds, and what it has to spare allows for every change of power since it was measured.
+- Of the links on the air, only one that's being rescued rises by more than a protected link can bear. A newcomer never rises during a rescue. A link is *protected* if it's established, and hasn't gone unmeasured for `patience` rounds. It can *bear* what it has to spare plus its own change. What it has to spare allows for every change of power since it was measured, and is nothing if it's at risk.
 - A link comes to be at risk only if it's measured below its target, or another link starts, or rises by more than it has to spare. It stops holding the others back exactly when it has gone unmeasured for `patience` rounds.
 
 **Admission**
@@ -85,7 +85,7 @@ These hold for any levels, settings and measurements. Most are claims on `advanc
 
 ## What's only tested
 - That links end up where they should, since the proofs know nothing of how powers turn into ratios. In simulated rooms with steady paths, links that all fit with their margins are all admitted, and settle on exactly the lowest powers that a separate search finds.
-- That the limit on rises keeps true ratios at their targets, in simulated rooms where a fifth of the reports are lost. It assumes that paths hold still between a measurement and the next.
+- That the limit on rises keeps true ratios at their targets, in simulated rooms with lost reports, fades and links that run out of power. It assumes that paths hold still between a measurement and the next.
 - That links with little to spare rise together when each can keep up with the others.
 - Which of the stalled links go first, and that none has its last chance too soon. These are checked against a plain model, on generated histories.
 - That a newcomer that stalls at its bare target, below its highest level, is admitted and not withdrawn.

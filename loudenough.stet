@@ -411,6 +411,7 @@ fn carry_out(
   settings: Settings,
   edit rng: Rng,
 ) -> (List<Text>, List<Withdrawal>) {
+  proved require every _, each in links { each.planned_rise(plan, settings) <= plan.widest_rise }
   claim every name: Text { links.has(name) == (old links).has(name) }
   claim every name, before in old links {
     links[name].follows(before) and rules.keeps_protection(before, links[name], settings)

@@ -45,7 +45,7 @@ spec fn is_watched(
   }) and every name, before in links { watched[name].is_watched_from(before, settings) }
 }
 
-// No link rises by more than the limit, so a link that can bear the limit can bear each rise.
+// Only a rescue goes past the limit, so a link that can bear the limit can bear every other rise.
 proof fn rises_are_borne(
   links: Map<Text, Link>,
   watched: Map<Text, Link>,
@@ -59,23 +59,22 @@ proof fn rises_are_borne(
     if leaving.has(name) {
       after[name].status is :withdrawn(_)
         and after[name].change_from(before) <= 0
-        and before.headroom(settings, plan.is_calm) is none
+        and before.protection is not :assured(_)
     } else {
       after[name].obeys(plan, before, settings) and after[name].keeps_within(plan, before, settings)
     }
   }
 
   require every _, link in watched { plan.has_start or not link.starts(plan.is_calm, plan.round) }
+  require every _, link in watched { link.can_bear(plan.limit, settings, plan.is_calm) }
+  require plan.leaving == 0 or plan.widest_rise == 0
 
-  claim if every _, link in watched { link.can_bear(plan.limit, settings, plan.is_calm) } {
-    rules.all_are_spared(links, after)
-  }
-
+  claim rules.all_are_spared(links, after)
   claim rules.all_carry_over_safely(links, after)
 }
 
-// What a link forgoes is down to the limit. Some link can't spare a higher one, and some link rises
-// by all of this one.
+// What a link forgoes is down to the limit. Some link can't bear a higher one. What it keeps is
+// down to the widest rise, which some link makes.
 proof fn moves_are_widest(
   links: Map<Text, Link>,
   watched: Map<Text, Link>,
@@ -93,11 +92,10 @@ proof fn moves_are_widest(
     }
   }
 
-  require if leaving.is_empty() {
-    planning.is_widest(plan.limit, watched, settings, plan.is_calm)
-  } else {
-    plan.limit == 0
-  }
+  require leaving.is_empty() == (plan.leaving == 0)
+  require plan.widest_rise == 0
+    or any _, link in watched { link.planned_rise(plan, settings) == plan.widest_rise }
+  require planning.is_widest(plan.limit, watched, settings, plan.is_calm)
 
   claim if leaving.is_empty() { rules.all_rise(links, after, settings, plan.is_calm) }
   claim rules.all_drop(links, after, settings)
@@ -111,8 +109,8 @@ proof fn moves_are_widest(
 
   prove every name, link in watched {
     if not leaving.has(name) and link.headroom(settings, plan.is_calm) is some(headroom) {
-      rules.spare_ratio(links[name], after[name]) is some(spare)
-        and spare <= headroom + link.rise(settings.margin, plan.is_calm, plan.limit)
+      rules.bearable_rise(links[name], after[name]) is some(bearable)
+        and bearable <= headroom + link.rise(settings.margin, plan.is_calm, plan.limit)
     }
   }
 
@@ -140,7 +138,7 @@ proof fn counters_as_watched(
   claim rules.rests_in_turn(before, after, settings, round)
 }
 
-// A plan's start and its limit are both real: some link makes that start, or that rise.
+// A plan's start and its widest rise are both real: some link makes that start, or that rise.
 proof fn risks_have_cause(
   links: Map<Text, Link>,
   watched: Map<Text, Link>,
@@ -160,11 +158,9 @@ proof fn risks_have_cause(
     }
   }
 
-  require if leaving.is_empty() {
-    planning.is_widest(plan.limit, watched, settings, plan.is_calm)
-  } else {
-    plan.limit == 0
-  }
+  require leaving.is_empty() == (plan.leaving == 0)
+  require plan.widest_rise == 0
+    or any _, link in watched { link.planned_rise(plan, settings) == plan.widest_rise }
 
   require if plan.has_start {
     any _, link in watched { link.starts(plan.is_calm, plan.round) }
@@ -176,9 +172,9 @@ proof fn risks_have_cause(
     any name, link in links { not link.is_on_air() and after[name].is_on_air() }
   }
 
-  prove if plan.limit > 0 {
+  prove if plan.widest_rise > 0 {
     any name, link in links {
-      link.is_on_air() and after[name].change_from(link) == plan.limit
+      link.is_on_air() and after[name].change_from(link) == plan.widest_rise
     }
   }
 }

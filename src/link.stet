@@ -18,7 +18,7 @@ pub type Status = waiting | newcomer | established | withdrawn(Int)
 // How far a link is above its target.
 pub type Headroom = Gain where 0 <= it <= 20_000
 
-// The most that any link rises in a round.
+// A limit on how far links rise in a round.
 pub type Limit = Gain where 0 <= it <= 10_000
 
 // What's known of an established link. It's `assured` of at least that much headroom, or `at_risk`
@@ -33,7 +33,10 @@ pub data Plan {
 
   // No link is at risk, so newcomers may start, rise and be admitted.
   is_calm: Bool,
+
+  // The most that a link may rise unless it's being rescued, and the most that any link does rise.
   limit: Limit,
+  widest_rise: Limit,
 
   // A link comes on the air, which adds an amount of interference that nobody can predict.
   has_start: Bool,
@@ -155,17 +158,23 @@ fn Link.is_enough(self, ratio: Decibels, settings: Settings) -> Bool {
   ratio >= @target and is_stuck and not settings.must_have_margin
 }
 
-// Returns the headroom that this round mustn't overspend, or none if the link has none to protect.
+// Returns the headroom that this round mustn't overspend, or none if the link isn't protected. A
+// link that's at risk has no headroom, so it can bear only as much as it rises itself.
 pub fn Link.headroom(self, settings: Settings, is_calm: Bool) -> Headroom? {
   if @earns_admission(settings, is_calm) { return (try @measured) - @target }
-  if @protection is :assured(headroom) { headroom } else { none }
+  match @protection {
+    :assured(headroom) => headroom
+    :at_risk => 0
+    :unprotected => none
+  }
 }
 
 // Returns the rung that takes the link toward its target and margin, or its present rung if it
-// shouldn't rise.
+// shouldn't rise. A rescue ignores the limit, or a link with no headroom could keep another below
+// its target.
 fn Link.raised_rung(self, margin: Rise, is_calm: Bool, limit: Limit) -> Size {
   ratio = @measured else return @ladder.rung
-  rung = @ladder.rung_up(@target + margin - ratio, limit)
+  rung = @ladder.rung_up(@target + margin - ratio, if @needs_rescue() { margin } else { limit })
   match @status {
     :established => rung
     :newcomer if is_calm => min(rung, @ladder.rung + 1)
@@ -183,21 +192,24 @@ pub fn Link.rise(self, margin: Rise, is_calm: Bool, limit: Limit) -> Limit {
 // measurement that's too good can't cost it its target.
 fn Link.next_rung(self, margin: Rise, plan: Plan) -> Size {
   if @status == :established and @measured is some(ratio) and ratio >= @target + margin {
-    return @ladder.rung_down(min(ratio - @target - margin - plan.limit, margin))
+    return @ladder.rung_down(min(ratio - @target - margin - plan.widest_rise, margin))
   }
 
-  @raised_rung(margin, plan.is_calm, plan.limit)
+  // Nobody rises in a round that has a withdrawal, since the power may no longer be needed.
+  if plan.leaving > 0 { @ladder.rung } else { @raised_rung(margin, plan.is_calm, plan.limit) }
 }
 
 fn Link.next_protection(self, change: Gain, settings: Settings, plan: Plan) -> Protection {
-  require -20_000 <= change <= plan.limit
+  require -20_000 <= change <= plan.widest_rise
 
   headroom = @headroom(settings, plan.is_calm) else return @protection
-  if plan.has_start { :at_risk } else { protection_with(headroom + change - plan.limit) }
+  if plan.has_start or @protection == :at_risk { return :at_risk }
+  protection_with(headroom + change - plan.widest_rise)
 }
 
 // Moves the link on to the next round.
 pub fn Link.advance(edit self, settings: Settings, plan: Plan) {
+  proved require @planned_rise(plan, settings) <= plan.widest_rise
   claim @follows(old self) and @obeys(plan, old self, settings)
   claim @keeps_within(plan, old self, settings) and @keeps_watch(plan, old self)
   claim @moves_by(plan, old self, settings) and @is_put_at_risk_by(plan, old self)
@@ -306,16 +318,22 @@ pub spec fn Link.obeys(self, plan: Plan, before: Link, settings: Settings) -> Bo
 
 pub spec fn Link.change_from(self, before: Link) -> Gain { @ladder.power() - before.ladder.power() }
 
-// The link rises by no more than the limit. If it could bear that limit it still can, and the
-// headroom that it carries into the next round allows for it.
+// The link rises by no more than the plan allows. If it could bear the limit it still can, and the
+// headroom that it carries into the next round allows for the widest rise.
 pub spec fn Link.keeps_within(self, plan: Plan, before: Link, settings: Settings) -> Bool {
   change = @change_from(before)
-  change <= plan.limit
+  change <= plan.widest_rise
+    and (change <= plan.limit or before.needs_rescue())
     and (before.status != :newcomer or plan.is_calm or change == 0)
     and if before.headroom(settings, plan.is_calm) is some(headroom) {
-      (not before.can_bear(plan.limit, settings, plan.is_calm) or plan.limit <= headroom + change)
+      headroom + change >= 0
+        and (plan.leaving > 0
+          or not before.can_bear(plan.limit, settings, plan.is_calm)
+          or min(plan.limit, plan.widest_rise) <= headroom + change)
         and if @protection is :assured(left) {
-          not plan.has_start and left <= headroom + change - plan.limit
+          not plan.has_start
+            and before.protection != :at_risk
+            and left <= headroom + change - plan.widest_rise
         }
     } else {
       @protection is not :assured(_)
@@ -327,24 +345,34 @@ pub spec fn Link.moves_by(self, plan: Plan, before: Link, settings: Settings) ->
   opaque
 
   margin = settings.margin
-  rise = before.rise(margin, plan.is_calm, plan.limit)
+  rise = before.planned_rise(plan, settings)
   (plan.limit > margin or rules.moves_toward_aim(before, self, settings))
     and max(@change_from(before), 0) == rise
-    and (if (plan.is_calm or before.status == :established)
+    and (if plan.leaving == 0
+        and (plan.is_calm or before.status == :established)
         and rules.forgone_rise(before, self, settings) is some(forgone) {
           before.denied_rise(margin, plan.is_calm, plan.limit) == forgone
         })
-    and if rules.forgone_drop(before, self, settings) is some(surplus) { 0 <= surplus < plan.limit }
+    and if rules.forgone_drop(before, self, settings) is some(surplus) {
+      0 <= surplus < plan.widest_rise
+    }
 }
 
-// If the link wasn't at risk and now is, the plan has a start, or a limit that it can't spare.
+// If the link wasn't at risk and now is, the plan has a start, or a rise that it can't spare.
 pub spec fn Link.is_put_at_risk_by(self, plan: Plan, before: Link) -> Bool {
   opaque
 
   if @protection == :at_risk and before.protection != :at_risk {
     plan.has_start
-      or (rules.spare_ratio(before, self) is some(spare) and spare < plan.limit and plan.limit > 0)
+      or (rules.spare_ratio(before, self) is some(spare)
+        and spare < plan.widest_rise
+        and plan.widest_rise > 0)
   }
+}
+
+// How much the link rises under this plan, if it doesn't withdraw.
+pub spec fn Link.planned_rise(self, plan: Plan, settings: Settings) -> Limit {
+  if plan.leaving > 0 { 0 } else { @rise(settings.margin, plan.is_calm, plan.limit) }
 }
 
 // The next rise that the link would have made, but for this limit.
@@ -367,10 +395,10 @@ pub proof fn lower_limit(link: Link, margin: Rise, is_calm: Bool, low: Limit, hi
   require low <= high <= margin
 
   claim link.rise(margin, is_calm, low) <= link.rise(margin, is_calm, high)
-  claim link.rise(margin, is_calm, high) <= high
+  claim link.rise(margin, is_calm, high) <= high or link.needs_rescue()
   claim if link.denied_rise(margin, is_calm, low) is some(denied) {
     low < denied
-      and (not link.needs_rescue() or denied <= link.rise(margin, false, margin))
+      and not link.needs_rescue()
       and (denied <= link.rise(margin, is_calm, high)
         or link.denied_rise(margin, is_calm, high) == denied)
   }

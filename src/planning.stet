@@ -96,15 +96,13 @@ fn worst_first(links: Map<Text, Link>, matches: fn(Link) -> Bool) -> List<Text> 
   names
 }
 
-// Nobody rises in a round that has a withdrawal, since the power may no longer be needed.
 pub fn plan(links: Map<Text, Link>, settings: Settings, round: Int, leaving: Set<Text>) -> Plan {
   claim result.round == round and result.is_calm == is_calm_among(links)
   claim result.leaving == leaving.size and result.limit <= settings.margin
-  claim if leaving.is_empty() {
-    is_widest(result.limit, links, settings, result.is_calm)
-  } else {
-    result.limit == 0
-  }
+  claim is_widest(result.limit, links, settings, result.is_calm)
+  claim every _, link in links { link.planned_rise(result, settings) <= result.widest_rise }
+  claim result.widest_rise == 0
+    or any _, link in links { link.planned_rise(result, settings) == result.widest_rise }
 
   claim every name, link in links {
     if link.is_on_air() and not leaving.has(name) { result.staying > 0 }
@@ -115,36 +113,29 @@ pub fn plan(links: Map<Text, Link>, settings: Settings, round: Int, leaving: Set
   }
 
   claim result.has_start == any _, link in links { link.starts(result.is_calm, round) }
-  claim if every _, link in links { not link.needs_rescue() } {
-    every _, link in links { link.can_bear(result.limit, settings, result.is_calm) }
-  }
+  claim every _, link in links { link.can_bear(result.limit, settings, result.is_calm) }
 
   is_calm = is_calm_among(links)
-  limit = if leaving.is_empty() { safe_limit(links, settings, is_calm) } else { 0 }
+  limit = safe_limit(links, settings, is_calm)
+  widest = if leaving.is_empty() { widest_rise(links, settings.margin, is_calm, limit) } else { 0 }
   has_start = links.any((_, link) => link.starts(is_calm, round))
   staying = links.count((name, link) => link.is_on_air() and not leaving.has(name))
-  Plan { round, is_calm, limit, has_start, leaving: leaving.size, staying }
+  Plan { round, is_calm, limit, widest_rise: widest, has_start, leaving: leaving.size, staying }
 }
 
 // Returns the widest rise that every protected link can bear. A lower limit also holds back the
-// rises by which those links keep up, so it's lowered until it's consistent. A link that's already
-// below its target may rise in any case, or one with no headroom could keep it there.
+// rises by which those links keep up, so it's lowered until it's consistent.
 fn safe_limit(links: Map<Text, Link>, settings: Settings, is_calm: Bool) -> Limit {
-  claim if every _, link in links { not link.needs_rescue() } {
-    every _, link in links { link.can_bear(result, settings, is_calm) }
-  }
-
+  claim every _, link in links { link.can_bear(result, settings, is_calm) }
   claim is_widest(result, links, settings, is_calm)
 
   margin = settings.margin
-  rescue = widest_rescue(links, margin)
   var limit: Limit = margin
   loop {
     decreases limit.units
     invariant limit <= margin and denies_with_cause(limit, links, settings, is_calm)
 
-    bearable = max(bearable_rise(links, settings, is_calm, limit), rescue)
-    next = min(widest_rise(links, margin, is_calm, limit), bearable)
+    next = bearable_rise(links, settings, is_calm, limit)
     if next >= limit { return limit }
     prove every _, each in links {
       each.rise(margin, is_calm, next) <= each.rise(margin, is_calm, limit)
@@ -162,23 +153,8 @@ fn safe_limit(links: Map<Text, Link>, settings: Settings, is_calm: Bool) -> Limi
   }
 }
 
-fn widest_rescue(links: Map<Text, Link>, margin: Rise) -> Limit {
-  claim result == 0 or any _, link in links { link.needs_rescue() }
-  claim every _, link in links {
-    if link.needs_rescue() { link.rise(margin, false, margin) <= result }
-  }
-
-  var widest: Limit = 0
-  for _, link in links {
-    if link.needs_rescue() { widest = max(widest, link.rise(margin, false, margin)) }
-  }
-
-  widest
-}
-
 fn widest_rise(links: Map<Text, Link>, margin: Rise, is_calm: Bool, limit: Limit) -> Limit {
   claim every _, link in links { link.rise(margin, is_calm, limit) <= result }
-  claim result <= limit
   claim result == 0 or any _, link in links { link.rise(margin, is_calm, limit) == result }
 
   var widest: Limit = 0
@@ -209,7 +185,7 @@ fn bearable_rise(links: Map<Text, Link>, settings: Settings, is_calm: Bool, limi
   bearable
 }
 
-// Some link rises by the whole limit, and none is held back without cause.
+// No link is held back without cause.
 pub spec fn is_widest(
   limit: Limit,
   links: Map<Text, Link>,
@@ -218,9 +194,7 @@ pub spec fn is_widest(
 ) -> Bool {
   opaque
 
-  limit <= settings.margin
-    and (limit == 0 or any _, link in links { link.rise(settings.margin, is_calm, limit) == limit })
-    and denies_with_cause(limit, links, settings, is_calm)
+  limit <= settings.margin and denies_with_cause(limit, links, settings, is_calm)
 }
 
 spec fn denies_with_cause(

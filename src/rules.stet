@@ -143,7 +143,7 @@ pub spec fn moves_toward_aim(before: Link, after: Link, settings: Settings) -> B
 }
 
 // An established link that's below its target rises as far as it may. So does any other link,
-// unless some link hasn't that much to spare, or it's a newcomer that has to wait for calm.
+// unless some link can't bear that much, or it's a newcomer that has to wait for calm.
 pub spec fn all_rise(
   links: Map<Text, Link>,
   after: Map<Text, Link>,
@@ -159,8 +159,8 @@ pub spec fn all_rise(
       not is_short(before) and any other, link in links {
         other != name
           and after.has(other)
-          and spare_ratio(link, after[other]) is some(spare)
-          and spare < rise
+          and bearable_rise(link, after[other]) is some(bearable)
+          and bearable < rise
       }
     }
   }

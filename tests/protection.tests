@@ -21,6 +21,12 @@ test "links with nothing to spare rise together" {
   expect round.powers["a"] == 3 and round.powers["b"] == 3
 }
 
+test "a link keeps up with one that's being rescued" {
+  var control = with_established(["a", "b"])
+  round = step(edit control, [("a", 8), ("b", 10)])
+  expect round.powers["a"] == 3 and round.powers["b"] == 3
+}
+
 test "a newcomer's start has to be measured by the others before it rises" {
   var control = with_pinned_link_and_newcomer()
   expect step(edit control, [("new", 0)]).powers["new"] == 0
