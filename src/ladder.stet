@@ -99,6 +99,7 @@ proof fn close_steps_are_usable(permitted: [Decibels], levels: [Decibels], margi
 
   claim rules.are_usable(permitted, margin)
 
+  // The level that's within reach of each is the next one up.
   prove every low in permitted {
     (every other in permitted { other <= low })
       or any high in permitted { low < high <= low + margin }
