@@ -83,6 +83,7 @@ pub fn Controller.new(settings: Settings) -> Controller {
 // needs. It has to be silent until a round gives it a power.
 pub fn Controller.join(edit self, name: Str, levels: [Decibels], target: Decibels)
     fails Mistake | BadLevels {
+  claim @round == old @round and @settings == old @settings
   claim if fails { identical(self, old self) }
   claim if succeeds { @status(name) == :waiting and @links[name].target == target }
   claim if succeeds {
@@ -99,6 +100,7 @@ pub fn Controller.join(edit self, name: Str, levels: [Decibels], target: Decibel
 
 // Forgets a link that has stopped transmitting for good.
 pub fn Controller.leave(edit self, name: Str) fails Mistake {
+  claim @round == old @round and @settings == old @settings
   claim fails == not (old @links).has(name)
   claim not @links.has(name) and others_are_unchanged(old @links, @links, name)
 
@@ -112,7 +114,7 @@ pub fn Controller.status(self, name: Str) -> Status? { @links.get(name)?.status 
 // Records a link's ratio of signal to interference and noise, as measured at the powers of the
 // given round. Returns false, and records nothing, if that round is over or the link is silent.
 pub fn Controller.report(edit self, name: Str, round: Int, ratio: Decibels) -> Bool fails Mistake {
-  claim @round == old @round
+  claim @round == old @round and @settings == old @settings
   claim fails == (not (old @links).has(name) or round > @round)
   claim if succeeds {
     result == (round == @round and (old @links)[name].is_on_air())
