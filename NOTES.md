@@ -1,10 +1,13 @@
 # Notes
 
 ## Open questions about the spec
+- **Should a link give up its margin to save another's target?** Here it never does, so a link can be withdrawn though every target could be met. Say that one link is at its highest level with 0.5 dB to spare, and a newcomer's start takes its neighbor 0.1 dB below its target. The neighbor's rescue adds 3 dB, which it keeps after the newcomer has gone, and the first link is withdrawn. The alternative is for the others to drop toward their bare targets before an established link goes.
+- **May a link with nothing to spare keep out newcomers that would fit?** Here it does, for ever and however distant they are, since rule 5 assumes the worst. That takes one link at its highest level with less than a step to spare, or two with unlike steps, where neither can bear the other's. Links with steps of 2 and 3 dB and 0.5 dB to spare never regain a margin of 3 dB. The alternative is to try a step now and then and take it back, which gives up rule 5.
+- **Is a link that has gone quiet still owed protection?** Here it isn't, after `patience` rounds. So if one newcomer deafens it that long, and its next report is lost, a second that deafens it can start and be admitted for good. The alternative lets a dead receiver keep every newcomer out.
 - **Is a withdrawn link silent?** The spec says that power is always a permitted level, and also that links withdraw. Here a withdrawn link is off the air and has no power at all, since even its lowest level may be what drowns another link.
 - **May a silent link come on the air unmeasured?** The spec says that a link with no fresh measurement never raises its power, but a silent link can't be measured. Here it comes on at its lowest level, and goes no higher until it's measured.
-- **Does a link fit if it can meet its target, but not the margin?** By default it does, since the spec withdraws links when the targets can't all be met. But admitting it can drive its neighbors to their highest levels, where noise or a fade can cost one of them its place. `must_have_margin` gives the other reading.
-- **What if an established link can't fit, but newcomers are on the air whenever it reports?** Rules 4 and 7 then disagree. Rule 4 is the spec's, so it wins: the newcomers go, and the link stays until it's measured below its target with none on the air. Newcomers only get back if the link goes unmeasured for `patience` rounds in a row.
+- **Does a link fit if it can meet its target, but not the margin?** By default it does, since the spec withdraws links when the targets can't all be met. But admitting it can drive its neighbors to their highest levels, where noise or a fade can cost one of them its place. `must_have_margin` gives the other reading for the newcomer's own margin, but it may still use up its neighbors'.
+- **What if an established link can't fit, but newcomers are on the air whenever it reports?** Rules 4 and 7 then disagree. Rule 4 is the spec's, so it wins: the newcomers go, and the link stays until it's measured below its target with none on the air. Newcomers only get back if the link goes unmeasured for `patience` rounds in a row. With rests as short as the gaps between its reports, it can stay for ever.
 
 ## Rules that must always hold
 1. A link is never told to use a power that isn't one of its permitted levels.
@@ -25,5 +28,6 @@
 - A link keeps spare power that this round's rises could use up, so with noisy measurements powers sit above the lowest that would do.
 - Among stalled links that are equally far below their targets, the last to join withdraws first.
 - Admission sets a link's rest back to `first_rest`.
+- A report still counts if another link then leaves in that round, so a link can be withdrawn just as the cause of its stall has gone.
 - If a link reports twice in a round, the last report counts.
 - Conversions from floats round down. No signal counts as -10,000 dB, and no interference as 10,000 dB.

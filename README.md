@@ -40,7 +40,7 @@ Powers and ratios are `Decibels`, with two decimal places. `from_float` converts
 ## How it decides
 - **An established link** is scaled toward the lowest level that gives it its target plus the margin, by at most the margin in a round.
 - **A newcomer** starts at its lowest level and rises one level a round, until it has its target and margin and is admitted.
-- **Rises are limited** to what every established link could bear in the worst case. So a link at its highest level with less than a step to spare holds back every newcomer, however distant.
+- **Rises are limited** to what every established link could bear in the worst case. So a link at its highest level with less than a step to spare holds back every newcomer, however distant. So can two links with unlike steps, if neither can bear the other's.
 - **An established link is *at risk*** if it was last measured below its target, or may have fallen below it since, until it has gone unmeasured for `patience` rounds. Newcomers then don't start, rise or get admitted, and established links gain margin no faster than it rises itself. A link that's measured below its target is *rescued*: it alone rises whatever the others can bear.
 - **When newcomers stall,** the worse half of them withdraw. When an established link stalls, all the newcomers do. Only when there are none does an established link withdraw, the furthest below its target first. A link that makes no progress waits only so long for others to go first, and then goes however well it ranks. A withdrawn link comes back by itself as a newcomer.
 
@@ -52,9 +52,9 @@ Powers and ratios are `Decibels`, with two decimal places. `from_float` converts
 | `first_rest`, `longest_rest` | 40, 1280 | A withdrawal lasts between half and all of a limit, which starts at `first_rest` rounds and doubles with each failure up to `longest_rest`. |
 | `seed` | 0 | Decides the lengths of rests. |
 
-Nothing can predict what a link's lowest level will do to the others, so a start can take an established link below its target until it's rescued or the newcomer withdraws. Give links as low a lowest level as you can.
+Nothing can predict what a link's lowest level will do to the others, so a start can take an established link below its target until it's rescued or the newcomer withdraws. That rescue can in turn cost a neighbor with no margin its place. Give links as low a lowest level as you can. If a receiver hears nothing, report `from_ratio(0.0)`, since a link that stays unmeasured loses its protection.
 
-A round takes about 0.1 ms for 1,000 links, and 40 ms for 100,000.
+A round takes about 0.1 ms for 1,000 links, and 40 ms for 100,000. Each `leave` also looks at every link, and takes about 1 ms among 100,000.
 
 ## What's proved
 These hold for any levels, settings and measurements. Most are claims on `advance`, in the terms of src/rules.stet, and those about many rounds are in proved.stet.
@@ -84,9 +84,9 @@ These hold for any levels, settings and measurements. Most are claims on `advanc
 - A rest lasts between half and all of its limit, which grows as the table above says and starts over on admission. The link stays silent until its retry round, and is back in the first round from then on in which no link is at risk.
 
 ## What's only tested
-- That links end up where they should, since the proofs know nothing of how powers turn into ratios. In simulated rooms with steady paths, links that all fit with their margins are all admitted, and settle on exactly the lowest powers that a separate search finds.
+- That links end up where they should, since the proofs know nothing of how powers turn into ratios. In simulated rooms of up to five links with steady paths, links that all fit with their margins are all admitted, and settle on exactly the lowest powers that a separate search finds. That isn't a guarantee: links with unlike steps can get stuck short of their margins, and keep out one that fits.
 - That the limit on rises keeps true ratios at their targets, in simulated rooms with lost reports, fades and links that run out of power. It assumes that paths hold still between a measurement and the next.
-- That links with little to spare rise together when each can keep up with the others.
+- That links with little to spare rise together when each can keep up with the others, and that an unmeasured link isn't taken to have less to spare than it does.
 - Which of the stalled links go first, and that none has its last chance too soon. These are checked against a plain model, on generated histories.
 - That a newcomer that stalls at its bare target, below its highest level, is admitted and not withdrawn.
 - That the lengths of rests differ from link to link, which failure a refused call gives, and the conversions from floats.
