@@ -7,7 +7,7 @@
 - **Is a withdrawn link silent?** The spec says that power is always a permitted level, and also that links withdraw. Here a withdrawn link is off the air and has no power at all, since even its lowest level may be what drowns another link.
 - **May a silent link come on the air unmeasured?** The spec says that a link with no fresh measurement never raises its power, but a silent link can't be measured. Here it comes on at its lowest level, and goes no higher until it's measured.
 - **Does a link fit if it can meet its target, but not the margin?** By default it does, since the spec withdraws links when the targets can't all be met. But admitting it can drive its neighbors to their highest levels, where noise or a fade can cost one of them its place. `must_have_margin` gives the other reading for the newcomer's own margin, but it may still use up its neighbors'.
-- **What if an established link can't fit, but newcomers are on the air whenever it reports?** Rules 4 and 7 then disagree. Rule 4 is the spec's, so it wins: the newcomers go, and the link stays until it's measured below its target with none on the air. Newcomers only get back if the link goes unmeasured for `patience` rounds in a row. With rests as short as the gaps between its reports, it can stay for ever.
+- **What if an established link can't fit, but newcomers are on the air whenever it reports?** Rules 4 and 7 then disagree. Rule 4 is the spec's, so it wins: the newcomers go, and the link stays until it's measured below its target with none on the air. Newcomers only get back if the link goes unmeasured for `patience` rounds in a row. With very short rests, it can stay for ever.
 
 ## Rules that must always hold
 1. A link is never told to use a power that isn't one of its permitted levels.
