@@ -71,6 +71,11 @@ pub fn History.advance(edit self) {
     not has_newcomer(@control)
   } by {
     prove rules.needs_room(link, settings) and link.protection == :at_risk
+
+    // The newcomers all withdraw, and nobody starts while the link is at risk.
+    prove every name, other in before.links { @control.links[name].status != :newcomer } by {
+      cases other.status
+    }
   }
 
   proof stays_on_course(
