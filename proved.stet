@@ -73,9 +73,7 @@ pub fn History.advance(edit self) {
     prove rules.needs_room(link, settings) and link.protection == :at_risk
 
     // The newcomers all withdraw, and nobody starts while the link is at risk.
-    prove every name, other in before.links { @control.links[name].status != :newcomer } by {
-      cases other.status
-    }
+    prove every name, other in before.links { @control.links[name].status != :newcomer }
   }
 
   proof stays_on_course(

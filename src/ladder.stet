@@ -103,9 +103,5 @@ proof fn close_steps_are_usable(permitted: [Decibels], levels: [Decibels], margi
   prove every low in permitted {
     (every other in permitted { other <= low })
       or any high in permitted { low < high <= low + margin }
-  } by {
-    if levels.find(low) is some(rung) and rung + 1 < levels.size {
-      prove permitted.has(levels[rung + 1]) and low < levels[rung + 1] <= low + margin
-    }
   }
 }
