@@ -2,23 +2,21 @@
 
 ## Open questions about the spec
 - **Should a link give up its margin to save another's target?** Here it never does, so a link can be withdrawn though every target could be met. Say that one link is at its highest level with 0.5 dB to spare, and a newcomer's start takes its neighbor 0.1 dB below its target. The neighbor's rescue adds 3 dB, which it keeps after the newcomer has gone, and the first link is withdrawn. The alternative is for the others to drop toward their bare targets before an established link goes.
-- **May a link with nothing to spare keep out newcomers that would fit?** Here it does, for ever and however distant they are, since rule 5 assumes the worst. That takes one link at its highest level with less than a step to spare, or two with unlike steps, where neither can bear the other's. Links with steps of 2 and 3 dB and 0.5 dB to spare never regain a margin of 3 dB. The alternative is to try a step now and then and take it back, which gives up rule 5.
 - **Is a link that has gone quiet still owed protection?** Here it isn't, after `patience` rounds. So if one newcomer deafens it that long, and its next report is lost, a second that deafens it can start and be admitted for good. The alternative lets a dead receiver keep every newcomer out.
-- **Is a withdrawn link silent?** The spec says that power is always a permitted level, and also that links withdraw. Here a withdrawn link is off the air and has no power at all, since even its lowest level may be what drowns another link.
-- **May a silent link come on the air unmeasured?** The spec says that a link with no fresh measurement never raises its power, but a silent link can't be measured. Here it comes on at its lowest level, and goes no higher until it's measured.
-- **Does a link fit if it can meet its target, but not the margin?** By default it does, since the spec withdraws links when the targets can't all be met. But admitting it can drive its neighbors to their highest levels, where noise or a fade can cost one of them its place. `must_have_margin` gives the other reading for the newcomer's own margin, but it may still use up its neighbors'.
-- **What if an established link can't fit, but newcomers are on the air whenever it reports?** Rules 4 and 7 then disagree. Rule 4 is the spec's, so it wins: the newcomers go, and the link stays until it's measured below its target with none on the air. Newcomers only get back if the link goes unmeasured for `patience` rounds in a row. With very short rests, it can stay for ever.
 
 ## Rules that must always hold
-1. A link is never told to use a power that isn't one of its permitted levels.
+1. A link is never told to use a power that isn't one of its permitted levels. A withdrawn link is silent, and has no power at all.
 2. A newcomer starts at its lowest level, and rises by at most one level in a round.
-3. A link with no fresh measurement never raises its power.
+3. A link with no fresh measurement never raises its power. A silent link can't be measured, so it comes on unmeasured at its lowest level.
 4. No established link is withdrawn while a newcomer is on the air.
 5. Of all changes of power, only a start or a rescue takes an established link below its target, or further below, as long as that link is being measured. Easing a newcomer up never does, and nor does gaining margin.
 6. A newcomer is admitted only if it meets its target, and always if it has its margin too and no established link is at risk. An established link that meets its target is never withdrawn.
-7. A link that can't fit doesn't keep trying for ever. It's withdrawn for a stated time, and stays silent until then.
+7. A link that can't fit doesn't keep trying for ever. It's withdrawn for a stated time, and stays silent until then. Where this disagrees with rule 4, rule 4 wins.
 
 ## Other rules that a user would notice
+- A link with nothing to spare may keep out newcomers that would fit, for ever and however distant they are, since rule 5 assumes the worst.
+- A link that can meet its target but not its margin fits, so `must_have_margin` is false by default. That setting covers only the newcomer's own margin, and admitting a link may still use up its neighbors'.
+- An established link that can't fit stays until it's measured below its target with no newcomer on the air. If it reports rarely and rests are very short, it can stay for ever.
 - Nobody rises in a round in which a link withdraws, and the links that stay get their whole patience again.
 - A link that makes no progress waits for only as many more withdrawals as there were other links left on the air at the first. That's its *last chance*: it gets no more patience, and goes at its next stall even if others are worse.
 - All the newcomers withdraw at once if an established link is measured below its target at its highest level, or is at risk and has gone unmeasured for `patience` rounds.

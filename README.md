@@ -47,7 +47,7 @@ Powers and ratios are `Decibels`, with two decimal places. `from_float` converts
 | Setting | Default | Meaning |
 |-|-|-|
 | `margin` | none | How far above its target a link aims, in dB. It should also cover the noise in your measurements. |
-| `must_have_margin` | false | If false, a newcomer that meets its bare target and can get no further is admitted. Set it if measurements are noisy or paths fade. |
+| `must_have_margin` | false | If false, a newcomer that meets its bare target and can get no further is admitted. Set it if measurements are noisy or paths fade. It covers only the newcomer's own margin, and not its neighbors'. |
 | `patience`, `least_progress` | 10, 0.5 | A link has stalled if its ratio gains less than `least_progress` dB in `patience` rounds. Allow for very fine steps, rare reports, and low levels that a receiver can't tell apart. |
 | `first_rest`, `longest_rest` | 40, 1280 | A withdrawal lasts between half and all of a limit, which starts at `first_rest` rounds and doubles with each failure up to `longest_rest`. |
 | `seed` | 0 | Decides the lengths of rests. |
