@@ -295,9 +295,14 @@ pub fn Controller.advance(edit self) -> Round {
   // Rests grow with each failure, and start over once the link is admitted.
   claim every name, before in links { rules.rests_in_turn(before, @links[name], @settings, @round) }
 
-  // A link that stays on the air moves toward its target and margin, by at most the margin.
+  // A link that stays on the air moves toward its aim, by at most the margin. That's its target and
+  // margin, or its bare target if the links give way.
+  spec aim = rules.aim_among(links, old @settings, not result.withdrawn.is_empty())
+
   claim every name, before in links {
-    if result.powers[name] is not none { rules.moves_toward_aim(before, @links[name], @settings) }
+    if result.powers[name] is not none {
+      rules.moves_toward_aim(before, @links[name], @settings, aim)
+    }
   }
 
   // Nobody rises in a round that has a withdrawal.
@@ -306,8 +311,11 @@ pub fn Controller.advance(edit self) -> Round {
   }
 
   // Links move as far as they may, unless another link gives them cause not to.
-  claim if result.withdrawn.is_empty() { rules.all_rise(links, @links, @settings, is_calm) }
-  claim rules.all_drop(links, @links, @settings)
+  claim if result.withdrawn.is_empty() { rules.all_rise(links, @links, @settings, aim, is_calm) }
+  claim rules.all_drop(links, @links, @settings, aim)
+
+  // Giving up power never costs a link its target.
+  claim rules.all_drop_safely(links, @links)
 
   // A newcomer rises only while no link is at risk, and so never during a rescue.
   spec has_rescue = any _, link in links {
@@ -379,7 +387,7 @@ pub fn Controller.advance(edit self) -> Round {
   }
 
   prove every name, before in links {
-    leaving.has(name) or rules.moves_toward_aim(before, @links[name], @settings)
+    leaving.has(name) or rules.moves_toward_aim(before, @links[name], @settings, @settings.margin)
   } by {
     moves_as_watched(before, watched[name], @links[name], @settings, plan)
   }

@@ -1,7 +1,7 @@
 // Proves that a link that can't fit doesn't keep trying for ever, over any series of calls. This
 // file is only here for its proofs, and the package's users can't import it.
 
-import ./loudenough { Controller, Decibels, Settings }
+import ./loudenough { Controller, Decibels, Gain, Settings }
 import ./src/link { Link }
 import ./src/rules
 
@@ -83,6 +83,7 @@ pub fn History.advance(edit self) {
     settings,
     is_excused,
     not round.withdrawn.is_empty(),
+    rules.aim_among(before.links, settings, not round.withdrawn.is_empty()),
     before.links.size,
     @most_links,
   )
@@ -143,6 +144,7 @@ proof fn stays_on_course(
   settings: Settings,
   is_excused: Bool,
   has_withdrawal: Bool,
+  aim: Gain,
   link_count: Size,
   most_links: Size,
 ) {
@@ -151,7 +153,7 @@ proof fn stays_on_course(
   require if after.is_on_air() {
     rules.is_counted(link, after, settings, has_withdrawal)
       and rules.spends_chance(link, after, settings, has_withdrawal, link_count)
-      and rules.moves_toward_aim(link, after, settings)
+      and rules.moves_toward_aim(link, after, settings, aim)
   }
 
   require if rules.stalls(link, settings) and after.status == link.status {

@@ -30,7 +30,7 @@ proof fn moves_as_watched(
   claim if watched.is_watched_from(before, settings)
       and after.moves_by(plan, watched, settings)
       and plan.limit <= settings.margin {
-    rules.moves_toward_aim(before, after, settings)
+    rules.moves_toward_aim(before, after, settings, settings.margin)
   }
 }
 
@@ -97,14 +97,17 @@ proof fn moves_are_widest(
     or any _, link in watched { link.planned_rise(plan, settings) == plan.widest_rise }
   require planning.is_widest(plan.limit, watched, settings, plan.is_calm)
 
-  claim if leaving.is_empty() { rules.all_rise(links, after, settings, plan.is_calm) }
-  claim rules.all_drop(links, after, settings)
+  claim if leaving.is_empty() {
+    rules.all_rise(links, after, settings, settings.margin, plan.is_calm)
+  }
+
+  claim rules.all_drop(links, after, settings, settings.margin)
 
   prove every name, before in links {
-    rules.forgone_rise(before, after[name], settings)
-        == rules.forgone_rise(watched[name], after[name], settings)
-      and rules.forgone_drop(before, after[name], settings)
-        == rules.forgone_drop(watched[name], after[name], settings)
+    rules.forgone_rise(before, after[name], settings, settings.margin)
+        == rules.forgone_rise(watched[name], after[name], settings, settings.margin)
+      and rules.forgone_drop(before, after[name], settings, settings.margin)
+        == rules.forgone_drop(watched[name], after[name], settings, settings.margin)
   }
 
   prove every name, link in watched {
@@ -117,7 +120,7 @@ proof fn moves_are_widest(
   prove every name, before in links {
     if leaving.is_empty()
         and (plan.is_calm or before.status == :established)
-        and rules.forgone_rise(before, after[name], settings) is some(rise) {
+        and rules.forgone_rise(before, after[name], settings, settings.margin) is some(rise) {
       watched[name].denied_rise(settings.margin, plan.is_calm, plan.limit) == rise
     }
   }

@@ -346,14 +346,14 @@ pub spec fn Link.moves_by(self, plan: Plan, before: Link, settings: Settings) ->
 
   margin = settings.margin
   rise = before.planned_rise(plan, settings)
-  (plan.limit > margin or rules.moves_toward_aim(before, self, settings))
+  (plan.limit > margin or rules.moves_toward_aim(before, self, settings, margin))
     and max(@change_from(before), 0) == rise
     and (if plan.leaving == 0
         and (plan.is_calm or before.status == :established)
-        and rules.forgone_rise(before, self, settings) is some(forgone) {
+        and rules.forgone_rise(before, self, settings, margin) is some(forgone) {
           before.denied_rise(margin, plan.is_calm, plan.limit) == forgone
         })
-    and if rules.forgone_drop(before, self, settings) is some(surplus) {
+    and if rules.forgone_drop(before, self, settings, margin) is some(surplus) {
       0 <= surplus < plan.widest_rise
     }
 }

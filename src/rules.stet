@@ -20,6 +20,17 @@ pub spec fn is_short(link: Link) -> Bool {
   link.status == :established and link.measured is some(ratio) and ratio < link.target
 }
 
+pub spec fn is_short_at_top(link: Link) -> Bool {
+  is_short(link) and link.ladder.rung == link.ladder.levels.size - 1
+}
+
+// How far above their targets the links aim in a round. They give way, and aim for their bare
+// targets, if one is short at its highest level and none withdraws.
+pub spec fn aim_among(links: Map<Text, Link>, settings: Settings, has_withdrawal: Bool) -> Gain {
+  gives_way = not has_withdrawal and any _, link in links { is_short_at_top(link) }
+  if gives_way { 0 } else { settings.margin }
+}
+
 // This round counts toward a stall, unless the link makes progress.
 pub spec fn is_trying(link: Link) -> Bool { link.status == :newcomer or is_short(link) }
 
@@ -42,9 +53,7 @@ pub spec fn stalls(link: Link, settings: Settings) -> Bool {
 
 // The link is established, and has one of the three reasons to send all the newcomers away.
 pub spec fn needs_room(link: Link, settings: Settings) -> Bool {
-  if is_short(link) {
-    return link.ladder.rung == link.ladder.levels.size - 1 or stalls(link, settings)
-  }
+  if is_short(link) { return is_short_at_top(link) or stalls(link, settings) }
 
   link.measured is none
     and link.protection == :at_risk
@@ -118,26 +127,26 @@ pub spec fn rests_in_turn(before: Link, after: Link, settings: Settings, round: 
   after.rest_limit == if is_admitted { none } else { before.rest_limit }
 }
 
-// How far a measured link would be above its target and margin on the given rung, if its
+// How far a measured link would be above its aim on the given rung, if its
 // interference stayed as it was.
-spec fn surplus_on(rung: Int, link: Link, settings: Settings) -> Gain? {
+spec fn surplus_on(rung: Int, link: Link, aim: Gain) -> Gain? {
   level = try link.ladder.levels.get(rung)
-  (try link.measured) + level - link.ladder.power() - link.target - settings.margin
+  (try link.measured) + level - link.ladder.power() - link.target - aim
 }
 
 // A link moves by at most the margin. It rises only as far as the first level that gives it its
-// target and margin, and only an established link drops, to a level that still gives them.
-pub spec fn moves_toward_aim(before: Link, after: Link, settings: Settings) -> Bool {
+// aim, and only an established link drops, to a level that still gives it.
+pub spec fn moves_toward_aim(before: Link, after: Link, settings: Settings, aim: Gain) -> Bool {
   opaque
 
   change = after.change_from(before)
   rung = after.ladder.rung
   -settings.margin <= change <= settings.margin
     and if change > 0 {
-      surplus_on(rung - 1, before, settings) is some(surplus) and surplus < 0
+      surplus_on(rung - 1, before, aim) is some(surplus) and surplus < 0
     } else if change < 0 {
       before.status == :established
-        and surplus_on(rung, before, settings) is some(surplus)
+        and surplus_on(rung, before, aim) is some(surplus)
         and surplus >= 0
     }
 }
@@ -148,6 +157,7 @@ pub spec fn all_rise(
   links: Map<Text, Link>,
   after: Map<Text, Link>,
   settings: Settings,
+  aim: Gain,
   is_calm: Bool,
 ) -> Bool {
   opaque
@@ -155,7 +165,7 @@ pub spec fn all_rise(
   every name, before in links {
     if (is_calm or before.status == :established)
         and after.get(name) is some(moved)
-        and forgone_rise(before, moved, settings) is some(rise) {
+        and forgone_rise(before, moved, settings, aim) is some(rise) {
       not is_short(before) and any other, link in links {
         other != name
           and after.has(other)
@@ -166,26 +176,31 @@ pub spec fn all_rise(
   }
 }
 
-// The rise that would have taken a link one level further, if it's still short of its target and
-// margin and that rise is one that it's allowed to make in a round.
-pub spec fn forgone_rise(before: Link, after: Link, settings: Settings) -> Gain? {
+// The rise that would have taken a link one level further, if it's still short of its aim and
+// that rise is one that it's allowed to make in a round.
+pub spec fn forgone_rise(before: Link, after: Link, settings: Settings, aim: Gain) -> Gain? {
   opaque
 
   rung = after.ladder.rung
   rise = (try before.ladder.levels.get(rung + 1)) - before.ladder.power()
   is_allowed =
     rise <= settings.margin and (before.status == :established or rung == before.ladder.rung)
-  if is_allowed and (try surplus_on(rung, before, settings)) < 0 { rise } else { none }
+  if is_allowed and (try surplus_on(rung, before, aim)) < 0 { rise } else { none }
 }
 
 // An established link drops as far as it may, unless another's rise could use up that power.
-pub spec fn all_drop(links: Map<Text, Link>, after: Map<Text, Link>, settings: Settings) -> Bool {
+pub spec fn all_drop(
+  links: Map<Text, Link>,
+  after: Map<Text, Link>,
+  settings: Settings,
+  aim: Gain,
+) -> Bool {
   opaque
 
   every name, before in links {
     if after.get(name) is some(moved)
         and moved.is_on_air()
-        and forgone_drop(before, moved, settings) is some(surplus) {
+        and forgone_drop(before, moved, settings, aim) is some(surplus) {
       any other, link in links {
         after.has(other) and after[other].change_from(link) > surplus
       }
@@ -193,18 +208,34 @@ pub spec fn all_drop(links: Map<Text, Link>, after: Map<Text, Link>, settings: S
   }
 }
 
-// What an established link would have beyond its target and margin one level lower, if it could
-// have dropped that far in a round and still had them.
-pub spec fn forgone_drop(before: Link, after: Link, settings: Settings) -> Gain? {
+// What an established link would have beyond its aim one level lower, if it could have dropped that
+// far in a round and still had it.
+pub spec fn forgone_drop(before: Link, after: Link, settings: Settings, aim: Gain) -> Gain? {
   opaque
 
   rung = after.ladder.rung - 1
   drop = before.ladder.power() - (try before.ladder.levels.get(rung))
-  surplus = try surplus_on(rung, before, settings)
+  surplus = try surplus_on(rung, before, aim)
   if before.status == :established and drop <= settings.margin and surplus >= 0 {
     surplus
   } else {
     none
+  }
+}
+
+// A link that lowers its power still meets its target, even if all of its interference came from
+// whichever link rose most, and even if that was a rescue.
+pub spec fn all_drop_safely(links: Map<Text, Link>, after: Map<Text, Link>) -> Bool {
+  opaque
+
+  every name, before in links {
+    if after.get(name) is some(moved) and moved.is_on_air() and moved.change_from(before) < 0 {
+      before.measured is some(ratio) and every other, link in links {
+        after.has(other)
+          and ratio + moved.change_from(before) - max(after[other].change_from(link), 0)
+            >= before.target
+      }
+    }
   }
 }
 

@@ -200,6 +200,58 @@ test "starts and rescues aside, no round takes an established link below its tar
   expect fade_chance == 0.0 or short_rounds >= 100
 }
 
+// The latest powers, once each link has given up every level that it doesn't need for its target.
+fn Trial.powers_without_margins(self) -> Map<Text, Decibels?> {
+  var powers = copy @last.powers
+  loop {
+    before = copy powers
+    for name, levels in @levels {
+      present = powers[name] else continue
+      powers[name] = levels.last_where(level => level < present) else continue
+      if @room.measure(name, powers) is some(ratio) and ratio < target { powers[name] = present }
+    }
+
+    if powers == before { return powers }
+  }
+}
+
+// Forgets every link that isn't established.
+fn Trial.keep_established(edit self) {
+  kept = @established()
+  for name, _ in @levels {
+    if not kept.has(name) { @control.leave(name) }
+  }
+
+  @levels.retain((name, _) => kept.has(name))
+}
+
+test "a link that can't rise rides out any fade that its neighbors' margins can make up for" {
+  has_even_steps = each(true, false)
+  var saved = 0
+  for seed in 0..100 {
+    var rng = random.new(seed), trial = Trial.new()
+    trial.add("pinned", 20.0, 20.0, 4.0, [-10])
+    trial.scatter(2 + seed % 4, has_even_steps, edit rng)
+    _ = trial.run(60)
+    trial.keep_established()
+    _ = trial.run(20)
+    if not trial.established().has("pinned") { continue }
+
+    // The fade takes it below its target, but wouldn't if nobody kept a margin.
+    ratio = trial.ratio("pinned") else panic("it's established")
+    best =
+      trial.room.measure("pinned", trial.powers_without_margins()) else panic("it's established")
+    if best - ratio < 0.5 { continue }
+    trial.room.pairs["pinned"].fade =
+      F64(ratio - target) + F64(best - ratio) * (0.1 + 0.8 * rng.float())
+    expect not trial.meets_targets(["pinned"])
+    expect trial.run(30).is_empty() and trial.meets_targets(trial.levels.keys())
+    saved += 1
+  }
+
+  expect saved >= 20
+}
+
 test "a newcomer that can't fit keeps withdrawing, and gets in once there's room" {
   var trial = Trial.new()
   trial.add("old", 0.0, 0.0, 10.0, whole_levels(-40, 10))
