@@ -1,7 +1,6 @@
 # Notes
 
 ## Open questions about the spec
-- **Should a link give up its margin to save another's target?** Here it never does, so a link can be withdrawn though every target could be met. Say that one link is at its highest level with 0.5 dB to spare, and a newcomer's start takes its neighbor 0.1 dB below its target. The neighbor's rescue adds 3 dB, which it keeps after the newcomer has gone, and the first link is withdrawn. The alternative is for the others to drop toward their bare targets before an established link goes.
 - **Is a link that has gone quiet still owed protection?** Here it isn't, after `patience` rounds. So if one newcomer deafens it that long, and its next report is lost, a second that deafens it can start and be admitted for good. The alternative lets a dead receiver keep every newcomer out.
 
 ## Rules that must always hold
@@ -12,6 +11,8 @@
 5. Of all changes of power, only a start or a rescue takes an established link below its target, or further below, as long as that link is being measured. Easing a newcomer up never does, and nor does gaining margin.
 6. A newcomer is admitted only if it meets its target, and always if it has its margin too and no established link is at risk. An established link that meets its target is never withdrawn.
 7. A link that can't fit doesn't keep trying for ever. It's withdrawn for a stated time, and stays silent until then. Where this disagrees with rule 4, rule 4 wins.
+8. The links *give way* in any round in which an established link was just measured below its target at its highest level, and no link withdraws. Every measured established link then moves toward its bare target, as far as it may.
+9. Giving way never takes a link below its target, going by its measurement.
 
 ## Other rules that a user would notice
 - A link with nothing to spare may keep out newcomers that would fit, for ever and however distant they are, since rule 5 assumes the worst.

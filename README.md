@@ -42,6 +42,7 @@ Powers and ratios are `Decibels`, with two decimal places. `from_float` converts
 - **A newcomer** starts at its lowest level and rises one level a round, until it has its target and margin and is admitted.
 - **Rises are limited** to what every established link could bear in the worst case. So a link at its highest level with less than a step to spare holds back every newcomer, however distant. So can two links with unlike steps, if neither can bear the other's.
 - **An established link is *at risk*** if it was last measured below its target, or may have fallen below it since, until it has gone unmeasured for `patience` rounds. Newcomers then don't start, rise or get admitted, and established links gain margin no faster than it rises itself. A link that's measured below its target is *rescued*: it alone rises whatever the others can bear.
+- **The links *give way*** in a round in which an established link was just measured below its target at its highest level, and no link withdraws. Established links then aim for their bare targets. One that meets its target drops as far as it can spare, allowing for the round's widest rise. A rescue stops at the first level that gives the bare target. Both move by at most the margin, and an unmeasured link keeps its power.
 - **When newcomers stall,** the worse half of them withdraw. When an established link stalls, all the newcomers do. Only when there are none does an established link withdraw, the furthest below its target first. A link that makes no progress waits only so long for others to go first, and then goes however well it ranks. A withdrawn link comes back by itself as a newcomer.
 
 | Setting | Default | Meaning |
@@ -52,7 +53,9 @@ Powers and ratios are `Decibels`, with two decimal places. `from_float` converts
 | `first_rest`, `longest_rest` | 40, 1280 | A withdrawal lasts between half and all of a limit, which starts at `first_rest` rounds and doubles with each failure up to `longest_rest`. |
 | `seed` | 0 | Decides the lengths of rests. |
 
-Nothing can predict what a link's lowest level will do to the others, so a start can take an established link below its target until it's rescued or the newcomer withdraws. That rescue can in turn cost a neighbor with no margin its place. Give links as low a lowest level as you can. If a receiver hears nothing, report `from_ratio(0.0)`, since a link that stays unmeasured loses its protection.
+Nothing can predict what a link's lowest level will do to the others, so a start can take an established link below its target until it's rescued or the newcomer withdraws. Give links as low a lowest level as you can. If a receiver hears nothing, report `from_ratio(0.0)`, since a link that stays unmeasured loses its protection.
+
+Giving way has a price and a limit. While the saved link has little to spare, the others may go without their margins, since it can't bear their rises. And a link that stalls can still be withdrawn when some choice of powers would have served everyone, since stalls are counted as usual, and each link gives up only what its own measurement shows that it can spare.
 
 A round takes about 0.1 ms for 1,000 links, and 40 ms for 100,000. Each `leave` also looks at every link, and takes about 1 ms among 100,000.
 
@@ -63,9 +66,10 @@ These hold for any levels, settings and measurements. Most are claims on `advanc
 - A link's power is always one of the levels that it joined with, or it's silent.
 - A newcomer starts at its lowest level, and rises by at most one level in a round.
 - A link on the air with no fresh measurement keeps its power or falls silent. A late measurement changes nothing, and none is fresh for two rounds.
-- A link that stays on the air moves by at most the margin, and only toward its target and margin. Going by its measurement, it never rises past the first level that gives them, or drops to one that doesn't. Nobody rises in a round that has a withdrawal.
+- A link that stays on the air moves by at most the margin, and only toward its *aim*. That's its bare target in just the rounds in which the links give way, and otherwise its target and margin. Going by its measurement, it never rises past the first level that gives its aim, or drops to one that doesn't. Nobody rises in a round that has a withdrawal.
 - In any other round, an established link that's measured below its target rises as far as those limits allow. So does any other measured link, unless some other link can't bear that much, or it's a newcomer and a link is at risk.
 - An established link drops as far as those limits allow, unless some link's rise in that round could use up the power.
+- Going by its measurement, a link that drops still meets its target, even if all of its interference comes from the link that rises most.
 
 **Protection**
 - Of the links on the air, only one that's being rescued rises by more than a protected link can bear. A newcomer never rises during a rescue. A link is *protected* if it's established, and hasn't gone unmeasured for `patience` rounds. It can *bear* what it has to spare plus its own change. What it has to spare allows for every change of power since it was measured, and is nothing if it's at risk.
@@ -86,6 +90,7 @@ These hold for any levels, settings and measurements. Most are claims on `advanc
 ## What's only tested
 - That links end up where they should, since the proofs know nothing of how powers turn into ratios. In simulated rooms of up to five links with steady paths, links that all fit with their margins are all admitted, and settle on exactly the lowest powers that a separate search finds. That isn't a guarantee: links with unlike steps can get stuck short of their margins, and keep out one that fits.
 - That the limit on rises keeps true ratios at their targets, in simulated rooms with lost reports, fades and links that run out of power. It assumes that paths hold still between a measurement and the next.
+- That giving way saves a link. In simulated rooms of up to six links, one with a single level rides out fades that its neighbors' margins can make up for.
 - That links with little to spare rise together when each can keep up with the others, and that an unmeasured link isn't taken to have less to spare than it does.
 - Which of the stalled links go first, and that none has its last chance too soon. These are checked against a plain model, on generated histories.
 - That a newcomer that stalls at its bare target, below its highest level, is admitted and not withdrawn.

@@ -377,6 +377,7 @@ pub fn Controller.advance(edit self) -> Round {
   }
 
   prove withdrawn.is_empty() == (plan.leaving == 0)
+  prove plan.aim == rules.aim_among(links, @settings, not withdrawn.is_empty())
   prove every name, before in links {
     if not leaving.has(name) and @links[name].is_on_air() {
       rules.is_counted(before, @links[name], @settings, plan.leaving > 0)
@@ -387,7 +388,7 @@ pub fn Controller.advance(edit self) -> Round {
   }
 
   prove every name, before in links {
-    leaving.has(name) or rules.moves_toward_aim(before, @links[name], @settings, @settings.margin)
+    leaving.has(name) or rules.moves_toward_aim(before, @links[name], @settings, plan.aim)
   } by {
     moves_as_watched(before, watched[name], @links[name], @settings, plan)
   }

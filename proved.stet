@@ -149,7 +149,7 @@ proof fn stays_on_course(
   most_links: Size,
 ) {
   require is_on_course(attempt, link, settings, most_links), 0 < link_count <= most_links
-  require after.ladder.levels == link.ladder.levels
+  require after.ladder.levels == link.ladder.levels, aim >= 0
   require if after.is_on_air() {
     rules.is_counted(link, after, settings, has_withdrawal)
       and rules.spends_chance(link, after, settings, has_withdrawal, link_count)

@@ -30,7 +30,7 @@ proof fn moves_as_watched(
   claim if watched.is_watched_from(before, settings)
       and after.moves_by(plan, watched, settings)
       and plan.limit <= settings.margin {
-    rules.moves_toward_aim(before, after, settings, settings.margin)
+    rules.moves_toward_aim(before, after, settings, plan.aim)
   }
 }
 
@@ -66,10 +66,11 @@ proof fn rises_are_borne(
   }
 
   require every _, link in watched { plan.has_start or not link.starts(plan.is_calm, plan.round) }
-  require every _, link in watched { link.can_bear(plan.limit, settings, plan.is_calm) }
+  require every _, link in watched { link.can_bear(plan.limit, settings, plan.aim, plan.is_calm) }
   require plan.leaving == 0 or plan.widest_rise == 0
 
   claim rules.all_are_spared(links, after)
+  claim rules.all_drop_safely(links, after)
   claim rules.all_carry_over_safely(links, after)
 }
 
@@ -95,33 +96,33 @@ proof fn moves_are_widest(
   require leaving.is_empty() == (plan.leaving == 0)
   require plan.widest_rise == 0
     or any _, link in watched { link.planned_rise(plan, settings) == plan.widest_rise }
-  require planning.is_widest(plan.limit, watched, settings, plan.is_calm)
+  require planning.is_widest(plan.limit, watched, settings, plan.aim, plan.is_calm)
 
   claim if leaving.is_empty() {
-    rules.all_rise(links, after, settings, settings.margin, plan.is_calm)
+    rules.all_rise(links, after, settings, plan.aim, plan.is_calm)
   }
 
-  claim rules.all_drop(links, after, settings, settings.margin)
+  claim rules.all_drop(links, after, settings, plan.aim)
 
   prove every name, before in links {
-    rules.forgone_rise(before, after[name], settings, settings.margin)
-        == rules.forgone_rise(watched[name], after[name], settings, settings.margin)
-      and rules.forgone_drop(before, after[name], settings, settings.margin)
-        == rules.forgone_drop(watched[name], after[name], settings, settings.margin)
+    rules.forgone_rise(before, after[name], settings, plan.aim)
+        == rules.forgone_rise(watched[name], after[name], settings, plan.aim)
+      and rules.forgone_drop(before, after[name], settings, plan.aim)
+        == rules.forgone_drop(watched[name], after[name], settings, plan.aim)
   }
 
   prove every name, link in watched {
     if not leaving.has(name) and link.headroom(settings, plan.is_calm) is some(headroom) {
       rules.bearable_rise(links[name], after[name]) is some(bearable)
-        and bearable <= headroom + link.rise(settings.margin, plan.is_calm, plan.limit)
+        and bearable <= headroom + link.rise(settings.margin, plan.aim, plan.is_calm, plan.limit)
     }
   }
 
   prove every name, before in links {
     if leaving.is_empty()
         and (plan.is_calm or before.status == :established)
-        and rules.forgone_rise(before, after[name], settings, settings.margin) is some(rise) {
-      watched[name].denied_rise(settings.margin, plan.is_calm, plan.limit) == rise
+        and rules.forgone_rise(before, after[name], settings, plan.aim) is some(rise) {
+      watched[name].denied_rise(settings.margin, plan.aim, plan.is_calm, plan.limit) == rise
     }
   }
 }

@@ -34,6 +34,9 @@ pub data Plan {
   // No link is at risk, so newcomers may start, rise and be admitted.
   is_calm: Bool,
 
+  // How far above their targets the links aim. It's the margin, or 0 when they give way.
+  aim: Headroom,
+
   // The most that a link may rise unless it's being rescued, and the most that any link does rise.
   limit: Limit,
   widest_rise: Limit,
@@ -105,6 +108,9 @@ pub fn Link.needs_rescue(self) -> Bool {
   @status == :established and @measured is some(ratio) and ratio < @target
 }
 
+// Whether the link needs a rescue, and has no higher level to make one with.
+pub fn Link.is_out_of_power(self) -> Bool { @needs_rescue() and @ladder.is_at_top() }
+
 // Counts the round that's ending toward a stall. A newcomer's unmeasured rounds count, since it may
 // be too weak to be heard at all. An established link's don't, since it may be working well.
 pub fn Link.watch_progress(edit self, settings: Settings) {
@@ -129,7 +135,7 @@ pub fn Link.is_in_distress(self, patience: Rounds) -> Bool {
     return @protection == :at_risk and @unmeasured_rounds + 1 >= patience
   }
 
-  @needs_rescue() and (@ladder.is_at_top() or @has_stalled(patience))
+  @is_out_of_power() or (@needs_rescue() and @has_stalled(patience))
 }
 
 // How far the link is below its target. A link that wasn't measured goes by its earlier progress,
@@ -169,12 +175,11 @@ pub fn Link.headroom(self, settings: Settings, is_calm: Bool) -> Headroom? {
   }
 }
 
-// Returns the rung that takes the link toward its target and margin, or its present rung if it
-// shouldn't rise. A rescue ignores the limit, or a link with no headroom could keep another below
-// its target.
-fn Link.raised_rung(self, margin: Rise, is_calm: Bool, limit: Limit) -> Size {
+// Returns the rung that takes the link toward its aim, or its present rung if it shouldn't rise. A
+// rescue ignores the limit, or a link with no headroom could keep another below its target.
+fn Link.raised_rung(self, margin: Rise, aim: Headroom, is_calm: Bool, limit: Limit) -> Size {
   ratio = @measured else return @ladder.rung
-  rung = @ladder.rung_up(@target + margin - ratio, if @needs_rescue() { margin } else { limit })
+  rung = @ladder.rung_up(@target + aim - ratio, if @needs_rescue() { margin } else { limit })
   match @status {
     :established => rung
     :newcomer if is_calm => min(rung, @ladder.rung + 1)
@@ -183,20 +188,24 @@ fn Link.raised_rung(self, margin: Rise, is_calm: Bool, limit: Limit) -> Size {
 }
 
 // How much the link would rise under this limit.
-pub fn Link.rise(self, margin: Rise, is_calm: Bool, limit: Limit) -> Limit {
-  @ladder.gain_to(@raised_rung(margin, is_calm, limit))
+pub fn Link.rise(self, margin: Rise, aim: Headroom, is_calm: Bool, limit: Limit) -> Limit {
+  @ladder.gain_to(@raised_rung(margin, aim, is_calm, limit))
 }
 
-// A link gives up only the power that it won't need for its margin once the others have risen, or
+// A link gives up only the power that it won't need for its aim once the others have risen, or
 // two links could trade places for ever. It drops by no more than the margin, so that a single
 // measurement that's too good can't cost it its target.
 fn Link.next_rung(self, margin: Rise, plan: Plan) -> Size {
-  if @status == :established and @measured is some(ratio) and ratio >= @target + margin {
-    return @ladder.rung_down(min(ratio - @target - margin - plan.widest_rise, margin))
+  if @status == :established and @measured is some(ratio) and ratio >= @target + plan.aim {
+    return @ladder.rung_down(min(ratio - @target - plan.aim - plan.widest_rise, margin))
   }
 
   // Nobody rises in a round that has a withdrawal, since the power may no longer be needed.
-  if plan.leaving > 0 { @ladder.rung } else { @raised_rung(margin, plan.is_calm, plan.limit) }
+  if plan.leaving > 0 {
+    @ladder.rung
+  } else {
+    @raised_rung(margin, plan.aim, plan.is_calm, plan.limit)
+  }
 }
 
 fn Link.next_protection(self, change: Gain, settings: Settings, plan: Plan) -> Protection {
@@ -318,17 +327,19 @@ pub spec fn Link.obeys(self, plan: Plan, before: Link, settings: Settings) -> Bo
 
 pub spec fn Link.change_from(self, before: Link) -> Gain { @ladder.power() - before.ladder.power() }
 
-// The link rises by no more than the plan allows. If it could bear the limit it still can, and the
-// headroom that it carries into the next round allows for the widest rise.
+// The link rises by no more than the plan allows. If it could bear the limit it still can. A drop
+// allows for the widest rise, and so does the headroom that it carries into the next round.
 pub spec fn Link.keeps_within(self, plan: Plan, before: Link, settings: Settings) -> Bool {
   change = @change_from(before)
   change <= plan.widest_rise
     and (change <= plan.limit or before.needs_rescue())
     and (before.status != :newcomer or plan.is_calm or change == 0)
+    and (change >= 0
+      or (before.measured is some(ratio) and ratio + change - plan.widest_rise >= before.target))
     and if before.headroom(settings, plan.is_calm) is some(headroom) {
       headroom + change >= 0
         and (plan.leaving > 0
-          or not before.can_bear(plan.limit, settings, plan.is_calm)
+          or not before.can_bear(plan.limit, settings, plan.aim, plan.is_calm)
           or min(plan.limit, plan.widest_rise) <= headroom + change)
         and if @protection is :assured(left) {
           not plan.has_start
@@ -340,20 +351,20 @@ pub spec fn Link.keeps_within(self, plan: Plan, before: Link, settings: Settings
     }
 }
 
-// The link moves toward its target and margin, as far as the plan lets it.
+// The link moves toward its aim, as far as the plan lets it.
 pub spec fn Link.moves_by(self, plan: Plan, before: Link, settings: Settings) -> Bool {
   opaque
 
   margin = settings.margin
   rise = before.planned_rise(plan, settings)
-  (plan.limit > margin or rules.moves_toward_aim(before, self, settings, margin))
+  (plan.limit > margin or rules.moves_toward_aim(before, self, settings, plan.aim))
     and max(@change_from(before), 0) == rise
     and (if plan.leaving == 0
         and (plan.is_calm or before.status == :established)
-        and rules.forgone_rise(before, self, settings, margin) is some(forgone) {
-          before.denied_rise(margin, plan.is_calm, plan.limit) == forgone
+        and rules.forgone_rise(before, self, settings, plan.aim) is some(forgone) {
+          before.denied_rise(margin, plan.aim, plan.is_calm, plan.limit) == forgone
         })
-    and if rules.forgone_drop(before, self, settings, margin) is some(surplus) {
+    and if rules.forgone_drop(before, self, settings, plan.aim) is some(surplus) {
       0 <= surplus < plan.widest_rise
     }
 }
@@ -372,34 +383,53 @@ pub spec fn Link.is_put_at_risk_by(self, plan: Plan, before: Link) -> Bool {
 
 // How much the link rises under this plan, if it doesn't withdraw.
 pub spec fn Link.planned_rise(self, plan: Plan, settings: Settings) -> Limit {
-  if plan.leaving > 0 { 0 } else { @rise(settings.margin, plan.is_calm, plan.limit) }
+  if plan.leaving > 0 { 0 } else { @rise(settings.margin, plan.aim, plan.is_calm, plan.limit) }
 }
 
 // The next rise that the link would have made, but for this limit.
-pub spec fn Link.denied_rise(self, margin: Rise, is_calm: Bool, limit: Limit) -> Gain? {
+pub spec fn Link.denied_rise(
+  self,
+  margin: Rise,
+  aim: Headroom,
+  is_calm: Bool,
+  limit: Limit,
+) -> Gain? {
   opaque
 
-  rung = @raised_rung(margin, is_calm, limit)
-  if rung < @raised_rung(margin, is_calm, margin) { @ladder.gain_to(rung + 1) } else { none }
+  rung = @raised_rung(margin, aim, is_calm, limit)
+  if rung < @raised_rung(margin, aim, is_calm, margin) { @ladder.gain_to(rung + 1) } else { none }
 }
 
-pub spec fn Link.can_bear(self, limit: Limit, settings: Settings, is_calm: Bool) -> Bool {
+pub spec fn Link.can_bear(
+  self,
+  limit: Limit,
+  settings: Settings,
+  aim: Headroom,
+  is_calm: Bool,
+) -> Bool {
   if @headroom(settings, is_calm) is some(headroom) {
-    limit <= headroom + @rise(settings.margin, is_calm, limit)
+    limit <= headroom + @rise(settings.margin, aim, is_calm, limit)
   }
 }
 
 // A lower limit never lets a link rise further. What it denies is either what the higher one did,
 // or part of what the higher one allowed.
-pub proof fn lower_limit(link: Link, margin: Rise, is_calm: Bool, low: Limit, high: Limit) {
+pub proof fn lower_limit(
+  link: Link,
+  margin: Rise,
+  aim: Headroom,
+  is_calm: Bool,
+  low: Limit,
+  high: Limit,
+) {
   require low <= high <= margin
 
-  claim link.rise(margin, is_calm, low) <= link.rise(margin, is_calm, high)
-  claim link.rise(margin, is_calm, high) <= high or link.needs_rescue()
-  claim if link.denied_rise(margin, is_calm, low) is some(denied) {
+  claim link.rise(margin, aim, is_calm, low) <= link.rise(margin, aim, is_calm, high)
+  claim link.rise(margin, aim, is_calm, high) <= high or link.needs_rescue()
+  claim if link.denied_rise(margin, aim, is_calm, low) is some(denied) {
     low < denied
       and not link.needs_rescue()
-      and (denied <= link.rise(margin, is_calm, high)
-        or link.denied_rise(margin, is_calm, high) == denied)
+      and (denied <= link.rise(margin, aim, is_calm, high)
+        or link.denied_rise(margin, aim, is_calm, high) == denied)
   }
 }

@@ -1,7 +1,8 @@
 // Decides which links withdraw in a round, and how far the others may rise.
 
 import ./decibels { Gain, Rise }
-import ./link { Limit, Link, Plan }
+import ./link { Headroom, Limit, Link, Plan }
+import ./rules
 import ./settings { Settings }
 
 pub fn is_calm_among(links: Map<Text, Link>) -> Bool {
@@ -99,7 +100,8 @@ fn worst_first(links: Map<Text, Link>, matches: fn(Link) -> Bool) -> List<Text> 
 pub fn plan(links: Map<Text, Link>, settings: Settings, round: Int, leaving: Set<Text>) -> Plan {
   claim result.round == round and result.is_calm == is_calm_among(links)
   claim result.leaving == leaving.size and result.limit <= settings.margin
-  claim is_widest(result.limit, links, settings, result.is_calm)
+  claim result.aim == rules.aim_among(links, settings, not leaving.is_empty())
+  claim is_widest(result.limit, links, settings, result.aim, result.is_calm)
   claim every _, link in links { link.planned_rise(result, settings) <= result.widest_rise }
   claim result.widest_rise == 0
     or any _, link in links { link.planned_rise(result, settings) == result.widest_rise }
@@ -113,73 +115,106 @@ pub fn plan(links: Map<Text, Link>, settings: Settings, round: Int, leaving: Set
   }
 
   claim result.has_start == any _, link in links { link.starts(result.is_calm, round) }
-  claim every _, link in links { link.can_bear(result.limit, settings, result.is_calm) }
+  claim every _, link in links {
+    link.can_bear(result.limit, settings, result.aim, result.is_calm)
+  }
+
+  // A target matters more than a margin, so the links give way to one that can't rescue itself. A
+  // withdrawal may be enough to save it, so they wait for a round that has none.
+  gives_way = leaving.is_empty() and links.any((_, link) => link.is_out_of_power())
+  aim: Headroom = if gives_way { 0 } else { settings.margin }
 
   is_calm = is_calm_among(links)
-  limit = safe_limit(links, settings, is_calm)
-  widest = if leaving.is_empty() { widest_rise(links, settings.margin, is_calm, limit) } else { 0 }
+  limit = safe_limit(links, settings, aim, is_calm)
+  widest = if leaving.is_empty() {
+    widest_rise(links, settings.margin, aim, is_calm, limit)
+  } else {
+    0
+  }
+
   has_start = links.any((_, link) => link.starts(is_calm, round))
   staying = links.count((name, link) => link.is_on_air() and not leaving.has(name))
-  Plan { round, is_calm, limit, widest_rise: widest, has_start, leaving: leaving.size, staying }
+  Plan {
+    round,
+    is_calm,
+    aim,
+    limit,
+    widest_rise: widest,
+    has_start,
+    leaving: leaving.size,
+    staying,
+  }
 }
 
 // Returns the widest rise that every protected link can bear. A lower limit also holds back the
 // rises by which those links keep up, so it's lowered until it's consistent.
-fn safe_limit(links: Map<Text, Link>, settings: Settings, is_calm: Bool) -> Limit {
-  claim every _, link in links { link.can_bear(result, settings, is_calm) }
-  claim is_widest(result, links, settings, is_calm)
+fn safe_limit(links: Map<Text, Link>, settings: Settings, aim: Headroom, is_calm: Bool) -> Limit {
+  claim every _, link in links { link.can_bear(result, settings, aim, is_calm) }
+  claim is_widest(result, links, settings, aim, is_calm)
 
   margin = settings.margin
   var limit: Limit = margin
   loop {
     decreases limit.units
-    invariant limit <= margin and denies_with_cause(limit, links, settings, is_calm)
+    invariant limit <= margin and denies_with_cause(limit, links, settings, aim, is_calm)
 
-    next = bearable_rise(links, settings, is_calm, limit)
+    next = bearable_rise(links, settings, aim, is_calm, limit)
     if next >= limit { return limit }
     prove every _, each in links {
-      each.rise(margin, is_calm, next) <= each.rise(margin, is_calm, limit)
+      each.rise(margin, aim, is_calm, next) <= each.rise(margin, aim, is_calm, limit)
     }
 
     prove every name, each in links {
-      if each.denied_rise(margin, is_calm, next) is some(denied) {
-        not each.needs_rescue() and is_too_much(denied, name, next, links, settings, is_calm)
+      if each.denied_rise(margin, aim, is_calm, next) is some(denied) {
+        not each.needs_rescue() and is_too_much(denied, name, next, links, settings, aim, is_calm)
       }
     } by {
-      link.lower_limit(each, margin, is_calm, next, limit)
+      link.lower_limit(each, margin, aim, is_calm, next, limit)
     }
 
     limit = next
   }
 }
 
-fn widest_rise(links: Map<Text, Link>, margin: Rise, is_calm: Bool, limit: Limit) -> Limit {
-  claim every _, link in links { link.rise(margin, is_calm, limit) <= result }
-  claim result == 0 or any _, link in links { link.rise(margin, is_calm, limit) == result }
+fn widest_rise(
+  links: Map<Text, Link>,
+  margin: Rise,
+  aim: Headroom,
+  is_calm: Bool,
+  limit: Limit,
+) -> Limit {
+  claim every _, link in links { link.rise(margin, aim, is_calm, limit) <= result }
+  claim result == 0 or any _, link in links { link.rise(margin, aim, is_calm, limit) == result }
 
   var widest: Limit = 0
-  for _, link in links { widest = max(widest, link.rise(margin, is_calm, limit)) }
+  for _, link in links { widest = max(widest, link.rise(margin, aim, is_calm, limit)) }
   widest
 }
 
 // How much more interference all the protected links can take, up to the limit, once they've made
 // their own rises.
-fn bearable_rise(links: Map<Text, Link>, settings: Settings, is_calm: Bool, limit: Limit) -> Limit {
+fn bearable_rise(
+  links: Map<Text, Link>,
+  settings: Settings,
+  aim: Headroom,
+  is_calm: Bool,
+  limit: Limit,
+) -> Limit {
   claim every _, link in links {
     if link.headroom(settings, is_calm) is some(headroom) {
-      result <= headroom + link.rise(settings.margin, is_calm, limit)
+      result <= headroom + link.rise(settings.margin, aim, is_calm, limit)
     }
   }
 
   claim result == limit or any _, link in links {
     link.headroom(settings, is_calm) is some(headroom)
-      and result == headroom + link.rise(settings.margin, is_calm, limit)
+      and result == headroom + link.rise(settings.margin, aim, is_calm, limit)
   }
 
   var bearable = limit
   for _, link in links {
     headroom = link.headroom(settings, is_calm) else continue
-    bearable = min(bearable, headroom + link.rise(settings.margin, is_calm, limit))
+    bearable = min(bearable, headroom + link.rise(settings.margin, aim, is_calm, limit))
   }
 
   bearable
@@ -190,22 +225,24 @@ pub spec fn is_widest(
   limit: Limit,
   links: Map<Text, Link>,
   settings: Settings,
+  aim: Headroom,
   is_calm: Bool,
 ) -> Bool {
   opaque
 
-  limit <= settings.margin and denies_with_cause(limit, links, settings, is_calm)
+  limit <= settings.margin and denies_with_cause(limit, links, settings, aim, is_calm)
 }
 
 spec fn denies_with_cause(
   limit: Limit,
   links: Map<Text, Link>,
   settings: Settings,
+  aim: Headroom,
   is_calm: Bool,
 ) -> Bool {
   every name, link in links {
-    if link.denied_rise(settings.margin, is_calm, limit) is some(denied) {
-      not link.needs_rescue() and is_too_much(denied, name, limit, links, settings, is_calm)
+    if link.denied_rise(settings.margin, aim, is_calm, limit) is some(denied) {
+      not link.needs_rescue() and is_too_much(denied, name, limit, links, settings, aim, is_calm)
     }
   }
 }
@@ -217,11 +254,12 @@ spec fn is_too_much(
   limit: Limit,
   links: Map<Text, Link>,
   settings: Settings,
+  aim: Headroom,
   is_calm: Bool,
 ) -> Bool {
   any other, link in links {
     other != name
       and link.headroom(settings, is_calm) is some(headroom)
-      and headroom + link.rise(settings.margin, is_calm, limit) < rise
+      and headroom + link.rise(settings.margin, aim, is_calm, limit) < rise
   }
 }
