@@ -337,6 +337,12 @@ pub fn Controller.advance(edit self) -> Round {
   claim rules.all_risks_have_cause(links, @links)
   claim every name, before in links { rules.keeps_protection(before, @links[name], @settings) }
 
+  // A link that's at risk may be unheard because of a newcomer, so it never loses its protection
+  // while one is on the air.
+  claim every name, before in links {
+    if has_newcomer and before.protection == :at_risk { @links[name].protection == :at_risk }
+  }
+
   // The helpers' claims start from the watched links, and the steps below carry them back to the
   // links as they were found. The lemmas are in proofs/round.stet.
   @round += 1
