@@ -1,7 +1,7 @@
 # Notes
 
 ## Open questions about the spec
-- **Is a link that has gone quiet still owed protection?** Here it isn't, after `patience` rounds. So if one newcomer deafens it that long, and its next report is lost, a second that deafens it can start and be admitted for good. The alternative lets a dead receiver keep every newcomer out.
+None.
 
 ## Rules that must always hold
 1. A link is never told to use a power that isn't one of its permitted levels. A withdrawn link is silent, and has no power at all.
@@ -13,6 +13,7 @@
 7. A link that can't fit doesn't keep trying for ever. It's withdrawn for a stated time, and stays silent until then. Where this disagrees with rule 4, rule 4 wins.
 8. The links *give way* in any round in which an established link was just measured below its target at its highest level, and no link withdraws. Every measured established link then moves toward its bare target, as far as it may.
 9. Giving way never takes a link below its target, going by its measurement.
+10. A link that goes quiet while at risk stays protected until it has had `patience` rounds in a row free of newcomers, and no longer.
 
 ## Other rules that a user would notice
 - A link with nothing to spare may keep out newcomers that would fit, for ever and however distant they are, since rule 5 assumes the worst.
@@ -21,7 +22,9 @@
 - Nobody rises in a round in which a link withdraws, and the links that stay get their whole patience again.
 - A link that makes no progress waits for only as many more withdrawals as there were other links left on the air at the first. That's its *last chance*: it gets no more patience, and goes at its next stall even if others are worse.
 - All the newcomers withdraw at once if an established link is measured below its target at its highest level, or is at risk and has gone unmeasured for `patience` rounds.
-- An established link is never withdrawn for going unmeasured. After `patience` such rounds it keeps its power, but no longer holds the others back.
+- An established link is never withdrawn for going unmeasured. Once it has lost its protection it keeps its power, but no longer holds the others back.
+- A link that isn't at risk loses its protection after `patience` unmeasured rounds, even if a newcomer starts just then.
+- A round isn't free of newcomers if one was on the air for any of it, even one that then left.
 - A newcomer's rounds count toward a stall even when it's unmeasured or held back.
 - A fade of more than the margin starts a climbing link's count toward a stall again.
 - A link keeps spare power that this round's rises could use up, so with noisy measurements powers sit above the lowest that would do.

@@ -70,10 +70,15 @@ pub type Controller {
   // The number of the latest round, or 0 before the first.
   pub readonly round: Int = 0,
 
-  // Only proved.stet reads this from outside.
+  // Only proved.stet reads these two from outside.
   internal readonly links: Map<Text, Link> = Map(),
+
+  // How many rounds in a row, up to and including the latest, have had no newcomer on the air. It's
+  // counted as a round begins, since a newcomer may drown a report and then leave.
+  internal readonly clear_rounds: Size = 0,
   rng: Rng,
 }
+  claim @clear_rounds == 0 or every _, link in @links { link.status != :newcomer }
 
 pub fn Controller.new(settings: Settings) -> Controller {
   Controller { settings, rng: random.new(settings.seed) }
@@ -83,7 +88,7 @@ pub fn Controller.new(settings: Settings) -> Controller {
 // needs. It has to be silent until a round gives it a power.
 pub fn Controller.join(edit self, name: Str, levels: [Decibels], target: Decibels)
     fails Mistake | BadLevels {
-  claim @round == old @round and @settings == old @settings
+  claim @round == old @round and @settings == old @settings and @clear_rounds == old @clear_rounds
   claim if fails { identical(self, old self) }
   claim if succeeds { @status(name) == :waiting and @links[name].target == target }
   claim if succeeds {
@@ -100,7 +105,7 @@ pub fn Controller.join(edit self, name: Str, levels: [Decibels], target: Decibel
 
 // Forgets a link that has stopped transmitting for good.
 pub fn Controller.leave(edit self, name: Str) fails Mistake {
-  claim @round == old @round and @settings == old @settings
+  claim @round == old @round and @settings == old @settings and @clear_rounds == old @clear_rounds
   claim fails == not (old @links).has(name)
   claim not @links.has(name) and others_are_unchanged(old @links, @links, name)
 
@@ -114,7 +119,7 @@ pub fn Controller.status(self, name: Str) -> Status? { @links.get(name)?.status 
 // Records a link's ratio of signal to interference and noise, as measured at the powers of the
 // given round. Returns false, and records nothing, if that round is over or the link is silent.
 pub fn Controller.report(edit self, name: Str, round: Int, ratio: Decibels) -> Bool fails Mistake {
-  claim @round == old @round and @settings == old @settings
+  claim @round == old @round and @settings == old @settings and @clear_rounds == old @clear_rounds
   claim fails == (not (old @links).has(name) or round > @round)
   claim if succeeds {
     result == (round == @round and (old @links)[name].is_on_air())
@@ -335,7 +340,12 @@ pub fn Controller.advance(edit self) -> Round {
 
   // A link is at risk only with cause, and loses its protection only by going unmeasured.
   claim rules.all_risks_have_cause(links, @links)
-  claim every name, before in links { rules.keeps_protection(before, @links[name], @settings) }
+  claim every name, before in links {
+    rules.keeps_protection(before, @links[name], @settings, old @clear_rounds)
+  }
+
+  claim @clear_rounds
+    == if any _, link in @links { link.status == :newcomer } { 0 } else { old @clear_rounds + 1 }
 
   // A link that's at risk may be unheard because of a newcomer, so it never loses its protection
   // while one is on the air.
@@ -370,8 +380,14 @@ pub fn Controller.advance(edit self) -> Round {
     }
   }
 
-  plan = planning.plan(@links, @settings, @round, leaving)
+  plan = planning.plan(@links, @settings, @round, @clear_rounds, leaving)
   (admitted, withdrawn) = carry_out(edit @links, plan, leaving, @settings, edit @rng)
+  if @links.any((_, link) => link.status == :newcomer) {
+    @clear_rounds = 0
+  } else {
+    @clear_rounds += 1
+  }
+
   prove plan.is_calm == is_calm
   prove not (is_calm and has_rescue)
   prove every name, before in links {
@@ -400,10 +416,10 @@ pub fn Controller.advance(edit self) -> Round {
   }
 
   prove every name, before in links {
-    rules.keeps_protection(before, @links[name], @settings)
+    rules.keeps_protection(before, @links[name], @settings, plan.clear_rounds)
       and rules.rests_in_turn(before, @links[name], @settings, @round)
   } by {
-    counters_as_watched(before, watched[name], @links[name], @settings, @round)
+    counters_as_watched(before, watched[name], @links[name], @settings, plan)
   }
 
   proof risks_have_cause(links, watched, @links, leaving, plan, @settings)
@@ -431,7 +447,8 @@ fn carry_out(
   proved require every _, each in links { each.planned_rise(plan, settings) <= plan.widest_rise }
   claim every name: Text { links.has(name) == (old links).has(name) }
   claim every name, before in old links {
-    links[name].follows(before) and rules.keeps_protection(before, links[name], settings)
+    links[name].follows(before)
+      and rules.keeps_protection(before, links[name], settings, plan.clear_rounds)
   }
 
   claim every name, before in old links {

@@ -132,14 +132,14 @@ proof fn counters_as_watched(
   watched: Link,
   after: Link,
   settings: Settings,
-  round: Int,
+  plan: Plan,
 ) {
   require watched.is_watched_from(before, settings)
-  require rules.keeps_protection(watched, after, settings)
-  require rules.rests_in_turn(watched, after, settings, round)
+  require rules.keeps_protection(watched, after, settings, plan.clear_rounds)
+  require rules.rests_in_turn(watched, after, settings, plan.round)
 
-  claim rules.keeps_protection(before, after, settings)
-  claim rules.rests_in_turn(before, after, settings, round)
+  claim rules.keeps_protection(before, after, settings, plan.clear_rounds)
+  claim rules.rests_in_turn(before, after, settings, plan.round)
 }
 
 // A plan's start and its widest rise are both real: some link makes that start, or that rise.

@@ -31,6 +31,9 @@ pub data Plan {
   // The number of the round that's being decided.
   round: Int,
 
+  // How many rounds in a row, up to the one that's ending, have had no newcomer on the air.
+  clear_rounds: Size,
+
   // No link is at risk, so newcomers may start, rise and be admitted.
   is_calm: Bool,
 
@@ -127,14 +130,16 @@ pub fn Link.has_stalled(self, patience: Rounds) -> Bool { @watch.has_stalled(pat
 
 pub fn Link.is_on_last_chance(self) -> Bool { @watch.is_on_last_chance() }
 
-// Whether the link is established, and needs the newcomers to go. Either it can't get back to its
-// target by itself, or it's about to lose its protection for going unmeasured, which may be because
-// a newcomer has drowned it altogether.
-pub fn Link.is_in_distress(self, patience: Rounds) -> Bool {
-  if @measured is none {
-    return @protection == :at_risk and @unmeasured_rounds + 1 >= patience
-  }
+// Whether the link has gone unmeasured for that many rounds, counting the one that's ending.
+fn Link.has_gone_quiet(self, patience: Rounds) -> Bool {
+  @measured is none and @unmeasured_rounds + 1 >= patience
+}
 
+// Whether the link is established, and needs the newcomers to go. Either it can't get back to its
+// target by itself, or it's at risk and has gone quiet, which may be because a newcomer has
+// drowned it altogether.
+pub fn Link.is_in_distress(self, patience: Rounds) -> Bool {
+  if @has_gone_quiet(patience) { return @protection == :at_risk }
   @is_out_of_power() or (@needs_rescue() and @has_stalled(patience))
 }
 
@@ -211,6 +216,11 @@ fn Link.next_rung(self, margin: Rise, plan: Plan) -> Size {
 fn Link.next_protection(self, change: Gain, settings: Settings, plan: Plan) -> Protection {
   require -20_000 <= change <= plan.widest_rise
 
+  // A newcomer may have been drowning a link that's at risk, so that link needs time to be heard
+  // once they've all gone.
+  is_owed_time = @protection == :at_risk and plan.clear_rounds < settings.patience
+  if @has_gone_quiet(settings.patience) and not is_owed_time { return :unprotected }
+
   headroom = @headroom(settings, plan.is_calm) else return @protection
   if plan.has_start or @protection == :at_risk { return :at_risk }
   protection_with(headroom + change - plan.widest_rise)
@@ -222,7 +232,7 @@ pub fn Link.advance(edit self, settings: Settings, plan: Plan) {
   claim @follows(old self) and @obeys(plan, old self, settings)
   claim @keeps_within(plan, old self, settings) and @keeps_watch(plan, old self)
   claim @moves_by(plan, old self, settings) and @is_put_at_risk_by(plan, old self)
-  claim rules.keeps_protection(old self, self, settings)
+  claim rules.keeps_protection(old self, self, settings, plan.clear_rounds)
   claim rules.rests_in_turn(old self, self, settings, plan.round)
 
   rung = @next_rung(settings.margin, plan)
@@ -239,7 +249,7 @@ pub fn Link.advance(edit self, settings: Settings, plan: Plan) {
 
   @ladder.move_to(rung)
   if @measured is none { @unmeasured_rounds += 1 }
-  @protection = if @unmeasured_rounds < settings.patience { protection } else { :unprotected }
+  @protection = protection
   @measured = none
 }
 
@@ -248,7 +258,6 @@ pub fn Link.advance(edit self, settings: Settings, plan: Plan) {
 pub fn Link.withdraw(edit self, settings: Settings, round: Int, edit rng: Rng) -> Int {
   claim @status == :withdrawn(result) and round < result <= round + settings.longest_rest
   claim @follows(old self) and @change_from(old self) <= 0
-  claim rules.keeps_protection(old self, self, settings)
   claim if (old self).is_on_air() { rules.rests_in_turn(old self, self, settings, round) }
 
   doubled = if @rest_limit is some(last) { 2 * last } else { settings.first_rest }

@@ -97,8 +97,15 @@ fn worst_first(links: Map<Text, Link>, matches: fn(Link) -> Bool) -> List<Text> 
   names
 }
 
-pub fn plan(links: Map<Text, Link>, settings: Settings, round: Int, leaving: Set<Text>) -> Plan {
-  claim result.round == round and result.is_calm == is_calm_among(links)
+pub fn plan(
+  links: Map<Text, Link>,
+  settings: Settings,
+  round: Int,
+  clear_rounds: Size,
+  leaving: Set<Text>,
+) -> Plan {
+  claim result.round == round and result.clear_rounds == clear_rounds
+  claim result.is_calm == is_calm_among(links)
   claim result.leaving == leaving.size and result.limit <= settings.margin
   claim result.aim == rules.aim_among(links, settings, not leaving.is_empty())
   claim is_widest(result.limit, links, settings, result.aim, result.is_calm)
@@ -136,6 +143,7 @@ pub fn plan(links: Map<Text, Link>, settings: Settings, round: Int, leaving: Set
   staying = links.count((name, link) => link.is_on_air() and not leaving.has(name))
   Plan {
     round,
+    clear_rounds,
     is_calm,
     aim,
     limit,

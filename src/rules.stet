@@ -293,15 +293,22 @@ pub spec fn all_risks_have_cause(links: Map<Text, Link>, after: Map<Text, Link>)
 }
 
 // An established link loses its protection when it has gone unmeasured for `patience` rounds in a
-// row, and has none until it's measured again.
-pub spec fn keeps_protection(before: Link, after: Link, settings: Settings) -> Bool {
+// row, and has none until it's measured again. If it's at risk, those rounds also have to be among
+// the latest `clear_rounds`, which had no newcomer on the air.
+pub spec fn keeps_protection(
+  before: Link,
+  after: Link,
+  settings: Settings,
+  clear_rounds: Int,
+) -> Bool {
   opaque
 
   unmeasured = if before.measured is none { before.unmeasured_rounds + 1 } else { 0 }
+  counted = if before.protection == :at_risk { min(unmeasured, clear_rounds) } else { unmeasured }
   had_lost_it = before.status == :established and before.protection == :unprotected
   if after.status == :established {
     after.unmeasured_rounds == unmeasured
-      and (after.protection == :unprotected) == (had_lost_it or unmeasured >= settings.patience)
+      and (after.protection == :unprotected) == (had_lost_it or counted >= settings.patience)
   }
 }
 

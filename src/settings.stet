@@ -14,7 +14,8 @@ pub data Settings {
   must_have_margin: Bool = false,
 
   // A link has stalled if its ratio hasn't improved by `least_progress` in this many rounds. An
-  // established link that goes unmeasured for as long no longer holds the others back.
+  // established link that goes unmeasured for as long no longer holds the others back. If it's at
+  // risk, those rounds have to be free of newcomers.
   patience: Rounds = 10,
   least_progress: Rise = 0.5,
 
