@@ -75,7 +75,7 @@ These hold for any levels, settings and measurements. Most are claims on `advanc
 **Protection**
 - Of the links on the air, only one that's being rescued rises by more than a protected link can bear. A newcomer never rises during a rescue. A link is *protected* if it's established, and hasn't lost its protection by going unmeasured. It can *bear* what it has to spare plus its own change. What it has to spare allows for every change of power since it was measured, and is nothing if it's at risk.
 - A link comes to be at risk only if it's measured below its target, or another link starts, or rises by more than it has to spare.
-- A link loses its protection exactly when it has gone unmeasured for `patience` rounds in a row, which for a link at risk also have to be free of newcomers.
+- A link loses its protection exactly when it has gone unmeasured for `patience` rounds in a row, which for a link at risk also have to be free of newcomers. Whatever the others do, it has lost it after twice `patience` unmeasured rounds.
 
 **Admission**
 - `join` refuses just a name that's in use, an empty list of levels, and a gap that's wider than the margin. The link starts in the first round in which no link is at risk.

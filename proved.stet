@@ -1,5 +1,6 @@
-// Proves that a link that can't fit doesn't keep trying for ever, over any series of calls. This
-// file is only here for its proofs, and the package's users can't import it.
+// Proves that a link that can't fit doesn't keep trying for ever, and that a dead receiver doesn't
+// hold the others back for ever, over any series of calls. This file is only here for its proofs,
+// and the package's users can't import it.
 
 import ./loudenough { Controller, Decibels, Gain, Settings }
 import ./src/link { Link }
@@ -38,6 +39,11 @@ pub type History {
     @attempt == Attempt {}
   }
 
+  // No link is still protected after twice `patience` unmeasured rounds.
+  claim if @control.links.get(@name) is some(link) {
+    is_protected_briefly(link, @control.settings, @control.clear_rounds)
+  }
+
 pub fn History.new(settings: Settings, name: Str) -> History {
   History { control: Controller.new(settings), name }
 }
@@ -67,15 +73,14 @@ pub fn History.advance(edit self) {
   spec link = before.links[@name]
   spec after = @control.links[@name]
   spec settings = @control.settings
-  prove if link.status == :established and rules.stalls(link, settings) {
-    not has_newcomer(@control)
-  } by {
-    prove rules.needs_room(link, settings) and link.protection == :at_risk
+  prove if rules.needs_room(link, settings) { not has_newcomer(@control) } by {
+    prove link.protection == :at_risk
 
     // The newcomers all withdraw, and nobody starts while the link is at risk.
     prove every name, other in before.links { @control.links[name].status != :newcomer }
   }
 
+  proof protection_runs_out(link, after, settings, before.clear_rounds, @control.clear_rounds)
   proof stays_on_course(
     @attempt,
     link,
@@ -166,4 +171,26 @@ proof fn stays_on_course(
     settings,
     most_links,
   )
+}
+
+// Each unmeasured round after the first `patience` is free of newcomers, and there can be only
+// `patience` of those.
+spec fn is_protected_briefly(link: Link, settings: Settings, clear_rounds: Int) -> Bool {
+  link.protection == :unprotected
+    or link.unmeasured_rounds < settings.patience + min(clear_rounds, settings.patience)
+}
+
+proof fn protection_runs_out(
+  link: Link,
+  after: Link,
+  settings: Settings,
+  clear_before: Size,
+  clear_after: Size,
+) {
+  require is_protected_briefly(link, settings, clear_before)
+  require rules.keeps_protection(link, after, settings, clear_before)
+  require clear_after == clear_before + 1 or not rules.needs_room(link, settings)
+  require link.status == :established or after.status != :established or link.measured is not none
+
+  claim is_protected_briefly(after, settings, clear_after)
 }
