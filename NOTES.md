@@ -18,7 +18,7 @@ None.
 ## Other rules that a user would notice
 - A link with nothing to spare may keep out newcomers that would fit, for ever and however distant they are, since rule 5 assumes the worst.
 - A link that can meet its target but not its margin fits, so `must_have_margin` is false by default. That setting covers only the newcomer's own margin, and admitting a link may still use up its neighbors'.
-- An established link that can't fit stays until it's measured below its target with no newcomer on the air. If it reports rarely and rests are very short, it can stay for ever.
+- An established link that can't fit stays at least until it's measured below its target with no newcomer on the air. If it reports rarely and rests are very short, it can stay for ever.
 - Nobody rises in a round in which a link withdraws, and the links that stay get their whole patience again.
 - A link that makes no progress waits for only as many more withdrawals as there were other links left on the air at the first. That's its *last chance*: it gets no more patience, and goes at its next stall even if others are worse.
 - All the newcomers withdraw at once if an established link is measured below its target at its highest level, or is at risk and has gone unmeasured for `patience` rounds.

@@ -38,10 +38,10 @@ The beacon climbs from -12 to -3 dBm, is admitted, and stays there. demo/main.st
 Powers and ratios are `Decibels`, with two decimal places. `from_float` converts a float in decibels, and `from_ratio` a plain ratio, or a power in milliwatts. Time is counted in rounds.
 
 ## How it decides
-- **An established link** is scaled toward the lowest level that gives it its target plus the margin, by at most the margin in a round.
+- **An established link** is scaled toward the lowest level that gives it its target plus the margin, by at most the margin in a round, unless the links give way.
 - **A newcomer** starts at its lowest level and rises one level a round, until it has its target and margin and is admitted.
 - **Rises are limited** to what every established link could bear in the worst case. So a link at its highest level with less than a step to spare holds back every newcomer, however distant. So can two links with unlike steps, if neither can bear the other's.
-- **An established link is *at risk*** if it was last measured below its target, or may have fallen below it since. Newcomers then don't start, rise or get admitted, and established links gain margin no faster than it rises itself. A link that's measured below its target is *rescued*: it alone rises whatever the others can bear.
+- **An established link is *at risk*** if it was last measured below its target, or may have fallen below it since, as long as it keeps its protection. Newcomers then don't start, rise or get admitted, and established links gain margin no faster than it rises itself. A link that's measured below its target is *rescued*: it alone rises whatever the others can bear.
 - **A link that goes quiet loses its protection** after `patience` unmeasured rounds in a row, and no longer holds the others back. If it's at risk, a newcomer may be drowning it. So the newcomers all withdraw at that point, and it stays protected until it has gone unmeasured for `patience` rounds in a row with no newcomer on the air. A dead receiver thus holds newcomers back for at most twice `patience` rounds.
 - **The links *give way*** in a round in which an established link was just measured below its target at its highest level, and no link withdraws. Established links then aim for their bare targets. One that meets its target drops as far as it can spare, allowing for the round's widest rise. A rescue stops at the first level that gives the bare target. Both move by at most the margin, and an unmeasured link keeps its power.
 - **When newcomers stall,** the worse half of them withdraw. When an established link stalls, all the newcomers do. Only when there are none does an established link withdraw, the furthest below its target first. A link that makes no progress waits only so long for others to go first, and then goes however well it ranks. A withdrawn link comes back by itself as a newcomer.
