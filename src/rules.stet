@@ -15,6 +15,13 @@ pub spec fn are_usable(levels: [Decibels], margin: Rise) -> Bool {
   }
 }
 
+// Links with these zones are neighbors: they share a zone, or one of them has none.
+pub spec fn overlap(ours: [Text], theirs: [Text]) -> Bool {
+  opaque
+
+  ours.is_empty() or theirs.is_empty() or any zone in ours { theirs.has(zone) }
+}
+
 // The link is established, and was just measured below its target.
 pub spec fn is_short(link: Link) -> Bool {
   link.status == :established and link.measured is some(ratio) and ratio < link.target

@@ -1,0 +1,79 @@
+// Says which links are neighbors, without listing the pairs, of which there may be billions.
+//
+// Links with the same zones have the same neighbors, so they're taken together as a group. Groups
+// and zones are numbered afresh in each round, so nothing is left of a zone that's no longer used.
+
+import ./link { Limit }
+import ./rules
+
+pub type Layout {
+  // The numbers of each group's zones.
+  pub readonly zones: List<List<Size>>,
+  pub readonly zone_count: Size,
+}
+  claim every zones in @zones {
+    every zone in zones { zone < @zone_count }
+  }
+
+// Takes the names of each group's zones.
+pub fn Layout.new(groups: [List<Text>]) -> Layout {
+  claim result.zones.size == groups.size
+  claim every one in 0..groups.size {
+    every other in 0..groups.size {
+      result.are_near(one, other) == rules.overlap(groups[one], groups[other])
+    }
+  }
+
+  var numbers = Map<Text, ()>(), zones = List<List<Size>>()
+  for names in groups {
+    var own = List<Size>()
+    for name in names { own.push(numbers.position_or_insert(name, ())) }
+    zones.push(own)
+  }
+
+  Layout { zones, zone_count: numbers.size }
+}
+
+// Whether the links of one group are neighbors of those of the other.
+pub spec fn Layout.are_near(self, one: Int, other: Int) -> Bool {
+  opaque
+
+  @zones.get(one) is some(ours)
+    and @zones.get(other) is some(theirs)
+    and (ours.is_empty() or theirs.is_empty() or any zone in ours { theirs.has(zone) })
+}
+
+// Keeps the highest amount that's been noted near each group, or 0 if none has.
+pub type Peaks {
+  pub readonly by_zone: List<Limit>,
+
+  // The highest of the groups that have no zones, and the highest of all.
+  unzoned: Limit = 0,
+  overall: Limit = 0,
+}
+
+pub fn Peaks.new(layout: Layout) -> Peaks { Peaks { by_zone: List.filled(layout.zone_count, 0) } }
+
+pub fn Peaks.note(edit self, layout: Layout, group: Size, amount: Limit) {
+  proved require @by_zone.size == layout.zone_count and group < layout.zones.size
+  claim @by_zone.size == layout.zone_count
+  claim every other in 0..layout.zones.size {
+    before = (old self).near(layout, other)
+    @near(layout, other) == if layout.are_near(other, group) { max(before, amount) } else { before }
+  }
+
+  zones = layout.zones[group]
+  @overall = max(@overall, amount)
+  if zones.is_empty() { @unzoned = max(@unzoned, amount) }
+  for zone in zones { @by_zone[zone] = max(@by_zone[zone], amount) }
+}
+
+pub fn Peaks.near(self, layout: Layout, group: Size) -> Limit {
+  proved require @by_zone.size == layout.zone_count and group < layout.zones.size
+
+  zones = layout.zones[group]
+  if zones.is_empty() { return @overall }
+  var peak = @unzoned
+  for zone in zones { peak = max(peak, @by_zone[zone]) }
+  peak
+}
