@@ -12,7 +12,7 @@ pub type Layout {
   pub readonly zone_count: Size,
 }
   claim every zones in @zones {
-    every zone in zones { zone < @zone_count }
+    zones.all_distinct(zone => zone) and every zone in zones { zone < @zone_count }
   }
 
 // Takes the names of each group's zones.
@@ -27,11 +27,19 @@ pub fn Layout.new(groups: [List<Text>]) -> Layout {
   var numbers = Map<Text, ()>(), zones = List<List<Size>>()
   for names in groups {
     var own = List<Size>()
-    for name in names { own.push(numbers.position_or_insert(name, ())) }
+    for name in names { own.push_unique(numbers.position_or_insert(name, ())) }
     zones.push(own)
   }
 
   Layout { zones, zone_count: numbers.size }
+}
+
+pub fn Layout.is_in_any(self, group: Int, zones: [Size]) -> Bool {
+  @zones.get(group) is some(own) and own.any(zone => zones.has(zone))
+}
+
+pub spec fn Layout.has_no_zones(self, group: Int) -> Bool {
+  @zones.get(group) is some(own) and own.is_empty()
 }
 
 // Whether the links of one group are neighbors of those of the other.

@@ -1,0 +1,54 @@
+// Counts how many of some links are neighbors of a group. A link that shares several zones with the
+// group counts once, in the first of them.
+
+import ./layout { Layout }
+
+pub type Tally {
+  // The group of each link that's been added.
+  pub readonly groups: List<Size> = [],
+
+  // The same for the links in each zone, and how many have no zones.
+  by_zone: List<List<Size>>,
+  unzoned: Size = 0,
+}
+
+pub fn Tally.new(layout: Layout) -> Tally {
+  claim result.is_for(layout) and result.groups.is_empty()
+
+  Tally { by_zone: List.filled(layout.zone_count, []) }
+}
+
+pub fn Tally.add(edit self, layout: Layout, group: Size) {
+  proved require @is_for(layout) and group < layout.zones.size
+  claim @is_for(layout) and @groups == old @groups + [group]
+
+  zones = layout.zones[group]
+  @groups.push(group)
+  if zones.is_empty() { @unzoned += 1 }
+  for zone in zones { @by_zone[zone].push(group) }
+}
+
+pub fn Tally.near(self, layout: Layout, group: Size) -> Size {
+  proved require @is_for(layout) and group < layout.zones.size
+  claim result == @groups.count(other => layout.are_near(group, other))
+
+  zones = layout.zones[group]
+  if zones.is_empty() { return @groups.size }
+  var count = @unzoned
+  for at, zone in zones {
+    count += @by_zone[zone].count(other => not layout.is_in_any(other, zones[..at]))
+  }
+
+  count
+}
+
+pub spec fn Tally.is_for(self, layout: Layout) -> Bool {
+  opaque
+
+  @by_zone.size == layout.zone_count
+    and (every group in @groups { group < layout.zones.size })
+    and @unzoned == @groups.count(group => layout.has_no_zones(group))
+    and every zone, members in @by_zone {
+      members == @groups.filter(group => layout.is_in_any(group, [zone]))
+    }
+}
