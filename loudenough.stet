@@ -13,6 +13,7 @@ part proofs/round
 import random { Rng }
 import ./src/decibels
 import ./src/ladder { Ladder }
+import ./src/layout { Layout }
 import ./src/link { Link, Plan }
 import ./src/planning
 import ./src/rules
@@ -86,8 +87,16 @@ pub fn Controller.new(settings: Settings) -> Controller {
 
 // Adds a link, with the powers that its transmitter permits, in any order, and the ratio that it
 // needs. It has to be silent until a round gives it a power.
-pub fn Controller.join(edit self, name: Str, levels: [Decibels], target: Decibels)
-    fails Mistake | BadLevels {
+//
+// Links are neighbors if they share a zone, or if either has none. Only neighbors are taken to hear
+// each other.
+pub fn Controller.join(
+  edit self,
+  name: Str,
+  levels: [Decibels],
+  target: Decibels,
+  zones: [Str] = [],
+) fails Mistake | BadLevels {
   claim @round == old @round and @settings == old @settings and @clear_rounds == old @clear_rounds
   claim if fails { identical(self, old self) }
   claim if succeeds { @status(name) == :waiting and @links[name].target == target }
@@ -95,12 +104,16 @@ pub fn Controller.join(edit self, name: Str, levels: [Decibels], target: Decibel
     every level: Decibels { @links[name].ladder.levels.has(level) == levels.has(level) }
   }
 
+  claim if succeeds {
+    every zone: Text { @links[name].zones.has(zone) == zones.has(zone) }
+  }
+
   claim fails == ((old @links).has(name) or not rules.are_usable(levels, @settings.margin))
   claim if succeeds { @links[name].rest_limit is none }
   claim others_are_unchanged(old @links, @links, name)
 
   if @links.has(name) { fail Mistake.name_in_use(name) }
-  @links[name] = Link.new(Ladder.new(levels, @settings.margin), target)
+  @links[name] = Link.new(Ladder.new(levels, @settings.margin), target, zones)
 }
 
 // Forgets a link that has stopped transmitting for good.
@@ -156,6 +169,7 @@ pub fn Controller.advance(edit self) -> Round {
       and after.measured is none
       and after.ladder.levels == before.ladder.levels
       and after.target == before.target
+      and after.zones == before.zones
   }
 
   // Power is always one of the link's permitted levels.
@@ -179,22 +193,20 @@ pub fn Controller.advance(edit self) -> Round {
     }
   }
 
-  // An established link withdraws only if it was just measured below its target, and no newcomer
-  // is on the air in this round or the next.
+  // An established link withdraws only if it was just measured below its target, and no neighbor is
+  // on the air as a newcomer in this round or the next.
   claim every name, before in links {
     if before.status == :established and @links[name].status != :established {
-      before.measured is some(ratio) and ratio < before.target and every other, link in links {
-        link.status != :newcomer and @links[other].status != :newcomer
-      }
+      rules.is_short(before)
+        and not rules.has_newcomer(before, links)
+        and not rules.has_newcomer(before, @links)
     }
   }
 
-  // A newcomer withdraws only if it has stalled, or an established link needs room, and then they
-  // all do. An established link withdraws only if it has stalled.
-  spec is_crowded = any _, link in links { rules.needs_room(link, old @settings) }
-
+  // A newcomer withdraws only if it has stalled, or an established neighbor needs room, and then it
+  // always does. An established link withdraws only if it has stalled.
   claim every name, before in links {
-    if before.status == :newcomer and is_crowded {
+    if before.status == :newcomer and rules.is_crowded(before, links, @settings) {
       result.powers[name] is none
     } else if before.is_on_air() and result.powers[name] is none {
       rules.stalls(before, @settings)
@@ -209,15 +221,14 @@ pub fn Controller.advance(edit self) -> Round {
     }
   }
 
-  // A link that stalls and isn't admitted stays only if others withdraw in its place, and it has
+  // A link that stalls and isn't admitted stays only if neighbors withdraw in its place, and it has
   // only so many chances. On its last it goes, once no newcomer is left to go first. proved.stet
   // shows what this comes to over many rounds.
-  spec has_newcomer = any _, link in links { link.status == :newcomer }
-
   claim every name, before in links {
     if rules.stalls(before, @settings) and @links[name].status == before.status {
-      not result.withdrawn.is_empty()
-        and (before.watch.rivals != 0 or (before.status == :established and has_newcomer))
+      rules.has_withdrawal(before, links, @links)
+        and (before.watch.rivals != 0
+          or (before.status == :established and rules.has_newcomer(before, links)))
     }
   }
 
@@ -350,21 +361,23 @@ pub fn Controller.advance(edit self) -> Round {
   // A link that's at risk may be unheard because of a newcomer, so it never loses its protection
   // while one is on the air.
   claim every name, before in links {
-    if has_newcomer and before.protection == :at_risk { @links[name].protection == :at_risk }
+    if rules.has_newcomer(before, links) and before.protection == :at_risk {
+      @links[name].protection == :at_risk
+    }
   }
 
   // The helpers' claims start from the watched links, and the steps below carry them back to the
   // links as they were found. The lemmas are in proofs/round.stet.
   @round += 1
-  watch_progress(edit @links, @settings)
+  layout = survey(edit @links, @settings)
   spec watched = @links
   prove every name, before in links {
     watched[name].is_in_distress(@settings.patience) == rules.needs_room(before, @settings)
   }
 
-  leaving = planning.withdrawals(@links, @settings)
+  leaving = planning.withdrawals(@links, layout, @settings)
   prove every name, before in links {
-    if before.status == :newcomer and is_crowded {
+    if before.status == :newcomer and rules.is_crowded(before, links, @settings) {
       leaving.has(name)
     } else {
       rules.stalls(before, @settings) or not leaving.has(name)
@@ -373,10 +386,10 @@ pub fn Controller.advance(edit self) -> Round {
 
   prove every name, before in links {
     if rules.stalls(before, @settings) and not watched[name].earns_admission(@settings, is_calm) {
-      not leaving.is_empty()
+      planning.is_near_one_of(leaving, watched[name].group, watched, layout)
         and (leaving.has(name)
           or before.watch.rivals != 0
-          or (before.status == :established and has_newcomer))
+          or (before.status == :established and rules.has_newcomer(before, links)))
     }
   }
 
@@ -428,12 +441,24 @@ pub fn Controller.advance(edit self) -> Round {
   Round { number: @round, powers: @powers(), admitted, withdrawn }
 }
 
-fn watch_progress(edit links: Map<Text, Link>, settings: Settings) {
-  claim links.size == (old links).size
+// Counts the round toward each link's stall, and puts the links with the same zones in one group.
+fn survey(edit links: Map<Text, Link>, settings: Settings) -> Layout {
+  claim links.size == (old links).size and result.covers(links)
   claim every name: Text { links.has(name) == (old links).has(name) }
   claim every name, before in old links { links[name].is_watched_from(before, settings) }
+  claim every _, link in links {
+    every _, other in links {
+      result.are_near(link.group, other.group) == rules.are_neighbors(link, other)
+    }
+  }
 
-  for _, edit each in links { each.watch_progress(settings) }
+  var groups = Map<List<Text>, ()>()
+  for _, edit each in links {
+    each.watch_progress(settings)
+    each.set_group(groups.position_or_insert(each.zones, ()))
+  }
+
+  Layout.new(groups.keys())
 }
 
 // Moves every link on to the next round. Returns the admissions and the withdrawals.

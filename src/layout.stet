@@ -3,7 +3,7 @@
 // Links with the same zones have the same neighbors, so they're taken together as a group. Groups
 // and zones are numbered afresh in each round, so nothing is left of a zone that's no longer used.
 
-import ./link { Limit }
+import ./link { Limit, Link }
 import ./rules
 
 pub type Layout {
@@ -32,6 +32,47 @@ pub fn Layout.new(groups: [List<Text>]) -> Layout {
   }
 
   Layout { zones, zone_count: numbers.size }
+}
+
+// For each group, the highest amount among its neighbors.
+pub fn Layout.highest(self, links: Map<Text, Link>, amount: fn(Str, Link) -> Limit) -> List<Limit> {
+  proved require @covers(links)
+  claim result.size == @zones.size
+  claim every group, highest in result {
+    every name, link in links {
+      amount(name, link) <= highest or not @are_near(group, link.group)
+    }
+  }
+
+  claim every group, highest in result {
+    highest == 0 or any name, link in links {
+      amount(name, link) == highest and @are_near(group, link.group)
+    }
+  }
+
+  var own = List<Limit>.filled(@zones.size, 0), peaks = Peaks.new(self)
+  for name, link in links {
+    here = amount(name, link)
+    if here > 0 { own[link.group] = max(own[link.group], here) }
+  }
+
+  for group, here in own { peaks.note(self, group, here) }
+  List.filled_by(@zones.size, group => peaks.near(self, group))
+}
+
+// For each group, whether any of its neighbors matches.
+pub fn Layout.any(self, links: Map<Text, Link>, matches: fn(Str, Link) -> Bool) -> List<Bool> {
+  proved require @covers(links)
+  claim result.size == @zones.size
+  claim every group, found in result {
+    found == any name, link in links { matches(name, link) and @are_near(group, link.group) }
+  }
+
+  @highest(links, (name, link) => if matches(name, link) { 1 } else { 0 }).map(most => most > 0)
+}
+
+pub spec fn Layout.covers(self, links: Map<Text, Link>) -> Bool {
+  every _, link in links { link.group < @zones.size }
 }
 
 pub fn Layout.is_in_any(self, group: Int, zones: [Size]) -> Bool {

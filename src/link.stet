@@ -55,6 +55,10 @@ pub data Plan {
 pub type Link {
   pub readonly ladder: Ladder,
   pub readonly target: Decibels,
+
+  // The names of its zones, in order, and the number of its group in the latest round's layout.
+  pub readonly zones: List<Text>,
+  pub readonly group: Size = 0,
   pub readonly status: Status = :waiting,
 
   // The ratio that was measured at this round's powers, if any was.
@@ -77,11 +81,16 @@ pub type Link {
     }
   }
 
-pub fn Link.new(take ladder: Ladder, target: Decibels) -> Link {
+pub fn Link.new(take ladder: Ladder, target: Decibels, zones: [Str]) -> Link {
   require ladder.rung == 0
 
-  Link { ladder, target }
+  var names = zones.map(zone => Text(zone))
+  names.sort()
+  names.dedup()
+  Link { ladder, target, zones: names }
 }
+
+pub fn Link.set_group(edit self, group: Size) { @group = group }
 
 pub fn Link.is_on_air(self) -> Bool { @status is :newcomer | :established }
 
@@ -266,7 +275,14 @@ pub fn Link.withdraw(edit self, settings: Settings, round: Int, edit rng: Rng) -
   retry_round = round.checked_add(rest) else panic("rounds are counted one at a time")
 
   @ladder.move_to(0)
-  self = Link { ladder: @ladder, target: @target, status: :withdrawn(retry_round), rest_limit }
+  self = Link {
+    ladder: @ladder,
+    target: @target,
+    zones: @zones,
+    status: :withdrawn(retry_round),
+    rest_limit,
+  }
+
   retry_round
 }
 
@@ -277,6 +293,7 @@ pub spec fn Link.is_same_but_for_reports(self, other: Link) -> Bool {
 spec fn Link.has_same_place(self, other: Link) -> Bool {
   identical(@ladder, other.ladder)
     and @target == other.target
+    and @zones == other.zones
     and @status == other.status
     and @rest_limit == other.rest_limit
 }
@@ -317,6 +334,7 @@ pub spec fn Link.keeps_watch(self, plan: Plan, before: Link) -> Bool {
 pub spec fn Link.follows(self, before: Link) -> Bool {
   @ladder.levels == before.ladder.levels
     and @target == before.target
+    and @zones == before.zones
     and @measured is none
     and (before.is_on_air() or @ladder.rung == 0)
     and (before.status != :newcomer or @ladder.rung <= before.ladder.rung + 1)

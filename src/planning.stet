@@ -1,9 +1,11 @@
 // Decides which links withdraw in a round, and how far the others may rise.
 
 import ./decibels { Gain, Rise }
+import ./layout { Layout }
 import ./link { Headroom, Limit, Link, Plan }
 import ./rules
 import ./settings { Settings }
+import ./tally { Tally }
 
 pub fn is_calm_among(links: Map<Text, Link>) -> Bool {
   claim result == every _, link in links { link.protection != :at_risk }
@@ -12,73 +14,91 @@ pub fn is_calm_among(links: Map<Text, Link>) -> Bool {
 }
 
 // Returns the names of the links that have to withdraw.
-pub fn withdrawals(links: Map<Text, Link>, settings: Settings) -> Set<Text> {
+pub fn withdrawals(links: Map<Text, Link>, layout: Layout, settings: Settings) -> Set<Text> {
+  proved require layout.covers(links)
+  claim every name in result { links.has(name) }
   claim every name, link in links {
     if result.has(name) {
       (link.status == :newcomer and not link.earns_admission(settings, is_calm_among(links)))
-        or (link.needs_rescue() and every _, other in links { other.status != :newcomer })
+        or (link.needs_rescue() and not is_near_newcomer(link.group, links, layout))
     }
   }
 
-  // A link withdraws only if it has stalled, or to make room for an established one.
-  spec has_newcomer = any _, link in links { link.status == :newcomer }
-  spec has_distress = any _, link in links { link.is_in_distress(settings.patience) }
-
-  claim every name in result { links.has(name) }
+  // A link withdraws only if it has stalled, or to make room for an established neighbor.
   claim every name, link in links {
-    if has_newcomer and has_distress {
-      result.has(name) == (link.status == :newcomer)
+    if link.status == :newcomer and is_near_distress(link.group, links, layout, settings) {
+      result.has(name)
     } else {
       link.has_stalled(settings.patience) or not result.has(name)
     }
   }
 
-  // If a link has stalled, some link withdraws. If it's on its last chance, that link is itself, or
-  // a newcomer that has to go first.
+  // If a link has stalled, some neighbor withdraws. If it's on its last chance, that neighbor is
+  // itself, or a newcomer that has to go first.
   claim every name, link in links {
     is_failing = link.needs_rescue()
       or (link.status == :newcomer and not link.earns_admission(settings, is_calm_among(links)))
     if is_failing and link.has_stalled(settings.patience) {
-      not result.is_empty()
+      is_near_one_of(result, link.group, links, layout)
         and (result.has(name)
           or not link.is_on_last_chance()
-          or (link.needs_rescue() and has_newcomer))
+          or (link.needs_rescue() and is_near_newcomer(link.group, links, layout)))
     }
   }
 
   patience = settings.patience
-  if not links.any((_, link) => link.status == :newcomer) {
-    // One at a time, since that may be enough to save the others.
-    stalled = worst_first(links, link => link.needs_rescue() and link.has_stalled(patience))
-    return choose_among(links, stalled, 1)
-  }
-
-  if links.any((_, link) => link.is_in_distress(patience)) {
-    return Set.of(worst_first(links, link => link.status == :newcomer))
-  }
-
-  // Newcomers may only be in each other's way, so the better half gets another chance. One at a
-  // time would be too slow for a crowd, whose first to go would be back before the last had gone.
   is_calm = is_calm_among(links)
+  is_crowded = layout.any(links, (_, link) => link.is_in_distress(patience))
+  has_newcomer = layout.any(links, (_, link) => link.status == :newcomer)
+
+  var leaving = Set<Text>()
+  for name, link in links {
+    if link.status == :newcomer and is_crowded[link.group] { leaving.add(name) }
+  }
+
+  // The newcomers and the established links here are never neighbors, so one ranking does for both.
   stalled = worst_first(links, link => {
-    link.status == :newcomer
-      and link.has_stalled(patience)
-      and not link.earns_admission(settings, is_calm)
+    link.has_stalled(patience)
+      and if link.status == :newcomer {
+        not link.earns_admission(settings, is_calm)
+      } else {
+        link.needs_rescue() and not has_newcomer[link.group]
+      }
   })
 
-  choose_among(links, stalled, stalled.size.ceil_div(2))
+  choose_among(links, layout, stalled, edit leaving)
+  leaving
 }
 
-// Returns that many of the first stalled links, and any other that has had its last chance.
-fn choose_among(links: Map<Text, Link>, stalled: [Text], count: Size) -> Set<Text> {
-  proved require every name in stalled { links.has(name) }
-  claim every name in result { stalled.has(name) }
-  claim every name in stalled { result.has(name) or not links[name].is_on_last_chance() }
-  claim stalled.is_empty() or count == 0 or result.has(stalled[0])
+// Takes the stalled links in turn. Each withdraws unless enough of its stalled neighbors already
+// do.
+fn choose_among(links: Map<Text, Link>, layout: Layout, stalled: [Text], edit leaving: Set<Text>) {
+  proved require layout.covers(links), every name in stalled { links.has(name) }
+  claim every name in leaving { (old leaving).has(name) or stalled.has(name) }
+  claim every name in old leaving { leaving.has(name) }
+  claim every name in stalled { leaving.has(name) or not links[name].is_on_last_chance() }
+  claim every name in stalled { is_near_one_of(leaving, links[name].group, links, layout) }
 
-  var chosen = Set.of(stalled.first_items(count))
-  chosen.extend(stalled.filter(name => links[name].is_on_last_chance()))
-  chosen
+  var all = Tally.new(layout), going = Tally.new(layout)
+  for name in stalled {
+    group = links[name].group
+    all.add(layout, group)
+    if leaving.has(name) { going.add(layout, group) }
+  }
+
+  for name in stalled {
+    if leaving.has(name) { continue }
+    link = links[name]
+
+    // Established links go one at a time, since that may be enough to save the others. Newcomers
+    // may only be in each other's way, so the better half gets another chance. One at a time would
+    // be too slow for a crowd, whose first to go would be back before the last had gone.
+    enough = if link.status == :newcomer { all.near(layout, link.group).ceil_div(2) } else { 1 }
+    if link.is_on_last_chance() or going.near(layout, link.group) < enough {
+      leaving.add(name)
+      going.add(layout, link.group)
+    }
+  }
 }
 
 // Names the links that match, starting with the furthest below its target. In a tie, the last to
@@ -226,6 +246,32 @@ fn bearable_rise(
   }
 
   bearable
+}
+
+pub spec fn is_near_newcomer(group: Int, links: Map<Text, Link>, layout: Layout) -> Bool {
+  any _, link in links {
+    link.status == :newcomer and layout.are_near(group, link.group)
+  }
+}
+
+pub spec fn is_near_distress(
+  group: Int,
+  links: Map<Text, Link>,
+  layout: Layout,
+  settings: Settings,
+) -> Bool {
+  any _, link in links {
+    link.is_in_distress(settings.patience) and layout.are_near(group, link.group)
+  }
+}
+
+pub spec fn is_near_one_of(
+  names: Set<Text>,
+  group: Int,
+  links: Map<Text, Link>,
+  layout: Layout,
+) -> Bool {
+  any name, link in links { names.has(name) and layout.are_near(group, link.group) }
 }
 
 // No link is held back without cause.

@@ -22,6 +22,8 @@ pub spec fn overlap(ours: [Text], theirs: [Text]) -> Bool {
   ours.is_empty() or theirs.is_empty() or any zone in ours { theirs.has(zone) }
 }
 
+pub spec fn are_neighbors(link: Link, other: Link) -> Bool { overlap(link.zones, other.zones) }
+
 // The link is established, and was just measured below its target.
 pub spec fn is_short(link: Link) -> Bool {
   link.status == :established and link.measured is some(ratio) and ratio < link.target
@@ -58,13 +60,39 @@ pub spec fn stalls(link: Link, settings: Settings) -> Bool {
   is_idle(link, settings) and link.watch.idle_rounds + 1 >= settings.patience
 }
 
-// The link is established, and has one of the three reasons to send all the newcomers away.
+// The link is established, and has one of the three reasons to send the newcomers near it away.
 pub spec fn needs_room(link: Link, settings: Settings) -> Bool {
   if is_short(link) { return is_short_at_top(link) or stalls(link, settings) }
 
   link.measured is none
     and link.protection == :at_risk
     and link.unmeasured_rounds + 1 >= settings.patience
+}
+
+// Some neighbor needs room.
+pub spec fn is_crowded(link: Link, links: Map<Text, Link>, settings: Settings) -> Bool {
+  opaque
+
+  any _, other in links { are_neighbors(link, other) and needs_room(other, settings) }
+}
+
+// Some neighbor is on the air as a newcomer.
+pub spec fn has_newcomer(link: Link, links: Map<Text, Link>) -> Bool {
+  opaque
+
+  any _, other in links { are_neighbors(link, other) and other.status == :newcomer }
+}
+
+// Some neighbor falls silent in this round.
+pub spec fn has_withdrawal(link: Link, links: Map<Text, Link>, after: Map<Text, Link>) -> Bool {
+  opaque
+
+  any name, other in links {
+    are_neighbors(link, other)
+      and other.is_on_air()
+      and after.has(name)
+      and not after[name].is_on_air()
+  }
 }
 
 // How a round changes the mark of a link that's still on the air, and its count of idle rounds.
