@@ -48,7 +48,7 @@ Mistake is Shown {
 }
 
 // A link that has to fall silent. It comes back by itself as a newcomer, in `retry_round` or the
-// first round after that in which no established link is at risk.
+// first round after that in which no neighbor is at risk.
 pub data Withdrawal { name: Text, was_established: Bool, retry_round: Int }
 
 // What to do until the next call of `advance`.
@@ -64,7 +64,7 @@ pub data Round {
   withdrawn: List<Withdrawal>,
 }
 
-// Controls the links that share one space.
+// Controls the links that share one space, or a site whose spaces overlap.
 pub type Controller {
   pub readonly settings: Settings,
 
@@ -214,10 +214,10 @@ pub fn Controller.advance(edit self) -> Round {
   }
 
   // A stall is counted from the link's start, admission or last progress. A withdrawal gives the
-  // links that stay their whole patience again, unless they're on their last chance.
+  // neighbors that stay their whole patience again, unless they're on their last chance.
   claim every name, before in links {
     if result.powers[name] is not none {
-      rules.is_counted(before, @links[name], @settings, not result.withdrawn.is_empty())
+      rules.is_counted(before, @links[name], @settings, rules.has_withdrawal(before, links, @links))
     }
   }
 
@@ -238,31 +238,33 @@ pub fn Controller.advance(edit self) -> Round {
         before,
         @links[name],
         @settings,
-        not result.withdrawn.is_empty(),
-        links.size,
+        rules.has_withdrawal(before, links, @links),
+        rules.neighbor_count(before, links),
       )
     }
   }
 
-  // Admission takes a measurement that meets the target, while no link is at risk. A newcomer that
-  // has its margin too is never refused.
-  spec is_calm = every _, link in links { link.protection != :at_risk }
-
+  // Admission takes a measurement that meets the target, while no neighbor is at risk. A newcomer
+  // that has its margin too is never refused.
   claim every name, before in links {
     is_admitted = before.status != :established and @links[name].status == :established
     result.admitted.has(name) == is_admitted
-      and if is_calm and before.status == :newcomer and before.measured is some(ratio) {
-        (not is_admitted or ratio >= before.target)
-          and (is_admitted or ratio < before.target + @settings.margin)
-      } else {
-        not is_admitted
-      }
+      and if rules.is_calm(before, links)
+          and before.status == :newcomer
+          and before.measured is some(ratio) {
+            (not is_admitted or ratio >= before.target)
+              and (is_admitted or ratio < before.target + @settings.margin)
+          } else {
+            not is_admitted
+          }
   }
 
   // With `must_have_margin`, nothing less will do. Without it, the bare target is enough for a
   // newcomer that's at its highest level.
   claim every name, before in links {
-    if is_calm and before.status == :newcomer and before.measured is some(ratio) {
+    if rules.is_calm(before, links)
+        and before.status == :newcomer
+        and before.measured is some(ratio) {
       if @settings.must_have_margin {
         result.admitted.has(name) == (ratio >= before.target + @settings.margin)
       } else if before.ladder.is_at_top() {
@@ -281,15 +283,15 @@ pub fn Controller.advance(edit self) -> Round {
       and each.was_established == (links[each.name].status == :established)
   }
 
-  // A link that has joined comes on the air as soon as no link is at risk.
+  // A link that has joined comes on the air as soon as no neighbor is at risk.
   claim every name, before in links {
     if before.status == :waiting {
-      @links[name].status == if is_calm { :newcomer } else { :waiting }
+      @links[name].status == if rules.is_calm(before, links) { :newcomer } else { :waiting }
     }
   }
 
   // Every link that falls silent is told when it may retry, and comes back no sooner. After that,
-  // only a link that's at risk keeps it waiting.
+  // only a neighbor that's at risk keeps it waiting.
   claim every name, before in links {
     if before.is_on_air() and result.powers[name] is none {
       any each in result.withdrawn { each.name == name }
@@ -304,7 +306,11 @@ pub fn Controller.advance(edit self) -> Round {
   claim every name, before in links {
     if before.status is :withdrawn(retry_round) {
       @links[name].status
-        == if is_calm and @round >= retry_round { :newcomer } else { before.status }
+        == if rules.is_calm(before, links) and @round >= retry_round {
+          :newcomer
+        } else {
+          before.status
+        }
     }
   }
 
@@ -312,40 +318,41 @@ pub fn Controller.advance(edit self) -> Round {
   claim every name, before in links { rules.rests_in_turn(before, @links[name], @settings, @round) }
 
   // A link that stays on the air moves toward its aim, by at most the margin. That's its target and
-  // margin, or its bare target if the links give way.
-  spec aim = rules.aim_among(links, old @settings, not result.withdrawn.is_empty())
-
+  // margin, or its bare target if it gives way.
   claim every name, before in links {
     if result.powers[name] is not none {
-      rules.moves_toward_aim(before, @links[name], @settings, aim)
+      rules.moves_toward_aim(
+        before,
+        @links[name],
+        @settings,
+        rules.aim_of(before, links, @links, @settings),
+      )
     }
   }
 
-  // Nobody rises in a round that has a withdrawal.
+  // A link doesn't rise in a round in which a neighbor withdraws.
   claim every name, before in links {
-    result.withdrawn.is_empty() or @links[name].change_from(before) <= 0
+    not rules.has_withdrawal(before, links, @links) or @links[name].change_from(before) <= 0
   }
 
-  // Links move as far as they may, unless another link gives them cause not to.
-  claim if result.withdrawn.is_empty() { rules.all_rise(links, @links, @settings, aim, is_calm) }
-  claim rules.all_drop(links, @links, @settings, aim)
+  // Links move as far as they may, unless a neighbor gives them cause not to.
+  claim rules.all_rise(links, @links, @settings)
+  claim rules.all_drop(links, @links, @settings)
 
   // Giving up power never costs a link its target.
   claim rules.all_drop_safely(links, @links)
 
-  // A newcomer rises only while no link is at risk, and so never during a rescue.
-  spec has_rescue = any _, link in links {
-    link.status == :established and link.measured is some(ratio) and ratio < link.target
-  }
-
+  // A newcomer rises only while no neighbor is at risk, and so never during a neighbor's rescue.
   claim every name, before in links {
     if before.status == :newcomer and @links[name].change_from(before) > 0 {
-      is_calm and not has_rescue
+      rules.is_calm(before, links) and every _, other in links {
+        not (rules.are_neighbors(before, other) and rules.is_short(other))
+      }
     }
   }
 
-  // Only a link that's being rescued rises by more than an established link can bear. The headroom
-  // that a link carries over, in case it isn't measured, allows for every rise.
+  // Only a link that's being rescued rises by more than a protected neighbor can bear. The headroom
+  // that a link carries over, in case it isn't measured, allows for every neighbor's rise.
   claim rules.all_are_spared(links, @links)
   claim rules.all_carry_over_safely(links, @links)
 
@@ -366,78 +373,18 @@ pub fn Controller.advance(edit self) -> Round {
     }
   }
 
-  // The helpers' claims start from the watched links, and the steps below carry them back to the
-  // links as they were found. The lemmas are in proofs/round.stet.
   @round += 1
   layout = survey(edit @links, @settings)
-  spec watched = @links
-  prove every name, before in links {
-    watched[name].is_in_distress(@settings.patience) == rules.needs_room(before, @settings)
-  }
-
-  leaving = planning.withdrawals(@links, layout, @settings)
-  prove every name, before in links {
-    if before.status == :newcomer and rules.is_crowded(before, links, @settings) {
-      leaving.has(name)
-    } else {
-      rules.stalls(before, @settings) or not leaving.has(name)
-    }
-  }
-
-  prove every name, before in links {
-    if rules.stalls(before, @settings) and not watched[name].earns_admission(@settings, is_calm) {
-      planning.is_near_one_of(leaving, watched[name].group, watched, layout)
-        and (leaving.has(name)
-          or before.watch.rivals != 0
-          or (before.status == :established and rules.has_newcomer(before, links)))
-    }
-  }
-
-  plan = planning.plan(@links, @settings, @round, @clear_rounds, leaving)
-  (admitted, withdrawn) = carry_out(edit @links, plan, leaving, @settings, edit @rng)
+  is_calm = planning.calm_groups(@links, layout)
+  leaving = planning.withdrawals(@links, layout, is_calm, @settings)
+  plans = planning.plans(@links, layout, is_calm, @settings, @round, @clear_rounds, leaving)
+  (admitted, withdrawn) = carry_out(edit @links, plans, leaving, @settings, @round, edit @rng)
   if @links.any((_, link) => link.status == :newcomer) {
     @clear_rounds = 0
   } else {
     @clear_rounds += 1
   }
 
-  prove plan.is_calm == is_calm
-  prove not (is_calm and has_rescue)
-  prove every name, before in links {
-    leaving.has(name) == (before.is_on_air() and not @links[name].is_on_air())
-  }
-
-  prove every name, before in links {
-    plan.is_calm or before.status != :newcomer or @links[name].change_from(before) <= 0
-  }
-
-  prove withdrawn.is_empty() == (plan.leaving == 0)
-  prove plan.aim == rules.aim_among(links, @settings, not withdrawn.is_empty())
-  prove every name, before in links {
-    if not leaving.has(name) and @links[name].is_on_air() {
-      rules.is_counted(before, @links[name], @settings, plan.leaving > 0)
-        and rules.spends_chance(before, @links[name], @settings, plan.leaving > 0, links.size)
-    }
-  } by {
-    stall_is_counted(before, watched[name], @links[name], @settings, plan, links.size)
-  }
-
-  prove every name, before in links {
-    leaving.has(name) or rules.moves_toward_aim(before, @links[name], @settings, plan.aim)
-  } by {
-    moves_as_watched(before, watched[name], @links[name], @settings, plan)
-  }
-
-  prove every name, before in links {
-    rules.keeps_protection(before, @links[name], @settings, plan.clear_rounds)
-      and rules.rests_in_turn(before, @links[name], @settings, @round)
-  } by {
-    counters_as_watched(before, watched[name], @links[name], @settings, plan)
-  }
-
-  proof risks_have_cause(links, watched, @links, leaving, plan, @settings)
-  proof rises_are_borne(links, watched, @links, leaving, plan, @settings)
-  proof moves_are_widest(links, watched, @links, leaving, plan, @settings)
   Round { number: @round, powers: @powers(), admitted, withdrawn }
 }
 
@@ -464,19 +411,27 @@ fn survey(edit links: Map<Text, Link>, settings: Settings) -> Layout {
 // Moves every link on to the next round. Returns the admissions and the withdrawals.
 fn carry_out(
   edit links: Map<Text, Link>,
-  plan: Plan,
+  plans: [Plan],
   leaving: Set<Text>,
   settings: Settings,
+  round: Int,
   edit rng: Rng,
 ) -> (List<Text>, List<Withdrawal>) {
-  proved require every _, each in links { each.planned_rise(plan, settings) <= plan.widest_rise }
+  proved require every _, each in links {
+    plans.get(each.group) is some(plan)
+      and plan.round == round
+      and each.planned_rise(plan, settings) <= plan.widest_rise
+  }
+
   claim every name: Text { links.has(name) == (old links).has(name) }
   claim every name, before in old links {
+    plan = plans[before.group]
     links[name].follows(before)
       and rules.keeps_protection(before, links[name], settings, plan.clear_rounds)
   }
 
   claim every name, before in old links {
+    plan = plans[before.group]
     if leaving.has(name) {
       links[name].status is :withdrawn(_)
         and links[name].change_from(before) <= 0
@@ -487,6 +442,7 @@ fn carry_out(
   }
 
   claim every name, before in old links {
+    plan = plans[before.group]
     leaving.has(name)
       or (links[name].keeps_watch(plan, before)
         and links[name].moves_by(plan, before, settings)
@@ -494,12 +450,13 @@ fn carry_out(
   }
 
   claim every name, before in old links {
+    plan = plans[before.group]
     result.0.has(name) == (not leaving.has(name) and before.earns_admission(settings, plan.is_calm))
   }
 
   claim every name, before in old links {
     if before.is_on_air() or not leaving.has(name) {
-      rules.rests_in_turn(before, links[name], settings, plan.round)
+      rules.rests_in_turn(before, links[name], settings, round)
     }
   }
 
@@ -511,7 +468,7 @@ fn carry_out(
       and leaving.has(each.name)
       and each.was_established == ((old links)[each.name].status == :established)
       and links[each.name].status == :withdrawn(each.retry_round)
-      and plan.round < each.retry_round <= plan.round + settings.longest_rest
+      and round < each.retry_round <= round + settings.longest_rest
   }
 
   var admitted = List<Text>(), withdrawn = List<Withdrawal>()
@@ -525,9 +482,10 @@ fn carry_out(
 
     if leaving.has(name) {
       was_established = each.status == :established
-      retry_round = each.withdraw(settings, plan.round, edit rng)
+      retry_round = each.withdraw(settings, round, edit rng)
       withdrawn.push(Withdrawal { name, was_established, retry_round })
     } else {
+      plan = plans[each.group]
       if each.earns_admission(settings, plan.is_calm) { admitted.push(name) }
       each.advance(settings, plan)
     }

@@ -64,7 +64,7 @@ pub fn History.report(edit self, name: Str, round: Int, ratio: Decibels) {
 
 pub fn History.advance(edit self) {
   spec before = @control
-  round = @control.advance()
+  _ = @control.advance()
   if not @control.links.has(@name) { return }
 
   // An established link can't be withdrawn while a newcomer is on the air, so a round in which the
@@ -87,9 +87,9 @@ pub fn History.advance(edit self) {
     after,
     settings,
     is_excused,
-    not round.withdrawn.is_empty(),
-    rules.aim_among(before.links, settings, not round.withdrawn.is_empty()),
-    before.links.size,
+    rules.has_withdrawal(link, before.links, @control.links),
+    rules.aim_of(link, before.links, @control.links, settings),
+    rules.neighbor_count(link, before.links),
     @most_links,
   )
   @attempt = proof_only(after_round(@attempt, link, after, settings, is_excused))

@@ -103,26 +103,61 @@ pub type Peaks {
 
 pub fn Peaks.new(layout: Layout) -> Peaks { Peaks { by_zone: List.filled(layout.zone_count, 0) } }
 
-pub fn Peaks.note(edit self, layout: Layout, group: Size, amount: Limit) {
+// Returns whether that changed anything.
+pub fn Peaks.note(edit self, layout: Layout, group: Size, amount: Limit) -> ignorable Bool {
   proved require @by_zone.size == layout.zone_count and group < layout.zones.size
   claim @by_zone.size == layout.zone_count
+  claim if result { @room() < (old self).room() } else { identical(self, old self) }
   claim every other in 0..layout.zones.size {
-    before = (old self).near(layout, other)
-    @near(layout, other) == if layout.are_near(other, group) { max(before, amount) } else { before }
+    before = (old self).at(layout, other)
+    @at(layout, other) == if layout.are_near(other, group) { max(before, amount) } else { before }
   }
 
   zones = layout.zones[group]
-  @overall = max(@overall, amount)
-  if zones.is_empty() { @unzoned = max(@unzoned, amount) }
-  for zone in zones { @by_zone[zone] = max(@by_zone[zone], amount) }
+  var has_risen = raise(edit @overall, amount)
+  if zones.is_empty() and raise(edit @unzoned, amount) { has_risen = true }
+  for zone in zones {
+    if raise(edit @by_zone[zone], amount) { has_risen = true }
+  }
+
+  has_risen
+}
+
+fn raise(edit peak: Limit, amount: Limit) -> Bool {
+  if amount <= peak { return false }
+  peak = amount
+  true
 }
 
 pub fn Peaks.near(self, layout: Layout, group: Size) -> Limit {
   proved require @by_zone.size == layout.zone_count and group < layout.zones.size
+  claim result == @at(layout, group)
 
   zones = layout.zones[group]
   if zones.is_empty() { return @overall }
   var peak = @unzoned
   for zone in zones { peak = max(peak, @by_zone[zone]) }
   peak
+}
+
+pub spec fn Peaks.at(self, layout: Layout, group: Int) -> Limit {
+  opaque
+
+  zones = layout.zones.get(group) else return 0
+  if zones.is_empty() { @overall } else { @highest_in(zones) }
+}
+
+spec fn Peaks.highest_in(self, zones: [Size]) -> Limit {
+  claim result >= @unzoned and every zone in zones { result >= (@by_zone.get(zone) else 0) }
+  claim result == @unzoned or any zone in zones { result == (@by_zone.get(zone) else 0) }
+
+  last = zones.last() else return @unzoned
+  max(@highest_in(zones[..zones.size - 1]), @by_zone.get(last) else 0)
+}
+
+// How much further the peaks could rise, in all.
+pub spec fn Peaks.room(self) -> Int {
+  claim result >= 0
+
+  (20_000 - @unzoned - @overall).units + @by_zone.sum(peak => (10_000 - peak).units)
 }

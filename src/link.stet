@@ -26,7 +26,7 @@ pub type Limit = Gain where 0 <= it <= 10_000
 // unmeasured for too long.
 pub type Protection = assured(Headroom) | at_risk | unprotected
 
-// What all the links go by in one round.
+// What the links of one group go by in a round. All that it says is about their neighbors.
 pub data Plan {
   // The number of the round that's being decided.
   round: Int,
@@ -34,20 +34,21 @@ pub data Plan {
   // How many rounds in a row, up to the one that's ending, have had no newcomer on the air.
   clear_rounds: Size,
 
-  // No link is at risk, so newcomers may start, rise and be admitted.
+  // No neighbor is at risk, so newcomers may start, rise and be admitted.
   is_calm: Bool,
 
   // How far above their targets the links aim. It's the margin, or 0 when they give way.
   aim: Headroom,
 
-  // The most that a link may rise unless it's being rescued, and the most that any link does rise.
+  // The most that a link may rise unless it's being rescued, and the most that a neighbor does
+  // rise.
   limit: Limit,
   widest_rise: Limit,
 
-  // A link comes on the air, which adds an amount of interference that nobody can predict.
+  // A neighbor comes on the air, which adds an amount of interference that nobody can predict.
   has_start: Bool,
 
-  // Of the links that were on the air, how many withdraw and how many stay.
+  // Of the neighbors that were on the air, how many withdraw and, if any do, how many stay.
   leaving: Size,
   staying: Size,
 }
@@ -164,7 +165,7 @@ pub fn Link.starts(self, is_calm: Bool, round: Int) -> Bool {
   }
 }
 
-// A newcomer isn't admitted while another link is at risk. It may be the cause, and then it has to
+// A newcomer isn't admitted while a neighbor is at risk. It may be the cause, and then it has to
 // be the one that withdraws.
 pub fn Link.earns_admission(self, settings: Settings, is_calm: Bool) -> Bool {
   is_calm and @status == :newcomer and @measured is some(ratio) and @is_enough(ratio, settings)
@@ -201,9 +202,17 @@ fn Link.raised_rung(self, margin: Rise, aim: Headroom, is_calm: Bool, limit: Lim
   }
 }
 
-// How much the link would rise under this limit.
-pub fn Link.rise(self, margin: Rise, aim: Headroom, is_calm: Bool, limit: Limit) -> Limit {
-  @ladder.gain_to(@raised_rung(margin, aim, is_calm, limit))
+// How much the link would rise under this limit, in place of the plan's own. It doesn't rise at all
+// if a neighbor withdraws, since the power may no longer be needed.
+pub fn Link.rise(self, margin: Rise, plan: Plan, limit: Limit) -> Limit {
+  if plan.leaving > 0 { return 0 }
+  @ladder.gain_to(@raised_rung(margin, plan.aim, plan.is_calm, limit))
+}
+
+// How much more interference the link can take once it has made that rise, or none if it isn't
+// protected.
+pub fn Link.bearable_rise(self, settings: Settings, plan: Plan, limit: Limit) -> Gain? {
+  (try @headroom(settings, plan.is_calm)) + @rise(settings.margin, plan, limit)
 }
 
 // A link gives up only the power that it won't need for its aim once the others have risen, or
@@ -214,7 +223,6 @@ fn Link.next_rung(self, margin: Rise, plan: Plan) -> Size {
     return @ladder.rung_down(min(ratio - @target - plan.aim - plan.widest_rise, margin))
   }
 
-  // Nobody rises in a round that has a withdrawal, since the power may no longer be needed.
   if plan.leaving > 0 {
     @ladder.rung
   } else {
@@ -354,7 +362,7 @@ pub spec fn Link.obeys(self, plan: Plan, before: Link, settings: Settings) -> Bo
 
 pub spec fn Link.change_from(self, before: Link) -> Gain { @ladder.power() - before.ladder.power() }
 
-// The link rises by no more than the plan allows. If it could bear the limit it still can. A drop
+// The link rises by no more than the plan allows, and by all that it was counted on to. A drop
 // allows for the widest rise, and so does the headroom that it carries into the next round.
 pub spec fn Link.keeps_within(self, plan: Plan, before: Link, settings: Settings) -> Bool {
   change = @change_from(before)
@@ -365,9 +373,7 @@ pub spec fn Link.keeps_within(self, plan: Plan, before: Link, settings: Settings
       or (before.measured is some(ratio) and ratio + change - plan.widest_rise >= before.target))
     and if before.headroom(settings, plan.is_calm) is some(headroom) {
       headroom + change >= 0
-        and (plan.leaving > 0
-          or not before.can_bear(plan.limit, settings, plan.aim, plan.is_calm)
-          or min(plan.limit, plan.widest_rise) <= headroom + change)
+        and (change == before.planned_rise(plan, settings) or plan.widest_rise <= headroom + change)
         and if @protection is :assured(left) {
           not plan.has_start
             and before.protection != :at_risk
@@ -389,7 +395,7 @@ pub spec fn Link.moves_by(self, plan: Plan, before: Link, settings: Settings) ->
     and (if plan.leaving == 0
         and (plan.is_calm or before.status == :established)
         and rules.forgone_rise(before, self, settings, plan.aim) is some(forgone) {
-          before.denied_rise(margin, plan.aim, plan.is_calm, plan.limit) == forgone
+          before.denied_rise(margin, plan, plan.limit) == forgone
         })
     and if rules.forgone_drop(before, self, settings, plan.aim) is some(surplus) {
       0 <= surplus < plan.widest_rise
@@ -408,55 +414,34 @@ pub spec fn Link.is_put_at_risk_by(self, plan: Plan, before: Link) -> Bool {
   }
 }
 
-// How much the link rises under this plan, if it doesn't withdraw.
+// How much the link rises under this plan.
 pub spec fn Link.planned_rise(self, plan: Plan, settings: Settings) -> Limit {
-  if plan.leaving > 0 { 0 } else { @rise(settings.margin, plan.aim, plan.is_calm, plan.limit) }
+  @rise(settings.margin, plan, plan.limit)
 }
 
 // The next rise that the link would have made, but for this limit.
-pub spec fn Link.denied_rise(
-  self,
-  margin: Rise,
-  aim: Headroom,
-  is_calm: Bool,
-  limit: Limit,
-) -> Gain? {
+pub spec fn Link.denied_rise(self, margin: Rise, plan: Plan, limit: Limit) -> Gain? {
   opaque
 
-  rung = @raised_rung(margin, aim, is_calm, limit)
-  if rung < @raised_rung(margin, aim, is_calm, margin) { @ladder.gain_to(rung + 1) } else { none }
-}
-
-pub spec fn Link.can_bear(
-  self,
-  limit: Limit,
-  settings: Settings,
-  aim: Headroom,
-  is_calm: Bool,
-) -> Bool {
-  if @headroom(settings, is_calm) is some(headroom) {
-    limit <= headroom + @rise(settings.margin, aim, is_calm, limit)
+  rung = @raised_rung(margin, plan.aim, plan.is_calm, limit)
+  if plan.leaving == 0 and rung < @raised_rung(margin, plan.aim, plan.is_calm, margin) {
+    @ladder.gain_to(rung + 1)
+  } else {
+    none
   }
 }
 
 // A lower limit never lets a link rise further. What it denies is either what the higher one did,
 // or part of what the higher one allowed.
-pub proof fn lower_limit(
-  link: Link,
-  margin: Rise,
-  aim: Headroom,
-  is_calm: Bool,
-  low: Limit,
-  high: Limit,
-) {
+pub proof fn lower_limit(link: Link, margin: Rise, plan: Plan, low: Limit, high: Limit) {
   require low <= high <= margin
 
-  claim link.rise(margin, aim, is_calm, low) <= link.rise(margin, aim, is_calm, high)
-  claim link.rise(margin, aim, is_calm, high) <= high or link.needs_rescue()
-  claim if link.denied_rise(margin, aim, is_calm, low) is some(denied) {
+  claim link.rise(margin, plan, low) <= link.rise(margin, plan, high)
+  claim link.rise(margin, plan, high) <= high or link.needs_rescue()
+  claim if link.denied_rise(margin, plan, low) is some(denied) {
     low < denied
       and not link.needs_rescue()
-      and (denied <= link.rise(margin, aim, is_calm, high)
-        or link.denied_rise(margin, aim, is_calm, high) == denied)
+      and (denied <= link.rise(margin, plan, high)
+        or link.denied_rise(margin, plan, high) == denied)
   }
 }

@@ -1,25 +1,33 @@
-// Decides which links withdraw in a round, and how far the others may rise.
+// Decides which links withdraw in a round, and what each group of links goes by.
 
-import ./decibels { Gain, Rise }
 import ./layout { Layout }
-import ./link { Headroom, Limit, Link, Plan }
-import ./rules
+import ./limits
+import ./link { Limit, Link, Plan }
 import ./settings { Settings }
 import ./tally { Tally }
 
-pub fn is_calm_among(links: Map<Text, Link>) -> Bool {
-  claim result == every _, link in links { link.protection != :at_risk }
+// For each group, whether no neighbor is at risk.
+pub fn calm_groups(links: Map<Text, Link>, layout: Layout) -> List<Bool> {
+  proved require layout.covers(links)
+  claim result.size == layout.zones.size
+  claim every group, is_calm in result { is_calm == not is_near_risk(group, links, layout) }
 
-  links.all((_, link) => link.protection != :at_risk)
+  layout.any(links, (_, link) => link.protection == :at_risk).map(has_risk => not has_risk)
 }
 
 // Returns the names of the links that have to withdraw.
-pub fn withdrawals(links: Map<Text, Link>, layout: Layout, settings: Settings) -> Set<Text> {
-  proved require layout.covers(links)
+pub fn withdrawals(
+  links: Map<Text, Link>,
+  layout: Layout,
+  is_calm: [Bool],
+  settings: Settings,
+) -> Set<Text> {
+  proved require layout.covers(links) and is_calm.size == layout.zones.size
+  proved require every group, calm in is_calm { calm == not is_near_risk(group, links, layout) }
   claim every name in result { links.has(name) }
   claim every name, link in links {
     if result.has(name) {
-      (link.status == :newcomer and not link.earns_admission(settings, is_calm_among(links)))
+      (link.status == :newcomer and not link.earns_admission(settings, is_calm[link.group]))
         or (link.needs_rescue() and not is_near_newcomer(link.group, links, layout))
     }
   }
@@ -37,7 +45,7 @@ pub fn withdrawals(links: Map<Text, Link>, layout: Layout, settings: Settings) -
   // itself, or a newcomer that has to go first.
   claim every name, link in links {
     is_failing = link.needs_rescue()
-      or (link.status == :newcomer and not link.earns_admission(settings, is_calm_among(links)))
+      or (link.status == :newcomer and not link.earns_admission(settings, is_calm[link.group]))
     if is_failing and link.has_stalled(settings.patience) {
       is_near_one_of(result, link.group, links, layout)
         and (result.has(name)
@@ -47,7 +55,6 @@ pub fn withdrawals(links: Map<Text, Link>, layout: Layout, settings: Settings) -
   }
 
   patience = settings.patience
-  is_calm = is_calm_among(links)
   is_crowded = layout.any(links, (_, link) => link.is_in_distress(patience))
   has_newcomer = layout.any(links, (_, link) => link.status == :newcomer)
 
@@ -60,7 +67,7 @@ pub fn withdrawals(links: Map<Text, Link>, layout: Layout, settings: Settings) -
   stalled = worst_first(links, link => {
     link.has_stalled(patience)
       and if link.status == :newcomer {
-        not link.earns_admission(settings, is_calm)
+        not link.earns_admission(settings, is_calm[link.group])
       } else {
         link.needs_rescue() and not has_newcomer[link.group]
       }
@@ -117,135 +124,80 @@ fn worst_first(links: Map<Text, Link>, matches: fn(Link) -> Bool) -> List<Text> 
   names
 }
 
-pub fn plan(
+// Returns a plan for each group.
+pub fn plans(
   links: Map<Text, Link>,
+  layout: Layout,
+  is_calm: [Bool],
   settings: Settings,
   round: Int,
   clear_rounds: Size,
   leaving: Set<Text>,
-) -> Plan {
-  claim result.round == round and result.clear_rounds == clear_rounds
-  claim result.is_calm == is_calm_among(links)
-  claim result.leaving == leaving.size and result.limit <= settings.margin
-  claim result.aim == rules.aim_among(links, settings, not leaving.is_empty())
-  claim is_widest(result.limit, links, settings, result.aim, result.is_calm)
-  claim every _, link in links { link.planned_rise(result, settings) <= result.widest_rise }
-  claim result.widest_rise == 0
-    or any _, link in links { link.planned_rise(result, settings) == result.widest_rise }
+) -> List<Plan> {
+  proved require layout.covers(links) and is_calm.size == layout.zones.size
 
-  claim every name, link in links {
-    if link.is_on_air() and not leaving.has(name) { result.staying > 0 }
-  }
+  has_weak_link = layout.any(links, (_, link) => link.is_out_of_power())
+  has_start = layout.any(links, (_, link) => link.starts(is_calm[link.group], round))
+  turnover = count_turnover(links, layout, leaving)
 
-  claim every name in leaving {
-    if links.has(name) { result.staying < links.size }
-  }
-
-  claim result.has_start == any _, link in links { link.starts(result.is_calm, round) }
-  claim every _, link in links {
-    link.can_bear(result.limit, settings, result.aim, result.is_calm)
-  }
-
-  // A target matters more than a margin, so the links give way to one that can't rescue itself. A
-  // withdrawal may be enough to save it, so they wait for a round that has none.
-  gives_way = leaving.is_empty() and links.any((_, link) => link.is_out_of_power())
-  aim: Headroom = if gives_way { 0 } else { settings.margin }
-
-  is_calm = is_calm_among(links)
-  limit = safe_limit(links, settings, aim, is_calm)
-  widest = if leaving.is_empty() {
-    widest_rise(links, settings.margin, aim, is_calm, limit)
-  } else {
-    0
-  }
-
-  has_start = links.any((_, link) => link.starts(is_calm, round))
-  staying = links.count((name, link) => link.is_on_air() and not leaving.has(name))
-  Plan {
+  // A target matters more than a margin, so links give way to a neighbor that can't rescue itself.
+  // A withdrawal may be enough to save it, so they wait for a round in which no neighbor withdraws.
+  drafts = List.filled_by(layout.zones.size, group => Plan {
     round,
     clear_rounds,
-    is_calm,
-    aim,
-    limit,
-    widest_rise: widest,
-    has_start,
-    leaving: leaving.size,
-    staying,
-  }
+    is_calm: is_calm[group],
+    aim: if has_weak_link[group] and turnover[group].leaving == 0 { 0 } else { settings.margin },
+    limit: 0,
+    widest_rise: 0,
+    has_start: has_start[group],
+    leaving: turnover[group].leaving,
+    staying: turnover[group].staying,
+  })
+
+  limit = limits.safe_limits(links, layout, drafts, settings)
+  widest = layout.highest(
+    links,
+    (_, link) => link.rise(settings.margin, drafts[link.group], limit[link.group]),
+  )
+  List.filled_by(drafts.size, group => Plan {
+    ..drafts[group],
+    limit: limit[group],
+    widest_rise: widest[group],
+  })
 }
 
-// Returns the widest rise that every protected link can bear. A lower limit also holds back the
-// rises by which those links keep up, so it's lowered until it's consistent.
-fn safe_limit(links: Map<Text, Link>, settings: Settings, aim: Headroom, is_calm: Bool) -> Limit {
-  claim every _, link in links { link.can_bear(result, settings, aim, is_calm) }
-  claim is_widest(result, links, settings, aim, is_calm)
+data Turnover { leaving: Size, staying: Size }
 
-  margin = settings.margin
-  var limit: Limit = margin
-  loop {
-    decreases limit.units
-    invariant limit <= margin and denies_with_cause(limit, links, settings, aim, is_calm)
+// For each group, how many neighbors withdraw, and if any do, how many stay on the air.
+fn count_turnover(links: Map<Text, Link>, layout: Layout, leaving: Set<Text>) -> List<Turnover> {
+  proved require layout.covers(links)
 
-    next = bearable_rise(links, settings, aim, is_calm, limit)
-    if next >= limit { return limit }
-    prove every _, each in links {
-      each.rise(margin, aim, is_calm, next) <= each.rise(margin, aim, is_calm, limit)
-    }
-
-    prove every name, each in links {
-      if each.denied_rise(margin, aim, is_calm, next) is some(denied) {
-        not each.needs_rescue() and is_too_much(denied, name, next, links, settings, aim, is_calm)
+  var going = Tally.new(layout), staying = Tally.new(layout), turnover = List<Turnover>()
+  if not leaving.is_empty() {
+    for name, link in links {
+      if leaving.has(name) {
+        going.add(layout, link.group)
+      } else if link.is_on_air() {
+        staying.add(layout, link.group)
       }
-    } by {
-      link.lower_limit(each, margin, aim, is_calm, next, limit)
-    }
-
-    limit = next
-  }
-}
-
-fn widest_rise(
-  links: Map<Text, Link>,
-  margin: Rise,
-  aim: Headroom,
-  is_calm: Bool,
-  limit: Limit,
-) -> Limit {
-  claim every _, link in links { link.rise(margin, aim, is_calm, limit) <= result }
-  claim result == 0 or any _, link in links { link.rise(margin, aim, is_calm, limit) == result }
-
-  var widest: Limit = 0
-  for _, link in links { widest = max(widest, link.rise(margin, aim, is_calm, limit)) }
-  widest
-}
-
-// How much more interference all the protected links can take, up to the limit, once they've made
-// their own rises.
-fn bearable_rise(
-  links: Map<Text, Link>,
-  settings: Settings,
-  aim: Headroom,
-  is_calm: Bool,
-  limit: Limit,
-) -> Limit {
-  claim every _, link in links {
-    if link.headroom(settings, is_calm) is some(headroom) {
-      result <= headroom + link.rise(settings.margin, aim, is_calm, limit)
     }
   }
 
-  claim result == limit or any _, link in links {
-    link.headroom(settings, is_calm) is some(headroom)
-      and result == headroom + link.rise(settings.margin, aim, is_calm, limit)
+  for group in 0..layout.zones.size {
+    count = going.near(layout, group)
+    turnover.push(Turnover {
+      leaving: count,
+      staying: if count > 0 { staying.near(layout, group) } else { 0 },
+    })
   }
 
-  var bearable = limit
-  for _, link in links {
-    headroom = link.headroom(settings, is_calm) else continue
-    bearable = min(bearable, headroom + link.rise(settings.margin, aim, is_calm, limit))
-  }
+  turnover
+}
 
-  bearable
+pub spec fn is_near_risk(group: Int, links: Map<Text, Link>, layout: Layout) -> Bool {
+  any _, link in links {
+    link.protection == :at_risk and layout.are_near(group, link.group)
+  }
 }
 
 pub spec fn is_near_newcomer(group: Int, links: Map<Text, Link>, layout: Layout) -> Bool {
@@ -272,48 +224,4 @@ pub spec fn is_near_one_of(
   layout: Layout,
 ) -> Bool {
   any name, link in links { names.has(name) and layout.are_near(group, link.group) }
-}
-
-// No link is held back without cause.
-pub spec fn is_widest(
-  limit: Limit,
-  links: Map<Text, Link>,
-  settings: Settings,
-  aim: Headroom,
-  is_calm: Bool,
-) -> Bool {
-  opaque
-
-  limit <= settings.margin and denies_with_cause(limit, links, settings, aim, is_calm)
-}
-
-spec fn denies_with_cause(
-  limit: Limit,
-  links: Map<Text, Link>,
-  settings: Settings,
-  aim: Headroom,
-  is_calm: Bool,
-) -> Bool {
-  every name, link in links {
-    if link.denied_rise(settings.margin, aim, is_calm, limit) is some(denied) {
-      not link.needs_rescue() and is_too_much(denied, name, limit, links, settings, aim, is_calm)
-    }
-  }
-}
-
-// Some other link hasn't enough to spare for the named one's rise.
-spec fn is_too_much(
-  rise: Gain,
-  name: Str,
-  limit: Limit,
-  links: Map<Text, Link>,
-  settings: Settings,
-  aim: Headroom,
-  is_calm: Bool,
-) -> Bool {
-  any other, link in links {
-    other != name
-      and link.headroom(settings, is_calm) is some(headroom)
-      and headroom + link.rise(settings.margin, aim, is_calm, limit) < rise
-  }
 }

@@ -33,10 +33,27 @@ pub spec fn is_short_at_top(link: Link) -> Bool {
   is_short(link) and link.ladder.rung == link.ladder.levels.size - 1
 }
 
-// How far above their targets the links aim in a round. They give way, and aim for their bare
-// targets, if one is short at its highest level and none withdraws.
-pub spec fn aim_among(links: Map<Text, Link>, settings: Settings, has_withdrawal: Bool) -> Gain {
-  gives_way = not has_withdrawal and any _, link in links { is_short_at_top(link) }
+// No neighbor is at risk.
+pub spec fn is_calm(link: Link, links: Map<Text, Link>) -> Bool {
+  opaque
+
+  every _, other in links {
+    not are_neighbors(link, other) or other.protection != :at_risk
+  }
+}
+
+// How far above its target a link aims in a round. It gives way, and aims for its bare target, if a
+// neighbor is short at its highest level and none of its own neighbors withdraws.
+pub spec fn aim_of(
+  link: Link,
+  links: Map<Text, Link>,
+  after: Map<Text, Link>,
+  settings: Settings,
+) -> Gain {
+  opaque
+
+  gives_way = not has_withdrawal(link, links, after)
+    and any _, other in links { are_neighbors(link, other) and is_short_at_top(other) }
   if gives_way { 0 } else { settings.margin }
 }
 
@@ -122,14 +139,19 @@ pub spec fn is_counted(
     and watch.idle_rounds == if has_withdrawal and earlier.rivals != 0 { 0 } else { idle_rounds }
 }
 
+// How many neighbors the link has, counting itself.
+pub spec fn neighbor_count(link: Link, links: Map<Text, Link>) -> Int {
+  links.count((_, other) => are_neighbors(link, other))
+}
+
 // Each withdrawal that a link waits for leaves it fewer rivals to wait for. At the first since its
-// start, admission or last progress, those are at most the other links that didn't withdraw.
+// start, admission or last progress, those are at most its other neighbors that didn't withdraw.
 pub spec fn spends_chance(
   before: Link,
   after: Link,
   settings: Settings,
   has_withdrawal: Bool,
-  link_count: Int,
+  neighbors: Int,
 ) -> Bool {
   opaque
 
@@ -142,7 +164,7 @@ pub spec fn spends_chance(
 
   if not has_withdrawal or rivals == 0 { return after.watch.rivals == rivals }
   after.watch.rivals is some(left)
-    and if rivals is some(earlier) { left < earlier } else { left <= link_count - 2 }
+    and if rivals is some(earlier) { left < earlier } else { left <= neighbors - 2 }
 }
 
 // A rest lasts between half and all of a limit, which is `first_rest` for a link that hasn't
@@ -186,23 +208,21 @@ pub spec fn moves_toward_aim(before: Link, after: Link, settings: Settings, aim:
     }
 }
 
-// An established link that's below its target rises as far as it may. So does any other link,
-// unless some link can't bear that much, or it's a newcomer that has to wait for calm.
-pub spec fn all_rise(
-  links: Map<Text, Link>,
-  after: Map<Text, Link>,
-  settings: Settings,
-  aim: Gain,
-  is_calm: Bool,
-) -> Bool {
+// Unless a neighbor withdraws, an established link that's below its target rises as far as it may.
+// So does any other link, unless some neighbor can't bear that much, or it's a newcomer that has to
+// wait for calm.
+pub spec fn all_rise(links: Map<Text, Link>, after: Map<Text, Link>, settings: Settings) -> Bool {
   opaque
 
   every name, before in links {
-    if (is_calm or before.status == :established)
+    if (is_calm(before, links) or before.status == :established)
+        and not has_withdrawal(before, links, after)
         and after.get(name) is some(moved)
-        and forgone_rise(before, moved, settings, aim) is some(rise) {
+        and forgone_rise(before, moved, settings, aim_of(before, links, after, settings))
+          is some(rise) {
       not is_short(before) and any other, link in links {
         other != name
+          and are_neighbors(before, link)
           and after.has(other)
           and bearable_rise(link, after[other]) is some(bearable)
           and bearable < rise
@@ -223,21 +243,19 @@ pub spec fn forgone_rise(before: Link, after: Link, settings: Settings, aim: Gai
   if is_allowed and (try surplus_on(rung, before, aim)) < 0 { rise } else { none }
 }
 
-// An established link drops as far as it may, unless another's rise could use up that power.
-pub spec fn all_drop(
-  links: Map<Text, Link>,
-  after: Map<Text, Link>,
-  settings: Settings,
-  aim: Gain,
-) -> Bool {
+// An established link drops as far as it may, unless a neighbor's rise could use up that power.
+pub spec fn all_drop(links: Map<Text, Link>, after: Map<Text, Link>, settings: Settings) -> Bool {
   opaque
 
   every name, before in links {
     if after.get(name) is some(moved)
         and moved.is_on_air()
-        and forgone_drop(before, moved, settings, aim) is some(surplus) {
+        and forgone_drop(before, moved, settings, aim_of(before, links, after, settings))
+          is some(surplus) {
       any other, link in links {
-        after.has(other) and after[other].change_from(link) > surplus
+        are_neighbors(before, link)
+          and after.has(other)
+          and after[other].change_from(link) > surplus
       }
     }
   }
@@ -259,7 +277,7 @@ pub spec fn forgone_drop(before: Link, after: Link, settings: Settings, aim: Gai
 }
 
 // A link that lowers its power still meets its target, even if all of its interference came from
-// whichever link rose most, and even if that was a rescue.
+// whichever neighbor rose most, and even if that was a rescue.
 pub spec fn all_drop_safely(links: Map<Text, Link>, after: Map<Text, Link>) -> Bool {
   opaque
 
@@ -267,15 +285,17 @@ pub spec fn all_drop_safely(links: Map<Text, Link>, after: Map<Text, Link>) -> B
     if after.get(name) is some(moved) and moved.is_on_air() and moved.change_from(before) < 0 {
       before.measured is some(ratio) and every other, link in links {
         after.has(other)
-          and ratio + moved.change_from(before) - max(after[other].change_from(link), 0)
-            >= before.target
+          and if are_neighbors(before, link) {
+            ratio + moved.change_from(before) - max(after[other].change_from(link), 0)
+              >= before.target
+          }
       }
     }
   }
 }
 
-// Rescues aside, say that all of a link's interference came from whichever link rose most. If it
-// met its target it still would, and if it may not have, it would be no worse off.
+// Rescues aside, say that all of a link's interference came from whichever neighbor rose most. If
+// it met its target it still would, and if it may not have, it would be no worse off.
 pub spec fn all_are_spared(links: Map<Text, Link>, after: Map<Text, Link>) -> Bool {
   opaque
 
@@ -283,13 +303,17 @@ pub spec fn all_are_spared(links: Map<Text, Link>, after: Map<Text, Link>) -> Bo
     after.has(name)
       and if bearable_rise(before, after[name]) is some(bearable) {
         bearable >= 0 and every other, link in links {
-          after.has(other) and (is_short(link) or after[other].change_from(link) <= bearable)
+          after.has(other)
+            and if are_neighbors(before, link) {
+              is_short(link) or after[other].change_from(link) <= bearable
+            }
         }
       }
   }
 }
 
-// The headroom that a link carries over assumes that same worst case, and doesn't outlast a start.
+// The headroom that a link carries over assumes that same worst case, and doesn't outlast a
+// neighbor's start.
 pub spec fn all_carry_over_safely(links: Map<Text, Link>, after: Map<Text, Link>) -> Bool {
   opaque
 
@@ -300,14 +324,16 @@ pub spec fn all_carry_over_safely(links: Map<Text, Link>, after: Map<Text, Link>
           and left <= spare
           and every other, link in links {
             after.has(other)
-              and left <= spare - after[other].change_from(link)
-              and (link.is_on_air() or not after[other].is_on_air())
+              and if are_neighbors(before, link) {
+                left <= spare - after[other].change_from(link)
+                  and (link.is_on_air() or not after[other].is_on_air())
+              }
           }
       }
   }
 }
 
-// A round puts a link at risk only if another starts, or rises by more than it has to spare.
+// A round puts a link at risk only if a neighbor starts, or rises by more than it has to spare.
 pub spec fn all_risks_have_cause(links: Map<Text, Link>, after: Map<Text, Link>) -> Bool {
   opaque
 
@@ -315,7 +341,8 @@ pub spec fn all_risks_have_cause(links: Map<Text, Link>, after: Map<Text, Link>)
     after.has(name)
       and if after[name].protection == :at_risk and before.protection != :at_risk {
         any other, link in links {
-          after.has(other)
+          are_neighbors(before, link)
+            and after.has(other)
             and if link.is_on_air() {
               spare_ratio(before, after[name]) is some(spare)
                 and after[other].change_from(link) > spare

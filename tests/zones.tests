@@ -1,7 +1,7 @@
 // Links that say which zones they're in answer only to their neighbors.
 
 import loudenough { Controller, Decibels, Settings }
-import ./helpers { step, until_withdrawal, withdrawn_names }
+import ./helpers { step, until_withdrawal, whole_levels, withdrawn_names }
 
 // Returns a controller with a margin of 3 dB, whose links have the single level 0 and have just
 // come on the air.
@@ -43,5 +43,69 @@ test "newcomers that are sent away count toward the half only if they had stalle
     sent: Decibels = if has_stalled { 5 } else { 6 }
     round = step(edit control, [("old", 9), ("sent", sent), ("other", 1)])
     expect withdrawn_names(round).join(" ") == expected
+  }
+}
+
+// Returns a controller with a margin of 3 dB, in which "pinned" is established in zone x, and has
+// the single level 0. The other links have every whole level from 0 to 30, and have just started.
+fn with_pinned_link_and(links: [(Str, List<Text>)]) -> Controller {
+  var control = with_fixed_links([("pinned", ["x"])])
+  for (name, zones) in links { control.join(name, whole_levels(0, 30), 10, zones) }
+  expect step(edit control, [("pinned", 13)]).admitted == ["pinned"]
+  control
+}
+
+// "a" is in x and y, "b" in y, and "c" in z. All are established at power 10.
+fn with_three_rooms() -> Controller {
+  var control = with_pinned_link_and([("a", ["x", "y"]), ("b", ["y"]), ("c", ["z"])])
+  for level in 0..=10 {
+    ratio = Decibels(level + 3)
+    _ = step(edit control, [("pinned", 13), ("a", ratio), ("b", ratio), ("c", ratio)])
+  }
+
+  expect ["a", "b", "c"].all(name => control.status(name) == :established)
+  control
+}
+
+test "a link with little to spare doesn't hold back a newcomer in another zone" {
+  var control = with_pinned_link_and([("new", [each("y", "X", "x ", "")])])
+  for power in 0..=10 {
+    round = step(edit control, [("pinned", 10.5), ("new", Decibels(power + 3))])
+    expect round.powers["new"] == Decibels(min(power + 1, 10))
+    expect round.admitted.has("new") == (power == 10)
+  }
+}
+
+test "it does hold back one that shares a zone with it, or has none" {
+  choices: List<List<Text>> = [["x"], ["y", "x"], ["x", "y", "x"], []]
+  var control = with_pinned_link_and([("new", choices[each(0..4)])])
+  for count in 1..=11 {
+    round = step(edit control, [("pinned", 10.5), ("new", 3)])
+    expect round.powers["new"] == if count < 11 { 0 } else { none }
+  }
+}
+
+test "what a neighbor can bear counts the rise that its own neighbors allow it" {
+  var tight = with_three_rooms(), looser = with_three_rooms()
+  others: [(Str, Decibels)] = [("a", 11), ("b", 10), ("c", 10)]
+  expect step(edit tight, others + [("pinned", 10.5)]).powers.values() == [0, 10, 11, 13]
+  expect step(edit looser, others + [("pinned", 11)]).powers.values() == [0, 11, 12, 13]
+}
+
+test "only neighbors give way, and a drop allows only for its own neighbors' rises" {
+  var steady = with_three_rooms(), rising = with_three_rooms()
+  others: [(Str, Decibels)] = [("pinned", 9), ("a", 13), ("c", 10)]
+  expect step(edit steady, others + [("b", 13)]).powers.values() == [0, 7, 10, 13]
+  expect step(edit rising, others + [("b", 11)]).powers.values() == [0, 9, 12, 13]
+}
+
+test "a withdrawal stops only its neighbors from rising" {
+  var control = with_pinned_link_and([("near", ["x"]), ("far", ["y"]), ("anywhere", [])])
+  first = step(edit control, [("pinned", 9), ("near", -15), ("far", -15), ("anywhere", -15)])
+  expect withdrawn_names(first) == ["near", "anywhere"] and first.powers["far"] == 0
+  for power in 0..10 {
+    round = step(edit control, [("pinned", 9), ("far", Decibels(power - 15))])
+    expect round.powers["far"] == Decibels(power + 1) and control.status("far") == :newcomer
+    expect withdrawn_names(round) == if power == 9 { ["pinned"] } else { [] }
   }
 }
