@@ -71,15 +71,13 @@ pub type Controller {
   // The number of the latest round, or 0 before the first.
   pub readonly round: Int = 0,
 
-  // Only proved.stet reads these two from outside.
+  // Only proved.stet reads this from outside.
   internal readonly links: Map<Text, Link> = Map(),
-
-  // How many rounds in a row, up to and including the latest, have had no newcomer on the air. It's
-  // counted as a round begins, since a newcomer may drown a report and then leave.
-  internal readonly clear_rounds: Size = 0,
   rng: Rng,
 }
-  claim @clear_rounds == 0 or every _, link in @links { link.status != :newcomer }
+  claim every _, link in @links {
+    not link.is_on_air() or link.clear_rounds == 0 or not rules.has_newcomer(link, @links)
+  }
 
 pub fn Controller.new(settings: Settings) -> Controller {
   Controller { settings, rng: random.new(settings.seed) }
@@ -97,7 +95,7 @@ pub fn Controller.join(
   target: Decibels,
   zones: [Str] = [],
 ) fails Mistake | BadLevels {
-  claim @round == old @round and @settings == old @settings and @clear_rounds == old @clear_rounds
+  claim @round == old @round and @settings == old @settings
   claim if fails { identical(self, old self) }
   claim if succeeds { @status(name) == :waiting and @links[name].target == target }
   claim if succeeds {
@@ -118,7 +116,7 @@ pub fn Controller.join(
 
 // Forgets a link that has stopped transmitting for good.
 pub fn Controller.leave(edit self, name: Str) fails Mistake {
-  claim @round == old @round and @settings == old @settings and @clear_rounds == old @clear_rounds
+  claim @round == old @round and @settings == old @settings
   claim fails == not (old @links).has(name)
   claim not @links.has(name) and others_are_unchanged(old @links, @links, name)
 
@@ -132,7 +130,7 @@ pub fn Controller.status(self, name: Str) -> Status? { @links.get(name)?.status 
 // Records a link's ratio of signal to interference and noise, as measured at the powers of the
 // given round. Returns false, and records nothing, if that round is over or the link is silent.
 pub fn Controller.report(edit self, name: Str, round: Int, ratio: Decibels) -> Bool fails Mistake {
-  claim @round == old @round and @settings == old @settings and @clear_rounds == old @clear_rounds
+  claim @round == old @round and @settings == old @settings
   claim fails == (not (old @links).has(name) or round > @round)
   claim if succeeds {
     result == (round == @round and (old @links)[name].is_on_air())
@@ -358,15 +356,13 @@ pub fn Controller.advance(edit self) -> Round {
 
   // A link is at risk only with cause, and loses its protection only by going unmeasured.
   claim rules.all_risks_have_cause(links, @links)
+  claim every name, before in links { rules.keeps_protection(before, @links[name], @settings) }
   claim every name, before in links {
-    rules.keeps_protection(before, @links[name], @settings, old @clear_rounds)
+    rules.counts_clear_rounds(before, @links[name], rules.has_newcomer(before, @links))
   }
 
-  claim @clear_rounds
-    == if any _, link in @links { link.status == :newcomer } { 0 } else { old @clear_rounds + 1 }
-
   // A link that's at risk may be unheard because of a newcomer, so it never loses its protection
-  // while one is on the air.
+  // while a neighbor is on the air as one.
   claim every name, before in links {
     if rules.has_newcomer(before, links) and before.protection == :at_risk {
       @links[name].protection == :at_risk
@@ -377,14 +373,8 @@ pub fn Controller.advance(edit self) -> Round {
   layout = survey(edit @links, @settings)
   is_calm = planning.calm_groups(@links, layout)
   leaving = planning.withdrawals(@links, layout, is_calm, @settings)
-  plans = planning.plans(@links, layout, is_calm, @settings, @round, @clear_rounds, leaving)
+  plans = planning.plans(@links, layout, is_calm, @settings, @round, leaving)
   (admitted, withdrawn) = carry_out(edit @links, plans, leaving, @settings, @round, edit @rng)
-  if @links.any((_, link) => link.status == :newcomer) {
-    @clear_rounds = 0
-  } else {
-    @clear_rounds += 1
-  }
-
   Round { number: @round, powers: @powers(), admitted, withdrawn }
 }
 
@@ -425,9 +415,9 @@ fn carry_out(
 
   claim every name: Text { links.has(name) == (old links).has(name) }
   claim every name, before in old links {
-    plan = plans[before.group]
     links[name].follows(before)
-      and rules.keeps_protection(before, links[name], settings, plan.clear_rounds)
+      and rules.keeps_protection(before, links[name], settings)
+      and rules.counts_clear_rounds(before, links[name], plans[before.group].has_newcomer)
   }
 
   claim every name, before in old links {

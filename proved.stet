@@ -40,9 +40,7 @@ pub type History {
   }
 
   // No link is still protected after twice `patience` unmeasured rounds.
-  claim if @control.links.get(@name) is some(link) {
-    is_protected_briefly(link, @control.settings, @control.clear_rounds)
-  }
+  claim if @control.links.get(@name) is some(link) { is_protected_briefly(link, @control.settings) }
 
 pub fn History.new(settings: Settings, name: Str) -> History {
   History { control: Controller.new(settings), name }
@@ -67,20 +65,23 @@ pub fn History.advance(edit self) {
   _ = @control.advance()
   if not @control.links.has(@name) { return }
 
-  // An established link can't be withdrawn while a newcomer is on the air, so a round in which the
+  // An established link can't be withdrawn while a neighbor is a newcomer, so a round in which the
   // last of them go doesn't count against it.
-  spec is_excused = has_newcomer(before) and not has_newcomer(@control)
   spec link = before.links[@name]
+  spec has_newcomer = rules.has_newcomer(link, @control.links)
+  spec is_excused = rules.has_newcomer(link, before.links) and not has_newcomer
   spec after = @control.links[@name]
   spec settings = @control.settings
-  prove if rules.needs_room(link, settings) { not has_newcomer(@control) } by {
+  prove if rules.needs_room(link, settings) { not has_newcomer } by {
     prove link.protection == :at_risk
 
-    // The newcomers all withdraw, and nobody starts while the link is at risk.
-    prove every name, other in before.links { @control.links[name].status != :newcomer }
+    // The newcomers near it all withdraw, and no neighbor starts while it's at risk.
+    prove every name, other in before.links {
+      not rules.are_neighbors(link, other) or @control.links[name].status != :newcomer
+    }
   }
 
-  proof protection_runs_out(link, after, settings, before.clear_rounds, @control.clear_rounds)
+  proof protection_runs_out(link, after, settings, has_newcomer)
   proof stays_on_course(
     @attempt,
     link,
@@ -113,10 +114,6 @@ spec fn after_round(
   }
 
   if is_excused { attempt } else { Attempt { ..attempt, idle_rounds: attempt.idle_rounds + 1 } }
-}
-
-spec fn has_newcomer(control: Controller) -> Bool {
-  any _, link in control.links { link.status == :newcomer }
 }
 
 // How many different ratios can be reported.
@@ -175,22 +172,17 @@ proof fn stays_on_course(
 
 // Each unmeasured round after the first `patience` is free of newcomers, and there can be only
 // `patience` of those.
-spec fn is_protected_briefly(link: Link, settings: Settings, clear_rounds: Int) -> Bool {
+spec fn is_protected_briefly(link: Link, settings: Settings) -> Bool {
   link.protection == :unprotected
-    or link.unmeasured_rounds < settings.patience + min(clear_rounds, settings.patience)
+    or link.unmeasured_rounds < settings.patience + min(link.clear_rounds, settings.patience)
 }
 
-proof fn protection_runs_out(
-  link: Link,
-  after: Link,
-  settings: Settings,
-  clear_before: Size,
-  clear_after: Size,
-) {
-  require is_protected_briefly(link, settings, clear_before)
-  require rules.keeps_protection(link, after, settings, clear_before)
-  require clear_after == clear_before + 1 or not rules.needs_room(link, settings)
+proof fn protection_runs_out(link: Link, after: Link, settings: Settings, has_newcomer: Bool) {
+  require is_protected_briefly(link, settings)
+  require rules.keeps_protection(link, after, settings)
+  require rules.counts_clear_rounds(link, after, has_newcomer)
+  require not has_newcomer or not rules.needs_room(link, settings)
   require link.status == :established or after.status != :established or link.measured is not none
 
-  claim is_protected_briefly(after, settings, clear_after)
+  claim is_protected_briefly(after, settings)
 }

@@ -42,9 +42,9 @@ proof fn counters_as_watched(
   plan: Plan,
 ) {
   require watched.is_watched_from(before, settings)
-  require rules.keeps_protection(watched, after, settings, plan.clear_rounds)
+  require rules.keeps_protection(watched, after, settings)
   require rules.rests_in_turn(watched, after, settings, plan.round)
 
-  claim rules.keeps_protection(before, after, settings, plan.clear_rounds)
+  claim rules.keeps_protection(before, after, settings)
   claim rules.rests_in_turn(before, after, settings, plan.round)
 }

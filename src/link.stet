@@ -31,9 +31,6 @@ pub data Plan {
   // The number of the round that's being decided.
   round: Int,
 
-  // How many rounds in a row, up to the one that's ending, have had no newcomer on the air.
-  clear_rounds: Size,
-
   // No neighbor is at risk, so newcomers may start, rise and be admitted.
   is_calm: Bool,
 
@@ -47,6 +44,9 @@ pub data Plan {
 
   // A neighbor comes on the air, which adds an amount of interference that nobody can predict.
   has_start: Bool,
+
+  // A neighbor will be on the air as a newcomer, whether it starts or carries on.
+  has_newcomer: Bool,
 
   // Of the neighbors that were on the air, how many withdraw and, if any do, how many stay.
   leaving: Size,
@@ -67,6 +67,10 @@ pub type Link {
   pub readonly protection: Protection = :unprotected,
   pub readonly unmeasured_rounds: Size = 0,
   pub readonly watch: Watch = Watch.new(),
+
+  // How many rounds in a row, up to and including the latest, have had no neighbor on the air as a
+  // newcomer. It's counted as a round begins, since a newcomer may drown a report and then leave.
+  pub readonly clear_rounds: Size = 0,
 
   // The most that its last rest could have been, if it has withdrawn since it was last admitted.
   pub readonly rest_limit: Rounds? = none,
@@ -165,6 +169,15 @@ pub fn Link.starts(self, is_calm: Bool, round: Int) -> Bool {
   }
 }
 
+// Whether the link will be a newcomer in the given round, if it doesn't withdraw.
+pub fn Link.will_be_newcomer(self, settings: Settings, is_calm: Bool, round: Int) -> Bool {
+  if @status == :newcomer {
+    not @earns_admission(settings, is_calm)
+  } else {
+    @starts(is_calm, round)
+  }
+}
+
 // A newcomer isn't admitted while a neighbor is at risk. It may be the cause, and then it has to
 // be the one that withdraws.
 pub fn Link.earns_admission(self, settings: Settings, is_calm: Bool) -> Bool {
@@ -235,7 +248,7 @@ fn Link.next_protection(self, change: Gain, settings: Settings, plan: Plan) -> P
 
   // A newcomer may have been drowning a link that's at risk, so that link needs time to be heard
   // once they've all gone.
-  is_owed_time = @protection == :at_risk and plan.clear_rounds < settings.patience
+  is_owed_time = @protection == :at_risk and @clear_rounds < settings.patience
   if @has_gone_quiet(settings.patience) and not is_owed_time { return :unprotected }
 
   headroom = @headroom(settings, plan.is_calm) else return @protection
@@ -249,7 +262,8 @@ pub fn Link.advance(edit self, settings: Settings, plan: Plan) {
   claim @follows(old self) and @obeys(plan, old self, settings)
   claim @keeps_within(plan, old self, settings) and @keeps_watch(plan, old self)
   claim @moves_by(plan, old self, settings) and @is_put_at_risk_by(plan, old self)
-  claim rules.keeps_protection(old self, self, settings, plan.clear_rounds)
+  claim rules.keeps_protection(old self, self, settings)
+    and rules.counts_clear_rounds(old self, self, plan.has_newcomer)
   claim rules.rests_in_turn(old self, self, settings, plan.round)
 
   rung = @next_rung(settings.margin, plan)
@@ -266,6 +280,7 @@ pub fn Link.advance(edit self, settings: Settings, plan: Plan) {
 
   @ladder.move_to(rung)
   if @measured is none { @unmeasured_rounds += 1 }
+  @clear_rounds = if plan.has_newcomer { 0 } else { @clear_rounds + 1 }
   @protection = protection
   @measured = none
 }
@@ -304,6 +319,7 @@ spec fn Link.has_same_place(self, other: Link) -> Bool {
     and @zones == other.zones
     and @status == other.status
     and @rest_limit == other.rest_limit
+    and @clear_rounds == other.clear_rounds
 }
 
 // The round that's ending has been counted toward a stall, and nothing else has changed.

@@ -131,25 +131,28 @@ pub fn plans(
   is_calm: [Bool],
   settings: Settings,
   round: Int,
-  clear_rounds: Size,
   leaving: Set<Text>,
 ) -> List<Plan> {
   proved require layout.covers(links) and is_calm.size == layout.zones.size
 
   has_weak_link = layout.any(links, (_, link) => link.is_out_of_power())
   has_start = layout.any(links, (_, link) => link.starts(is_calm[link.group], round))
+  has_newcomer = layout.any(links, (name, link) => {
+    link.will_be_newcomer(settings, is_calm[link.group], round) and not leaving.has(name)
+  })
+
   turnover = count_turnover(links, layout, leaving)
 
   // A target matters more than a margin, so links give way to a neighbor that can't rescue itself.
   // A withdrawal may be enough to save it, so they wait for a round in which no neighbor withdraws.
   drafts = List.filled_by(layout.zones.size, group => Plan {
     round,
-    clear_rounds,
     is_calm: is_calm[group],
     aim: if has_weak_link[group] and turnover[group].leaving == 0 { 0 } else { settings.margin },
     limit: 0,
     widest_rise: 0,
     has_start: has_start[group],
+    has_newcomer: has_newcomer[group],
     leaving: turnover[group].leaving,
     staying: turnover[group].staying,
   })

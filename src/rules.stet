@@ -356,22 +356,28 @@ pub spec fn all_risks_have_cause(links: Map<Text, Link>, after: Map<Text, Link>)
 
 // An established link loses its protection when it has gone unmeasured for `patience` rounds in a
 // row, and has none until it's measured again. If it's at risk, those rounds also have to be among
-// the latest `clear_rounds`, which had no newcomer on the air.
-pub spec fn keeps_protection(
-  before: Link,
-  after: Link,
-  settings: Settings,
-  clear_rounds: Int,
-) -> Bool {
+// its latest `clear_rounds`, which had no neighbor on the air as a newcomer.
+pub spec fn keeps_protection(before: Link, after: Link, settings: Settings) -> Bool {
   opaque
 
   unmeasured = if before.measured is none { before.unmeasured_rounds + 1 } else { 0 }
-  counted = if before.protection == :at_risk { min(unmeasured, clear_rounds) } else { unmeasured }
+  counted = if before.protection == :at_risk {
+    min(unmeasured, before.clear_rounds)
+  } else {
+    unmeasured
+  }
+
   had_lost_it = before.status == :established and before.protection == :unprotected
   if after.status == :established {
     after.unmeasured_rounds == unmeasured
       and (after.protection == :unprotected) == (had_lost_it or counted >= settings.patience)
   }
+}
+
+// A link that's on the air counts the rounds in a row that begin with no newcomer as a neighbor.
+pub spec fn counts_clear_rounds(before: Link, after: Link, has_newcomer_now: Bool) -> Bool {
+  not after.is_on_air()
+    or after.clear_rounds == if has_newcomer_now { 0 } else { before.clear_rounds + 1 }
 }
 
 // How far above its target a protected link would be after a round, if its interference stayed as

@@ -109,3 +109,36 @@ test "a withdrawal stops only its neighbors from rising" {
     expect withdrawn_names(round) == if power == 9 { ["pinned"] } else { [] }
   }
 }
+
+test "a newcomer in another zone doesn't keep a dead receiver protected" {
+  var control = with_fixed_links([("old", ["x"])]), events = List<Text>()
+  expect step(edit control, [("old", 13)]).admitted == ["old"]
+  control.join("a", [0], 10, ["x"])
+  var round = step(edit control, [("old", 13)])
+  expect round.number == 3 and round.powers["a"] == 0
+  control.join("b", [0], 10, ["x"])
+  control.join("far", whole_levels(0, 30), 10, ["y"])
+
+  while round.number < 33 {
+    for name in ["a", "b"] { _ = control.report(name, round.number, 13) }
+    if round.powers.get("far") is some(some(power)) {
+      expect control.report("far", round.number, power - 15)
+    }
+
+    waiting = ["b", "far"].filter(name => control.status(name) == :waiting)
+    round = control.advance()
+    for each in round.withdrawn { events.push("{round.number}: {each.name} is withdrawn") }
+    for name in round.admitted { events.push("{round.number}: {name} is admitted") }
+    for name in waiting {
+      if round.powers[name] is not none { events.push("{round.number}: {name} starts") }
+    }
+  }
+
+  expect events == [
+    "4: far starts",
+    "13: a is withdrawn",
+    "24: b starts",
+    "25: b is admitted",
+    "33: far is admitted",
+  ]
+}
