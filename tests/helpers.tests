@@ -1,4 +1,5 @@
 import loudenough { Controller, Decibels, Round, Settings }
+import random { Rng }
 
 // Every whole number of decibels from low to high.
 pub fn whole_levels(low: Int, high: Int) -> List<Decibels> {
@@ -53,4 +54,14 @@ pub fn with_newcomers(established: [Str], newcomers: [Str]) -> Controller {
   for name in newcomers { join(edit control, name) }
   _ = control.advance()
   control
+}
+
+// Draws one or two zones out of five, which may be the same, or now and then none.
+pub fn any_zones(edit rng: Rng) -> List<Text> {
+  if rng.chance(0.1) { return [] }
+  List.filled_by(rng.between(1, 2), _ => "zone {rng.below(5)}")
+}
+
+pub fn are_neighbors(ours: [Text], theirs: [Text]) -> Bool {
+  ours.is_empty() or theirs.is_empty() or ours.any(zone => theirs.has(zone))
 }

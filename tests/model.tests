@@ -2,7 +2,7 @@
 
 import loudenough { Controller, Decibels, Round, Settings }
 import random { Rng }
-import ./helpers { whole_levels, withdrawn_names }
+import ./helpers { any_zones, are_neighbors, whole_levels, withdrawn_names }
 
 const target: Decibels = 10
 const top_level: Decibels = 5
@@ -10,6 +10,7 @@ const top_level: Decibels = 5
 // A link that's on the air.
 type Account {
   name: Text,
+  zones: List<Text>,
   power: Decibels,
   is_established: Bool = false,
   ratio: Decibels? = none,
@@ -25,7 +26,14 @@ fn Account.is_trying(self) -> Bool {
 }
 
 fn Account.count_round(edit self, settings: Settings) {
-  afresh = Account { name: @name, power: @power, is_established: @is_established, ratio: @ratio }
+  afresh = Account {
+    name: @name,
+    zones: @zones,
+    power: @power,
+    is_established: @is_established,
+    ratio: @ratio,
+  }
+
   if not @is_trying() {
     self = afresh
   } else if @ratio is some(ratio) and @is_progress(ratio, settings) {
@@ -44,41 +52,60 @@ fn Account.is_on_last_chance(self) -> Bool { @withdrawals_left is some(left) and
 
 fn Account.standing(self) -> Decibels { @ratio else @mark.map(mark => mark.0) else -10_000 }
 
-// The accounts are in the order that the links joined, and so is the result.
-fn expected_withdrawals(accounts: [Account], admitted: [Text], patience: Int) -> List<Text> {
-  newcomers = accounts.filter(each => not each.is_established)
-  needs_room = accounts.any(each => {
-    each.is_established
-      and each.is_trying()
-      and (each.power == top_level or each.idle_rounds >= patience)
-  })
-
-  if needs_room and not newcomers.is_empty() { return newcomers.map(each => each.name) }
-
-  stalled = accounts.filter(each => each.idle_rounds >= patience and not admitted.has(each.name))
-  count = if newcomers.is_empty() { 1 } else { (stalled.size + 1) / 2 }
-  worst =
-    stalled.reversed().sorted_by(each => each.standing()).first_items(count).map(each => each.name)
-  stalled.filter(each => worst.has(each.name) or each.is_on_last_chance()).map(each => each.name)
+fn Account.neighbors(self, accounts: [Account]) -> List<Account> {
+  accounts.filter(other => are_neighbors(@zones, other.zones))
 }
 
-fn next_accounts(accounts: [Account], round: Round) -> List<Account> {
+fn Account.needs_room(self, patience: Int) -> Bool {
+  @is_established and @is_trying() and (@power == top_level or @idle_rounds >= patience)
+}
+
+// The accounts are in the order that the links joined, and so is the result.
+fn expected_withdrawals(accounts: [Account], admitted: [Text], patience: Int) -> List<Text> {
+  var gone = accounts
+    .filter(
+      each => not each.is_established
+        and each.neighbors(accounts).any(other => other.needs_room(patience))
+    )
+    .map(each => each.name)
+
+  stalled = accounts.filter(each => each.idle_rounds >= patience and not admitted.has(each.name))
+  worst_first = stalled.reversed().sorted_by(each => each.standing())
+  newcomers = worst_first.filter(each => not each.is_established)
+  for each in newcomers {
+    rivals = each.neighbors(newcomers)
+    is_spared = 2 * rivals.count(other => gone.has(other.name)) >= rivals.size
+    if not is_spared or each.is_on_last_chance() { gone.push_unique(each.name) }
+  }
+
+  for each in worst_first {
+    neighbors = each.neighbors(accounts)
+    if neighbors.any(other => not other.is_established) { continue }
+    is_spared = neighbors.any(other => gone.has(other.name))
+    if not is_spared or each.is_on_last_chance() { gone.push(each.name) }
+  }
+
+  accounts.map(each => each.name).filter(name => gone.has(name))
+}
+
+fn next_accounts(accounts: [Account], round: Round, zones: Map<Text, List<Text>>) -> List<Account> {
   var next = List<Account>()
   for name, level in round.powers {
     power = level else continue
     is_admitted = round.admitted.has(name)
     if is_admitted or not accounts.any(each => each.name == name) {
-      next.push(Account { name, power, is_established: is_admitted })
+      next.push(Account { name, zones: zones[name], power, is_established: is_admitted })
       continue
     }
 
     before = accounts.first_where(each => each.name == name) else panic("it was just found")
     var account = Account { ..before, power }
-    gone = round.withdrawn.size
+    neighbors = before.neighbors(accounts)
+    gone = neighbors.count(other => round.powers[other.name] is none)
     if gone > 0 and not account.is_on_last_chance() {
       account.idle_rounds = 0
       account.withdrawals_left =
-        account.withdrawals_left.map(left => left - gone) else (accounts.size - gone - 1)
+        account.withdrawals_left.map(left => left - gone) else (neighbors.size - gone - 1)
     }
 
     next.push(account)
@@ -90,7 +117,8 @@ fn next_accounts(accounts: [Account], round: Round) -> List<Account> {
 // Ratios mostly hold still, so that links stall, and take few values, so that they tie. Rests are
 // short, so that links are back before the others have gone. Established links always report.
 test "the links that withdraw are the ones that a plain model names" (seed: Int) {
-  var rng = random.new(seed)
+  var rng = random.new(seed), zones = Map<Text, List<Text>>()
+  has_zones = each(false, true)
   rest = rng.between(1, 6)
   settings = Settings {
     margin: 3,
@@ -102,7 +130,8 @@ test "the links that withdraw are the ones that a plain model names" (seed: Int)
 
   var control = Controller.new(settings), ratios = Map<Text, Decibels>(), accounts = List<Account>()
   for i in 0..rng.between(2, 8) {
-    control.join("{i}", whole_levels(0, 5), target)
+    zones["{i}"] = if has_zones { any_zones(edit rng) } else { [] }
+    control.join("{i}", whole_levels(0, 5), target, zones["{i}"])
     ratios["{i}"] = any_ratio(edit rng)
   }
 
@@ -117,7 +146,7 @@ test "the links that withdraw are the ones that a plain model names" (seed: Int)
     round = control.advance()
     expect withdrawn_names(round)
       == expected_withdrawals(accounts, round.admitted, settings.patience)
-    accounts = next_accounts(accounts, round)
+    accounts = next_accounts(accounts, round, zones)
   }
 }
 

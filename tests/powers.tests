@@ -1,0 +1,167 @@
+// Checks every power against a plain model of README.md, which looks at each pair of links. It
+// takes the admissions and withdrawals as they come, since model.tests checks those.
+
+import loudenough { Controller, Decibels, Gain, Round, Settings }
+import random { Rng }
+import ./helpers { any_zones, are_neighbors }
+
+const target: Decibels = 10
+const margin: Decibels = 3
+
+type Radio {
+  name: Text,
+  zones: List<Text>,
+  levels: List<Decibels>,
+  power: Decibels? = none,
+  ratio: Decibels? = none,
+  retry_round: Int = 0,
+  is_established: Bool = false,
+
+  // What it has to spare, if it's protected. One that's at risk has less than nothing.
+  spare: Gain? = none,
+
+  // For each round since it was last measured, whether a neighbor was on the air as a newcomer.
+  unmeasured: List<Bool> = [],
+}
+
+fn Radio.is_newcomer(self) -> Bool { @power is not none and not @is_established }
+fn Radio.is_at_risk(self) -> Bool { @spare is some(spare) and spare < 0 }
+fn Radio.is_short(self) -> Bool { @is_established and @ratio is some(ratio) and ratio < target }
+
+// The changes of power that are within the margin, from the lowest up.
+fn Radio.changes(self) -> List<Gain> {
+  power = @power else return []
+  @levels.map(level => level - power).filter(change => -margin <= change <= margin)
+}
+
+// What a radio's neighbors are doing in a round.
+type View { neighbors: List<Int>, is_calm: Bool, has_withdrawal: Bool, aim: Gain }
+
+fn View.of(radio: Radio, radios: [Radio], round: Round) -> View {
+  near = radios.filter(other => are_neighbors(radio.zones, other.zones))
+  has_withdrawal = near.any(other => other.power is not none and round.powers[other.name] is none)
+  has_weak_link = near.any(other => other.is_short() and other.power == other.levels.last())
+  View {
+    neighbors: List
+      .filled_by(radios.size, i => i)
+      .filter(i => are_neighbors(radio.zones, radios[i].zones)),
+    is_calm: not near.any(other => other.is_at_risk()),
+    has_withdrawal,
+    aim: if has_weak_link and not has_withdrawal { 0 } else { margin },
+  }
+}
+
+// The rises that a radio would make if its neighbors could bear them, starting with none at all.
+fn Radio.wanted_rises(self, view: View) -> List<Gain> {
+  var rises: List<Gain> = [0]
+  ratio = @ratio else return rises
+  if view.has_withdrawal or (@is_newcomer() and not view.is_calm) { return rises }
+  for change in @changes() {
+    if change > 0 and ratio + rises[rises.size - 1] < target + view.aim { rises.push(change) }
+  }
+
+  if @is_newcomer() { rises.truncate(2) }
+  rises
+}
+
+// Every radio starts with all that it wants, and gives up a level at a time while some neighbor
+// can't bear it. So the ones that can keep up with each other are left rising together.
+fn expected_rises(radios: [Radio], views: [View]) -> List<Gain> {
+  var wanted = List.filled_by(radios.size, i => radios[i].wanted_rises(views[i]))
+  loop {
+    rises = wanted.map(each => each[each.size - 1])
+    too_loud = List.filled_by(radios.size, i => i).first_where(i => {
+      not radios[i].is_short() and views[i].neighbors.any(other => {
+        radios[other].spare is some(spare) and max(spare, 0) + rises[other] < rises[i]
+      })
+    }) else return rises
+
+    _ = wanted[too_loud].pop()
+  }
+}
+
+fn Radio.expected_drop(self, view: View, widest_rise: Gain) -> Gain {
+  ratio = @ratio else return 0
+  if not @is_established { return 0 }
+  @changes().first_where(change => change < 0 and ratio + change - widest_rise >= target + view.aim)
+    else 0
+}
+
+fn Radio.end_round(edit self, change: Gain, widest_rise: Gain, has_start: Bool, patience: Int) {
+  spare = @spare else return
+  had_its_time = spare >= 0 or not @unmeasured.last_items(patience).has(true)
+  @spare = if @unmeasured.size >= patience and had_its_time {
+    none
+  } else if has_start or spare < 0 {
+    -1
+  } else {
+    spare + change - widest_rise
+  }
+}
+
+fn expect_round(edit radios: List<Radio>, round: Round, patience: Int) {
+  for edit each in radios {
+    if (each.is_established or round.admitted.has(each.name)) and each.ratio is some(ratio) {
+      each.spare = ratio - target
+    }
+  }
+
+  before = copy radios
+  views = before.map(each => View.of(each, before, round))
+  rises = expected_rises(before, views)
+  starts = List.filled_by(before.size, i => {
+    before[i].power is none and views[i].is_calm and round.number >= before[i].retry_round
+  })
+
+  for i, edit each in radios {
+    neighbors = views[i].neighbors
+    widest_rise = neighbors.map(other => rises[other]).max() else panic("it's its own neighbor")
+    change = rises[i] + each.expected_drop(views[i], widest_rise)
+    if round.withdrawn.first_where(gone => gone.name == each.name) is some(gone) {
+      each = Radio { name: each.name, zones: each.zones, levels: each.levels }
+      each.retry_round = gone.retry_round
+    }
+
+    each.power = if starts[i] { each.levels[0] } else { each.power.map(power => power + change) }
+    expect round.powers[each.name] == each.power
+
+    if each.ratio is not none {
+      each.unmeasured.clear()
+    } else {
+      each.unmeasured.push(neighbors.any(other => before[other].is_newcomer()))
+    }
+
+    each.end_round(change, widest_rise, neighbors.any(other => starts[other]), patience)
+    if round.admitted.has(each.name) { each.is_established = true }
+  }
+}
+
+fn any_levels(edit rng: Rng) -> List<Decibels> {
+  step = Gain.units(50 * rng.between(1, 3))
+  List.filled_by(if rng.chance(0.2) { 1 } else { 40 }, i => step * i)
+}
+
+// Ratios are mostly just above the target, so that links have little to spare.
+test "every power is the one that a plain model gives" (seed: Int) {
+  var rng = random.new(seed), radios = List<Radio>()
+  settings = Settings { margin, patience: rng.between(2, 5), first_rest: 4, longest_rest: 4, seed }
+  var control = Controller.new(settings)
+  for i in 0..rng.between(2, 8) {
+    radio = Radio { name: "{i}", zones: any_zones(edit rng), levels: any_levels(edit rng) }
+    control.join(radio.name, radio.levels, target, radio.zones)
+    radios.push(radio)
+  }
+
+  report_chance = 0.5 + 0.5 * rng.float()
+  for _ in 0..80 {
+    for edit each in radios {
+      each.ratio = none
+      if each.power is none or not rng.chance(report_chance) { continue }
+      ratio = Decibels.units(50 * rng.between(19, if rng.chance(0.3) { 32 } else { 24 }))
+      expect control.report(each.name, control.round, ratio)
+      each.ratio = ratio
+    }
+
+    expect_round(edit radios, control.advance(), settings.patience)
+  }
+}
