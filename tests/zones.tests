@@ -142,3 +142,15 @@ test "a newcomer in another zone doesn't keep a dead receiver protected" {
     "33: far is admitted",
   ]
 }
+
+test "a link keeps its zones when it's withdrawn, and can join with others once it has left" {
+  var control = with_pinned_link_and([("new", ["y"])])
+  expect until_withdrawal(edit control, [("pinned", 10), ("new", 0)]).1.powers["new"] is none
+  while step(edit control, [("pinned", 10)]).powers["new"] is none {}
+  expect step(edit control, [("pinned", 10), ("new", 0)]).powers["new"] == 1
+
+  control.leave("new")
+  control.join("new", whole_levels(0, 30), 10, zones: ["x"])
+  _ = step(edit control, [("pinned", 10)])
+  expect step(edit control, [("pinned", 10), ("new", 0)]).powers["new"] == 0
+}
