@@ -489,6 +489,7 @@ fn Controller.powers(self) -> Map<Text, Decibels?> {
   claim every name, each in @links { result[name] == each.power() }
 
   var powers = Map<Text, Decibels?>()
+  powers.reserve(@links.size)
   for name, each in @links { powers[name] = each.power() }
   powers
 }

@@ -7,7 +7,7 @@ import ./link { Limit, Link }
 import ./rules
 
 pub type Layout {
-  // The numbers of each group's zones.
+  // The numbers of each group's zones, starting with those that have the most groups.
   pub readonly zones: List<List<Size>>,
   pub readonly zone_count: Size,
 }
@@ -31,7 +31,18 @@ pub fn Layout.new(groups: [List<Text>]) -> Layout {
     zones.push(own)
   }
 
+  put_largest_first(edit zones, numbers.size)
   Layout { zones, zone_count: numbers.size }
+}
+
+// Groups that share large zones then begin alike, which lets a Tally count those zones just once.
+fn put_largest_first(edit groups: List<List<Size>>, zone_count: Size) {
+  var sizes = List.filled(zone_count, 0)
+  for zones in groups {
+    for zone in zones { sizes[zone] += 1 }
+  }
+
+  for edit zones in groups { zones.sort_by(zone => (-sizes[zone], zone)) }
 }
 
 // For each group, the highest amount among its neighbors.

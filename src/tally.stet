@@ -3,6 +3,12 @@
 
 import ./layout { Layout }
 
+// A zone with up to this many links is quicker to count again than to look up.
+const few_links = 32
+
+// How many of a zone's links have been looked at, and how many of those counted.
+data Progress { seen: Size = 0, count: Size = 0 }
+
 pub type Tally {
   // The group of each link that's been added.
   pub readonly groups: List<Size> = [],
@@ -10,6 +16,9 @@ pub type Tally {
   // The same for the links in each zone, and how many have no zones.
   by_zone: List<List<Size>>,
   unzoned: Size = 0,
+
+  // How far `count_in_last` has got with each list of zones.
+  progress: Map<List<Size>, Progress> = Map(),
 }
 
 pub fn Tally.new(layout: Layout) -> Tally {
@@ -28,18 +37,30 @@ pub fn Tally.add(edit self, layout: Layout, group: Size) {
   for zone in zones { @by_zone[zone].push(group) }
 }
 
-pub fn Tally.near(self, layout: Layout, group: Size) -> Size {
+pub fn Tally.near(edit self, layout: Layout, group: Size) -> Size {
   proved require @is_for(layout) and group < layout.zones.size
+  claim @is_for(layout) and @groups == old @groups
   claim result == @groups.count(other => layout.are_near(group, other))
 
   zones = layout.zones[group]
   if zones.is_empty() { return @groups.size }
   var count = @unzoned
-  for at, zone in zones {
-    count += @by_zone[zone].count(other => not layout.is_in_any(other, zones[..at]))
+  for at in 0..zones.size { count += @count_in_last(layout, zones[..=at]) }
+  count
+}
+
+// Counts the links that are in the last of these zones, and in none of the others.
+fn Tally.count_in_last(edit self, layout: Layout, zones: [Size]) -> Size {
+  earlier = zones[..zones.size - 1]
+  members = @by_zone[zones[zones.size - 1]]
+  if members.size <= few_links {
+    return members.count(group => not layout.is_in_any(group, earlier))
   }
 
-  count
+  edit progress = @progress.get_or_insert(zones, Progress {})
+  progress.count += members[progress.seen..].count(group => not layout.is_in_any(group, earlier))
+  progress.seen = members.size
+  progress.count
 }
 
 pub spec fn Tally.is_for(self, layout: Layout) -> Bool {
