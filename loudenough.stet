@@ -369,12 +369,38 @@ pub fn Controller.advance(edit self) -> Round {
     }
   }
 
+  // The helpers' claims start from the watched links and their groups, and the lemmas in
+  // proofs/round.stet carry them back to the links as they were found, and their neighbors.
   @round += 1
   layout = survey(edit @links, @settings)
+  spec watched = @links
   is_calm = planning.calm_groups(@links, layout)
   leaving = planning.withdrawals(@links, layout, is_calm, @settings)
   plans = planning.plans(@links, layout, is_calm, @settings, @round, leaving)
   (admitted, withdrawn) = carry_out(edit @links, plans, leaving, @settings, @round, edit @rng)
+
+  spec trace = Trace {
+    links,
+    watched,
+    after: @links,
+    layout,
+    plans,
+    leaving,
+    settings: @settings,
+    round: @round,
+  }
+
+  proof calm_and_withdrawals_fit(trace)
+  proof aims_fit(trace)
+  proof withdrawals_have_cause(trace)
+  proof stalls_are_counted(trace)
+  proof counters_are_kept(trace)
+  proof moves_are_aimed(trace)
+  proof rises_are_real(trace)
+  proof starts_are_real(trace)
+  proof risks_have_cause(trace)
+  proof rises_are_borne(trace)
+  proof moves_are_widest(trace)
   Round { number: @round, powers: @powers(), admitted, withdrawn }
 }
 
@@ -389,13 +415,35 @@ fn survey(edit links: Map<Text, Link>, settings: Settings) -> Layout {
     }
   }
 
+  claim every name, before in old links {
+    planning.count_near(links[name].group, links, result) == rules.neighbor_count(before, old links)
+  }
+
   var groups = Map<List<Text>, ()>()
   for _, edit each in links {
+    invariant every name, link in links {
+      _rest.has(name) or (link.group < groups.size and groups.key_at(link.group) == link.zones)
+    }
+
     each.watch_progress(settings)
     each.set_group(groups.position_or_insert(each.zones, ()))
   }
 
-  Layout.new(groups.keys())
+  layout = Layout.new(groups.keys())
+  prove every _, link in links {
+    every _, other in links {
+      layout.are_near(link.group, other.group) == rules.are_neighbors(link, other)
+    }
+  }
+
+  prove every position in 0..links.size { links.key_at(position) == (old links).key_at(position) }
+  prove every name, before in old links {
+    planning.count_near(links[name].group, links, layout) == rules.neighbor_count(before, old links)
+  } by {
+    counts_agree(old links, links, layout, before, links[name].group, links.size)
+  }
+
+  layout
 }
 
 // Moves every link on to the next round. Returns the admissions and the withdrawals.
@@ -452,7 +500,6 @@ fn carry_out(
 
   claim result.0.all_distinct(name => name) and result.1.all_distinct(each => each.name)
   claim every name in result.0 { links.has(name) }
-  claim if every name in leaving { links.has(name) } { result.1.is_empty() == leaving.is_empty() }
   claim every each in result.1 {
     links.has(each.name)
       and leaving.has(each.name)

@@ -14,17 +14,20 @@ spec data Attempt {
   idle_rounds: Int = 0,
 }
 
+spec data Count { value: Int }
+
 // A controller that may have had any calls at all, and an account of one of its links.
 pub type History {
   control: Controller,
   name: Text,
   attempt: ProofOnly<Attempt> = proof_only(Attempt {}),
 
-  // The most links that the controller has had at once.
-  most_links: Size = 1,
+  // The most neighbors that the link has had in a round, counting itself.
+  most_neighbors: ProofOnly<Count> = proof_only(Count { value: 1 }),
 }
-  // With n links, none stays on the air through n times `patience` rounds without progress.
-  claim @attempt.idle_rounds < @most_links * @control.settings.patience
+  // With n neighbors, no link stays on the air through n times `patience` rounds without progress,
+  // however many other links there are.
+  claim @attempt.idle_rounds < @most_neighbors.value * @control.settings.patience
 
   // Nor can progress go on for ever, since a link has only so many levels, and ratios are bounded.
   claim if @control.links.get(@name) is some(link) {
@@ -32,9 +35,9 @@ pub type History {
   }
 
   // This is why those two hold after the next call too.
-  claim 0 < @most_links and @control.links.size <= @most_links
+  claim 0 < @most_neighbors.value
   claim if @control.links.get(@name) is some(link) {
-    is_on_course(@attempt, link, @control.settings, @most_links)
+    is_on_course(@attempt, link, @control.settings, @most_neighbors.value)
   } else {
     @attempt == Attempt {}
   }
@@ -46,9 +49,8 @@ pub fn History.new(settings: Settings, name: Str) -> History {
   History { control: Controller.new(settings), name }
 }
 
-pub fn History.join(edit self, name: Str, levels: [Decibels], target: Decibels) {
-  @control.join(name, levels, target)
-  @most_links = max(@most_links, @control.links.size)
+pub fn History.join(edit self, name: Str, levels: [Decibels], target: Decibels, zones: [Str]) {
+  @control.join(name, levels, target, zones)
 }
 
 pub fn History.leave(edit self, name: Str) {
@@ -81,6 +83,10 @@ pub fn History.advance(edit self) {
     }
   }
 
+  spec neighbors = rules.neighbor_count(link, before.links)
+  spec most = max(@most_neighbors.value, neighbors)
+  prove neighbors > 0
+  prove is_on_course(@attempt, link, settings, most)
   proof protection_runs_out(link, after, settings, has_newcomer)
   proof stays_on_course(
     @attempt,
@@ -90,9 +96,10 @@ pub fn History.advance(edit self) {
     is_excused,
     rules.has_withdrawal(link, before.links, @control.links),
     rules.aim_of(link, before.links, @control.links, settings),
-    rules.neighbor_count(link, before.links),
-    @most_links,
+    neighbors,
+    most,
   )
+  @most_neighbors = proof_only(Count { value: most })
   @attempt = proof_only(after_round(@attempt, link, after, settings, is_excused))
 }
 
@@ -119,15 +126,15 @@ spec fn after_round(
 // How many different ratios can be reported.
 const ratio_count = 2_000_001
 
-spec fn is_on_course(attempt: Attempt, link: Link, settings: Settings, link_count: Int) -> Bool {
-  attempt.idle_rounds + rounds_left(link, settings, link_count) <= link_count * settings.patience
+spec fn is_on_course(attempt: Attempt, link: Link, settings: Settings, neighbors: Int) -> Bool {
+  attempt.idle_rounds + rounds_left(link, settings, neighbors) <= neighbors * settings.patience
     and attempt.progress_count + progress_left(link) <= link.ladder.levels.size * ratio_count
     and (link.watch.mark is none or link.watch.rung <= link.ladder.rung)
 }
 
 // The rest of the link's patience, and all of it again for each rival that it may wait for.
-spec fn rounds_left(link: Link, settings: Settings, link_count: Int) -> Int {
-  rivals = if link.watch.rivals is some(count) { count } else { link_count - 1 }
+spec fn rounds_left(link: Link, settings: Settings, neighbors: Int) -> Int {
+  rivals = if link.watch.rivals is some(count) { count } else { neighbors - 1 }
   max(settings.patience - link.watch.idle_rounds, 1) + rivals * settings.patience
 }
 
@@ -147,14 +154,14 @@ proof fn stays_on_course(
   is_excused: Bool,
   has_withdrawal: Bool,
   aim: Gain,
-  link_count: Size,
-  most_links: Size,
+  neighbors: Int,
+  most_neighbors: Int,
 ) {
-  require is_on_course(attempt, link, settings, most_links), 0 < link_count <= most_links
+  require is_on_course(attempt, link, settings, most_neighbors), 0 < neighbors <= most_neighbors
   require after.ladder.levels == link.ladder.levels, aim >= 0
   require if after.is_on_air() {
     rules.is_counted(link, after, settings, has_withdrawal)
-      and rules.spends_chance(link, after, settings, has_withdrawal, link_count)
+      and rules.spends_chance(link, after, settings, has_withdrawal, neighbors)
       and rules.moves_toward_aim(link, after, settings, aim)
   }
 
@@ -166,7 +173,7 @@ proof fn stays_on_course(
     after_round(attempt, link, after, settings, is_excused),
     after,
     settings,
-    most_links,
+    most_neighbors,
   )
 }
 

@@ -9,15 +9,15 @@ proof fn stall_is_counted(
   after: Link,
   settings: Settings,
   plan: Plan,
-  link_count: Size,
+  neighbors: Int,
 ) {
   require watched.is_watched_from(before, settings),
     after.keeps_watch(plan, watched),
     after.is_on_air()
-  require plan.leaving == 0 or not before.is_on_air() or 0 < plan.staying < link_count
+  require plan.leaving == 0 or not before.is_on_air() or 0 < plan.staying < neighbors
 
   claim rules.is_counted(before, after, settings, plan.leaving > 0)
-  claim rules.spends_chance(before, after, settings, plan.leaving > 0, link_count)
+  claim rules.spends_chance(before, after, settings, plan.leaving > 0, neighbors)
 }
 
 proof fn moves_as_watched(
@@ -47,4 +47,435 @@ proof fn counters_as_watched(
 
   claim rules.keeps_protection(before, after, settings)
   claim rules.rests_in_turn(before, after, settings, plan.round)
+}
+
+// Two maps list the same links in the same order, so they give a link as many neighbors.
+proof fn counts_agree(
+  links: Map<Text, Link>,
+  watched: Map<Text, Link>,
+  layout: Layout,
+  link: Link,
+  group: Int,
+  size: Int,
+) {
+  require links.size == watched.size, 0 <= size <= links.size
+  require every at in 0..links.size {
+    layout.are_near(group, watched.value_at(at).group)
+      == rules.are_neighbors(link, links.value_at(at))
+  }
+
+  claim watched.entry_list()[..size].count(each => layout.are_near(group, each.value.group))
+    == links.entry_list()[..size].count(each => rules.are_neighbors(link, each.value))
+
+  if size > 0 { counts_agree(links, watched, layout, link, group, size - 1) }
+}
+
+// All that one call of `advance` worked with.
+spec data Trace {
+  links: Map<Text, Link>,
+  watched: Map<Text, Link>,
+  after: Map<Text, Link>,
+  layout: Layout,
+  plans: List<Plan>,
+  leaving: Set<Text>,
+  settings: Settings,
+  round: Int,
+}
+
+spec fn Trace.is_surveyed(self) -> Bool {
+  (every name: Text {
+    @watched.has(name) == @links.has(name) and @after.has(name) == @links.has(name)
+  })
+    and @layout.covers(@watched)
+    and @plans.size == @layout.zones.size
+    and (every name, before in @links {
+      @watched[name].is_watched_from(before, @settings) and @after[name].follows(@watched[name])
+    })
+    and every name, before in @links {
+      every other, link in @links {
+        @layout.are_near(@watched[name].group, @watched[other].group)
+          == rules.are_neighbors(before, link)
+      }
+    }
+}
+
+// The links in `leaving` fall silent, and each of the others has the status that its plan gives it.
+spec fn Trace.is_obeyed(self) -> Bool {
+  every name, link in @watched {
+    @after.has(name)
+      and @plans.get(link.group) is some(plan)
+      and plan.round == @round
+      and if @leaving.has(name) {
+        link.is_on_air()
+          and link.protection is not :assured(_)
+          and @after[name].status is :withdrawn(_)
+          and @after[name].change_from(link) <= 0
+      } else {
+        @after[name].obeys(plan, link, @settings)
+      }
+  }
+}
+
+spec fn Trace.is_moved(self) -> Bool {
+  every name, link in @watched {
+    @after.has(name)
+      and @plans.get(link.group) is some(plan)
+      and plan.limit <= @settings.margin
+      and (@leaving.has(name) or @after[name].moves_by(plan, link, @settings))
+  }
+}
+
+// Each link's plan is right about whether a neighbor is at risk, and whether one withdraws.
+spec fn Trace.is_informed(self) -> Bool {
+  every name, before in @links {
+    @watched.has(name)
+      and @plans.get(@watched[name].group) is some(plan)
+      and plan.is_calm == rules.is_calm(before, @links)
+      and (plan.leaving > 0) == rules.has_withdrawal(before, @links, @after)
+  }
+}
+
+spec fn Trace.is_aimed(self) -> Bool {
+  every name, before in @links {
+    @watched.has(name)
+      and @plans.get(@watched[name].group) is some(plan)
+      and plan.aim == rules.aim_of(before, @links, @after, @settings)
+  }
+}
+
+proof fn calm_and_withdrawals_fit(t: Trace) {
+  require t.is_surveyed(), t.is_obeyed()
+  require every group, plan in t.plans {
+    plan.is_calm == not planning.is_near_risk(group, t.watched, t.layout)
+  }
+
+  require planning.count_withdrawals(t.plans, t.watched, t.layout, t.leaving)
+
+  claim t.is_informed()
+  claim every name, before in t.links {
+    planning.is_near_one_of(t.leaving, t.watched[name].group, t.watched, t.layout)
+      == rules.has_withdrawal(before, t.links, t.after)
+  }
+
+  claim every _, before in t.links {
+    if rules.is_calm(before, t.links) {
+      every _, other in t.links {
+        not (rules.are_neighbors(before, other) and rules.is_short(other))
+      }
+    }
+  }
+
+  prove every name, before in t.links {
+    t.leaving.has(name) == (before.is_on_air() and not t.after[name].is_on_air())
+  }
+
+  prove every name, before in t.links {
+    planning.is_near_one_of(t.leaving, t.watched[name].group, t.watched, t.layout)
+      == rules.has_withdrawal(before, t.links, t.after)
+  }
+
+  prove every name, before in t.links {
+    planning.is_near_risk(t.watched[name].group, t.watched, t.layout)
+      == not rules.is_calm(before, t.links)
+  }
+}
+
+proof fn aims_fit(t: Trace) {
+  require t.is_surveyed(), t.is_informed()
+  require planning.aim_rightly(t.plans, t.watched, t.layout, t.settings)
+
+  claim t.is_aimed()
+
+  prove every name, before in t.links {
+    t.watched[name].is_out_of_power() == rules.is_short_at_top(before)
+  }
+}
+
+proof fn withdrawals_have_cause(t: Trace) {
+  require t.is_surveyed(), t.is_obeyed(), t.is_informed()
+
+  claim every name, before in t.links {
+    group = t.watched[name].group
+    planning.is_near_newcomer(group, t.watched, t.layout) == rules.has_newcomer(before, t.links)
+  }
+
+  claim every name, before in t.links {
+    group = t.watched[name].group
+    planning.is_near_distress(group, t.watched, t.layout, t.settings)
+      == rules.is_crowded(before, t.links, t.settings)
+  }
+
+  // No neighbor of a link that's at risk starts.
+  claim every _, before in t.links {
+    if before.protection == :at_risk and not rules.has_newcomer(before, t.links) {
+      not rules.has_newcomer(before, t.after)
+    }
+  }
+
+  prove every name, before in t.links {
+    t.watched[name].is_in_distress(t.settings.patience) == rules.needs_room(before, t.settings)
+  }
+
+  prove every _, before in t.links {
+    every _, other in t.links {
+      if before.protection == :at_risk and rules.are_neighbors(before, other) {
+        not rules.is_calm(other, t.links)
+      }
+    }
+  }
+}
+
+proof fn stalls_are_counted(t: Trace) {
+  require t.is_surveyed(), t.is_obeyed(), t.is_informed()
+  require planning.count_withdrawals(t.plans, t.watched, t.layout, t.leaving)
+  require every name, link in t.watched {
+    t.leaving.has(name) or t.after[name].keeps_watch(t.plans[link.group], link)
+  }
+
+  require every name, before in t.links {
+    planning.count_near(t.watched[name].group, t.watched, t.layout)
+      == rules.neighbor_count(before, t.links)
+  }
+
+  claim every name, before in t.links {
+    has_withdrawal = rules.has_withdrawal(before, t.links, t.after)
+    if t.after[name].is_on_air() {
+      rules.is_counted(before, t.after[name], t.settings, has_withdrawal)
+        and rules.spends_chance(
+          before,
+          t.after[name],
+          t.settings,
+          has_withdrawal,
+          rules.neighbor_count(before, t.links),
+        )
+    }
+  } by {
+    if t.after[name].is_on_air() {
+      stall_is_counted(
+        before,
+        t.watched[name],
+        t.after[name],
+        t.settings,
+        t.plans[t.watched[name].group],
+        rules.neighbor_count(before, t.links),
+      )
+    }
+  }
+}
+
+proof fn counters_are_kept(t: Trace) {
+  require t.is_surveyed(), t.is_obeyed()
+  require planning.foresee_newcomers(t.plans, t.watched, t.layout, t.leaving, t.settings)
+  require every name, link in t.watched {
+    rules.keeps_protection(link, t.after[name], t.settings)
+      and rules.rests_in_turn(link, t.after[name], t.settings, t.round)
+  }
+
+  claim every name, before in t.links {
+    rules.keeps_protection(before, t.after[name], t.settings)
+      and rules.rests_in_turn(before, t.after[name], t.settings, t.round)
+  } by {
+    counters_as_watched(
+      before,
+      t.watched[name],
+      t.after[name],
+      t.settings,
+      t.plans[t.watched[name].group],
+    )
+  }
+
+  claim every name, before in t.links {
+    t.plans[t.watched[name].group].has_newcomer == rules.has_newcomer(before, t.after)
+  }
+
+  claim every name, before in t.links {
+    rules.has_newcomer(t.after[name], t.after) == rules.has_newcomer(before, t.after)
+  }
+
+  prove every name, link in t.watched {
+    (t.after[name].status == :newcomer)
+      == (link.will_be_newcomer(t.settings, t.plans[link.group].is_calm, t.round)
+        and not t.leaving.has(name))
+  }
+}
+
+proof fn moves_are_aimed(t: Trace) {
+  require t.is_surveyed(), t.is_obeyed(), t.is_moved(), t.is_informed(), t.is_aimed()
+
+  claim every name, before in t.links {
+    t.leaving.has(name)
+      or rules.moves_toward_aim(
+        before,
+        t.after[name],
+        t.settings,
+        rules.aim_of(before, t.links, t.after, t.settings),
+      )
+  } by {
+    moves_as_watched(
+      before,
+      t.watched[name],
+      t.after[name],
+      t.settings,
+      t.plans[t.watched[name].group],
+    )
+  }
+
+  claim every name, before in t.links {
+    not rules.has_withdrawal(before, t.links, t.after) or t.after[name].change_from(before) <= 0
+  }
+}
+
+// A plan's widest rise is a real one: some neighbor makes it, and none makes a wider one.
+spec fn Trace.has_real_rises(self) -> Bool {
+  every name, before in @links {
+    @watched.has(name)
+      and @plans.get(@watched[name].group) is some(plan)
+      and (every other, link in @links {
+        @after.has(other)
+          and (@after[other].change_from(link) <= plan.widest_rise
+            or not rules.are_neighbors(before, link))
+      })
+      and (plan.widest_rise == 0 or any other, link in @links {
+        rules.are_neighbors(before, link)
+          and link.is_on_air()
+          and @after.has(other)
+          and @after[other].change_from(link) == plan.widest_rise
+      })
+  }
+}
+
+spec fn Trace.has_real_starts(self) -> Bool {
+  every name, before in @links {
+    @watched.has(name)
+      and @plans.get(@watched[name].group) is some(plan)
+      and plan.has_start == any other, link in @links {
+        rules.are_neighbors(before, link)
+          and not link.is_on_air()
+          and @after.has(other)
+          and @after[other].is_on_air()
+      }
+  }
+}
+
+proof fn rises_are_real(t: Trace) {
+  require t.is_surveyed(), t.is_obeyed(), t.is_moved()
+  require planning.count_withdrawals(t.plans, t.watched, t.layout, t.leaving)
+  require planning.foresee_rises(t.plans, t.watched, t.layout, t.settings)
+
+  claim t.has_real_rises()
+
+  prove every name, link in t.watched { t.plans[link.group].leaving > 0 or not t.leaving.has(name) }
+  prove every name, before in t.links {
+    link = t.watched[name]
+    max(t.after[name].change_from(before), 0) == link.planned_rise(t.plans[link.group], t.settings)
+      and (before.is_on_air() or t.after[name].change_from(before) <= 0)
+  }
+}
+
+proof fn starts_are_real(t: Trace) {
+  require t.is_surveyed(), t.is_obeyed()
+  require planning.foresee_starts(t.plans, t.watched, t.layout)
+
+  claim t.has_real_starts()
+
+  prove every name, before in t.links {
+    link = t.watched[name]
+    link.starts(t.plans[link.group].is_calm, t.round)
+      == (not before.is_on_air() and t.after[name].is_on_air())
+  }
+}
+
+proof fn risks_have_cause(t: Trace) {
+  require t.is_surveyed(), t.is_obeyed(), t.has_real_rises(), t.has_real_starts()
+  require every name, link in t.watched {
+    t.leaving.has(name) or t.after[name].is_put_at_risk_by(t.plans[link.group], link)
+  }
+
+  claim rules.all_risks_have_cause(t.links, t.after)
+}
+
+// Only a rescue goes past its limit, so a link that can bear its neighbors' limits can bear every
+// other rise of theirs.
+proof fn rises_are_borne(t: Trace) {
+  require t.is_surveyed(), t.is_obeyed(), t.has_real_rises(), t.has_real_starts()
+  require every name, link in t.watched {
+    t.leaving.has(name) or t.after[name].keeps_within(t.plans[link.group], link, t.settings)
+  }
+
+  require planning.limit_safely(t.plans, t.watched, t.layout, t.settings)
+
+  claim rules.all_are_spared(t.links, t.after)
+  claim rules.all_drop_safely(t.links, t.after)
+  claim rules.all_carry_over_safely(t.links, t.after)
+
+  prove every name, before in t.links {
+    rules.is_short(before)
+      or t.after[name].change_from(before) <= t.plans[t.watched[name].group].limit
+  }
+
+  prove every name, before in t.links {
+    plan = t.plans[t.watched[name].group]
+    if rules.bearable_rise(before, t.after[name]) is some(bearable) {
+      bearable >= 0
+        and (plan.widest_rise <= bearable
+          or t.watched[name].bearable_rise(t.settings, plan, plan.limit) == bearable)
+    }
+  }
+
+  prove every name, before in t.links {
+    plan = t.plans[t.watched[name].group]
+    if t.after[name].protection is :assured(left) {
+      not plan.has_start
+        and rules.spare_ratio(before, t.after[name]) is some(spare)
+        and left <= spare - plan.widest_rise
+    }
+  }
+}
+
+// What a link forgoes is down to its limit, and some neighbor can't bear a higher one. What it
+// keeps is down to the widest rise.
+proof fn moves_are_widest(t: Trace) {
+  require t.is_surveyed(),
+    t.is_obeyed(),
+    t.is_moved(),
+    t.is_informed(),
+    t.is_aimed(),
+    t.has_real_rises()
+  require planning.limit_with_cause(t.plans, t.watched, t.layout, t.settings)
+
+  claim rules.all_rise(t.links, t.after, t.settings)
+  claim rules.all_drop(t.links, t.after, t.settings)
+
+  prove every name, before in t.links {
+    aim = t.plans[t.watched[name].group].aim
+    rules.forgone_rise(before, t.after[name], t.settings, aim)
+        == rules.forgone_rise(t.watched[name], t.after[name], t.settings, aim)
+      and rules.forgone_drop(before, t.after[name], t.settings, aim)
+        == rules.forgone_drop(t.watched[name], t.after[name], t.settings, aim)
+  }
+
+  prove every name, link in t.watched {
+    plan = t.plans[link.group]
+    if not t.leaving.has(name)
+        and link.bearable_rise(t.settings, plan, plan.limit) is some(planned) {
+      rules.bearable_rise(t.links[name], t.after[name]) is some(bearable) and bearable <= planned
+    }
+  }
+
+  prove every _, before in t.links {
+    every other, link in t.links {
+      if rules.are_neighbors(before, link) and t.leaving.has(other) {
+        rules.has_withdrawal(before, t.links, t.after)
+      }
+    }
+  }
+
+  prove every name, before in t.links {
+    plan = t.plans[t.watched[name].group]
+    if plan.leaving == 0
+        and (plan.is_calm or before.status == :established)
+        and rules.forgone_rise(before, t.after[name], t.settings, plan.aim) is some(rise) {
+      t.watched[name].denied_rise(t.settings.margin, plan, plan.limit) == rise
+    }
+  }
 }

@@ -25,18 +25,50 @@ pub fn Layout.new(groups: [List<Text>]) -> Layout {
   }
 
   var numbers = Map<Text, ()>(), zones = List<List<Size>>()
-  for names in groups {
-    var own = List<Size>()
-    for name in names { own.push_unique(numbers.position_or_insert(name, ())) }
-    zones.push(own)
+  for at, names in groups {
+    invariant zones.size == at
+    invariant every group, own in zones { are_numbered(groups[group], own, numbers) }
+
+    zones.push(number_all(names, edit numbers))
   }
 
   put_largest_first(edit zones, numbers.size)
   Layout { zones, zone_count: numbers.size }
 }
 
+// Returns the numbers of these zones, and gives the next ones to those that have none yet.
+fn number_all(names: [Text], edit numbers: Map<Text, ()>) -> List<Size> {
+  claim are_numbered(names, result, numbers) and numbers.size >= (old numbers).size
+  claim every at in 0..(old numbers).size { numbers.key_at(at) == (old numbers).key_at(at) }
+
+  var zones = List<Size>()
+  for at, name in names {
+    invariant are_numbered(names[..at], zones, numbers) and numbers.size >= (old numbers).size
+    invariant every i in 0..(old numbers).size { numbers.key_at(i) == (old numbers).key_at(i) }
+
+    zones.push_unique(numbers.position_or_insert(name, ()))
+  }
+
+  zones
+}
+
+spec fn are_numbered(names: [Text], zones: [Size], numbers: Map<Text, ()>) -> Bool {
+  zones.all_distinct(zone => zone)
+    and (every zone in zones { zone < numbers.size and names.has(numbers.key_at(zone)) })
+    and every name in names {
+      any zone in zones { numbers.key_at(zone) == name }
+    }
+}
+
 // Groups that share large zones then begin alike, which lets a Tally count those zones just once.
 fn put_largest_first(edit groups: List<List<Size>>, zone_count: Size) {
+  proved require every zones in groups {
+    every zone in zones { zone < zone_count }
+  }
+
+  claim groups.size == (old groups).size
+  claim every group, zones in groups { is_permutation(zones, (old groups)[group]) }
+
   var sizes = List.filled(zone_count, 0)
   for zones in groups {
     for zone in zones { sizes[zone] += 1 }
@@ -63,11 +95,32 @@ pub fn Layout.highest(self, links: Map<Text, Link>, amount: fn(Str, Link) -> Lim
 
   var own = List<Limit>.filled(@zones.size, 0), peaks = Peaks.new(self)
   for name, link in links {
+    invariant own.size == @zones.size
+    invariant every done, each in links { _rest.has(done) or amount(done, each) <= own[each.group] }
+    invariant every group, most in own {
+      most == 0 or any done, each in links { each.group == group and amount(done, each) == most }
+    }
+
     here = amount(name, link)
     if here > 0 { own[link.group] = max(own[link.group], here) }
   }
 
-  for group, here in own { peaks.note(self, group, here) }
+  for group, here in own {
+    invariant peaks.by_zone.size == @zone_count
+    invariant every near in 0..own.size {
+      every done in 0..group {
+        own[done] <= peaks.at(self, near) or not @are_near(near, done)
+      }
+    }
+
+    invariant every near in 0..own.size {
+      peaks.at(self, near) == 0
+        or any done in 0..group { own[done] == peaks.at(self, near) and @are_near(near, done) }
+    }
+
+    peaks.note(self, group, here)
+  }
+
   List.filled_by(@zones.size, group => peaks.near(self, group))
 }
 
@@ -87,7 +140,17 @@ pub spec fn Layout.covers(self, links: Map<Text, Link>) -> Bool {
 }
 
 pub fn Layout.is_in_any(self, group: Int, zones: [Size]) -> Bool {
+  claim result == @meets(group, zones)
+
   @zones.get(group) is some(own) and own.any(zone => zones.has(zone))
+}
+
+pub spec fn Layout.meets(self, group: Int, zones: [Size]) -> Bool {
+  any zone in zones { @is_in(group, zone) }
+}
+
+pub spec fn Layout.is_in(self, group: Int, zone: Int) -> Bool {
+  @zones.get(group) is some(own) and any each in own { each == zone }
 }
 
 pub spec fn Layout.has_no_zones(self, group: Int) -> Bool {
@@ -98,9 +161,16 @@ pub spec fn Layout.has_no_zones(self, group: Int) -> Bool {
 pub spec fn Layout.are_near(self, one: Int, other: Int) -> Bool {
   opaque
 
+  claim result or one != other or not (0 <= one < @zones.size)
+
   @zones.get(one) is some(ours)
     and @zones.get(other) is some(theirs)
     and (ours.is_empty() or theirs.is_empty() or any zone in ours { theirs.has(zone) })
+}
+
+pub proof fn nearness_is_mutual(layout: Layout, one: Int, other: Int) {
+  about layout.are_near(one, other)
+  claim layout.are_near(one, other) == layout.are_near(other, one)
 }
 
 // Keeps the highest amount that's been noted near each group, or 0 if none has.
@@ -112,13 +182,19 @@ pub type Peaks {
   overall: Limit = 0,
 }
 
-pub fn Peaks.new(layout: Layout) -> Peaks { Peaks { by_zone: List.filled(layout.zone_count, 0) } }
+pub fn Peaks.new(layout: Layout) -> Peaks {
+  claim result.by_zone.size == layout.zone_count
+  claim every group in 0..layout.zones.size { result.at(layout, group) == 0 }
+
+  Peaks { by_zone: List.filled(layout.zone_count, 0) }
+}
 
 // Returns whether that changed anything.
 pub fn Peaks.note(edit self, layout: Layout, group: Size, amount: Limit) -> ignorable Bool {
   proved require @by_zone.size == layout.zone_count and group < layout.zones.size
   claim @by_zone.size == layout.zone_count
   claim if result { @room() < (old self).room() } else { identical(self, old self) }
+  claim result or every zone in layout.zones[group] { @by_zone[zone] >= amount }
   claim every other in 0..layout.zones.size {
     before = (old self).at(layout, other)
     @at(layout, other) == if layout.are_near(other, group) { max(before, amount) } else { before }
@@ -127,7 +203,19 @@ pub fn Peaks.note(edit self, layout: Layout, group: Size, amount: Limit) -> igno
   zones = layout.zones[group]
   var has_risen = raise(edit @overall, amount)
   if zones.is_empty() and raise(edit @unzoned, amount) { has_risen = true }
-  for zone in zones {
+  for at, zone in zones {
+    invariant @by_zone.size == layout.zone_count
+    invariant every each, peak in @by_zone {
+      peak
+        == if zones[..at].has(each) {
+          max((old @by_zone)[each], amount)
+        } else {
+          (old @by_zone)[each]
+        }
+    }
+
+    invariant if has_risen { @room() < (old self).room() } else { identical(self, old self) }
+
     if raise(edit @by_zone[zone], amount) { has_risen = true }
   }
 
@@ -147,7 +235,12 @@ pub fn Peaks.near(self, layout: Layout, group: Size) -> Limit {
   zones = layout.zones[group]
   if zones.is_empty() { return @overall }
   var peak = @unzoned
-  for zone in zones { peak = max(peak, @by_zone[zone]) }
+  for at, zone in zones {
+    invariant peak == @highest_in(zones[..at])
+
+    peak = max(peak, @by_zone[zone])
+  }
+
   peak
 }
 

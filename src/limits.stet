@@ -1,5 +1,6 @@
 // Works out how far each group of links may rise.
 
+import ./decibels { Gain }
 import ./layout { Layout, Peaks }
 import ./link { Limit, Link, Plan }
 import ./settings { Settings }
@@ -14,14 +15,33 @@ pub fn safe_limits(
   settings: Settings,
 ) -> List<Limit> {
   proved require layout.covers(links) and plans.size == layout.zones.size
+  claim result.size == plans.size and every limit in result { limit <= settings.margin }
+  claim every _, link in links { is_protected(link, layout, plans, result, settings) }
+  claim deny_with_cause(links, layout, plans, result, settings)
 
   var cuts = Peaks.new(layout), cut_zones = Set<Size>()
   loop {
     decreases cuts.room()
+    invariant are_justified(cuts, links, layout, plans, settings)
 
+    spec start = cuts
     var has_cut = false
-    for _, link in links {
-      if protect(link, layout, plans, settings, edit cuts, edit cut_zones) { has_cut = true }
+    for position in 0..links.size {
+      invariant are_justified(cuts, links, layout, plans, settings)
+      invariant if has_cut { cuts.room() < start.room() } else { identical(cuts, start) }
+      invariant has_cut or every done in 0..position {
+        is_protected(
+          links.value_at(done),
+          layout,
+          plans,
+          limits_after(start, layout, settings),
+          settings,
+        )
+      }
+
+      if protect(links, position, layout, plans, settings, edit cuts, edit cut_zones) {
+        has_cut = true
+      }
     }
 
     if not has_cut { break }
@@ -30,7 +50,9 @@ pub fn safe_limits(
     }
   }
 
-  List.filled_by(plans.size, group => settings.margin - cuts.near(layout, group))
+  limits = List.filled_by(plans.size, group => Limit(settings.margin - cuts.near(layout, group)))
+  prove limits == limits_after(cuts, layout, settings)
+  limits
 }
 
 // A cut can travel the length of a corridor, and a pass over all the links might move it on by only
@@ -43,6 +65,49 @@ fn follow_cuts(
   edit cuts: Peaks,
   edit cut_zones: Set<Size>,
 ) {
+  proved require layout.covers(links) and plans.size == layout.zones.size
+  proved require are_justified(cuts, links, layout, plans, settings)
+  proved require every zone in cut_zones { zone < layout.zone_count }
+  claim are_justified(cuts, links, layout, plans, settings) and cuts.room() <= (old cuts).room()
+  claim cut_zones.is_empty()
+
+  rising = rising_by_zone(links, layout, plans, settings)
+  while not cut_zones.is_empty() {
+    decreases (cuts.room(), cut_zones.size)
+    invariant are_justified(cuts, links, layout, plans, settings)
+      and cuts.room() <= (old cuts).room()
+    invariant every zone in cut_zones { zone < layout.zone_count }
+
+    spec room = cuts.room()
+    for zone in replace(edit cut_zones, Set()) {
+      invariant are_justified(cuts, links, layout, plans, settings)
+      invariant cuts.room() < room or (cuts.room() == room and cut_zones.is_empty())
+      invariant every each in cut_zones { each < layout.zone_count }
+
+      for position in rising[zone] {
+        invariant are_justified(cuts, links, layout, plans, settings)
+        invariant cuts.room() < room or (cuts.room() == room and cut_zones.is_empty())
+        invariant every each in cut_zones { each < layout.zone_count }
+
+        _ = protect(links, position, layout, plans, settings, edit cuts, edit cut_zones)
+      }
+    }
+  }
+}
+
+// For each zone, the positions of its links that would rise if nothing held them back.
+fn rising_by_zone(
+  links: Map<Text, Link>,
+  layout: Layout,
+  plans: [Plan],
+  settings: Settings,
+) -> List<List<Size>> {
+  proved require layout.covers(links) and plans.size == layout.zones.size
+  claim result.size == layout.zone_count
+  claim every positions in result {
+    every position in positions { position < links.size }
+  }
+
   var rising = List<List<Size>>.filled(layout.zone_count, [])
   for position in 0..links.size {
     link = links.value_at(position)
@@ -50,32 +115,184 @@ fn follow_cuts(
     for zone in layout.zones[link.group] { rising[zone].push(position) }
   }
 
-  while not cut_zones.is_empty() {
-    for zone in replace(edit cut_zones, Set()) {
-      for position in rising[zone] {
-        _ = protect(links.value_at(position), layout, plans, settings, edit cuts, edit cut_zones)
-      }
-    }
-  }
+  rising
 }
 
-// Cuts the limits of the link's neighbors to what it can bear. Returns whether that cut anything.
+// Cuts the limits of one link's neighbors to what it can bear. Returns whether that cut anything.
 fn protect(
-  link: Link,
+  links: Map<Text, Link>,
+  position: Size,
   layout: Layout,
   plans: [Plan],
   settings: Settings,
   edit cuts: Peaks,
   edit cut_zones: Set<Size>,
 ) -> Bool {
+  proved require layout.covers(links) and plans.size == layout.zones.size and position < links.size
+  proved require are_justified(cuts, links, layout, plans, settings)
+  claim are_justified(cuts, links, layout, plans, settings)
+  claim every zone in cut_zones { (old cut_zones).has(zone) or zone < layout.zone_count }
+  claim if result {
+    cuts.room() < (old cuts).room()
+  } else {
+    identical(cuts, old cuts)
+      and cut_zones.size == (old cut_zones).size
+      and is_protected(
+        links.value_at(position),
+        layout,
+        plans,
+        limits_after(cuts, layout, settings),
+        settings,
+      )
+  }
+
+  link = links.value_at(position)
   limit = settings.margin - cuts.near(layout, link.group)
   bearable = link.bearable_rise(settings, plans[link.group], limit) else return false
   if bearable >= settings.margin { return false }
 
   cut = settings.margin - bearable
   for zone in layout.zones[link.group] {
+    invariant cut_zones.size == (old cut_zones).size
+      or any each in layout.zones[link.group] { cuts.by_zone[each] < cut }
+    invariant every each in cut_zones { (old cut_zones).has(each) or each < layout.zone_count }
+
     if cuts.by_zone[zone] < cut { cut_zones.add(zone) }
   }
 
-  cuts.note(layout, link.group, cut)
+  has_cut = cuts.note(layout, link.group, cut)
+  proof cut_has_cause(
+    links,
+    links.key_at(position),
+    bearable,
+    layout,
+    plans,
+    limits_after(old cuts, layout, settings),
+    limits_after(cuts, layout, settings),
+    settings,
+  )
+  has_cut
+}
+
+spec fn limits_after(cuts: Peaks, layout: Layout, settings: Settings) -> [Limit] {
+  opaque
+
+  claim result.size == layout.zones.size
+  claim every group, limit in result { limit == max(settings.margin - cuts.at(layout, group), 0) }
+
+  range_list(0, layout.zones.size).map(group => limit_after(cuts.at(layout, group), settings))
+}
+
+spec fn limit_after(cut: Limit, settings: Settings) -> Limit { max(settings.margin - cut, 0) }
+
+spec fn are_justified(
+  cuts: Peaks,
+  links: Map<Text, Link>,
+  layout: Layout,
+  plans: [Plan],
+  settings: Settings,
+) -> Bool {
+  cuts.by_zone.size == layout.zone_count
+    and (every group in 0..layout.zones.size { cuts.at(layout, group) <= settings.margin })
+    and deny_with_cause(links, layout, plans, limits_after(cuts, layout, settings), settings)
+}
+
+// What the link can bear under its group's limit.
+pub spec fn bearable_under(
+  link: Link,
+  plans: [Plan],
+  limits: [Limit],
+  settings: Settings,
+) -> Gain? {
+  opaque
+
+  link.bearable_rise(settings, try plans.get(link.group), try limits.get(link.group))
+}
+
+pub spec fn denied_under(link: Link, plans: [Plan], limits: [Limit], settings: Settings) -> Gain? {
+  opaque
+
+  link.denied_rise(settings.margin, try plans.get(link.group), try limits.get(link.group))
+}
+
+// No neighbor's limit is more than the link can bear.
+pub spec fn is_protected(
+  link: Link,
+  layout: Layout,
+  plans: [Plan],
+  limits: [Limit],
+  settings: Settings,
+) -> Bool {
+  opaque
+
+  if bearable_under(link, plans, limits, settings) is some(bearable) {
+    every group, limit in limits { limit <= bearable or not layout.are_near(group, link.group) }
+  }
+}
+
+// A link is held back only if some other neighbor hasn't enough to spare for its next level.
+pub spec fn deny_with_cause(
+  links: Map<Text, Link>,
+  layout: Layout,
+  plans: [Plan],
+  limits: [Limit],
+  settings: Settings,
+) -> Bool {
+  opaque
+
+  every name, link in links {
+    if denied_under(link, plans, limits, settings) is some(denied) {
+      not link.needs_rescue() and any other, neighbor in links {
+        other != name
+          and layout.are_near(link.group, neighbor.group)
+          and bearable_under(neighbor, plans, limits, settings) is some(bearable)
+          and bearable < denied
+      }
+    }
+  }
+}
+
+// Whatever a cut newly denies is more than the named link can bear, and the link itself loses none
+// of its own rise.
+proof fn cut_has_cause(
+  links: Map<Text, Link>,
+  name: Str,
+  bearable: Gain,
+  layout: Layout,
+  plans: [Plan],
+  high: [Limit],
+  low: [Limit],
+  settings: Settings,
+) {
+  require layout.covers(links), links.has(name)
+  require plans.size == layout.zones.size, high.size == plans.size, low.size == plans.size
+  require deny_with_cause(links, layout, plans, high, settings)
+  require bearable_under(links[name], plans, high, settings) == bearable
+  require every group, limit in high {
+    limit <= settings.margin
+      and low[group]
+        == if layout.are_near(group, links[name].group) { min(limit, bearable) } else { limit }
+  }
+
+  claim deny_with_cause(links, layout, plans, low, settings)
+
+  prove every _, each in links {
+    if bearable_under(each, plans, high, settings) is some(before) {
+      bearable_under(each, plans, low, settings) is some(after) and after <= before
+    }
+  } by {
+    link.lower_limit(each, settings.margin, plans[each.group], low[each.group], high[each.group])
+  }
+
+  prove every other, each in links {
+    if denied_under(each, plans, low, settings) is some(denied) {
+      not each.needs_rescue()
+        and (denied_under(each, plans, high, settings) == denied
+          or (other != name
+            and layout.are_near(each.group, links[name].group)
+            and bearable < denied))
+    }
+  } by {
+    link.lower_limit(each, settings.margin, plans[each.group], low[each.group], high[each.group])
+  }
 }

@@ -280,7 +280,7 @@ pub fn Link.advance(edit self, settings: Settings, plan: Plan) {
 
   @ladder.move_to(rung)
   if @measured is none { @unmeasured_rounds += 1 }
-  @clear_rounds = if plan.has_newcomer { 0 } else { @clear_rounds + 1 }
+  if plan.has_newcomer { @clear_rounds = 0 } else { @clear_rounds += 1 }
   @protection = protection
   @measured = none
 }

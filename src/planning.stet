@@ -58,23 +58,76 @@ pub fn withdrawals(
   is_crowded = layout.any(links, (_, link) => link.is_in_distress(patience))
   has_newcomer = layout.any(links, (_, link) => link.status == :newcomer)
 
-  var leaving = Set<Text>()
+  var leaving = Set<Text>(), stalled = List<Text>()
   for name, link in links {
+    invariant every done in leaving { links.has(done) }
+    invariant every done in stalled { links.has(done) }
+    invariant every done, each in links {
+      leaving.has(done)
+        == (not _rest.has(done) and each.status == :newcomer and is_crowded[each.group])
+    }
+
+    invariant every done, each in links {
+      stalled.has(done)
+        == (not _rest.has(done)
+          and each.has_stalled(patience)
+          and may_go(each, settings, is_calm[each.group], has_newcomer[each.group]))
+    }
+
     if link.status == :newcomer and is_crowded[link.group] { leaving.add(name) }
+    if link.has_stalled(patience)
+        and may_go(link, settings, is_calm[link.group], has_newcomer[link.group]) {
+      stalled.push(name)
+    }
   }
 
   // The newcomers and the established links here are never neighbors, so one ranking does for both.
-  stalled = worst_first(links, link => {
-    link.has_stalled(patience)
-      and if link.status == :newcomer {
-        not link.earns_admission(settings, is_calm[link.group])
-      } else {
-        link.needs_rescue() and not has_newcomer[link.group]
-      }
-  })
+  put_worst_first(edit stalled, links)
+  prove every name in leaving { links.has(name) }
+  prove every name in stalled { links.has(name) }
+  prove every name, link in links {
+    leaving.has(name) == (link.status == :newcomer and is_crowded[link.group])
+  }
+
+  prove every name, link in links {
+    stalled.has(name)
+      == (link.has_stalled(patience)
+        and may_go(link, settings, is_calm[link.group], has_newcomer[link.group]))
+  }
+
+  prove every _, link in links {
+    is_crowded[link.group] == is_near_distress(link.group, links, layout, settings)
+  }
+
+  prove every _, link in links {
+    has_newcomer[link.group] == is_near_newcomer(link.group, links, layout)
+  }
+
+  prove every _, link in links { not (is_crowded[link.group] and is_calm[link.group]) }
+  prove every _, link in links {
+    if link.needs_rescue() and link.has_stalled(patience) and has_newcomer[link.group] {
+      is_near_one_of(leaving, link.group, links, layout)
+    }
+  }
+
+  prove every name, link in links {
+    is_failing = link.needs_rescue()
+      or (link.status == :newcomer and not link.earns_admission(settings, is_calm[link.group]))
+    if is_failing and link.has_stalled(patience) and not stalled.has(name) {
+      link.needs_rescue()
+        and is_near_newcomer(link.group, links, layout)
+        and is_near_one_of(leaving, link.group, links, layout)
+    }
+  }
 
   choose_among(links, layout, stalled, edit leaving)
   leaving
+}
+
+// Whether a link that has stalled is one of those that may have to withdraw.
+fn may_go(link: Link, settings: Settings, is_calm: Bool, has_newcomer: Bool) -> Bool {
+  if link.status == :newcomer { return not link.earns_admission(settings, is_calm) }
+  link.needs_rescue() and not has_newcomer
 }
 
 // Takes the stalled links in turn. Each withdraws unless enough of its stalled neighbors already
@@ -87,13 +140,30 @@ fn choose_among(links: Map<Text, Link>, layout: Layout, stalled: [Text], edit le
   claim every name in stalled { is_near_one_of(leaving, links[name].group, links, layout) }
 
   var all = Tally.new(layout), going = Tally.new(layout)
-  for name in stalled {
+  for at, name in stalled {
+    invariant all.is_for(layout) and going.is_for(layout)
+    invariant all.groups == stalled[..at].map(each => links[each].group)
+    invariant are_groups_of(going.groups, leaving, links)
+
     group = links[name].group
     all.add(layout, group)
     if leaving.has(name) { going.add(layout, group) }
   }
 
-  for name in stalled {
+  for at, name in stalled {
+    invariant all.is_for(layout) and going.is_for(layout)
+    invariant all.groups == stalled.map(each => links[each].group)
+    invariant are_groups_of(going.groups, leaving, links)
+    invariant every each in leaving { (old leaving).has(each) or stalled.has(each) }
+    invariant every each in old leaving { leaving.has(each) }
+    invariant every each in stalled[..at] {
+      leaving.has(each) or not links[each].is_on_last_chance()
+    }
+
+    invariant every each in stalled[..at] {
+      is_near_one_of(leaving, links[each].group, links, layout)
+    }
+
     if leaving.has(name) { continue }
     link = links[name]
 
@@ -108,20 +178,19 @@ fn choose_among(links: Map<Text, Link>, layout: Layout, stalled: [Text], edit le
   }
 }
 
-// Names the links that match, starting with the furthest below its target. In a tie, the last to
-// join comes first.
-fn worst_first(links: Map<Text, Link>, matches: fn(Link) -> Bool) -> List<Text> {
-  claim every name in result { links.has(name) and matches(links[name]) }
-  claim every name, link in links { result.has(name) or not matches(link) }
-
-  var names = List<Text>()
-  for name, link in links {
-    if matches(link) { names.push(name) }
+spec fn are_groups_of(groups: [Size], names: Set<Text>, links: Map<Text, Link>) -> Bool {
+  every group in groups {
+    any name, link in links { names.has(name) and link.group == group }
   }
+}
+
+// Starts with the link that's furthest below its target. In a tie, the last to join comes first.
+fn put_worst_first(edit names: List<Text>, links: Map<Text, Link>) {
+  proved require every name in names { links.has(name) }
+  claim every name: Text { names.has(name) == (old names).has(name) }
 
   names.sort_by(name => links[name].shortfall())
   names.reverse()
-  names
 }
 
 // Returns a plan for each group.
@@ -134,6 +203,18 @@ pub fn plans(
   leaving: Set<Text>,
 ) -> List<Plan> {
   proved require layout.covers(links) and is_calm.size == layout.zones.size
+  claim result.size == layout.zones.size
+  claim every group, plan in result {
+    plan.round == round and plan.is_calm == is_calm[group] and plan.limit <= settings.margin
+  }
+
+  claim count_withdrawals(result, links, layout, leaving)
+  claim aim_rightly(result, links, layout, settings)
+  claim foresee_starts(result, links, layout)
+  claim foresee_newcomers(result, links, layout, leaving, settings)
+  claim foresee_rises(result, links, layout, settings)
+  claim limit_safely(result, links, layout, settings)
+  claim limit_with_cause(result, links, layout, settings)
 
   has_weak_link = layout.any(links, (_, link) => link.is_out_of_power())
   has_start = layout.any(links, (_, link) => link.starts(is_calm[link.group], round))
@@ -162,11 +243,23 @@ pub fn plans(
     links,
     (_, link) => link.rise(settings.margin, drafts[link.group], limit[link.group]),
   )
-  List.filled_by(drafts.size, group => Plan {
+  finished = List.filled_by(drafts.size, group => Plan {
     ..drafts[group],
     limit: limit[group],
     widest_rise: widest[group],
   })
+
+  prove every _, link in links {
+    plan = finished[link.group]
+    link.planned_rise(plan, settings)
+        == link.rise(settings.margin, drafts[link.group], limit[link.group])
+      and link.bearable_rise(settings, plan, plan.limit)
+        == limits.bearable_under(link, drafts, limit, settings)
+      and link.denied_rise(settings.margin, plan, plan.limit)
+        == limits.denied_under(link, drafts, limit, settings)
+  }
+
+  finished
 }
 
 data Turnover { leaving: Size, staying: Size }
@@ -174,11 +267,33 @@ data Turnover { leaving: Size, staying: Size }
 // For each group, how many neighbors withdraw, and if any do, how many stay on the air.
 fn count_turnover(links: Map<Text, Link>, layout: Layout, leaving: Set<Text>) -> List<Turnover> {
   proved require layout.covers(links)
+  claim result.size == layout.zones.size
+  claim every group, each in result {
+    each.leaving == leaving_near(group, links, layout, leaving)
+      and (each.leaving == 0 or each.staying == staying_near(group, links, layout, leaving))
+  }
 
   var going = Tally.new(layout), staying = Tally.new(layout), turnover = List<Turnover>()
   if not leaving.is_empty() {
-    for name, link in links {
-      if leaving.has(name) {
+    for position in 0..links.size {
+      spec done = links.entry_list()[..position]
+
+      invariant going.is_for(layout) and staying.is_for(layout)
+      invariant every group in 0..layout.zones.size {
+        going.groups.count(other => layout.are_near(group, other))
+          == done.count(each => leaving.has(each.key) and layout.are_near(group, each.value.group))
+      }
+
+      invariant every group in 0..layout.zones.size {
+        staying.groups.count(other => layout.are_near(group, other)) == done.count(
+          each => not leaving.has(each.key)
+            and each.value.is_on_air()
+            and layout.are_near(group, each.value.group)
+        )
+      }
+
+      link = links.value_at(position)
+      if leaving.has(links.key_at(position)) {
         going.add(layout, link.group)
       } else if link.is_on_air() {
         staying.add(layout, link.group)
@@ -186,7 +301,27 @@ fn count_turnover(links: Map<Text, Link>, layout: Layout, leaving: Set<Text>) ->
     }
   }
 
+  spec (gone, stayed) = (going.groups, staying.groups)
+  prove every group in 0..layout.zones.size {
+    gone.count(other => layout.are_near(group, other))
+      == leaving_near(group, links, layout, leaving)
+  }
+
+  prove leaving.is_empty() or every group in 0..layout.zones.size {
+    stayed.count(other => layout.are_near(group, other))
+      == staying_near(group, links, layout, leaving)
+  }
+
   for group in 0..layout.zones.size {
+    invariant going.is_for(layout)
+      and staying.is_for(layout)
+      and going.groups == gone
+      and staying.groups == stayed
+    invariant turnover.size == group and every done, each in turnover {
+      each.leaving == leaving_near(done, links, layout, leaving)
+        and (each.leaving == 0 or each.staying == staying_near(done, links, layout, leaving))
+    }
+
     count = going.near(layout, group)
     turnover.push(Turnover {
       leaving: count,
@@ -227,4 +362,170 @@ pub spec fn is_near_one_of(
   layout: Layout,
 ) -> Bool {
   any name, link in links { names.has(name) and layout.are_near(group, link.group) }
+}
+
+spec fn leaving_near(
+  group: Int,
+  links: Map<Text, Link>,
+  layout: Layout,
+  leaving: Set<Text>,
+) -> Int {
+  claim (result > 0) == is_near_one_of(leaving, group, links, layout)
+
+  links.count((name, link) => leaving.has(name) and layout.are_near(group, link.group))
+}
+
+spec fn staying_near(
+  group: Int,
+  links: Map<Text, Link>,
+  layout: Layout,
+  leaving: Set<Text>,
+) -> Int {
+  claim result + leaving_near(group, links, layout, leaving) <= count_near(group, links, layout)
+  claim every name, link in links {
+    result > 0
+      or leaving.has(name)
+      or not link.is_on_air()
+      or not layout.are_near(group, link.group)
+  }
+
+  links.count(
+    (name, link) => not leaving.has(name)
+      and link.is_on_air()
+      and layout.are_near(group, link.group)
+  )
+}
+
+pub spec fn count_near(group: Int, links: Map<Text, Link>, layout: Layout) -> Int {
+  links.count((_, link) => layout.are_near(group, link.group))
+}
+
+// The rest are what's claimed of the plans.
+
+pub spec fn count_withdrawals(
+  plans: [Plan],
+  links: Map<Text, Link>,
+  layout: Layout,
+  leaving: Set<Text>,
+) -> Bool {
+  opaque
+
+  every name, link in links {
+    plans.get(link.group) is some(plan)
+      and (plan.leaving > 0) == is_near_one_of(leaving, link.group, links, layout)
+      and if plan.leaving > 0 and link.is_on_air() and not leaving.has(name) {
+        0 < plan.staying < count_near(link.group, links, layout)
+      }
+  }
+}
+
+pub spec fn aim_rightly(
+  plans: [Plan],
+  links: Map<Text, Link>,
+  layout: Layout,
+  settings: Settings,
+) -> Bool {
+  opaque
+
+  every group, plan in plans {
+    gives_way = plan.leaving == 0 and any _, link in links {
+      link.is_out_of_power() and layout.are_near(group, link.group)
+    }
+
+    plan.aim == if gives_way { 0 } else { settings.margin }
+  }
+}
+
+pub spec fn foresee_starts(plans: [Plan], links: Map<Text, Link>, layout: Layout) -> Bool {
+  opaque
+
+  every group, plan in plans {
+    plan.has_start == any _, link in links {
+      plans.get(link.group) is some(own)
+        and link.starts(own.is_calm, own.round)
+        and layout.are_near(group, link.group)
+    }
+  }
+}
+
+pub spec fn foresee_newcomers(
+  plans: [Plan],
+  links: Map<Text, Link>,
+  layout: Layout,
+  leaving: Set<Text>,
+  settings: Settings,
+) -> Bool {
+  opaque
+
+  every group, plan in plans {
+    plan.has_newcomer == any name, link in links {
+      plans.get(link.group) is some(own)
+        and link.will_be_newcomer(settings, own.is_calm, own.round)
+        and not leaving.has(name)
+        and layout.are_near(group, link.group)
+    }
+  }
+}
+
+// No neighbor rises by more than a plan's widest rise, and some neighbor rises by just that.
+pub spec fn foresee_rises(
+  plans: [Plan],
+  links: Map<Text, Link>,
+  layout: Layout,
+  settings: Settings,
+) -> Bool {
+  opaque
+
+  every group, plan in plans {
+    (every _, link in links {
+      plans.get(link.group) is some(own)
+        and (link.planned_rise(own, settings) <= plan.widest_rise
+          or not layout.are_near(group, link.group))
+    })
+      and (plan.widest_rise == 0 or any _, link in links {
+        plans.get(link.group) is some(own)
+          and link.planned_rise(own, settings) == plan.widest_rise
+          and layout.are_near(group, link.group)
+      })
+  }
+}
+
+pub spec fn limit_safely(
+  plans: [Plan],
+  links: Map<Text, Link>,
+  layout: Layout,
+  settings: Settings,
+) -> Bool {
+  opaque
+
+  every _, link in links {
+    if plans.get(link.group) is some(own)
+        and link.bearable_rise(settings, own, own.limit) is some(bearable) {
+      every group, plan in plans {
+        plan.limit <= bearable or not layout.are_near(group, link.group)
+      }
+    }
+  }
+}
+
+pub spec fn limit_with_cause(
+  plans: [Plan],
+  links: Map<Text, Link>,
+  layout: Layout,
+  settings: Settings,
+) -> Bool {
+  opaque
+
+  every name, link in links {
+    if plans.get(link.group) is some(own)
+        and link.denied_rise(settings.margin, own, own.limit) is some(denied) {
+      not link.needs_rescue() and any other, neighbor in links {
+        other != name
+          and layout.are_near(link.group, neighbor.group)
+          and plans.get(neighbor.group) is some(plan)
+          and neighbor.bearable_rise(settings, plan, plan.limit) is some(bearable)
+          and bearable < denied
+      }
+    }
+  }
 }

@@ -22,6 +22,11 @@ pub spec fn overlap(ours: [Text], theirs: [Text]) -> Bool {
   ours.is_empty() or theirs.is_empty() or any zone in ours { theirs.has(zone) }
 }
 
+pub proof fn overlap_is_mutual(ours: [Text], theirs: [Text]) {
+  about overlap(ours, theirs)
+  claim overlap(ours, theirs) == overlap(theirs, ours) and overlap(ours, ours)
+}
+
 pub spec fn are_neighbors(link: Link, other: Link) -> Bool { overlap(link.zones, other.zones) }
 
 // The link is established, and was just measured below its target.

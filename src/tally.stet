@@ -34,7 +34,15 @@ pub fn Tally.add(edit self, layout: Layout, group: Size) {
   zones = layout.zones[group]
   @groups.push(group)
   if zones.is_empty() { @unzoned += 1 }
-  for zone in zones { @by_zone[zone].push(group) }
+  for at, zone in zones {
+    invariant @by_zone.size == layout.zone_count
+    invariant every each, members in @by_zone {
+      members
+        == if zones[..at].has(each) { (old @by_zone)[each] + [group] } else { (old @by_zone)[each] }
+    }
+
+    @by_zone[zone].push(group)
+  }
 }
 
 pub fn Tally.near(edit self, layout: Layout, group: Size) -> Size {
@@ -45,12 +53,25 @@ pub fn Tally.near(edit self, layout: Layout, group: Size) -> Size {
   zones = layout.zones[group]
   if zones.is_empty() { return @groups.size }
   var count = @unzoned
-  for at in 0..zones.size { count += @count_in_last(layout, zones[..=at]) }
+  for at in 0..zones.size {
+    invariant @is_for(layout) and @groups == old @groups
+    invariant count == count_reached(@groups, zones[..at], layout)
+
+    proof one_more_zone(@groups, zones[..at], zones[at], layout)
+    count += @count_in_last(layout, zones[..=at])
+  }
+
   count
 }
 
 // Counts the links that are in the last of these zones, and in none of the others.
 fn Tally.count_in_last(edit self, layout: Layout, zones: [Size]) -> Size {
+  proved require @is_for(layout)
+    and not zones.is_empty()
+    and every zone in zones { zone < layout.zone_count }
+  claim @is_for(layout) and @groups == old @groups and @unzoned == old @unzoned
+  claim result == count_new(@by_zone[zones[zones.size - 1]], zones[..zones.size - 1], layout)
+
   earlier = zones[..zones.size - 1]
   members = @by_zone[zones[zones.size - 1]]
   if members.size <= few_links {
@@ -69,7 +90,30 @@ pub spec fn Tally.is_for(self, layout: Layout) -> Bool {
   @by_zone.size == layout.zone_count
     and (every group in @groups { group < layout.zones.size })
     and @unzoned == @groups.count(group => layout.has_no_zones(group))
-    and every zone, members in @by_zone {
-      members == @groups.filter(group => layout.is_in_any(group, [zone]))
+    and (every zone, members in @by_zone { members == members_of(zone, @groups, layout) })
+    and every zones, progress in @progress {
+      zones.last() is some(zone)
+        and @by_zone.get(zone) is some(members)
+        and progress.seen <= members.size
+        and progress.count == count_new(members[..progress.seen], zones[..zones.size - 1], layout)
     }
+}
+
+spec fn members_of(zone: Int, groups: [Size], layout: Layout) -> [Size] {
+  groups.filter(group => layout.is_in(group, zone))
+}
+
+spec fn count_new(groups: [Size], earlier: [Size], layout: Layout) -> Int {
+  groups.count(group => not layout.meets(group, earlier))
+}
+
+// How many of the groups are in one of these zones, or have none.
+spec fn count_reached(groups: [Size], zones: [Size], layout: Layout) -> Int {
+  groups.count(group => layout.has_no_zones(group) or layout.meets(group, zones))
+}
+
+proof fn one_more_zone(groups: [Size], earlier: [Size], zone: Size, layout: Layout) {
+  claim count_reached(groups, earlier + [zone], layout)
+    == count_reached(groups, earlier, layout)
+      + count_new(members_of(zone, groups, layout), earlier, layout)
 }
