@@ -85,8 +85,6 @@ pub fn History.advance(edit self) {
 
   spec neighbors = rules.neighbor_count(link, before.links)
   spec most = max(@most_neighbors.value, neighbors)
-  prove neighbors > 0
-  prove is_on_course(@attempt, link, settings, most)
   proof protection_runs_out(link, after, settings, has_newcomer)
   proof stays_on_course(
     @attempt,

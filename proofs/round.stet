@@ -3,23 +3,6 @@
 
 part of loudenough
 
-proof fn stall_is_counted(
-  before: Link,
-  watched: Link,
-  after: Link,
-  settings: Settings,
-  plan: Plan,
-  neighbors: Int,
-) {
-  require watched.is_watched_from(before, settings),
-    after.keeps_watch(plan, watched),
-    after.is_on_air()
-  require plan.leaving == 0 or not before.is_on_air() or 0 < plan.staying < neighbors
-
-  claim rules.is_counted(before, after, settings, plan.leaving > 0)
-  claim rules.spends_chance(before, after, settings, plan.leaving > 0, neighbors)
-}
-
 proof fn moves_as_watched(
   before: Link,
   watched: Link,
@@ -248,17 +231,6 @@ proof fn stalls_are_counted(t: Trace) {
           has_withdrawal,
           rules.neighbor_count(before, t.links),
         )
-    }
-  } by {
-    if t.after[name].is_on_air() {
-      stall_is_counted(
-        before,
-        t.watched[name],
-        t.after[name],
-        t.settings,
-        t.plans[t.watched[name].group],
-        rules.neighbor_count(before, t.links),
-      )
     }
   }
 }

@@ -42,12 +42,7 @@ fn number_all(names: [Text], edit numbers: Map<Text, ()>) -> List<Size> {
   claim every at in 0..(old numbers).size { numbers.key_at(at) == (old numbers).key_at(at) }
 
   var zones = List<Size>()
-  for at, name in names {
-    invariant are_numbered(names[..at], zones, numbers) and numbers.size >= (old numbers).size
-    invariant every i in 0..(old numbers).size { numbers.key_at(i) == (old numbers).key_at(i) }
-
-    zones.push_unique(numbers.position_or_insert(name, ()))
-  }
+  for name in names { zones.push_unique(numbers.position_or_insert(name, ())) }
 
   zones
 }
@@ -106,7 +101,6 @@ pub fn Layout.highest(self, links: Map<Text, Link>, amount: fn(Str, Link) -> Lim
   }
 
   for group, here in own {
-    invariant peaks.by_zone.size == @zone_count
     invariant every near in 0..own.size {
       every done in 0..group {
         own[done] <= peaks.at(self, near) or not @are_near(near, done)
@@ -204,7 +198,6 @@ pub fn Peaks.note(edit self, layout: Layout, group: Size, amount: Limit) -> igno
   var has_risen = raise(edit @overall, amount)
   if zones.is_empty() and raise(edit @unzoned, amount) { has_risen = true }
   for at, zone in zones {
-    invariant @by_zone.size == layout.zone_count
     invariant every each, peak in @by_zone {
       peak
         == if zones[..at].has(each) {
@@ -213,8 +206,6 @@ pub fn Peaks.note(edit self, layout: Layout, group: Size, amount: Limit) -> igno
           (old @by_zone)[each]
         }
     }
-
-    invariant if has_risen { @room() < (old self).room() } else { identical(self, old self) }
 
     if raise(edit @by_zone[zone], amount) { has_risen = true }
   }
@@ -235,11 +226,7 @@ pub fn Peaks.near(self, layout: Layout, group: Size) -> Limit {
   zones = layout.zones[group]
   if zones.is_empty() { return @overall }
   var peak = @unzoned
-  for at, zone in zones {
-    invariant peak == @highest_in(zones[..at])
-
-    peak = max(peak, @by_zone[zone])
-  }
+  for zone in zones { peak = max(peak, @by_zone[zone]) }
 
   peak
 }

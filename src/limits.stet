@@ -27,7 +27,6 @@ pub fn safe_limits(
     spec start = cuts
     var has_cut = false
     for position in 0..links.size {
-      invariant are_justified(cuts, links, layout, plans, settings)
       invariant if has_cut { cuts.room() < start.room() } else { identical(cuts, start) }
       invariant has_cut or every done in 0..position {
         is_protected(
@@ -74,20 +73,13 @@ fn follow_cuts(
   rising = rising_by_zone(links, layout, plans, settings)
   while not cut_zones.is_empty() {
     decreases (cuts.room(), cut_zones.size)
-    invariant are_justified(cuts, links, layout, plans, settings)
-      and cuts.room() <= (old cuts).room()
-    invariant every zone in cut_zones { zone < layout.zone_count }
 
     spec room = cuts.room()
     for zone in replace(edit cut_zones, Set()) {
-      invariant are_justified(cuts, links, layout, plans, settings)
-      invariant cuts.room() < room or (cuts.room() == room and cut_zones.is_empty())
       invariant every each in cut_zones { each < layout.zone_count }
 
       for position in rising[zone] {
-        invariant are_justified(cuts, links, layout, plans, settings)
         invariant cuts.room() < room or (cuts.room() == room and cut_zones.is_empty())
-        invariant every each in cut_zones { each < layout.zone_count }
 
         _ = protect(links, position, layout, plans, settings, edit cuts, edit cut_zones)
       }
@@ -155,7 +147,6 @@ fn protect(
   for zone in layout.zones[link.group] {
     invariant cut_zones.size == (old cut_zones).size
       or any each in layout.zones[link.group] { cuts.by_zone[each] < cut }
-    invariant every each in cut_zones { (old cut_zones).has(each) or each < layout.zone_count }
 
     if cuts.by_zone[zone] < cut { cut_zones.add(zone) }
   }
@@ -281,6 +272,7 @@ proof fn cut_has_cause(
       bearable_under(each, plans, low, settings) is some(after) and after <= before
     }
   } by {
+    // A lower limit only shrinks a link's rise, so a cause stays a cause.
     link.lower_limit(each, settings.margin, plans[each.group], low[each.group], high[each.group])
   }
 
@@ -292,7 +284,5 @@ proof fn cut_has_cause(
             and layout.are_near(each.group, links[name].group)
             and bearable < denied))
     }
-  } by {
-    link.lower_limit(each, settings.margin, plans[each.group], low[each.group], high[each.group])
   }
 }

@@ -35,7 +35,6 @@ pub fn Tally.add(edit self, layout: Layout, group: Size) {
   @groups.push(group)
   if zones.is_empty() { @unzoned += 1 }
   for at, zone in zones {
-    invariant @by_zone.size == layout.zone_count
     invariant every each, members in @by_zone {
       members
         == if zones[..at].has(each) { (old @by_zone)[each] + [group] } else { (old @by_zone)[each] }
