@@ -73,6 +73,7 @@ fn Tally.count_in_last(edit self, layout: Layout, zones: [Size]) -> Size {
 
   earlier = zones[..zones.size - 1]
   members = @by_zone[zones[zones.size - 1]]
+  if earlier.is_empty() { return members.size }
   if members.size <= few_links {
     return members.count(group => not layout.is_in_any(group, earlier))
   }
