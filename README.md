@@ -3,7 +3,7 @@
 Adjusts the power of transmitters that interfere with one another until each just meets its quality target, easing newcomers in and withdrawing those that can't fit. You report each link's measured ratio of signal to interference, and it returns power levels, admissions and timed withdrawals. It needs to know nothing about the paths between the links, reads no clock, and does no input or output.
 
 ## Using it
-Add the package with `stet add PATH/TO/THIS/FOLDER radio/loudenough`, and make one controller for the links that share a space.
+Add the package with `stet add PATH/TO/THIS/FOLDER radio/loudenough`, and make one controller for all the links that can hear each other, directly or by way of others.
 
 ```stet
 import radio/loudenough { Controller, Settings }
@@ -29,7 +29,7 @@ The beacon climbs from -12 to -3 dBm, is admitted, and stays there. demo/main.st
 
 | Call | What it does |
 |-|-|
-| `join(name, levels, target)` | Adds a link, which stays silent until a round gives it a power. No two neighboring levels may be further apart than the margin. |
+| `join(name, levels, target, zones)` | Adds a link, which stays silent until a round gives it a power. No two adjacent levels may be further apart than the margin. `zones` may be left out. |
 | `advance()` | Decides the next round, and returns its `number`, `powers`, `admitted` and `withdrawn`. |
 | `report(name, round, ratio)` | Records a measurement. It's *fresh* only if it was taken at the latest round's powers, so make rounds long enough to measure. Returns false if it's late or the link is silent. |
 | `status(name)` | Returns `:waiting`, `:newcomer`, `:established` or `:withdrawn(retry_round)`. |
@@ -37,14 +37,37 @@ The beacon climbs from -12 to -3 dBm, is admitted, and stays there. demo/main.st
 
 Powers and ratios are `Decibels`, with two decimal places. `from_float` converts a float in decibels, and `from_ratio` a plain ratio, or a power in milliwatts. Time is counted in rounds.
 
+## Zones
+Without zones, every link is taken to hear every other, so one weak link can hold back a whole site. A link may join with a list of *zones*, which are names such as rooms or channels, and keeps them until it leaves. Names match exactly, and order and repeats don't matter.
+
+Two links are *neighbors* if they share a zone, or if either has none. Each link is its own neighbor, and a neighbor's neighbor needn't be one. Every rule below looks only at a link's neighbors.
+
+For rooms that hear only the rooms next to them, **make a zone for each wall between two rooms,** and put the links of both rooms in it. Here the office, the hall and the lab are in a row:
+
+```stet
+control.join("printer", levels, 10, zones: ["office/hall"])             // in the office
+control.join("door", levels, 10, zones: ["office/hall", "hall/lab"])    // in the hall
+control.join("scale", levels, 10, zones: ["hall/lab"])                  // in the lab
+control.join("mower", levels, 10, zones: ["shed"])                      // far from them all
+```
+The door is a neighbor of the printer and the scale, which aren't neighbors of each other. Don't list a link's own room and the rooms beside it, since the printer and the scale would then share the hall. A room with nothing next to it needs a zone of its own, since a link with none is everyone's neighbor.
+
+Zones have two limits:
+- **Links that do interfere but share no zone aren't protected from each other.** Either can take the other below its target, and an established one can be withdrawn while the newcomer that drowned it stays. If in doubt, have them share a zone.
+- **A newcomer can still disturb a link beyond its neighbors, by way of a neighbor's rescue.** A start in the office can take the door below its target, and the door's rescue then rises whatever the scale can bear. The office's newcomer isn't sent away for the scale's sake, and doesn't keep the scale from being withdrawn.
+
 ## How it decides
-- **An established link** is scaled toward the lowest level that gives it its target plus the margin, by at most the margin in a round, unless the links give way.
+- **An established link** is scaled toward the lowest level that gives it its target plus the margin, by at most the margin in a round, unless it gives way.
 - **A newcomer** starts at its lowest level and rises one level a round, until it has its target and margin and is admitted.
-- **Rises are limited** to what every established link could bear in the worst case. So a link at its highest level with less than a step to spare holds back every newcomer, however distant. So can two links with unlike steps, if neither can bear the other's.
-- **An established link is *at risk*** if it was last measured below its target, or may have fallen below it since, as long as it keeps its protection. Newcomers then don't start, rise or get admitted, and established links gain margin no faster than it rises itself. A link that's measured below its target is *rescued*: it alone rises whatever the others can bear.
-- **A link that goes quiet loses its protection** after `patience` unmeasured rounds in a row, and no longer holds the others back. If it's at risk, a newcomer may be drowning it. So the newcomers all withdraw at that point, and it stays protected until it has gone unmeasured for `patience` rounds in a row with no newcomer on the air. A dead receiver thus holds newcomers back for at most twice `patience` rounds.
-- **The links *give way*** in a round in which an established link was just measured below its target at its highest level, and no link withdraws. Established links then aim for their bare targets. One that meets its target drops as far as it can spare, allowing for the round's widest rise. A rescue stops at the first level that gives the bare target. Both move by at most the margin, and an unmeasured link keeps its power.
-- **When newcomers stall,** the worse half of them withdraw. When an established link stalls, all the newcomers do. Only when there are none does an established link withdraw, the furthest below its target first. A link that makes no progress waits only so long for others to go first, and then goes however well it ranks. A withdrawn link comes back by itself as a newcomer.
+- **Rises are limited** to what every protected neighbor could bear in the worst case. That counts the rise that the neighbor really makes, which its own neighbors may limit. So a link at its highest level with less than a step to spare holds back every newcomer among its neighbors, however distant. So can two links with unlike steps, if neither can bear the other's.
+- **An established link is *at risk*** if it was last measured below its target, or may have fallen below it since, as long as it keeps its protection. Of its neighbors, newcomers then don't start, rise or get admitted, and established links gain margin no faster than it rises itself. A link that's measured below its target is *rescued*: it alone rises whatever the others can bear.
+- **A link that goes quiet loses its protection** after `patience` unmeasured rounds in a row, and no longer holds the others back. If it's at risk, a newcomer may be drowning it. So the newcomers among its neighbors all withdraw at that point, and it stays protected until it has gone unmeasured for `patience` rounds in a row with no neighbor on the air as a newcomer. A dead receiver thus holds newcomers back for at most twice `patience` rounds.
+- **A link *gives way*** in a round in which an established neighbor was just measured below its target at its highest level, and none of its own neighbors withdraws. It then aims for its bare target. One that meets its target drops as far as it can spare, allowing for the widest rise among its neighbors. A rescue stops at the first level that gives the bare target. Both move by at most the margin, and an unmeasured link keeps its power.
+- **Withdrawals** are decided in three steps. In the last two, stalled links are taken in turn, the furthest below its target first.
+  1. An established link that needs room, as when it stalls, sends away the newcomers among its neighbors.
+  2. Each other stalled newcomer withdraws, unless at least half of the stalled newcomers among its neighbors already do. Those that are being admitted are left out.
+  3. Each stalled established link that was just measured below its target, and has no newcomer as a neighbor, withdraws unless a neighbor already does.
+- **A withdrawal** stops its neighbors from rising in that round, and gives them their patience again. A link that makes no progress waits only so long for its neighbors to go first, and then goes however well it ranks. A withdrawn link comes back by itself as a newcomer.
 
 | Setting | Default | Meaning |
 |-|-|-|
@@ -56,46 +79,48 @@ Powers and ratios are `Decibels`, with two decimal places. `from_float` converts
 
 Nothing can predict what a link's lowest level will do to the others, so a start can take an established link below its target until it's rescued or the newcomer withdraws. Give links as low a lowest level as you can. If a receiver hears nothing, report `from_ratio(0.0)`, since a link that stays unmeasured loses its protection.
 
-Giving way has a price and a limit. While the saved link has little to spare, the others may go without their margins, since it can't bear their rises. And a link that stalls can still be withdrawn when some choice of powers would have served everyone, since stalls are counted as usual, and each link gives up only what its own measurement shows that it can spare.
+Giving way has a price and a limit. While the saved link has little to spare, its neighbors may go without their margins, since it can't bear their rises. And a link that stalls can still be withdrawn when some choice of powers would have served everyone, since stalls are counted as usual, and each link gives up only what its own measurement shows that it can spare.
 
-A round takes about 0.1 ms for 1,000 links, and 40 ms for 100,000. Each `leave` also looks at every link, and takes about 1 ms among 100,000.
+With no zones, or all links in one, a round takes about 0.1 ms for 1,000 links, and up to 50 ms for 100,000. Among 100,000 links that are each in up to four zones of about a dozen, it takes 0.04 to 0.4 s, and about half a second if they all stall at once. The slowest that was tried took 3 s, with zones scattered at random, steps of under 0.1 dB and little to spare anywhere. The work also grows with the square of a link's number of zones, so give one that hears everything none. Each `leave` looks at every link, and takes about 2 ms among 100,000.
 
 ## What's proved
-These hold for any levels, settings and measurements. Most are claims on `advance`, in the terms of src/rules.stet, and those about many rounds are in proved.stet.
+These hold for any levels, zones, settings and measurements. Most are claims on `advance`, in the terms of src/rules.stet, and those about many rounds are in proved.stet.
 
 **Powers**
 - A link's power is always one of the levels that it joined with, or it's silent.
 - A newcomer starts at its lowest level, and rises by at most one level in a round.
 - A link on the air with no fresh measurement keeps its power or falls silent. A late measurement changes nothing, and none is fresh for two rounds.
-- A link that stays on the air moves by at most the margin, and only toward its *aim*. That's its bare target in just the rounds in which the links give way, and otherwise its target and margin. Going by its measurement, it never rises past the first level that gives its aim, or drops to one that doesn't. Nobody rises in a round that has a withdrawal.
-- In any other round, an established link that's measured below its target rises as far as those limits allow. So does any other measured link, unless some other link can't bear that much, or it's a newcomer and a link is at risk.
-- An established link drops as far as those limits allow, unless some link's rise in that round could use up the power.
-- Going by its measurement, a link that drops still meets its target, even if all of its interference comes from the link that rises most.
+- A link that stays on the air moves by at most the margin, and only toward its *aim*. That's its bare target in just the rounds in which it gives way, and otherwise its target and margin. Going by its measurement, it never rises past the first level that gives its aim, or drops to one that doesn't. It doesn't rise in a round in which a neighbor withdraws.
+- In any other round, an established link that's measured below its target rises as far as those limits allow. So does any other measured link, unless some other neighbor can't bear that much, or it's a newcomer and a neighbor is at risk.
+- An established link drops as far as those limits allow, unless some neighbor's rise in that round could use up the power.
+- Going by its measurement, a link that drops still meets its target, even if all of its interference comes from the neighbor that rises most.
 
 **Protection**
-- Of the links on the air, only one that's being rescued rises by more than a protected link can bear. A newcomer never rises during a rescue. A link is *protected* if it's established, and hasn't lost its protection by going unmeasured. It can *bear* what it has to spare plus its own change. What it has to spare allows for every change of power since it was measured, and is nothing if it's at risk.
-- A link comes to be at risk only if it's measured below its target, or another link starts, or rises by more than it has to spare.
-- A link loses its protection exactly when it has gone unmeasured for `patience` rounds in a row, which for a link at risk also have to be free of newcomers. Whatever the others do, it has lost it after twice `patience` unmeasured rounds.
+- Of the links on the air, only one that's being rescued rises by more than a protected neighbor can bear. A newcomer never rises during a neighbor's rescue. A link is *protected* if it's established, and hasn't lost its protection by going unmeasured. It can *bear* what it has to spare plus its own change. What it has to spare allows for every neighbor's change of power since it was measured, and is nothing if it's at risk.
+- A link comes to be at risk only if it's measured below its target, or a neighbor starts, or rises by more than it has to spare.
+- A link loses its protection exactly when it has gone unmeasured for `patience` rounds in a row, which for a link at risk also have to be free of newcomers among its neighbors. Whatever the others do, it has lost it after twice `patience` unmeasured rounds.
 
 **Admission**
-- `join` refuses just a name that's in use, an empty list of levels, and a gap that's wider than the margin. The link starts in the first round in which no link is at risk.
-- A newcomer is admitted only on a fresh measurement that meets its target, and with `must_have_margin` its margin too. If no link is at risk, it always is when it has its margin, or when it's at its highest level and the bare target is allowed.
+- `join` refuses just a name that's in use, an empty list of levels, and a gap that's wider than the margin. The link has just the zones that it was given, and starts in the first round in which no neighbor is at risk.
+- A newcomer is admitted only on a fresh measurement that meets its target, and with `must_have_margin` its margin too. If no neighbor is at risk, it always is when it has its margin, or when it's at its highest level and the bare target is allowed.
 
 **Withdrawal**
-- An established link is withdrawn only if it was just measured below its target, it has stalled, and no newcomer is on the air.
-- A newcomer is withdrawn only if it has stalled, or an established link needs room, and in that case they all are. A link *needs room* if it's measured below its target and has stalled or is at its highest level, or if it's at risk and has gone unmeasured for `patience` rounds.
+- An established link is withdrawn only if it was just measured below its target, it has stalled, and no neighbor is on the air as a newcomer.
+- A newcomer is withdrawn only if it has stalled, or an established neighbor needs room, and in that case it always is. A link *needs room* if it's measured below its target and has stalled or is at its highest level, or if it's at risk and has gone unmeasured for `patience` rounds.
 - A stall takes `patience` rounds without progress. *Progress* is a link's first measurement since it began trying, a gain of `least_progress` over its last progress, or a fade of more than the margin in a link that has risen since.
-- No link keeps trying for ever, whatever the others do. If the controller never has more than n links, then within n × `patience` rounds a link makes progress, is admitted or is withdrawn, or if it's established, meets its target. For an established link that leaves out the rounds in which it's unmeasured, and those in which the newcomers all withdraw. Progress can't go on for ever either, though the proved limit on that is too large to plan by.
+- No link keeps trying for ever, whatever the others do. If a link never has more than n neighbors, counting itself, then within n × `patience` rounds it makes progress, is admitted or is withdrawn, or if it's established, meets its target. For an established link that leaves out the rounds in which it's unmeasured, and those in which the newcomers among its neighbors all withdraw. Progress can't go on for ever either, though the proved limit on that is too large to plan by.
 - A round lists exactly the links that it admits and those that it silences, each once, and `was_established` is right.
-- A rest lasts between half and all of its limit, which grows as the table above says and starts over on admission. The link stays silent until its retry round, and is back in the first round from then on in which no link is at risk.
+- A rest lasts between half and all of its limit, which grows as the table above says and starts over on admission. The link stays silent until its retry round, and is back in the first round from then on in which no neighbor is at risk.
 
 ## What's only tested
 - That links end up where they should, since the proofs know nothing of how powers turn into ratios. In simulated rooms of up to five links with steady paths, links that all fit with their margins are all admitted, and settle on exactly the lowest powers that a separate search finds. That isn't a guarantee: links with unlike steps can get stuck short of their margins, and keep out one that fits.
 - That the limit on rises keeps true ratios at their targets, in simulated rooms with lost reports, fades and links that run out of power. It assumes that paths hold still between a measurement and the next.
+- That a zone for each wall protects links and lets more of them in, in a simulated row of eight rooms.
+- That links that no chain of neighbors connects get the answers that separate controllers would give, apart from the lengths of rests, and that links that are all neighbors get the answers that they would with no zones. These are checked on generated histories.
 - That giving way saves a link. In simulated rooms of up to six links, one with a single level rides out fades that its neighbors' margins can make up for.
-- That links with little to spare rise together when each can keep up with the others, and that an unmeasured link isn't taken to have less to spare than it does.
+- That links with little to spare rise together when each can keep up with the others, and that an unmeasured link isn't taken to have less to spare than it does. Every power is checked against a plain model, on generated histories with zones.
 - Which of the stalled links go first, and that none has its last chance too soon. These are checked against a plain model, on generated histories.
 - That a newcomer that stalls at its bare target, below its highest level, is admitted and not withdrawn.
 - That the lengths of rests differ from link to link, which failure a refused call gives, and the conversions from floats.
 
-The proofs take some of the standard library's claims on trust, and don't cover time or memory. It hasn't been tried on real radios.
+The proofs take some of the standard library's claims on trust, and don't cover time or memory. test/large.stet runs sites of 100,000 links, and prints their times. It hasn't been tried on real radios.

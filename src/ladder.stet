@@ -3,7 +3,7 @@
 import ./decibels { Decibels, Gain, Rise }
 import ./rules
 
-// `step_too_wide` holds the neighboring levels that are further apart than the margin.
+// `step_too_wide` holds the adjacent levels that are further apart than the margin.
 pub type BadLevels = no_levels | step_too_wide(Decibels, Decibels)
 
 BadLevels is Shown {

@@ -1,8 +1,8 @@
 // One link's state, and how it moves in a round.
 //
-// Protection rests on one fact. If no transmitter rises by more than some limit, then nobody's
-// interference does, whatever the paths between them. So a link's ratio changes by at least its own
-// change of power, less that limit.
+// Protection rests on one fact. If none of a link's neighbors rises by more than some limit, then
+// nor does its interference, whatever the paths between them. So its ratio changes by at least its
+// own change of power, less that limit.
 
 import random { Rng }
 import ./decibels { Decibels, Gain, Rise }
@@ -57,7 +57,7 @@ pub type Link {
   pub readonly ladder: Ladder,
   pub readonly target: Decibels,
 
-  // The names of its zones, in order, and the number of its group in the latest round's layout.
+  // The names of its zones, in order, and the number of its group while a round is being decided.
   pub readonly zones: List<Text>,
   pub readonly group: Size = 0,
   pub readonly status: Status = :waiting,

@@ -154,3 +154,11 @@ test "a link keeps its zones when it's withdrawn, and can join with others once 
   _ = step(edit control, [("pinned", 10)])
   expect step(edit control, [("pinned", 10), ("new", 0)]).powers["new"] == 0
 }
+
+test "a newcomer can disturb a link beyond its neighbors by way of a neighbor's rescue" {
+  var control = with_pinned_link_and([("door", ["x", "y"])])
+  control.join("new", [0], 10, ["y"])
+  expect step(edit control, [("pinned", 10), ("door", 13)]).powers["new"] == 0
+  expect step(edit control, [("pinned", 10), ("door", 9), ("new", 13)]).powers["door"] == 3
+  expect step(edit control, [("pinned", 7), ("door", 12), ("new", 13)]).admitted == ["new"]
+}
