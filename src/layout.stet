@@ -72,32 +72,38 @@ fn put_largest_first(edit groups: List<List<Size>>, zone_count: Size) {
   for edit zones in groups { zones.sort_by(zone => (-sizes[zone], zone)) }
 }
 
-// For each group, the highest amount among its neighbors.
-pub fn Layout.highest(self, links: Map<Text, Link>, amount: fn(Str, Link) -> Limit) -> List<Limit> {
-  proved require @covers(links)
+// For each group, the highest amount among its neighbors, given each link's in the links' order.
+//
+// This and `any` take a list because an index in a closure would have to be proved in here, without
+// what the caller knows, and `stet add` would reject it.
+pub fn Layout.highest(self, links: Map<Text, Link>, amounts: [Limit]) -> List<Limit> {
+  proved require @covers(links) and amounts.size == links.size
   claim result.size == @zones.size
   claim every group, highest in result {
-    every name, link in links {
-      amount(name, link) <= highest or not @are_near(group, link.group)
+    every at, amount in amounts {
+      amount <= highest or not @are_near(group, links.value_at(at).group)
     }
   }
 
   claim every group, highest in result {
-    highest == 0 or any name, link in links {
-      amount(name, link) == highest and @are_near(group, link.group)
+    highest == 0 or any at, amount in amounts {
+      amount == highest and @are_near(group, links.value_at(at).group)
     }
   }
 
   var own = List<Limit>.filled(@zones.size, 0), peaks = Peaks.new(self)
-  for name, link in links {
+  for at, amount in amounts {
     invariant own.size == @zones.size
-    invariant every done, each in links { _rest.has(done) or amount(done, each) <= own[each.group] }
+    invariant every done in 0..at { amounts[done] <= own[links.value_at(done).group] }
     invariant every group, most in own {
-      most == 0 or any done, each in links { each.group == group and amount(done, each) == most }
+      most == 0 or any done in 0..at {
+        links.value_at(done).group == group and amounts[done] == most
+      }
     }
 
-    here = amount(name, link)
-    if here > 0 { own[link.group] = max(own[link.group], here) }
+    if amount == 0 { continue }
+    group = links.value_at(at).group
+    own[group] = max(own[group], amount)
   }
 
   for group, here in own {
@@ -118,15 +124,15 @@ pub fn Layout.highest(self, links: Map<Text, Link>, amount: fn(Str, Link) -> Lim
   List.filled_by(@zones.size, group => peaks.near(self, group))
 }
 
-// For each group, whether any of its neighbors matches.
-pub fn Layout.any(self, links: Map<Text, Link>, matches: fn(Str, Link) -> Bool) -> List<Bool> {
-  proved require @covers(links)
+// For each group, whether any of its neighbors matches, given which links do in their order.
+pub fn Layout.any(self, links: Map<Text, Link>, matches: [Bool]) -> List<Bool> {
+  proved require @covers(links) and matches.size == links.size
   claim result.size == @zones.size
   claim every group, found in result {
-    found == any name, link in links { matches(name, link) and @are_near(group, link.group) }
+    found == any at, is_match in matches { is_match and @are_near(group, links.value_at(at).group) }
   }
 
-  @highest(links, (name, link) => if matches(name, link) { 1 } else { 0 }).map(most => most > 0)
+  @highest(links, matches.map(is_match => if is_match { 1 } else { 0 })).map(most => most > 0)
 }
 
 pub spec fn Layout.covers(self, links: Map<Text, Link>) -> Bool {

@@ -12,7 +12,8 @@ pub fn calm_groups(links: Map<Text, Link>, layout: Layout) -> List<Bool> {
   claim result.size == layout.zones.size
   claim every group, is_calm in result { is_calm == not is_near_risk(group, links, layout) }
 
-  layout.any(links, (_, link) => link.protection == :at_risk).map(has_risk => not has_risk)
+  layout.any(links, links.map((_, link) => link.protection == :at_risk))
+    .map(has_risk => not has_risk)
 }
 
 // Returns the names of the links that have to withdraw.
@@ -55,8 +56,8 @@ pub fn withdrawals(
   }
 
   patience = settings.patience
-  is_crowded = layout.any(links, (_, link) => link.is_in_distress(patience))
-  has_newcomer = layout.any(links, (_, link) => link.status == :newcomer)
+  is_crowded = layout.any(links, links.map((_, link) => link.is_in_distress(patience)))
+  has_newcomer = layout.any(links, links.map((_, link) => link.status == :newcomer))
 
   var leaving = Set<Text>(), stalled = List<Text>()
   for name, link in links {
@@ -216,11 +217,11 @@ pub fn plans(
   claim limit_safely(result, links, layout, settings)
   claim limit_with_cause(result, links, layout, settings)
 
-  has_weak_link = layout.any(links, (_, link) => link.is_out_of_power())
-  has_start = layout.any(links, (_, link) => link.starts(is_calm[link.group], round))
-  has_newcomer = layout.any(links, (name, link) => {
+  has_weak_link = layout.any(links, links.map((_, link) => link.is_out_of_power()))
+  has_start = layout.any(links, links.map((_, link) => link.starts(is_calm[link.group], round)))
+  has_newcomer = layout.any(links, links.map((name, link) => {
     link.will_be_newcomer(settings, is_calm[link.group], round) and not leaving.has(name)
-  })
+  }))
 
   turnover = count_turnover(links, layout, leaving)
 
@@ -241,7 +242,7 @@ pub fn plans(
   limit = limits.safe_limits(links, layout, drafts, settings)
   widest = layout.highest(
     links,
-    (_, link) => link.rise(settings.margin, drafts[link.group], limit[link.group]),
+    links.map((_, link) => link.rise(settings.margin, drafts[link.group], limit[link.group])),
   )
   finished = List.filled_by(drafts.size, group => Plan {
     ..drafts[group],
