@@ -162,3 +162,18 @@ test "a newcomer can disturb a link beyond its neighbors by way of a neighbor's 
   expect step(edit control, [("pinned", 10), ("door", 9), ("new", 13)]).powers["door"] == 3
   expect step(edit control, [("pinned", 7), ("door", 12), ("new", 13)]).admitted == ["new"]
 }
+
+test "the links in README.md's zones climb together, and are all admitted on their 11th report" {
+  var control = Controller.new(Settings { margin: 3 })
+  levels = whole_levels(0, 30)
+  control.join("printer", levels, 10, zones: ["office/hall"])
+  control.join("door", levels, 10, zones: ["office/hall", "hall/lab"])
+  control.join("scale", levels, 10, zones: ["hall/lab"])
+  control.join("mower", levels, 10, zones: ["shed"])
+  names = control.advance().powers.keys()
+  for power in 0..=10 {
+    round = step(edit control, names.map(name => (name[..], Decibels(power + 3))))
+    expect round.powers.all((_, level) => level == Decibels(min(power + 1, 10)))
+    expect round.admitted == if power == 10 { ["printer", "door", "scale", "mower"] } else { [] }
+  }
+}
