@@ -19,6 +19,8 @@ Two links are *neighbors* if they share a zone, or if either has none. Each link
 11. Only a rescue rises by more than a protected neighbor can bear. What a neighbor can bear counts the rise that it really makes.
 12. Links that no chain of neighbors ever connects never affect each other. Each group gets the answers that a controller of its own would give, apart from the drawn lengths of rests.
 13. If all links are neighbors, every answer is what it would be with no zones.
+14. A clean copy of the package can be added to a project as README.md says, with no error and no step beforehand.
+15. The package never stops a program, except where it says so explicitly.
 
 ## Other rules that a user would notice
 - Zones' names match exactly, and their order and repeats don't matter. Any text is a name, even an empty one. A link keeps its zones until it leaves.

@@ -122,5 +122,6 @@ These hold for any levels, zones, settings and measurements. Most are claims on 
 - Which of the stalled links go first, and that none has its last chance too soon. These are checked against a plain model, on generated histories.
 - That a newcomer that stalls at its bare target, below its highest level, is admitted and not withdrawn.
 - That the lengths of rests differ from link to link, which failure a refused call gives, and the conversions from floats.
+- That the package can be added to a project with no error. test/add.sh adds it to an empty one. slow/install.sh also upgrades to it, proves it and runs the first example above, starting with nothing proved. That takes about five minutes, so run it by hand after a change to the code or its proofs.
 
 The proofs take some of the standard library's claims on trust, and don't cover time or memory. test/large.stet runs sites of 100,000 links, and prints their times. It hasn't been tried on real radios.
