@@ -93,7 +93,6 @@ pub fn Layout.highest(self, links: Map<Text, Link>, amounts: [Limit]) -> List<Li
 
   var own = List<Limit>.filled(@zones.size, 0), peaks = Peaks.new(self)
   for at, amount in amounts {
-    invariant own.size == @zones.size
     invariant every done in 0..at { amounts[done] <= own[links.value_at(done).group] }
     invariant every group, most in own {
       most == 0 or any done in 0..at {

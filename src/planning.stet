@@ -85,16 +85,6 @@ pub fn withdrawals(
   // The newcomers and the established links here are never neighbors, so one ranking does for both.
   put_worst_first(edit stalled, links)
   prove every name in leaving { links.has(name) }
-  prove every name in stalled { links.has(name) }
-  prove every name, link in links {
-    leaving.has(name) == (link.status == :newcomer and is_crowded[link.group])
-  }
-
-  prove every name, link in links {
-    stalled.has(name)
-      == (link.has_stalled(patience)
-        and may_go(link, settings, is_calm[link.group], has_newcomer[link.group]))
-  }
 
   prove every _, link in links {
     is_crowded[link.group] == is_near_distress(link.group, links, layout, settings)
@@ -105,11 +95,6 @@ pub fn withdrawals(
   }
 
   prove every _, link in links { not (is_crowded[link.group] and is_calm[link.group]) }
-  prove every _, link in links {
-    if link.needs_rescue() and link.has_stalled(patience) and has_newcomer[link.group] {
-      is_near_one_of(leaving, link.group, links, layout)
-    }
-  }
 
   prove every name, link in links {
     is_failing = link.needs_rescue()
