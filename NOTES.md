@@ -1,19 +1,21 @@
 # Notes
 
 ## Open questions about the spec
-None.
+**May a change of levels raise a link's power when rules 3, 5 and 11 forbid it?** The ticket puts a displaced link on its nearest new level, however far. That level may be higher, and the link may be unmeasured (rule 3, which is also in SPEC.md), or a protected neighbor may be unable to bear the rise (rules 5 and 11). The ticket names none of those rules, and none of its cases moves a displaced link up, so they're kept. In just those rounds the link takes the nearest level below its power. If it has none, it pauses for a round, and then starts at its lowest level. The price is a lower power or a silent round, and that start can still hurt a neighbor, as any start can.
 
 ## Rules that must always hold
 Two links are *neighbors* if they share a zone, or if either has none. Each link is its own neighbor, and a neighbor's neighbor needn't be one. Links that aren't neighbors are taken not to hear each other.
 
-1. A link is never told to use a power that isn't one of its permitted levels. A withdrawn link is silent, and has no power at all.
-2. A newcomer starts at its lowest level, and rises by at most one level in a round.
+A link is *displaced* if it's on the air at a power that isn't among the levels that it has just been given. A link that *pauses* is silent for one round, and then starts at its lowest level. That isn't a withdrawal: it keeps its status, and the rules that look at its neighbors or count rounds take it to be on the air and unmeasured.
+
+1. A link is never told to use a power that isn't one of its permitted levels, which are the last list that was accepted for it. A withdrawn link is silent, and has no power at all.
+2. A newcomer starts at its lowest level, and rises by at most one level in a round. If it's displaced, that's the first new level above its power.
 3. A link with no fresh measurement never raises its power. A silent link can't be measured, so it comes on unmeasured at its lowest level.
 4. No established link is withdrawn while a neighbor is on the air as a newcomer.
-5. Of all its neighbors' changes of power, only a start or a rescue takes an established link below its target, or further below, as long as that link is being measured. Easing a newcomer up never does, and nor does gaining margin.
+5. Of all its neighbors' changes of power, only a start or a rescue takes an established link below its target, or further below, as long as that link is being measured. Easing a newcomer up never does, and nor does gaining margin. Its own drop when it's displaced may.
 6. A newcomer is admitted only if it meets its target, and always if it has its margin too and no neighbor is at risk. An established link that meets its target is never withdrawn.
-7. A link that can't fit doesn't keep trying for ever, whatever happens elsewhere. It's withdrawn for a stated time, and stays silent until then. Where this disagrees with rule 4, rule 4 wins.
-8. A link *gives way* in any round in which an established neighbor was just measured below its target at its highest level, and none of the link's own neighbors withdraws. If it's established and measured, it then moves toward its bare target, as far as it may.
+7. A link that can't fit doesn't keep trying for ever, whatever happens elsewhere, and however often its levels change. It's withdrawn for a stated time, and stays silent until then. Where this disagrees with rule 4, rule 4 wins.
+8. A link *gives way* in any round in which an established neighbor was just measured below its target at its highest level, and none of the link's own neighbors withdraws. If it's established, measured and not displaced, it then moves toward its bare target, as far as it may.
 9. Giving way never takes a link below its target, going by its measurement.
 10. A link that goes quiet while at risk stays protected until it has had `patience` rounds in a row with no neighbor on the air as a newcomer, and no longer.
 11. Only a rescue rises by more than a protected neighbor can bear. What a neighbor can bear counts the rise that it really makes.
@@ -21,13 +23,15 @@ Two links are *neighbors* if they share a zone, or if either has none. Each link
 13. If all links are neighbors, every answer is what it would be with no zones.
 14. A clean copy of the package can be added to a project as README.md says, with no error and no step beforehand.
 15. The package never stops a program, except where it says so explicitly.
+16. A displaced link that isn't withdrawn goes to its nearest new level, or the lower of two, and makes no other move in that round. Where this disagrees with rule 3, 5 or 11, that rule wins.
+17. A change of levels leaves a link its status, target, zones, place in the order, count toward a stall and rests. One that's refused, or gives the levels that the link already has, changes no answer.
 
 ## Other rules that a user would notice
 - Zones' names match exactly, and their order and repeats don't matter. Any text is a name, even an empty one. A link keeps its zones until it leaves.
 - A link with nothing to spare may keep out neighbors that would fit, for ever and however distant they are, since rule 5 assumes the worst.
 - A link that can meet its target but not its margin fits, so `must_have_margin` is false by default. That setting covers only the newcomer's own margin, and admitting a link may still use up its neighbors'.
 - An established link that can't fit stays at least until it's measured below its target with no neighbor on the air as a newcomer. If it reports rarely and rests are very short, it can stay for ever.
-- A link doesn't rise in a round in which a neighbor withdraws, and it gets its whole patience again.
+- A link doesn't rise in a round in which a neighbor withdraws, unless it's displaced, and it gets its whole patience again.
 - A link that makes no progress waits for only as many more withdrawals of neighbors as there were other neighbors left on the air at the first. That's its *last chance*: it gets no more patience, and goes at its next stall even if others are worse.
 - All the newcomers among an established link's neighbors withdraw at once if it's measured below its target at its highest level, or is at risk and has gone unmeasured for `patience` rounds.
 - Stalled newcomers that an established link sends away count toward the half that spares another stalled newcomer, both as stalled neighbors and as ones that withdraw. Those that hadn't stalled count as neither.
@@ -35,10 +39,13 @@ Two links are *neighbors* if they share a zone, or if either has none. Each link
 - A link that isn't at risk loses its protection after `patience` unmeasured rounds, even if a newcomer starts just then.
 - A round isn't free of newcomers if a neighbor was on the air as one for any of it, even one that then left.
 - A newcomer's rounds count toward a stall even when it's unmeasured or held back.
-- A fade of more than the margin starts a climbing link's count toward a stall again.
+- A fade of more than the margin starts a climbing link's count toward a stall again, if its power is higher than at any progress since it began trying.
 - A link keeps spare power that its neighbors' rises in this round could use up, so with noisy measurements powers sit above the lowest that would do.
 - Among stalled links that are equally far below their targets, the last to join withdraws first.
 - Admission sets a link's rest back to `first_rest`.
 - A report still counts if another link then leaves in that round, so a link can be withdrawn just as the cause of its stall has gone.
+- A displaced link's report still counts toward its admission, its stall and its protection. So it can be admitted or withdrawn in that round, on a measurement at its old power.
+- A link that's measured below its target above its new highest level counts as being at its highest level. A newcomer there isn't admitted on its bare target for that reason, until it's measured at the level itself.
+- A displaced link's drop comes out of what it has to spare. If that leaves less than nothing, only a rescue rises beside it, and it's at risk until it's measured again.
 - If a link reports twice in a round, the last report counts.
 - Conversions from floats round down. No signal counts as -10,000 dB, and no interference as 10,000 dB.
