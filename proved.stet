@@ -12,6 +12,9 @@ spec data Attempt {
   // How often it has made progress, and how many rounds it has tried for since it last did.
   progress_count: Int = 0,
   idle_rounds: Int = 0,
+
+  // How often that progress was at a higher power than any before it.
+  peak_count: Int = 0,
 }
 
 spec data Count { value: Int }
@@ -115,7 +118,11 @@ spec fn after_round(
   }
 
   if rules.makes_progress(link, settings) {
-    return Attempt { progress_count: attempt.progress_count + 1 }
+    is_peak = link.watch.mark is none or link.ladder.power() > link.watch.power
+    return Attempt {
+      progress_count: attempt.progress_count + 1,
+      peak_count: attempt.peak_count + if is_peak { 1 } else { 0 },
+    }
   }
 
   if is_excused { attempt } else { Attempt { ..attempt, idle_rounds: attempt.idle_rounds + 1 } }
@@ -126,8 +133,7 @@ const ratio_count = 2_000_001
 
 spec fn is_on_course(attempt: Attempt, link: Link, settings: Settings, neighbors: Int) -> Bool {
   attempt.idle_rounds + rounds_left(link, settings, neighbors) <= neighbors * settings.patience
-    and attempt.progress_count + progress_left(link) <= link.ladder.levels.size * ratio_count
-    and (link.watch.mark is none or link.watch.rung <= link.ladder.rung)
+    and is_progress_limited(attempt, link)
 }
 
 // The rest of the link's patience, and all of it again for each rival that it may wait for.
@@ -136,11 +142,13 @@ spec fn rounds_left(link: Link, settings: Settings, neighbors: Int) -> Int {
   max(settings.patience - link.watch.idle_rounds, 1) + rivals * settings.patience
 }
 
-// Each new mark is on a higher rung than the last, or on the same rung and a higher ratio.
-spec fn progress_left(link: Link) -> Int {
-  level_count = link.ladder.levels.size
-  mark = link.watch.mark else return level_count * ratio_count
-  (level_count - 1 - link.watch.rung) * ratio_count + (10_000 - mark).units
+// Each new mark is at a higher power than the last, or else at a higher ratio.
+spec fn is_progress_limited(attempt: Attempt, link: Link) -> Bool {
+  mark = link.watch.mark else return attempt.progress_count == 0 and attempt.peak_count == 0
+  (peak, power) = (link.watch.power, link.ladder.power())
+  attempt.progress_count + (10_000 - mark).units <= attempt.peak_count * ratio_count
+    and peak <= power
+    and attempt.peak_count <= link.ladder.rung + if peak == power { 1 } else { 0 }
 }
 
 // Its conditions are what `advance` claims of each link.

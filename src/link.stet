@@ -134,7 +134,7 @@ pub fn Link.watch_progress(edit self, settings: Settings) {
   claim @is_watched_from(old self, settings)
 
   if @status == :newcomer or @needs_rescue() {
-    @watch.observe(@measured, @ladder.rung, settings)
+    @watch.observe(@measured, @ladder.power(), settings)
   } else if @measured is not none {
     @watch = Watch.new()
   }
@@ -331,7 +331,7 @@ pub spec fn Link.is_watched_from(self, before: Link, settings: Settings) -> Bool
     and if rules.is_idle(before, settings) {
       @watch.is_one_round_after(before.watch)
     } else if rules.is_trying(before) {
-      @watch.mark == @measured and @watch.rung == @ladder.rung and @watch.is_fresh()
+      @watch.mark == @measured and @watch.power == @ladder.power() and @watch.is_fresh()
     } else {
       @watch == if @measured is none { before.watch } else { Watch.new() }
     }
@@ -348,7 +348,7 @@ pub spec fn Link.keeps_watch(self, plan: Plan, before: Link) -> Bool {
   }
 
   @watch.mark == before.watch.mark
-    and @watch.rung == before.watch.rung
+    and @watch.power == before.watch.power
     and @watch.idle_rounds == 0
     and @watch.rivals is some(left)
     and left < (before.watch.rivals else max(plan.staying, 1))

@@ -71,7 +71,7 @@ pub spec fn makes_progress(link: Link, settings: Settings) -> Bool {
   ratio = link.measured else return false
   mark = link.watch.mark else return true
   ratio - mark >= settings.least_progress
-    or (mark - ratio > settings.margin and link.ladder.rung > link.watch.rung)
+    or (mark - ratio > settings.margin and link.ladder.power() > link.watch.power)
 }
 
 pub spec fn is_idle(link: Link, settings: Settings) -> Bool {
@@ -134,13 +134,13 @@ pub spec fn is_counted(
 
   if makes_progress(before, settings) {
     return watch.mark == before.measured
-      and watch.rung == before.ladder.rung
+      and watch.power == before.ladder.power()
       and watch.idle_rounds == 0
   }
 
   idle_rounds = earlier.idle_rounds + if is_trying(before) { 1 } else { 0 }
   watch.mark == earlier.mark
-    and watch.rung == earlier.rung
+    and watch.power == earlier.power
     and watch.idle_rounds == if has_withdrawal and earlier.rivals != 0 { 0 } else { idle_rounds }
 }
 

@@ -4,9 +4,9 @@ import ./decibels { Decibels }
 import ./settings { Rounds, Settings }
 
 pub type Watch {
-  // The ratio to beat, and where the link was when it set that mark.
+  // The ratio to beat, and the link's power when it set that mark.
   pub readonly mark: Decibels? = none,
-  pub readonly rung: Size = 0,
+  pub readonly power: Decibels = 0,
   pub readonly idle_rounds: Size = 0,
 
   // How many more withdrawals the link may wait for, or none if there's been none since its mark.
@@ -15,9 +15,9 @@ pub type Watch {
 
 pub fn Watch.new() -> Watch { Watch {} }
 
-pub fn Watch.observe(edit self, measured: Decibels?, rung: Size, settings: Settings) {
-  if measured is some(ratio) and @is_new_mark(ratio, rung, settings) {
-    self = Watch { mark: ratio, rung }
+pub fn Watch.observe(edit self, measured: Decibels?, power: Decibels, settings: Settings) {
+  if measured is some(ratio) and @is_new_mark(ratio, power, settings) {
+    self = Watch { mark: ratio, power }
   } else {
     @idle_rounds += 1
   }
@@ -26,9 +26,9 @@ pub fn Watch.observe(edit self, measured: Decibels?, rung: Size, settings: Setti
 // Progress sets a new mark. So does a fade, or the link would be withdrawn while it climbed back to
 // its old one. A fade counts only if the link has risen since, so that a ratio that swings up and
 // down can't put off a stall for ever.
-fn Watch.is_new_mark(self, ratio: Decibels, rung: Size, settings: Settings) -> Bool {
+fn Watch.is_new_mark(self, ratio: Decibels, power: Decibels, settings: Settings) -> Bool {
   mark = @mark else return true
-  ratio >= mark + settings.least_progress or (ratio < mark - settings.margin and rung > @rung)
+  ratio >= mark + settings.least_progress or (ratio < mark - settings.margin and power > @power)
 }
 
 pub fn Watch.has_stalled(self, patience: Rounds) -> Bool { @idle_rounds >= patience }
@@ -48,7 +48,7 @@ pub spec fn Watch.is_fresh(self) -> Bool { @idle_rounds == 0 and @rivals is none
 
 pub spec fn Watch.is_one_round_after(self, earlier: Watch) -> Bool {
   @mark == earlier.mark
-    and @rung == earlier.rung
+    and @power == earlier.power
     and @rivals == earlier.rivals
     and @idle_rounds == earlier.idle_rounds + 1
 }
