@@ -16,17 +16,28 @@ BadLevels is Shown {
 }
 
 // The levels are in rising order, and a rung is a position among them.
-pub type Ladder { pub readonly levels: List<Decibels>, pub readonly rung: Size }
-  where rung < levels.size
+pub type Ladder {
+  pub readonly levels: List<Decibels>,
+  pub readonly rung: Size,
+
+  // The present power, if it isn't one of the levels. The rung is then the highest that's below it,
+  // or 0 if none is.
+  pub readonly displaced_power: Decibels? = none,
+} where rung < levels.size
   claim every high in 0..@levels.size {
     every low in 0..high { @levels[low] < @levels[high] }
+  }
+
+  claim if @displaced_power is some(power) {
+    (@levels[@rung] < power or (@rung == 0 and power < @levels[0]))
+      and (@rung == @levels.size - 1 or power < @levels[@rung + 1])
   }
 
 // Takes the levels in any order, and starts on the lowest. A step that's wider than the margin is
 // refused, since taking it could drown a link that has its whole margin.
 pub fn Ladder.new(permitted: [Decibels], margin: Rise) -> Ladder fails BadLevels {
   claim succeeds == rules.are_usable(permitted, margin)
-  claim if succeeds { result.rung == 0 }
+  claim if succeeds { result.rung == 0 and not result.is_displaced() }
   claim if succeeds {
     every level in result.levels { permitted.has(level) }
   }
@@ -48,21 +59,41 @@ pub fn Ladder.new(permitted: [Decibels], margin: Rise) -> Ladder fails BadLevels
   Ladder { levels, rung: 0 }
 }
 
-pub fn Ladder.power(self) -> Decibels { @levels[@rung] }
+pub fn Ladder.power(self) -> Decibels { @displaced_power else @levels[@rung] }
 
-pub fn Ladder.is_at_top(self) -> Bool { @rung == @levels.size - 1 }
+pub fn Ladder.is_displaced(self) -> Bool { @displaced_power is not none }
 
-// How much louder the given rung is than the present one.
+// Whether no level is above the present power.
+pub fn Ladder.is_at_top(self) -> Bool { @power() >= @levels[@levels.size - 1] }
+
+// How much louder the given rung is than the present power.
 pub fn Ladder.gain_to(self, rung: Size) -> Gain {
   require rung < @levels.size
 
-  @levels[rung] - @levels[@rung]
+  @levels[rung] - @power()
 }
 
 pub fn Ladder.move_to(edit self, rung: Size) {
   require rung < @levels.size
 
   @rung = rung
+  @displaced_power = none
+}
+
+// Takes on a power that may not be one of the levels.
+pub fn Ladder.carry_on_from(edit self, power: Decibels) {
+  claim @levels == old @levels and @power() == power and @is_displaced() == not @levels.has(power)
+
+  var rung = 0
+  while rung + 1 < @levels.size and @levels[rung + 1] <= power { rung += 1 }
+  @rung = rung
+  @displaced_power = if @levels[rung] == power { none } else { power }
+}
+
+// Returns the rung that's nearest to the present power, or the lower of two.
+pub fn Ladder.nearest_rung(self) -> Size {
+  above = @rung + 1
+  if above < @levels.size and @gain_to(above) < -@gain_to(@rung) { above } else { @rung }
 }
 
 // Returns the lowest rung that adds the wanted gain, or else the highest that's within the limit.
