@@ -114,6 +114,13 @@ pub fn Controller.join(
   @links[name] = Link.new(Ladder.new(levels, @settings.margin), target, zones)
 }
 
+// Gives a link new levels, in any order, from the next round on. If its present power isn't among
+// them, it's displaced, and that round puts it on the nearest. A silent link starts on the lowest.
+pub fn Controller.set_levels(edit self, name: Str, levels: [Decibels]) fails Mistake | BadLevels {
+  edit changed = @links.get(name) else fail Mistake.unknown_link(name)
+  changed.set_ladder(Ladder.new(levels, @settings.margin))
+}
+
 // Forgets a link that has stopped transmitting for good.
 pub fn Controller.leave(edit self, name: Str) fails Mistake {
   claim @round == old @round and @settings == old @settings

@@ -255,5 +255,5 @@ spec fn Peaks.highest_in(self, zones: [Size]) -> Limit {
 pub spec fn Peaks.room(self) -> Int {
   claim result >= 0
 
-  (20_000 - @unzoned - @overall).units + @by_zone.sum(peak => (10_000 - peak).units)
+  (40_000 - @unzoned - @overall).units + @by_zone.sum(peak => (20_000 - peak).units)
 }

@@ -18,8 +18,8 @@ pub type Status = waiting | newcomer | established | withdrawn(Int)
 // How far a link is above its target.
 pub type Headroom = Gain where 0 <= it <= 20_000
 
-// A limit on how far links rise in a round.
-pub type Limit = Gain where 0 <= it <= 10_000
+// A limit on how far links rise in a round. A displaced link may have the whole range to cross.
+pub type Limit = Gain where 0 <= it <= 20_000
 
 // What's known of an established link. It's `assured` of at least that much headroom, or `at_risk`
 // if it may be below its target. A link is `unprotected` if it isn't established, or has gone
@@ -97,11 +97,19 @@ pub fn Link.new(take ladder: Ladder, target: Decibels, zones: [Str]) -> Link {
 
 pub fn Link.set_group(edit self, group: Size) { @group = group }
 
+// A link that's on the air keeps its power until the round ends, whatever its new levels are.
+pub fn Link.set_ladder(edit self, take ladder: Ladder) {
+  require ladder.rung == 0 and not ladder.is_displaced()
+
+  if @power() is some(power) { ladder.carry_on_from(power) }
+  @ladder = ladder
+}
+
 pub fn Link.is_on_air(self) -> Bool { @status is :newcomer | :established }
 
 pub fn Link.power(self) -> Decibels? {
   claim (result is none) == (@status is :waiting | :withdrawn(_))
-  claim if result is some(power) { power == @ladder.levels[@ladder.rung] }
+  claim if result is some(power) { power == @ladder.power() }
 
   if @is_on_air() { @ladder.power() } else { none }
 }
@@ -188,7 +196,7 @@ pub fn Link.earns_admission(self, settings: Settings, is_calm: Bool) -> Bool {
 // rise without endangering each other, and then no newcomer can rise either.
 fn Link.is_enough(self, ratio: Decibels, settings: Settings) -> Bool {
   if ratio >= @target + settings.margin { return true }
-  is_stuck = @ladder.is_at_top() or @has_stalled(settings.patience)
+  is_stuck = (@ladder.is_at_top() and not @ladder.is_displaced()) or @has_stalled(settings.patience)
   ratio >= @target and is_stuck and not settings.must_have_margin
 }
 
@@ -215,23 +223,30 @@ fn Link.raised_rung(self, margin: Rise, aim: Headroom, is_calm: Bool, limit: Lim
   }
 }
 
-// How much the link would rise under this limit, in place of the plan's own. It doesn't rise at all
-// if a neighbor withdraws, since the power may no longer be needed.
-pub fn Link.rise(self, margin: Rise, plan: Plan, limit: Limit) -> Limit {
+// How much the link's power would change under this limit, in place of the plan's own. That leaves
+// out a drop that it's free not to make. Unless it's displaced, it doesn't rise at all if a
+// neighbor withdraws, since the power may no longer be needed.
+fn Link.change_under(self, margin: Rise, plan: Plan, limit: Limit) -> Gain {
+  if @ladder.is_displaced() { return @ladder.gain_to(@ladder.nearest_rung()) }
   if plan.leaving > 0 { return 0 }
   @ladder.gain_to(@raised_rung(margin, plan.aim, plan.is_calm, limit))
 }
 
-// How much more interference the link can take once it has made that rise, or none if it isn't
+pub fn Link.rise(self, margin: Rise, plan: Plan, limit: Limit) -> Limit {
+  max(@change_under(margin, plan, limit), 0)
+}
+
+// How much more interference the link can take once it has made that change, or none if it isn't
 // protected.
 pub fn Link.bearable_rise(self, settings: Settings, plan: Plan, limit: Limit) -> Gain? {
-  (try @headroom(settings, plan.is_calm)) + @rise(settings.margin, plan, limit)
+  max((try @headroom(settings, plan.is_calm)) + @change_under(settings.margin, plan, limit), 0)
 }
 
 // A link gives up only the power that it won't need for its aim once the others have risen, or
 // two links could trade places for ever. It drops by no more than the margin, so that a single
 // measurement that's too good can't cost it its target.
 fn Link.next_rung(self, margin: Rise, plan: Plan) -> Size {
+  if @ladder.is_displaced() { return @ladder.nearest_rung() }
   if @status == :established and @measured is some(ratio) and ratio >= @target + plan.aim {
     return @ladder.rung_down(min(ratio - @target - plan.aim - plan.widest_rise, margin))
   }

@@ -225,10 +225,11 @@ pub fn plans(
   })
 
   limit = limits.safe_limits(links, layout, drafts, settings)
-  widest = layout.highest(
-    links,
-    links.map((_, link) => link.rise(settings.margin, drafts[link.group], limit[link.group])),
-  )
+  widest = layout.highest(links, links.map((name, link) => {
+    rise = link.rise(settings.margin, drafts[link.group], limit[link.group])
+    if leaving.has(name) { 0 } else { rise }
+  }))
+
   finished = List.filled_by(drafts.size, group => Plan {
     ..drafts[group],
     limit: limit[group],

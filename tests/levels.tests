@@ -1,0 +1,136 @@
+// A link changes its levels without leaving. The radio's ratio is its power plus 3 dB.
+
+import loudenough { Controller, Decibels, Round, Settings }
+import ./helpers { join, step, whole_levels }
+
+type Bench { control: Controller, last: Round }
+
+// The links join together, and climb to the given power. At 10 they've just been admitted.
+fn Bench.new(names: [Str] = ["radio"], power: Int = 10) -> Bench {
+  var control = Controller.new(Settings { margin: 3 })
+  for name in names { join(edit control, name) }
+  last = control.advance()
+  var bench = Bench { control, last }
+  for _ in 0..if power == 10 { 11 } else { power } { _ = bench.run(1) }
+  expect bench.last.powers["radio"] == Decibels(power)
+  expect bench.last.admitted.size == if power == 10 { names.size } else { 0 }
+  bench
+}
+
+fn Bench.report(edit self) {
+  for name, power in @last.powers {
+    if power is some(level) { expect @control.report(name, @last.number, level + 3) }
+  }
+}
+
+// Gives the radio these levels, before or after this round's reports, and goes on to the next.
+fn Bench.change(edit self, levels: [Decibels], is_reported_first: Bool) -> Decibels? {
+  if is_reported_first { @report() }
+  @control.set_levels("radio", levels)
+  if not is_reported_first { @report() }
+  @last = @control.advance()
+  @last.powers["radio"]
+}
+
+// Returns the radio's power in each of the next rounds.
+fn Bench.run(edit self, rounds: Int) -> List<Decibels?> {
+  var powers = List<Decibels?>()
+  for _ in 0..rounds {
+    @report()
+    @last = @control.advance()
+    powers.push(@last.powers["radio"])
+  }
+
+  powers
+}
+
+fn Bench.is_undisturbed(self) -> Bool {
+  @control.status("radio") == :established
+    and @last.admitted.is_empty()
+    and @last.withdrawn.is_empty()
+}
+
+test "a link that loses its top levels and gets them back stays established" {
+  is_reported_first = each(false, true)
+  var bench = Bench.new()
+  expect bench.change(whole_levels(0, 8), is_reported_first) == 8 and bench.is_undisturbed()
+  for _ in 0..20 { expect bench.run(1) == [8] and bench.is_undisturbed() }
+  expect bench.change(whole_levels(0, 30), is_reported_first) == 10 and bench.is_undisturbed()
+}
+
+test "a link whose new levels are too low is withdrawn, and comes back on its new lowest" {
+  var bench = Bench.new()
+  bench.control.set_levels("radio", whole_levels(0, 4))
+  bench.last = bench.control.advance()
+  expect bench.last.powers["radio"] == 4 and bench.is_undisturbed()
+  for _ in 0..10 { expect bench.run(1) == [4] and bench.is_undisturbed() }
+
+  expect bench.run(1) == [none]
+  [withdrawal] = copy bench.last.withdrawn else panic("just the radio withdraws")
+  expect withdrawal.was_established
+  bench.control.set_levels("radio", whole_levels(5, 30))
+  expect bench.run(withdrawal.retry_round - bench.last.number - 1).all(power => power is none)
+  expect bench.run(1) == [5] and bench.last.number == withdrawal.retry_round
+}
+
+test "a displaced link goes to its nearest level, and makes no other move in that round" {
+  var bench = Bench.new()
+  expect bench.change([12, 9, 6, 3, 0], each(false, true)) == 9 and bench.run(2) == [12, 12]
+}
+
+test "of two levels that are equally near, a displaced link takes the lower" {
+  var bench = Bench.new()
+  expect bench.change([7, 9, 11, 13], each(false, true)) == 9 and bench.run(2) == [11, 11]
+}
+
+test "a newcomer whose power is among its new levels carries on up them" {
+  var bench = Bench.new(power: 4)
+  expect bench.change(List.filled_by(16, i => Decibels(2 * i)), each(false, true)) == 6
+  expect bench.run(2) == [8, 10] and bench.control.status("radio") == :newcomer
+  expect bench.run(1) == [10] and bench.last.admitted == ["radio"]
+}
+
+test "a neighbor gives way to a link that's short at its new highest level" {
+  var bench = Bench.new(["radio", "other"])
+  expect bench.change(whole_levels(0, 6), each(false, true)) == 6
+  expect bench.last.powers["other"] == 10
+  expect bench.run(1) == [6] and bench.last.powers["other"] == 7
+}
+
+test "the last list that's accepted in a round counts" {
+  var bench = Bench.new()
+  bench.control.set_levels("radio", whole_levels(0, 4))
+  bench.control.set_levels("radio", whole_levels(0, 20))
+  expect bench.control.set_levels("radio", []) fails :no_levels
+  expect bench.run(2) == [10, 10] and bench.is_undisturbed()
+}
+
+test "an unknown name is refused, and so is a list that joining would refuse" {
+  var bench = Bench.new()
+  expect bench.control.set_levels("stranger", [0]) fails :unknown_link("stranger")
+  expect bench.control.set_levels("radio", []) fails :no_levels
+  expect bench.control.set_levels("radio", [0, 4, 8]) fails :step_too_wide(0, 4)
+  expect bench.run(2) == [10, 10] and bench.is_undisturbed()
+}
+
+test "a link that hasn't started yet starts on its new lowest level, and keeps its place" {
+  var control = Controller.new(Settings { margin: 3 })
+  for name in ["a", "b"] { join(edit control, name) }
+  control.set_levels("a", [-3, -5, -1, 0])
+  round = control.advance()
+  expect round.powers.keys() == ["a", "b"] and round.powers.values() == [-5, 0]
+}
+
+test "a displaced link's drop comes out of what it has to spare" {
+  (top, rise) = each((8, 1), (7, 0), (4, 0))
+  var bench = Bench.new(["radio", "other"])
+  bench.control.set_levels("radio", whole_levels(0, top))
+  expect step(edit bench.control, [("radio", 13), ("other", 10)]).powers["other"]
+    == Decibels(10 + rise)
+}
+
+test "a newcomer above its new highest level isn't admitted on its bare target" {
+  var bench = Bench.new(power: 8)
+  expect bench.change(whole_levels(0, 7), true) == 7 and bench.last.admitted.is_empty()
+  expect bench.run(1) == [7] and bench.last.admitted == ["radio"]
+}
