@@ -76,7 +76,7 @@ pub type Controller {
   rng: Rng,
 }
   claim every _, link in @links {
-    not link.is_on_air() or link.clear_rounds == 0 or not rules.has_newcomer(link, @links)
+    not link.is_active() or link.clear_rounds == 0 or not rules.has_newcomer(link, @links)
   }
 
 pub fn Controller.new(settings: Settings) -> Controller {
@@ -140,7 +140,7 @@ pub fn Controller.report(edit self, name: Str, round: Int, ratio: Decibels) -> B
   claim @round == old @round and @settings == old @settings
   claim fails == (not (old @links).has(name) or round > @round)
   claim if succeeds {
-    result == (round == @round and (old @links)[name].is_on_air())
+    result == (round == @round and (old @links)[name].is_active())
   }
 
   claim if succeeds and result {
@@ -153,7 +153,7 @@ pub fn Controller.report(edit self, name: Str, round: Int, ratio: Decibels) -> B
 
   edit reported = @links.get(name) else fail Mistake.unknown_link(name)
   if round > @round { fail Mistake.future_round(round) }
-  if round < @round or not reported.is_on_air() { return false }
+  if round < @round or not reported.is_active() { return false }
   reported.record(ratio)
   true
 }
@@ -193,7 +193,7 @@ pub fn Controller.advance(edit self) -> Round {
 
   // A link with no fresh measurement keeps its power, or falls silent.
   claim every name, before in links {
-    if before.is_on_air() and before.measured is none {
+    if before.is_active() and before.measured is none {
       result.powers[name] is none or result.powers[name] == before.power()
     }
   }
@@ -213,7 +213,7 @@ pub fn Controller.advance(edit self) -> Round {
   claim every name, before in links {
     if before.status == :newcomer and rules.is_crowded(before, links, @settings) {
       result.powers[name] is none
-    } else if before.is_on_air() and result.powers[name] is none {
+    } else if before.is_active() and result.powers[name] is none {
       rules.stalls(before, @settings)
     }
   }
@@ -284,7 +284,7 @@ pub fn Controller.advance(edit self) -> Round {
   claim result.withdrawn.all_distinct(each => each.name)
   claim every each in result.withdrawn {
     links.has(each.name)
-      and links[each.name].is_on_air()
+      and links[each.name].is_active()
       and each.was_established == (links[each.name].status == :established)
   }
 
@@ -298,7 +298,7 @@ pub fn Controller.advance(edit self) -> Round {
   // Every link that falls silent is told when it may retry, and comes back no sooner. After that,
   // only a neighbor that's at risk keeps it waiting.
   claim every name, before in links {
-    if before.is_on_air() and result.powers[name] is none {
+    if before.is_active() and result.powers[name] is none {
       any each in result.withdrawn { each.name == name }
     }
   }
@@ -500,7 +500,7 @@ fn carry_out(
   }
 
   claim every name, before in old links {
-    if before.is_on_air() or not leaving.has(name) {
+    if before.is_active() or not leaving.has(name) {
       rules.rests_in_turn(before, links[name], settings, round)
     }
   }

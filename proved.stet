@@ -165,7 +165,7 @@ proof fn stays_on_course(
 ) {
   require is_on_course(attempt, link, settings, most_neighbors), 0 < neighbors <= most_neighbors
   require after.ladder.levels == link.ladder.levels, aim >= 0
-  require if after.is_on_air() {
+  require if after.is_active() {
     rules.is_counted(link, after, settings, has_withdrawal)
       and rules.spends_chance(link, after, settings, has_withdrawal, neighbors)
       and rules.moves_toward_aim(link, after, settings, aim)

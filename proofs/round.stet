@@ -89,7 +89,7 @@ spec fn Trace.is_obeyed(self) -> Bool {
       and @plans.get(link.group) is some(plan)
       and plan.round == @round
       and if @leaving.has(name) {
-        link.is_on_air()
+        link.is_active()
           and link.protection is not :assured(_)
           and @after[name].status is :withdrawn(_)
           and @after[name].change_from(link) <= 0
@@ -149,7 +149,7 @@ proof fn calm_and_withdrawals_fit(t: Trace) {
   }
 
   prove every name, before in t.links {
-    t.leaving.has(name) == (before.is_on_air() and not t.after[name].is_on_air())
+    t.leaving.has(name) == (before.is_active() and not t.after[name].is_active())
   }
 
   prove every name, before in t.links {
@@ -222,7 +222,7 @@ proof fn stalls_are_counted(t: Trace) {
 
   claim every name, before in t.links {
     has_withdrawal = rules.has_withdrawal(before, t.links, t.after)
-    if t.after[name].is_on_air() {
+    if t.after[name].is_active() {
       rules.is_counted(before, t.after[name], t.settings, has_withdrawal)
         and rules.spends_chance(
           before,
@@ -309,7 +309,7 @@ spec fn Trace.has_real_rises(self) -> Bool {
       })
       and (plan.widest_rise == 0 or any other, link in @links {
         rules.are_neighbors(before, link)
-          and link.is_on_air()
+          and link.is_active()
           and @after.has(other)
           and @after[other].change_from(link) == plan.widest_rise
       })
@@ -322,9 +322,9 @@ spec fn Trace.has_real_starts(self) -> Bool {
       and @plans.get(@watched[name].group) is some(plan)
       and plan.has_start == any other, link in @links {
         rules.are_neighbors(before, link)
-          and not link.is_on_air()
+          and not link.is_active()
           and @after.has(other)
-          and @after[other].is_on_air()
+          and @after[other].is_active()
       }
   }
 }
@@ -340,7 +340,7 @@ proof fn rises_are_real(t: Trace) {
   prove every name, before in t.links {
     link = t.watched[name]
     max(t.after[name].change_from(before), 0) == link.planned_rise(t.plans[link.group], t.settings)
-      and (before.is_on_air() or t.after[name].change_from(before) <= 0)
+      and (before.is_active() or t.after[name].change_from(before) <= 0)
   }
 }
 
@@ -353,7 +353,7 @@ proof fn starts_are_real(t: Trace) {
   prove every name, before in t.links {
     link = t.watched[name]
     link.starts(t.plans[link.group].is_calm, t.round)
-      == (not before.is_on_air() and t.after[name].is_on_air())
+      == (not before.is_active() and t.after[name].is_active())
   }
 }
 

@@ -75,7 +75,7 @@ pub type Link {
   // The most that its last rest could have been, if it has withdrawn since it was last admitted.
   pub readonly rest_limit: Rounds? = none,
 }
-  claim @is_on_air() or (@ladder.rung == 0 and @measured is none and @watch == Watch.new())
+  claim @is_active() or (@ladder.rung == 0 and @measured is none and @watch == Watch.new())
   claim @status == :established or @protection == :unprotected
   claim @measured is none or @unmeasured_rounds == 0
   claim if @status == :established and @measured is some(ratio) {
@@ -105,17 +105,18 @@ pub fn Link.set_ladder(edit self, take ladder: Ladder) {
   @ladder = ladder
 }
 
-pub fn Link.is_on_air(self) -> Bool { @status is :newcomer | :established }
+// Whether the link has started, and hasn't withdrawn since.
+pub fn Link.is_active(self) -> Bool { @status is :newcomer | :established }
 
 pub fn Link.power(self) -> Decibels? {
   claim (result is none) == (@status is :waiting | :withdrawn(_))
   claim if result is some(power) { power == @ladder.power() }
 
-  if @is_on_air() { @ladder.power() } else { none }
+  if @is_active() { @ladder.power() } else { none }
 }
 
 pub fn Link.record(edit self, ratio: Decibels) {
-  require @is_on_air()
+  require @is_active()
 
   @measured = ratio
   @unmeasured_rounds = 0
@@ -289,7 +290,7 @@ pub fn Link.advance(edit self, settings: Settings, plan: Plan) {
     @rest_limit = none
   } else if @starts(plan.is_calm, plan.round) {
     @status = :newcomer
-  } else if plan.leaving > 0 and @is_on_air() {
+  } else if plan.leaving > 0 and @is_active() {
     @watch.extend_patience(plan.leaving, plan.staying)
   }
 
@@ -305,7 +306,7 @@ pub fn Link.advance(edit self, settings: Settings, plan: Plan) {
 pub fn Link.withdraw(edit self, settings: Settings, round: Int, edit rng: Rng) -> Int {
   claim @status == :withdrawn(result) and round < result <= round + settings.longest_rest
   claim @follows(old self) and @change_from(old self) <= 0
-  claim if (old self).is_on_air() { rules.rests_in_turn(old self, self, settings, round) }
+  claim if (old self).is_active() { rules.rests_in_turn(old self, self, settings, round) }
 
   doubled = if @rest_limit is some(last) { 2 * last } else { settings.first_rest }
   rest_limit = min(doubled, settings.longest_rest)
@@ -358,7 +359,7 @@ pub spec fn Link.keeps_watch(self, plan: Plan, before: Link) -> Bool {
   opaque
 
   if @status != before.status { return @watch == Watch.new() }
-  if plan.leaving == 0 or before.watch.rivals == 0 or not @is_on_air() {
+  if plan.leaving == 0 or before.watch.rivals == 0 or not @is_active() {
     return @watch == before.watch
   }
 
@@ -375,9 +376,9 @@ pub spec fn Link.follows(self, before: Link) -> Bool {
     and @target == before.target
     and @zones == before.zones
     and @measured is none
-    and (before.is_on_air() or @ladder.rung == 0)
+    and (before.is_active() or @ladder.rung == 0)
     and (before.status != :newcomer or @ladder.rung <= before.ladder.rung + 1)
-    and (before.measured is not none or not @is_on_air() or @ladder.rung == before.ladder.rung)
+    and (before.measured is not none or not @is_active() or @ladder.rung == before.ladder.rung)
 }
 
 // What holds of a link that hasn't withdrawn in this round.

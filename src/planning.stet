@@ -274,7 +274,7 @@ fn count_turnover(links: Map<Text, Link>, layout: Layout, leaving: Set<Text>) ->
       invariant every group in 0..layout.zones.size {
         staying.groups.count(other => layout.are_near(group, other)) == done.count(
           each => not leaving.has(each.key)
-            and each.value.is_on_air()
+            and each.value.is_active()
             and layout.are_near(group, each.value.group)
         )
       }
@@ -282,7 +282,7 @@ fn count_turnover(links: Map<Text, Link>, layout: Layout, leaving: Set<Text>) ->
       link = links.value_at(position)
       if leaving.has(links.key_at(position)) {
         going.add(layout, link.group)
-      } else if link.is_on_air() {
+      } else if link.is_active() {
         staying.add(layout, link.group)
       }
     }
@@ -372,13 +372,13 @@ spec fn staying_near(
   claim every name, link in links {
     result > 0
       or leaving.has(name)
-      or not link.is_on_air()
+      or not link.is_active()
       or not layout.are_near(group, link.group)
   }
 
   links.count(
     (name, link) => not leaving.has(name)
-      and link.is_on_air()
+      and link.is_active()
       and layout.are_near(group, link.group)
   )
 }
@@ -400,7 +400,7 @@ pub spec fn count_withdrawals(
   every name, link in links {
     plans.get(link.group) is some(plan)
       and (plan.leaving > 0) == is_near_one_of(leaving, link.group, links, layout)
-      and if plan.leaving > 0 and link.is_on_air() and not leaving.has(name) {
+      and if plan.leaving > 0 and link.is_active() and not leaving.has(name) {
         0 < plan.staying < count_near(link.group, links, layout)
       }
   }

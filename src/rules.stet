@@ -111,9 +111,9 @@ pub spec fn has_withdrawal(link: Link, links: Map<Text, Link>, after: Map<Text, 
 
   any name, other in links {
     are_neighbors(link, other)
-      and other.is_on_air()
+      and other.is_active()
       and after.has(name)
-      and not after[name].is_on_air()
+      and not after[name].is_active()
   }
 }
 
@@ -177,7 +177,7 @@ pub spec fn spends_chance(
 pub spec fn rests_in_turn(before: Link, after: Link, settings: Settings, round: Int) -> Bool {
   opaque
 
-  if before.is_on_air() and after.status is :withdrawn(retry_round) {
+  if before.is_active() and after.status is :withdrawn(retry_round) {
     wanted = if before.rest_limit is some(last) { last + last } else { settings.first_rest }
     rest = retry_round - round
     return after.rest_limit is some(limit)
@@ -254,7 +254,7 @@ pub spec fn all_drop(links: Map<Text, Link>, after: Map<Text, Link>, settings: S
 
   every name, before in links {
     if after.get(name) is some(moved)
-        and moved.is_on_air()
+        and moved.is_active()
         and forgone_drop(before, moved, settings, aim_of(before, links, after, settings))
           is some(surplus) {
       any other, link in links {
@@ -287,7 +287,7 @@ pub spec fn all_drop_safely(links: Map<Text, Link>, after: Map<Text, Link>) -> B
   opaque
 
   every name, before in links {
-    if after.get(name) is some(moved) and moved.is_on_air() and moved.change_from(before) < 0 {
+    if after.get(name) is some(moved) and moved.is_active() and moved.change_from(before) < 0 {
       before.measured is some(ratio) and every other, link in links {
         after.has(other)
           and if are_neighbors(before, link) {
@@ -331,7 +331,7 @@ pub spec fn all_carry_over_safely(links: Map<Text, Link>, after: Map<Text, Link>
             after.has(other)
               and if are_neighbors(before, link) {
                 left <= spare - after[other].change_from(link)
-                  and (link.is_on_air() or not after[other].is_on_air())
+                  and (link.is_active() or not after[other].is_active())
               }
           }
       }
@@ -348,11 +348,11 @@ pub spec fn all_risks_have_cause(links: Map<Text, Link>, after: Map<Text, Link>)
         any other, link in links {
           are_neighbors(before, link)
             and after.has(other)
-            and if link.is_on_air() {
+            and if link.is_active() {
               spare_ratio(before, after[name]) is some(spare)
                 and after[other].change_from(link) > spare
             } else {
-              after[other].is_on_air()
+              after[other].is_active()
             }
         }
       }
@@ -381,7 +381,7 @@ pub spec fn keeps_protection(before: Link, after: Link, settings: Settings) -> B
 
 // A link that's on the air counts the rounds in a row that begin with no newcomer as a neighbor.
 pub spec fn counts_clear_rounds(before: Link, after: Link, has_newcomer_now: Bool) -> Bool {
-  not after.is_on_air()
+  not after.is_active()
     or after.clear_rounds == if has_newcomer_now { 0 } else { before.clear_rounds + 1 }
 }
 
@@ -402,5 +402,5 @@ pub spec fn spare_ratio(before: Link, after: Link) -> Gain? {
 // can bear only as much as it rises itself.
 pub spec fn bearable_rise(before: Link, after: Link) -> Gain? {
   if before.protection != :at_risk { return spare_ratio(before, after) }
-  if after.is_on_air() { after.change_from(before) } else { none }
+  if after.is_active() { after.change_from(before) } else { none }
 }
