@@ -140,7 +140,7 @@ pub fn Controller.report(edit self, name: Str, round: Int, ratio: Decibels) -> B
   claim @round == old @round and @settings == old @settings
   claim fails == (not (old @links).has(name) or round > @round)
   claim if succeeds {
-    result == (round == @round and (old @links)[name].is_active())
+    result == (round == @round and (old @links)[name].power() is not none)
   }
 
   claim if succeeds and result {
@@ -153,7 +153,7 @@ pub fn Controller.report(edit self, name: Str, round: Int, ratio: Decibels) -> B
 
   edit reported = @links.get(name) else fail Mistake.unknown_link(name)
   if round > @round { fail Mistake.future_round(round) }
-  if round < @round or not reported.is_active() { return false }
+  if round < @round or not reported.is_on_air() { return false }
   reported.record(ratio)
   true
 }

@@ -96,6 +96,11 @@ pub fn Ladder.nearest_rung(self) -> Size {
   if above < @levels.size and @gain_to(above) < -@gain_to(@rung) { above } else { @rung }
 }
 
+// Returns the highest rung that's no louder than the present power, if there is one.
+pub fn Ladder.rung_below(self) -> Size? {
+  if @gain_to(@rung) <= 0 { @rung } else { none }
+}
+
 // Returns the lowest rung that adds the wanted gain, or else the highest that's within the limit.
 pub fn Ladder.rung_up(self, wanted: Gain, limit: Gain) -> Size {
   claim @rung <= result < @levels.size

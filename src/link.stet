@@ -62,6 +62,9 @@ pub type Link {
   pub readonly group: Size = 0,
   pub readonly status: Status = :waiting,
 
+  // It's silent for this round only, since all of its new levels were higher than it could rise.
+  pub readonly is_paused: Bool = false,
+
   // The ratio that was measured at this round's powers, if any was.
   pub readonly measured: Decibels? = none,
   pub readonly protection: Protection = :unprotected,
@@ -75,7 +78,8 @@ pub type Link {
   // The most that its last rest could have been, if it has withdrawn since it was last admitted.
   pub readonly rest_limit: Rounds? = none,
 }
-  claim @is_active() or (@ladder.rung == 0 and @measured is none and @watch == Watch.new())
+  claim @is_active() or (not @is_paused and @watch == Watch.new())
+  claim @is_on_air() or (@ladder.rung == 0 and not @ladder.is_displaced() and @measured is none)
   claim @status == :established or @protection == :unprotected
   claim @measured is none or @unmeasured_rounds == 0
   claim if @status == :established and @measured is some(ratio) {
@@ -87,7 +91,7 @@ pub type Link {
   }
 
 pub fn Link.new(take ladder: Ladder, target: Decibels, zones: [Str]) -> Link {
-  require ladder.rung == 0
+  require ladder.rung == 0 and not ladder.is_displaced()
 
   var names = zones.map(zone => Text(zone))
   names.sort()
@@ -108,15 +112,17 @@ pub fn Link.set_ladder(edit self, take ladder: Ladder) {
 // Whether the link has started, and hasn't withdrawn since.
 pub fn Link.is_active(self) -> Bool { @status is :newcomer | :established }
 
+pub fn Link.is_on_air(self) -> Bool { @is_active() and not @is_paused }
+
 pub fn Link.power(self) -> Decibels? {
-  claim (result is none) == (@status is :waiting | :withdrawn(_))
+  claim (result is none) == (@is_paused or @status is :waiting | :withdrawn(_))
   claim if result is some(power) { power == @ladder.power() }
 
-  if @is_active() { @ladder.power() } else { none }
+  if @is_on_air() { @ladder.power() } else { none }
 }
 
 pub fn Link.record(edit self, ratio: Decibels) {
-  require @is_active()
+  require @is_on_air()
 
   @measured = ratio
   @unmeasured_rounds = 0
@@ -224,11 +230,17 @@ fn Link.raised_rung(self, margin: Rise, aim: Headroom, is_calm: Bool, limit: Lim
   }
 }
 
+// Returns where a displaced link goes, or none if it has to pause. That's its nearest level, unless
+// that takes a rise, and the link has no fresh measurement.
+fn Link.displaced_rung(self) -> Size? {
+  if @measured is not none { @ladder.nearest_rung() } else { @ladder.rung_below() }
+}
+
 // How much the link's power would change under this limit, in place of the plan's own. That leaves
 // out a drop that it's free not to make. Unless it's displaced, it doesn't rise at all if a
 // neighbor withdraws, since the power may no longer be needed.
 fn Link.change_under(self, margin: Rise, plan: Plan, limit: Limit) -> Gain {
-  if @ladder.is_displaced() { return @ladder.gain_to(@ladder.nearest_rung()) }
+  if @ladder.is_displaced() { return @ladder.gain_to(@displaced_rung() else return 0) }
   if plan.leaving > 0 { return 0 }
   @ladder.gain_to(@raised_rung(margin, plan.aim, plan.is_calm, limit))
 }
@@ -245,9 +257,9 @@ pub fn Link.bearable_rise(self, settings: Settings, plan: Plan, limit: Limit) ->
 
 // A link gives up only the power that it won't need for its aim once the others have risen, or
 // two links could trade places for ever. It drops by no more than the margin, so that a single
-// measurement that's too good can't cost it its target.
-fn Link.next_rung(self, margin: Rise, plan: Plan) -> Size {
-  if @ladder.is_displaced() { return @ladder.nearest_rung() }
+// measurement that's too good can't cost it its target. Returns none if the link has to pause.
+fn Link.next_rung(self, margin: Rise, plan: Plan) -> Size? {
+  if @ladder.is_displaced() { return @displaced_rung() }
   if @status == :established and @measured is some(ratio) and ratio >= @target + plan.aim {
     return @ladder.rung_down(min(ratio - @target - plan.aim - plan.widest_rise, margin))
   }
@@ -283,7 +295,7 @@ pub fn Link.advance(edit self, settings: Settings, plan: Plan) {
   claim rules.rests_in_turn(old self, self, settings, plan.round)
 
   rung = @next_rung(settings.margin, plan)
-  protection = @next_protection(@ladder.gain_to(rung), settings, plan)
+  protection = @next_protection(rung.map(to => @ladder.gain_to(to)) else 0, settings, plan)
   if @earns_admission(settings, plan.is_calm) {
     @status = :established
     @watch = Watch.new()
@@ -294,7 +306,8 @@ pub fn Link.advance(edit self, settings: Settings, plan: Plan) {
     @watch.extend_patience(plan.leaving, plan.staying)
   }
 
-  @ladder.move_to(rung)
+  @is_paused = rung is none
+  @ladder.move_to(rung else 0)
   if @measured is none { @unmeasured_rounds += 1 }
   if plan.has_newcomer { @clear_rounds = 0 } else { @clear_rounds += 1 }
   @protection = protection

@@ -203,7 +203,10 @@ pub fn plans(
   claim limit_with_cause(result, links, layout, settings)
 
   has_weak_link = layout.any(links, links.map((_, link) => link.is_out_of_power()))
-  has_start = layout.any(links, links.map((_, link) => link.starts(is_calm[link.group], round)))
+  has_start = layout.any(links, links.map((name, link) => {
+    link.starts(is_calm[link.group], round) or (link.is_paused and not leaving.has(name))
+  }))
+
   has_newcomer = layout.any(links, links.map((name, link) => {
     link.will_be_newcomer(settings, is_calm[link.group], round) and not leaving.has(name)
   }))

@@ -1,6 +1,6 @@
 // A link changes its levels without leaving. The radio's ratio is its power plus 3 dB.
 
-import loudenough { Controller, Decibels, Round, Settings }
+import loudenough { Controller, Decibels, Round, Settings, Status }
 import ./helpers { join, step, whole_levels }
 
 type Bench { control: Controller, last: Round }
@@ -133,4 +133,41 @@ test "a newcomer above its new highest level isn't admitted on its bare target" 
   var bench = Bench.new(power: 8)
   expect bench.change(whole_levels(0, 7), true) == 7 and bench.last.admitted.is_empty()
   expect bench.run(1) == [7] and bench.last.admitted == ["radio"]
+}
+
+test "a displaced link rises to its nearest level only if it was measured" {
+  var measured = Bench.new(), unmeasured = Bench.new()
+  expect measured.change([8, 10.5], true) == 10.5
+  unmeasured.control.set_levels("radio", [8, 10.5])
+  expect unmeasured.control.advance().powers["radio"] == 8
+}
+
+test "an unmeasured link whose levels are all higher pauses, and keeps its status" {
+  (power, status) = each((10, Status.established), (4, Status.newcomer))
+  var bench = Bench.new(power: power)
+  bench.control.set_levels("radio", whole_levels(20, 30))
+  paused = bench.control.advance()
+  expect paused.powers["radio"] is none and paused.withdrawn.is_empty()
+  expect bench.control.status("radio") == status
+  expect not bench.control.report("radio", paused.number, 13)
+
+  expect bench.control.advance().powers["radio"] == 20 and bench.control.status("radio") == status
+}
+
+test "a link that's given levels while it pauses starts on the lowest of them" {
+  var bench = Bench.new()
+  bench.control.set_levels("radio", [20])
+  expect bench.control.advance().powers["radio"] is none
+  bench.control.set_levels("radio", whole_levels(7, 30))
+  expect bench.control.advance().powers["radio"] == 7
+}
+
+test "the end of a pause is a start, which the neighbors have to measure before anyone rises" {
+  var bench = Bench.new(["radio", "other"])
+  bench.control.set_levels("radio", [11])
+  expect step(edit bench.control, [("other", 13)]).powers.values() == [none, 10]
+  expect step(edit bench.control, [("other", 13)]).powers.values() == [11, 10]
+  bench.control.set_levels("radio", [11, 12])
+  expect step(edit bench.control, [("radio", 12)]).powers.values() == [11, 10]
+  expect step(edit bench.control, [("radio", 12), ("other", 13)]).powers.values() == [12, 10]
 }
