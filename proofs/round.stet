@@ -332,7 +332,7 @@ spec fn Trace.has_real_starts(self) -> Bool {
 proof fn rises_are_real(t: Trace) {
   require t.is_surveyed(), t.is_obeyed(), t.is_moved()
   require planning.count_withdrawals(t.plans, t.watched, t.layout, t.leaving)
-  require planning.foresee_rises(t.plans, t.watched, t.layout, t.settings)
+  require planning.foresee_rises(t.plans, t.watched, t.layout, t.leaving, t.settings)
 
   claim t.has_real_rises()
 
@@ -346,7 +346,7 @@ proof fn rises_are_real(t: Trace) {
 
 proof fn starts_are_real(t: Trace) {
   require t.is_surveyed(), t.is_obeyed()
-  require planning.foresee_starts(t.plans, t.watched, t.layout)
+  require planning.foresee_starts(t.plans, t.watched, t.layout, t.leaving)
 
   claim t.has_real_starts()
 
@@ -374,7 +374,7 @@ proof fn rises_are_borne(t: Trace) {
     t.leaving.has(name) or t.after[name].keeps_within(t.plans[link.group], link, t.settings)
   }
 
-  require planning.limit_safely(t.plans, t.watched, t.layout, t.settings)
+  require planning.limit_safely(t.plans, t.watched, t.layout, t.leaving, t.settings)
 
   claim rules.all_are_spared(t.links, t.after)
   claim rules.all_drop_safely(t.links, t.after)
@@ -413,7 +413,7 @@ proof fn moves_are_widest(t: Trace) {
     t.is_informed(),
     t.is_aimed(),
     t.has_real_rises()
-  require planning.limit_with_cause(t.plans, t.watched, t.layout, t.settings)
+  require planning.limit_with_cause(t.plans, t.watched, t.layout, t.leaving, t.settings)
 
   claim rules.all_rise(t.links, t.after, t.settings)
   claim rules.all_drop(t.links, t.after, t.settings)

@@ -5,53 +5,80 @@ import ./layout { Layout, Peaks }
 import ./link { Limit, Link, Plan }
 import ./settings { Settings }
 
-// For each group, the widest rise that every protected neighbor can bear. A lower limit also holds
-// back the rises by which links keep up, so the limits start at the margin, and are cut until
-// they're consistent.
+// For each group, the widest rise that every protected neighbor can bear, unless it's leaving. A
+// lower limit also holds back the rises by which links keep up, so the limits start at a ceiling
+// that holds nobody back, and are cut until they're consistent.
 pub fn safe_limits(
   links: Map<Text, Link>,
   layout: Layout,
   plans: [Plan],
+  leaving: Set<Text>,
   settings: Settings,
 ) -> List<Limit> {
   proved require layout.covers(links) and plans.size == layout.zones.size
-  claim result.size == plans.size and every limit in result { limit <= settings.margin }
-  claim every _, link in links { is_protected(link, layout, plans, result, settings) }
-  claim deny_with_cause(links, layout, plans, result, settings)
+  claim result.size == plans.size
+  claim every name, link in links {
+    leaving.has(name) or is_protected(link, layout, plans, result, settings)
+  }
 
+  claim deny_with_cause(links, layout, plans, leaving, result, settings)
+
+  ceiling = widest_move(links, settings)
   var cuts = Peaks.new(layout), cut_zones = Set<Size>()
   loop {
     decreases cuts.room()
-    invariant are_justified(cuts, links, layout, plans, settings)
+    invariant are_justified(cuts, links, layout, plans, leaving, settings, ceiling)
 
     spec start = cuts
     var has_cut = false
     for position in 0..links.size {
       invariant if has_cut { cuts.room() < start.room() } else { identical(cuts, start) }
       invariant has_cut or every done in 0..position {
-        is_protected(
-          links.value_at(done),
-          layout,
-          plans,
-          limits_after(start, layout, settings),
-          settings,
-        )
+        leaving.has(links.key_at(done))
+          or is_protected(
+            links.value_at(done),
+            layout,
+            plans,
+            limits_after(start, layout, ceiling),
+            settings,
+          )
       }
 
-      if protect(links, position, layout, plans, settings, edit cuts, edit cut_zones) {
+      if protect(
+        links,
+        position,
+        layout,
+        plans,
+        leaving,
+        settings,
+        ceiling,
+        edit cuts,
+        edit cut_zones,
+      ) {
         has_cut = true
       }
     }
 
     if not has_cut { break }
     if plans.size > 1 {
-      follow_cuts(links, layout, plans, settings, edit cuts, edit cut_zones)
+      follow_cuts(links, layout, plans, leaving, settings, ceiling, edit cuts, edit cut_zones)
     }
   }
 
-  limits = List.filled_by(plans.size, group => Limit(settings.margin - cuts.near(layout, group)))
-  prove limits == limits_after(cuts, layout, settings)
+  limits = List.filled_by(plans.size, group => Limit(ceiling - cuts.near(layout, group)))
+  prove limits == limits_after(cuts, layout, ceiling)
   limits
+}
+
+// No link would rise by more than this, even if nothing held it back.
+fn widest_move(links: Map<Text, Link>, settings: Settings) -> Limit {
+  var widest: Limit = settings.margin
+  for _, link in links {
+    ladder = link.ladder
+    if ladder.is_displaced() { widest = max(widest, ladder.gain_to(ladder.nearest_rung())) }
+  }
+
+  widest
 }
 
 // A cut can travel the length of a corridor, and a pass over all the links might move it on by only
@@ -60,17 +87,20 @@ fn follow_cuts(
   links: Map<Text, Link>,
   layout: Layout,
   plans: [Plan],
+  leaving: Set<Text>,
   settings: Settings,
+  ceiling: Limit,
   edit cuts: Peaks,
   edit cut_zones: Set<Size>,
 ) {
   proved require layout.covers(links) and plans.size == layout.zones.size
-  proved require are_justified(cuts, links, layout, plans, settings)
+  proved require are_justified(cuts, links, layout, plans, leaving, settings, ceiling)
   proved require every zone in cut_zones { zone < layout.zone_count }
-  claim are_justified(cuts, links, layout, plans, settings) and cuts.room() <= (old cuts).room()
+  claim are_justified(cuts, links, layout, plans, leaving, settings, ceiling)
+    and cuts.room() <= (old cuts).room()
   claim cut_zones.is_empty()
 
-  rising = rising_by_zone(links, layout, plans, settings)
+  rising = rising_by_zone(links, layout, plans, settings, ceiling)
   while not cut_zones.is_empty() {
     decreases (cuts.room(), cut_zones.size)
 
@@ -81,7 +111,17 @@ fn follow_cuts(
       for position in rising[zone] {
         invariant cuts.room() < room or (cuts.room() == room and cut_zones.is_empty())
 
-        _ = protect(links, position, layout, plans, settings, edit cuts, edit cut_zones)
+        _ = protect(
+          links,
+          position,
+          layout,
+          plans,
+          leaving,
+          settings,
+          ceiling,
+          edit cuts,
+          edit cut_zones,
+        )
       }
     }
   }
@@ -93,6 +133,7 @@ fn rising_by_zone(
   layout: Layout,
   plans: [Plan],
   settings: Settings,
+  ceiling: Limit,
 ) -> List<List<Size>> {
   proved require layout.covers(links) and plans.size == layout.zones.size
   claim result.size == layout.zone_count
@@ -103,7 +144,7 @@ fn rising_by_zone(
   var rising = List<List<Size>>.filled(layout.zone_count, [])
   for position in 0..links.size {
     link = links.value_at(position)
-    if link.rise(settings.margin, plans[link.group], settings.margin) == 0 { continue }
+    if link.rise(settings.margin, plans[link.group], ceiling) == 0 { continue }
     for zone in layout.zones[link.group] { rising[zone].push(position) }
   }
 
@@ -116,34 +157,37 @@ fn protect(
   position: Size,
   layout: Layout,
   plans: [Plan],
+  leaving: Set<Text>,
   settings: Settings,
+  ceiling: Limit,
   edit cuts: Peaks,
   edit cut_zones: Set<Size>,
 ) -> Bool {
   proved require layout.covers(links) and plans.size == layout.zones.size and position < links.size
-  proved require are_justified(cuts, links, layout, plans, settings)
-  claim are_justified(cuts, links, layout, plans, settings)
+  proved require are_justified(cuts, links, layout, plans, leaving, settings, ceiling)
+  claim are_justified(cuts, links, layout, plans, leaving, settings, ceiling)
   claim every zone in cut_zones { (old cut_zones).has(zone) or zone < layout.zone_count }
   claim if result {
     cuts.room() < (old cuts).room()
   } else {
     identical(cuts, old cuts)
       and cut_zones.size == (old cut_zones).size
-      and is_protected(
-        links.value_at(position),
-        layout,
-        plans,
-        limits_after(cuts, layout, settings),
-        settings,
-      )
+      and (leaving.has(links.key_at(position))
+        or is_protected(
+          links.value_at(position),
+          layout,
+          plans,
+          limits_after(cuts, layout, ceiling),
+          settings,
+        ))
   }
 
   link = links.value_at(position)
-  limit = settings.margin - cuts.near(layout, link.group)
+  limit = ceiling - cuts.near(layout, link.group)
   bearable = link.bearable_rise(settings, plans[link.group], limit) else return false
-  if bearable >= settings.margin { return false }
+  if bearable >= ceiling or leaving.has(links.key_at(position)) { return false }
 
-  cut = settings.margin - bearable
+  cut = ceiling - bearable
   for zone in layout.zones[link.group] {
     invariant cut_zones.size == (old cut_zones).size
       or any each in layout.zones[link.group] { cuts.by_zone[each] < cut }
@@ -158,34 +202,44 @@ fn protect(
     bearable,
     layout,
     plans,
-    limits_after(old cuts, layout, settings),
-    limits_after(cuts, layout, settings),
+    leaving,
+    limits_after(old cuts, layout, ceiling),
+    limits_after(cuts, layout, ceiling),
     settings,
   )
   has_cut
 }
 
-spec fn limits_after(cuts: Peaks, layout: Layout, settings: Settings) -> [Limit] {
+spec fn limits_after(cuts: Peaks, layout: Layout, ceiling: Limit) -> [Limit] {
   opaque
 
   claim result.size == layout.zones.size
-  claim every group, limit in result { limit == max(settings.margin - cuts.at(layout, group), 0) }
+  claim every group, limit in result { limit == max(ceiling - cuts.at(layout, group), 0) }
 
-  range_list(0, layout.zones.size).map(group => limit_after(cuts.at(layout, group), settings))
+  range_list(0, layout.zones.size).map(group => limit_after(cuts.at(layout, group), ceiling))
 }
 
-spec fn limit_after(cut: Limit, settings: Settings) -> Limit { max(settings.margin - cut, 0) }
+spec fn limit_after(cut: Limit, ceiling: Limit) -> Limit { max(ceiling - cut, 0) }
 
 spec fn are_justified(
   cuts: Peaks,
   links: Map<Text, Link>,
   layout: Layout,
   plans: [Plan],
+  leaving: Set<Text>,
   settings: Settings,
+  ceiling: Limit,
 ) -> Bool {
   cuts.by_zone.size == layout.zone_count
-    and (every group in 0..layout.zones.size { cuts.at(layout, group) <= settings.margin })
-    and deny_with_cause(links, layout, plans, limits_after(cuts, layout, settings), settings)
+    and (every group in 0..layout.zones.size { cuts.at(layout, group) <= ceiling })
+    and deny_with_cause(
+      links,
+      layout,
+      plans,
+      leaving,
+      limits_after(cuts, layout, ceiling),
+      settings,
+    )
 }
 
 // What the link can bear under its group's limit.
@@ -226,6 +280,7 @@ pub spec fn deny_with_cause(
   links: Map<Text, Link>,
   layout: Layout,
   plans: [Plan],
+  leaving: Set<Text>,
   limits: [Limit],
   settings: Settings,
 ) -> Bool {
@@ -235,6 +290,7 @@ pub spec fn deny_with_cause(
     if denied_under(link, plans, limits, settings) is some(denied) {
       not link.needs_rescue() and any other, neighbor in links {
         other != name
+          and not leaving.has(other)
           and layout.are_near(link.group, neighbor.group)
           and bearable_under(neighbor, plans, limits, settings) is some(bearable)
           and bearable < denied
@@ -251,21 +307,21 @@ proof fn cut_has_cause(
   bearable: Gain,
   layout: Layout,
   plans: [Plan],
+  leaving: Set<Text>,
   high: [Limit],
   low: [Limit],
   settings: Settings,
 ) {
-  require layout.covers(links), links.has(name)
+  require layout.covers(links), links.has(name), not leaving.has(name)
   require plans.size == layout.zones.size, high.size == plans.size, low.size == plans.size
-  require deny_with_cause(links, layout, plans, high, settings)
+  require deny_with_cause(links, layout, plans, leaving, high, settings)
   require bearable_under(links[name], plans, high, settings) == bearable
   require every group, limit in high {
-    limit <= settings.margin
-      and low[group]
-        == if layout.are_near(group, links[name].group) { min(limit, bearable) } else { limit }
+    low[group]
+      == if layout.are_near(group, links[name].group) { min(limit, bearable) } else { limit }
   }
 
-  claim deny_with_cause(links, layout, plans, low, settings)
+  claim deny_with_cause(links, layout, plans, leaving, low, settings)
 
   prove every _, each in links {
     if bearable_under(each, plans, high, settings) is some(before) {

@@ -38,7 +38,7 @@ pub data Plan {
   aim: Headroom,
 
   // The most that a link may rise unless it's being rescued, and the most that a neighbor does
-  // rise.
+  // rise. Only a displaced link can use a limit that's above the margin.
   limit: Limit,
   widest_rise: Limit,
 
@@ -222,7 +222,8 @@ pub fn Link.headroom(self, settings: Settings, is_calm: Bool) -> Headroom? {
 // rescue ignores the limit, or a link with no headroom could keep another below its target.
 fn Link.raised_rung(self, margin: Rise, aim: Headroom, is_calm: Bool, limit: Limit) -> Size {
   ratio = @measured else return @ladder.rung
-  rung = @ladder.rung_up(@target + aim - ratio, if @needs_rescue() { margin } else { limit })
+  most = if @needs_rescue() { margin } else { min(limit, margin) }
+  rung = @ladder.rung_up(@target + aim - ratio, most)
   match @status {
     :established => rung
     :newcomer if is_calm => min(rung, @ladder.rung + 1)
@@ -231,16 +232,18 @@ fn Link.raised_rung(self, margin: Rise, aim: Headroom, is_calm: Bool, limit: Lim
 }
 
 // Returns where a displaced link goes, or none if it has to pause. That's its nearest level, unless
-// that takes a rise, and the link has no fresh measurement.
-fn Link.displaced_rung(self) -> Size? {
-  if @measured is not none { @ladder.nearest_rung() } else { @ladder.rung_below() }
+// it would have to rise with no fresh measurement, or past the limit when it needs no rescue.
+fn Link.displaced_rung(self, limit: Limit) -> Size? {
+  nearest = @ladder.nearest_rung()
+  may_rise = @measured is not none and (@needs_rescue() or @ladder.gain_to(nearest) <= limit)
+  if may_rise { nearest } else { @ladder.rung_below() }
 }
 
 // How much the link's power would change under this limit, in place of the plan's own. That leaves
 // out a drop that it's free not to make. Unless it's displaced, it doesn't rise at all if a
 // neighbor withdraws, since the power may no longer be needed.
 fn Link.change_under(self, margin: Rise, plan: Plan, limit: Limit) -> Gain {
-  if @ladder.is_displaced() { return @ladder.gain_to(@displaced_rung() else return 0) }
+  if @ladder.is_displaced() { return @ladder.gain_to(@displaced_rung(limit) else return 0) }
   if plan.leaving > 0 { return 0 }
   @ladder.gain_to(@raised_rung(margin, plan.aim, plan.is_calm, limit))
 }
@@ -259,7 +262,7 @@ pub fn Link.bearable_rise(self, settings: Settings, plan: Plan, limit: Limit) ->
 // two links could trade places for ever. It drops by no more than the margin, so that a single
 // measurement that's too good can't cost it its target. Returns none if the link has to pause.
 fn Link.next_rung(self, margin: Rise, plan: Plan) -> Size? {
-  if @ladder.is_displaced() { return @displaced_rung() }
+  if @ladder.is_displaced() { return @displaced_rung(plan.limit) }
   if @status == :established and @measured is some(ratio) and ratio >= @target + plan.aim {
     return @ladder.rung_down(min(ratio - @target - plan.aim - plan.widest_rise, margin))
   }

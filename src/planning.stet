@@ -190,17 +190,15 @@ pub fn plans(
 ) -> List<Plan> {
   proved require layout.covers(links) and is_calm.size == layout.zones.size
   claim result.size == layout.zones.size
-  claim every group, plan in result {
-    plan.round == round and plan.is_calm == is_calm[group] and plan.limit <= settings.margin
-  }
+  claim every group, plan in result { plan.round == round and plan.is_calm == is_calm[group] }
 
   claim count_withdrawals(result, links, layout, leaving)
   claim aim_rightly(result, links, layout, settings)
-  claim foresee_starts(result, links, layout)
+  claim foresee_starts(result, links, layout, leaving)
   claim foresee_newcomers(result, links, layout, leaving, settings)
-  claim foresee_rises(result, links, layout, settings)
-  claim limit_safely(result, links, layout, settings)
-  claim limit_with_cause(result, links, layout, settings)
+  claim foresee_rises(result, links, layout, leaving, settings)
+  claim limit_safely(result, links, layout, leaving, settings)
+  claim limit_with_cause(result, links, layout, leaving, settings)
 
   has_weak_link = layout.any(links, links.map((_, link) => link.is_out_of_power()))
   has_start = layout.any(links, links.map((name, link) => {
@@ -227,7 +225,7 @@ pub fn plans(
     staying: turnover[group].staying,
   })
 
-  limit = limits.safe_limits(links, layout, drafts, settings)
+  limit = limits.safe_limits(links, layout, drafts, leaving, settings)
   widest = layout.highest(links, links.map((name, link) => {
     rise = link.rise(settings.margin, drafts[link.group], limit[link.group])
     if leaving.has(name) { 0 } else { rise }
@@ -426,13 +424,18 @@ pub spec fn aim_rightly(
   }
 }
 
-pub spec fn foresee_starts(plans: [Plan], links: Map<Text, Link>, layout: Layout) -> Bool {
+pub spec fn foresee_starts(
+  plans: [Plan],
+  links: Map<Text, Link>,
+  layout: Layout,
+  leaving: Set<Text>,
+) -> Bool {
   opaque
 
   every group, plan in plans {
-    plan.has_start == any _, link in links {
+    plan.has_start == any name, link in links {
       plans.get(link.group) is some(own)
-        and link.starts(own.is_calm, own.round)
+        and (link.starts(own.is_calm, own.round) or (link.is_paused and not leaving.has(name)))
         and layout.are_near(group, link.group)
     }
   }
@@ -462,19 +465,22 @@ pub spec fn foresee_rises(
   plans: [Plan],
   links: Map<Text, Link>,
   layout: Layout,
+  leaving: Set<Text>,
   settings: Settings,
 ) -> Bool {
   opaque
 
   every group, plan in plans {
-    (every _, link in links {
+    (every name, link in links {
       plans.get(link.group) is some(own)
         and (link.planned_rise(own, settings) <= plan.widest_rise
+          or leaving.has(name)
           or not layout.are_near(group, link.group))
     })
-      and (plan.widest_rise == 0 or any _, link in links {
+      and (plan.widest_rise == 0 or any name, link in links {
         plans.get(link.group) is some(own)
           and link.planned_rise(own, settings) == plan.widest_rise
+          and not leaving.has(name)
           and layout.are_near(group, link.group)
       })
   }
@@ -484,12 +490,14 @@ pub spec fn limit_safely(
   plans: [Plan],
   links: Map<Text, Link>,
   layout: Layout,
+  leaving: Set<Text>,
   settings: Settings,
 ) -> Bool {
   opaque
 
-  every _, link in links {
-    if plans.get(link.group) is some(own)
+  every name, link in links {
+    if not leaving.has(name)
+        and plans.get(link.group) is some(own)
         and link.bearable_rise(settings, own, own.limit) is some(bearable) {
       every group, plan in plans {
         plan.limit <= bearable or not layout.are_near(group, link.group)
@@ -502,6 +510,7 @@ pub spec fn limit_with_cause(
   plans: [Plan],
   links: Map<Text, Link>,
   layout: Layout,
+  leaving: Set<Text>,
   settings: Settings,
 ) -> Bool {
   opaque
@@ -511,6 +520,7 @@ pub spec fn limit_with_cause(
         and link.denied_rise(settings.margin, own, own.limit) is some(denied) {
       not link.needs_rescue() and any other, neighbor in links {
         other != name
+          and not leaving.has(other)
           and layout.are_near(link.group, neighbor.group)
           and plans.get(neighbor.group) is some(plan)
           and neighbor.bearable_rise(settings, plan, plan.limit) is some(bearable)

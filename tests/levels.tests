@@ -171,3 +171,40 @@ test "the end of a pause is a start, which the neighbors have to measure before 
   expect step(edit bench.control, [("radio", 12)]).powers.values() == [11, 10]
   expect step(edit bench.control, [("radio", 12), ("other", 13)]).powers.values() == [12, 10]
 }
+
+test "a displaced link rises any distance if it has no neighbor to protect" {
+  expect Bench.new().change([10_000], true) == 10_000
+}
+
+test "a displaced link takes the level below if a neighbor can't bear the nearest" {
+  (other, power) = each((1100, 11), (1099, 8))
+  var bench = Bench.new(["radio", "other"])
+  bench.control.set_levels("other", [10])
+  bench.control.set_levels("radio", [8, 11])
+  round = step(edit bench.control, [("radio", 13), ("other", Decibels.units(other))])
+  expect round.powers["radio"] == Decibels(power)
+}
+
+test "a displaced link pauses if a neighbor can't bear its lowest level, unless it needs a rescue" {
+  (own, other, rises) = each((13, 20, true), (13, 19, false), (9, 10, true))
+  var bench = Bench.new(["radio", "other"])
+  bench.control.set_levels("radio", whole_levels(20, 30))
+  round = step(edit bench.control, [("radio", Decibels(own)), ("other", Decibels(other))])
+  expect round.powers["radio"] == if rises { 20 } else { none }
+  expect round.withdrawn.is_empty() and bench.control.status("radio") == :established
+}
+
+test "links with nothing to spare can be shifted up together" {
+  var bench = Bench.new(["radio", "other"])
+  for name in ["radio", "other"] { bench.control.set_levels(name, [15]) }
+  expect step(edit bench.control, [("radio", 10), ("other", 10)]).powers.values() == [15, 15]
+}
+
+test "a neighbor that withdraws doesn't hold a displaced link back" {
+  var bench = Bench.new(["radio", "other"])
+  bench.control.set_levels("other", [10])
+  for _ in 0..10 { _ = step(edit bench.control, [("radio", 10), ("other", 5)]) }
+  bench.control.set_levels("radio", [15])
+  round = step(edit bench.control, [("radio", 10), ("other", 5)])
+  expect round.withdrawn.size == 1 and round.powers.values() == [15, none]
+}
