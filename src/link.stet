@@ -363,7 +363,7 @@ pub spec fn Link.is_watched_from(self, before: Link, settings: Settings) -> Bool
     and if rules.is_idle(before, settings) {
       @watch.is_one_round_after(before.watch)
     } else if rules.is_trying(before) {
-      @watch.mark == @measured and @watch.power == @ladder.power() and @watch.is_fresh()
+      @watch.mark == @measured and @watch.power == rules.peak_power(before) and @watch.is_fresh()
     } else {
       @watch == if @measured is none { before.watch } else { Watch.new() }
     }

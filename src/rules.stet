@@ -66,12 +66,18 @@ pub spec fn aim_of(
 pub spec fn is_trying(link: Link) -> Bool { link.status == :newcomer or is_short(link) }
 
 // It's the link's first measurement since it began trying, or beats its mark by enough, or shows a
-// fade of more than the margin in a link that has risen since its mark.
+// fade of more than the margin at a higher power than any of its earlier progress.
 pub spec fn makes_progress(link: Link, settings: Settings) -> Bool {
   ratio = link.measured else return false
   mark = link.watch.mark else return true
   ratio - mark >= settings.least_progress
     or (mark - ratio > settings.margin and link.ladder.power() > link.watch.power)
+}
+
+// The highest power at which the link has made progress, if it makes some in this round.
+pub spec fn peak_power(link: Link) -> Decibels {
+  is_peak = link.watch.mark is none or link.ladder.power() > link.watch.power
+  if is_peak { link.ladder.power() } else { link.watch.power }
 }
 
 pub spec fn is_idle(link: Link, settings: Settings) -> Bool {
@@ -134,7 +140,7 @@ pub spec fn is_counted(
 
   if makes_progress(before, settings) {
     return watch.mark == before.measured
-      and watch.power == before.ladder.power()
+      and watch.power == peak_power(before)
       and watch.idle_rounds == 0
   }
 

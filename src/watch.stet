@@ -4,7 +4,7 @@ import ./decibels { Decibels }
 import ./settings { Rounds, Settings }
 
 pub type Watch {
-  // The ratio to beat, and the link's power when it set that mark.
+  // The ratio to beat, and the highest power at which the link has set a mark.
   pub readonly mark: Decibels? = none,
   pub readonly power: Decibels = 0,
   pub readonly idle_rounds: Size = 0,
@@ -17,15 +17,15 @@ pub fn Watch.new() -> Watch { Watch {} }
 
 pub fn Watch.observe(edit self, measured: Decibels?, power: Decibels, settings: Settings) {
   if measured is some(ratio) and @is_new_mark(ratio, power, settings) {
-    self = Watch { mark: ratio, power }
+    self = Watch { mark: ratio, power: if @mark is none { power } else { max(power, @power) } }
   } else {
     @idle_rounds += 1
   }
 }
 
 // Progress sets a new mark. So does a fade, or the link would be withdrawn while it climbed back to
-// its old one. A fade counts only if the link has risen since, so that a ratio that swings up and
-// down can't put off a stall for ever.
+// its old one. A fade counts only at a higher power than any earlier mark, so that a ratio that
+// swings up and down can't put off a stall for ever, even if the link's levels do too.
 fn Watch.is_new_mark(self, ratio: Decibels, power: Decibels, settings: Settings) -> Bool {
   mark = @mark else return true
   ratio >= mark + settings.least_progress or (ratio < mark - settings.margin and power > @power)

@@ -208,3 +208,25 @@ test "a neighbor that withdraws doesn't hold a displaced link back" {
   round = step(edit bench.control, [("radio", 10), ("other", 5)])
   expect round.withdrawn.size == 1 and round.powers.values() == [15, none]
 }
+
+// Each rise would count as a fade, and each drop as a gain.
+test "a link that can't fit stalls, though its levels keep changing and its ratio swings" {
+  var control = Controller.new(Settings { margin: 3 })
+  join(edit control, "radio")
+  var round = control.advance()
+  for _ in 0..13 {
+    is_low = round.powers["radio"] == 0
+    control.set_levels("radio", whole_levels(0, if is_low { 1 } else { 0 }))
+    round = step(edit control, [("radio", if is_low { 9 } else { 5 })])
+  }
+
+  expect round.withdrawn.size == 1
+}
+
+test "a change of levels keeps a link's count toward a stall" {
+  var bench = Bench.new()
+  for count in 1..=11 {
+    bench.control.set_levels("radio", [Decibels(10 - count)])
+    expect step(edit bench.control, [("radio", 9)]).withdrawn.is_empty() == (count < 11)
+  }
+}
