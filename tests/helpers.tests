@@ -1,4 +1,4 @@
-import loudenough { Controller, Decibels, Round, Settings }
+import loudenough { Controller, Decibels, Gain, Round, Settings }
 import random { Rng }
 
 // Every whole number of decibels from low to high.
@@ -60,6 +60,15 @@ pub fn with_newcomers(established: [Str], newcomers: [Str]) -> Controller {
 pub fn any_zones(edit rng: Rng) -> List<Text> {
   if rng.chance(0.1) { return [] }
   List.filled_by(rng.between(1, 2), _ => "zone {rng.below(5)}")
+}
+
+// Draws a short or a long run of even steps, which starts near the given power or well away from
+// it.
+pub fn any_levels_near(power: Decibels, edit rng: Rng) -> List<Decibels> {
+  step = Gain.units(50 * rng.between(1, 6))
+  lowest = power
+    + Gain.units(25 * if rng.chance(0.7) { rng.between(-12, 2) } else { rng.between(-40, 24) })
+  List.filled_by(if rng.chance(0.4) { rng.between(1, 3) } else { 20 }, i => lowest + step * i)
 }
 
 pub fn are_neighbors(ours: [Text], theirs: [Text]) -> Bool {

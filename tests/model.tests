@@ -2,23 +2,25 @@
 
 import loudenough { Controller, Decibels, Round, Settings }
 import random { Rng }
-import ./helpers { any_zones, are_neighbors, whole_levels, withdrawn_names }
+import ./helpers { any_levels_near, any_zones, are_neighbors, whole_levels, withdrawn_names }
 
 const target: Decibels = 10
-const top_level: Decibels = 5
 
-// A link that's on the air.
+// A link that's on the air, or pausing.
 type Account {
   name: Text,
   zones: List<Text>,
-  power: Decibels,
+  power: Decibels?,
   is_established: Bool = false,
   ratio: Decibels? = none,
 
-  // Its ratio and power when it last made progress, and what has happened since.
+  // Its ratio when it last made progress, its highest power at any, and what has happened since.
   mark: (Decibels, Decibels)? = none,
   idle_rounds: Int = 0,
   withdrawals_left: Int? = none,
+
+  // It's established and pausing, and the last round may have taken it below its target.
+  is_unheard_at_risk: Bool = false,
 }
 
 fn Account.is_trying(self) -> Bool {
@@ -35,17 +37,19 @@ fn Account.count_round(edit self, settings: Settings) {
   }
 
   if not @is_trying() {
-    self = afresh
-  } else if @ratio is some(ratio) and @is_progress(ratio, settings) {
-    self = Account { ..afresh, mark: (ratio, @power) }
+    if @ratio is not none { self = afresh }
+  } else if @ratio is some(ratio)
+      and @power is some(power)
+      and @is_progress(ratio, power, settings) {
+    self = Account { ..afresh, mark: (ratio, max(power, @mark.map(mark => mark.1) else power)) }
   } else {
     @idle_rounds += 1
   }
 }
 
-fn Account.is_progress(self, ratio: Decibels, settings: Settings) -> Bool {
-  (best, power) = @mark else return true
-  ratio - best >= settings.least_progress or (best - ratio > settings.margin and @power > power)
+fn Account.is_progress(self, ratio: Decibels, power: Decibels, settings: Settings) -> Bool {
+  (best, peak) = @mark else return true
+  ratio - best >= settings.least_progress or (best - ratio > settings.margin and power > peak)
 }
 
 fn Account.is_on_last_chance(self) -> Bool { @withdrawals_left is some(left) and left <= 0 }
@@ -56,20 +60,29 @@ fn Account.neighbors(self, accounts: [Account]) -> List<Account> {
   accounts.filter(other => are_neighbors(@zones, other.zones))
 }
 
-fn Account.needs_room(self, patience: Int) -> Bool {
-  @is_established and @is_trying() and (@power == top_level or @idle_rounds >= patience)
+fn Account.needs_room(self, levels: [Decibels], patience: Int) -> Bool {
+  if @is_unheard_at_risk { return patience == 1 }
+  is_at_top = @power is some(power) and levels.all(level => level <= power)
+  @is_established and @is_trying() and (is_at_top or @idle_rounds >= patience)
 }
 
 // The accounts are in the order that the links joined, and so is the result.
-fn expected_withdrawals(accounts: [Account], admitted: [Text], patience: Int) -> List<Text> {
+fn expected_withdrawals(
+  accounts: [Account],
+  levels: Map<Text, List<Decibels>>,
+  admitted: [Text],
+  patience: Int,
+) -> List<Text> {
   var gone = accounts
     .filter(
       each => not each.is_established
-        and each.neighbors(accounts).any(other => other.needs_room(patience))
+        and each.neighbors(accounts).any(other => other.needs_room(levels[other.name], patience))
     )
     .map(each => each.name)
 
-  stalled = accounts.filter(each => each.idle_rounds >= patience and not admitted.has(each.name))
+  stalled = accounts.filter(
+    each => each.is_trying() and each.idle_rounds >= patience and not admitted.has(each.name)
+  )
   worst_first = stalled.reversed().sorted_by(each => each.standing())
   newcomers = worst_first.filter(each => not each.is_established)
   for each in newcomers {
@@ -90,10 +103,12 @@ fn expected_withdrawals(accounts: [Account], admitted: [Text], patience: Int) ->
 
 fn next_accounts(accounts: [Account], round: Round, zones: Map<Text, List<Text>>) -> List<Account> {
   var next = List<Account>()
-  for name, level in round.powers {
-    power = level else continue
+  withdrawn = withdrawn_names(round)
+  for name, power in round.powers {
+    was_active = accounts.any(each => each.name == name)
+    if withdrawn.has(name) or (power is none and not was_active) { continue }
     is_admitted = round.admitted.has(name)
-    if is_admitted or not accounts.any(each => each.name == name) {
+    if is_admitted or not was_active {
       next.push(Account { name, zones: zones[name], power, is_established: is_admitted })
       continue
     }
@@ -101,7 +116,7 @@ fn next_accounts(accounts: [Account], round: Round, zones: Map<Text, List<Text>>
     before = accounts.first_where(each => each.name == name) else panic("it was just found")
     var account = Account { ..before, power }
     neighbors = before.neighbors(accounts)
-    gone = neighbors.count(other => round.powers[other.name] is none)
+    gone = neighbors.count(other => withdrawn.has(other.name))
     if gone > 0 and not account.is_on_last_chance() {
       account.idle_rounds = 0
       account.withdrawals_left =
@@ -111,14 +126,36 @@ fn next_accounts(accounts: [Account], round: Round, zones: Map<Text, List<Text>>
     next.push(account)
   }
 
+  for edit each in next {
+    each.is_unheard_at_risk =
+      each.is_established and each.power is none and is_put_at_risk(each, accounts, round, zones)
+  }
+
   next
 }
 
+// Whether a neighbor of a link that was just measured starts, or rises by more than it can spare.
+fn is_put_at_risk(
+  link: Account,
+  accounts: [Account],
+  round: Round,
+  zones: Map<Text, List<Text>>,
+) -> Bool {
+  ratio = accounts.first_where(each => each.name == link.name)?.ratio else panic("it was measured")
+  round.powers.any((name, level) => {
+    power = level else return false
+    earlier = accounts.first_where(each => each.name == name)?.power
+    are_neighbors(link.zones, zones[name])
+      and if earlier is some(before) { power - before > ratio - target } else { true }
+  })
+}
+
 // Ratios mostly hold still, so that links stall, and take few values, so that they tie. Rests are
-// short, so that links are back before the others have gone. Established links always report.
+// short, so that links are back before the others have gone. Established links report unless
+// they're pausing.
 test "the links that withdraw are the ones that a plain model names" (seed: Int) {
-  var rng = random.new(seed), zones = Map<Text, List<Text>>()
-  has_zones = each(false, true)
+  var rng = random.new(seed), zones = Map<Text, List<Text>>(), levels = Map<Text, List<Decibels>>()
+  (has_zones, has_changes) = (each(false, true), each(false, true))
   rest = rng.between(1, 6)
   settings = Settings {
     margin: 3,
@@ -131,21 +168,28 @@ test "the links that withdraw are the ones that a plain model names" (seed: Int)
   var control = Controller.new(settings), ratios = Map<Text, Decibels>(), accounts = List<Account>()
   for i in 0..rng.between(2, 8) {
     zones["{i}"] = if has_zones { any_zones(edit rng) } else { [] }
-    control.join("{i}", whole_levels(0, 5), target, zones["{i}"])
+    levels["{i}"] = whole_levels(0, 5)
+    control.join("{i}", levels["{i}"], target, zones["{i}"])
     ratios["{i}"] = any_ratio(edit rng)
   }
 
   for _ in 0..200 {
     for edit each in accounts {
       if rng.chance(0.05) { ratios[each.name] = any_ratio(edit rng) }
-      each.ratio = if each.is_established or rng.chance(0.9) { ratios[each.name] } else { none }
+      if has_changes and rng.chance(0.1) {
+        levels[each.name] = any_levels_near(each.power else 0, edit rng)
+        control.set_levels(each.name, levels[each.name])
+      }
+
+      is_heard = each.power is not none and (each.is_established or rng.chance(0.9))
+      each.ratio = if is_heard { ratios[each.name] } else { none }
       if each.ratio is some(ratio) { expect control.report(each.name, control.round, ratio) }
       each.count_round(settings)
     }
 
     round = control.advance()
     expect withdrawn_names(round)
-      == expected_withdrawals(accounts, round.admitted, settings.patience)
+      == expected_withdrawals(accounts, levels, round.admitted, settings.patience)
     accounts = next_accounts(accounts, round, zones)
   }
 }

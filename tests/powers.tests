@@ -3,7 +3,7 @@
 
 import loudenough { Controller, Decibels, Gain, Round, Settings }
 import random { Rng }
-import ./helpers { any_zones, are_neighbors }
+import ./helpers { any_levels_near, any_zones, are_neighbors, withdrawn_names }
 
 const target: Decibels = 10
 const margin: Decibels = 3
@@ -12,7 +12,10 @@ type Radio {
   name: Text,
   zones: List<Text>,
   levels: List<Decibels>,
+
+  // One that's paused counts as being at the power that it had.
   power: Decibels? = none,
+  is_paused: Bool = false,
   ratio: Decibels? = none,
   retry_round: Int = 0,
   is_established: Bool = false,
@@ -28,6 +31,22 @@ fn Radio.is_newcomer(self) -> Bool { @power is not none and not @is_established 
 fn Radio.is_at_risk(self) -> Bool { @spare is some(spare) and spare < 0 }
 fn Radio.is_short(self) -> Bool { @is_established and @ratio is some(ratio) and ratio < target }
 
+fn Radio.is_displaced(self) -> Bool {
+  not @is_paused and @power is some(power) and not @levels.has(power)
+}
+
+fn Radio.is_at_top(self) -> Bool {
+  @power is some(power) and @levels.all(level => level <= power)
+}
+
+// What a displaced radio falls back on, where 0 is a pause, and then any rise that it would prefer.
+fn Radio.displaced_changes(self) -> List<Gain> {
+  changes = @levels.map(level => level - (@power else panic("it's on the air")))
+  nearest = changes.min_by(change => (change.abs(), change)) else panic("it has a level")
+  fallback = changes.last_where(change => change < 0) else 0
+  if nearest > 0 and @ratio is not none { [fallback, nearest] } else { [fallback] }
+}
+
 // The changes of power that are within the margin, from the lowest up.
 fn Radio.changes(self) -> List<Gain> {
   power = @power else return []
@@ -35,16 +54,18 @@ fn Radio.changes(self) -> List<Gain> {
 }
 
 // What a radio's neighbors are doing in a round.
-type View { neighbors: List<Int>, is_calm: Bool, has_withdrawal: Bool, aim: Gain }
+type View { neighbors: List<Int>, is_leaving: Bool, is_calm: Bool, has_withdrawal: Bool, aim: Gain }
 
 fn View.of(radio: Radio, radios: [Radio], round: Round) -> View {
   near = radios.filter(other => are_neighbors(radio.zones, other.zones))
-  has_withdrawal = near.any(other => other.power is not none and round.powers[other.name] is none)
-  has_weak_link = near.any(other => other.is_short() and other.power == other.levels.last())
+  gone = withdrawn_names(round)
+  has_withdrawal = near.any(other => gone.has(other.name))
+  has_weak_link = near.any(other => other.is_short() and other.is_at_top())
   View {
     neighbors: List
       .filled_by(radios.size, i => i)
       .filter(i => are_neighbors(radio.zones, radios[i].zones)),
+    is_leaving: gone.has(radio.name),
     is_calm: not near.any(other => other.is_at_risk()),
     has_withdrawal,
     aim: if has_weak_link and not has_withdrawal { 0 } else { margin },
@@ -53,6 +74,7 @@ fn View.of(radio: Radio, radios: [Radio], round: Round) -> View {
 
 // The rises that a radio would make if its neighbors could bear them, starting with none at all.
 fn Radio.wanted_rises(self, view: View) -> List<Gain> {
+  if @is_displaced() and not view.is_leaving { return @displaced_changes() }
   var rises: List<Gain> = [0]
   ratio = @ratio else return rises
   if view.has_withdrawal or (@is_newcomer() and not view.is_calm) { return rises }
@@ -72,7 +94,9 @@ fn expected_rises(radios: [Radio], views: [View]) -> List<Gain> {
     rises = wanted.map(each => each[each.size - 1])
     too_loud = List.filled_by(radios.size, i => i).first_where(i => {
       not radios[i].is_short() and views[i].neighbors.any(other => {
-        radios[other].spare is some(spare) and max(spare, 0) + rises[other] < rises[i]
+        not views[other].is_leaving
+          and radios[other].spare is some(spare)
+          and max(max(spare, 0) + rises[other], 0) < rises[i]
       })
     }) else return rises
 
@@ -82,7 +106,7 @@ fn expected_rises(radios: [Radio], views: [View]) -> List<Gain> {
 
 fn Radio.expected_drop(self, view: View, widest_rise: Gain) -> Gain {
   ratio = @ratio else return 0
-  if not @is_established { return 0 }
+  if not @is_established or @is_displaced() { return 0 }
   @changes().first_where(change => change < 0 and ratio + change - widest_rise >= target + view.aim)
     else 0
 }
@@ -110,20 +134,23 @@ fn expect_round(edit radios: List<Radio>, round: Round, patience: Int) {
   views = before.map(each => View.of(each, before, round))
   rises = expected_rises(before, views)
   starts = List.filled_by(before.size, i => {
+    if before[i].is_paused { return not views[i].is_leaving }
     before[i].power is none and views[i].is_calm and round.number >= before[i].retry_round
   })
 
   for i, edit each in radios {
     neighbors = views[i].neighbors
-    widest_rise = neighbors.map(other => rises[other]).max() else panic("it's its own neighbor")
+    widest_rise =
+      neighbors.map(other => max(rises[other], 0)).max() else panic("it's its own neighbor")
     change = rises[i] + each.expected_drop(views[i], widest_rise)
     if round.withdrawn.first_where(gone => gone.name == each.name) is some(gone) {
       each = Radio { name: each.name, zones: each.zones, levels: each.levels }
       each.retry_round = gone.retry_round
     }
 
+    each.is_paused = each.is_displaced() and change == 0
     each.power = if starts[i] { each.levels[0] } else { each.power.map(power => power + change) }
-    expect round.powers[each.name] == each.power
+    expect round.powers[each.name] == if each.is_paused { none } else { each.power }
 
     if each.ratio is not none {
       each.unmeasured.clear()
@@ -152,11 +179,17 @@ test "every power is the one that a plain model gives" (seed: Int) {
     radios.push(radio)
   }
 
+  change_chance = each(0.0, 0.03, 0.3)
   report_chance = 0.5 + 0.5 * rng.float()
   for _ in 0..80 {
     for edit each in radios {
+      if rng.chance(change_chance) {
+        each.levels = any_levels_near(each.power else 0, edit rng)
+        control.set_levels(each.name, each.levels)
+      }
+
       each.ratio = none
-      if each.power is none or not rng.chance(report_chance) { continue }
+      if each.power is none or each.is_paused or not rng.chance(report_chance) { continue }
       ratio = Decibels.units(50 * rng.between(19, if rng.chance(0.3) { 32 } else { 24 }))
       expect control.report(each.name, control.round, ratio)
       each.ratio = ratio
