@@ -4,7 +4,7 @@
 import loudenough { Controller, Decibels, Gain, Round, Settings }
 import random { Rng }
 import ../demo/room { Pair, Point, Room }
-import ./helpers { step, whole_levels }
+import ./helpers { any_levels_near, step, whole_levels }
 
 const target: Decibels = 10
 const margin: Decibels = 3
@@ -198,6 +198,45 @@ test "starts and rescues aside, no round takes an established link below its tar
   }
 
   expect fade_chance == 0.0 or short_rounds >= 100
+}
+
+test "a link's new levels don't take another below its target, starts and rescues aside" {
+  var rises = 0, pauses = 0
+  for seed in 0..12 {
+    var rng = random.new(seed), trial = Trial.new(Settings { margin, first_rest: 10, seed })
+    trial.scatter(5, false, edit rng)
+    _ = trial.run(60)
+    for _ in 0..200 {
+      before = copy trial
+      changed = "{rng.below(5)}"
+      trial.levels[changed] = any_levels_near(trial.last.powers[changed] else -40, edit rng)
+      trial.control.set_levels(changed, trial.levels[changed])
+      reporting = trial.levels.keys().filter(_ => rng.chance(0.8))
+      for name in reporting {
+        if trial.ratio(name) is some(ratio) {
+          expect trial.control.report(name, trial.last.number, ratio)
+        }
+      }
+
+      trial.last = trial.control.advance()
+      for name, level in trial.last.powers {
+        power = level else continue
+        expect trial.levels[name].has(power)
+        earlier = before.last.powers[name] else continue
+        expect power <= earlier or reporting.has(name)
+        if name == changed and power > earlier { rises += 1 }
+      }
+
+      for name in trial.established() {
+        if trial.last.powers[name] is none { pauses += 1 }
+        earlier = before.ratio(name) else continue
+        ratio = trial.room.measure(name, trial.powers_without_starts_or_rescues(before, name))
+        if name != changed { expect ratio is some(now) and now >= min(earlier, target) }
+      }
+    }
+  }
+
+  expect rises >= 100 and pauses >= 20
 }
 
 // The latest powers, once each link has given up every level that it doesn't need for its target.
