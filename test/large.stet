@@ -58,6 +58,11 @@ fn Site.stall(edit self) -> Int {
   @step(5).withdrawn.size
 }
 
+// Gives every link but the last this single level.
+fn Site.shift(edit self, power: Decibels) {
+  for link in 0..link_count - 1 { @control.set_levels("{link}", [power]) }
+}
+
 fn main() {
   for shape in Shape.all {
     var site = Site.new(shape)
@@ -67,9 +72,15 @@ fn main() {
 
     // Nobody has anything to spare, so the last link holds back the first, through all the others.
     check(site.step(10).powers["0"] == 0, "the first link is held back")
+
+    // The same goes for a change of levels, so the first link has to pause.
+    var shifted = copy site
+    shifted.shift(5)
+    check(shifted.step(10).powers["0"] is none, "the first link pauses")
+    check(shifted.step(13).powers["0"] == 5, "it starts on its new level")
     check(site.stall() > 0, "an established link withdraws")
 
-    slowest = max(site.slowest, crowd.slowest)
+    slowest = max(max(site.slowest, crowd.slowest), shifted.slowest)
     Console.print("{shape.description}: {slowest.ms()} ms")
     check(slowest < time_limit, "a round is quick")
   }
