@@ -117,6 +117,21 @@ pub fn Controller.join(
 // Gives a link new levels, in any order, from the next round on. If its present power isn't among
 // them, it's displaced, and that round puts it on the nearest. A silent link starts on the lowest.
 pub fn Controller.set_levels(edit self, name: Str, levels: [Decibels]) fails Mistake | BadLevels {
+  claim @round == old @round and @settings == old @settings
+  claim fails == (not (old @links).has(name) or not rules.are_usable(levels, @settings.margin))
+  claim if fails { identical(self, old self) }
+  claim if succeeds {
+    every level: Decibels { @links[name].ladder.levels.has(level) == levels.has(level) }
+  }
+
+  claim if succeeds {
+    @links[name].is_same_but_for_levels((old @links)[name])
+      and @links[name].ladder.is_displaced()
+        == (@links[name].power() is some(power) and not levels.has(power))
+  }
+
+  claim @links.keys() == (old @links).keys() and others_are_unchanged(old @links, @links, name)
+
   edit changed = @links.get(name) else fail Mistake.unknown_link(name)
   changed.set_ladder(Ladder.new(levels, @settings.margin))
 }
@@ -182,19 +197,28 @@ pub fn Controller.advance(edit self) -> Round {
     if result.powers[name] is some(power) { before.ladder.levels.has(power) }
   }
 
-  // A newcomer starts at its lowest level, and never skips one.
+  // Only a displaced link pauses, and none is left displaced.
   claim every name, before in links {
-    if before.status != :established and result.powers[name] is some(power) {
+    not @links[name].ladder.is_displaced()
+      and (before.ladder.is_displaced() or not @links[name].is_paused)
+  }
+
+  // A link starts at its lowest level, and a newcomer never skips one.
+  claim every name, before in links {
+    if (before.status != :established or before.is_paused) and result.powers[name] is some(power) {
       every level in before.ladder.levels {
         level >= power or (before.power() is some(earlier) and level <= earlier)
       }
     }
   }
 
-  // A link with no fresh measurement keeps its power, or falls silent.
+  // A link with no fresh measurement keeps its power, or falls silent. If it's displaced it may
+  // drop, but it still never rises.
   claim every name, before in links {
-    if before.is_active() and before.measured is none {
-      result.powers[name] is none or result.powers[name] == before.power()
+    if before.power() is some(earlier)
+        and before.measured is none
+        and result.powers[name] is some(power) {
+      power == earlier or (power < earlier and before.ladder.is_displaced())
     }
   }
 
@@ -212,8 +236,8 @@ pub fn Controller.advance(edit self) -> Round {
   // always does. An established link withdraws only if it has stalled.
   claim every name, before in links {
     if before.status == :newcomer and rules.is_crowded(before, links, @settings) {
-      result.powers[name] is none
-    } else if before.is_active() and result.powers[name] is none {
+      not @links[name].is_active()
+    } else if before.is_active() and not @links[name].is_active() {
       rules.stalls(before, @settings)
     }
   }
@@ -221,7 +245,7 @@ pub fn Controller.advance(edit self) -> Round {
   // A stall is counted from the link's start, admission or last progress. A withdrawal gives the
   // neighbors that stay their whole patience again, unless they're on their last chance.
   claim every name, before in links {
-    if result.powers[name] is not none {
+    if @links[name].is_active() {
       rules.is_counted(before, @links[name], @settings, rules.has_withdrawal(before, links, @links))
     }
   }
@@ -238,7 +262,7 @@ pub fn Controller.advance(edit self) -> Round {
   }
 
   claim every name, before in links {
-    if result.powers[name] is not none {
+    if @links[name].is_active() {
       rules.spends_chance(
         before,
         @links[name],
@@ -272,7 +296,7 @@ pub fn Controller.advance(edit self) -> Round {
         and before.measured is some(ratio) {
       if @settings.must_have_margin {
         result.admitted.has(name) == (ratio >= before.target + @settings.margin)
-      } else if before.ladder.is_at_top() {
+      } else if before.power() == before.ladder.levels.last() {
         result.admitted.has(name) == (ratio >= before.target)
       }
     }
@@ -295,10 +319,10 @@ pub fn Controller.advance(edit self) -> Round {
     }
   }
 
-  // Every link that falls silent is told when it may retry, and comes back no sooner. After that,
+  // Every link that withdraws is told when it may retry, and comes back no sooner. After that,
   // only a neighbor that's at risk keeps it waiting.
   claim every name, before in links {
-    if before.is_active() and result.powers[name] is none {
+    if before.is_active() and not @links[name].is_active() {
       any each in result.withdrawn { each.name == name }
     }
   }
@@ -323,9 +347,9 @@ pub fn Controller.advance(edit self) -> Round {
   claim every name, before in links { rules.rests_in_turn(before, @links[name], @settings, @round) }
 
   // A link that stays on the air moves toward its aim, by at most the margin. That's its target and
-  // margin, or its bare target if it gives way.
+  // margin, or its bare target if it gives way. A displaced link goes to its nearest level.
   claim every name, before in links {
-    if result.powers[name] is not none {
+    if @links[name].is_active() {
       rules.moves_toward_aim(
         before,
         @links[name],
@@ -335,21 +359,26 @@ pub fn Controller.advance(edit self) -> Round {
     }
   }
 
-  // A link doesn't rise in a round in which a neighbor withdraws.
+  // A link doesn't rise in a round in which a neighbor withdraws, unless it's displaced.
   claim every name, before in links {
-    not rules.has_withdrawal(before, links, @links) or @links[name].change_from(before) <= 0
+    not rules.has_withdrawal(before, links, @links)
+      or @links[name].change_from(before) <= 0
+      or before.ladder.is_displaced()
   }
 
   // Links move as far as they may, unless a neighbor gives them cause not to.
   claim rules.all_rise(links, @links, @settings)
   claim rules.all_drop(links, @links, @settings)
 
-  // Giving up power never costs a link its target.
+  // Giving up power never costs a link its target, unless it's displaced.
   claim rules.all_drop_safely(links, @links)
 
-  // A newcomer rises only while no neighbor is at risk, and so never during a neighbor's rescue.
+  // A newcomer that isn't displaced rises only while no neighbor is at risk, and so never during a
+  // neighbor's rescue.
   claim every name, before in links {
-    if before.status == :newcomer and @links[name].change_from(before) > 0 {
+    if before.status == :newcomer
+        and not before.ladder.is_displaced()
+        and @links[name].change_from(before) > 0 {
       rules.is_calm(before, links) and every _, other in links {
         not (rules.are_neighbors(before, other) and rules.is_short(other))
       }
@@ -462,10 +491,10 @@ fn carry_out(
   round: Int,
   edit rng: Rng,
 ) -> (List<Text>, List<Withdrawal>) {
-  proved require every _, each in links {
+  proved require every name, each in links {
     plans.get(each.group) is some(plan)
       and plan.round == round
-      and each.planned_rise(plan, settings) <= plan.widest_rise
+      and (leaving.has(name) or each.planned_rise(plan, settings) <= plan.widest_rise)
   }
 
   claim every name: Text { links.has(name) == (old links).has(name) }
@@ -478,9 +507,7 @@ fn carry_out(
   claim every name, before in old links {
     plan = plans[before.group]
     if leaving.has(name) {
-      links[name].status is :withdrawn(_)
-        and links[name].change_from(before) <= 0
-        and any each in result.1 { each.name == name }
+      links[name].status is :withdrawn(_) and any each in result.1 { each.name == name }
     } else {
       links[name].obeys(plan, before, settings) and links[name].keeps_within(plan, before, settings)
     }

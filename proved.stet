@@ -15,6 +15,7 @@ spec data Attempt {
 
   // How often that progress was at a higher power than any before it.
   peak_count: Int = 0,
+  has_new_levels: Bool = false,
 }
 
 spec data Count { value: Int }
@@ -33,8 +34,10 @@ pub type History {
   claim @attempt.idle_rounds < @most_neighbors.value * @control.settings.patience
 
   // Nor can progress go on for ever, since a link has only so many levels, and ratios are bounded.
+  // However often its levels change, there are only so many powers.
   claim if @control.links.get(@name) is some(link) {
-    @attempt.progress_count <= link.ladder.levels.size * ratio_count
+    @attempt.progress_count
+      <= ratio_count * if @attempt.has_new_levels { power_count } else { link.ladder.levels.size }
   }
 
   // This is why those two hold after the next call too.
@@ -54,6 +57,13 @@ pub fn History.new(settings: Settings, name: Str) -> History {
 
 pub fn History.join(edit self, name: Str, levels: [Decibels], target: Decibels, zones: [Str]) {
   @control.join(name, levels, target, zones)
+}
+
+pub fn History.set_levels(edit self, name: Str, levels: [Decibels]) {
+  @control.set_levels(name, levels)
+  if name == @name {
+    @attempt = proof_only(Attempt { ..@attempt, has_new_levels: true })
+  }
 }
 
 pub fn History.leave(edit self, name: Str) {
@@ -120,6 +130,8 @@ spec fn after_round(
   if rules.makes_progress(link, settings) {
     is_peak = link.watch.mark is none or link.ladder.power() > link.watch.power
     return Attempt {
+      ..attempt,
+      idle_rounds: 0,
       progress_count: attempt.progress_count + 1,
       peak_count: attempt.peak_count + if is_peak { 1 } else { 0 },
     }
@@ -128,8 +140,9 @@ spec fn after_round(
   if is_excused { attempt } else { Attempt { ..attempt, idle_rounds: attempt.idle_rounds + 1 } }
 }
 
-// How many different ratios can be reported.
+// How many different ratios can be reported, and how many different powers can be permitted.
 const ratio_count = 2_000_001
+const power_count = 2_000_001
 
 spec fn is_on_course(attempt: Attempt, link: Link, settings: Settings, neighbors: Int) -> Bool {
   attempt.idle_rounds + rounds_left(link, settings, neighbors) <= neighbors * settings.patience
@@ -144,11 +157,15 @@ spec fn rounds_left(link: Link, settings: Settings, neighbors: Int) -> Int {
 
 // Each new mark is at a higher power than the last, or else at a higher ratio.
 spec fn is_progress_limited(attempt: Attempt, link: Link) -> Bool {
+  if link.ladder.is_displaced() and not attempt.has_new_levels { return false }
   mark = link.watch.mark else return attempt.progress_count == 0 and attempt.peak_count == 0
   (peak, power) = (link.watch.power, link.ladder.power())
   attempt.progress_count + (10_000 - mark).units <= attempt.peak_count * ratio_count
-    and peak <= power
-    and attempt.peak_count <= link.ladder.rung + if peak == power { 1 } else { 0 }
+    and attempt.peak_count <= (peak + 10_000).units + 1
+    and (attempt.has_new_levels
+      or (not link.is_paused
+        and peak <= power
+        and attempt.peak_count <= link.ladder.rung + if peak == power { 1 } else { 0 }))
 }
 
 // Its conditions are what `advance` claims of each link.
@@ -165,6 +182,7 @@ proof fn stays_on_course(
 ) {
   require is_on_course(attempt, link, settings, most_neighbors), 0 < neighbors <= most_neighbors
   require after.ladder.levels == link.ladder.levels, aim >= 0
+  require not after.ladder.is_displaced(), link.ladder.is_displaced() or not after.is_paused
   require if after.is_active() {
     rules.is_counted(link, after, settings, has_withdrawal)
       and rules.spends_chance(link, after, settings, has_withdrawal, neighbors)

@@ -10,9 +10,7 @@ proof fn moves_as_watched(
   settings: Settings,
   plan: Plan,
 ) {
-  claim if watched.is_watched_from(before, settings)
-      and after.moves_by(plan, watched, settings)
-      and plan.limit <= settings.margin {
+  claim if watched.is_watched_from(before, settings) and after.moves_by(plan, watched, settings) {
     rules.moves_toward_aim(before, after, settings, plan.aim)
   }
 }
@@ -92,7 +90,6 @@ spec fn Trace.is_obeyed(self) -> Bool {
         link.is_active()
           and link.protection is not :assured(_)
           and @after[name].status is :withdrawn(_)
-          and @after[name].change_from(link) <= 0
       } else {
         @after[name].obeys(plan, link, @settings)
       }
@@ -103,7 +100,6 @@ spec fn Trace.is_moved(self) -> Bool {
   every name, link in @watched {
     @after.has(name)
       and @plans.get(link.group) is some(plan)
-      and plan.limit <= @settings.margin
       and (@leaving.has(name) or @after[name].moves_by(plan, link, @settings))
   }
 }
@@ -293,7 +289,9 @@ proof fn moves_are_aimed(t: Trace) {
   }
 
   claim every name, before in t.links {
-    not rules.has_withdrawal(before, t.links, t.after) or t.after[name].change_from(before) <= 0
+    not rules.has_withdrawal(before, t.links, t.after)
+      or t.after[name].change_from(before) <= 0
+      or before.ladder.is_displaced()
   }
 }
 
@@ -309,7 +307,7 @@ spec fn Trace.has_real_rises(self) -> Bool {
       })
       and (plan.widest_rise == 0 or any other, link in @links {
         rules.are_neighbors(before, link)
-          and link.is_active()
+          and link.is_on_air()
           and @after.has(other)
           and @after[other].change_from(link) == plan.widest_rise
       })
@@ -322,9 +320,9 @@ spec fn Trace.has_real_starts(self) -> Bool {
       and @plans.get(@watched[name].group) is some(plan)
       and plan.has_start == any other, link in @links {
         rules.are_neighbors(before, link)
-          and not link.is_active()
+          and not link.is_on_air()
           and @after.has(other)
-          and @after[other].is_active()
+          and @after[other].is_on_air()
       }
   }
 }
@@ -339,8 +337,8 @@ proof fn rises_are_real(t: Trace) {
   prove every name, link in t.watched { t.plans[link.group].leaving > 0 or not t.leaving.has(name) }
   prove every name, before in t.links {
     link = t.watched[name]
-    max(t.after[name].change_from(before), 0) == link.planned_rise(t.plans[link.group], t.settings)
-      and (before.is_active() or t.after[name].change_from(before) <= 0)
+    max(t.after[name].change_from(before), 0)
+      == if t.leaving.has(name) { 0 } else { link.planned_rise(t.plans[link.group], t.settings) }
   }
 }
 
@@ -352,8 +350,9 @@ proof fn starts_are_real(t: Trace) {
 
   prove every name, before in t.links {
     link = t.watched[name]
-    link.starts(t.plans[link.group].is_calm, t.round)
-      == (not before.is_active() and t.after[name].is_active())
+    (link.starts(t.plans[link.group].is_calm, t.round)
+        or (link.is_paused and not t.leaving.has(name)))
+      == (not before.is_on_air() and t.after[name].is_on_air())
   }
 }
 
@@ -389,6 +388,7 @@ proof fn rises_are_borne(t: Trace) {
     plan = t.plans[t.watched[name].group]
     if rules.bearable_rise(before, t.after[name]) is some(bearable) {
       bearable >= 0
+        and not t.leaving.has(name)
         and (plan.widest_rise <= bearable
           or t.watched[name].bearable_rise(t.settings, plan, plan.limit) == bearable)
     }
@@ -434,18 +434,10 @@ proof fn moves_are_widest(t: Trace) {
     }
   }
 
-  prove every _, before in t.links {
-    every other, link in t.links {
-      if rules.are_neighbors(before, link) and t.leaving.has(other) {
-        rules.has_withdrawal(before, t.links, t.after)
-      }
-    }
-  }
-
   prove every name, before in t.links {
     plan = t.plans[t.watched[name].group]
-    if plan.leaving == 0
-        and (plan.is_calm or before.status == :established)
+    if not t.leaving.has(name)
+        and rules.is_free_to_rise(before, plan.is_calm, plan.leaving > 0)
         and rules.forgone_rise(before, t.after[name], t.settings, plan.aim) is some(rise) {
       t.watched[name].denied_rise(t.settings.margin, plan, plan.limit) == rise
     }

@@ -72,6 +72,9 @@ pub fn safe_limits(
 
 // No link would rise by more than this, even if nothing held it back.
 fn widest_move(links: Map<Text, Link>, settings: Settings) -> Limit {
+  claim result >= settings.margin
+  claim every _, link in links { link.ladder.gain_to(link.ladder.nearest_rung()) <= result }
+
   var widest: Limit = settings.margin
   for _, link in links {
     ladder = link.ladder

@@ -321,7 +321,7 @@ pub fn Link.advance(edit self, settings: Settings, plan: Plan) {
 // The rest is drawn at random, so that links that withdraw together don't come back together.
 pub fn Link.withdraw(edit self, settings: Settings, round: Int, edit rng: Rng) -> Int {
   claim @status == :withdrawn(result) and round < result <= round + settings.longest_rest
-  claim @follows(old self) and @change_from(old self) <= 0
+  claim @follows(old self)
   claim if (old self).is_active() { rules.rests_in_turn(old self, self, settings, round) }
 
   doubled = if @rest_limit is some(last) { 2 * last } else { settings.first_rest }
@@ -345,8 +345,13 @@ pub spec fn Link.is_same_but_for_reports(self, other: Link) -> Bool {
   @has_same_place(other) and @watch == other.watch
 }
 
+pub spec fn Link.is_same_but_for_levels(self, other: Link) -> Bool {
+  @power() == other.power() and identical(self, Link { ..other, ladder: @ladder })
+}
+
 spec fn Link.has_same_place(self, other: Link) -> Bool {
   identical(@ladder, other.ladder)
+    and @is_paused == other.is_paused
     and @target == other.target
     and @zones == other.zones
     and @status == other.status
@@ -392,9 +397,15 @@ pub spec fn Link.follows(self, before: Link) -> Bool {
     and @target == before.target
     and @zones == before.zones
     and @measured is none
-    and (before.is_active() or @ladder.rung == 0)
-    and (before.status != :newcomer or @ladder.rung <= before.ladder.rung + 1)
-    and (before.measured is not none or not @is_active() or @ladder.rung == before.ladder.rung)
+    and not @ladder.is_displaced()
+    and (before.ladder.is_displaced() or not @is_paused)
+    and (before.is_on_air() or @ladder.rung == 0)
+    and (before.status != :newcomer
+      or @ladder.rung == 0
+      or @ladder.levels[@ladder.rung - 1] <= before.ladder.power())
+    and (before.measured is not none
+      or @change_from(before) == 0
+      or (@change_from(before) < 0 and before.ladder.is_displaced()))
 }
 
 // What holds of a link that hasn't withdrawn in this round.
@@ -408,20 +419,31 @@ pub spec fn Link.obeys(self, plan: Plan, before: Link, settings: Settings) -> Bo
   }
 }
 
-pub spec fn Link.change_from(self, before: Link) -> Gain { @ladder.power() - before.ladder.power() }
+// Starting and falling silent don't count as changes of power.
+pub spec fn Link.change_from(self, before: Link) -> Gain {
+  if @is_on_air() and before.is_on_air() { @ladder.power() - before.ladder.power() } else { 0 }
+}
 
-// The link rises by no more than the plan allows, and by all that it was counted on to. A drop
-// allows for the widest rise, and so does the headroom that it carries into the next round.
+// The link rises by no more than the plan allows, and by all that it was counted on to. A drop that
+// it chooses allows for the widest rise, and so does the headroom that it carries into the next
+// round.
 pub spec fn Link.keeps_within(self, plan: Plan, before: Link, settings: Settings) -> Bool {
   change = @change_from(before)
   change <= plan.widest_rise
     and (change <= plan.limit or before.needs_rescue())
-    and (before.status != :newcomer or plan.is_calm or change == 0)
-    and (change >= 0
-      or (before.measured is some(ratio) and ratio + change - plan.widest_rise >= before.target))
+    and if before.ladder.is_displaced() {
+      change == before.change_under(settings.margin, plan, plan.limit)
+    } else {
+      (before.status != :newcomer or plan.is_calm or change == 0)
+        and (change >= 0
+          or (before.measured is some(ratio)
+            and ratio + change - plan.widest_rise >= before.target))
+    }
     and if before.headroom(settings, plan.is_calm) is some(headroom) {
-      headroom + change >= 0
-        and (change == before.planned_rise(plan, settings) or plan.widest_rise <= headroom + change)
+      (before.ladder.is_displaced()
+          or (headroom + change >= 0
+            and (change == before.planned_rise(plan, settings)
+              or plan.widest_rise <= headroom + change)))
         and if @protection is :assured(left) {
           not plan.has_start
             and before.protection != :at_risk
@@ -438,10 +460,9 @@ pub spec fn Link.moves_by(self, plan: Plan, before: Link, settings: Settings) ->
 
   margin = settings.margin
   rise = before.planned_rise(plan, settings)
-  (plan.limit > margin or rules.moves_toward_aim(before, self, settings, plan.aim))
+  rules.moves_toward_aim(before, self, settings, plan.aim)
     and max(@change_from(before), 0) == rise
-    and (if plan.leaving == 0
-        and (plan.is_calm or before.status == :established)
+    and (if rules.is_free_to_rise(before, plan.is_calm, plan.leaving > 0)
         and rules.forgone_rise(before, self, settings, plan.aim) is some(forgone) {
           before.denied_rise(margin, plan, plan.limit) == forgone
         })
@@ -450,7 +471,8 @@ pub spec fn Link.moves_by(self, plan: Plan, before: Link, settings: Settings) ->
     }
 }
 
-// If the link wasn't at risk and now is, the plan has a start, or a rise that it can't spare.
+// If the link wasn't at risk and now is, the plan has a start, or a rise that it can't spare, or
+// else the link was displaced.
 pub spec fn Link.is_put_at_risk_by(self, plan: Plan, before: Link) -> Bool {
   opaque
 
@@ -458,7 +480,7 @@ pub spec fn Link.is_put_at_risk_by(self, plan: Plan, before: Link) -> Bool {
     plan.has_start
       or (rules.spare_ratio(before, self) is some(spare)
         and spare < plan.widest_rise
-        and plan.widest_rise > 0)
+        and (plan.widest_rise > 0 or before.ladder.is_displaced()))
   }
 }
 
@@ -471,6 +493,15 @@ pub spec fn Link.planned_rise(self, plan: Plan, settings: Settings) -> Limit {
 pub spec fn Link.denied_rise(self, margin: Rise, plan: Plan, limit: Limit) -> Gain? {
   opaque
 
+  if @ladder.is_displaced() {
+    wanted = @ladder.gain_to(@ladder.nearest_rung())
+    return if @measured is not none and @change_under(margin, plan, limit) < wanted {
+      wanted
+    } else {
+      none
+    }
+  }
+
   rung = @raised_rung(margin, plan.aim, plan.is_calm, limit)
   if plan.leaving == 0 and rung < @raised_rung(margin, plan.aim, plan.is_calm, margin) {
     @ladder.gain_to(rung + 1)
@@ -482,9 +513,9 @@ pub spec fn Link.denied_rise(self, margin: Rise, plan: Plan, limit: Limit) -> Ga
 // A lower limit never lets a link rise further. What it denies is either what the higher one did,
 // or part of what the higher one allowed.
 pub proof fn lower_limit(link: Link, margin: Rise, plan: Plan, low: Limit, high: Limit) {
-  require low <= high <= margin
+  require low <= high
 
-  claim link.rise(margin, plan, low) <= link.rise(margin, plan, high)
+  claim link.change_under(margin, plan, low) <= link.change_under(margin, plan, high)
   claim link.rise(margin, plan, high) <= high or link.needs_rescue()
   claim if link.denied_rise(margin, plan, low) is some(denied) {
     low < denied

@@ -226,11 +226,12 @@ pub fn plans(
   })
 
   limit = limits.safe_limits(links, layout, drafts, leaving, settings)
-  widest = layout.highest(links, links.map((name, link) => {
+  rises: List<Limit> = links.map((name, link) => {
     rise = link.rise(settings.margin, drafts[link.group], limit[link.group])
     if leaving.has(name) { 0 } else { rise }
-  }))
+  })
 
+  widest = layout.highest(links, rises)
   finished = List.filled_by(drafts.size, group => Plan {
     ..drafts[group],
     limit: limit[group],
@@ -245,6 +246,16 @@ pub fn plans(
         == limits.bearable_under(link, drafts, limit, settings)
       and link.denied_rise(settings.margin, plan, plan.limit)
         == limits.denied_under(link, drafts, limit, settings)
+  }
+
+  prove every at, rise in rises {
+    link = links.value_at(at)
+    rise
+      == if leaving.has(links.key_at(at)) {
+        0
+      } else {
+        link.planned_rise(finished[link.group], settings)
+      }
   }
 
   finished

@@ -34,8 +34,9 @@ pub spec fn is_short(link: Link) -> Bool {
   link.status == :established and link.measured is some(ratio) and ratio < link.target
 }
 
+// A displaced link may be above its highest level.
 pub spec fn is_short_at_top(link: Link) -> Bool {
-  is_short(link) and link.ladder.rung == link.ladder.levels.size - 1
+  is_short(link) and link.ladder.levels.last() is some(top) and link.ladder.power() >= top
 }
 
 // No neighbor is at risk.
@@ -111,7 +112,7 @@ pub spec fn has_newcomer(link: Link, links: Map<Text, Link>) -> Bool {
   any _, other in links { are_neighbors(link, other) and other.status == :newcomer }
 }
 
-// Some neighbor falls silent in this round.
+// Some neighbor withdraws in this round.
 pub spec fn has_withdrawal(link: Link, links: Map<Text, Link>, after: Map<Text, Link>) -> Bool {
   opaque
 
@@ -207,6 +208,7 @@ spec fn surplus_on(rung: Int, link: Link, aim: Gain) -> Gain? {
 pub spec fn moves_toward_aim(before: Link, after: Link, settings: Settings, aim: Gain) -> Bool {
   opaque
 
+  if before.ladder.is_displaced() { return goes_to_nearest(before, after) }
   change = after.change_from(before)
   rung = after.ladder.rung
   -settings.margin <= change <= settings.margin
@@ -219,16 +221,36 @@ pub spec fn moves_toward_aim(before: Link, after: Link, settings: Settings, aim:
     }
 }
 
-// Unless a neighbor withdraws, an established link that's below its target rises as far as it may.
-// So does any other link, unless some neighbor can't bear that much, or it's a newcomer that has to
-// wait for calm.
+// A displaced link takes its nearest level, or the lower of two. It may forgo a rise, and then
+// takes the nearest level below, or pauses if there's none.
+spec fn goes_to_nearest(before: Link, after: Link) -> Bool {
+  change = after.change_from(before)
+  every level in before.ladder.levels {
+    other = level - before.ladder.power()
+    if after.is_paused {
+      other > 0
+    } else if change > 0 {
+      other >= change or other < -change
+    } else {
+      other <= change or other > 0
+    }
+  }
+}
+
+// A link waits while a neighbor withdraws, and a newcomer waits for calm, unless it's displaced.
+pub spec fn is_free_to_rise(link: Link, is_calm: Bool, has_withdrawal: Bool) -> Bool {
+  link.ladder.is_displaced() or (not has_withdrawal and (is_calm or link.status == :established))
+}
+
+// Of the links that are free to, an established one that's below its target rises as far as it may.
+// So does any other, unless some neighbor can't bear that much.
 pub spec fn all_rise(links: Map<Text, Link>, after: Map<Text, Link>, settings: Settings) -> Bool {
   opaque
 
   every name, before in links {
-    if (is_calm(before, links) or before.status == :established)
-        and not has_withdrawal(before, links, after)
+    if is_free_to_rise(before, is_calm(before, links), has_withdrawal(before, links, after))
         and after.get(name) is some(moved)
+        and moved.is_active()
         and forgone_rise(before, moved, settings, aim_of(before, links, after, settings))
           is some(rise) {
       not is_short(before) and any other, link in links {
@@ -247,11 +269,20 @@ pub spec fn all_rise(links: Map<Text, Link>, after: Map<Text, Link>, settings: S
 pub spec fn forgone_rise(before: Link, after: Link, settings: Settings, aim: Gain) -> Gain? {
   opaque
 
+  if before.ladder.is_displaced() { return forgone_displacement(before, after) }
   rung = after.ladder.rung
   rise = (try before.ladder.levels.get(rung + 1)) - before.ladder.power()
   is_allowed =
     rise <= settings.margin and (before.status == :established or rung == before.ladder.rung)
   if is_allowed and (try surplus_on(rung, before, aim)) < 0 { rise } else { none }
+}
+
+// The rise to a measured link's nearest level, if it dropped further than that or paused.
+spec fn forgone_displacement(before: Link, after: Link) -> Gain? {
+  above = if after.is_paused { 0 } else { after.ladder.rung + 1 }
+  rise = (try before.ladder.levels.get(above)) - before.ladder.power()
+  is_nearer = after.is_paused or rise < -after.change_from(before)
+  if before.measured is not none and is_nearer { rise } else { none }
 }
 
 // An established link drops as far as it may, unless a neighbor's rise could use up that power.
@@ -277,6 +308,7 @@ pub spec fn all_drop(links: Map<Text, Link>, after: Map<Text, Link>, settings: S
 pub spec fn forgone_drop(before: Link, after: Link, settings: Settings, aim: Gain) -> Gain? {
   opaque
 
+  if before.ladder.is_displaced() { return none }
   rung = after.ladder.rung - 1
   drop = before.ladder.power() - (try before.ladder.levels.get(rung))
   surplus = try surplus_on(rung, before, aim)
@@ -287,13 +319,15 @@ pub spec fn forgone_drop(before: Link, after: Link, settings: Settings, aim: Gai
   }
 }
 
-// A link that lowers its power still meets its target, even if all of its interference came from
+// A link that chooses to drop still meets its target, even if all of its interference came from
 // whichever neighbor rose most, and even if that was a rescue.
 pub spec fn all_drop_safely(links: Map<Text, Link>, after: Map<Text, Link>) -> Bool {
   opaque
 
   every name, before in links {
-    if after.get(name) is some(moved) and moved.is_active() and moved.change_from(before) < 0 {
+    if after.get(name) is some(moved)
+        and not before.ladder.is_displaced()
+        and moved.change_from(before) < 0 {
       before.measured is some(ratio) and every other, link in links {
         after.has(other)
           and if are_neighbors(before, link) {
@@ -337,30 +371,34 @@ pub spec fn all_carry_over_safely(links: Map<Text, Link>, after: Map<Text, Link>
             after.has(other)
               and if are_neighbors(before, link) {
                 left <= spare - after[other].change_from(link)
-                  and (link.is_active() or not after[other].is_active())
+                  and (link.is_on_air() or not after[other].is_on_air())
               }
           }
       }
   }
 }
 
-// A round puts a link at risk only if a neighbor starts, or rises by more than it has to spare.
+// A round puts a link at risk only if a neighbor starts, or rises by more than it has to spare, or
+// if it's displaced and drops by more than that.
 pub spec fn all_risks_have_cause(links: Map<Text, Link>, after: Map<Text, Link>) -> Bool {
   opaque
 
   every name, before in links {
     after.has(name)
       and if after[name].protection == :at_risk and before.protection != :at_risk {
-        any other, link in links {
-          are_neighbors(before, link)
-            and after.has(other)
-            and if link.is_active() {
-              spare_ratio(before, after[name]) is some(spare)
-                and after[other].change_from(link) > spare
-            } else {
-              after[other].is_active()
-            }
-        }
+        (before.ladder.is_displaced()
+            and spare_ratio(before, after[name]) is some(left)
+            and left < 0)
+          or any other, link in links {
+            are_neighbors(before, link)
+              and after.has(other)
+              and if link.is_on_air() {
+                spare_ratio(before, after[name]) is some(spare)
+                  and after[other].change_from(link) > spare
+              } else {
+                after[other].is_on_air()
+              }
+          }
       }
   }
 }
@@ -405,8 +443,14 @@ pub spec fn spare_ratio(before: Link, after: Link) -> Gain? {
 }
 
 // How far a link's interference may rise in a round. One that's at risk has nothing to spare, and
-// can bear only as much as it rises itself.
+// can bear only as much as it rises itself. Nor has one that a displacement takes below its target.
 pub spec fn bearable_rise(before: Link, after: Link) -> Gain? {
-  if before.protection != :at_risk { return spare_ratio(before, after) }
-  if after.is_active() { after.change_from(before) } else { none }
+  if before.protection == :at_risk and not after.is_active() { return none }
+  spare = if before.protection == :at_risk {
+    after.change_from(before)
+  } else {
+    try spare_ratio(before, after)
+  }
+
+  if before.ladder.is_displaced() { max(spare, 0) } else { spare }
 }
