@@ -132,6 +132,14 @@ pub fn Controller.set_levels(edit self, name: Str, levels: [Decibels]) fails Mis
 
   claim @links.keys() == (old @links).keys() and others_are_unchanged(old @links, @links, name)
 
+  // Giving a link the levels that it already has changes nothing.
+  claim if succeeds
+      and (every level: Decibels {
+        (old @links)[name].ladder.levels.has(level) == levels.has(level)
+      }) {
+    identical(self, old self)
+  }
+
   edit changed = @links.get(name) else fail Mistake.unknown_link(name)
   changed.set_ladder(Ladder.new(levels, @settings.margin))
 }

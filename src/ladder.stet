@@ -127,6 +127,21 @@ pub fn Ladder.rung_down(self, limit: Gain) -> Size {
   rung
 }
 
+pub spec fn Ladder.has_levels_of(self, other: Ladder) -> Bool {
+  (every level in @levels { other.levels.has(level) })
+    and every level in other.levels { @levels.has(level) }
+}
+
+pub proof fn levels_and_power_decide(one: Ladder, other: Ladder) {
+  claim if one.has_levels_of(other) {
+    one.levels == other.levels and (one.power() != other.power() or identical(one, other))
+  }
+
+  if one.has_levels_of(other) {
+    same_members_sorted(one.levels, other.levels, (low, high) => low < high)
+  }
+}
+
 proof fn close_steps_are_usable(permitted: [Decibels], levels: [Decibels], margin: Rise) {
   require not levels.is_empty(), every level in levels { permitted.has(level) }
   require every level in permitted { levels.has(level) }

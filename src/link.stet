@@ -6,7 +6,7 @@
 
 import random { Rng }
 import ./decibels { Decibels, Gain, Rise }
-import ./ladder { Ladder }
+import ./ladder { Ladder, levels_and_power_decide }
 import ./rules
 import ./settings { Rounds, Settings }
 import ./watch { Watch }
@@ -104,8 +104,12 @@ pub fn Link.set_group(edit self, group: Size) { @group = group }
 // A link that's on the air keeps its power until the round ends, whatever its new levels are.
 pub fn Link.set_ladder(edit self, take ladder: Ladder) {
   require ladder.rung == 0 and not ladder.is_displaced()
+  claim @is_same_but_for_levels(old self) and @ladder.levels == (old ladder).levels
+  claim @ladder.is_displaced() == (@power() is some(power) and not @ladder.levels.has(power))
+  claim if @ladder.has_levels_of(old @ladder) { identical(self, old self) }
 
   if @power() is some(power) { ladder.carry_on_from(power) }
+  proof levels_and_power_decide(@ladder, ladder)
   @ladder = ladder
 }
 
