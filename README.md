@@ -30,12 +30,29 @@ The beacon climbs from -12 to -3 dBm, is admitted, and stays there. demo/main.st
 | Call | What it does |
 |-|-|
 | `join(name, levels, target, zones)` | Adds a link, which stays silent until a round gives it a power. No two adjacent levels may be further apart than the margin. `zones` may be left out. |
+| `set_levels(name, levels)` | Gives a link new levels, in any order, from the next round on. Refuses an unknown name, and a list that `join` would refuse. |
 | `advance()` | Decides the next round, and returns its `number`, `powers`, `admitted` and `withdrawn`. |
 | `report(name, round, ratio)` | Records a measurement. It's *fresh* only if it was taken at the latest round's powers, so make rounds long enough to measure. Returns false if it's late or the link is silent. |
 | `status(name)` | Returns `:waiting`, `:newcomer`, `:established` or `:withdrawn(retry_round)`. |
 | `leave(name)` | Forgets a link. |
 
 Powers and ratios are `Decibels`, with two decimal places. `from_float` converts a float in decibels, and `from_ratio` a plain ratio, or a power in milliwatts. Time is counted in rounds.
+
+## Changing a link's levels
+A transmitter that runs hot, goes onto its battery or is recalibrated needn't leave and join again:
+
+```stet
+control.set_levels("beacon", [-12, -9, -6])            // It has lost its top levels.
+round = control.advance()                              // It drops from -3 to -6 dBm.
+control.set_levels("beacon", [-12, -9, -6, -3, 0, 3])  // It may use them again.
+```
+The last list that's accepted in a round counts, whether it comes before or after the link's report. From then on every rule goes by the new levels. The link keeps its status, target, zones, place in the order, count toward a stall and rests.
+
+- If its present power is among the new levels, it carries on from there.
+- If not, it's *displaced*. Unless it's withdrawn, the next round puts it on the nearest level, however far that is, or the lower of two. That's its only move in that round.
+- If it's silent, it stays so for as long as it would have, and then starts at its new lowest level.
+
+**A displaced link rises only if it has a fresh measurement, and its protected neighbors can bear the rise** or it's being rescued. Otherwise it takes the nearest level below. If there's none, it *pauses*: it has no power for one round, and then starts at its lowest level. So an established link or a newcomer can be silent without being withdrawn. A pause counts as a round on the air with no measurement, and its end can hurt a neighbor as any start can.
 
 ## Zones
 Without zones, every link is taken to hear every other, so one weak link can hold back a whole site. A link may join with a list of *zones*, which are names such as rooms or channels, and keeps them until it leaves. Names match exactly, and order and repeats don't matter.
@@ -57,6 +74,8 @@ Zones have two limits:
 - **A newcomer can still disturb a link beyond its neighbors, by way of a neighbor's rescue.** A start in the office can take the door below its target, and the door's rescue then rises whatever the scale can bear. The office's newcomer isn't sent away for the scale's sake, and doesn't keep the scale from being withdrawn.
 
 ## How it decides
+A displaced link moves as described above, in place of the moves here.
+
 - **An established link** is scaled toward the lowest level that gives it its target plus the margin, by at most the margin in a round, unless it gives way.
 - **A newcomer** starts at its lowest level and rises one level a round, until it has its target and margin and is admitted.
 - **Rises are limited** to what every protected neighbor could bear in the worst case. That counts the rise that the neighbor really makes, which its own neighbors may limit. So a link at its highest level with less than a step to spare holds back every newcomer among its neighbors, however distant. So can two links with unlike steps, if neither can bear the other's.
@@ -81,23 +100,27 @@ Nothing can predict what a link's lowest level will do to the others, so a start
 
 Giving way has a price and a limit. While the saved link has little to spare, its neighbors may go without their margins, since it can't bear their rises. And a link that stalls can still be withdrawn when some choice of powers would have served everyone, since stalls are counted as usual, and each link gives up only what its own measurement shows that it can spare.
 
-With no zones, or all links in one, a round takes about 0.1 ms for 1,000 links, and up to 50 ms for 100,000. Among 100,000 links that are each in up to four zones of about a dozen, it takes 0.04 to 0.4 s, and about half a second if they all stall at once. The slowest that was tried took 3 s, with zones scattered at random, steps of under 0.1 dB and little to spare anywhere. The work also grows with the square of a link's number of zones, so give one that hears everything none. Each `leave` looks at every link, and takes about 2 ms among 100,000.
+With no zones, or all links in one, a round takes about 0.1 ms for 1,000 links, and up to 50 ms for 100,000. Among 100,000 links that are each in up to four zones of about a dozen, it takes 0.04 to 0.4 s, and about half a second if they all stall at once. The slowest that was tried took 3 s, with zones scattered at random, steps of under 0.1 dB and little to spare anywhere, or 4 s with every link displaced upward, by 3,000 different amounts that each hold back the next. The work also grows with the square of a link's number of zones, so give one that hears everything none. Each `leave` looks at every link, and takes about 2 ms among 100,000.
 
 ## What's proved
 These hold for any levels, zones, settings and measurements. Most are claims on `advance`, in the terms of src/rules.stet, and those about many rounds are in proved.stet.
 
 **Powers**
-- A link's power is always one of the levels that it joined with, or it's silent.
-- A newcomer starts at its lowest level, and rises by at most one level in a round.
-- A link on the air with no fresh measurement keeps its power or falls silent. A late measurement changes nothing, and none is fresh for two rounds.
-- A link that stays on the air moves by at most the margin, and only toward its *aim*. That's its bare target in just the rounds in which it gives way, and otherwise its target and margin. Going by its measurement, it never rises past the first level that gives its aim, or drops to one that doesn't. It doesn't rise in a round in which a neighbor withdraws.
-- In any other round, an established link that's measured below its target rises as far as those limits allow. So does any other measured link, unless some other neighbor can't bear that much, or it's a newcomer and a neighbor is at risk.
-- An established link drops as far as those limits allow, unless some neighbor's rise in that round could use up the power.
-- Going by its measurement, a link that drops still meets its target, even if all of its interference comes from the neighbor that rises most.
+- A link's power is always one of the last levels that were accepted for it, or it's silent.
+- A link starts at its lowest level, and a newcomer never rises past one of its levels.
+- A link on the air with no fresh measurement never raises its power. Unless it's displaced, it keeps it or is withdrawn. A late measurement changes nothing, and none is fresh for two rounds.
+- A link that isn't displaced, and stays on the air, moves by at most the margin, and only toward its *aim*. That's its bare target in just the rounds in which it gives way, and otherwise its target and margin. Going by its measurement, it never rises past the first level that gives its aim, or drops to one that doesn't. It doesn't rise in a round in which a neighbor withdraws.
+- In any other round, such a link rises as far as those limits allow, if it's established and measured below its target. So does any other that's measured, unless some other neighbor can't bear that much, or it's a newcomer and a neighbor is at risk.
+- An established link that isn't displaced drops as far as those limits allow, unless some neighbor's rise in that round could use up the power.
+- Going by its measurement, a link that drops without being displaced still meets its target, even if all of its interference comes from the neighbor that rises most.
+
+**Changing levels**
+- `set_levels` refuses just an unknown name and a list that `join` would refuse. A refused call changes nothing, and nor does one that gives a link the levels that it has. Any other changes only that link's levels.
+- A displaced link that isn't withdrawn goes to its nearest level, or the lower of two. It forgoes a rise only if it's unmeasured, or it isn't being rescued and some other neighbor can't bear that much. It then takes the nearest level below, or pauses if there's none. No other link pauses, and a pause lasts one round.
 
 **Protection**
-- Of the links on the air, only one that's being rescued rises by more than a protected neighbor can bear. A newcomer never rises during a neighbor's rescue. A link is *protected* if it's established, and hasn't lost its protection by going unmeasured. It can *bear* what it has to spare plus its own change. What it has to spare allows for every neighbor's change of power since it was measured, and is nothing if it's at risk.
-- A link comes to be at risk only if it's measured below its target, or a neighbor starts, or rises by more than it has to spare.
+- Of the links on the air, only one that's being rescued rises by more than a protected neighbor can bear. A newcomer that isn't displaced never rises during a neighbor's rescue. A link is *protected* if it's established, and hasn't lost its protection by going unmeasured. It can *bear* what it has to spare plus its own change, or nothing if it's displaced and drops by more than that. What it has to spare allows for every neighbor's change of power since it was measured, and is nothing if it's at risk.
+- A link comes to be at risk only if it's measured below its target, or a neighbor starts, or rises by more than it has to spare, or it's displaced and drops by more than that.
 - A link loses its protection exactly when it has gone unmeasured for `patience` rounds in a row, which for a link at risk also have to be free of newcomers among its neighbors. Whatever the others do, it has lost it after twice `patience` unmeasured rounds.
 
 **Admission**
@@ -107,18 +130,18 @@ These hold for any levels, zones, settings and measurements. Most are claims on 
 **Withdrawal**
 - An established link is withdrawn only if it was just measured below its target, it has stalled, and no neighbor is on the air as a newcomer.
 - A newcomer is withdrawn only if it has stalled, or an established neighbor needs room, and in that case it always is. A link *needs room* if it's measured below its target and has stalled or is at its highest level, or if it's at risk and has gone unmeasured for `patience` rounds.
-- A stall takes `patience` rounds without progress. *Progress* is a link's first measurement since it began trying, a gain of `least_progress` over its last progress, or a fade of more than the margin in a link that has risen since.
-- No link keeps trying for ever, whatever the others do. If a link never has more than n neighbors, counting itself, then within n × `patience` rounds it makes progress, is admitted or is withdrawn, or if it's established, meets its target. For an established link that leaves out the rounds in which it's unmeasured, and those in which the newcomers among its neighbors all withdraw. Progress can't go on for ever either, though the proved limit on that is too large to plan by.
-- A round lists exactly the links that it admits and those that it silences, each once, and `was_established` is right.
+- A stall takes `patience` rounds without progress. *Progress* is a link's first measurement since it began trying, a gain of `least_progress` over its last progress, or a fade of more than the margin at a higher power than any of its earlier progress.
+- No link keeps trying for ever, whatever the others do. If a link never has more than n neighbors, counting itself, then within n × `patience` rounds it makes progress, is admitted or is withdrawn, or if it's established, meets its target. For an established link that leaves out the rounds in which it's unmeasured, and those in which the newcomers among its neighbors all withdraw. Progress can't go on for ever either, however often its levels change, though the proved limit on that is too large to plan by.
+- A round lists exactly the links that it admits and those that it withdraws, each once, and `was_established` is right.
 - A rest lasts between half and all of its limit, which grows as the table above says and starts over on admission. The link stays silent until its retry round, and is back in the first round from then on in which no neighbor is at risk.
 
 ## What's only tested
 - That links end up where they should, since the proofs know nothing of how powers turn into ratios. In simulated rooms of up to five links with steady paths, links that all fit with their margins are all admitted, and settle on exactly the lowest powers that a separate search finds. That isn't a guarantee: links with unlike steps can get stuck short of their margins, and keep out one that fits.
-- That the limit on rises keeps true ratios at their targets, in simulated rooms with lost reports, fades and links that run out of power. It assumes that paths hold still between a measurement and the next.
+- That the limit on rises keeps true ratios at their targets, in simulated rooms with lost reports, fades, changes of levels and links that run out of power. It assumes that paths hold still between a measurement and the next.
 - That a zone for each wall protects links and lets more of them in, in a simulated row of eight rooms.
 - That links that no chain of neighbors connects get the answers that separate controllers would give, apart from the lengths of rests, and that links that are all neighbors get the answers that they would with no zones. These are checked on generated histories.
 - That giving way saves a link. In simulated rooms of up to six links, one with a single level rides out fades that its neighbors' margins can make up for.
-- That links with little to spare rise together when each can keep up with the others, and that an unmeasured link isn't taken to have less to spare than it does. Every power is checked against a plain model, on generated histories with zones.
+- That links with little to spare rise together when each can keep up with the others, and that an unmeasured link isn't taken to have less to spare than it does. Every power is checked against a plain model, on generated histories with zones and changes of levels.
 - Which of the stalled links go first, and that none has its last chance too soon. These are checked against a plain model, on generated histories.
 - That a newcomer that stalls at its bare target, below its highest level, is admitted and not withdrawn.
 - That the lengths of rests differ from link to link, which failure a refused call gives, and the conversions from floats.
