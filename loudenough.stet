@@ -465,6 +465,11 @@ fn survey(edit links: Map<Text, Link>, settings: Settings) -> Layout {
 
   var groups = Map<List<Text>, ()>()
   for _, edit each in links {
+    // The prover can find this by itself, but only by a long search.
+    invariant every name, before in old links {
+      links.has(name) and (_rest.has(name) or links[name].is_watched_from(before, settings))
+    }
+
     invariant every name, link in links {
       _rest.has(name) or (link.group < groups.size and groups.key_at(link.group) == link.zones)
     }
