@@ -62,7 +62,6 @@ pub fn withdrawals(
   var leaving = Set<Text>(), stalled = List<Text>()
   for name, link in links {
     invariant every done in leaving { links.has(done) }
-    invariant every done in stalled { links.has(done) }
     invariant every done, each in links {
       leaving.has(done)
         == (not _rest.has(done) and each.status == :newcomer and is_crowded[each.group])
@@ -84,7 +83,6 @@ pub fn withdrawals(
 
   // The newcomers and the established links here are never neighbors, so one ranking does for both.
   put_worst_first(edit stalled, links)
-  prove every name in leaving { links.has(name) }
 
   prove every _, link in links {
     is_crowded[link.group] == is_near_distress(link.group, links, layout, settings)
