@@ -116,6 +116,9 @@ pub fn Controller.join(
 
 // Gives a link new levels, in any order, from the next round on. If its present power isn't among
 // them, it's displaced, and that round puts it on the nearest. A silent link starts on the lowest.
+//
+// A displaced link doesn't rise with no fresh measurement, or by more than a neighbor can bear
+// unless it's being rescued. It takes the level below, or if there's none, is silent for one round.
 pub fn Controller.set_levels(edit self, name: Str, levels: [Decibels]) fails Mistake | BadLevels {
   claim @round == old @round and @settings == old @settings
   claim fails == (not (old @links).has(name) or not rules.are_usable(levels, @settings.margin))
