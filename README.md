@@ -105,13 +105,17 @@ With no zones, or all links in one, a round takes about 0.1 ms for 1,000 links, 
 ## What's proved
 These hold for any levels, zones, settings and measurements. Most are claims on `advance`, in the terms of src/rules.stet, and those about many rounds are in proved.stet.
 
+The rules share two gaps:
+- **A start isn't a rise,** and nor is the end of a pause, so no limit on rises covers them. Either can take a neighbor below its target. A link can come back from a pause at a higher power than before, without having been measured.
+- **The rules go by the ratios that you report,** even when those are about to change. A displaced link is admitted or withdrawn on a measurement at its old power. A measurement also counts if a neighbor was pausing, so a newcomer that doesn't fit can be admitted then, and go on to take that neighbor's place (see REVIEWS.md).
+
 **Powers**
 - A link's power is always one of the last levels that were accepted for it, or it's silent.
-- A link starts at its lowest level, and a newcomer never rises past one of its levels.
-- A link on the air with no fresh measurement never raises its power. Unless it's displaced, it keeps it or is withdrawn. A late measurement changes nothing, and none is fresh for two rounds.
-- A link that isn't displaced, and stays on the air, moves by at most the margin, and only toward its *aim*. That's its bare target in just the rounds in which it gives way, and otherwise its target and margin. Going by its measurement, it never rises past the first level that gives its aim, or drops to one that doesn't. It doesn't rise in a round in which a neighbor withdraws.
-- In any other round, such a link rises as far as those limits allow, if it's established and measured below its target. So does any other that's measured, unless some other neighbor can't bear that much, or it's a newcomer and a neighbor is at risk.
-- An established link that isn't displaced drops as far as those limits allow, unless some neighbor's rise in that round could use up the power.
+- A link starts at its lowest level, and a newcomer never skips a level on its way up.
+- A link on the air with no fresh measurement never raises its power. Unless it's displaced, it keeps it or is withdrawn. A late measurement changes nothing, and each is fresh for only one round.
+- A link that isn't displaced, and stays on the air, moves by at most the margin, and only toward its *aim*. That's its target plus the margin, or its bare target when it gives way. Going by its measurement, it never rises past the first level that gives its aim, or drops to one that doesn't. It doesn't rise in a round in which a neighbor withdraws.
+- If such a link is measured, it does rise as far as those limits allow, with two exceptions. It rises less if a neighbor can't bear that much, unless it's being rescued. And a newcomer doesn't rise while a neighbor is at risk.
+- A measured, established link that isn't displaced drops as far as those limits allow, unless some neighbor's rise in that round could use up the power.
 - Going by its measurement, a link that drops without being displaced still meets its target, even if all of its interference comes from the neighbor that rises most.
 
 **Changing levels**
@@ -119,19 +123,24 @@ These hold for any levels, zones, settings and measurements. Most are claims on 
 - A displaced link that isn't withdrawn goes to its nearest level, or the lower of two. It forgoes a rise only if it's unmeasured, or it isn't being rescued and some other neighbor can't bear that much. It then takes the nearest level below, or pauses if there's none. No other link pauses, and a pause lasts one round.
 
 **Protection**
-- Of the links on the air, only one that's being rescued rises by more than a protected neighbor can bear. A newcomer that isn't displaced never rises during a neighbor's rescue. A link is *protected* if it's established, and hasn't lost its protection by going unmeasured. It can *bear* what it has to spare plus its own change, or nothing if it's displaced and drops by more than that. What it has to spare allows for every neighbor's change of power since it was measured, and is nothing if it's at risk.
-- A link comes to be at risk only if it's measured below its target, or a neighbor starts, or rises by more than it has to spare, or it's displaced and drops by more than that.
+- Only a link that's being rescued rises by more than a protected neighbor can bear.
+  - A link is *protected* if it's established, and hasn't lost its protection by going unmeasured.
+  - What it has *to spare* is how far it's above its target, allowing for every neighbor's rise since it was measured. A link that's at risk has nothing to spare.
+  - It can *bear* what it has to spare, plus its own rise or less its own drop. If it's displaced and drops by more than it has to spare, it can bear nothing.
+- A newcomer that isn't displaced never rises during a neighbor's rescue.
+- A link comes to be at risk only if it's measured below its target, a neighbor starts, a neighbor rises by more than it can bear, or it's displaced and drops by more than it has to spare.
 - A link loses its protection exactly when it has gone unmeasured for `patience` rounds in a row, which for a link at risk also have to be free of newcomers among its neighbors. Whatever the others do, it has lost it after twice `patience` unmeasured rounds.
 
 **Admission**
 - `join` refuses just a name that's in use, an empty list of levels, and a gap that's wider than the margin. The link has just the zones that it was given, and starts in the first round in which no neighbor is at risk.
-- A newcomer is admitted only on a fresh measurement that meets its target, and with `must_have_margin` its margin too. If no neighbor is at risk, it always is when it has its margin, or when it's at its highest level and the bare target is allowed.
+- A newcomer is admitted only on a fresh measurement that meets its target, and with `must_have_margin` its margin too. It's always admitted if it has its margin and no neighbor is at risk. Without `must_have_margin`, its bare target does as well, once it's at its highest level.
 
 **Withdrawal**
 - An established link is withdrawn only if it was just measured below its target, it has stalled, and no neighbor is on the air as a newcomer.
-- A newcomer is withdrawn only if it has stalled, or an established neighbor needs room, and in that case it always is. A link *needs room* if it's measured below its target and has stalled or is at its highest level, or if it's at risk and has gone unmeasured for `patience` rounds.
-- A stall takes `patience` rounds without progress. *Progress* is a link's first measurement since it began trying, a gain of `least_progress` over its last progress, or a fade of more than the margin at a higher power than any of its earlier progress.
-- No link keeps trying for ever, whatever the others do. If a link never has more than n neighbors, counting itself, then within n × `patience` rounds it makes progress, is admitted or is withdrawn, or if it's established, meets its target. For an established link that leaves out the rounds in which it's unmeasured, and those in which the newcomers among its neighbors all withdraw. Progress can't go on for ever either, however often its levels change, though the proved limit on that is too large to plan by.
+- A newcomer is withdrawn only if it has stalled, or an established neighbor needs room. It always goes if one needs room. A link *needs room* if it's measured below its target and has stalled or is at its highest level, or if it's at risk and has gone unmeasured for `patience` rounds.
+- A stall takes `patience` rounds without progress. *Progress* is a link's first measurement since it began trying, a gain of `least_progress` over its last progress, or a fade of more than the margin at a higher power than any of its earlier progress. So a link that's displaced downward can stall while it climbs back.
+- No newcomer keeps trying for ever, whatever the others do. Within n × `patience` rounds it makes progress, is admitted or is withdrawn, where n is the most neighbors that it has had, counting itself. Progress can't go on for ever either, however often its levels change, though the proved limit on that is too large to plan by.
+- An established link that's below its target has as long to make progress, meet its target or be withdrawn. But that counts only the rounds in which it's measured with no neighbor on the air as a newcomer. So one that can't fit can stay for ever, if it stops reporting or a newcomer is on the air whenever it reports.
 - A round lists exactly the links that it admits and those that it withdraws, each once, and `was_established` is right.
 - A rest lasts between half and all of its limit, which grows as the table above says and starts over on admission. The link stays silent until its retry round, and is back in the first round from then on in which no neighbor is at risk.
 
