@@ -1,0 +1,49 @@
+// A stalled newcomer whose last report was good waits for its next.
+
+import loudenough { Controller, Decibels, Settings }
+import ./helpers { join, step, withdrawn_names }
+
+// The round in which a newcomer stops being one.
+type Fate = admitted(Int) | withdrawn(Int)
+
+// "new" starts in round 3, and makes the given report in each round. It can't rise, since "old" has
+// a single level and only 0.5 dB to spare.
+fn fate_of(report_in: fn(Int) -> Decibels?, must_have_margin: Bool = false) -> Fate {
+  var control = Controller.new(Settings { margin: 3, must_have_margin })
+  control.join("old", [0], 10)
+  _ = control.advance()
+  _ = step(edit control, [("old", 13)])
+  join(edit control, "new")
+  _ = step(edit control, [("old", 13)])
+  for number in 3..100 {
+    if report_in(number) is some(ratio) { expect control.report("new", number, ratio) }
+    round = step(edit control, [("old", 10.5)])
+    if round.admitted == ["new"] { return :admitted(round.number) }
+    if withdrawn_names(round) == ["new"] { return :withdrawn(round.number) }
+  }
+
+  panic("it's still a newcomer")
+}
+
+// Gives these ratios in rounds 3, 6, 9 and so on.
+fn every_third(ratios: [Decibels], round: Int) -> Decibels? {
+  if round % 3 == 0 { ratios.get(round / 3 - 1) } else { none }
+}
+
+test "a newcomer that stalls at its bare target is admitted on its next report" {
+  expect fate_of(round => if round % 3 == 0 { 12 } else { none }) == :admitted(16)
+  expect fate_of(round => if round != 13 { 12 } else { none }) == :admitted(15)
+  expect fate_of(_ => 12) == :admitted(14)
+}
+
+test "a newcomer stops waiting after twice its patience" {
+  expect fate_of(round => every_third([12], round)) == :withdrawn(24)
+  expect fate_of(round => if round is 3 | 23 { 12 } else { none }) == :admitted(24)
+}
+
+test "a newcomer doesn't wait if its last report wasn't good" {
+  expect fate_of(round => every_third([12, 12, 12, 12, 9], round)) == :withdrawn(16)
+  expect fate_of(round => every_third([12, 12, 12, 9], round)) == :withdrawn(14)
+  expect fate_of(round => every_third([12, 12, 12, 12], round), must_have_margin: true)
+    == :withdrawn(14)
+}
