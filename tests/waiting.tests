@@ -1,7 +1,8 @@
 // A stalled newcomer whose last report was good waits for its next.
 
 import loudenough { Controller, Decibels, Settings }
-import ./helpers { join, step, withdrawn_names }
+import random
+import ./helpers { any_zones, join, step, whole_levels, withdrawn_names }
 
 // The round in which a newcomer stops being one.
 type Fate = admitted(Int) | withdrawn(Int)
@@ -46,4 +47,31 @@ test "a newcomer doesn't wait if its last report wasn't good" {
   expect fate_of(round => every_third([12, 12, 12, 9], round)) == :withdrawn(14)
   expect fate_of(round => every_third([12, 12, 12, 12], round), must_have_margin: true)
     == :withdrawn(14)
+}
+
+// No power changes a ratio, so each newcomer stalls short of its margin. An established link
+// reports in every round, so that none needs room.
+test "newcomers whose reports are all good get in, however those are spaced within their patience" (
+  seed: Int,
+) {
+  var rng = random.new(seed), due = Map<Text, Int>()
+  patience = rng.between(1, 12)
+  var control = Controller.new(Settings { margin: 3, patience })
+  for i in 0..rng.between(1, 5) {
+    control.join("{i}", whole_levels(0, 60), 10, any_zones(edit rng))
+    due["{i}"] = rng.between(1, patience)
+  }
+
+  ratio = Decibels.units(rng.between(1000, 1299))
+  for _ in 0..=3 * patience {
+    round = control.advance()
+    expect round.withdrawn.is_empty()
+    for name, edit next in due {
+      if next > round.number and control.status(name) == :newcomer { continue }
+      expect control.report(name, round.number, ratio)
+      next = round.number + rng.between(1, patience)
+    }
+  }
+
+  expect due.all((name, _) => control.status(name) == :established)
 }
