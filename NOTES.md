@@ -3,6 +3,8 @@
 ## Open questions about the spec
 **May a change of levels raise a link's power when rules 3, 5 and 11 forbid it?** The ticket puts a displaced link on its nearest new level, however far. That level may be higher, and the link may be unmeasured (rule 3, which is also in SPEC.md), or a protected neighbor may be unable to bear the rise (rules 5 and 11). The ticket names none of those rules, and none of its cases moves a displaced link up, so they're kept. In just those rounds the link takes the nearest level below its power. If it has none, it pauses for a round, and then starts at its lowest level. The price is a lower power or a silent round, and that start can still hurt a neighbor, as any start can.
 
+**Does a neighbor's withdrawal lengthen a newcomer's wait?** It stops waiting after twice `patience` rounds without progress. Those are taken to be its count toward a stall, which a neighbor's withdrawal starts again. Otherwise a newcomer that had been given its patience again would be withdrawn for one missed report.
+
 ## Rules that must always hold
 Two links are *neighbors* if they share a zone, or if either has none. Each link is its own neighbor, and a neighbor's neighbor needn't be one. Links that aren't neighbors are taken not to hear each other.
 
@@ -25,6 +27,7 @@ A link is *displaced* if it's on the air at a power that isn't among the levels 
 15. The package never stops a program, except where it says so explicitly.
 16. A displaced link that isn't withdrawn goes to its nearest new level, or the lower of two, and makes no other move in that round. Where this disagrees with rule 3, 5 or 11, that rule wins.
 17. A change of levels leaves a link its status, target, zones, place in the order, count toward a stall and rests. One that's refused, or gives the levels that the link already has, changes no answer.
+18. A report is *good* if it meets the link's target, and with `must_have_margin` its margin too. A stalled newcomer whose last report since it became one was good *waits* in any round in which it doesn't report, until it has gone twice `patience` rounds without progress. It doesn't count as stalled then, though an established neighbor that needs room still sends it away.
 
 ## Other rules that a user would notice
 - Zones' names match exactly, and their order and repeats don't matter. Any text is a name, even an empty one. A link keeps its zones until it leaves.

@@ -208,7 +208,21 @@ pub fn Link.earns_admission(self, settings: Settings, is_calm: Bool) -> Bool {
 fn Link.is_enough(self, ratio: Decibels, settings: Settings) -> Bool {
   if ratio >= @target + settings.margin { return true }
   is_stuck = (@ladder.is_at_top() and not @ladder.is_displaced()) or @has_stalled(settings.patience)
-  ratio >= @target and is_stuck and not settings.must_have_margin
+  is_stuck and @is_good(ratio, settings)
+}
+
+// Whether that ratio would do for a newcomer that can get no further.
+fn Link.is_good(self, ratio: Decibels, settings: Settings) -> Bool {
+  ratio >= @target + if settings.must_have_margin { settings.margin } else { 0 }
+}
+
+// Whether a newcomer lacks only a report that it can be admitted on. It doesn't count as stalled
+// until it has gone twice its patience without progress.
+pub fn Link.awaits_report(self, settings: Settings) -> Bool {
+  @measured is none
+    and @watch.latest is some(ratio)
+    and @is_good(ratio, settings)
+    and @watch.idle_rounds < 2 * settings.patience
 }
 
 // Returns the headroom that this round mustn't overspend, or none if the link isn't protected. A

@@ -110,7 +110,10 @@ pub fn withdrawals(
 
 // Whether a link that has stalled is one of those that may have to withdraw.
 fn may_go(link: Link, settings: Settings, is_calm: Bool, has_newcomer: Bool) -> Bool {
-  if link.status == :newcomer { return not link.earns_admission(settings, is_calm) }
+  if link.status == :newcomer {
+    return not link.earns_admission(settings, is_calm) and not link.awaits_report(settings)
+  }
+
   link.needs_rescue() and not has_newcomer
 }
 

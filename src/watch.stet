@@ -9,6 +9,9 @@ pub type Watch {
   pub readonly power: Decibels = 0,
   pub readonly idle_rounds: Size = 0,
 
+  // The last ratio that was measured, whether or not it was progress.
+  pub readonly latest: Decibels? = none,
+
   // How many more withdrawals the link may wait for, or none if there's been none since its mark.
   pub readonly rivals: Size? = none,
 }
@@ -21,6 +24,8 @@ pub fn Watch.observe(edit self, measured: Decibels?, power: Decibels, settings: 
   } else {
     @idle_rounds += 1
   }
+
+  if measured is not none { @latest = measured }
 }
 
 // Progress sets a new mark. So does a fade, or the link would be withdrawn while it climbed back to

@@ -13,6 +13,7 @@ type Account {
   power: Decibels?,
   is_established: Bool = false,
   ratio: Decibels? = none,
+  was_last_report_good: Bool = false,
 
   // Its ratio when it last made progress, its highest power at any, and what has happened since.
   mark: (Decibels, Decibels)? = none,
@@ -45,11 +46,20 @@ fn Account.count_round(edit self, settings: Settings) {
   } else {
     @idle_rounds += 1
   }
+
+  if @ratio is some(ratio) {
+    @was_last_report_good =
+      ratio >= target and (ratio >= target + settings.margin or not settings.must_have_margin)
+  }
 }
 
 fn Account.is_progress(self, ratio: Decibels, power: Decibels, settings: Settings) -> Bool {
   (best, peak) = @mark else return true
   ratio - best >= settings.least_progress or (best - ratio > settings.margin and power > peak)
+}
+
+fn Account.waits(self, patience: Int) -> Bool {
+  not @is_established and @was_last_report_good and @ratio is none and @idle_rounds < 2 * patience
 }
 
 fn Account.is_on_last_chance(self) -> Bool { @withdrawals_left is some(left) and left <= 0 }
@@ -81,7 +91,10 @@ fn expected_withdrawals(
     .map(each => each.name)
 
   stalled = accounts.filter(
-    each => each.is_trying() and each.idle_rounds >= patience and not admitted.has(each.name)
+    each => each.is_trying()
+      and each.idle_rounds >= patience
+      and not each.waits(patience)
+      and not admitted.has(each.name)
   )
   worst_first = stalled.reversed().sorted_by(each => each.standing())
   newcomers = worst_first.filter(each => not each.is_established)
@@ -159,6 +172,7 @@ test "the links that withdraw are the ones that a plain model names" (seed: Int)
   rest = rng.between(1, 6)
   settings = Settings {
     margin: 3,
+    must_have_margin: rng.chance(0.3),
     patience: rng.between(1, 5),
     first_rest: rest,
     longest_rest: rest,
@@ -173,6 +187,7 @@ test "the links that withdraw are the ones that a plain model names" (seed: Int)
     ratios["{i}"] = any_ratio(edit rng)
   }
 
+  report_chance = each(0.9, 0.3)
   for _ in 0..200 {
     for edit each in accounts {
       if rng.chance(0.05) { ratios[each.name] = any_ratio(edit rng) }
@@ -181,7 +196,7 @@ test "the links that withdraw are the ones that a plain model names" (seed: Int)
         control.set_levels(each.name, levels[each.name])
       }
 
-      is_heard = each.power is not none and (each.is_established or rng.chance(0.9))
+      is_heard = each.power is not none and (each.is_established or rng.chance(report_chance))
       each.ratio = if is_heard { ratios[each.name] } else { none }
       if each.ratio is some(ratio) { expect control.report(each.name, control.round, ratio) }
       each.count_round(settings)

@@ -174,7 +174,7 @@ fn Trial.powers_without_starts_or_rescues(
 test "starts and rescues aside, no round takes an established link below its target or further below" {
   (has_even_steps, fade_chance) = (each(true, false), each(0.0, 0.05))
   var short_rounds = 0
-  for seed in 0..12 {
+  for seed in 0..16 {
     var rng = random.new(seed), trial = Trial.new(Settings { margin, first_rest: 10, seed })
     trial.scatter(7, has_even_steps, edit rng)
     trial.cap_levels(edit rng)

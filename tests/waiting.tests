@@ -2,7 +2,8 @@
 
 import loudenough { Controller, Decibels, Settings }
 import random
-import ./helpers { any_zones, join, step, whole_levels, withdrawn_names }
+import ./helpers { any_zones, join, step, until_withdrawal, whole_levels, with_newcomers }
+import ./helpers { with_pinned_link_and_newcomer, withdrawn_names }
 
 // The round in which a newcomer stops being one.
 type Fate = admitted(Int) | withdrawn(Int)
@@ -47,6 +48,35 @@ test "a newcomer doesn't wait if its last report wasn't good" {
   expect fate_of(round => every_third([12, 12, 12, 9], round)) == :withdrawn(14)
   expect fate_of(round => every_third([12, 12, 12, 12], round), must_have_margin: true)
     == :withdrawn(14)
+}
+
+test "a newcomer that waits doesn't count as stalled, and a withdrawal gives it its patience again" {
+  var control = with_newcomers([], ["good", "poor", "worse"])
+  _ = step(edit control, [("good", 12), ("poor", 5), ("worse", 0)])
+  for name in ["worse", "poor"] {
+    (count, round) = until_withdrawal(edit control, [])
+    expect count == 10 and withdrawn_names(round) == [name]
+  }
+
+  expect until_withdrawal(edit control, []).0 == 20
+}
+
+test "an established link that needs room sends away a newcomer that waits" {
+  var control = with_pinned_link_and_newcomer()
+  _ = step(edit control, [("old", 10.5), ("new", 12)])
+  for _ in 0..15 {
+    expect step(edit control, [("old", 10.5)]).withdrawn.is_empty()
+  }
+
+  expect withdrawn_names(step(edit control, [("old", 9)])) == ["new"]
+}
+
+test "a good report from before a withdrawal isn't waited on" {
+  var control = with_newcomers([], ["new"])
+  _ = step(edit control, [("new", 12)])
+  _ = until_withdrawal(edit control, [])
+  while control.advance().powers["new"] is none {}
+  expect until_withdrawal(edit control, []).0 == 10
 }
 
 // No power changes a ratio, so each newcomer stalls short of its margin. An established link
