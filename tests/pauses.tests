@@ -1,0 +1,77 @@
+// A pause doesn't cost any link its place or its target.
+
+import loudenough { Controller, Decibels, Round, Settings }
+import ./helpers { whole_levels }
+
+// "old" and "new" can't both fit. "a" is the only interference at "b".
+fn ratio_of(name: Str, powers: Map<Text, Decibels?>) -> Decibels? {
+  own = try powers[name]
+  power_of_new = powers.get("new") else none
+  match name {
+    "old" => own + (power_of_new.map(new => min(13, 19 - new)) else 13)
+    "new" => powers["old"].map(other => own - 1 - other) else (own + 14)
+    "a" => 13
+    "b" => powers["a"].map(other => own + 3 - other) else (own + 20)
+    else => panic("no link is called {name}")
+  }
+}
+
+// The rounds so far, by their numbers.
+type Site { control: Controller, rounds: Map<Int, Round> }
+
+// The links join before round 1.
+fn Site.new(links: [(Str, List<Decibels>)]) -> Site {
+  var control = Controller.new(Settings { margin: 3 })
+  for (name, levels) in links { control.join(name, levels, 10) }
+  first = control.advance()
+  Site { control, rounds: Map.of_pairs([(1, first)]) }
+}
+
+// Goes on until that round has been decided. Every link on the air reports, unless it's unheard.
+fn Site.run_to(edit self, last: Int, unheard: [Str] = []) {
+  for number in @control.round..last {
+    powers = @rounds[number].powers
+    for name, _ in powers {
+      ratio = ratio_of(name, powers) else continue
+      if not unheard.has(name) { expect @control.report(name, number, ratio) }
+    }
+
+    @rounds[number + 1] = @control.advance()
+  }
+}
+
+fn Site.power(self, name: Str, round: Int) -> Decibels? { @rounds[round].powers[name] }
+
+fn Site.admissions(self, name: Str) -> List<Int> {
+  @rounds.filter((_, round) => round.admitted.has(name)).keys()
+}
+
+fn Site.withdrawals(self, name: Str) -> List<Int> {
+  @rounds.filter((_, round) => round.withdrawn.any(each => each.name == name)).keys()
+}
+
+test "a newcomer that doesn't fit isn't admitted while a neighbor pauses" {
+  var site = Site.new([("old", [0])])
+  site.run_to(2)
+  site.control.join("new", whole_levels(0, 30), 10)
+  site.run_to(4)
+  site.control.set_levels("old", [0.25])
+  site.run_to(5, unheard: ["old"])
+  expect site.power("old", 5) is none and site.control.status("old") == :established
+
+  site.run_to(3000)
+  expect site.power("old", 6) == 0.25
+  expect site.admissions("old") == [2] and site.withdrawals("old").is_empty()
+  expect site.admissions("new").is_empty() and site.withdrawals("new").first() == 24
+}
+
+test "a link doesn't drop for what it measured while a neighbor paused" {
+  var site = Site.new([("a", [0]), ("b", whole_levels(0, 30))])
+  site.run_to(20)
+  site.control.set_levels("a", [0.25])
+  site.run_to(21, unheard: ["a"])
+  expect site.power("a", 21) is none and site.control.status("a") == :established
+
+  site.run_to(22)
+  expect site.power("a", 22) == 0.25 and site.power("b", 21) == 10 and site.power("b", 22) == 10
+}
