@@ -239,6 +239,64 @@ test "a link's new levels don't take another below its target, starts and rescue
   expect rises >= 100 and pauses >= 20
 }
 
+// Runs a round in which these links report, after giving one link new levels that may all be higher
+// than its power. Returns that link's name.
+fn Trial.run_round_with_change(edit self, reporting: [Text], edit rng: Rng) -> Text {
+  changed = "{rng.below(@levels.size)}"
+  power = @last.powers[changed] else -40
+  @levels[changed] = any_levels_near(power, edit rng)
+  if rng.chance(0.3) {
+    @levels[changed] = List.filled_by(20, i => power + 0.25 + Gain(i))
+  }
+
+  @control.set_levels(changed, @levels[changed])
+  for name in reporting {
+    if @ratio(name) is some(ratio) { expect @control.report(name, @last.number, ratio) }
+  }
+
+  @last = @control.advance()
+  changed
+}
+
+test "a link that's admitted or drops meets its target with every pausing link back on the air" {
+  var admissions = 0, drops = 0, pauses = 0
+  for seed in 0..40 {
+    var rng = random.new(seed), trial = Trial.new(Settings { margin, first_rest: 10, seed })
+    trial.scatter(5, false, edit rng)
+    _ = trial.run(1)
+
+    // A link that pauses stays here at the power that it had.
+    var heard = copy trial.last.powers
+    for _ in 0..200 {
+      reporting =
+        trial.levels.keys().filter(name => trial.ratio(name) is not none and rng.chance(0.8))
+      _ = trial.run_round_with_change(reporting, edit rng)
+      for name, earlier in heard {
+        if trial.last.admitted.has(name) {
+          expect trial.room.measure(name, heard) is some(ratio) and ratio >= target
+          admissions += 1
+        } else if earlier is some(old_power)
+            and trial.levels[name].has(old_power)
+            and trial.last.powers[name] is some(power)
+            and power < old_power
+            and reporting.has(name) {
+          var powers = copy heard
+          powers[name] = power
+          expect trial.room.measure(name, powers) is some(ratio) and ratio >= target
+          drops += 1
+        }
+      }
+
+      for name, power in trial.last.powers {
+        is_paused = power is none and trial.control.status(name) is some(:newcomer | :established)
+        if is_paused { pauses += 1 } else { heard[name] = power }
+      }
+    }
+  }
+
+  expect admissions >= 100 and drops >= 100 and pauses >= 100
+}
+
 // The latest powers, once each link has given up every level that it doesn't need for its target.
 fn Trial.powers_without_margins(self) -> Map<Text, Decibels?> {
   var powers = copy @last.powers
