@@ -5,6 +5,10 @@
 
 **Does a neighbor's withdrawal lengthen a newcomer's wait?** It stops waiting after twice `patience` rounds without progress. Those are taken to be its count toward a stall, which a neighbor's withdrawal starts again. Otherwise a newcomer that had been given its patience again would be withdrawn for one missed report.
 
+**Does a newcomer wait if a neighbor is at risk as well as pausing?** The pause bars its admission, though the risk would have too. It's taken to wait.
+
+**Can a report that's taken during a pause make another link give way?** Such a report "makes no link drop". That's taken to mean the link that reported. A link that's short at its highest level even in the silence still has its neighbors give way, and those that have no pausing neighbor drop.
+
 ## Rules that must always hold
 Two links are *neighbors* if they share a zone, or if either has none. Each link is its own neighbor, and a neighbor's neighbor needn't be one. Links that aren't neighbors are taken not to hear each other.
 
@@ -15,9 +19,9 @@ A link is *displaced* if it's on the air at a power that isn't among the levels 
 3. A link with no fresh measurement never raises its power. A silent link can't be measured, so it comes on unmeasured at its lowest level.
 4. No established link is withdrawn while a neighbor is on the air as a newcomer.
 5. Of all its neighbors' changes of power, only a start or a rescue takes an established link below its target, or further below, as long as that link is being measured. Easing a newcomer up never does, and nor does gaining margin. Its own drop when it's displaced may.
-6. A newcomer is admitted only if it meets its target, and always if it has its margin too and no neighbor is at risk. An established link that meets its target is never withdrawn.
+6. A newcomer is admitted only on a fresh report that meets its target, taken with no neighbor pausing. It always is if that report has its margin too and no neighbor is at risk. An established link that meets its target is never withdrawn.
 7. A link that can't fit doesn't keep trying for ever, whatever happens elsewhere, and however often its levels change. It's withdrawn for a stated time, and stays silent until then. Where this disagrees with rule 4, rule 4 wins.
-8. A link *gives way* in any round in which an established neighbor was just measured below its target at its highest level, and none of the link's own neighbors withdraws. If it's established, measured and not displaced, it then moves toward its bare target, as far as it may.
+8. A link *gives way* in any round in which an established neighbor was just measured below its target at its highest level, and none of the link's own neighbors withdraws. If it's established, measured and not displaced, it then moves toward its bare target, as far as it may. No link drops on a report that was taken while a neighbor was pausing, unless it's displaced.
 9. Giving way never takes a link below its target, going by its measurement.
 10. A link that goes quiet while at risk stays protected until it has had `patience` rounds in a row with no neighbor on the air as a newcomer, and no longer.
 11. Only a rescue rises by more than a protected neighbor can bear. What a neighbor can bear counts the rise that it really makes.
@@ -27,7 +31,7 @@ A link is *displaced* if it's on the air at a power that isn't among the levels 
 15. The package never stops a program, except where it says so explicitly.
 16. A displaced link that isn't withdrawn goes to its nearest new level, or the lower of two, and makes no other move in that round. Where this disagrees with rule 3, 5 or 11, that rule wins.
 17. A change of levels leaves a link its status, target, zones, place in the order, count toward a stall and rests. One that's refused, or gives the levels that the link already has, changes no answer.
-18. A report is *good* if it meets the link's target, and with `must_have_margin` its margin too. A stalled newcomer whose last report since it became one was good *waits* in any round in which it doesn't report, until it has gone twice `patience` rounds without progress. It doesn't count as stalled then, though an established neighbor that needs room still sends it away.
+18. A report is *good* if it meets the link's target, and with `must_have_margin` its margin too. A stalled newcomer whose last report since it became one was good *waits* in any round in which it doesn't report, or reports while a neighbor is pausing, until it has gone twice `patience` rounds without progress. It doesn't count as stalled then, though an established neighbor that needs room still sends it away.
 
 ## Other rules that a user would notice
 - Zones' names match exactly, and their order and repeats don't matter. Any text is a name, even an empty one. A link keeps its zones until it leaves.
@@ -47,6 +51,7 @@ A link is *displaced* if it's on the air at a power that isn't among the levels 
 - Among stalled links that are equally far below their targets, the last to join withdraws first.
 - Admission sets a link's rest back to `first_rest`.
 - A report still counts if another link then leaves in that round, so a link can be withdrawn just as the cause of its stall has gone.
+- If a pausing link leaves, the reports that came before that still count as taken during its pause, and later ones don't.
 - A displaced link's report still counts toward its admission, its stall and its protection. So it can be admitted or withdrawn in that round, on a measurement at its old power.
 - A link that's measured below its target above its new highest level counts as being at its highest level. A newcomer there isn't admitted on its bare target for that reason, until it's measured at the level itself.
 - A displaced link's drop comes out of what it has to spare. If that leaves less than nothing, only a rescue rises beside it, and it's at risk until it's measured again.

@@ -15,6 +15,7 @@ import ./src/decibels
 import ./src/ladder { Ladder }
 import ./src/layout { Layout }
 import ./src/link { Link, Plan }
+import ./src/pauses { Pauses }
 import ./src/planning
 import ./src/rules
 import ./src/settings
@@ -73,6 +74,7 @@ pub type Controller {
 
   // Only proved.stet reads this from outside.
   internal readonly links: Map<Text, Link> = Map(),
+  pauses: Pauses,
   rng: Rng,
 }
   claim every _, link in @links {
@@ -80,7 +82,7 @@ pub type Controller {
   }
 
 pub fn Controller.new(settings: Settings) -> Controller {
-  Controller { settings, rng: random.new(settings.seed) }
+  Controller { settings, pauses: Pauses.of(Map()), rng: random.new(settings.seed) }
 }
 
 // Adds a link, with the powers that its transmitter permits, in any order, and the ratio that it
@@ -153,8 +155,9 @@ pub fn Controller.leave(edit self, name: Str) fails Mistake {
   claim fails == not (old @links).has(name)
   claim not @links.has(name) and others_are_unchanged(old @links, @links, name)
 
-  if not @links.has(name) { fail Mistake.unknown_link(name) }
+  was_paused = @links.get(name)?.is_paused else fail Mistake.unknown_link(name)
   @links.retain((other, _) => other != name)
+  if was_paused { @pauses = Pauses.of(@links) }
 }
 
 // Returns none if no link has that name.
@@ -162,6 +165,8 @@ pub fn Controller.status(self, name: Str) -> Status? { @links.get(name)?.status 
 
 // Records a link's ratio of signal to interference and noise, as measured at the powers of the
 // given round. Returns false, and records nothing, if that round is over or the link is silent.
+//
+// A report that's taken while a neighbor is pausing doesn't admit the link or make it drop.
 pub fn Controller.report(edit self, name: Str, round: Int, ratio: Decibels) -> Bool fails Mistake {
   claim @round == old @round and @settings == old @settings
   claim fails == (not (old @links).has(name) or round > @round)
@@ -180,7 +185,7 @@ pub fn Controller.report(edit self, name: Str, round: Int, ratio: Decibels) -> B
   edit reported = @links.get(name) else fail Mistake.unknown_link(name)
   if round > @round { fail Mistake.future_round(round) }
   if round < @round or not reported.is_on_air() { return false }
-  reported.record(ratio)
+  reported.record(ratio, @pauses.is_near(reported.zones))
   true
 }
 
@@ -425,6 +430,7 @@ pub fn Controller.advance(edit self) -> Round {
   leaving = planning.withdrawals(@links, layout, is_calm, @settings)
   plans = planning.plans(@links, layout, is_calm, @settings, @round, leaving)
   (admitted, withdrawn) = carry_out(edit @links, plans, leaving, @settings, @round, edit @rng)
+  @pauses = Pauses.of(@links)
 
   spec trace = Trace {
     links,

@@ -67,6 +67,9 @@ pub type Link {
 
   // The ratio that was measured at this round's powers, if any was.
   pub readonly measured: Decibels? = none,
+
+  // A neighbor was pausing when it was measured, so the ratio may be too good to last.
+  pub readonly is_flattered: Bool = false,
   pub readonly protection: Protection = :unprotected,
   pub readonly unmeasured_rounds: Size = 0,
   pub readonly watch: Watch = Watch.new(),
@@ -125,10 +128,11 @@ pub fn Link.power(self) -> Decibels? {
   if @is_on_air() { @ladder.power() } else { none }
 }
 
-pub fn Link.record(edit self, ratio: Decibels) {
+pub fn Link.record(edit self, ratio: Decibels, is_flattered: Bool) {
   require @is_on_air()
 
   @measured = ratio
+  @is_flattered = is_flattered
   @unmeasured_rounds = 0
   if @status == :established { @protection = protection_with(ratio - @target) }
 }
@@ -200,7 +204,15 @@ pub fn Link.will_be_newcomer(self, settings: Settings, is_calm: Bool, round: Int
 // A newcomer isn't admitted while a neighbor is at risk. It may be the cause, and then it has to
 // be the one that withdraws.
 pub fn Link.earns_admission(self, settings: Settings, is_calm: Bool) -> Bool {
-  is_calm and @status == :newcomer and @measured is some(ratio) and @is_enough(ratio, settings)
+  is_calm
+    and @status == :newcomer
+    and @lasting_ratio() is some(ratio)
+    and @is_enough(ratio, settings)
+}
+
+// The ratio that was just measured, unless it's about to change for a reason that's known.
+fn Link.lasting_ratio(self) -> Decibels? {
+  if @is_flattered { none } else { @measured }
 }
 
 // The bare target is a last resort. Two links with no headroom and unlike steps may be unable to
@@ -219,7 +231,7 @@ fn Link.is_good(self, ratio: Decibels, settings: Settings) -> Bool {
 // Whether a newcomer lacks only a report that it can be admitted on. It doesn't count as stalled
 // until it has gone twice its patience without progress.
 pub fn Link.awaits_report(self, settings: Settings) -> Bool {
-  @measured is none
+  @lasting_ratio() is none
     and @watch.latest is some(ratio)
     and @is_good(ratio, settings)
     and @watch.idle_rounds < 2 * settings.patience
@@ -281,7 +293,7 @@ pub fn Link.bearable_rise(self, settings: Settings, plan: Plan, limit: Limit) ->
 // measurement that's too good can't cost it its target. Returns none if the link has to pause.
 fn Link.next_rung(self, margin: Rise, plan: Plan) -> Size? {
   if @ladder.is_displaced() { return @displaced_rung(plan.limit) }
-  if @status == :established and @measured is some(ratio) and ratio >= @target + plan.aim {
+  if @status == :established and @lasting_ratio() is some(ratio) and ratio >= @target + plan.aim {
     return @ladder.rung_down(min(ratio - @target - plan.aim - plan.widest_rise, margin))
   }
 
@@ -333,6 +345,7 @@ pub fn Link.advance(edit self, settings: Settings, plan: Plan) {
   if plan.has_newcomer { @clear_rounds = 0 } else { @clear_rounds += 1 }
   @protection = protection
   @measured = none
+  @is_flattered = false
 }
 
 // Silences the link from the given round, and returns the first round in which it may try again.

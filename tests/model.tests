@@ -58,8 +58,9 @@ fn Account.is_progress(self, ratio: Decibels, power: Decibels, settings: Setting
   ratio - best >= settings.least_progress or (best - ratio > settings.margin and power > peak)
 }
 
-fn Account.waits(self, patience: Int) -> Bool {
-  not @is_established and @was_last_report_good and @ratio is none and @idle_rounds < 2 * patience
+fn Account.waits(self, accounts: [Account], patience: Int) -> Bool {
+  is_barred = @ratio is none or @neighbors(accounts).any(other => other.power is none)
+  not @is_established and @was_last_report_good and is_barred and @idle_rounds < 2 * patience
 }
 
 fn Account.is_on_last_chance(self) -> Bool { @withdrawals_left is some(left) and left <= 0 }
@@ -93,7 +94,7 @@ fn expected_withdrawals(
   stalled = accounts.filter(
     each => each.is_trying()
       and each.idle_rounds >= patience
-      and not each.waits(patience)
+      and not each.waits(accounts, patience)
       and not admitted.has(each.name)
   )
   worst_first = stalled.reversed().sorted_by(each => each.standing())

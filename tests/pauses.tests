@@ -1,7 +1,7 @@
 // A pause doesn't cost any link its place or its target.
 
 import loudenough { Controller, Decibels, Round, Settings }
-import ./helpers { whole_levels }
+import ./helpers { step, whole_levels, with_pinned_link_and_newcomer }
 
 // "old" and "new" can't both fit. "a" is the only interference at "b".
 fn ratio_of(name: Str, powers: Map<Text, Decibels?>) -> Decibels? {
@@ -74,4 +74,49 @@ test "a link doesn't drop for what it measured while a neighbor paused" {
 
   site.run_to(22)
   expect site.power("a", 22) == 0.25 and site.power("b", 21) == 10 and site.power("b", 22) == 10
+}
+
+// "a" has just begun a pause, in the zone "x". "b" is established at 3, and "new" is a newcomer.
+// Those two have the given zone.
+fn with_pause(zone: Str) -> Controller {
+  var control = Controller.new(Settings { margin: 3 })
+  control.join("a", [0], 10, ["x"])
+  control.join("b", whole_levels(0, 30), 10, [zone])
+  control.join("new", [0], 10, [zone])
+  _ = control.advance()
+  _ = step(edit control, [("a", 20), ("b", 13)])
+  _ = step(edit control, [("a", 20), ("b", 10)])
+  control.set_levels("a", [0.25])
+  expect step(edit control, [("b", 13)]).powers.values() == [none, 3, 0]
+  control
+}
+
+test "a pause affects only the reports of its neighbors" {
+  (zone, is_held) = each(("x", true), ("y", false))
+  var control = with_pause(zone)
+  round = step(edit control, [("b", 20), ("new", 20)])
+  expect round.admitted.is_empty() == is_held and round.powers["b"] == if is_held { 3 } else { 0 }
+}
+
+test "a report that's taken in a pause still makes a link rise" {
+  var control = with_pause("x")
+  expect step(edit control, [("b", 9)]).powers["b"] == 6
+}
+
+test "a pause ends for the reports that follow if the link leaves" {
+  var control = with_pause("x")
+  expect control.report("b", control.round, 20)
+  control.leave("a")
+  round = step(edit control, [("new", 20)])
+  expect round.admitted == ["new"] and round.powers["b"] == 3
+}
+
+test "a stalled newcomer waits out a neighbor's pause" {
+  var control = with_pinned_link_and_newcomer()
+  for _ in 0..9 { _ = step(edit control, [("old", 10.5), ("new", 12)]) }
+  control.set_levels("old", [0.25])
+  expect step(edit control, [("new", 12)]).powers["old"] is none
+  _ = step(edit control, [("new", 12)])
+  expect control.status("new") == :newcomer
+  expect step(edit control, [("old", 10.5), ("new", 12)]).admitted == ["new"]
 }

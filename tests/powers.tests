@@ -1,5 +1,5 @@
 // Checks every power against a plain model of README.md, which looks at each pair of links. It
-// takes the admissions and withdrawals as they come, since model.tests checks those.
+// takes the withdrawals as they come, since model.tests checks those.
 
 import loudenough { Controller, Decibels, Gain, Round, Settings }
 import random { Rng }
@@ -54,7 +54,14 @@ fn Radio.changes(self) -> List<Gain> {
 }
 
 // What a radio's neighbors are doing in a round.
-type View { neighbors: List<Int>, is_leaving: Bool, is_calm: Bool, has_withdrawal: Bool, aim: Gain }
+type View {
+  neighbors: List<Int>,
+  is_leaving: Bool,
+  is_calm: Bool,
+  has_withdrawal: Bool,
+  has_pause: Bool,
+  aim: Gain,
+}
 
 fn View.of(radio: Radio, radios: [Radio], round: Round) -> View {
   near = radios.filter(other => are_neighbors(radio.zones, other.zones))
@@ -68,6 +75,7 @@ fn View.of(radio: Radio, radios: [Radio], round: Round) -> View {
     is_leaving: gone.has(radio.name),
     is_calm: not near.any(other => other.is_at_risk()),
     has_withdrawal,
+    has_pause: near.any(other => other.is_paused),
     aim: if has_weak_link and not has_withdrawal { 0 } else { margin },
   }
 }
@@ -106,9 +114,19 @@ fn expected_rises(radios: [Radio], views: [View]) -> List<Gain> {
 
 fn Radio.expected_drop(self, view: View, widest_rise: Gain) -> Gain {
   ratio = @ratio else return 0
-  if not @is_established or @is_displaced() { return 0 }
+  if not @is_established or @is_displaced() or view.has_pause { return 0 }
   @changes().first_where(change => change < 0 and ratio + change - widest_rise >= target + view.aim)
     else 0
+}
+
+// Whether a radio is admitted on its bare target depends on its stall, which model.tests counts.
+fn Radio.expect_admission(self, view: View, is_admitted: Bool) {
+  if @is_newcomer() and @ratio is some(ratio) and view.is_calm and not view.has_pause {
+    if ratio < target { expect not is_admitted }
+    if ratio >= target + margin { expect is_admitted }
+  } else {
+    expect not is_admitted
+  }
 }
 
 fn Radio.end_round(edit self, change: Gain, widest_rise: Gain, has_start: Bool, patience: Int) {
@@ -139,6 +157,7 @@ fn expect_round(edit radios: List<Radio>, round: Round, patience: Int) {
   })
 
   for i, edit each in radios {
+    each.expect_admission(views[i], round.admitted.has(each.name))
     neighbors = views[i].neighbors
     widest_rise =
       neighbors.map(other => max(rises[other], 0)).max() else panic("it's its own neighbor")
