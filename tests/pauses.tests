@@ -3,8 +3,9 @@
 import loudenough { Controller, Decibels, Round, Settings }
 import ./helpers { step, whole_levels, with_pinned_link_and_newcomer }
 
-// "old" and "new" can't both fit. "a" is the only interference at "b".
-fn ratio_of(name: Str, powers: Map<Text, Decibels?>) -> Decibels? {
+// "old" and "new" can't both fit. "a" is the only interference at "b", and "radio" at "fixed".
+fn ratio_of(name: Str, round: Round) -> Decibels? {
+  powers = round.powers
   own = try powers[name]
   power_of_new = powers.get("new") else none
   match name {
@@ -12,6 +13,9 @@ fn ratio_of(name: Str, powers: Map<Text, Decibels?>) -> Decibels? {
     "new" => powers["old"].map(other => own - 1 - other) else (own + 14)
     "a" => 13
     "b" => powers["a"].map(other => own + 3 - other) else (own + 20)
+    "third" => if round.number == 1 { 13 } else { 10.1 }
+    "radio" => own + 3
+    "fixed" => 21 - (powers["radio"] else 0)
     else => panic("no link is called {name}")
   }
 }
@@ -30,9 +34,9 @@ fn Site.new(links: [(Str, List<Decibels>)]) -> Site {
 // Goes on until that round has been decided. Every link on the air reports, unless it's unheard.
 fn Site.run_to(edit self, last: Int, unheard: [Str] = []) {
   for number in @control.round..last {
-    powers = @rounds[number].powers
-    for name, _ in powers {
-      ratio = ratio_of(name, powers) else continue
+    round = @rounds[number]
+    for name, _ in round.powers {
+      ratio = ratio_of(name, round) else continue
       if not unheard.has(name) { expect @control.report(name, number, ratio) }
     }
 
@@ -74,6 +78,34 @@ test "a link doesn't drop for what it measured while a neighbor paused" {
 
   site.run_to(22)
   expect site.power("a", 22) == 0.25 and site.power("b", 21) == 10 and site.power("b", 22) == 10
+}
+
+test "a link that's refused a rise comes back as a newcomer, and is the one to go" {
+  var site = Site.new([("radio", whole_levels(0, 30)), ("fixed", [0])])
+  site.run_to(20)
+  expect site.power("radio", 20) == 10 and site.control.status("radio") == :established
+  site.control.set_levels("radio", whole_levels(15, 30))
+  site.run_to(21, unheard: if each(true, false) { [] } else { ["radio"] })
+  expect site.power("radio", 21) is none and site.control.status("radio") == :newcomer
+
+  site.run_to(3000)
+  expect site.power("radio", 22) == 15 and site.withdrawals("radio").first() == 23
+  expect not site.rounds[23].withdrawn[0].was_established and site.withdrawals("fixed").is_empty()
+}
+
+test "a link that's refused a rise is admitted again if it fits" {
+  var site = Site.new([("old", [0]), ("third", [0])])
+  site.run_to(2)
+  site.control.join("new", whole_levels(0, 30), 10)
+  site.run_to(4)
+  site.control.set_levels("old", [0.25])
+  site.run_to(5)
+  expect site.power("old", 5) is none and site.control.status("old") == :newcomer
+
+  site.run_to(3000)
+  expect site.power("old", 6) == 0.25
+  expect site.admissions("old") == [2, 7] and site.withdrawals("old").is_empty()
+  expect site.admissions("new").is_empty() and site.withdrawals("new").first() == 16
 }
 
 // "a" has just begun a pause, in the zone "x". "b" is established at 3, and "new" is a newcomer.
