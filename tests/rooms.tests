@@ -297,6 +297,33 @@ test "a link that's admitted or drops meets its target with every pausing link b
   expect admissions >= 100 and drops >= 100 and pauses >= 100
 }
 
+test "a link stays established through a pause only if its return costs no measured link its target" {
+  var checked = 0
+  for seed in 0..40 {
+    var rng = random.new(seed), trial = Trial.new(Settings { margin, first_rest: 10, seed })
+    trial.scatter(5, false, edit rng)
+    _ = trial.run(60)
+    for _ in 0..100 {
+      before = copy trial
+      reporting =
+        trial.levels.keys().filter(name => trial.ratio(name) is not none and rng.chance(0.8))
+      changed = trial.run_round_with_change(reporting, edit rng)
+      if trial.last.powers[changed] is not none or not trial.established().has(changed) { continue }
+      for name in trial.established() {
+        if name == changed or not reporting.has(name) { continue }
+        var powers = copy before.last.powers
+        powers[changed] = trial.levels[changed][0]
+        powers[name] = trial.last.powers[name]
+        earlier = before.ratio(name) else panic("it reported")
+        expect trial.room.measure(name, powers) is some(ratio) and ratio >= min(earlier, target)
+        checked += 1
+      }
+    }
+  }
+
+  expect checked >= 50
+}
+
 // The latest powers, once each link has given up every level that it doesn't need for its target.
 fn Trial.powers_without_margins(self) -> Map<Text, Decibels?> {
   var powers = copy @last.powers
