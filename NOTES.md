@@ -1,23 +1,23 @@
 # Notes
 
 ## Open questions about the spec
-**May a change of levels raise a link's power when rules 3, 5 and 11 forbid it?** The ticket puts a displaced link on its nearest new level, however far. That level may be higher, and the link may be unmeasured (rule 3, which is also in SPEC.md), or a protected neighbor may be unable to bear the rise (rules 5 and 11). The ticket names none of those rules, and none of its cases moves a displaced link up, so they're kept. In just those rounds the link takes the nearest level below its power. If it has none, it pauses for a round, and then starts at its lowest level. The price is a lower power or a silent round, and that start can still hurt a neighbor, as any start can.
-
 **Does a neighbor's withdrawal lengthen a newcomer's wait?** It stops waiting after twice `patience` rounds without progress. Those are taken to be its count toward a stall, which a neighbor's withdrawal starts again. Otherwise a newcomer that had been given its patience again would be withdrawn for one missed report.
 
 **Does a newcomer wait if a neighbor is at risk as well as pausing?** The pause bars its admission, though the risk would have too. It's taken to wait.
 
 **Can a report that's taken during a pause make another link give way?** Such a report "makes no link drop". That's taken to mean the link that reported. A link that's short at its highest level even in the silence still has its neighbors give way, and those that have no pausing neighbor drop.
 
+**Does a link that becomes a newcomer as it pauses keep a quiet neighbor protected?** Rule 10 counts rounds with no newcomer on the air, and a pause otherwise counts as being on the air. This one is taken not to, since a silent link drowns nothing. If it did, a series of them could keep a dead receiver protected for longer than the twice `patience` rounds that README.md promises.
+
 ## Rules that must always hold
 Two links are *neighbors* if they share a zone, or if either has none. Each link is its own neighbor, and a neighbor's neighbor needn't be one. Links that aren't neighbors are taken not to hear each other.
 
-A link is *displaced* if it's on the air at a power that isn't among the levels that it has just been given. A link that *pauses* is silent for one round, and then starts at its lowest level. That isn't a withdrawal: it keeps its status, and the rules that look at its neighbors or count rounds take it to be on the air and unmeasured.
+A link is *displaced* if it's on the air at a power that isn't among the levels that it has just been given. A link that *pauses* is silent for one round, and then starts at its lowest level. That isn't a withdrawal, and the rules that look at its neighbors or count rounds take it to be on the air and unmeasured.
 
 1. A link is never told to use a power that isn't one of its permitted levels, which are the last list that was accepted for it. A withdrawn link is silent, and has no power at all.
 2. A newcomer starts at its lowest level, and rises by at most one level in a round. If it's displaced, that's the first new level above its power.
 3. A link with no fresh measurement never raises its power. A silent link can't be measured, so it comes on unmeasured at its lowest level.
-4. No established link is withdrawn while a neighbor is on the air as a newcomer.
+4. No established link is withdrawn while a neighbor is on the air as a newcomer. One that becomes a newcomer in that round doesn't undo the withdrawal.
 5. Of all its neighbors' changes of power, only a start or a rescue takes an established link below its target, or further below, as long as that link is being measured. Easing a newcomer up never does, and nor does gaining margin. Its own drop when it's displaced may.
 6. A newcomer is admitted only on a fresh report that meets its target, taken with no neighbor pausing. It always is if that report has its margin too and no neighbor is at risk. An established link that meets its target is never withdrawn.
 7. A link that can't fit doesn't keep trying for ever, whatever happens elsewhere, and however often its levels change. It's withdrawn for a stated time, and stays silent until then. Where this disagrees with rule 4, rule 4 wins.
@@ -30,8 +30,9 @@ A link is *displaced* if it's on the air at a power that isn't among the levels 
 14. A clean copy of the package can be added to a project as README.md says, with no error and no step beforehand.
 15. The package never stops a program, except where it says so explicitly.
 16. A displaced link that isn't withdrawn goes to its nearest new level, or the lower of two, and makes no other move in that round. Where this disagrees with rule 3, 5 or 11, that rule wins.
-17. A change of levels leaves a link its status, target, zones, place in the order, count toward a stall and rests. One that's refused, or gives the levels that the link already has, changes no answer.
+17. A change of levels leaves a link its status, target, zones, place in the order, count toward a stall and rests, apart from rule 19. One that's refused, or gives the levels that the link already has, changes no answer.
 18. A report is *good* if it meets the link's target, and with `must_have_margin` its margin too. A stalled newcomer whose last report since it became one was good *waits* in any round in which it doesn't report, or reports while a neighbor is pausing, until it has gone twice `patience` rounds without progress. It doesn't count as stalled then, though an established neighbor that needs room still sends it away.
+19. An established link becomes a newcomer as it pauses, if the rise to its new lowest level is more than some other protected neighbor can bear in that round, whether or not it reported. It starts its count toward a stall afresh, and has to be admitted again. Any other link that pauses keeps its status.
 
 ## Other rules that a user would notice
 - Zones' names match exactly, and their order and repeats don't matter. Any text is a name, even an empty one. A link keeps its zones until it leaves.
@@ -51,6 +52,8 @@ A link is *displaced* if it's on the air at a power that isn't among the levels 
 - Among stalled links that are equally far below their targets, the last to join withdraws first.
 - Admission sets a link's rest back to `first_rest`.
 - A report still counts if another link then leaves in that round, so a link can be withdrawn just as the cause of its stall has gone.
+- A link that becomes a newcomer as it pauses is in neither of the round's lists, and only `status` shows it. Its pause counts toward its stall, and like any newcomer it can be withdrawn before it's back.
+- What a neighbor can bear of that link's rise counts the neighbor's own move in that round, even a drop that it chose. Levels that a link is given during its pause aren't checked against it.
 - If a pausing link leaves, the reports that came before that still count as taken during its pause, and later ones don't.
 - A displaced link's report still counts toward its admission, its stall and its protection. So it can be admitted or withdrawn in that round, on a measurement at its old power.
 - A link that's measured below its target above its new highest level counts as being at its highest level. A newcomer there isn't admitted on its bare target for that reason, until it's measured at the level itself.

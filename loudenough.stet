@@ -121,6 +121,7 @@ pub fn Controller.join(
 //
 // A displaced link doesn't rise with no fresh measurement, or by more than a neighbor can bear
 // unless it's being rescued. It takes the level below, or if there's none, is silent for one round.
+// An established link then becomes a newcomer, if a neighbor couldn't bear the rise to its lowest.
 pub fn Controller.set_levels(edit self, name: Str, levels: [Decibels]) fails Mistake | BadLevels {
   claim @round == old @round and @settings == old @settings
   claim fails == (not (old @links).has(name) or not rules.are_usable(levels, @settings.margin))
@@ -429,7 +430,9 @@ pub fn Controller.advance(edit self) -> Round {
   is_calm = planning.calm_groups(@links, layout)
   leaving = planning.withdrawals(@links, layout, is_calm, @settings)
   plans = planning.plans(@links, layout, is_calm, @settings, @round, leaving)
-  (admitted, withdrawn) = carry_out(edit @links, plans, leaving, @settings, @round, edit @rng)
+  demoted = planning.demotions(@links, layout, plans, leaving, @settings)
+  (admitted, withdrawn) =
+    carry_out(edit @links, plans, leaving, demoted, @settings, @round, edit @rng)
   @pauses = Pauses.of(@links)
 
   spec trace = Trace {
@@ -509,6 +512,7 @@ fn carry_out(
   edit links: Map<Text, Link>,
   plans: [Plan],
   leaving: Set<Text>,
+  demoted: Set<Text>,
   settings: Settings,
   round: Int,
   edit rng: Rng,
@@ -580,7 +584,7 @@ fn carry_out(
     } else {
       plan = plans[each.group]
       if each.earns_admission(settings, plan.is_calm) { admitted.push(name) }
-      each.advance(settings, plan)
+      each.advance(settings, plan, demoted.has(name))
     }
   }
 

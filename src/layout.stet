@@ -134,6 +134,27 @@ pub fn Layout.any(self, links: Map<Text, Link>, matches: [Bool]) -> List<Bool> {
   @highest(links, matches.map(is_match => if is_match { 1 } else { 0 })).map(most => most > 0)
 }
 
+// For each link, the highest amount among its neighbors other than itself. Both lists are in the
+// links' order.
+pub fn Layout.highest_of_others(self, links: Map<Text, Link>, amounts: [Limit]) -> List<Limit> {
+  proved require @covers(links) and amounts.size == links.size
+
+  var highest = List<Limit>(), earlier = Peaks.new(self), later = Peaks.new(self)
+  for at, amount in amounts {
+    group = links.value_at(at).group
+    highest.push(earlier.near(self, group))
+    earlier.note(self, group, amount)
+  }
+
+  for at in reverse 0..amounts.size {
+    group = links.value_at(at).group
+    highest[at] = max(highest[at], later.near(self, group))
+    later.note(self, group, amounts[at])
+  }
+
+  highest
+}
+
 pub spec fn Layout.covers(self, links: Map<Text, Link>) -> Bool {
   every _, link in links { link.group < @zones.size }
 }

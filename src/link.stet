@@ -45,7 +45,8 @@ pub data Plan {
   // A neighbor comes on the air, which adds an amount of interference that nobody can predict.
   has_start: Bool,
 
-  // A neighbor will be on the air as a newcomer, whether it starts or carries on.
+  // A neighbor will be on the air as a newcomer, whether it starts or carries on. That leaves out
+  // one that's being demoted, which can't drown a report until its pause is over.
   has_newcomer: Bool,
 
   // Of the neighbors that were on the air, how many withdraw and, if any do, how many stay.
@@ -304,6 +305,23 @@ fn Link.next_rung(self, margin: Rise, plan: Plan) -> Size? {
   }
 }
 
+// How much the link's power changes under its finished plan. A pause doesn't count as a change.
+fn Link.next_change(self, margin: Rise, plan: Plan) -> Gain {
+  @ladder.gain_to(@next_rung(margin, plan) else return 0)
+}
+
+// How much less than the widest possible rise the link can bear, once it has made that change.
+pub fn Link.cut_after_move(self, settings: Settings, plan: Plan) -> Limit {
+  headroom = @headroom(settings, plan.is_calm) else return 0
+  20_000 - (headroom + @next_change(settings.margin, plan)).clamp(0, 20_000)
+}
+
+// If the link is established and has to pause, how much louder it will be when it comes back.
+pub fn Link.deferred_rise(self, plan: Plan) -> Gain? {
+  pauses = @ladder.is_displaced() and @displaced_rung(plan.limit) is none
+  if @status == :established and pauses { @ladder.gain_to(0) } else { none }
+}
+
 fn Link.next_protection(self, change: Gain, settings: Settings, plan: Plan) -> Protection {
   require -20_000 <= change <= plan.widest_rise
 
@@ -317,8 +335,8 @@ fn Link.next_protection(self, change: Gain, settings: Settings, plan: Plan) -> P
   protection_with(headroom + change - plan.widest_rise)
 }
 
-// Moves the link on to the next round.
-pub fn Link.advance(edit self, settings: Settings, plan: Plan) {
+// Moves the link on to the next round. One that's demoted becomes a newcomer as it pauses.
+pub fn Link.advance(edit self, settings: Settings, plan: Plan, is_demoted: Bool) {
   proved require @planned_rise(plan, settings) <= plan.widest_rise
   claim @follows(old self) and @obeys(plan, old self, settings)
   claim @keeps_within(plan, old self, settings) and @keeps_watch(plan, old self)
@@ -333,8 +351,9 @@ pub fn Link.advance(edit self, settings: Settings, plan: Plan) {
     @status = :established
     @watch = Watch.new()
     @rest_limit = none
-  } else if @starts(plan.is_calm, plan.round) {
+  } else if is_demoted or @starts(plan.is_calm, plan.round) {
     @status = :newcomer
+    @watch = Watch.new()
   } else if plan.leaving > 0 and @is_active() {
     @watch.extend_patience(plan.leaving, plan.staying)
   }
@@ -343,7 +362,7 @@ pub fn Link.advance(edit self, settings: Settings, plan: Plan) {
   @ladder.move_to(rung else 0)
   if @measured is none { @unmeasured_rounds += 1 }
   if plan.has_newcomer { @clear_rounds = 0 } else { @clear_rounds += 1 }
-  @protection = protection
+  @protection = if is_demoted { :unprotected } else { protection }
   @measured = none
   @is_flattered = false
 }

@@ -262,6 +262,35 @@ pub fn plans(
   finished
 }
 
+// Returns the names of the established links that become newcomers as they pause, since some other
+// neighbor couldn't bear the rise to their lowest levels.
+pub fn demotions(
+  links: Map<Text, Link>,
+  layout: Layout,
+  plans: [Plan],
+  leaving: Set<Text>,
+  settings: Settings,
+) -> Set<Text> {
+  proved require layout.covers(links) and plans.size == layout.zones.size
+
+  var demoted = Set<Text>()
+  if links.all((_, link) => link.deferred_rise(plans[link.group]) is none) { return demoted }
+
+  // What a link can bear is taken from the widest possible rise, so that the least is the highest.
+  cuts = layout.highest_of_others(links, links.map((name, link) => {
+    if leaving.has(name) { 0 } else { link.cut_after_move(settings, plans[link.group]) }
+  }))
+
+  for at, cut in cuts {
+    link = links.value_at(at)
+    if link.deferred_rise(plans[link.group]) is some(rise) and rise > 20_000 - cut {
+      demoted.add(links.key_at(at))
+    }
+  }
+
+  demoted
+}
+
 data Turnover { leaving: Size, staying: Size }
 
 // For each group, how many neighbors withdraw, and if any do, how many stay on the air.

@@ -1,7 +1,7 @@
 // A link changes its levels without leaving. The radio's ratio is its power plus 3 dB.
 
 import loudenough { Controller, Decibels, Round, Settings, Status }
-import ./helpers { join, step, whole_levels }
+import ./helpers { join, step, until_withdrawal, whole_levels, with_established, withdrawn_names }
 
 type Bench { control: Controller, last: Round }
 
@@ -191,7 +191,56 @@ test "a displaced link pauses if a neighbor can't bear its lowest level, unless 
   bench.control.set_levels("radio", whole_levels(20, 30))
   round = step(edit bench.control, [("radio", Decibels(own)), ("other", Decibels(other))])
   expect round.powers["radio"] == if rises { 20 } else { none }
-  expect round.withdrawn.is_empty() and bench.control.status("radio") == :established
+  expect round.withdrawn.is_empty()
+  expect bench.control.status("radio") == if rises { :established } else { :newcomer }
+}
+
+test "an unmeasured link stays established as it pauses if the others can bear its lowest level" {
+  (lowest, other, status) = each(
+    (13, 13, Status.established),
+    (14, 13, Status.newcomer),
+
+    // The other link rises by 1 dB, or drops by 3.
+    (13, 12, Status.established),
+    (13, 16, Status.established),
+    (14, 16, Status.newcomer),
+  )
+  var bench = Bench.new(["radio", "other"])
+  bench.control.set_levels("radio", whole_levels(lowest, 30))
+  expect step(edit bench.control, [("other", Decibels(other))]).powers["radio"] is none
+  expect bench.control.status("radio") == status
+}
+
+test "a link that becomes a newcomer counts toward a stall afresh, from its pause" {
+  var bench = Bench.new(["radio", "other"])
+  for _ in 0..5 { _ = step(edit bench.control, [("radio", 9), ("other", 13)]) }
+  bench.control.set_levels("radio", [50])
+  _ = step(edit bench.control, [("other", 13)])
+  (count, round) = until_withdrawal(edit bench.control, [("other", 13)])
+  expect count == 10 and withdrawn_names(round) == ["radio"]
+}
+
+test "a link that becomes a newcomer doesn't undo a neighbor's withdrawal in that round" {
+  var bench = Bench.new(["radio", "other", "failing"])
+  ratios: [(Str, Decibels)] = [("other", 13), ("failing", 5)]
+  for _ in 0..10 { _ = step(edit bench.control, ratios + [("radio", 13)]) }
+  bench.control.set_levels("radio", [20])
+  expect withdrawn_names(step(edit bench.control, ratios)) == ["failing"]
+  expect bench.control.status("radio") == :newcomer
+}
+
+test "links that become newcomers one after another don't keep a dead receiver protected" {
+  names: [Str] = ["0", "1", "2", "3"]
+  var control = with_established(["dead"] + names)
+  _ = step(edit control, [("dead", 9)])
+  for count in 1..=21 {
+    if count is 9 | 13 | 17 { control.set_levels(names[(count - 9) / 4], [25]) }
+    if count == 21 { join(edit control, "new") }
+    for name in names { _ = control.report(name, control.round, 13) }
+    _ = control.advance()
+  }
+
+  expect control.status("0") is :withdrawn(_) and control.status("new") == :newcomer
 }
 
 test "links with nothing to spare can be shifted up together" {

@@ -19,9 +19,6 @@ type Account {
   mark: (Decibels, Decibels)? = none,
   idle_rounds: Int = 0,
   withdrawals_left: Int? = none,
-
-  // It's established and pausing, and the last round may have taken it below its target.
-  is_unheard_at_risk: Bool = false,
 }
 
 fn Account.is_trying(self) -> Bool {
@@ -72,7 +69,6 @@ fn Account.neighbors(self, accounts: [Account]) -> List<Account> {
 }
 
 fn Account.needs_room(self, levels: [Decibels], patience: Int) -> Bool {
-  if @is_unheard_at_risk { return patience == 1 }
   is_at_top = @power is some(power) and levels.all(level => level <= power)
   @is_established and @is_trying() and (is_at_top or @idle_rounds >= patience)
 }
@@ -115,19 +111,24 @@ fn expected_withdrawals(
   accounts.map(each => each.name).filter(name => gone.has(name))
 }
 
-fn next_accounts(accounts: [Account], round: Round, zones: Map<Text, List<Text>>) -> List<Account> {
+fn next_accounts(
+  accounts: [Account],
+  round: Round,
+  control: Controller,
+  zones: Map<Text, List<Text>>,
+) -> List<Account> {
   var next = List<Account>()
   withdrawn = withdrawn_names(round)
   for name, power in round.powers {
-    was_active = accounts.any(each => each.name == name)
-    if withdrawn.has(name) or (power is none and not was_active) { continue }
-    is_admitted = round.admitted.has(name)
-    if is_admitted or not was_active {
-      next.push(Account { name, zones: zones[name], power, is_established: is_admitted })
+    if control.status(name) is not some(:newcomer | :established) { continue }
+    is_established = control.status(name) == :established
+    before = accounts.first_where(
+      each => each.name == name and each.is_established == is_established
+    ) else {
+      next.push(Account { name, zones: zones[name], power, is_established })
       continue
     }
 
-    before = accounts.first_where(each => each.name == name) else panic("it was just found")
     var account = Account { ..before, power }
     neighbors = before.neighbors(accounts)
     gone = neighbors.count(other => withdrawn.has(other.name))
@@ -140,33 +141,12 @@ fn next_accounts(accounts: [Account], round: Round, zones: Map<Text, List<Text>>
     next.push(account)
   }
 
-  for edit each in next {
-    each.is_unheard_at_risk =
-      each.is_established and each.power is none and is_put_at_risk(each, accounts, round, zones)
-  }
-
   next
 }
 
-// Whether a neighbor of a link that was just measured starts, or rises by more than it can spare.
-fn is_put_at_risk(
-  link: Account,
-  accounts: [Account],
-  round: Round,
-  zones: Map<Text, List<Text>>,
-) -> Bool {
-  ratio = accounts.first_where(each => each.name == link.name)?.ratio else panic("it was measured")
-  round.powers.any((name, level) => {
-    power = level else return false
-    earlier = accounts.first_where(each => each.name == name)?.power
-    are_neighbors(link.zones, zones[name])
-      and if earlier is some(before) { power - before > ratio - target } else { true }
-  })
-}
-
 // Ratios mostly hold still, so that links stall, and take few values, so that they tie. Rests are
-// short, so that links are back before the others have gone. Established links report unless
-// they're pausing.
+// short, so that links are back before the others have gone. An established link may miss a report
+// as its levels change, and then pause, but it never goes quiet for all of its patience.
 test "the links that withdraw are the ones that a plain model names" (seed: Int) {
   var rng = random.new(seed), zones = Map<Text, List<Text>>(), levels = Map<Text, List<Decibels>>()
   (has_zones, has_changes) = (each(false, true), each(false, true))
@@ -192,12 +172,15 @@ test "the links that withdraw are the ones that a plain model names" (seed: Int)
   for _ in 0..200 {
     for edit each in accounts {
       if rng.chance(0.05) { ratios[each.name] = any_ratio(edit rng) }
-      if has_changes and rng.chance(0.1) {
+      is_changed = has_changes and rng.chance(0.1)
+      if is_changed {
         levels[each.name] = any_levels_near(each.power else 0, edit rng)
         control.set_levels(each.name, levels[each.name])
       }
 
-      is_heard = each.power is not none and (each.is_established or rng.chance(report_chance))
+      may_miss =
+        not each.is_established or (is_changed and each.ratio is not none and settings.patience > 2)
+      is_heard = each.power is not none and (not may_miss or rng.chance(report_chance))
       each.ratio = if is_heard { ratios[each.name] } else { none }
       if each.ratio is some(ratio) { expect control.report(each.name, control.round, ratio) }
       each.count_round(settings)
@@ -206,7 +189,7 @@ test "the links that withdraw are the ones that a plain model names" (seed: Int)
     round = control.advance()
     expect withdrawn_names(round)
       == expected_withdrawals(accounts, levels, round.admitted, settings.patience)
-    accounts = next_accounts(accounts, round, zones)
+    accounts = next_accounts(accounts, round, control, zones)
   }
 }
 

@@ -20,6 +20,9 @@ type Radio {
   retry_round: Int = 0,
   is_established: Bool = false,
 
+  // It became a newcomer as its present pause began.
+  is_demoted: Bool = false,
+
   // What it has to spare, if it's protected. One that's at risk has less than nothing.
   spare: Gain? = none,
 
@@ -156,12 +159,16 @@ fn expect_round(edit radios: List<Radio>, round: Round, patience: Int) {
     before[i].power is none and views[i].is_calm and round.number >= before[i].retry_round
   })
 
+  widest_rises = views.map(view => {
+    view.neighbors.map(other => max(rises[other], 0)).max() else panic("it's its own neighbor")
+  })
+
+  changes =
+    List.filled_by(before.size, i => rises[i] + before[i].expected_drop(views[i], widest_rises[i]))
   for i, edit each in radios {
     each.expect_admission(views[i], round.admitted.has(each.name))
     neighbors = views[i].neighbors
-    widest_rise =
-      neighbors.map(other => max(rises[other], 0)).max() else panic("it's its own neighbor")
-    change = rises[i] + each.expected_drop(views[i], widest_rise)
+    change = changes[i]
     if round.withdrawn.first_where(gone => gone.name == each.name) is some(gone) {
       each = Radio { name: each.name, zones: each.zones, levels: each.levels }
       each.retry_round = gone.retry_round
@@ -174,11 +181,26 @@ fn expect_round(edit radios: List<Radio>, round: Round, patience: Int) {
     if each.ratio is not none {
       each.unmeasured.clear()
     } else {
-      each.unmeasured.push(neighbors.any(other => before[other].is_newcomer()))
+      each.unmeasured.push(
+        neighbors.any(other => before[other].is_newcomer() and not before[other].is_demoted)
+      )
     }
 
-    each.end_round(change, widest_rise, neighbors.any(other => starts[other]), patience)
+    each.end_round(change, widest_rises[i], neighbors.any(other => starts[other]), patience)
     if round.admitted.has(each.name) { each.is_established = true }
+
+    each.is_demoted = before[i].is_established and each.is_paused and neighbors.any(other => {
+      other != i
+        and not views[other].is_leaving
+        and before[other].spare is some(spare)
+        and each.power is some(power)
+        and each.levels[0] - power > max(max(spare, 0) + changes[other], 0)
+    })
+
+    if each.is_demoted {
+      each.is_established = false
+      each.spare = none
+    }
   }
 }
 
@@ -215,5 +237,8 @@ test "every power is the one that a plain model gives" (seed: Int) {
     }
 
     expect_round(edit radios, control.advance(), settings.patience)
+    for each in radios {
+      expect (control.status(each.name) == :established) == each.is_established
+    }
   }
 }
