@@ -135,6 +135,24 @@ test "a newcomer above its new highest level isn't admitted on its bare target" 
   expect bench.run(1) == [7] and bench.last.admitted == ["radio"]
 }
 
+test "a newcomer isn't admitted on a report from a power that it has lost" {
+  is_reported_first = each(false, true)
+  var failing = Bench.new(power: 9), fitting = Bench.new(power: 9)
+  expect failing.run(1) == [10] and fitting.run(1) == [10] and failing.last.number == 11
+
+  expect failing.change(whole_levels(0, 4), is_reported_first) == 4
+  for _ in 12..22 {
+    expect failing.control.status("radio") == :newcomer
+    _ = failing.run(1)
+  }
+
+  expect failing.last.withdrawn.map(each => each.was_established) == [false]
+
+  expect fitting.change(whole_levels(0, 8), is_reported_first) == 8
+  expect fitting.control.status("radio") == :newcomer
+  expect fitting.run(1) == [8] and fitting.last.admitted == ["radio"]
+}
+
 test "a displaced link rises to its nearest level only if it was measured" {
   var measured = Bench.new(), unmeasured = Bench.new()
   expect measured.change([8, 10.5], true) == 10.5
