@@ -258,7 +258,7 @@ fn Trial.run_round_with_change(edit self, reporting: [Text], edit rng: Rng) -> T
   changed
 }
 
-test "a link that's admitted or drops meets its target with every pausing link back on the air" {
+test "a link that's admitted or drops meets its target at its new power, with every pause over" {
   var admissions = 0, drops = 0, pauses = 0
   for seed in 0..40 {
     var rng = random.new(seed), trial = Trial.new(Settings { margin, first_rest: 10, seed })
@@ -272,17 +272,18 @@ test "a link that's admitted or drops meets its target with every pausing link b
         trial.levels.keys().filter(name => trial.ratio(name) is not none and rng.chance(0.8))
       _ = trial.run_round_with_change(reporting, edit rng)
       for name, earlier in heard {
+        var powers = copy heard
+        powers[name] = trial.last.powers[name]
+        is_well = trial.room.measure(name, powers) is some(ratio) and ratio >= target
         if trial.last.admitted.has(name) {
-          expect trial.room.measure(name, heard) is some(ratio) and ratio >= target
+          expect is_well
           admissions += 1
         } else if earlier is some(old_power)
             and trial.levels[name].has(old_power)
             and trial.last.powers[name] is some(power)
             and power < old_power
             and reporting.has(name) {
-          var powers = copy heard
-          powers[name] = power
-          expect trial.room.measure(name, powers) is some(ratio) and ratio >= target
+          expect is_well
           drops += 1
         }
       }
