@@ -3,7 +3,7 @@
 ## Open questions about the spec
 **Does a neighbor's withdrawal lengthen a newcomer's wait?** It stops waiting after twice `patience` rounds without progress. Those are taken to be its count toward a stall, which a neighbor's withdrawal starts again. Otherwise a newcomer that had been given its patience again would be withdrawn for one missed report.
 
-**Does a newcomer wait if a neighbor is at risk as well as pausing?** The pause bars its admission, though the risk would have too. It's taken to wait.
+**Does a newcomer that reports wait, if a neighbor is also at risk?** A pause or a displacement bars its admission, though the risk would have too. It's taken to wait. If only the risk bars it, it doesn't.
 
 **Can a report that's taken during a pause make another link give way?** Such a report "makes no link drop". That's taken to mean the link that reported. A link that's short at its highest level even in the silence still has its neighbors give way, and those that have no pausing neighbor drop.
 
@@ -19,7 +19,7 @@ A link is *displaced* if it's on the air at a power that isn't among the levels 
 3. A link with no fresh measurement never raises its power. A silent link can't be measured, so it comes on unmeasured at its lowest level.
 4. No established link is withdrawn while a neighbor is on the air as a newcomer. One that becomes a newcomer in that round doesn't undo the withdrawal.
 5. Of all its neighbors' changes of power, only a start or a rescue takes an established link below its target, or further below, as long as that link is being measured. Easing a newcomer up never does, and nor does gaining margin. Its own drop when it's displaced may.
-6. A newcomer is admitted only on a fresh report that meets its target, taken with no neighbor pausing. It always is if that report has its margin too and no neighbor is at risk. An established link that meets its target is never withdrawn.
+6. A newcomer is admitted only on a fresh report that meets its target, taken at a level that it still has, with no neighbor pausing. It always is if that report has its margin too and no neighbor is at risk. An established link that meets its target is never withdrawn.
 7. A link that can't fit doesn't keep trying for ever, whatever happens elsewhere, and however often its levels change. It's withdrawn for a stated time, and stays silent until then. Where this disagrees with rule 4, rule 4 wins.
 8. A link *gives way* in any round in which an established neighbor was just measured below its target at its highest level, and none of the link's own neighbors withdraws. If it's established, measured and not displaced, it then moves toward its bare target, as far as it may. No link drops on a report that was taken while a neighbor was pausing, unless it's displaced.
 9. Giving way never takes a link below its target, going by its measurement.
@@ -31,7 +31,7 @@ A link is *displaced* if it's on the air at a power that isn't among the levels 
 15. The package never stops a program, except where it says so explicitly.
 16. A displaced link that isn't withdrawn goes to its nearest new level, or the lower of two, and makes no other move in that round. Where this disagrees with rule 3, 5 or 11, that rule wins.
 17. A change of levels leaves a link its status, target, zones, place in the order, count toward a stall and rests, apart from rule 19. One that's refused, or gives the levels that the link already has, changes no answer.
-18. A report is *good* if it meets the link's target, and with `must_have_margin` its margin too. A stalled newcomer whose last report since it became one was good *waits* in any round in which it doesn't report, or reports while a neighbor is pausing, until it has gone twice `patience` rounds without progress. It doesn't count as stalled then, though an established neighbor that needs room still sends it away.
+18. A report is *good* if it meets the link's target, and with `must_have_margin` its margin too. A stalled newcomer whose last report since it became one was good *waits* in any round in which it doesn't report, reports while a neighbor is pausing, or is displaced, until it has gone twice `patience` rounds without progress. It doesn't count as stalled then, though an established neighbor that needs room still sends it away.
 19. An established link becomes a newcomer as it pauses, if the rise to its new lowest level is more than some other protected neighbor can bear in that round, whether or not it reported. It starts its count toward a stall afresh, and has to be admitted again. Any other link that pauses keeps its status.
 
 ## Other rules that a user would notice
@@ -55,8 +55,8 @@ A link is *displaced* if it's on the air at a power that isn't among the levels 
 - A link that becomes a newcomer as it pauses is in neither of the round's lists, and only `status` shows it. Its pause counts toward its stall, and like any newcomer it can be withdrawn before it's back.
 - What a neighbor can bear of that link's rise counts the neighbor's own move in that round, even a drop that it chose. Levels that a link is given during its pause aren't checked against it.
 - If a pausing link leaves, the reports that came before that still count as taken during its pause, and later ones don't.
-- A displaced link's report still counts toward its admission, its stall and its protection. So it can be admitted or withdrawn in that round, on a measurement at its old power.
-- A link that's measured below its target above its new highest level counts as being at its highest level. A newcomer there isn't admitted on its bare target for that reason, until it's measured at the level itself.
+- A displaced link's report still counts toward its stall and its protection. So it can be withdrawn in that round, on a measurement at its old power.
+- A link that's measured below its target above its new highest level counts as being at its highest level.
 - A displaced link's drop comes out of what it has to spare. If that leaves less than nothing, only a rescue rises beside it, and it's at risk until it's measured again.
 - If a link reports twice in a round, the last report counts.
 - Conversions from floats round down. No signal counts as -10,000 dB, and no interference as 10,000 dB.

@@ -211,16 +211,16 @@ pub fn Link.earns_admission(self, settings: Settings, is_calm: Bool) -> Bool {
     and @is_enough(ratio, settings)
 }
 
-// The ratio that was just measured, unless it's about to change for a reason that's known.
+// The ratio that was just measured, unless a neighbor was pausing or the link has lost that power.
 fn Link.lasting_ratio(self) -> Decibels? {
-  if @is_flattered { none } else { @measured }
+  if @is_flattered or @ladder.is_displaced() { none } else { @measured }
 }
 
 // The bare target is a last resort. Two links with no headroom and unlike steps may be unable to
 // rise without endangering each other, and then no newcomer can rise either.
 fn Link.is_enough(self, ratio: Decibels, settings: Settings) -> Bool {
   if ratio >= @target + settings.margin { return true }
-  is_stuck = (@ladder.is_at_top() and not @ladder.is_displaced()) or @has_stalled(settings.patience)
+  is_stuck = @ladder.is_at_top() or @has_stalled(settings.patience)
   is_stuck and @is_good(ratio, settings)
 }
 

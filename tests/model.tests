@@ -55,8 +55,10 @@ fn Account.is_progress(self, ratio: Decibels, power: Decibels, settings: Setting
   ratio - best >= settings.least_progress or (best - ratio > settings.margin and power > peak)
 }
 
-fn Account.waits(self, accounts: [Account], patience: Int) -> Bool {
-  is_barred = @ratio is none or @neighbors(accounts).any(other => other.power is none)
+fn Account.waits(self, levels: [Decibels], accounts: [Account], patience: Int) -> Bool {
+  is_displaced = @power is some(power) and not levels.has(power)
+  is_barred =
+    @ratio is none or is_displaced or @neighbors(accounts).any(other => other.power is none)
   not @is_established and @was_last_report_good and is_barred and @idle_rounds < 2 * patience
 }
 
@@ -90,7 +92,7 @@ fn expected_withdrawals(
   stalled = accounts.filter(
     each => each.is_trying()
       and each.idle_rounds >= patience
-      and not each.waits(accounts, patience)
+      and not each.waits(levels[each.name], accounts, patience)
       and not admitted.has(each.name)
   )
   worst_first = stalled.reversed().sorted_by(each => each.standing())

@@ -124,7 +124,8 @@ fn Radio.expected_drop(self, view: View, widest_rise: Gain) -> Gain {
 
 // Whether a radio is admitted on its bare target depends on its stall, which model.tests counts.
 fn Radio.expect_admission(self, view: View, is_admitted: Bool) {
-  if @is_newcomer() and @ratio is some(ratio) and view.is_calm and not view.has_pause {
+  is_barred = @is_displaced() or view.has_pause or not view.is_calm
+  if @is_newcomer() and @ratio is some(ratio) and not is_barred {
     if ratio < target { expect not is_admitted }
     if ratio >= target + margin { expect is_admitted }
   } else {

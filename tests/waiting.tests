@@ -71,6 +71,18 @@ test "an established link that needs room sends away a newcomer that waits" {
   expect withdrawn_names(step(edit control, [("old", 9)])) == ["new"]
 }
 
+test "a stalled newcomer waits while it's displaced, for up to twice its patience" {
+  changes = each(19, 20)
+  var control = with_newcomers([], ["new"])
+  _ = step(edit control, [("new", 12)])
+  for count in 1..=changes {
+    control.set_levels("new", [Decibels(-count)])
+    expect step(edit control, [("new", 12)]).withdrawn.is_empty() == (count < 20)
+  }
+
+  if changes == 19 { expect step(edit control, [("new", 12)]).admitted == ["new"] }
+}
+
 test "a good report from before a withdrawal isn't waited on" {
   var control = with_newcomers([], ["new"])
   _ = step(edit control, [("new", 12)])
