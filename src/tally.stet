@@ -1,12 +1,13 @@
 // Counts how many of some links are neighbors of a group. A link that shares several zones with the
-// group counts once, in the first of them.
+// group counts once.
 
 import ./layout { Layout }
+import ./positions { Positions }
 
-// A zone with up to this many links is quicker to count again than to look up.
-const few_links = 32
+// About what it costs to look up a list of zones and begin to merge them.
+const steps_to_merge = 128
 
-// How many of a zone's links have been looked at, and how many of those counted.
+// How many of the links have been looked at, and how many of those counted.
 data Progress { seen: Size = 0, count: Size = 0 }
 
 pub type Tally {
@@ -17,14 +18,20 @@ pub type Tally {
   by_zone: List<List<Size>>,
   unzoned: Size = 0,
 
-  // How far `count_in_last` has got with each list of zones.
+  // Where each zone's links are among all those that have been added.
+  positions: List<Positions>,
+
+  // How far `count_in_any` has got with each list of zones.
   progress: Map<List<Size>, Progress> = Map(),
 }
 
 pub fn Tally.new(layout: Layout) -> Tally {
   claim result.is_for(layout) and result.groups.is_empty()
 
-  Tally { by_zone: List.filled(layout.zone_count, []) }
+  Tally {
+    by_zone: List.filled(layout.zone_count, []),
+    positions: List.filled(layout.zone_count, Positions.new()),
+  }
 }
 
 pub fn Tally.add(edit self, layout: Layout, group: Size) {
@@ -41,6 +48,7 @@ pub fn Tally.add(edit self, layout: Layout, group: Size) {
     }
 
     @by_zone[zone].push(group)
+    @positions[zone].push(@groups.size - 1)
   }
 }
 
@@ -51,36 +59,45 @@ pub fn Tally.near(edit self, layout: Layout, group: Size) -> Size {
 
   zones = layout.zones[group]
   if zones.is_empty() { return @groups.size }
-  var count = @unzoned
-  for at in 0..zones.size {
-    invariant @is_for(layout) and @groups == old @groups
+  merged = @zones_to_merge(zones)
+  var count = @unzoned + @count_in_any(layout, zones[..merged])
+  for at in merged..zones.size {
     invariant count == count_reached(@groups, zones[..at], layout)
 
     proof one_more_zone(@groups, zones[..at], zones[at], layout)
-    count += @count_in_last(layout, zones[..=at])
+    count += @by_zone[zones[at]].count(other => not layout.is_in_any(other, zones[..at]))
   }
 
   count
 }
 
-// Counts the links that are in the last of these zones, and in none of the others.
-fn Tally.count_in_last(edit self, layout: Layout, zones: [Size]) -> Size {
-  proved require @is_for(layout)
-    and not zones.is_empty()
-    and every zone in zones { zone < layout.zone_count }
-  claim @is_for(layout) and @groups == old @groups and @unzoned == old @unzoned
-  claim result == count_new(@by_zone[zones[zones.size - 1]], zones[..zones.size - 1], layout)
+// How many of a group's zones to take together, which are its largest. The rest are left out if
+// their links are quicker to look at one by one, since more groups then share the count.
+fn Tally.zones_to_merge(self, zones: [Size]) -> Size {
+  proved require not zones.is_empty()
+  proved require every zone in zones { zone < @by_zone.size and zone < @positions.size }
+  claim 0 < result <= zones.size
 
-  earlier = zones[..zones.size - 1]
-  members = @by_zone[zones[zones.size - 1]]
-  if earlier.is_empty() { return members.size }
-  if members.size <= few_links {
-    return members.count(group => not layout.is_in_any(group, earlier))
+  // A look at a link takes about a step for each zone, and a merge takes one for each word.
+  var merged = zones.size, looks = (steps_to_merge + @positions[zones[0]].word_count()) / zones.size
+  while merged > 1 and @by_zone[zones[merged - 1]].size <= looks {
+    merged -= 1
+    looks -= @by_zone[zones[merged]].size
   }
 
+  merged
+}
+
+// Counts the links that are in any of these zones.
+fn Tally.count_in_any(edit self, layout: Layout, zones: [Size]) -> Size {
+  proved require @is_for(layout) and every zone in zones { zone < layout.zone_count }
+  claim @is_for(layout) and @groups == old @groups and @unzoned == old @unzoned
+  claim result == @groups.count(group => layout.meets(group, zones))
+
+  if zones is [zone] { return @by_zone[zone].size }
   edit progress = @progress.get_or_insert(zones, Progress {})
-  progress.count += members[progress.seen..].count(group => not layout.is_in_any(group, earlier))
-  progress.seen = members.size
+  progress.count += positions.count_union(@positions, zones, progress.seen, @groups.size)
+  progress.seen = @groups.size
   progress.count
 }
 
@@ -91,12 +108,17 @@ pub spec fn Tally.is_for(self, layout: Layout) -> Bool {
     and (every group in @groups { group < layout.zones.size })
     and @unzoned == @groups.count(group => layout.has_no_zones(group))
     and (every zone, members in @by_zone { members == members_of(zone, @groups, layout) })
+    and @positions.size == layout.zone_count
+    and (every zone, set in @positions { are_positions_of(set, zone, @groups, layout) })
     and every zones, progress in @progress {
-      zones.last() is some(zone)
-        and @by_zone.get(zone) is some(members)
-        and progress.seen <= members.size
-        and progress.count == count_new(members[..progress.seen], zones[..zones.size - 1], layout)
+      progress.seen <= @groups.size
+        and progress.count == @groups[..progress.seen].count(group => layout.meets(group, zones))
     }
+}
+
+spec fn are_positions_of(set: Positions, zone: Int, groups: [Size], layout: Layout) -> Bool {
+  set.is_below(groups.size)
+    and every at, group in groups { set.has(at) == layout.is_in(group, zone) }
 }
 
 spec fn members_of(zone: Int, groups: [Size], layout: Layout) -> [Size] {

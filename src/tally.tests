@@ -6,7 +6,7 @@ test "a tally counts each neighbor once, however many zones it shares" (seed: In
   groups = List.filled_by(rng.between(1, 8), _ => zones.filter(_ => rng.chance(0.4)))
   layout = Layout.new(groups)
   var tally = Tally.new(layout), added = List<List<Text>>()
-  for _ in 0..150 {
+  for _ in 0..400 {
     group = rng.below(groups.size)
     tally.add(layout, group)
     added.push(groups[group])
