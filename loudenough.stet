@@ -77,9 +77,8 @@ pub type Controller {
   pauses: Pauses,
   rng: Rng,
 }
-  claim every _, link in @links {
-    not link.is_active() or link.clear_rounds == 0 or not rules.has_newcomer(link, @links)
-  }
+  claim rules.all_count_newcomers(@links)
+  claim @pauses.is_of(@links) and rules.all_heed_pauses(@links)
 
 pub fn Controller.new(settings: Settings) -> Controller {
   Controller { settings, pauses: Pauses.of(Map()), rng: random.new(settings.seed) }
@@ -181,6 +180,10 @@ pub fn Controller.report(edit self, name: Str, round: Int, ratio: Decibels) -> B
     identical(self, old self)
   }
 
+  claim if succeeds and result {
+    @links[name].is_flattered == rules.has_pause((old @links)[name], old @links)
+  }
+
   claim others_are_unchanged(old @links, @links, name)
 
   edit reported = @links.get(name) else fail Mistake.unknown_link(name)
@@ -240,12 +243,44 @@ pub fn Controller.advance(edit self) -> Round {
   }
 
   // An established link withdraws only if it was just measured below its target, and no neighbor is
-  // on the air as a newcomer in this round or the next.
+  // on the air as a newcomer in this round, or transmits as one in the next.
   claim every name, before in links {
-    if before.status == :established and @links[name].status != :established {
+    if before.status == :established and not @links[name].is_active() {
       rules.is_short(before)
         and not rules.has_newcomer(before, links)
-        and not rules.has_newcomer(before, @links)
+        and not rules.has_heard_newcomer(before, @links)
+    }
+  }
+
+  // An established link becomes a newcomer just if it pauses, and some other protected neighbor
+  // can't bear the rise to its lowest level.
+  claim every name, before in links {
+    if before.status == :established {
+      (@links[name].status == :newcomer)
+          == (@links[name].is_paused and rules.is_lowest_level_unbearable(name, links, @links))
+        and (@links[name].status == :newcomer) == rules.is_demoted(@links[name])
+    }
+  }
+
+  // While a neighbor is pausing, a link isn't admitted, and drops only if it's displaced.
+  claim every name, before in links {
+    if rules.has_pause(before, links) {
+      not result.admitted.has(name)
+        and (@links[name].change_from(before) >= 0 or before.ladder.is_displaced())
+    }
+  }
+
+  // A newcomer whose last report was good doesn't withdraw for missing one, or for a pause or a
+  // displacement, until it has had twice its patience. Nor does it withdraw on a report that it
+  // could be admitted on.
+  claim every name, before in links {
+    if rules.has_good_report(before, @settings) and not @links[name].is_active() {
+      rules.is_crowded(before, links, @settings)
+        or if rules.has_sound_report(before) {
+          not rules.is_calm(before, links)
+        } else {
+          before.watch.idle_rounds + 1 >= 2 * @settings.patience
+        }
     }
   }
 
@@ -290,13 +325,14 @@ pub fn Controller.advance(edit self) -> Round {
     }
   }
 
-  // Admission takes a measurement that meets the target, while no neighbor is at risk. A newcomer
+  // Admission takes a sound report that meets the target, while no neighbor is at risk. A newcomer
   // that has its margin too is never refused.
   claim every name, before in links {
     is_admitted = before.status != :established and @links[name].status == :established
     result.admitted.has(name) == is_admitted
       and if rules.is_calm(before, links)
           and before.status == :newcomer
+          and rules.has_sound_report(before)
           and before.measured is some(ratio) {
             (not is_admitted or ratio >= before.target)
               and (is_admitted or ratio < before.target + @settings.margin)
@@ -310,6 +346,7 @@ pub fn Controller.advance(edit self) -> Round {
   claim every name, before in links {
     if rules.is_calm(before, links)
         and before.status == :newcomer
+        and rules.has_sound_report(before)
         and before.measured is some(ratio) {
       if @settings.must_have_margin {
         result.admitted.has(name) == (ratio >= before.target + @settings.margin)
@@ -411,14 +448,14 @@ pub fn Controller.advance(edit self) -> Round {
   claim rules.all_risks_have_cause(links, @links)
   claim every name, before in links { rules.keeps_protection(before, @links[name], @settings) }
   claim every name, before in links {
-    rules.counts_clear_rounds(before, @links[name], rules.has_newcomer(before, @links))
+    rules.counts_clear_rounds(before, @links[name], rules.has_heard_newcomer(before, @links))
   }
 
   // A link that's at risk may be unheard because of a newcomer, so it never loses its protection
-  // while a neighbor is on the air as one.
+  // while a neighbor is on the air as one, unless it becomes one itself.
   claim every name, before in links {
-    if rules.has_newcomer(before, links) and before.protection == :at_risk {
-      @links[name].protection == :at_risk
+    if rules.has_heard_newcomer(before, links) and before.protection == :at_risk {
+      @links[name].protection == :at_risk or rules.is_demoted(@links[name])
     }
   }
 
@@ -452,11 +489,14 @@ pub fn Controller.advance(edit self) -> Round {
   proof stalls_are_counted(trace)
   proof counters_are_kept(trace)
   proof moves_are_aimed(trace)
+  proof newcomers_rise_in_calm(trace)
   proof rises_are_real(trace)
   proof starts_are_real(trace)
   proof risks_have_cause(trace)
   proof rises_are_borne(trace)
   proof moves_are_widest(trace)
+  proof demotions_have_cause(trace, demoted)
+  proof risks_outlast_newcomers(trace)
   Round { number: @round, powers: @powers(), admitted, withdrawn }
 }
 
@@ -521,6 +561,7 @@ fn carry_out(
     plans.get(each.group) is some(plan)
       and plan.round == round
       and (leaving.has(name) or each.planned_rise(plan, settings) <= plan.widest_rise)
+      and (not demoted.has(name) or each.deferred_rise(plan) is not none)
   }
 
   claim every name: Text { links.has(name) == (old links).has(name) }
@@ -545,6 +586,13 @@ fn carry_out(
       or (links[name].keeps_watch(plan, before)
         and links[name].moves_by(plan, before, settings)
         and links[name].is_put_at_risk_by(plan, before))
+  }
+
+  claim every name, before in old links {
+    leaving.has(name)
+      or (links[name].moves_as_foreseen(plans[before.group], before, settings)
+        and demoted.has(name)
+          == (before.status == :established and links[name].status == :newcomer))
   }
 
   claim every name, before in old links {

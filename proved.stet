@@ -6,7 +6,7 @@ import ./loudenough { Controller, Decibels, Gain, Settings }
 import ./src/link { Link }
 import ./src/rules
 
-// What has happened to a link since it came on the air, was admitted, or last met its target as an
+// What has happened to a link since its status changed, or since it last met its target as an
 // established link.
 spec data Attempt {
   // How often it has made progress, and how many rounds it has tried for since it last did.
@@ -30,8 +30,10 @@ pub type History {
   most_neighbors: ProofOnly<Count> = proof_only(Count { value: 1 }),
 }
   // With n neighbors, no link stays on the air through n times `patience` rounds without progress,
-  // however many other links there are.
-  claim @attempt.idle_rounds < @most_neighbors.value * @control.settings.patience
+  // however many other links there are, or twice that for a newcomer.
+  claim if @control.links.get(@name) is some(link) {
+    @attempt.idle_rounds < @most_neighbors.value * longest_stall(link, @control.settings)
+  }
 
   // Nor can progress go on for ever, since a link has only so many levels, and ratios are bounded.
   // However often its levels change, there are only so many powers.
@@ -83,8 +85,9 @@ pub fn History.advance(edit self) {
   // An established link can't be withdrawn while a neighbor is a newcomer, so a round in which the
   // last of them go doesn't count against it.
   spec link = before.links[@name]
-  spec has_newcomer = rules.has_newcomer(link, @control.links)
-  spec is_excused = rules.has_newcomer(link, before.links) and not has_newcomer
+  spec has_newcomer = rules.has_heard_newcomer(link, @control.links)
+  spec is_excused =
+    link.status == :established and rules.has_newcomer(link, before.links) and not has_newcomer
   spec after = @control.links[@name]
   spec settings = @control.settings
   prove if rules.needs_room(link, settings) { not has_newcomer } by {
@@ -92,7 +95,9 @@ pub fn History.advance(edit self) {
 
     // The newcomers near it all withdraw, and no neighbor starts while it's at risk.
     prove every name, other in before.links {
-      not rules.are_neighbors(link, other) or @control.links[name].status != :newcomer
+      not rules.are_neighbors(link, other)
+        or @control.links[name].status != :newcomer
+        or rules.is_demoted(@control.links[name])
     }
   }
 
@@ -145,14 +150,21 @@ const ratio_count = 2_000_001
 const power_count = 2_000_001
 
 spec fn is_on_course(attempt: Attempt, link: Link, settings: Settings, neighbors: Int) -> Bool {
-  attempt.idle_rounds + rounds_left(link, settings, neighbors) <= neighbors * settings.patience
+  attempt.idle_rounds + rounds_left(link, settings, neighbors)
+      <= neighbors * longest_stall(link, settings)
     and is_progress_limited(attempt, link)
+}
+
+// A newcomer may wait for a report, once its patience has run out.
+spec fn longest_stall(link: Link, settings: Settings) -> Int {
+  if link.status == :newcomer { 2 * settings.patience } else { settings.patience }
 }
 
 // The rest of the link's patience, and all of it again for each rival that it may wait for.
 spec fn rounds_left(link: Link, settings: Settings, neighbors: Int) -> Int {
   rivals = if link.watch.rivals is some(count) { count } else { neighbors - 1 }
-  max(settings.patience - link.watch.idle_rounds, 1) + rivals * settings.patience
+  patience = longest_stall(link, settings)
+  max(patience - link.watch.idle_rounds, 1) + rivals * patience
 }
 
 // Each new mark is at a higher power than the last, or else at a higher ratio.

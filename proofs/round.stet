@@ -187,7 +187,7 @@ proof fn withdrawals_have_cause(t: Trace) {
   // No neighbor of a link that's at risk starts.
   claim every _, before in t.links {
     if before.protection == :at_risk and not rules.has_newcomer(before, t.links) {
-      not rules.has_newcomer(before, t.after)
+      not rules.has_heard_newcomer(before, t.after)
     }
   }
 
@@ -235,8 +235,13 @@ proof fn counters_are_kept(t: Trace) {
   require t.is_surveyed(), t.is_obeyed()
   require planning.foresee_newcomers(t.plans, t.watched, t.layout, t.leaving, t.settings)
   require every name, link in t.watched {
+    t.leaving.has(name) or t.after[name].keeps_watch(t.plans[link.group], link)
+  }
+
+  require every name, link in t.watched {
     rules.keeps_protection(link, t.after[name], t.settings)
       and rules.rests_in_turn(link, t.after[name], t.settings, t.round)
+      and rules.counts_clear_rounds(link, t.after[name], t.plans[link.group].has_newcomer)
   }
 
   claim every name, before in t.links {
@@ -253,15 +258,17 @@ proof fn counters_are_kept(t: Trace) {
   }
 
   claim every name, before in t.links {
-    t.plans[t.watched[name].group].has_newcomer == rules.has_newcomer(before, t.after)
+    t.plans[t.watched[name].group].has_newcomer == rules.has_heard_newcomer(before, t.after)
   }
 
   claim every name, before in t.links {
-    rules.has_newcomer(t.after[name], t.after) == rules.has_newcomer(before, t.after)
+    rules.has_heard_newcomer(t.after[name], t.after) == rules.has_heard_newcomer(before, t.after)
   }
 
+  claim rules.all_count_newcomers(t.after)
+
   prove every name, link in t.watched {
-    (t.after[name].status == :newcomer)
+    (t.after[name].status == :newcomer and not rules.is_demoted(t.after[name]))
       == (link.will_be_newcomer(t.settings, t.plans[link.group].is_calm, t.round)
         and not t.leaving.has(name))
   }
@@ -292,6 +299,21 @@ proof fn moves_are_aimed(t: Trace) {
     not rules.has_withdrawal(before, t.links, t.after)
       or t.after[name].change_from(before) <= 0
       or before.ladder.is_displaced()
+  }
+}
+
+proof fn newcomers_rise_in_calm(t: Trace) {
+  require t.is_surveyed(), t.is_obeyed(), t.is_informed()
+  require every name, link in t.watched {
+    t.leaving.has(name) or t.after[name].keeps_within(t.plans[link.group], link, t.settings)
+  }
+
+  claim every name, before in t.links {
+    if before.status == :newcomer
+        and not before.ladder.is_displaced()
+        and t.after[name].change_from(before) > 0 {
+      rules.is_calm(before, t.links)
+    }
   }
 }
 
@@ -440,6 +462,67 @@ proof fn moves_are_widest(t: Trace) {
         and rules.is_free_to_rise(before, plan.is_calm, plan.leaving > 0)
         and rules.forgone_rise(before, t.after[name], t.settings, plan.aim) is some(rise) {
       t.watched[name].denied_rise(t.settings.margin, plan, plan.limit) == rise
+    }
+  }
+}
+
+proof fn demotions_have_cause(t: Trace, demoted: Set<Text>) {
+  require t.is_surveyed(), t.is_obeyed()
+  require planning.demote_with_cause(demoted, t.watched, t.layout, t.plans, t.leaving, t.settings)
+  require every name, link in t.watched {
+    t.leaving.has(name)
+      or (t.after[name].moves_as_foreseen(t.plans[link.group], link, t.settings)
+        and demoted.has(name)
+          == (link.status == :established and t.after[name].status == :newcomer))
+  }
+
+  claim every name, before in t.links {
+    if before.status == :established {
+      (t.after[name].status == :newcomer)
+        == (t.after[name].is_paused and rules.is_lowest_level_unbearable(name, t.links, t.after))
+    }
+  }
+
+  prove every name, before in t.links {
+    link = t.watched[name]
+    if t.leaving.has(name) {
+      rules.bearable_rise(before, t.after[name]) is none
+    } else {
+      link.cut_after_move(t.settings, t.plans[link.group])
+        == if rules.bearable_rise(before, t.after[name]) is some(bearable) {
+          max(20_000 - bearable, 0)
+        } else {
+          0
+        }
+    }
+  }
+
+  prove every name, before in t.links {
+    link = t.watched[name]
+    pauses = before.status == :established and t.after[name].is_paused
+    t.leaving.has(name)
+      or link.deferred_rise(t.plans[link.group])
+        == if pauses { before.ladder.gain_to(0) } else { none }
+  }
+}
+
+// A link beside a newcomer has had no clear rounds, and it isn't withdrawn before the newcomer.
+proof fn risks_outlast_newcomers(t: Trace) {
+  require t.is_surveyed(), t.is_obeyed(), rules.all_carry_over_safely(t.links, t.after)
+  require every name, before in t.links {
+    rules.keeps_protection(before, t.after[name], t.settings)
+  }
+
+  require rules.all_count_newcomers(t.links)
+  require every name, before in t.links {
+    before.status != :established
+      or not t.leaving.has(name)
+      or not rules.has_newcomer(before, t.links)
+  }
+
+  claim every name, before in t.links {
+    if rules.has_heard_newcomer(before, t.links) and before.protection == :at_risk {
+      t.after[name].protection == :at_risk or rules.is_demoted(t.after[name])
     }
   }
 }

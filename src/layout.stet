@@ -138,21 +138,63 @@ pub fn Layout.any(self, links: Map<Text, Link>, matches: [Bool]) -> List<Bool> {
 // links' order.
 pub fn Layout.highest_of_others(self, links: Map<Text, Link>, amounts: [Limit]) -> List<Limit> {
   proved require @covers(links) and amounts.size == links.size
+  claim result.size == amounts.size
+  claim every at, highest in result {
+    @is_highest_outside(highest, links.value_at(at).group, links, amounts, at, at + 1)
+  }
 
   var highest = List<Limit>(), earlier = Peaks.new(self), later = Peaks.new(self)
   for at, amount in amounts {
+    invariant highest.size == at
+    invariant every group in 0..@zones.size {
+      @is_highest_outside(earlier.at(self, group), group, links, amounts, at, amounts.size)
+    }
+
+    invariant every done, most in highest {
+      @is_highest_outside(most, links.value_at(done).group, links, amounts, done, amounts.size)
+    }
+
     group = links.value_at(at).group
     highest.push(earlier.near(self, group))
     earlier.note(self, group, amount)
   }
 
   for at in reverse 0..amounts.size {
+    invariant highest.size == amounts.size
+    invariant every group in 0..@zones.size {
+      @is_highest_outside(later.at(self, group), group, links, amounts, 0, at)
+    }
+
+    invariant every each, most in highest {
+      end = if each < at { amounts.size } else { each + 1 }
+      @is_highest_outside(most, links.value_at(each).group, links, amounts, each, end)
+    }
+
     group = links.value_at(at).group
     highest[at] = max(highest[at], later.near(self, group))
     later.note(self, group, amounts[at])
   }
 
   highest
+}
+
+// That's the highest amount among the group's neighbors, leaving out those from `start` to `end`.
+pub spec fn Layout.is_highest_outside(
+  self,
+  highest: Limit,
+  group: Int,
+  links: Map<Text, Link>,
+  amounts: [Limit],
+  start: Int,
+  end: Int,
+) -> Bool {
+  amounts.size == links.size
+    and (every at, amount in amounts {
+      amount <= highest or start <= at < end or not @are_near(group, links.value_at(at).group)
+    })
+    and (highest == 0 or any at, amount in amounts {
+      amount == highest and not (start <= at < end) and @are_near(group, links.value_at(at).group)
+    })
 }
 
 pub spec fn Layout.covers(self, links: Map<Text, Link>) -> Bool {

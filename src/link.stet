@@ -71,6 +71,7 @@ pub type Link {
 
   // A neighbor was pausing when it was measured, so the ratio may be too good to last.
   pub readonly is_flattered: Bool = false,
+
   pub readonly protection: Protection = :unprotected,
   pub readonly unmeasured_rounds: Size = 0,
   pub readonly watch: Watch = Watch.new(),
@@ -338,7 +339,10 @@ fn Link.next_protection(self, change: Gain, settings: Settings, plan: Plan) -> P
 // Moves the link on to the next round. One that's demoted becomes a newcomer as it pauses.
 pub fn Link.advance(edit self, settings: Settings, plan: Plan, is_demoted: Bool) {
   proved require @planned_rise(plan, settings) <= plan.widest_rise
+  proved require not is_demoted or @deferred_rise(plan) is not none
   claim @follows(old self) and @obeys(plan, old self, settings)
+  claim is_demoted == ((old self).status == :established and @status == :newcomer)
+  claim @moves_as_foreseen(plan, old self, settings)
   claim @keeps_within(plan, old self, settings) and @keeps_watch(plan, old self)
   claim @moves_by(plan, old self, settings) and @is_put_at_risk_by(plan, old self)
   claim rules.keeps_protection(old self, self, settings)
@@ -413,8 +417,10 @@ spec fn Link.has_same_place(self, other: Link) -> Bool {
 pub spec fn Link.is_watched_from(self, before: Link, settings: Settings) -> Bool {
   @has_same_place(before)
     and @measured == before.measured
+    and @is_flattered == before.is_flattered
     and @protection == before.protection
     and @unmeasured_rounds == before.unmeasured_rounds
+    and (not rules.is_trying(before) or @watch.latest == (@measured else before.watch.latest))
     and if rules.is_idle(before, settings) {
       @watch.is_one_round_after(before.watch)
     } else if rules.is_trying(before) {
@@ -436,6 +442,7 @@ pub spec fn Link.keeps_watch(self, plan: Plan, before: Link) -> Bool {
 
   @watch.mark == before.watch.mark
     and @watch.power == before.watch.power
+    and @watch.latest == before.watch.latest
     and @watch.idle_rounds == 0
     and @watch.rivals is some(left)
     and left < (before.watch.rivals else max(plan.staying, 1))
@@ -465,7 +472,7 @@ pub spec fn Link.obeys(self, plan: Plan, before: Link, settings: Settings) -> Bo
   } else if before.starts(plan.is_calm, plan.round) {
     @status == :newcomer
   } else {
-    @status == before.status
+    @status == before.status or (before.status == :established and rules.is_demoted(self))
   }
 }
 
@@ -532,6 +539,20 @@ pub spec fn Link.is_put_at_risk_by(self, plan: Plan, before: Link) -> Bool {
         and spare < plan.widest_rise
         and (plan.widest_rise > 0 or before.ladder.is_displaced()))
   }
+}
+
+// The link pauses, and can bear a rise, just as was worked out beforehand.
+pub spec fn Link.moves_as_foreseen(self, plan: Plan, before: Link, settings: Settings) -> Bool {
+  opaque
+
+  pauses = before.status == :established and @is_paused
+  before.deferred_rise(plan) == (if pauses { before.ladder.gain_to(0) } else { none })
+    and before.cut_after_move(settings, plan)
+      == if rules.bearable_rise(before, self) is some(bearable) {
+        max(20_000 - bearable, 0)
+      } else {
+        0
+      }
 }
 
 // How much the link rises under this plan.

@@ -1,5 +1,6 @@
 // Decides which links withdraw in a round, and what each group of links goes by.
 
+import ./decibels { Gain }
 import ./layout { Layout }
 import ./limits
 import ./link { Limit, Link, Plan }
@@ -38,16 +39,15 @@ pub fn withdrawals(
     if link.status == :newcomer and is_near_distress(link.group, links, layout, settings) {
       result.has(name)
     } else {
-      link.has_stalled(settings.patience) or not result.has(name)
+      not result.has(name)
+        or (link.has_stalled(settings.patience) and is_failing(link, settings, is_calm[link.group]))
     }
   }
 
   // If a link has stalled, some neighbor withdraws. If it's on its last chance, that neighbor is
   // itself, or a newcomer that has to go first.
   claim every name, link in links {
-    is_failing = link.needs_rescue()
-      or (link.status == :newcomer and not link.earns_admission(settings, is_calm[link.group]))
-    if is_failing and link.has_stalled(settings.patience) {
+    if is_failing(link, settings, is_calm[link.group]) and link.has_stalled(settings.patience) {
       is_near_one_of(result, link.group, links, layout)
         and (result.has(name)
           or not link.is_on_last_chance()
@@ -95,9 +95,9 @@ pub fn withdrawals(
   prove every _, link in links { not (is_crowded[link.group] and is_calm[link.group]) }
 
   prove every name, link in links {
-    is_failing = link.needs_rescue()
-      or (link.status == :newcomer and not link.earns_admission(settings, is_calm[link.group]))
-    if is_failing and link.has_stalled(patience) and not stalled.has(name) {
+    if is_failing(link, settings, is_calm[link.group])
+        and link.has_stalled(patience)
+        and not stalled.has(name) {
       link.needs_rescue()
         and is_near_newcomer(link.group, links, layout)
         and is_near_one_of(leaving, link.group, links, layout)
@@ -106,6 +106,13 @@ pub fn withdrawals(
 
   choose_among(links, layout, stalled, edit leaving)
   leaving
+}
+
+spec fn is_failing(link: Link, settings: Settings, is_calm: Bool) -> Bool {
+  link.needs_rescue()
+    or (link.status == :newcomer
+      and not link.earns_admission(settings, is_calm)
+      and not link.awaits_report(settings))
 }
 
 // Whether a link that has stalled is one of those that may have to withdraw.
@@ -272,6 +279,11 @@ pub fn demotions(
   settings: Settings,
 ) -> Set<Text> {
   proved require layout.covers(links) and plans.size == layout.zones.size
+  claim every name, link in links {
+    not result.has(name) or link.deferred_rise(plans[link.group]) is not none
+  }
+
+  claim demote_with_cause(result, links, layout, plans, leaving, settings)
 
   var demoted = Set<Text>()
   if links.all((_, link) => link.deferred_rise(plans[link.group]) is none) { return demoted }
@@ -281,7 +293,31 @@ pub fn demotions(
     if leaving.has(name) { 0 } else { link.cut_after_move(settings, plans[link.group]) }
   }))
 
+  prove every at, cut in cuts {
+    link = links.value_at(at)
+    if link.deferred_rise(plans[link.group]) is some(rise) {
+      (rise > 20_000 - cut) == is_unbearable(
+        rise,
+        links.key_at(at),
+        link.group,
+        links,
+        layout,
+        plans,
+        leaving,
+        settings,
+      )
+    }
+  }
+
   for at, cut in cuts {
+    invariant every each in 0..links.size {
+      link = links.value_at(each)
+      demoted.has(links.key_at(each))
+        == (each < at
+          and link.deferred_rise(plans[link.group]) is some(rise)
+          and rise > 20_000 - cuts[each])
+    }
+
     link = links.value_at(at)
     if link.deferred_rise(plans[link.group]) is some(rise) and rise > 20_000 - cut {
       demoted.add(links.key_at(at))
@@ -427,6 +463,44 @@ spec fn staying_near(
 
 pub spec fn count_near(group: Int, links: Map<Text, Link>, layout: Layout) -> Int {
   links.count((_, link) => layout.are_near(group, link.group))
+}
+
+pub spec fn demote_with_cause(
+  demoted: Set<Text>,
+  links: Map<Text, Link>,
+  layout: Layout,
+  plans: [Plan],
+  leaving: Set<Text>,
+  settings: Settings,
+) -> Bool {
+  opaque
+
+  every name, link in links {
+    demoted.has(name)
+      == (plans.get(link.group) is some(own)
+        and link.deferred_rise(own) is some(rise)
+        and is_unbearable(rise, name, link.group, links, layout, plans, leaving, settings))
+  }
+}
+
+// Some other neighbor of the named link can't bear that rise, once it has moved itself.
+spec fn is_unbearable(
+  rise: Gain,
+  name: Str,
+  group: Int,
+  links: Map<Text, Link>,
+  layout: Layout,
+  plans: [Plan],
+  leaving: Set<Text>,
+  settings: Settings,
+) -> Bool {
+  any other, neighbor in links {
+    other != name
+      and not leaving.has(other)
+      and layout.are_near(group, neighbor.group)
+      and plans.get(neighbor.group) is some(plan)
+      and rise > 20_000 - neighbor.cut_after_move(settings, plan)
+  }
 }
 
 // The rest are what's claimed of the plans.

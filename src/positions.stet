@@ -37,18 +37,59 @@ pub fn count_union(sets: [Positions], chosen: [Size], start: Size, end: Size) ->
 
   first = start / 64
   var union = List.filled(end / 64 - first + 1, u64(0))
-  for index in chosen { sets[index].add_to(edit union, first) }
+  for at, index in chosen {
+    invariant union.size == end / 64 - first + 1
+    invariant every position: Int {
+      is_set(union, first, position)
+        == (position >= 64 * first and is_in_any(sets, chosen[..at], position))
+    }
+
+    sets[index].add_to(edit union, first)
+  }
+
+  spec whole = union
+  proof bits_from(union[0], start % 64)
   union[0] &= u64.max_value() <<% (start % 64)
+  prove every position: Int {
+    is_set(union, first, position) == (position >= start and is_set(whole, first, position))
+  }
+
+  prove every position: Int {
+    is_set(union, first, position)
+      == (start <= position < end and is_in_any(sets, chosen, position))
+  }
 
   var count = 0
-  for bits in union { count += bits.count_ones() }
+  for at, bits in union {
+    invariant count == count_set(union, first, 64 * (first + at)) and 0 <= count <= 64 * at
+
+    proof one_more_word(union, first, at, 64)
+    count += bits.count_ones()
+  }
+
+  proof counts_agree(union, first, sets, chosen, start, end, 64 * (first + union.size))
   count
 }
 
 // Adds the set to a union whose words begin with the one at `first`.
 fn Positions.add_to(self, edit union: [u64], first: Size) {
-  for word in reverse @words {
+  proved require every word in @words { word.at < first + union.size }
+  claim union.size == (old union).size
+  claim every position: Int {
+    is_set(union, first, position)
+      == (is_set(old union, first, position) or (position >= 64 * first and @has(position)))
+  }
+
+  for at, word in reverse @words {
+    invariant every position: Int {
+      is_set(union, first, position)
+        == (is_set(old union, first, position)
+          or (position >= 64 * first
+            and any done in at..@words.size { @words[done].has(position) }))
+    }
+
     if word.at < first { break }
+    proof bits_of_either(union[word.at - first], word.bits)
     union[word.at - first] |= word.bits
   }
 }
@@ -56,9 +97,7 @@ fn Positions.add_to(self, edit union: [u64], first: Size) {
 pub spec fn Positions.has(self, position: Int) -> Bool {
   opaque
 
-  position >= 0 and any word in @words {
-    word.at == position / 64 and has_bit(word.bits, position % 64)
-  }
+  any word in @words { word.has(position) }
 }
 
 pub spec fn Positions.is_below(self, end: Int) -> Bool {
@@ -68,4 +107,64 @@ pub spec fn Positions.is_below(self, end: Int) -> Bool {
 
 pub spec fn is_in_any(sets: [Positions], chosen: [Size], position: Int) -> Bool {
   any index in chosen { sets.get(index) is some(set) and set.has(position) }
+}
+
+spec fn Word.has(self, position: Int) -> Bool {
+  position / 64 == @at and position >= 0 and has_bit(@bits, position % 64)
+}
+
+spec fn is_set(union: [u64], first: Int, position: Int) -> Bool {
+  position >= 0 and union.get(position / 64 - first) is some(bits) and has_bit(bits, position % 64)
+}
+
+// How many of the positions below `end` the union has.
+spec fn count_set(union: [u64], first: Int, end: Int) -> Int {
+  if end <= 64 * first or end <= 0 { return 0 }
+  count_set(union, first, end - 1) + Int(is_set(union, first, end - 1))
+}
+
+proof fn bits_of_either(one: u64, other: u64) {
+  claim every k in 0..64 {
+    has_bit(one | other, k) == (has_bit(one, k) or has_bit(other, k))
+  }
+}
+
+proof fn bits_from(bits: u64, low: Int) {
+  require 0 <= low < 64
+  claim every k in 0..64 {
+    has_bit(bits & (u64.max_value() <<% low), k) == (k >= low and has_bit(bits, k))
+  }
+}
+
+proof fn one_more_word(union: [u64], first: Int, at: Int, width: Int) {
+  require 0 <= first, 0 <= at < union.size, 0 <= width <= 64
+  claim count_set(union, first, 64 * (first + at) + width)
+    == count_set(union, first, 64 * (first + at))
+      + range_list(0, width).count(k => has_bit(union[at], k))
+  claim union[at].count_ones() == range_list(0, 64).count(k => has_bit(union[at], k))
+
+  if width > 0 { one_more_word(union, first, at, width - 1) }
+}
+
+proof fn counts_agree(
+  union: [u64],
+  first: Int,
+  sets: [Positions],
+  chosen: [Size],
+  start: Int,
+  end: Int,
+  limit: Int,
+) {
+  require 0 <= 64 * first <= start <= end, limit >= 0
+  require every position: Int {
+    is_set(union, first, position)
+      == (start <= position < end and is_in_any(sets, chosen, position))
+  }
+
+  claim count_set(union, first, limit) == range_list(start, max(start, min(limit, end)))
+    .count(position => is_in_any(sets, chosen, position))
+
+  if limit > 0 {
+    counts_agree(union, first, sets, chosen, start, end, limit - 1)
+  }
 }

@@ -7,6 +7,7 @@
 import ./decibels { Decibels, Gain, Rise }
 import ./link { Link }
 import ./settings { Settings }
+import ./watch { Watch }
 
 // There's a level, and each but the highest has another above it within the margin.
 pub spec fn are_usable(levels: [Decibels], margin: Rise) -> Bool {
@@ -85,8 +86,26 @@ pub spec fn is_idle(link: Link, settings: Settings) -> Bool {
   is_trying(link) and not makes_progress(link, settings)
 }
 
+// The link has just reported, at a level that it still has, and with no neighbor pausing.
+pub spec fn has_sound_report(link: Link) -> Bool {
+  link.measured is not none and not link.ladder.is_displaced() and not link.is_flattered
+}
+
+// The link is a newcomer, and its last report since it became one met its target, and with
+// `must_have_margin` its margin too.
+pub spec fn has_good_report(link: Link, settings: Settings) -> Bool {
+  last = link.measured else link.watch.latest
+  ratio = last else return false
+  link.status == :newcomer
+    and ratio >= link.target
+    and (ratio >= link.target + settings.margin or not settings.must_have_margin)
+}
+
+// A newcomer that waits doesn't count as stalled until it has had twice its patience.
 pub spec fn stalls(link: Link, settings: Settings) -> Bool {
-  is_idle(link, settings) and link.watch.idle_rounds + 1 >= settings.patience
+  waits = has_good_report(link, settings) and not has_sound_report(link)
+  is_idle(link, settings)
+    and link.watch.idle_rounds + 1 >= if waits { 2 * settings.patience } else { settings.patience }
 }
 
 // The link is established, and has one of the three reasons to send the newcomers near it away.
@@ -112,6 +131,48 @@ pub spec fn has_newcomer(link: Link, links: Map<Text, Link>) -> Bool {
   any _, other in links { are_neighbors(link, other) and other.status == :newcomer }
 }
 
+// The link became a newcomer as its present pause began, so no round has counted toward its stall.
+pub spec fn is_demoted(link: Link) -> Bool {
+  link.status == :newcomer and link.is_paused and link.watch == Watch.new()
+}
+
+// Some neighbor is on the air as a newcomer, leaving out those that have been silent since they
+// became one.
+pub spec fn has_heard_newcomer(link: Link, links: Map<Text, Link>) -> Bool {
+  opaque
+
+  claim not result or has_newcomer(link, links)
+
+  any _, other in links {
+    are_neighbors(link, other) and other.status == :newcomer and not is_demoted(other)
+  }
+}
+
+// Some neighbor is pausing.
+pub spec fn has_pause(link: Link, links: Map<Text, Link>) -> Bool {
+  opaque
+
+  any _, other in links { are_neighbors(link, other) and other.is_paused }
+}
+
+// Some other protected neighbor can't bear the rise to the named link's lowest level.
+pub spec fn is_lowest_level_unbearable(
+  name: Str,
+  links: Map<Text, Link>,
+  after: Map<Text, Link>,
+) -> Bool {
+  opaque
+
+  before = links.get(name) else return false
+  any other, link in links {
+    other != name
+      and are_neighbors(before, link)
+      and after.has(other)
+      and bearable_rise(link, after[other]) is some(bearable)
+      and bearable < before.ladder.levels[0] - before.ladder.power()
+  }
+}
+
 // Some neighbor withdraws in this round.
 pub spec fn has_withdrawal(link: Link, links: Map<Text, Link>, after: Map<Text, Link>) -> Bool {
   opaque
@@ -124,8 +185,9 @@ pub spec fn has_withdrawal(link: Link, links: Map<Text, Link>, after: Map<Text, 
   }
 }
 
-// How a round changes the mark of a link that's still on the air, and its count of idle rounds.
-// A start or an admission clears them, and so does an established link's meeting its target.
+// How a round changes the mark of a link that's still on the air, its last report and its count of
+// idle rounds. A change of status clears them, and so does an established link's meeting its
+// target.
 pub spec fn is_counted(
   before: Link,
   after: Link,
@@ -136,8 +198,10 @@ pub spec fn is_counted(
 
   (earlier, watch) = (before.watch, after.watch)
   if after.status != before.status or (before.measured is not none and not is_trying(before)) {
-    return watch.mark is none and watch.idle_rounds == 0
+    return watch.mark is none and watch.latest is none and watch.idle_rounds == 0
   }
+
+  if watch.latest != (before.measured else earlier.latest) { return false }
 
   if makes_progress(before, settings) {
     return watch.mark == before.measured
@@ -204,7 +268,8 @@ spec fn surplus_on(rung: Int, link: Link, aim: Gain) -> Gain? {
 }
 
 // A link moves by at most the margin. It rises only as far as the first level that gives it its
-// aim, and only an established link drops, to a level that still gives it.
+// aim, and only an established link drops, to a level that still gives it, and not on a report that
+// was taken during a pause.
 pub spec fn moves_toward_aim(before: Link, after: Link, settings: Settings, aim: Gain) -> Bool {
   opaque
 
@@ -216,6 +281,7 @@ pub spec fn moves_toward_aim(before: Link, after: Link, settings: Settings, aim:
       surplus_on(rung - 1, before, aim) is some(surplus) and surplus < 0
     } else if change < 0 {
       before.status == :established
+        and not before.is_flattered
         and surplus_on(rung, before, aim) is some(surplus)
         and surplus >= 0
     }
@@ -308,7 +374,7 @@ pub spec fn all_drop(links: Map<Text, Link>, after: Map<Text, Link>, settings: S
 pub spec fn forgone_drop(before: Link, after: Link, settings: Settings, aim: Gain) -> Gain? {
   opaque
 
-  if before.ladder.is_displaced() { return none }
+  if not has_sound_report(before) { return none }
   rung = after.ladder.rung - 1
   drop = before.ladder.power() - (try before.ladder.levels.get(rung))
   surplus = try surplus_on(rung, before, aim)
@@ -427,6 +493,24 @@ pub spec fn keeps_protection(before: Link, after: Link, settings: Settings) -> B
 pub spec fn counts_clear_rounds(before: Link, after: Link, has_newcomer_now: Bool) -> Bool {
   not after.is_active()
     or after.clear_rounds == if has_newcomer_now { 0 } else { before.clear_rounds + 1 }
+}
+
+// No link counts the present round as clear, if a neighbor is on the air as a newcomer.
+pub spec fn all_count_newcomers(links: Map<Text, Link>) -> Bool {
+  opaque
+
+  every _, link in links {
+    not link.is_active() or link.clear_rounds == 0 or not has_heard_newcomer(link, links)
+  }
+}
+
+// A link that has reported beside a pausing neighbor knows it.
+pub spec fn all_heed_pauses(links: Map<Text, Link>) -> Bool {
+  opaque
+
+  every _, link in links {
+    link.measured is none or link.is_flattered or not has_pause(link, links)
+  }
 }
 
 // How far above its target a protected link would be after a round, if its interference stayed as

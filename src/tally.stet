@@ -47,6 +47,11 @@ pub fn Tally.add(edit self, layout: Layout, group: Size) {
         == if zones[..at].has(each) { (old @by_zone)[each] + [group] } else { (old @by_zone)[each] }
     }
 
+    invariant @positions.size == layout.zone_count
+    invariant every each, set in @positions {
+      are_positions_of(set, each, if zones[..at].has(each) { @groups } else { old @groups }, layout)
+    }
+
     @by_zone[zone].push(group)
     @positions[zone].push(@groups.size - 1)
   }
@@ -96,6 +101,7 @@ fn Tally.count_in_any(edit self, layout: Layout, zones: [Size]) -> Size {
 
   if zones is [zone] { return @by_zone[zone].size }
   edit progress = @progress.get_or_insert(zones, Progress {})
+  proof positions_agree(@positions, @groups, zones, layout, progress.seen, @groups.size)
   progress.count += positions.count_union(@positions, zones, progress.seen, @groups.size)
   progress.seen = @groups.size
   progress.count
@@ -132,6 +138,26 @@ spec fn count_new(groups: [Size], earlier: [Size], layout: Layout) -> Int {
 // How many of the groups are in one of these zones, or have none.
 spec fn count_reached(groups: [Size], zones: [Size], layout: Layout) -> Int {
   groups.count(group => layout.has_no_zones(group) or layout.meets(group, zones))
+}
+
+proof fn positions_agree(
+  sets: [Positions],
+  groups: [Size],
+  zones: [Size],
+  layout: Layout,
+  start: Int,
+  end: Int,
+) {
+  require 0 <= start <= end <= groups.size, every zone in zones { zone < sets.size }
+  require every zone, set in sets { are_positions_of(set, zone, groups, layout) }
+  claim groups[..end].count(group => layout.meets(group, zones))
+    == groups[..start].count(group => layout.meets(group, zones))
+      + range_list(start, end).count(at => positions.is_in_any(sets, zones, at))
+
+  if end > start {
+    positions_agree(sets, groups, zones, layout, start, end - 1)
+    prove layout.meets(groups[end - 1], zones) == positions.is_in_any(sets, zones, end - 1)
+  }
 }
 
 proof fn one_more_zone(groups: [Size], earlier: [Size], zone: Size, layout: Layout) {
