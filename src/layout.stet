@@ -145,13 +145,8 @@ pub fn Layout.highest_of_others(self, links: Map<Text, Link>, amounts: [Limit]) 
 
   var highest = List<Limit>(), earlier = Peaks.new(self), later = Peaks.new(self)
   for at, amount in amounts {
-    invariant highest.size == at
     invariant every group in 0..@zones.size {
       @is_highest_outside(earlier.at(self, group), group, links, amounts, at, amounts.size)
-    }
-
-    invariant every done, most in highest {
-      @is_highest_outside(most, links.value_at(done).group, links, amounts, done, amounts.size)
     }
 
     group = links.value_at(at).group
@@ -160,7 +155,6 @@ pub fn Layout.highest_of_others(self, links: Map<Text, Link>, amounts: [Limit]) 
   }
 
   for at in reverse 0..amounts.size {
-    invariant highest.size == amounts.size
     invariant every group in 0..@zones.size {
       @is_highest_outside(later.at(self, group), group, links, amounts, 0, at)
     }

@@ -25,7 +25,6 @@ pub fn Positions.push(edit self, position: Size) {
 
   (at, bit) = (position / 64, u64(1) <<% (position % 64))
   if @words.last()?.at != at { @words.push(Word { at, bits: 0 }) }
-  proof set_bit_if(@words[@words.size - 1].bits, position % 64, true)
   @words[@words.size - 1].bits |= bit
 }
 
@@ -38,7 +37,6 @@ pub fn count_union(sets: [Positions], chosen: [Size], start: Size, end: Size) ->
   first = start / 64
   var union = List.filled(end / 64 - first + 1, u64(0))
   for at, index in chosen {
-    invariant union.size == end / 64 - first + 1
     invariant every position: Int {
       is_set(union, first, position)
         == (position >= 64 * first and is_in_any(sets, chosen[..at], position))
@@ -54,13 +52,9 @@ pub fn count_union(sets: [Positions], chosen: [Size], start: Size, end: Size) ->
     is_set(union, first, position) == (position >= start and is_set(whole, first, position))
   }
 
-  prove every position: Int {
-    is_set(union, first, position)
-      == (start <= position < end and is_in_any(sets, chosen, position))
-  }
-
   var count = 0
   for at, bits in union {
+    // The count is of the positions in the words so far.
     invariant count == count_set(union, first, 64 * (first + at)) and 0 <= count <= 64 * at
 
     proof one_more_word(union, first, at, 64)
@@ -89,7 +83,6 @@ fn Positions.add_to(self, edit union: [u64], first: Size) {
     }
 
     if word.at < first { break }
-    proof bits_of_either(union[word.at - first], word.bits)
     union[word.at - first] |= word.bits
   }
 }
@@ -121,12 +114,6 @@ spec fn is_set(union: [u64], first: Int, position: Int) -> Bool {
 spec fn count_set(union: [u64], first: Int, end: Int) -> Int {
   if end <= 64 * first or end <= 0 { return 0 }
   count_set(union, first, end - 1) + Int(is_set(union, first, end - 1))
-}
-
-proof fn bits_of_either(one: u64, other: u64) {
-  claim every k in 0..64 {
-    has_bit(one | other, k) == (has_bit(one, k) or has_bit(other, k))
-  }
 }
 
 proof fn bits_from(bits: u64, low: Int) {

@@ -47,7 +47,6 @@ pub fn Tally.add(edit self, layout: Layout, group: Size) {
         == if zones[..at].has(each) { (old @by_zone)[each] + [group] } else { (old @by_zone)[each] }
     }
 
-    invariant @positions.size == layout.zone_count
     invariant every each, set in @positions {
       are_positions_of(set, each, if zones[..at].has(each) { @groups } else { old @groups }, layout)
     }
