@@ -5,7 +5,7 @@ import ./layout { Layout }
 import ./positions { Positions }
 
 // About what it costs to look up a list of zones and begin to merge them.
-const steps_to_merge = 128
+const steps_to_merge = 256
 
 // How many of the links have been looked at, and how many of those counted.
 data Progress { seen: Size = 0, count: Size = 0 }
@@ -82,8 +82,10 @@ fn Tally.zones_to_merge(self, zones: [Size]) -> Size {
   proved require every zone in zones { zone < @by_zone.size and zone < @positions.size }
   claim 0 < result <= zones.size
 
-  // A look at a link takes about a step for each zone, and a merge takes one for each word.
-  var merged = zones.size, looks = (steps_to_merge + @positions[zones[0]].word_count()) / zones.size
+  // A look at a link takes about a step for each zone. A merge takes one for each word of a zone,
+  // and a few to go through the whole union.
+  steps = steps_to_merge + @positions[zones[0]].word_count() + @groups.size / 512
+  var merged = zones.size, looks = steps / zones.size
   while merged > 1 and @by_zone[zones[merged - 1]].size <= looks {
     merged -= 1
     looks -= @by_zone[zones[merged]].size
