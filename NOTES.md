@@ -12,7 +12,7 @@
 ## Rules that must always hold
 Two links are *neighbors* if they share a zone, or if either has none. Each link is its own neighbor, and a neighbor's neighbor needn't be one. Links that aren't neighbors are taken not to hear each other.
 
-A link is *displaced* if it's on the air at a power that isn't among the levels that it has just been given. A link that *pauses* is silent for one round, and then starts at its lowest level. That isn't a withdrawal, and the rules that look at its neighbors or count rounds take it to be on the air and unmeasured.
+A link is *displaced* if it's on the air at a power that isn't among the levels that it has just been given. A link that *pauses* is silent for one round, and then starts at its lowest level. That isn't a withdrawal, and the rules that look at its neighbors or count rounds take it to be on the air and unmeasured. Rule 10 makes an exception for a pause in which a link became a newcomer.
 
 1. A link is never told to use a power that isn't one of its permitted levels, which are the last list that was accepted for it. A withdrawn link is silent, and has no power at all.
 2. A newcomer starts at its lowest level, and rises by at most one level in a round. If it's displaced, that's the first new level above its power.

@@ -1,4 +1,5 @@
 # Reviews
+The four bugs below have since been fixed. So have two of the gaps: a drop during a neighbor's pause, and admission at an old power. The other gaps stay.
 
 ## 2027-01-09, of 66dda40
 **What was tried,** through a caller that isn't committed:
