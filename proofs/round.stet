@@ -202,6 +202,16 @@ proof fn withdrawals_have_cause(t: Trace) {
       }
     }
   }
+
+  // A link that comes on the air as a newcomer does so in calm.
+  prove every name, before in t.links {
+    if t.after[name].status == :newcomer and not rules.is_demoted(t.after[name]) {
+      before.status == :newcomer or rules.is_calm(before, t.links)
+    }
+  }
+
+  // It's the same links that are neighbors after the round.
+  prove every name, moved in t.after { t.links.has(name) and moved.zones == t.links[name].zones }
 }
 
 proof fn stalls_are_counted(t: Trace) {

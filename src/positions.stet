@@ -32,7 +32,7 @@ pub fn Positions.push(edit self, position: Size) {
 pub fn count_union(sets: [Positions], chosen: [Size], start: Size, end: Size) -> Size {
   proved require start <= end
   proved require every index in chosen { index < sets.size and sets[index].is_below(end) }
-  claim result == range_list(start, end).count(position => is_in_any(sets, chosen, position))
+  claim result == count_between(sets, chosen, start, end)
 
   first = start / 64
   var union = List.filled(end / 64 - first + 1, u64(0))
@@ -102,6 +102,13 @@ pub spec fn is_in_any(sets: [Positions], chosen: [Size], position: Int) -> Bool 
   any index in chosen { sets.get(index) is some(set) and set.has(position) }
 }
 
+pub spec fn count_between(sets: [Positions], chosen: [Size], start: Int, end: Int) -> Int {
+  decreases max(end - start, 0)
+
+  if end <= start { return 0 }
+  count_between(sets, chosen, start, end - 1) + Int(is_in_any(sets, chosen, end - 1))
+}
+
 spec fn Word.has(self, position: Int) -> Bool {
   position / 64 == @at and position >= 0 and has_bit(@bits, position % 64)
 }
@@ -143,15 +150,22 @@ proof fn counts_agree(
   limit: Int,
 ) {
   require 0 <= 64 * first <= start <= end, limit >= 0
-  require every position: Int {
+  require every position in 0..limit {
     is_set(union, first, position)
       == (start <= position < end and is_in_any(sets, chosen, position))
   }
 
-  claim count_set(union, first, limit) == range_list(start, max(start, min(limit, end)))
-    .count(position => is_in_any(sets, chosen, position))
+  claim if limit <= start {
+    count_set(union, first, limit) == 0
+  } else {
+    count_set(union, first, limit) == count_between(sets, chosen, start, min(limit, end))
+  }
 
   if limit > 0 {
     counts_agree(union, first, sets, chosen, start, end, limit - 1)
+
+    // The last position adds the same to both counts.
+    prove count_set(union, first, limit)
+      == count_set(union, first, limit - 1) + Int(is_set(union, first, limit - 1))
   }
 }

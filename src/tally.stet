@@ -153,7 +153,7 @@ proof fn positions_agree(
   require every zone, set in sets { are_positions_of(set, zone, groups, layout) }
   claim groups[..end].count(group => layout.meets(group, zones))
     == groups[..start].count(group => layout.meets(group, zones))
-      + range_list(start, end).count(at => positions.is_in_any(sets, zones, at))
+      + positions.count_between(sets, zones, start, end)
 
   if end > start {
     positions_agree(sets, groups, zones, layout, start, end - 1)
