@@ -15,7 +15,8 @@ pub data Settings {
 
   // A link has stalled if its ratio hasn't improved by `least_progress` in this many rounds. An
   // established link that goes unmeasured for as long no longer holds the others back. If it's at
-  // risk, those rounds have to be free of newcomers among its neighbors.
+  // risk, those rounds have to be free of newcomers among its neighbors. A stalled newcomer whose
+  // last report was good waits as long again for one that it can be admitted on.
   patience: Rounds = 10,
   least_progress: Rise = 0.5,
 

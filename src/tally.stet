@@ -157,6 +157,8 @@ proof fn positions_agree(
 
   if end > start {
     positions_agree(sets, groups, zones, layout, start, end - 1)
+
+    // The last link is in one of the zones just if its position is in one of their sets.
     prove layout.meets(groups[end - 1], zones) == positions.is_in_any(sets, zones, end - 1)
   }
 }
