@@ -1,35 +1,15 @@
 // A link changes its levels without leaving. The radio's ratio is its power plus 3 dB.
 
 import loudenough { Controller, Decibels, Round, Settings, Status }
+import ./bench { Bench, with_radios }
 import ./helpers { join, step, until_withdrawal, whole_levels, with_established, withdrawn_names }
-
-type Bench { control: Controller, last: Round }
-
-// The links join together, and climb to the given power. At 10 they've just been admitted.
-fn Bench.new(names: [Str] = ["radio"], power: Int = 10) -> Bench {
-  var control = Controller.new(Settings { margin: 3 })
-  for name in names { join(edit control, name) }
-  last = control.advance()
-  var bench = Bench { control, last }
-  for _ in 0..if power == 10 { 11 } else { power } { _ = bench.run(1) }
-  expect bench.last.powers["radio"] == Decibels(power)
-  expect bench.last.admitted.size == if power == 10 { names.size } else { 0 }
-  bench
-}
-
-fn Bench.report(edit self) {
-  for name, power in @last.powers {
-    if power is some(level) { expect @control.report(name, @last.number, level + 3) }
-  }
-}
 
 // Gives the radio these levels, before or after this round's reports, and goes on to the next.
 fn Bench.change(edit self, levels: [Decibels], is_reported_first: Bool) -> Decibels? {
   if is_reported_first { @report() }
   @control.set_levels("radio", levels)
   if not is_reported_first { @report() }
-  @last = @control.advance()
-  @last.powers["radio"]
+  @step([]).powers["radio"]
 }
 
 // Returns the radio's power in each of the next rounds.
@@ -37,8 +17,7 @@ fn Bench.run(edit self, rounds: Int) -> List<Decibels?> {
   var powers = List<Decibels?>()
   for _ in 0..rounds {
     @report()
-    @last = @control.advance()
-    powers.push(@last.powers["radio"])
+    powers.push(@step([]).powers["radio"])
   }
 
   powers
@@ -46,59 +25,59 @@ fn Bench.run(edit self, rounds: Int) -> List<Decibels?> {
 
 fn Bench.is_undisturbed(self) -> Bool {
   @control.status("radio") == :established
-    and @last.admitted.is_empty()
-    and @last.withdrawn.is_empty()
+    and @last().admitted.is_empty()
+    and @last().withdrawn.is_empty()
 }
 
 test "a link that loses its top levels and gets them back stays established" {
   is_reported_first = each(false, true)
-  var bench = Bench.new()
+  var bench = with_radios()
   expect bench.change(whole_levels(0, 8), is_reported_first) == 8 and bench.is_undisturbed()
   for _ in 0..20 { expect bench.run(1) == [8] and bench.is_undisturbed() }
   expect bench.change(whole_levels(0, 30), is_reported_first) == 10 and bench.is_undisturbed()
 }
 
 test "a link whose new levels are too low is withdrawn, and comes back on its new lowest" {
-  var bench = Bench.new()
+  var bench = with_radios()
   bench.control.set_levels("radio", whole_levels(0, 4))
-  bench.last = bench.control.advance()
-  expect bench.last.powers["radio"] == 4 and bench.is_undisturbed()
+  _ = bench.step([])
+  expect bench.last().powers["radio"] == 4 and bench.is_undisturbed()
   for _ in 0..10 { expect bench.run(1) == [4] and bench.is_undisturbed() }
 
   expect bench.run(1) == [none]
-  [withdrawal] = copy bench.last.withdrawn else panic("just the radio withdraws")
+  [withdrawal] = bench.last().withdrawn else panic("just the radio withdraws")
   expect withdrawal.was_established
   bench.control.set_levels("radio", whole_levels(5, 30))
-  expect bench.run(withdrawal.retry_round - bench.last.number - 1).all(power => power is none)
-  expect bench.run(1) == [5] and bench.last.number == withdrawal.retry_round
+  expect bench.run(withdrawal.retry_round - bench.last().number - 1).all(power => power is none)
+  expect bench.run(1) == [5] and bench.last().number == withdrawal.retry_round
 }
 
 test "a displaced link goes to its nearest level, and makes no other move in that round" {
-  var bench = Bench.new()
+  var bench = with_radios()
   expect bench.change([12, 9, 6, 3, 0], each(false, true)) == 9 and bench.run(2) == [12, 12]
 }
 
 test "of two levels that are equally near, a displaced link takes the lower" {
-  var bench = Bench.new()
+  var bench = with_radios()
   expect bench.change([7, 9, 11, 13], each(false, true)) == 9 and bench.run(2) == [11, 11]
 }
 
 test "a newcomer whose power is among its new levels carries on up them" {
-  var bench = Bench.new(power: 4)
+  var bench = with_radios(power: 4)
   expect bench.change(List.filled_by(16, i => Decibels(2 * i)), each(false, true)) == 6
   expect bench.run(2) == [8, 10] and bench.control.status("radio") == :newcomer
-  expect bench.run(1) == [10] and bench.last.admitted == ["radio"]
+  expect bench.run(1) == [10] and bench.last().admitted == ["radio"]
 }
 
 test "a neighbor gives way to a link that's short at its new highest level" {
-  var bench = Bench.new(["radio", "other"])
+  var bench = with_radios(["radio", "other"])
   expect bench.change(whole_levels(0, 6), each(false, true)) == 6
-  expect bench.last.powers["other"] == 10
-  expect bench.run(1) == [6] and bench.last.powers["other"] == 7
+  expect bench.last().powers["other"] == 10
+  expect bench.run(1) == [6] and bench.last().powers["other"] == 7
 }
 
 test "the last list that's accepted in a round counts" {
-  var bench = Bench.new()
+  var bench = with_radios()
   bench.control.set_levels("radio", whole_levels(0, 4))
   bench.control.set_levels("radio", whole_levels(0, 20))
   expect bench.control.set_levels("radio", []) fails :no_levels
@@ -106,7 +85,7 @@ test "the last list that's accepted in a round counts" {
 }
 
 test "an unknown name is refused, and so is a list that joining would refuse" {
-  var bench = Bench.new()
+  var bench = with_radios()
   expect bench.control.set_levels("stranger", [0]) fails :unknown_link("stranger")
   expect bench.control.set_levels("radio", []) fails :no_levels
   expect bench.control.set_levels("radio", [0, 4, 8]) fails :step_too_wide(0, 4)
@@ -123,22 +102,21 @@ test "a link that hasn't started yet starts on its new lowest level, and keeps i
 
 test "a displaced link's drop comes out of what it has to spare" {
   (top, rise) = each((8, 1), (7, 0), (4, 0))
-  var bench = Bench.new(["radio", "other"])
+  var bench = with_radios(["radio", "other"])
   bench.control.set_levels("radio", whole_levels(0, top))
-  expect step(edit bench.control, [("radio", 13), ("other", 10)]).powers["other"]
-    == Decibels(10 + rise)
+  expect bench.step([("radio", 13), ("other", 10)]).powers["other"] == Decibels(10 + rise)
 }
 
 test "a newcomer above its new highest level isn't admitted on its bare target" {
-  var bench = Bench.new(power: 8)
-  expect bench.change(whole_levels(0, 7), true) == 7 and bench.last.admitted.is_empty()
-  expect bench.run(1) == [7] and bench.last.admitted == ["radio"]
+  var bench = with_radios(power: 8)
+  expect bench.change(whole_levels(0, 7), true) == 7 and bench.last().admitted.is_empty()
+  expect bench.run(1) == [7] and bench.last().admitted == ["radio"]
 }
 
 test "a newcomer isn't admitted on a report from a power that it has lost" {
   is_reported_first = each(false, true)
-  var failing = Bench.new(power: 9), fitting = Bench.new(power: 9)
-  expect failing.run(1) == [10] and fitting.run(1) == [10] and failing.last.number == 11
+  var failing = with_radios(power: 9), fitting = with_radios(power: 9)
+  expect failing.run(1) == [10] and fitting.run(1) == [10] and failing.last().number == 11
 
   expect failing.change(whole_levels(0, 4), is_reported_first) == 4
   for _ in 12..22 {
@@ -146,68 +124,68 @@ test "a newcomer isn't admitted on a report from a power that it has lost" {
     _ = failing.run(1)
   }
 
-  expect failing.last.withdrawn.map(each => each.was_established) == [false]
+  expect failing.last().withdrawn.map(each => each.was_established) == [false]
 
   expect fitting.change(whole_levels(0, 8), is_reported_first) == 8
   expect fitting.control.status("radio") == :newcomer
-  expect fitting.run(1) == [8] and fitting.last.admitted == ["radio"]
+  expect fitting.run(1) == [8] and fitting.last().admitted == ["radio"]
 }
 
 test "a displaced link rises to its nearest level only if it was measured" {
-  var measured = Bench.new(), unmeasured = Bench.new()
+  var measured = with_radios(), unmeasured = with_radios()
   expect measured.change([8, 10.5], true) == 10.5
   unmeasured.control.set_levels("radio", [8, 10.5])
-  expect unmeasured.control.advance().powers["radio"] == 8
+  expect unmeasured.step([]).powers["radio"] == 8
 }
 
 test "an unmeasured link whose levels are all higher pauses, and keeps its status" {
   (power, status) = each((10, Status.established), (4, Status.newcomer))
-  var bench = Bench.new(power: power)
+  var bench = with_radios(power: power)
   bench.control.set_levels("radio", whole_levels(20, 30))
-  paused = bench.control.advance()
+  paused = bench.step([])
   expect paused.powers["radio"] is none and paused.withdrawn.is_empty()
   expect bench.control.status("radio") == status
   expect not bench.control.report("radio", paused.number, 13)
 
-  expect bench.control.advance().powers["radio"] == 20 and bench.control.status("radio") == status
+  expect bench.step([]).powers["radio"] == 20 and bench.control.status("radio") == status
 }
 
 test "a link that's given levels while it pauses starts on the lowest of them" {
-  var bench = Bench.new()
+  var bench = with_radios()
   bench.control.set_levels("radio", [20])
-  expect bench.control.advance().powers["radio"] is none
+  expect bench.step([]).powers["radio"] is none
   bench.control.set_levels("radio", whole_levels(7, 30))
-  expect bench.control.advance().powers["radio"] == 7
+  expect bench.step([]).powers["radio"] == 7
 }
 
 test "the end of a pause is a start, which the neighbors have to measure before anyone rises" {
-  var bench = Bench.new(["radio", "other"])
+  var bench = with_radios(["radio", "other"])
   bench.control.set_levels("radio", [11])
-  expect step(edit bench.control, [("other", 13)]).powers.values() == [none, 10]
-  expect step(edit bench.control, [("other", 13)]).powers.values() == [11, 10]
+  expect bench.step([("other", 13)]).powers.values() == [none, 10]
+  expect bench.step([("other", 13)]).powers.values() == [11, 10]
   bench.control.set_levels("radio", [11, 12])
-  expect step(edit bench.control, [("radio", 12)]).powers.values() == [11, 10]
-  expect step(edit bench.control, [("radio", 12), ("other", 13)]).powers.values() == [12, 10]
+  expect bench.step([("radio", 12)]).powers.values() == [11, 10]
+  expect bench.step([("radio", 12), ("other", 13)]).powers.values() == [12, 10]
 }
 
 test "a displaced link rises any distance if it has no neighbor to protect" {
-  expect Bench.new().change([10_000], true) == 10_000
+  expect with_radios().change([10_000], true) == 10_000
 }
 
 test "a displaced link takes the level below if a neighbor can't bear the nearest" {
   (other, power) = each((1100, 11), (1099, 8))
-  var bench = Bench.new(["radio", "other"])
+  var bench = with_radios(["radio", "other"])
   bench.control.set_levels("other", [10])
   bench.control.set_levels("radio", [8, 11])
-  round = step(edit bench.control, [("radio", 13), ("other", Decibels.units(other))])
+  round = bench.step([("radio", 13), ("other", Decibels.units(other))])
   expect round.powers["radio"] == Decibels(power)
 }
 
 test "a displaced link pauses if a neighbor can't bear its lowest level, unless it needs a rescue" {
   (own, other, rises) = each((13, 20, true), (13, 19, false), (9, 10, true))
-  var bench = Bench.new(["radio", "other"])
+  var bench = with_radios(["radio", "other"])
   bench.control.set_levels("radio", whole_levels(20, 30))
-  round = step(edit bench.control, [("radio", Decibels(own)), ("other", Decibels(other))])
+  round = bench.step([("radio", Decibels(own)), ("other", Decibels(other))])
   expect round.powers["radio"] == if rises { 20 } else { none }
   expect round.withdrawn.is_empty()
   expect bench.control.status("radio") == if rises { :established } else { :newcomer }
@@ -223,27 +201,27 @@ test "an unmeasured link stays established as it pauses if the others can bear i
     (13, 16, Status.established),
     (14, 16, Status.newcomer),
   )
-  var bench = Bench.new(["radio", "other"])
+  var bench = with_radios(["radio", "other"])
   bench.control.set_levels("radio", whole_levels(lowest, 30))
-  expect step(edit bench.control, [("other", Decibels(other))]).powers["radio"] is none
+  expect bench.step([("other", Decibels(other))]).powers["radio"] is none
   expect bench.control.status("radio") == status
 }
 
 test "a link that becomes a newcomer counts toward a stall afresh, from its pause" {
-  var bench = Bench.new(["radio", "other"])
-  for _ in 0..5 { _ = step(edit bench.control, [("radio", 9), ("other", 13)]) }
+  var bench = with_radios(["radio", "other"])
+  for _ in 0..5 { _ = bench.step([("radio", 9), ("other", 13)]) }
   bench.control.set_levels("radio", [50])
-  _ = step(edit bench.control, [("other", 13)])
+  _ = bench.step([("other", 13)])
   (count, round) = until_withdrawal(edit bench.control, [("other", 13)])
   expect count == 10 and withdrawn_names(round) == ["radio"]
 }
 
 test "a link that becomes a newcomer doesn't undo a neighbor's withdrawal in that round" {
-  var bench = Bench.new(["radio", "other", "failing"])
+  var bench = with_radios(["radio", "other", "failing"])
   ratios: [(Str, Decibels)] = [("other", 13), ("failing", 5)]
-  for _ in 0..10 { _ = step(edit bench.control, ratios + [("radio", 13)]) }
+  for _ in 0..10 { _ = bench.step(ratios + [("radio", 13)]) }
   bench.control.set_levels("radio", [20])
-  expect withdrawn_names(step(edit bench.control, ratios)) == ["failing"]
+  expect withdrawn_names(bench.step(ratios)) == ["failing"]
   expect bench.control.status("radio") == :newcomer
 }
 
@@ -262,17 +240,17 @@ test "links that become newcomers one after another don't keep a dead receiver p
 }
 
 test "links with nothing to spare can be shifted up together" {
-  var bench = Bench.new(["radio", "other"])
+  var bench = with_radios(["radio", "other"])
   for name in ["radio", "other"] { bench.control.set_levels(name, [15]) }
-  expect step(edit bench.control, [("radio", 10), ("other", 10)]).powers.values() == [15, 15]
+  expect bench.step([("radio", 10), ("other", 10)]).powers.values() == [15, 15]
 }
 
 test "a neighbor that withdraws doesn't hold a displaced link back" {
-  var bench = Bench.new(["radio", "other"])
+  var bench = with_radios(["radio", "other"])
   bench.control.set_levels("other", [10])
-  for _ in 0..10 { _ = step(edit bench.control, [("radio", 10), ("other", 5)]) }
+  for _ in 0..10 { _ = bench.step([("radio", 10), ("other", 5)]) }
   bench.control.set_levels("radio", [15])
-  round = step(edit bench.control, [("radio", 10), ("other", 5)])
+  round = bench.step([("radio", 10), ("other", 5)])
   expect round.withdrawn.size == 1 and round.powers.values() == [15, none]
 }
 
@@ -291,9 +269,9 @@ test "a link that can't fit stalls, though its levels keep changing and its rati
 }
 
 test "a change of levels keeps a link's count toward a stall" {
-  var bench = Bench.new()
+  var bench = with_radios()
   for count in 1..=11 {
     bench.control.set_levels("radio", [Decibels(10 - count)])
-    expect step(edit bench.control, [("radio", 9)]).withdrawn.is_empty() == (count < 11)
+    expect bench.step([("radio", 9)]).withdrawn.is_empty() == (count < 11)
   }
 }

@@ -1,111 +1,83 @@
 // A pause doesn't cost any link its place or its target.
 
 import loudenough { Controller, Decibels, Round, Settings }
+import ./bench { Bench, power_in, power_plus_3 }
 import ./helpers { step, whole_levels, with_pinned_link_and_newcomer }
 
-// "old" and "new" can't both fit. "a" is the only interference at "b", and "radio" at "fixed".
-fn ratio_of(name: Str, round: Round) -> Decibels? {
-  powers = round.powers
-  own = try powers[name]
-  power_of_new = powers.get("new") else none
+// "old" and "new" can't both fit. "third" hears neither, and has little headroom.
+fn rival_links(name: Str, round: Round) -> Decibels? {
+  own = try power_in(round, name)
   match name {
-    "old" => own + (power_of_new.map(new => min(13, 19 - new)) else 13)
-    "new" => powers["old"].map(other => own - 1 - other) else (own + 14)
-    "a" => 13
-    "b" => powers["a"].map(other => own + 3 - other) else (own + 20)
-    "third" => if round.number == 1 { 13 } else { 10.1 }
-    "radio" => own + 3
-    "fixed" => 21 - (powers["radio"] else 0)
-    else => panic("no link is called {name}")
+    "old" => own + (power_in(round, "new").map(new => min(13, 19 - new)) else 13)
+    "new" => power_in(round, "old").map(other => own - 1 - other) else (own + 14)
+    else => if round.number == 1 { 13 } else { 10.1 }
   }
 }
 
-// The rounds so far, by their numbers.
-type Site { control: Controller, rounds: Map<Int, Round> }
-
-// The links join before round 1.
-fn Site.new(links: [(Str, List<Decibels>)]) -> Site {
-  var control = Controller.new(Settings { margin: 3 })
-  for (name, levels) in links { control.join(name, levels, 10) }
-  first = control.advance()
-  Site { control, rounds: Map.of_pairs([(1, first)]) }
+// "a" is the only interference at "b".
+fn b_hears_a(name: Str, round: Round) -> Decibels? {
+  if name == "a" { return 13 }
+  own = try power_in(round, name)
+  power_in(round, "a").map(other => own + 3 - other) else (own + 20)
 }
 
-// Goes on until that round has been decided. Every link on the air reports, unless it's unheard.
-fn Site.run_to(edit self, last: Int, unheard: [Str] = []) {
-  for number in @control.round..last {
-    round = @rounds[number]
-    for name, _ in round.powers {
-      ratio = ratio_of(name, round) else continue
-      if not unheard.has(name) { expect @control.report(name, number, ratio) }
-    }
-
-    @rounds[number + 1] = @control.advance()
-  }
-}
-
-fn Site.power(self, name: Str, round: Int) -> Decibels? { @rounds[round].powers[name] }
-
-fn Site.admissions(self, name: Str) -> List<Int> {
-  @rounds.filter((_, round) => round.admitted.has(name)).keys()
-}
-
-fn Site.withdrawals(self, name: Str) -> List<Int> {
-  @rounds.filter((_, round) => round.withdrawn.any(each => each.name == name)).keys()
+// "radio" is the only interference at "fixed".
+fn fixed_hears_radio(name: Str, round: Round) -> Decibels? {
+  if name == "radio" { power_plus_3(name, round) } else { 21 - (power_in(round, "radio") else 0) }
 }
 
 test "a newcomer that doesn't fit isn't admitted while a neighbor pauses" {
-  var site = Site.new([("old", [0])])
-  site.run_to(2)
-  site.control.join("new", whole_levels(0, 30), 10)
-  site.run_to(4)
-  site.control.set_levels("old", [0.25])
-  site.run_to(5, unheard: ["old"])
-  expect site.power("old", 5) is none and site.control.status("old") == :established
+  var bench = Bench.new([("old", [0])], rival_links)
+  bench.run_to(2)
+  bench.control.join("new", whole_levels(0, 30), 10)
+  bench.run_to(4)
+  bench.control.set_levels("old", [0.25])
+  bench.run_to(5, unheard: ["old"])
+  expect bench.power("old", 5) is none and bench.control.status("old") == :established
 
-  site.run_to(3000)
-  expect site.power("old", 6) == 0.25
-  expect site.admissions("old") == [2] and site.withdrawals("old").is_empty()
-  expect site.admissions("new").is_empty() and site.withdrawals("new").first() == 24
+  bench.run_to(3000)
+  expect bench.power("old", 6) == 0.25
+  expect bench.admissions("old") == [2] and bench.withdrawals("old").is_empty()
+  expect bench.admissions("new").is_empty() and bench.withdrawals("new").first() == 24
 }
 
 test "a link doesn't drop for what it measured while a neighbor paused" {
-  var site = Site.new([("a", [0]), ("b", whole_levels(0, 30))])
-  site.run_to(20)
-  site.control.set_levels("a", [0.25])
-  site.run_to(21, unheard: ["a"])
-  expect site.power("a", 21) is none and site.control.status("a") == :established
+  var bench = Bench.new([("a", [0]), ("b", whole_levels(0, 30))], b_hears_a)
+  bench.run_to(20)
+  bench.control.set_levels("a", [0.25])
+  bench.run_to(21, unheard: ["a"])
+  expect bench.power("a", 21) is none and bench.control.status("a") == :established
 
-  site.run_to(22)
-  expect site.power("a", 22) == 0.25 and site.power("b", 21) == 10 and site.power("b", 22) == 10
+  bench.run_to(22)
+  expect bench.power("a", 22) == 0.25 and bench.power("b", 21) == 10 and bench.power("b", 22) == 10
 }
 
 test "a link that's refused a rise comes back as a newcomer, and is the one to go" {
-  var site = Site.new([("radio", whole_levels(0, 30)), ("fixed", [0])])
-  site.run_to(20)
-  expect site.power("radio", 20) == 10 and site.control.status("radio") == :established
-  site.control.set_levels("radio", whole_levels(15, 30))
-  site.run_to(21, unheard: if each(true, false) { [] } else { ["radio"] })
-  expect site.power("radio", 21) is none and site.control.status("radio") == :newcomer
+  var bench = Bench.new([("radio", whole_levels(0, 30)), ("fixed", [0])], fixed_hears_radio)
+  bench.run_to(20)
+  expect bench.power("radio", 20) == 10 and bench.control.status("radio") == :established
+  bench.control.set_levels("radio", whole_levels(15, 30))
+  bench.run_to(21, unheard: if each(true, false) { [] } else { ["radio"] })
+  expect bench.power("radio", 21) is none and bench.control.status("radio") == :newcomer
 
-  site.run_to(3000)
-  expect site.power("radio", 22) == 15 and site.withdrawals("radio").first() == 23
-  expect not site.rounds[23].withdrawn[0].was_established and site.withdrawals("fixed").is_empty()
+  bench.run_to(3000)
+  expect bench.power("radio", 22) == 15 and bench.withdrawals("radio").first() == 23
+  expect not bench.round(23).withdrawn[0].was_established and bench.withdrawals("fixed").is_empty()
 }
 
 test "a link that's refused a rise is admitted again if it fits" {
-  var site = Site.new([("old", [0]), ("third", [0])])
-  site.run_to(2)
-  site.control.join("new", whole_levels(0, 30), 10)
-  site.run_to(4)
-  site.control.set_levels("old", [0.25])
-  site.run_to(5)
-  expect site.power("old", 5) is none and site.control.status("old") == :newcomer
+  var bench = Bench.new([("old", [0]), ("third", [0])], rival_links)
+  bench.run_to(2)
+  bench.control.join("new", whole_levels(0, 30), 10)
+  bench.run_to(4)
+  bench.control.set_levels("old", [0.25])
+  bench.run_to(5)
+  expect bench.power("old", 5) is none and bench.control.status("old") == :newcomer
 
-  site.run_to(3000)
-  expect site.power("old", 6) == 0.25
-  expect site.admissions("old") == [2, 7] and site.withdrawals("old").is_empty()
-  expect site.admissions("new").is_empty() and site.withdrawals("new").first() == 16
+  bench.run_to(3000)
+  expect bench.power("old", 6) == 0.25
+  expect bench.admissions("old") == [2, 7] and bench.withdrawals("old").is_empty()
+  expect bench.admissions("new").is_empty() and bench.withdrawals("new").first() == 16
 }
 
 // "a" has just begun a pause, in the zone "x". "b" is established at 3, and "new" is a newcomer.
