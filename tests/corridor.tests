@@ -1,6 +1,6 @@
 // Runs the controller against a simulated row of rooms, each of which hears only the next.
 
-import loudenough { Controller, Decibels, Round, Settings }
+import loudenough { Controller, Decibels, Settings }
 import random { Rng }
 import ../demo/room { Pair, Point, Room }
 import ./helpers { whole_levels }

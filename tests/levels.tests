@@ -1,8 +1,8 @@
 // A link changes its levels without leaving. The radio's ratio is its power plus 3 dB.
 
-import loudenough { Controller, Decibels, Round, Settings, Status }
+import loudenough { Controller, Decibels, Settings }
 import ./bench { Bench, with_radios }
-import ./helpers { join, step, until_withdrawal, whole_levels, with_established, withdrawn_names }
+import ./helpers { join, step, whole_levels }
 
 // Gives the radio these levels, before or after this round's reports, and goes on to the next.
 fn Bench.change(edit self, levels: [Decibels], is_reported_first: Bool) -> Decibels? {
@@ -138,36 +138,6 @@ test "a displaced link rises to its nearest level only if it was measured" {
   expect unmeasured.step([]).powers["radio"] == 8
 }
 
-test "an unmeasured link whose levels are all higher pauses, and keeps its status" {
-  (power, status) = each((10, Status.established), (4, Status.newcomer))
-  var bench = with_radios(power: power)
-  bench.control.set_levels("radio", whole_levels(20, 30))
-  paused = bench.step([])
-  expect paused.powers["radio"] is none and paused.withdrawn.is_empty()
-  expect bench.control.status("radio") == status
-  expect not bench.control.report("radio", paused.number, 13)
-
-  expect bench.step([]).powers["radio"] == 20 and bench.control.status("radio") == status
-}
-
-test "a link that's given levels while it pauses starts on the lowest of them" {
-  var bench = with_radios()
-  bench.control.set_levels("radio", [20])
-  expect bench.step([]).powers["radio"] is none
-  bench.control.set_levels("radio", whole_levels(7, 30))
-  expect bench.step([]).powers["radio"] == 7
-}
-
-test "the end of a pause is a start, which the neighbors have to measure before anyone rises" {
-  var bench = with_radios(["radio", "other"])
-  bench.control.set_levels("radio", [11])
-  expect bench.step([("other", 13)]).powers.values() == [none, 10]
-  expect bench.step([("other", 13)]).powers.values() == [11, 10]
-  bench.control.set_levels("radio", [11, 12])
-  expect bench.step([("radio", 12)]).powers.values() == [11, 10]
-  expect bench.step([("radio", 12), ("other", 13)]).powers.values() == [12, 10]
-}
-
 test "a displaced link rises any distance if it has no neighbor to protect" {
   expect with_radios().change([10_000], true) == 10_000
 }
@@ -179,64 +149,6 @@ test "a displaced link takes the level below if a neighbor can't bear the neares
   bench.control.set_levels("radio", [8, 11])
   round = bench.step([("radio", 13), ("other", Decibels.units(other))])
   expect round.powers["radio"] == Decibels(power)
-}
-
-test "a displaced link pauses if a neighbor can't bear its lowest level, unless it needs a rescue" {
-  (own, other, rises) = each((13, 20, true), (13, 19, false), (9, 10, true))
-  var bench = with_radios(["radio", "other"])
-  bench.control.set_levels("radio", whole_levels(20, 30))
-  round = bench.step([("radio", Decibels(own)), ("other", Decibels(other))])
-  expect round.powers["radio"] == if rises { 20 } else { none }
-  expect round.withdrawn.is_empty()
-  expect bench.control.status("radio") == if rises { :established } else { :newcomer }
-}
-
-test "an unmeasured link stays established as it pauses if the others can bear its lowest level" {
-  (lowest, other, status) = each(
-    (13, 13, Status.established),
-    (14, 13, Status.newcomer),
-
-    // The other link rises by 1 dB, or drops by 3.
-    (13, 12, Status.established),
-    (13, 16, Status.established),
-    (14, 16, Status.newcomer),
-  )
-  var bench = with_radios(["radio", "other"])
-  bench.control.set_levels("radio", whole_levels(lowest, 30))
-  expect bench.step([("other", Decibels(other))]).powers["radio"] is none
-  expect bench.control.status("radio") == status
-}
-
-test "a link that becomes a newcomer counts toward a stall afresh, from its pause" {
-  var bench = with_radios(["radio", "other"])
-  for _ in 0..5 { _ = bench.step([("radio", 9), ("other", 13)]) }
-  bench.control.set_levels("radio", [50])
-  _ = bench.step([("other", 13)])
-  (count, round) = until_withdrawal(edit bench.control, [("other", 13)])
-  expect count == 10 and withdrawn_names(round) == ["radio"]
-}
-
-test "a link that becomes a newcomer doesn't undo a neighbor's withdrawal in that round" {
-  var bench = with_radios(["radio", "other", "failing"])
-  ratios: [(Str, Decibels)] = [("other", 13), ("failing", 5)]
-  for _ in 0..10 { _ = bench.step(ratios + [("radio", 13)]) }
-  bench.control.set_levels("radio", [20])
-  expect withdrawn_names(bench.step(ratios)) == ["failing"]
-  expect bench.control.status("radio") == :newcomer
-}
-
-test "links that become newcomers one after another don't keep a dead receiver protected" {
-  names: [Str] = ["0", "1", "2", "3"]
-  var control = with_established(["dead"] + names)
-  _ = step(edit control, [("dead", 9)])
-  for count in 1..=21 {
-    if count is 9 | 13 | 17 { control.set_levels(names[(count - 9) / 4], [25]) }
-    if count == 21 { join(edit control, "new") }
-    for name in names { _ = control.report(name, control.round, 13) }
-    _ = control.advance()
-  }
-
-  expect control.status("0") is :withdrawn(_) and control.status("new") == :newcomer
 }
 
 test "links with nothing to spare can be shifted up together" {

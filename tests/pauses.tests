@@ -1,8 +1,98 @@
-// A pause doesn't cost any link its place or its target.
+// A link pauses if it can't rise to any of its new levels. That costs no link its place or its
+// target.
 
-import loudenough { Controller, Decibels, Round, Settings }
-import ./bench { Bench, power_in, power_plus_3 }
-import ./helpers { step, whole_levels, with_pinned_link_and_newcomer }
+import loudenough { Controller, Decibels, Round, Settings, Status }
+import ./bench { Bench, power_in, power_plus_3, with_radios }
+import ./helpers { join, step, until_withdrawal, whole_levels, with_established }
+import ./helpers { with_pinned_link_and_newcomer, withdrawn_names }
+
+test "an unmeasured link whose levels are all higher pauses, and keeps its status" {
+  (power, status) = each((10, Status.established), (4, Status.newcomer))
+  var bench = with_radios(power: power)
+  bench.control.set_levels("radio", whole_levels(20, 30))
+  paused = bench.step([])
+  expect paused.powers["radio"] is none and paused.withdrawn.is_empty()
+  expect bench.control.status("radio") == status
+  expect not bench.control.report("radio", paused.number, 13)
+
+  expect bench.step([]).powers["radio"] == 20 and bench.control.status("radio") == status
+}
+
+test "a link that's given levels while it pauses starts on the lowest of them" {
+  var bench = with_radios()
+  bench.control.set_levels("radio", [20])
+  expect bench.step([]).powers["radio"] is none
+  bench.control.set_levels("radio", whole_levels(7, 30))
+  expect bench.step([]).powers["radio"] == 7
+}
+
+test "the end of a pause is a start, which the neighbors have to measure before anyone rises" {
+  var bench = with_radios(["radio", "other"])
+  bench.control.set_levels("radio", [11])
+  expect bench.step([("other", 13)]).powers.values() == [none, 10]
+  expect bench.step([("other", 13)]).powers.values() == [11, 10]
+  bench.control.set_levels("radio", [11, 12])
+  expect bench.step([("radio", 12)]).powers.values() == [11, 10]
+  expect bench.step([("radio", 12), ("other", 13)]).powers.values() == [12, 10]
+}
+
+test "a displaced link pauses if a neighbor can't bear its lowest level, unless it needs a rescue" {
+  (own, other, rises) = each((13, 20, true), (13, 19, false), (9, 10, true))
+  var bench = with_radios(["radio", "other"])
+  bench.control.set_levels("radio", whole_levels(20, 30))
+  round = bench.step([("radio", Decibels(own)), ("other", Decibels(other))])
+  expect round.powers["radio"] == if rises { 20 } else { none }
+  expect round.withdrawn.is_empty()
+  expect bench.control.status("radio") == if rises { :established } else { :newcomer }
+}
+
+test "an unmeasured link stays established as it pauses if the others can bear its lowest level" {
+  (lowest, other, status) = each(
+    (13, 13, Status.established),
+    (14, 13, Status.newcomer),
+
+    // The other link rises by 1 dB, or drops by 3.
+    (13, 12, Status.established),
+    (13, 16, Status.established),
+    (14, 16, Status.newcomer),
+  )
+  var bench = with_radios(["radio", "other"])
+  bench.control.set_levels("radio", whole_levels(lowest, 30))
+  expect bench.step([("other", Decibels(other))]).powers["radio"] is none
+  expect bench.control.status("radio") == status
+}
+
+test "a link that becomes a newcomer counts toward a stall afresh, from its pause" {
+  var bench = with_radios(["radio", "other"])
+  for _ in 0..5 { _ = bench.step([("radio", 9), ("other", 13)]) }
+  bench.control.set_levels("radio", [50])
+  _ = bench.step([("other", 13)])
+  (count, round) = until_withdrawal(edit bench.control, [("other", 13)])
+  expect count == 10 and withdrawn_names(round) == ["radio"]
+}
+
+test "a link that becomes a newcomer doesn't undo a neighbor's withdrawal in that round" {
+  var bench = with_radios(["radio", "other", "failing"])
+  ratios: [(Str, Decibels)] = [("other", 13), ("failing", 5)]
+  for _ in 0..10 { _ = bench.step(ratios + [("radio", 13)]) }
+  bench.control.set_levels("radio", [20])
+  expect withdrawn_names(bench.step(ratios)) == ["failing"]
+  expect bench.control.status("radio") == :newcomer
+}
+
+test "links that become newcomers one after another don't keep a dead receiver protected" {
+  names: [Str] = ["0", "1", "2", "3"]
+  var control = with_established(["dead"] + names)
+  _ = step(edit control, [("dead", 9)])
+  for count in 1..=21 {
+    if count is 9 | 13 | 17 { control.set_levels(names[(count - 9) / 4], [25]) }
+    if count == 21 { join(edit control, "new") }
+    for name in names { _ = control.report(name, control.round, 13) }
+    _ = control.advance()
+  }
+
+  expect control.status("0") is :withdrawn(_) and control.status("new") == :newcomer
+}
 
 // "old" and "new" can't both fit. "third" hears neither, and has little headroom.
 fn rival_links(name: Str, round: Round) -> Decibels? {
@@ -12,18 +102,6 @@ fn rival_links(name: Str, round: Round) -> Decibels? {
     "new" => power_in(round, "old").map(other => own - 1 - other) else (own + 14)
     else => if round.number == 1 { 13 } else { 10.1 }
   }
-}
-
-// "a" is the only interference at "b".
-fn b_hears_a(name: Str, round: Round) -> Decibels? {
-  if name == "a" { return 13 }
-  own = try power_in(round, name)
-  power_in(round, "a").map(other => own + 3 - other) else (own + 20)
-}
-
-// "radio" is the only interference at "fixed".
-fn fixed_hears_radio(name: Str, round: Round) -> Decibels? {
-  if name == "radio" { power_plus_3(name, round) } else { 21 - (power_in(round, "radio") else 0) }
 }
 
 test "a newcomer that doesn't fit isn't admitted while a neighbor pauses" {
@@ -41,6 +119,13 @@ test "a newcomer that doesn't fit isn't admitted while a neighbor pauses" {
   expect bench.admissions("new").is_empty() and bench.withdrawals("new").first() == 24
 }
 
+// "a" is the only interference at "b".
+fn b_hears_a(name: Str, round: Round) -> Decibels? {
+  if name == "a" { return 13 }
+  own = try power_in(round, name)
+  power_in(round, "a").map(other => own + 3 - other) else (own + 20)
+}
+
 test "a link doesn't drop for what it measured while a neighbor paused" {
   var bench = Bench.new([("a", [0]), ("b", whole_levels(0, 30))], b_hears_a)
   bench.run_to(20)
@@ -50,6 +135,11 @@ test "a link doesn't drop for what it measured while a neighbor paused" {
 
   bench.run_to(22)
   expect bench.power("a", 22) == 0.25 and bench.power("b", 21) == 10 and bench.power("b", 22) == 10
+}
+
+// "radio" is the only interference at "fixed".
+fn fixed_hears_radio(name: Str, round: Round) -> Decibels? {
+  if name == "radio" { power_plus_3(name, round) } else { 21 - (power_in(round, "radio") else 0) }
 }
 
 test "a link that's refused a rise comes back as a newcomer, and is the one to go" {
