@@ -1,28 +1,11 @@
 // Runs the controller against simulated rooms, and judges it only by what it returns and by the
 // true ratios.
 
-import loudenough { Controller, Decibels, Gain, Round, Settings }
+import loudenough { Controller, Decibels, Gain, Settings }
 import random { Rng }
-import ../demo/room { Pair, Point, Room }
+import ../demo/room { Room }
 import ./helpers { any_levels_near, step, whole_levels }
-
-const target: Decibels = 10
-const margin: Decibels = 3
-
-type Trial { room: Room, levels: Map<Text, List<Decibels>>, control: Controller, last: Round }
-
-fn Trial.new(settings: Settings = Settings { margin }) -> Trial {
-  var control = Controller.new(settings)
-  last = control.advance()
-  Trial { room: Room {}, levels: Map(), control, last }
-}
-
-// Adds a link that points east from x and y.
-fn Trial.add(edit self, name: Str, x: F64, y: F64, length: F64, levels: [Decibels]) {
-  @room.pairs[name] = Pair { transmitter: Point { x, y }, receiver: Point { x: x + length, y } }
-  @levels[name] = levels
-  @control.join(name, levels, target)
-}
+import ./trial { Trial, margin, target }
 
 // Scatters links so closely that often they don't all fit.
 fn Trial.scatter(edit self, count: Int, has_even_steps: Bool, edit rng: Rng) {
@@ -42,55 +25,6 @@ fn uneven_levels(edit rng: Rng) -> List<Decibels> {
   levels
 }
 
-fn Trial.ratio(self, name: Str) -> Decibels? { @room.measure(name, @last.powers) }
-
-fn Trial.established(self) -> List<Text> {
-  @levels.keys().filter(name => @control.status(name) == :established)
-}
-
-// Runs a round in which only these links report, and checks the rules that hold in every round.
-fn Trial.run_round(edit self, reporting: [Text]) {
-  before = copy self
-  for name in reporting {
-    if @ratio(name) is some(ratio) { expect @control.report(name, @last.number, ratio) }
-  }
-
-  @last = @control.advance()
-  for name, levels in @levels {
-    power = @last.powers[name] else continue
-    rung = levels.find(power) else panic("{power} isn't permitted")
-    if before.last.powers.get(name) is some(some(earlier)) {
-      if not reporting.has(name) { expect power == earlier }
-      if before.control.status(name) == :newcomer {
-        expect rung == 0 or levels[rung - 1] <= earlier
-      }
-    } else {
-      expect rung == 0
-    }
-  }
-
-  for each in @last.withdrawn {
-    if not each.was_established { continue }
-    expect reporting.has(each.name) and before.ratio(each.name) is some(ratio) and ratio < target
-    expect @levels.all((name, _) => before.control.status(name) != :newcomer)
-  }
-}
-
-// Runs rounds in which every link reports, and returns the names of those that withdrew.
-fn Trial.run(edit self, rounds: Int) -> List<Text> {
-  var withdrawn = List<Text>()
-  for _ in 0..rounds {
-    @run_round(@levels.keys())
-    for each in @last.withdrawn { withdrawn.push(each.name) }
-  }
-
-  withdrawn
-}
-
-fn Trial.meets_targets(self, names: [Text]) -> Bool {
-  names.all(name => @ratio(name) is some(ratio) and ratio >= target)
-}
-
 // The lowest powers that give every link its target and margin, if there are any. Raising a link
 // only ever hurts the others, so raising whichever falls short can't overshoot them.
 fn Trial.least_powers(self) -> Map<Text, Decibels?>? {
@@ -98,7 +32,7 @@ fn Trial.least_powers(self) -> Map<Text, Decibels?>? {
   for name, levels in @levels { powers[name] = levels[0] }
   loop {
     short = @levels.keys().first_where(name => {
-      @room.measure(name, powers) is some(ratio) and ratio < target + margin
+      @measure(name, powers) is some(ratio) and ratio < target + margin
     }) else return powers
 
     present = try powers[short]
@@ -154,23 +88,6 @@ fn Trial.cap_levels(edit self, edit rng: Rng) {
   }
 }
 
-// The latest powers, as they'd be if no link had started and none had been rescued.
-fn Trial.powers_without_starts_or_rescues(
-  self,
-  before: Trial,
-  listener: Str,
-) -> Map<Text, Decibels?> {
-  var powers = copy @last.powers
-  for name, edit power in powers {
-    is_short = before.control.status(name) == :established and not before.meets_targets([name])
-    if before.ratio(name) is none or (is_short and name != listener) {
-      power = before.last.powers[name]
-    }
-  }
-
-  powers
-}
-
 test "starts and rescues aside, no round takes an established link below its target or further below" {
   (has_even_steps, fade_chance) = (each(true, false), each(0.0, 0.05))
   var short_rounds = 0
@@ -189,10 +106,8 @@ test "starts and rescues aside, no round takes an established link below its tar
       before = copy trial
       trial.run_round(reporting)
       for name in trial.established() {
-        earlier = before.ratio(name) else panic("it was on the air")
-        powers = trial.powers_without_starts_or_rescues(before, name)
-        expect trial.room.measure(name, powers) is some(ratio) and ratio >= min(earlier, target)
-        if earlier < target { short_rounds += 1 }
+        trial.expect_unharmed(name, before)
+        if not before.meets_targets([name]) { short_rounds += 1 }
       }
     }
   }
@@ -209,29 +124,19 @@ test "a link's new levels don't take another below its target, starts and rescue
     for _ in 0..200 {
       before = copy trial
       changed = "{rng.below(5)}"
-      trial.levels[changed] = any_levels_near(trial.last.powers[changed] else -40, edit rng)
-      trial.control.set_levels(changed, trial.levels[changed])
-      reporting = trial.levels.keys().filter(_ => rng.chance(0.8))
-      for name in reporting {
-        if trial.ratio(name) is some(ratio) {
-          expect trial.control.report(name, trial.last.number, ratio)
-        }
-      }
-
-      trial.last = trial.control.advance()
-      for name, level in trial.last.powers {
-        power = level else continue
-        expect trial.levels[name].has(power)
-        earlier = before.last.powers[name] else continue
-        expect power <= earlier or reporting.has(name)
-        if name == changed and power > earlier { rises += 1 }
+      trial.set_levels(changed, any_levels_near(trial.last.powers[changed] else -40, edit rng))
+      trial.run_round(trial.levels.keys().filter(_ => rng.chance(0.8)))
+      if before.last.powers[changed] is some(earlier)
+          and trial.last.powers[changed] is some(power)
+          and power > earlier {
+        rises += 1
       }
 
       for name in trial.established() {
         if trial.last.powers[name] is none { pauses += 1 }
-        earlier = before.ratio(name) else continue
-        ratio = trial.room.measure(name, trial.powers_without_starts_or_rescues(before, name))
-        if name != changed { expect ratio is some(now) and now >= min(earlier, target) }
+        if name != changed and before.ratio(name) is not none {
+          trial.expect_unharmed(name, before)
+        }
       }
     }
   }
@@ -239,22 +144,13 @@ test "a link's new levels don't take another below its target, starts and rescue
   expect rises >= 100 and pauses >= 20
 }
 
-// Runs a round in which these links report, after giving one link new levels that may all be higher
-// than its power. Returns that link's name.
-fn Trial.run_round_with_change(edit self, reporting: [Text], edit rng: Rng) -> Text {
+// Gives one link new levels, which may all be higher than its power. Returns that link's name.
+fn Trial.change_any_link(edit self, edit rng: Rng) -> Text {
   changed = "{rng.below(@levels.size)}"
   power = @last.powers[changed] else -40
-  @levels[changed] = any_levels_near(power, edit rng)
-  if rng.chance(0.3) {
-    @levels[changed] = List.filled_by(20, i => power + 0.25 + Gain(i))
-  }
-
-  @control.set_levels(changed, @levels[changed])
-  for name in reporting {
-    if @ratio(name) is some(ratio) { expect @control.report(name, @last.number, ratio) }
-  }
-
-  @last = @control.advance()
+  var levels = any_levels_near(power, edit rng)
+  if rng.chance(0.3) { levels = List.filled_by(20, i => power + 0.25 + Gain(i)) }
+  @set_levels(changed, levels)
   changed
 }
 
@@ -268,13 +164,13 @@ test "a link that's admitted or drops meets its target at its new power, with ev
     // A link that pauses stays here at the power that it had.
     var heard = copy trial.last.powers
     for _ in 0..200 {
-      reporting =
-        trial.levels.keys().filter(name => trial.ratio(name) is not none and rng.chance(0.8))
-      _ = trial.run_round_with_change(reporting, edit rng)
+      reporting = trial.any_on_air(0.8, edit rng)
+      _ = trial.change_any_link(edit rng)
+      trial.run_round(reporting)
       for name, earlier in heard {
         var powers = copy heard
         powers[name] = trial.last.powers[name]
-        is_well = trial.room.measure(name, powers) is some(ratio) and ratio >= target
+        is_well = trial.measure(name, powers) is some(ratio) and ratio >= target
         if trial.last.admitted.has(name) {
           expect is_well
           admissions += 1
@@ -306,9 +202,9 @@ test "a link stays established through a pause only if its return costs no measu
     _ = trial.run(60)
     for _ in 0..100 {
       before = copy trial
-      reporting =
-        trial.levels.keys().filter(name => trial.ratio(name) is not none and rng.chance(0.8))
-      changed = trial.run_round_with_change(reporting, edit rng)
+      reporting = trial.any_on_air(0.8, edit rng)
+      changed = trial.change_any_link(edit rng)
+      trial.run_round(reporting)
       if trial.last.powers[changed] is not none or not trial.established().has(changed) { continue }
       for name in trial.established() {
         if name == changed or not reporting.has(name) { continue }
@@ -316,7 +212,7 @@ test "a link stays established through a pause only if its return costs no measu
         powers[changed] = trial.levels[changed][0]
         powers[name] = trial.last.powers[name]
         earlier = before.ratio(name) else panic("it reported")
-        expect trial.room.measure(name, powers) is some(ratio) and ratio >= min(earlier, target)
+        expect trial.measure(name, powers) is some(ratio) and ratio >= min(earlier, target)
         checked += 1
       }
     }
@@ -333,7 +229,7 @@ fn Trial.powers_without_margins(self) -> Map<Text, Decibels?> {
     for name, levels in @levels {
       present = powers[name] else continue
       powers[name] = levels.last_where(level => level < present) else continue
-      if @room.measure(name, powers) is some(ratio) and ratio < target { powers[name] = present }
+      if @measure(name, powers) is some(ratio) and ratio < target { powers[name] = present }
     }
 
     if powers == before { return powers }
@@ -364,8 +260,7 @@ test "a link that can't rise rides out any fade that its neighbors' margins can 
 
     // The fade takes it below its target, but wouldn't if nobody kept a margin.
     ratio = trial.ratio("pinned") else panic("it's established")
-    best =
-      trial.room.measure("pinned", trial.powers_without_margins()) else panic("it's established")
+    best = trial.measure("pinned", trial.powers_without_margins()) else panic("it's established")
     if best - ratio < 0.5 { continue }
     trial.room.pairs["pinned"].fade =
       F64(ratio - target) + F64(best - ratio) * (0.1 + 0.8 * rng.float())
