@@ -1,22 +1,7 @@
 // Links give up their margins to save one that's below its target at its highest level.
 
-import loudenough { Controller, Decibels, Round, Settings }
-import ./helpers { join, step, withdrawn_names }
-
-// Returns a controller with a margin of 3 dB, whose named links were admitted at the given power.
-// "pinned" is established too, and has the single level 0.
-fn with_pinned_link_and(names: [Str], power: Int) -> Controller {
-  var control = Controller.new(Settings { margin: 3 })
-  control.join("pinned", [0], 10)
-  for name in names { join(edit control, name) }
-  _ = control.advance()
-  for level in 0..=power {
-    expect control.report("pinned", control.round, 13)
-    _ = step(edit control, names.map(name => (name, Decibels(13 - power + level))))
-  }
-
-  control
-}
+import loudenough { Controller, Decibels, Round }
+import ./helpers { join, step, with_pinned_link_and_established, withdrawn_names }
 
 // Runs a round in which "pinned" loses whatever "near" gains, and "new" costs "near" 1.1 dB.
 fn step_with_newcomer(edit control: Controller, last: Round) -> Round {
@@ -27,7 +12,7 @@ fn step_with_newcomer(edit control: Controller, last: Round) -> Round {
 }
 
 test "a link isn't withdrawn so that a rescued neighbor can keep its margin" {
-  var control = with_pinned_link_and(["near"], 0)
+  var control = with_pinned_link_and_established(["near"], 0)
   join(edit control, "new")
   var round = step(edit control, [("pinned", 10.5), ("near", 11)])
   expect round.powers["new"] == 0 and round.powers["near"] == 0
@@ -50,19 +35,19 @@ test "a link isn't withdrawn so that a rescued neighbor can keep its margin" {
 }
 
 test "measured links drop toward their bare targets, by at most the margin" {
-  var control = with_pinned_link_and(["a", "b", "c", "d"], 10)
+  var control = with_pinned_link_and_established(["a", "b", "c", "d"], 10)
   round = step(edit control, [("pinned", 9), ("a", 16), ("b", 11.5), ("c", 10.9)])
   expect round.powers.values() == [0, 7, 9, 10, 10]
 }
 
 test "a rescue stops at the bare target, and a link that gives way allows for it" {
-  var control = with_pinned_link_and(["a", "b"], 10)
+  var control = with_pinned_link_and_established(["a", "b"], 10)
   round = step(edit control, [("pinned", 9), ("a", 9.5), ("b", 12.5)])
   expect round.powers["a"] == 11 and round.powers["b"] == 9
 }
 
 test "a hopeless link goes as soon as it stalls, and the others take their margins back" {
-  var control = with_pinned_link_and(["a"], 10), power: Decibels = 10
+  var control = with_pinned_link_and_established(["a"], 10), power: Decibels = 10
   for count in 1..=11 {
     round = step(edit control, [("pinned", 5), ("a", power + 3)])
     power = round.powers["a"] else panic("it meets its target")
@@ -73,7 +58,7 @@ test "a hopeless link goes as soon as it stalls, and the others take their margi
 }
 
 test "nobody gives way while there's a newcomer to withdraw" {
-  var control = with_pinned_link_and(["a"], 10)
+  var control = with_pinned_link_and_established(["a"], 10)
   join(edit control, "new")
   _ = step(edit control, [("pinned", 13), ("a", 13)])
   round = step(edit control, [("pinned", 9), ("a", 13), ("new", 0)])
@@ -82,7 +67,7 @@ test "nobody gives way while there's a newcomer to withdraw" {
 }
 
 test "nobody gives way to a link that can still rise, or on an old measurement" {
-  var control = with_pinned_link_and(["a", "b"], 10)
+  var control = with_pinned_link_and_established(["a", "b"], 10)
   round = step(edit control, [("pinned", 13), ("a", 9.5), ("b", 13)])
   expect round.powers["a"] == 13 and round.powers["b"] == 10
 

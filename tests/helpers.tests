@@ -35,6 +35,21 @@ pub fn with_pinned_link_and_newcomer() -> Controller {
   control
 }
 
+// Returns a controller with a margin of 3 dB, whose named links were admitted at the given power.
+// "pinned" is established too, and has the single level 0.
+pub fn with_pinned_link_and_established(names: [Str], power: Int) -> Controller {
+  var control = Controller.new(Settings { margin: 3 })
+  control.join("pinned", [0], 10)
+  for name in names { join(edit control, name) }
+  _ = control.advance()
+  for level in 0..=power {
+    expect control.report("pinned", control.round, 13)
+    _ = step(edit control, names.map(name => (name, Decibels(13 - power + level))))
+  }
+
+  control
+}
+
 // Reports the same ratios in each round until some link withdraws. Returns how many rounds that
 // took, and the last of them.
 pub fn until_withdrawal(edit control: Controller, ratios: [(Str, Decibels)]) -> (Int, Round) {

@@ -48,7 +48,7 @@ test "newcomers that are sent away count toward the half only if they had stalle
 
 // Returns a controller with a margin of 3 dB, in which "pinned" is established in zone x, and has
 // the single level 0. The other links have every whole level from 0 to 30, and have just started.
-fn with_pinned_link_and(links: [(Str, List<Text>)]) -> Controller {
+fn with_newcomers_in_zones(links: [(Str, List<Text>)]) -> Controller {
   var control = with_fixed_links([("pinned", ["x"])])
   for (name, zones) in links { control.join(name, whole_levels(0, 30), 10, zones) }
   expect step(edit control, [("pinned", 13)]).admitted == ["pinned"]
@@ -57,7 +57,7 @@ fn with_pinned_link_and(links: [(Str, List<Text>)]) -> Controller {
 
 // "a" is in x and y, "b" in y, and "c" in z. All are established at power 10.
 fn with_three_rooms() -> Controller {
-  var control = with_pinned_link_and([("a", ["x", "y"]), ("b", ["y"]), ("c", ["z"])])
+  var control = with_newcomers_in_zones([("a", ["x", "y"]), ("b", ["y"]), ("c", ["z"])])
   for level in 0..=10 {
     ratio = Decibels(level + 3)
     _ = step(edit control, [("pinned", 13), ("a", ratio), ("b", ratio), ("c", ratio)])
@@ -68,7 +68,7 @@ fn with_three_rooms() -> Controller {
 }
 
 test "a link with little to spare doesn't hold back a newcomer in another zone" {
-  var control = with_pinned_link_and([("new", [each("y", "X", "x ", "")])])
+  var control = with_newcomers_in_zones([("new", [each("y", "X", "x ", "")])])
   for power in 0..=10 {
     round = step(edit control, [("pinned", 10.5), ("new", Decibels(power + 3))])
     expect round.powers["new"] == Decibels(min(power + 1, 10))
@@ -78,7 +78,7 @@ test "a link with little to spare doesn't hold back a newcomer in another zone" 
 
 test "it does hold back one that shares a zone with it, or has none" {
   choices: List<List<Text>> = [["x"], ["y", "x"], ["x", "y", "x"], []]
-  var control = with_pinned_link_and([("new", choices[each(0..4)])])
+  var control = with_newcomers_in_zones([("new", choices[each(0..4)])])
   for count in 1..=11 {
     round = step(edit control, [("pinned", 10.5), ("new", 3)])
     expect round.powers["new"] == if count < 11 { 0 } else { none }
@@ -100,7 +100,7 @@ test "only neighbors give way, and a drop allows only for its own neighbors' ris
 }
 
 test "a withdrawal stops only its neighbors from rising" {
-  var control = with_pinned_link_and([("near", ["x"]), ("far", ["y"]), ("anywhere", [])])
+  var control = with_newcomers_in_zones([("near", ["x"]), ("far", ["y"]), ("anywhere", [])])
   first = step(edit control, [("pinned", 9), ("near", -15), ("far", -15), ("anywhere", -15)])
   expect withdrawn_names(first) == ["near", "anywhere"] and first.powers["far"] == 0
   for power in 0..10 {
@@ -144,7 +144,7 @@ test "a newcomer in another zone doesn't keep a dead receiver protected" {
 }
 
 test "a link keeps its zones when it's withdrawn, and can join with others once it has left" {
-  var control = with_pinned_link_and([("new", ["y"])])
+  var control = with_newcomers_in_zones([("new", ["y"])])
   expect until_withdrawal(edit control, [("pinned", 10), ("new", 0)]).1.powers["new"] is none
   while step(edit control, [("pinned", 10)]).powers["new"] is none {}
   expect step(edit control, [("pinned", 10), ("new", 0)]).powers["new"] == 1
@@ -156,7 +156,7 @@ test "a link keeps its zones when it's withdrawn, and can join with others once 
 }
 
 test "a newcomer can disturb a link beyond its neighbors by way of a neighbor's rescue" {
-  var control = with_pinned_link_and([("door", ["x", "y"])])
+  var control = with_newcomers_in_zones([("door", ["x", "y"])])
   control.join("new", [0], 10, ["y"])
   expect step(edit control, [("pinned", 10), ("door", 13)]).powers["new"] == 0
   expect step(edit control, [("pinned", 10), ("door", 9), ("new", 13)]).powers["door"] == 3

@@ -1,5 +1,5 @@
-// Checks every power against a plain model of README.md, which looks at each pair of links. It
-// takes the withdrawals as they come, since model.tests checks those.
+// Checks every power against a plain model of the rules, which looks at each pair of links. It
+// takes the withdrawals as they come, since withdrawals_model.tests checks those.
 
 import loudenough { Controller, Decibels, Gain, Round, Settings }
 import random { Rng }
@@ -122,7 +122,7 @@ fn Radio.expected_drop(self, view: View, widest_rise: Gain) -> Gain {
     else 0
 }
 
-// Whether a radio is admitted on its bare target depends on its stall, which model.tests counts.
+// Whether a radio is admitted on its bare target depends on its stall, which isn't counted here.
 fn Radio.expect_admission(self, view: View, is_admitted: Bool) {
   is_barred = @is_displaced() or view.has_pause or not view.is_calm
   if @is_newcomer() and @ratio is some(ratio) and not is_barred {

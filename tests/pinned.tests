@@ -1,17 +1,7 @@
 // A link that can't rise keeps its place, though its neighbor would like more margin.
 
-import loudenough { Controller, Round, Settings }
-import ./helpers { join, step }
-
-// Returns a controller whose links were all admitted at a power of 0 dB, the only one for "pinned".
-fn with_neighbors() -> Controller {
-  var control = Controller.new(Settings { margin: 3 })
-  control.join("pinned", [0], 10)
-  for name in ["near", "far"] { join(edit control, name) }
-  _ = control.advance()
-  _ = step(edit control, [("pinned", 13), ("near", 13), ("far", 13)])
-  control
-}
+import loudenough { Controller, Round }
+import ./helpers { join, step, with_pinned_link_and_established }
 
 // Runs on in a steady room. "pinned" has 0.5 dB to spare, and loses whatever "near" gains. "near"
 // meets its target but not its margin. No other link affects them.
@@ -25,7 +15,7 @@ fn expect_pinned_to_stay(edit control: Controller, first: Round) {
 }
 
 test "a link doesn't lose its place for one lost report after a distant start" {
-  var control = with_neighbors()
+  var control = with_pinned_link_and_established(["near", "far"], 0)
   join(edit control, "new")
   _ = step(edit control, [("pinned", 10.5), ("near", 11), ("far", 13)])
   round = step(edit control, [("near", 11), ("far", 13)])
@@ -33,13 +23,13 @@ test "a link doesn't lose its place for one lost report after a distant start" {
 }
 
 test "a link doesn't lose its place because a distant one is rescued" {
-  var control = with_neighbors()
+  var control = with_pinned_link_and_established(["near", "far"], 0)
   round = step(edit control, [("pinned", 10.5), ("near", 11), ("far", 9)])
   expect_pinned_to_stay(edit control, round)
 }
 
 test "a link doesn't lose its place for dipping below its target once" {
-  var control = with_neighbors()
+  var control = with_pinned_link_and_established(["near", "far"], 0)
   round = step(edit control, [("pinned", 9.9), ("near", 11), ("far", 13)])
   expect_pinned_to_stay(edit control, round)
 }
