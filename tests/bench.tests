@@ -11,16 +11,14 @@ pub type Bench {
   rounds: List<Round> = [],
 }
 
-// The margin is 3 dB and every target is 10 dB. These links join, and round 1 is decided.
+// The margin is 3 dB and every target is 10 dB. These links join before round 1.
 pub fn Bench.new(
   links: [(Str, List<Decibels>)],
   take ratio_of: fn(Str, Round) -> Decibels?,
 ) -> Bench {
   var control = Controller.new(Settings { margin: 3 })
   for (name, levels) in links { control.join(name, levels, 10) }
-  var bench = Bench { control, ratio_of }
-  _ = bench.step([])
-  bench
+  Bench { control, ratio_of }
 }
 
 // Reports these ratios in place of the formula's, and goes on to the next round.
@@ -31,7 +29,7 @@ pub fn Bench.step(edit self, ratios: [(Str, Decibels)]) -> Round {
 
 // Has every link that's on the air report, apart from the unheard.
 pub fn Bench.report(edit self, unheard: [Str] = []) {
-  round = @last()
+  round = @rounds.last() else return
   for name, power in round.powers {
     if power is none or unheard.has(name) { continue }
     if @ratio_of(name, round) is some(ratio) { expect @control.report(name, round.number, ratio) }
@@ -67,7 +65,12 @@ pub fn power_in(round: Round, name: Str) -> Decibels? { try round.powers.get(nam
 // A formula for links that don't hear each other. Each has its margin at a power of 10.
 pub fn power_plus_3(name: Str, round: Round) -> Decibels? { (try power_in(round, name)) + 3 }
 
-// Returns a bench with that formula, whose links have the whole levels from 0 to 30, and have
+// "radio" is the only interference at "fixed".
+pub fn fixed_hears_radio(name: Str, round: Round) -> Decibels? {
+  if name == "radio" { power_plus_3(name, round) } else { 21 - (power_in(round, "radio") else 0) }
+}
+
+// Returns a bench with `power_plus_3`, whose links have the whole levels from 0 to 30, and have
 // climbed together to the given power. At 10 they've just been admitted.
 pub fn with_radios(names: [Str] = ["radio"], power: Int = 10) -> Bench {
   var bench = Bench.new(names.map(name => (name, whole_levels(0, 30))), power_plus_3)

@@ -2,7 +2,7 @@
 // target.
 
 import loudenough { Controller, Decibels, Round, Settings, Status }
-import ./bench { Bench, power_in, power_plus_3, with_radios }
+import ./bench { Bench, fixed_hears_radio, power_in, power_plus_3, with_radios }
 import ./helpers { join, step, until_withdrawal, whole_levels, with_established }
 import ./helpers { with_pinned_link_and_newcomer, withdrawn_names }
 
@@ -137,11 +137,6 @@ test "a link doesn't drop for what it measured while a neighbor paused" {
   expect bench.power("a", 22) == 0.25 and bench.power("b", 21) == 10 and bench.power("b", 22) == 10
 }
 
-// "radio" is the only interference at "fixed".
-fn fixed_hears_radio(name: Str, round: Round) -> Decibels? {
-  if name == "radio" { power_plus_3(name, round) } else { 21 - (power_in(round, "radio") else 0) }
-}
-
 test "a link that's refused a rise comes back as a newcomer, and is the one to go" {
   var bench = Bench.new([("radio", whole_levels(0, 30)), ("fixed", [0])], fixed_hears_radio)
   bench.run_to(20)
@@ -213,4 +208,53 @@ test "a stalled newcomer waits out a neighbor's pause" {
   _ = step(edit control, [("new", 12)])
   expect control.status("new") == :newcomer
   expect step(edit control, [("old", 10.5), ("new", 12)]).admitted == ["new"]
+}
+
+// "third" is at risk for round 13 alone, which is the one in which "new" stalls.
+fn brief_risk(name: Str, round: Round) -> Decibels? {
+  match name {
+    "old" => if round.number <= 2 { 13 } else { 10.5 }
+    "third" => if round.number == 13 { 9 } else { 13 }
+    else => 12
+  }
+}
+
+test "a stalled newcomer waits out a pause though a neighbor is at risk, but not the risk alone" {
+  has_pause = each(false, true)
+  var bench = Bench.new([("old", [0]), ("third", whole_levels(0, 30))], brief_risk)
+  bench.run_to(2)
+  join(edit bench.control, "new")
+  bench.run_to(12)
+  if has_pause {
+    bench.control.set_levels("old", [0.25])
+    bench.run_to(13, unheard: ["old"])
+    expect bench.power("old", 13) is none
+  }
+
+  bench.run_to(15)
+  expect bench.withdrawals("new") == if has_pause { [] } else { [14] }
+  expect bench.admissions("new") == if has_pause { [15] } else { [] }
+}
+
+// "a" and "weak" have their margins, whatever the others do.
+fn two_zones(name: Str, round: Round) -> Decibels? {
+  if name is "a" | "weak" { 13 } else { power_plus_3(name, round) }
+}
+
+test "a report that's taken in a pause makes the neighbors give way, unless they're beside it too" {
+  var bench = Bench.new([], two_zones)
+  bench.control.join("a", [0], 10, ["x"])
+  bench.control.join("weak", [0], 10, ["x", "y"])
+  bench.control.join("near", whole_levels(0, 30), 10, ["x"])
+  bench.control.join("far", whole_levels(0, 30), 10, ["y"])
+  bench.run_to(20)
+  expect bench.last().powers.values() == [0, 0, 10, 10]
+  expect ["near", "far"].all(name => bench.control.status(name) == :established)
+
+  bench.control.set_levels("a", [0.25])
+  bench.run_to(21, unheard: ["a"])
+  expect bench.power("a", 21) is none
+  bench.report(unheard: ["weak"])
+  round = bench.step([("weak", 9)])
+  expect round.number == 22 and round.powers["far"] == 7 and round.powers["near"] == 10
 }
