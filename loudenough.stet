@@ -181,7 +181,7 @@ pub fn Controller.report(edit self, name: Str, round: Int, ratio: Decibels) -> B
   }
 
   claim if succeeds and result {
-    @links[name].is_flattered == rules.has_pause((old @links)[name], old @links)
+    @links[name].is_measured_in_pause == rules.has_pause((old @links)[name], old @links)
   }
 
   claim others_are_unchanged(old @links, @links, name)
@@ -243,12 +243,12 @@ pub fn Controller.advance(edit self) -> Round {
   }
 
   // An established link withdraws only if it was just measured below its target, and no neighbor is
-  // on the air as a newcomer in this round, or transmits as one in the next.
+  // a newcomer in this round, or an undemoted one in the next.
   claim every name, before in links {
     if before.status == :established and not @links[name].is_active() {
       rules.is_short(before)
         and not rules.has_newcomer(before, links)
-        and not rules.has_heard_newcomer(before, @links)
+        and not rules.has_undemoted_newcomer(before, @links)
     }
   }
 
@@ -275,7 +275,7 @@ pub fn Controller.advance(edit self) -> Round {
   // could be admitted on.
   claim every name, before in links {
     if rules.has_good_report(before, @settings) and not @links[name].is_active() {
-      rules.is_crowded(before, links, @settings)
+      rules.neighbor_needs_room(before, links, @settings)
         or if rules.has_sound_report(before) {
           not rules.is_calm(before, links)
         } else {
@@ -287,7 +287,7 @@ pub fn Controller.advance(edit self) -> Round {
   // A newcomer withdraws only if it has stalled, or an established neighbor needs room, and then it
   // always does. An established link withdraws only if it has stalled.
   claim every name, before in links {
-    if before.status == :newcomer and rules.is_crowded(before, links, @settings) {
+    if before.status == :newcomer and rules.neighbor_needs_room(before, links, @settings) {
       not @links[name].is_active()
     } else if before.is_active() and not @links[name].is_active() {
       rules.stalls(before, @settings)
@@ -356,7 +356,7 @@ pub fn Controller.advance(edit self) -> Round {
     }
   }
 
-  // The lists name no link twice, and none that wasn't on the air.
+  // The lists name no link twice, and none that wasn't active.
   claim result.admitted.all_distinct(name => name)
   claim every name in result.admitted { links.has(name) }
   claim result.withdrawn.all_distinct(each => each.name)
@@ -400,7 +400,7 @@ pub fn Controller.advance(edit self) -> Round {
   // Rests grow with each failure, and start over once the link is admitted.
   claim every name, before in links { rules.rests_in_turn(before, @links[name], @settings, @round) }
 
-  // A link that stays on the air moves toward its aim, by at most the margin. That's its target and
+  // A link that stays active moves toward its aim, by at most the margin. That's its target and
   // margin, or its bare target if it gives way. A displaced link goes to its nearest level.
   claim every name, before in links {
     if @links[name].is_active() {
@@ -448,13 +448,13 @@ pub fn Controller.advance(edit self) -> Round {
   claim rules.all_risks_have_cause(links, @links)
   claim every name, before in links { rules.keeps_protection(before, @links[name], @settings) }
   claim every name, before in links {
-    rules.counts_clear_rounds(before, @links[name], rules.has_heard_newcomer(before, @links))
+    rules.counts_clear_rounds(before, @links[name], rules.has_undemoted_newcomer(before, @links))
   }
 
   // A link that's at risk may be unheard because of a newcomer, so it never loses its protection
-  // while a neighbor is on the air as one, unless it becomes one itself.
+  // while a neighbor is an undemoted one, unless it's demoted itself.
   claim every name, before in links {
-    if rules.has_heard_newcomer(before, links) and before.protection == :at_risk {
+    if rules.has_undemoted_newcomer(before, links) and before.protection == :at_risk {
       @links[name].protection == :at_risk or rules.is_demoted(@links[name])
     }
   }
@@ -465,11 +465,11 @@ pub fn Controller.advance(edit self) -> Round {
   layout = survey(edit @links, @settings)
   spec watched = @links
   is_calm = planning.calm_groups(@links, layout)
-  leaving = planning.withdrawals(@links, layout, is_calm, @settings)
-  plans = planning.plans(@links, layout, is_calm, @settings, @round, leaving)
-  demoted = planning.demotions(@links, layout, plans, leaving, @settings)
+  withdrawing = planning.withdrawals(@links, layout, is_calm, @settings)
+  plans = planning.plans(@links, layout, is_calm, @settings, @round, withdrawing)
+  demoted = planning.demotions(@links, layout, plans, withdrawing, @settings)
   (admitted, withdrawn) =
-    carry_out(edit @links, plans, leaving, demoted, @settings, @round, edit @rng)
+    carry_out(edit @links, plans, withdrawing, demoted, @settings, @round, edit @rng)
   @pauses = Pauses.of(@links)
 
   spec trace = Trace {
@@ -478,7 +478,7 @@ pub fn Controller.advance(edit self) -> Round {
     after: @links,
     layout,
     plans,
-    leaving,
+    withdrawing,
     settings: @settings,
     round: @round,
   }
@@ -551,7 +551,7 @@ fn survey(edit links: Map<Text, Link>, settings: Settings) -> Layout {
 fn carry_out(
   edit links: Map<Text, Link>,
   plans: [Plan],
-  leaving: Set<Text>,
+  withdrawing: Set<Text>,
   demoted: Set<Text>,
   settings: Settings,
   round: Int,
@@ -560,7 +560,7 @@ fn carry_out(
   proved require every name, each in links {
     plans.get(each.group) is some(plan)
       and plan.round == round
-      and (leaving.has(name) or each.planned_rise(plan, settings) <= plan.widest_rise)
+      and (withdrawing.has(name) or each.planned_rise(plan, settings) <= plan.widest_rise)
       and (not demoted.has(name) or each.deferred_rise(plan) is not none)
   }
 
@@ -568,12 +568,12 @@ fn carry_out(
   claim every name, before in old links {
     links[name].follows(before)
       and rules.keeps_protection(before, links[name], settings)
-      and rules.counts_clear_rounds(before, links[name], plans[before.group].has_newcomer)
+      and rules.counts_clear_rounds(before, links[name], plans[before.group].has_undemoted_newcomer)
   }
 
   claim every name, before in old links {
     plan = plans[before.group]
-    if leaving.has(name) {
+    if withdrawing.has(name) {
       links[name].status is :withdrawn(_) and any each in result.1 { each.name == name }
     } else {
       links[name].obeys(plan, before, settings) and links[name].keeps_within(plan, before, settings)
@@ -582,14 +582,14 @@ fn carry_out(
 
   claim every name, before in old links {
     plan = plans[before.group]
-    leaving.has(name)
+    withdrawing.has(name)
       or (links[name].keeps_watch(plan, before)
         and links[name].moves_by(plan, before, settings)
         and links[name].is_put_at_risk_by(plan, before))
   }
 
   claim every name, before in old links {
-    leaving.has(name)
+    withdrawing.has(name)
       or (links[name].moves_as_foreseen(plans[before.group], before, settings)
         and demoted.has(name)
           == (before.status == :established and links[name].status == :newcomer))
@@ -597,11 +597,12 @@ fn carry_out(
 
   claim every name, before in old links {
     plan = plans[before.group]
-    result.0.has(name) == (not leaving.has(name) and before.earns_admission(settings, plan.is_calm))
+    result.0.has(name)
+      == (not withdrawing.has(name) and before.earns_admission(settings, plan.is_calm))
   }
 
   claim every name, before in old links {
-    if before.is_active() or not leaving.has(name) {
+    if before.is_active() or not withdrawing.has(name) {
       rules.rests_in_turn(before, links[name], settings, round)
     }
   }
@@ -610,7 +611,7 @@ fn carry_out(
   claim every name in result.0 { links.has(name) }
   claim every each in result.1 {
     links.has(each.name)
-      and leaving.has(each.name)
+      and withdrawing.has(each.name)
       and each.was_established == ((old links)[each.name].status == :established)
       and links[each.name].status == :withdrawn(each.retry_round)
       and round < each.retry_round <= round + settings.longest_rest
@@ -625,7 +626,7 @@ fn carry_out(
         and links[done.name].status == :withdrawn(done.retry_round)
     }
 
-    if leaving.has(name) {
+    if withdrawing.has(name) {
       was_established = each.status == :established
       retry_round = each.withdraw(settings, round, edit rng)
       withdrawn.push(Withdrawal { name, was_established, retry_round })

@@ -29,7 +29,7 @@ pub type History {
   // The most neighbors that the link has had in a round, counting itself.
   most_neighbors: ProofOnly<Count> = proof_only(Count { value: 1 }),
 }
-  // With n neighbors, no link stays on the air through n times `patience` rounds without progress,
+  // With n neighbors, no link stays active through n times `patience` rounds without progress,
   // however many other links there are, or twice that for a newcomer.
   claim if @control.links.get(@name) is some(link) {
     @attempt.idle_rounds < @most_neighbors.value * longest_stall(link, @control.settings)
@@ -85,12 +85,13 @@ pub fn History.advance(edit self) {
   // An established link can't be withdrawn while a neighbor is a newcomer, so a round in which the
   // last of them go doesn't count against it.
   spec link = before.links[@name]
-  spec has_newcomer = rules.has_heard_newcomer(link, @control.links)
-  spec is_excused =
-    link.status == :established and rules.has_newcomer(link, before.links) and not has_newcomer
+  spec has_undemoted_newcomer = rules.has_undemoted_newcomer(link, @control.links)
+  spec is_excused = link.status == :established
+    and rules.has_newcomer(link, before.links)
+    and not has_undemoted_newcomer
   spec after = @control.links[@name]
   spec settings = @control.settings
-  prove if rules.needs_room(link, settings) { not has_newcomer } by {
+  prove if rules.needs_room(link, settings) { not has_undemoted_newcomer } by {
     prove link.protection == :at_risk
 
     // The newcomers near it all withdraw, and no neighbor starts while it's at risk.
@@ -103,7 +104,7 @@ pub fn History.advance(edit self) {
 
   spec neighbors = rules.neighbor_count(link, before.links)
   spec most = max(@most_neighbors.value, neighbors)
-  proof protection_runs_out(link, after, settings, has_newcomer)
+  proof protection_runs_out(link, after, settings, has_undemoted_newcomer)
   proof stays_on_course(
     @attempt,
     link,
@@ -220,11 +221,16 @@ spec fn is_protected_briefly(link: Link, settings: Settings) -> Bool {
     or link.unmeasured_rounds < settings.patience + min(link.clear_rounds, settings.patience)
 }
 
-proof fn protection_runs_out(link: Link, after: Link, settings: Settings, has_newcomer: Bool) {
+proof fn protection_runs_out(
+  link: Link,
+  after: Link,
+  settings: Settings,
+  has_undemoted_newcomer: Bool,
+) {
   require is_protected_briefly(link, settings)
   require rules.keeps_protection(link, after, settings)
-  require rules.counts_clear_rounds(link, after, has_newcomer)
-  require not has_newcomer or not rules.needs_room(link, settings)
+  require rules.counts_clear_rounds(link, after, has_undemoted_newcomer)
+  require not has_undemoted_newcomer or not rules.needs_room(link, settings)
   require link.status == :established or after.status != :established or link.measured is not none
 
   claim is_protected_briefly(after, settings)

@@ -58,7 +58,7 @@ spec data Trace {
   after: Map<Text, Link>,
   layout: Layout,
   plans: List<Plan>,
-  leaving: Set<Text>,
+  withdrawing: Set<Text>,
   settings: Settings,
   round: Int,
 }
@@ -80,13 +80,14 @@ spec fn Trace.is_surveyed(self) -> Bool {
     }
 }
 
-// The links in `leaving` fall silent, and each of the others has the status that its plan gives it.
+// The links in `withdrawing` fall silent, and each of the others has the status that its plan gives
+// it.
 spec fn Trace.is_obeyed(self) -> Bool {
   every name, link in @watched {
     @after.has(name)
       and @plans.get(link.group) is some(plan)
       and plan.round == @round
-      and if @leaving.has(name) {
+      and if @withdrawing.has(name) {
         link.is_active()
           and link.protection is not :assured(_)
           and @after[name].status is :withdrawn(_)
@@ -100,7 +101,7 @@ spec fn Trace.is_moved(self) -> Bool {
   every name, link in @watched {
     @after.has(name)
       and @plans.get(link.group) is some(plan)
-      and (@leaving.has(name) or @after[name].moves_by(plan, link, @settings))
+      and (@withdrawing.has(name) or @after[name].moves_by(plan, link, @settings))
   }
 }
 
@@ -110,7 +111,7 @@ spec fn Trace.is_informed(self) -> Bool {
     @watched.has(name)
       and @plans.get(@watched[name].group) is some(plan)
       and plan.is_calm == rules.is_calm(before, @links)
-      and (plan.leaving > 0) == rules.has_withdrawal(before, @links, @after)
+      and (plan.withdrawing > 0) == rules.has_withdrawal(before, @links, @after)
   }
 }
 
@@ -128,11 +129,11 @@ proof fn calm_and_withdrawals_fit(t: Trace) {
     plan.is_calm == not planning.is_near_risk(group, t.watched, t.layout)
   }
 
-  require planning.count_withdrawals(t.plans, t.watched, t.layout, t.leaving)
+  require planning.count_withdrawals(t.plans, t.watched, t.layout, t.withdrawing)
 
   claim t.is_informed()
   claim every name, before in t.links {
-    planning.is_near_one_of(t.leaving, t.watched[name].group, t.watched, t.layout)
+    planning.is_near_one_of(t.withdrawing, t.watched[name].group, t.watched, t.layout)
       == rules.has_withdrawal(before, t.links, t.after)
   }
 
@@ -145,11 +146,11 @@ proof fn calm_and_withdrawals_fit(t: Trace) {
   }
 
   prove every name, before in t.links {
-    t.leaving.has(name) == (before.is_active() and not t.after[name].is_active())
+    t.withdrawing.has(name) == (before.is_active() and not t.after[name].is_active())
   }
 
   prove every name, before in t.links {
-    planning.is_near_one_of(t.leaving, t.watched[name].group, t.watched, t.layout)
+    planning.is_near_one_of(t.withdrawing, t.watched[name].group, t.watched, t.layout)
       == rules.has_withdrawal(before, t.links, t.after)
   }
 
@@ -166,7 +167,7 @@ proof fn aims_fit(t: Trace) {
   claim t.is_aimed()
 
   prove every name, before in t.links {
-    t.watched[name].is_out_of_power() == rules.is_short_at_top(before)
+    t.watched[name].is_short_at_top() == rules.is_short_at_top(before)
   }
 }
 
@@ -180,19 +181,19 @@ proof fn withdrawals_have_cause(t: Trace) {
 
   claim every name, before in t.links {
     group = t.watched[name].group
-    planning.is_near_distress(group, t.watched, t.layout, t.settings)
-      == rules.is_crowded(before, t.links, t.settings)
+    planning.is_near_need_for_room(group, t.watched, t.layout, t.settings)
+      == rules.neighbor_needs_room(before, t.links, t.settings)
   }
 
   // No neighbor of a link that's at risk starts.
   claim every _, before in t.links {
     if before.protection == :at_risk and not rules.has_newcomer(before, t.links) {
-      not rules.has_heard_newcomer(before, t.after)
+      not rules.has_undemoted_newcomer(before, t.after)
     }
   }
 
   prove every name, before in t.links {
-    t.watched[name].is_in_distress(t.settings.patience) == rules.needs_room(before, t.settings)
+    t.watched[name].needs_room(t.settings.patience) == rules.needs_room(before, t.settings)
   }
 
   prove every _, before in t.links {
@@ -216,9 +217,9 @@ proof fn withdrawals_have_cause(t: Trace) {
 
 proof fn stalls_are_counted(t: Trace) {
   require t.is_surveyed(), t.is_obeyed(), t.is_informed()
-  require planning.count_withdrawals(t.plans, t.watched, t.layout, t.leaving)
+  require planning.count_withdrawals(t.plans, t.watched, t.layout, t.withdrawing)
   require every name, link in t.watched {
-    t.leaving.has(name) or t.after[name].keeps_watch(t.plans[link.group], link)
+    t.withdrawing.has(name) or t.after[name].keeps_watch(t.plans[link.group], link)
   }
 
   require every name, before in t.links {
@@ -243,15 +244,15 @@ proof fn stalls_are_counted(t: Trace) {
 
 proof fn counters_are_kept(t: Trace) {
   require t.is_surveyed(), t.is_obeyed()
-  require planning.foresee_newcomers(t.plans, t.watched, t.layout, t.leaving, t.settings)
+  require planning.foresee_newcomers(t.plans, t.watched, t.layout, t.withdrawing, t.settings)
   require every name, link in t.watched {
-    t.leaving.has(name) or t.after[name].keeps_watch(t.plans[link.group], link)
+    t.withdrawing.has(name) or t.after[name].keeps_watch(t.plans[link.group], link)
   }
 
   require every name, link in t.watched {
     rules.keeps_protection(link, t.after[name], t.settings)
       and rules.rests_in_turn(link, t.after[name], t.settings, t.round)
-      and rules.counts_clear_rounds(link, t.after[name], t.plans[link.group].has_newcomer)
+      and rules.counts_clear_rounds(link, t.after[name], t.plans[link.group].has_undemoted_newcomer)
   }
 
   claim every name, before in t.links {
@@ -268,19 +269,21 @@ proof fn counters_are_kept(t: Trace) {
   }
 
   claim every name, before in t.links {
-    t.plans[t.watched[name].group].has_newcomer == rules.has_heard_newcomer(before, t.after)
+    t.plans[t.watched[name].group].has_undemoted_newcomer
+      == rules.has_undemoted_newcomer(before, t.after)
   }
 
   claim every name, before in t.links {
-    rules.has_heard_newcomer(t.after[name], t.after) == rules.has_heard_newcomer(before, t.after)
+    rules.has_undemoted_newcomer(t.after[name], t.after)
+      == rules.has_undemoted_newcomer(before, t.after)
   }
 
   claim rules.all_count_newcomers(t.after)
 
   prove every name, link in t.watched {
     (t.after[name].status == :newcomer and not rules.is_demoted(t.after[name]))
-      == (link.will_be_newcomer(t.settings, t.plans[link.group].is_calm, t.round)
-        and not t.leaving.has(name))
+      == (link.will_be_undemoted_newcomer(t.settings, t.plans[link.group].is_calm, t.round)
+        and not t.withdrawing.has(name))
   }
 }
 
@@ -288,7 +291,7 @@ proof fn moves_are_aimed(t: Trace) {
   require t.is_surveyed(), t.is_obeyed(), t.is_moved(), t.is_informed(), t.is_aimed()
 
   claim every name, before in t.links {
-    t.leaving.has(name)
+    t.withdrawing.has(name)
       or rules.moves_toward_aim(
         before,
         t.after[name],
@@ -315,7 +318,7 @@ proof fn moves_are_aimed(t: Trace) {
 proof fn newcomers_rise_in_calm(t: Trace) {
   require t.is_surveyed(), t.is_obeyed(), t.is_informed()
   require every name, link in t.watched {
-    t.leaving.has(name) or t.after[name].keeps_within(t.plans[link.group], link, t.settings)
+    t.withdrawing.has(name) or t.after[name].keeps_within(t.plans[link.group], link, t.settings)
   }
 
   claim every name, before in t.links {
@@ -361,29 +364,36 @@ spec fn Trace.has_real_starts(self) -> Bool {
 
 proof fn rises_are_real(t: Trace) {
   require t.is_surveyed(), t.is_obeyed(), t.is_moved()
-  require planning.count_withdrawals(t.plans, t.watched, t.layout, t.leaving)
-  require planning.foresee_rises(t.plans, t.watched, t.layout, t.leaving, t.settings)
+  require planning.count_withdrawals(t.plans, t.watched, t.layout, t.withdrawing)
+  require planning.foresee_rises(t.plans, t.watched, t.layout, t.withdrawing, t.settings)
 
   claim t.has_real_rises()
 
-  prove every name, link in t.watched { t.plans[link.group].leaving > 0 or not t.leaving.has(name) }
+  prove every name, link in t.watched {
+    t.plans[link.group].withdrawing > 0 or not t.withdrawing.has(name)
+  }
+
   prove every name, before in t.links {
     link = t.watched[name]
     max(t.after[name].change_from(before), 0)
-      == if t.leaving.has(name) { 0 } else { link.planned_rise(t.plans[link.group], t.settings) }
+      == if t.withdrawing.has(name) {
+        0
+      } else {
+        link.planned_rise(t.plans[link.group], t.settings)
+      }
   }
 }
 
 proof fn starts_are_real(t: Trace) {
   require t.is_surveyed(), t.is_obeyed()
-  require planning.foresee_starts(t.plans, t.watched, t.layout, t.leaving)
+  require planning.foresee_starts(t.plans, t.watched, t.layout, t.withdrawing)
 
   claim t.has_real_starts()
 
   prove every name, before in t.links {
     link = t.watched[name]
     (link.starts(t.plans[link.group].is_calm, t.round)
-        or (link.is_paused and not t.leaving.has(name)))
+        or (link.is_paused and not t.withdrawing.has(name)))
       == (not before.is_on_air() and t.after[name].is_on_air())
   }
 }
@@ -391,7 +401,7 @@ proof fn starts_are_real(t: Trace) {
 proof fn risks_have_cause(t: Trace) {
   require t.is_surveyed(), t.is_obeyed(), t.has_real_rises(), t.has_real_starts()
   require every name, link in t.watched {
-    t.leaving.has(name) or t.after[name].is_put_at_risk_by(t.plans[link.group], link)
+    t.withdrawing.has(name) or t.after[name].is_put_at_risk_by(t.plans[link.group], link)
   }
 
   claim rules.all_risks_have_cause(t.links, t.after)
@@ -402,10 +412,10 @@ proof fn risks_have_cause(t: Trace) {
 proof fn rises_are_borne(t: Trace) {
   require t.is_surveyed(), t.is_obeyed(), t.has_real_rises(), t.has_real_starts()
   require every name, link in t.watched {
-    t.leaving.has(name) or t.after[name].keeps_within(t.plans[link.group], link, t.settings)
+    t.withdrawing.has(name) or t.after[name].keeps_within(t.plans[link.group], link, t.settings)
   }
 
-  require planning.limit_safely(t.plans, t.watched, t.layout, t.leaving, t.settings)
+  require planning.limit_safely(t.plans, t.watched, t.layout, t.withdrawing, t.settings)
 
   claim rules.all_are_spared(t.links, t.after)
   claim rules.all_drop_safely(t.links, t.after)
@@ -420,7 +430,7 @@ proof fn rises_are_borne(t: Trace) {
     plan = t.plans[t.watched[name].group]
     if rules.bearable_rise(before, t.after[name]) is some(bearable) {
       bearable >= 0
-        and not t.leaving.has(name)
+        and not t.withdrawing.has(name)
         and (plan.widest_rise <= bearable
           or t.watched[name].bearable_rise(t.settings, plan, plan.limit) == bearable)
     }
@@ -430,8 +440,8 @@ proof fn rises_are_borne(t: Trace) {
     plan = t.plans[t.watched[name].group]
     if t.after[name].protection is :assured(left) {
       not plan.has_start
-        and rules.spare_ratio(before, t.after[name]) is some(spare)
-        and left <= spare - plan.widest_rise
+        and rules.headroom_after_move(before, t.after[name]) is some(headroom)
+        and left <= headroom - plan.widest_rise
     }
   }
 }
@@ -445,7 +455,7 @@ proof fn moves_are_widest(t: Trace) {
     t.is_informed(),
     t.is_aimed(),
     t.has_real_rises()
-  require planning.limit_with_cause(t.plans, t.watched, t.layout, t.leaving, t.settings)
+  require planning.limit_with_cause(t.plans, t.watched, t.layout, t.withdrawing, t.settings)
 
   claim rules.all_rise(t.links, t.after, t.settings)
   claim rules.all_drop(t.links, t.after, t.settings)
@@ -460,7 +470,7 @@ proof fn moves_are_widest(t: Trace) {
 
   prove every name, link in t.watched {
     plan = t.plans[link.group]
-    if not t.leaving.has(name)
+    if not t.withdrawing.has(name)
         and link.bearable_rise(t.settings, plan, plan.limit) is some(planned) {
       rules.bearable_rise(t.links[name], t.after[name]) is some(bearable) and bearable <= planned
     }
@@ -468,8 +478,8 @@ proof fn moves_are_widest(t: Trace) {
 
   prove every name, before in t.links {
     plan = t.plans[t.watched[name].group]
-    if not t.leaving.has(name)
-        and rules.is_free_to_rise(before, plan.is_calm, plan.leaving > 0)
+    if not t.withdrawing.has(name)
+        and rules.is_free_to_rise(before, plan.is_calm, plan.withdrawing > 0)
         and rules.forgone_rise(before, t.after[name], t.settings, plan.aim) is some(rise) {
       t.watched[name].denied_rise(t.settings.margin, plan, plan.limit) == rise
     }
@@ -478,9 +488,11 @@ proof fn moves_are_widest(t: Trace) {
 
 proof fn demotions_have_cause(t: Trace, demoted: Set<Text>) {
   require t.is_surveyed(), t.is_obeyed()
-  require planning.demote_with_cause(demoted, t.watched, t.layout, t.plans, t.leaving, t.settings)
+  require planning.demote_with_cause(
+    demoted, t.watched, t.layout, t.plans, t.withdrawing, t.settings,
+  )
   require every name, link in t.watched {
-    t.leaving.has(name)
+    t.withdrawing.has(name)
       or (t.after[name].moves_as_foreseen(t.plans[link.group], link, t.settings)
         and demoted.has(name)
           == (link.status == :established and t.after[name].status == :newcomer))
@@ -495,7 +507,7 @@ proof fn demotions_have_cause(t: Trace, demoted: Set<Text>) {
 
   prove every name, before in t.links {
     link = t.watched[name]
-    if t.leaving.has(name) {
+    if t.withdrawing.has(name) {
       rules.bearable_rise(before, t.after[name]) is none
     } else {
       link.cut_after_move(t.settings, t.plans[link.group])
@@ -510,7 +522,7 @@ proof fn demotions_have_cause(t: Trace, demoted: Set<Text>) {
   prove every name, before in t.links {
     link = t.watched[name]
     pauses = before.status == :established and t.after[name].is_paused
-    t.leaving.has(name)
+    t.withdrawing.has(name)
       or link.deferred_rise(t.plans[link.group])
         == if pauses { before.ladder.gain_to(0) } else { none }
   }
@@ -526,12 +538,12 @@ proof fn risks_outlast_newcomers(t: Trace) {
   require rules.all_count_newcomers(t.links)
   require every name, before in t.links {
     before.status != :established
-      or not t.leaving.has(name)
+      or not t.withdrawing.has(name)
       or not rules.has_newcomer(before, t.links)
   }
 
   claim every name, before in t.links {
-    if rules.has_heard_newcomer(before, t.links) and before.protection == :at_risk {
+    if rules.has_undemoted_newcomer(before, t.links) and before.protection == :at_risk {
       t.after[name].protection == :at_risk or rules.is_demoted(t.after[name])
     }
   }

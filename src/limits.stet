@@ -5,36 +5,36 @@ import ./layout { Layout, Peaks }
 import ./link { Limit, Link, Plan }
 import ./settings { Settings }
 
-// For each group, the widest rise that every protected neighbor can bear, unless it's leaving. A
-// lower limit also holds back the rises by which links keep up, so the limits start at a ceiling
+// For each group, the widest rise that every protected neighbor can bear, unless it's withdrawing.
+// A lower limit also holds back the rises by which links keep up, so the limits start at a ceiling
 // that holds nobody back, and are cut until they're consistent.
 pub fn safe_limits(
   links: Map<Text, Link>,
   layout: Layout,
   plans: [Plan],
-  leaving: Set<Text>,
+  withdrawing: Set<Text>,
   settings: Settings,
 ) -> List<Limit> {
   proved require layout.covers(links) and plans.size == layout.zones.size
   claim result.size == plans.size
   claim every name, link in links {
-    leaving.has(name) or is_protected(link, layout, plans, result, settings)
+    withdrawing.has(name) or is_protected(link, layout, plans, result, settings)
   }
 
-  claim deny_with_cause(links, layout, plans, leaving, result, settings)
+  claim deny_with_cause(links, layout, plans, withdrawing, result, settings)
 
   ceiling = widest_move(links, settings)
   var cuts = Peaks.new(layout), cut_zones = Set<Size>()
   loop {
     decreases cuts.room()
-    invariant are_justified(cuts, links, layout, plans, leaving, settings, ceiling)
+    invariant are_justified(cuts, links, layout, plans, withdrawing, settings, ceiling)
 
     spec start = cuts
     var has_cut = false
     for position in 0..links.size {
       invariant if has_cut { cuts.room() < start.room() } else { identical(cuts, start) }
       invariant has_cut or every done in 0..position {
-        leaving.has(links.key_at(done))
+        withdrawing.has(links.key_at(done))
           or is_protected(
             links.value_at(done),
             layout,
@@ -49,7 +49,7 @@ pub fn safe_limits(
         position,
         layout,
         plans,
-        leaving,
+        withdrawing,
         settings,
         ceiling,
         edit cuts,
@@ -61,7 +61,7 @@ pub fn safe_limits(
 
     if not has_cut { break }
     if plans.size > 1 {
-      follow_cuts(links, layout, plans, leaving, settings, ceiling, edit cuts, edit cut_zones)
+      follow_cuts(links, layout, plans, withdrawing, settings, ceiling, edit cuts, edit cut_zones)
     }
   }
 
@@ -90,16 +90,16 @@ fn follow_cuts(
   links: Map<Text, Link>,
   layout: Layout,
   plans: [Plan],
-  leaving: Set<Text>,
+  withdrawing: Set<Text>,
   settings: Settings,
   ceiling: Limit,
   edit cuts: Peaks,
   edit cut_zones: Set<Size>,
 ) {
   proved require layout.covers(links) and plans.size == layout.zones.size
-  proved require are_justified(cuts, links, layout, plans, leaving, settings, ceiling)
+  proved require are_justified(cuts, links, layout, plans, withdrawing, settings, ceiling)
   proved require every zone in cut_zones { zone < layout.zone_count }
-  claim are_justified(cuts, links, layout, plans, leaving, settings, ceiling)
+  claim are_justified(cuts, links, layout, plans, withdrawing, settings, ceiling)
     and cuts.room() <= (old cuts).room()
   claim cut_zones.is_empty()
 
@@ -119,7 +119,7 @@ fn follow_cuts(
           position,
           layout,
           plans,
-          leaving,
+          withdrawing,
           settings,
           ceiling,
           edit cuts,
@@ -160,22 +160,22 @@ fn protect(
   position: Size,
   layout: Layout,
   plans: [Plan],
-  leaving: Set<Text>,
+  withdrawing: Set<Text>,
   settings: Settings,
   ceiling: Limit,
   edit cuts: Peaks,
   edit cut_zones: Set<Size>,
 ) -> Bool {
   proved require layout.covers(links) and plans.size == layout.zones.size and position < links.size
-  proved require are_justified(cuts, links, layout, plans, leaving, settings, ceiling)
-  claim are_justified(cuts, links, layout, plans, leaving, settings, ceiling)
+  proved require are_justified(cuts, links, layout, plans, withdrawing, settings, ceiling)
+  claim are_justified(cuts, links, layout, plans, withdrawing, settings, ceiling)
   claim every zone in cut_zones { (old cut_zones).has(zone) or zone < layout.zone_count }
   claim if result {
     cuts.room() < (old cuts).room()
   } else {
     identical(cuts, old cuts)
       and cut_zones.size == (old cut_zones).size
-      and (leaving.has(links.key_at(position))
+      and (withdrawing.has(links.key_at(position))
         or is_protected(
           links.value_at(position),
           layout,
@@ -188,7 +188,7 @@ fn protect(
   link = links.value_at(position)
   limit = ceiling - cuts.near(layout, link.group)
   bearable = link.bearable_rise(settings, plans[link.group], limit) else return false
-  if bearable >= ceiling or leaving.has(links.key_at(position)) { return false }
+  if bearable >= ceiling or withdrawing.has(links.key_at(position)) { return false }
 
   cut = ceiling - bearable
   for zone in layout.zones[link.group] {
@@ -205,7 +205,7 @@ fn protect(
     bearable,
     layout,
     plans,
-    leaving,
+    withdrawing,
     limits_after(old cuts, layout, ceiling),
     limits_after(cuts, layout, ceiling),
     settings,
@@ -229,7 +229,7 @@ spec fn are_justified(
   links: Map<Text, Link>,
   layout: Layout,
   plans: [Plan],
-  leaving: Set<Text>,
+  withdrawing: Set<Text>,
   settings: Settings,
   ceiling: Limit,
 ) -> Bool {
@@ -239,7 +239,7 @@ spec fn are_justified(
       links,
       layout,
       plans,
-      leaving,
+      withdrawing,
       limits_after(cuts, layout, ceiling),
       settings,
     )
@@ -278,12 +278,12 @@ pub spec fn is_protected(
   }
 }
 
-// A link is held back only if some other neighbor hasn't enough to spare for its next level.
+// A link is held back only if some other neighbor can't bear its next level.
 pub spec fn deny_with_cause(
   links: Map<Text, Link>,
   layout: Layout,
   plans: [Plan],
-  leaving: Set<Text>,
+  withdrawing: Set<Text>,
   limits: [Limit],
   settings: Settings,
 ) -> Bool {
@@ -291,9 +291,9 @@ pub spec fn deny_with_cause(
 
   every name, link in links {
     if denied_under(link, plans, limits, settings) is some(denied) {
-      not link.needs_rescue() and any other, neighbor in links {
+      not link.is_short() and any other, neighbor in links {
         other != name
-          and not leaving.has(other)
+          and not withdrawing.has(other)
           and layout.are_near(link.group, neighbor.group)
           and bearable_under(neighbor, plans, limits, settings) is some(bearable)
           and bearable < denied
@@ -310,21 +310,21 @@ proof fn cut_has_cause(
   bearable: Gain,
   layout: Layout,
   plans: [Plan],
-  leaving: Set<Text>,
+  withdrawing: Set<Text>,
   high: [Limit],
   low: [Limit],
   settings: Settings,
 ) {
-  require layout.covers(links), links.has(name), not leaving.has(name)
+  require layout.covers(links), links.has(name), not withdrawing.has(name)
   require plans.size == layout.zones.size, high.size == plans.size, low.size == plans.size
-  require deny_with_cause(links, layout, plans, leaving, high, settings)
+  require deny_with_cause(links, layout, plans, withdrawing, high, settings)
   require bearable_under(links[name], plans, high, settings) == bearable
   require every group, limit in high {
     low[group]
       == if layout.are_near(group, links[name].group) { min(limit, bearable) } else { limit }
   }
 
-  claim deny_with_cause(links, layout, plans, leaving, low, settings)
+  claim deny_with_cause(links, layout, plans, withdrawing, low, settings)
 
   prove every _, each in links {
     if bearable_under(each, plans, high, settings) is some(before) {
@@ -337,7 +337,7 @@ proof fn cut_has_cause(
 
   prove every other, each in links {
     if denied_under(each, plans, low, settings) is some(denied) {
-      not each.needs_rescue()
+      not each.is_short()
         and (denied_under(each, plans, high, settings) == denied
           or (other != name
             and layout.are_near(each.group, links[name].group)

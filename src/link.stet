@@ -45,12 +45,12 @@ pub data Plan {
   // A neighbor comes on the air, which adds an amount of interference that nobody can predict.
   has_start: Bool,
 
-  // A neighbor will be on the air as a newcomer, whether it starts or carries on. That leaves out
-  // one that's being demoted, which can't drown a report until its pause is over.
-  has_newcomer: Bool,
+  // A neighbor will be a newcomer, whether it starts or carries on. That leaves out one that's
+  // being demoted, which can't drown a report until its pause is over.
+  has_undemoted_newcomer: Bool,
 
-  // Of the neighbors that were on the air, how many withdraw and, if any do, how many stay.
-  leaving: Size,
+  // Of the neighbors that were active, how many withdraw and, if any do, how many stay.
+  withdrawing: Size,
   staying: Size,
 }
 
@@ -70,14 +70,14 @@ pub type Link {
   pub readonly measured: Decibels? = none,
 
   // A neighbor was pausing when it was measured, so the ratio may be too good to last.
-  pub readonly is_flattered: Bool = false,
+  pub readonly is_measured_in_pause: Bool = false,
 
   pub readonly protection: Protection = :unprotected,
   pub readonly unmeasured_rounds: Size = 0,
   pub readonly watch: Watch = Watch.new(),
 
-  // How many rounds in a row, up to and including the latest, have had no neighbor on the air as a
-  // newcomer. It's counted as a round begins, since a newcomer may drown a report and then leave.
+  // How many rounds in a row, up to and including the latest, have had no undemoted newcomer as a
+  // neighbor. It's counted as a round begins, since a newcomer may drown a report and then leave.
   pub readonly clear_rounds: Size = 0,
 
   // The most that its last rest could have been, if it has withdrawn since it was last admitted.
@@ -118,9 +118,10 @@ pub fn Link.set_ladder(edit self, take ladder: Ladder) {
   @ladder = ladder
 }
 
-// Whether the link has started, and hasn't withdrawn since.
+// Whether the link has started, and hasn't withdrawn since. It may be pausing.
 pub fn Link.is_active(self) -> Bool { @status is :newcomer | :established }
 
+// Whether the link transmits in this round.
 pub fn Link.is_on_air(self) -> Bool { @is_active() and not @is_paused }
 
 pub fn Link.power(self) -> Decibels? {
@@ -130,11 +131,11 @@ pub fn Link.power(self) -> Decibels? {
   if @is_on_air() { @ladder.power() } else { none }
 }
 
-pub fn Link.record(edit self, ratio: Decibels, is_flattered: Bool) {
+pub fn Link.record(edit self, ratio: Decibels, is_measured_in_pause: Bool) {
   require @is_on_air()
 
   @measured = ratio
-  @is_flattered = is_flattered
+  @is_measured_in_pause = is_measured_in_pause
   @unmeasured_rounds = 0
   if @status == :established { @protection = protection_with(ratio - @target) }
 }
@@ -145,20 +146,20 @@ fn protection_with(headroom: Gain) -> Protection {
   if headroom >= 0 { :assured(headroom) } else { :at_risk }
 }
 
-// Whether the link is established, and was just measured below its target.
-pub fn Link.needs_rescue(self) -> Bool {
+// Whether the link is established, and was just measured below its target. Its rise is a rescue.
+pub fn Link.is_short(self) -> Bool {
   @status == :established and @measured is some(ratio) and ratio < @target
 }
 
-// Whether the link needs a rescue, and has no higher level to make one with.
-pub fn Link.is_out_of_power(self) -> Bool { @needs_rescue() and @ladder.is_at_top() }
+// Whether the link is short, and has no higher level to be rescued with.
+pub fn Link.is_short_at_top(self) -> Bool { @is_short() and @ladder.is_at_top() }
 
 // Counts the round that's ending toward a stall. A newcomer's unmeasured rounds count, since it may
 // be too weak to be heard at all. An established link's don't, since it may be working well.
 pub fn Link.watch_progress(edit self, settings: Settings) {
   claim @is_watched_from(old self, settings)
 
-  if @status == :newcomer or @needs_rescue() {
+  if @status == :newcomer or @is_short() {
     @watch.observe(@measured, @ladder.power(), settings)
   } else if @measured is not none {
     @watch = Watch.new()
@@ -177,9 +178,9 @@ fn Link.has_gone_quiet(self, patience: Rounds) -> Bool {
 // Whether the link is established, and needs the newcomers to go. Either it can't get back to its
 // target by itself, or it's at risk and has gone quiet, which may be because a newcomer has
 // drowned it altogether.
-pub fn Link.is_in_distress(self, patience: Rounds) -> Bool {
+pub fn Link.needs_room(self, patience: Rounds) -> Bool {
   if @has_gone_quiet(patience) { return @protection == :at_risk }
-  @is_out_of_power() or (@needs_rescue() and @has_stalled(patience))
+  @is_short_at_top() or (@is_short() and @has_stalled(patience))
 }
 
 // How far the link is below its target. A link that wasn't measured goes by its earlier progress,
@@ -194,8 +195,13 @@ pub fn Link.starts(self, is_calm: Bool, round: Int) -> Bool {
   }
 }
 
-// Whether the link will be a newcomer in the given round, if it doesn't withdraw.
-pub fn Link.will_be_newcomer(self, settings: Settings, is_calm: Bool, round: Int) -> Bool {
+// Whether the link will start or carry on as a newcomer in that round, if it doesn't withdraw.
+pub fn Link.will_be_undemoted_newcomer(
+  self,
+  settings: Settings,
+  is_calm: Bool,
+  round: Int,
+) -> Bool {
   if @status == :newcomer {
     not @earns_admission(settings, is_calm)
   } else {
@@ -208,13 +214,13 @@ pub fn Link.will_be_newcomer(self, settings: Settings, is_calm: Bool, round: Int
 pub fn Link.earns_admission(self, settings: Settings, is_calm: Bool) -> Bool {
   is_calm
     and @status == :newcomer
-    and @lasting_ratio() is some(ratio)
+    and @sound_report() is some(ratio)
     and @is_enough(ratio, settings)
 }
 
 // The ratio that was just measured, unless a neighbor was pausing or the link has lost that power.
-fn Link.lasting_ratio(self) -> Decibels? {
-  if @is_flattered or @ladder.is_displaced() { none } else { @measured }
+fn Link.sound_report(self) -> Decibels? {
+  if @is_measured_in_pause or @ladder.is_displaced() { none } else { @measured }
 }
 
 // The bare target is a last resort. Two links with no headroom and unlike steps may be unable to
@@ -232,8 +238,8 @@ fn Link.is_good(self, ratio: Decibels, settings: Settings) -> Bool {
 
 // Whether a newcomer lacks only a report that it can be admitted on. It doesn't count as stalled
 // until it has gone twice its patience without progress.
-pub fn Link.awaits_report(self, settings: Settings) -> Bool {
-  @lasting_ratio() is none
+pub fn Link.waits_for_report(self, settings: Settings) -> Bool {
+  @sound_report() is none
     and @watch.latest is some(ratio)
     and @is_good(ratio, settings)
     and @watch.idle_rounds < 2 * settings.patience
@@ -254,7 +260,7 @@ pub fn Link.headroom(self, settings: Settings, is_calm: Bool) -> Headroom? {
 // rescue ignores the limit, or a link with no headroom could keep another below its target.
 fn Link.raised_rung(self, margin: Rise, aim: Headroom, is_calm: Bool, limit: Limit) -> Size {
   ratio = @measured else return @ladder.rung
-  most = if @needs_rescue() { margin } else { min(limit, margin) }
+  most = if @is_short() { margin } else { min(limit, margin) }
   rung = @ladder.rung_up(@target + aim - ratio, most)
   match @status {
     :established => rung
@@ -264,10 +270,10 @@ fn Link.raised_rung(self, margin: Rise, aim: Headroom, is_calm: Bool, limit: Lim
 }
 
 // Returns where a displaced link goes, or none if it has to pause. That's its nearest level, unless
-// it would have to rise with no fresh measurement, or past the limit when it needs no rescue.
+// it would have to rise with no fresh measurement, or past the limit when it isn't short.
 fn Link.displaced_rung(self, limit: Limit) -> Size? {
   nearest = @ladder.nearest_rung()
-  may_rise = @measured is not none and (@needs_rescue() or @ladder.gain_to(nearest) <= limit)
+  may_rise = @measured is not none and (@is_short() or @ladder.gain_to(nearest) <= limit)
   if may_rise { nearest } else { @ladder.rung_below() }
 }
 
@@ -276,7 +282,7 @@ fn Link.displaced_rung(self, limit: Limit) -> Size? {
 // neighbor withdraws, since the power may no longer be needed.
 fn Link.change_under(self, margin: Rise, plan: Plan, limit: Limit) -> Gain {
   if @ladder.is_displaced() { return @ladder.gain_to(@displaced_rung(limit) else return 0) }
-  if plan.leaving > 0 { return 0 }
+  if plan.withdrawing > 0 { return 0 }
   @ladder.gain_to(@raised_rung(margin, plan.aim, plan.is_calm, limit))
 }
 
@@ -295,11 +301,11 @@ pub fn Link.bearable_rise(self, settings: Settings, plan: Plan, limit: Limit) ->
 // measurement that's too good can't cost it its target. Returns none if the link has to pause.
 fn Link.next_rung(self, margin: Rise, plan: Plan) -> Size? {
   if @ladder.is_displaced() { return @displaced_rung(plan.limit) }
-  if @status == :established and @lasting_ratio() is some(ratio) and ratio >= @target + plan.aim {
+  if @status == :established and @sound_report() is some(ratio) and ratio >= @target + plan.aim {
     return @ladder.rung_down(min(ratio - @target - plan.aim - plan.widest_rise, margin))
   }
 
-  if plan.leaving > 0 {
+  if plan.withdrawing > 0 {
     @ladder.rung
   } else {
     @raised_rung(margin, plan.aim, plan.is_calm, plan.limit)
@@ -346,7 +352,7 @@ pub fn Link.advance(edit self, settings: Settings, plan: Plan, is_demoted: Bool)
   claim @keeps_within(plan, old self, settings) and @keeps_watch(plan, old self)
   claim @moves_by(plan, old self, settings) and @is_put_at_risk_by(plan, old self)
   claim rules.keeps_protection(old self, self, settings)
-    and rules.counts_clear_rounds(old self, self, plan.has_newcomer)
+    and rules.counts_clear_rounds(old self, self, plan.has_undemoted_newcomer)
   claim rules.rests_in_turn(old self, self, settings, plan.round)
 
   rung = @next_rung(settings.margin, plan)
@@ -358,17 +364,17 @@ pub fn Link.advance(edit self, settings: Settings, plan: Plan, is_demoted: Bool)
   } else if is_demoted or @starts(plan.is_calm, plan.round) {
     @status = :newcomer
     @watch = Watch.new()
-  } else if plan.leaving > 0 and @is_active() {
-    @watch.extend_patience(plan.leaving, plan.staying)
+  } else if plan.withdrawing > 0 and @is_active() {
+    @watch.extend_patience(plan.withdrawing, plan.staying)
   }
 
   @is_paused = rung is none
   @ladder.move_to(rung else 0)
   if @measured is none { @unmeasured_rounds += 1 }
-  if plan.has_newcomer { @clear_rounds = 0 } else { @clear_rounds += 1 }
+  if plan.has_undemoted_newcomer { @clear_rounds = 0 } else { @clear_rounds += 1 }
   @protection = if is_demoted { :unprotected } else { protection }
   @measured = none
-  @is_flattered = false
+  @is_measured_in_pause = false
 }
 
 // Silences the link from the given round, and returns the first round in which it may try again.
@@ -417,7 +423,7 @@ spec fn Link.has_same_place(self, other: Link) -> Bool {
 pub spec fn Link.is_watched_from(self, before: Link, settings: Settings) -> Bool {
   @has_same_place(before)
     and @measured == before.measured
-    and @is_flattered == before.is_flattered
+    and @is_measured_in_pause == before.is_measured_in_pause
     and @protection == before.protection
     and @unmeasured_rounds == before.unmeasured_rounds
     and (not rules.is_trying(before) or @watch.latest == (@measured else before.watch.latest))
@@ -436,7 +442,7 @@ pub spec fn Link.keeps_watch(self, plan: Plan, before: Link) -> Bool {
   opaque
 
   if @status != before.status { return @watch == Watch.new() }
-  if plan.leaving == 0 or before.watch.rivals == 0 or not @is_active() {
+  if plan.withdrawing == 0 or before.watch.rivals == 0 or not @is_active() {
     return @watch == before.watch
   }
 
@@ -487,7 +493,7 @@ pub spec fn Link.change_from(self, before: Link) -> Gain {
 pub spec fn Link.keeps_within(self, plan: Plan, before: Link, settings: Settings) -> Bool {
   change = @change_from(before)
   change <= plan.widest_rise
-    and (change <= plan.limit or before.needs_rescue())
+    and (change <= plan.limit or before.is_short())
     and if before.ladder.is_displaced() {
       change == before.change_under(settings.margin, plan, plan.limit)
     } else {
@@ -519,7 +525,7 @@ pub spec fn Link.moves_by(self, plan: Plan, before: Link, settings: Settings) ->
   rise = before.planned_rise(plan, settings)
   rules.moves_toward_aim(before, self, settings, plan.aim)
     and max(@change_from(before), 0) == rise
-    and (if rules.is_free_to_rise(before, plan.is_calm, plan.leaving > 0)
+    and (if rules.is_free_to_rise(before, plan.is_calm, plan.withdrawing > 0)
         and rules.forgone_rise(before, self, settings, plan.aim) is some(forgone) {
           before.denied_rise(margin, plan, plan.limit) == forgone
         })
@@ -528,15 +534,15 @@ pub spec fn Link.moves_by(self, plan: Plan, before: Link, settings: Settings) ->
     }
 }
 
-// If the link wasn't at risk and now is, the plan has a start, or a rise that it can't spare, or
+// If the link wasn't at risk and now is, the plan has a start, or a rise beyond its headroom, or
 // else the link was displaced.
 pub spec fn Link.is_put_at_risk_by(self, plan: Plan, before: Link) -> Bool {
   opaque
 
   if @protection == :at_risk and before.protection != :at_risk {
     plan.has_start
-      or (rules.spare_ratio(before, self) is some(spare)
-        and spare < plan.widest_rise
+      or (rules.headroom_after_move(before, self) is some(headroom)
+        and headroom < plan.widest_rise
         and (plan.widest_rise > 0 or before.ladder.is_displaced()))
   }
 }
@@ -574,7 +580,7 @@ pub spec fn Link.denied_rise(self, margin: Rise, plan: Plan, limit: Limit) -> Ga
   }
 
   rung = @raised_rung(margin, plan.aim, plan.is_calm, limit)
-  if plan.leaving == 0 and rung < @raised_rung(margin, plan.aim, plan.is_calm, margin) {
+  if plan.withdrawing == 0 and rung < @raised_rung(margin, plan.aim, plan.is_calm, margin) {
     @ladder.gain_to(rung + 1)
   } else {
     none
@@ -587,10 +593,10 @@ pub proof fn lower_limit(link: Link, margin: Rise, plan: Plan, low: Limit, high:
   require low <= high
 
   claim link.change_under(margin, plan, low) <= link.change_under(margin, plan, high)
-  claim link.rise(margin, plan, high) <= high or link.needs_rescue()
+  claim link.rise(margin, plan, high) <= high or link.is_short()
   claim if link.denied_rise(margin, plan, low) is some(denied) {
     low < denied
-      and not link.needs_rescue()
+      and not link.is_short()
       and (denied <= link.rise(margin, plan, high)
         or link.denied_rise(margin, plan, high) == denied)
   }

@@ -30,13 +30,13 @@ pub fn withdrawals(
   claim every name, link in links {
     if result.has(name) {
       (link.status == :newcomer and not link.earns_admission(settings, is_calm[link.group]))
-        or (link.needs_rescue() and not is_near_newcomer(link.group, links, layout))
+        or (link.is_short() and not is_near_newcomer(link.group, links, layout))
     }
   }
 
   // A link withdraws only if it has stalled, or to make room for an established neighbor.
   claim every name, link in links {
-    if link.status == :newcomer and is_near_distress(link.group, links, layout, settings) {
+    if link.status == :newcomer and is_near_need_for_room(link.group, links, layout, settings) {
       result.has(name)
     } else {
       not result.has(name)
@@ -51,32 +51,32 @@ pub fn withdrawals(
       is_near_one_of(result, link.group, links, layout)
         and (result.has(name)
           or not link.is_on_last_chance()
-          or (link.needs_rescue() and is_near_newcomer(link.group, links, layout)))
+          or (link.is_short() and is_near_newcomer(link.group, links, layout)))
     }
   }
 
   patience = settings.patience
-  is_crowded = layout.any(links, links.map((_, link) => link.is_in_distress(patience)))
+  neighbor_needs_room = layout.any(links, links.map((_, link) => link.needs_room(patience)))
   has_newcomer = layout.any(links, links.map((_, link) => link.status == :newcomer))
 
-  var leaving = Set<Text>(), stalled = List<Text>()
+  var withdrawing = Set<Text>(), stalled = List<Text>()
   for name, link in links {
-    invariant every done in leaving { links.has(done) }
+    invariant every done in withdrawing { links.has(done) }
     invariant every done, each in links {
-      leaving.has(done)
-        == (not _rest.has(done) and each.status == :newcomer and is_crowded[each.group])
+      withdrawing.has(done)
+        == (not _rest.has(done) and each.status == :newcomer and neighbor_needs_room[each.group])
     }
 
     invariant every done, each in links {
       stalled.has(done)
         == (not _rest.has(done)
           and each.has_stalled(patience)
-          and may_go(each, settings, is_calm[each.group], has_newcomer[each.group]))
+          and may_withdraw(each, settings, is_calm[each.group], has_newcomer[each.group]))
     }
 
-    if link.status == :newcomer and is_crowded[link.group] { leaving.add(name) }
+    if link.status == :newcomer and neighbor_needs_room[link.group] { withdrawing.add(name) }
     if link.has_stalled(patience)
-        and may_go(link, settings, is_calm[link.group], has_newcomer[link.group]) {
+        and may_withdraw(link, settings, is_calm[link.group], has_newcomer[link.group]) {
       stalled.push(name)
     }
   }
@@ -85,80 +85,89 @@ pub fn withdrawals(
   put_worst_first(edit stalled, links)
 
   prove every _, link in links {
-    is_crowded[link.group] == is_near_distress(link.group, links, layout, settings)
+    neighbor_needs_room[link.group] == is_near_need_for_room(link.group, links, layout, settings)
   }
 
   prove every _, link in links {
     has_newcomer[link.group] == is_near_newcomer(link.group, links, layout)
   }
 
-  prove every _, link in links { not (is_crowded[link.group] and is_calm[link.group]) }
+  prove every _, link in links {
+    not (neighbor_needs_room[link.group] and is_calm[link.group])
+  }
 
   prove every name, link in links {
     if is_failing(link, settings, is_calm[link.group])
         and link.has_stalled(patience)
         and not stalled.has(name) {
-      link.needs_rescue()
+      link.is_short()
         and is_near_newcomer(link.group, links, layout)
-        and is_near_one_of(leaving, link.group, links, layout)
+        and is_near_one_of(withdrawing, link.group, links, layout)
     }
   }
 
-  choose_among(links, layout, stalled, edit leaving)
-  leaving
+  choose_among(links, layout, stalled, edit withdrawing)
+  withdrawing
 }
 
 spec fn is_failing(link: Link, settings: Settings, is_calm: Bool) -> Bool {
-  link.needs_rescue()
+  link.is_short()
     or (link.status == :newcomer
       and not link.earns_admission(settings, is_calm)
-      and not link.awaits_report(settings))
+      and not link.waits_for_report(settings))
 }
 
 // Whether a link that has stalled is one of those that may have to withdraw.
-fn may_go(link: Link, settings: Settings, is_calm: Bool, has_newcomer: Bool) -> Bool {
+fn may_withdraw(link: Link, settings: Settings, is_calm: Bool, has_newcomer: Bool) -> Bool {
   if link.status == :newcomer {
-    return not link.earns_admission(settings, is_calm) and not link.awaits_report(settings)
+    return not link.earns_admission(settings, is_calm) and not link.waits_for_report(settings)
   }
 
-  link.needs_rescue() and not has_newcomer
+  link.is_short() and not has_newcomer
 }
 
 // Takes the stalled links in turn. Each withdraws unless enough of its stalled neighbors already
 // do.
-fn choose_among(links: Map<Text, Link>, layout: Layout, stalled: [Text], edit leaving: Set<Text>) {
+fn choose_among(
+  links: Map<Text, Link>,
+  layout: Layout,
+  stalled: [Text],
+  edit withdrawing: Set<Text>,
+) {
   proved require layout.covers(links), every name in stalled { links.has(name) }
-  claim every name in leaving { (old leaving).has(name) or stalled.has(name) }
-  claim every name in old leaving { leaving.has(name) }
-  claim every name in stalled { leaving.has(name) or not links[name].is_on_last_chance() }
-  claim every name in stalled { is_near_one_of(leaving, links[name].group, links, layout) }
+  claim every name in withdrawing { (old withdrawing).has(name) or stalled.has(name) }
+  claim every name in old withdrawing { withdrawing.has(name) }
+  claim every name in stalled { withdrawing.has(name) or not links[name].is_on_last_chance() }
+  claim every name in stalled {
+    is_near_one_of(withdrawing, links[name].group, links, layout)
+  }
 
   var all = Tally.new(layout), going = Tally.new(layout)
   for at, name in stalled {
     invariant all.is_for(layout) and going.is_for(layout)
     invariant all.groups == stalled[..at].map(each => links[each].group)
-    invariant are_groups_of(going.groups, leaving, links)
+    invariant are_groups_of(going.groups, withdrawing, links)
 
     group = links[name].group
     all.add(layout, group)
-    if leaving.has(name) { going.add(layout, group) }
+    if withdrawing.has(name) { going.add(layout, group) }
   }
 
   for at, name in stalled {
     invariant all.is_for(layout) and going.is_for(layout)
     invariant all.groups == stalled.map(each => links[each].group)
-    invariant are_groups_of(going.groups, leaving, links)
-    invariant every each in leaving { (old leaving).has(each) or stalled.has(each) }
-    invariant every each in old leaving { leaving.has(each) }
+    invariant are_groups_of(going.groups, withdrawing, links)
+    invariant every each in withdrawing { (old withdrawing).has(each) or stalled.has(each) }
+    invariant every each in old withdrawing { withdrawing.has(each) }
     invariant every each in stalled[..at] {
-      leaving.has(each) or not links[each].is_on_last_chance()
+      withdrawing.has(each) or not links[each].is_on_last_chance()
     }
 
     invariant every each in stalled[..at] {
-      is_near_one_of(leaving, links[each].group, links, layout)
+      is_near_one_of(withdrawing, links[each].group, links, layout)
     }
 
-    if leaving.has(name) { continue }
+    if withdrawing.has(name) { continue }
     link = links[name]
 
     // Established links go one at a time, since that may be enough to save the others. Newcomers
@@ -166,7 +175,7 @@ fn choose_among(links: Map<Text, Link>, layout: Layout, stalled: [Text], edit le
     // be too slow for a crowd, whose first to go would be back before the last had gone.
     enough = if link.status == :newcomer { all.near(layout, link.group).ceil_div(2) } else { 1 }
     if link.is_on_last_chance() or going.near(layout, link.group) < enough {
-      leaving.add(name)
+      withdrawing.add(name)
       going.add(layout, link.group)
     }
   }
@@ -194,49 +203,54 @@ pub fn plans(
   is_calm: [Bool],
   settings: Settings,
   round: Int,
-  leaving: Set<Text>,
+  withdrawing: Set<Text>,
 ) -> List<Plan> {
   proved require layout.covers(links) and is_calm.size == layout.zones.size
   claim result.size == layout.zones.size
   claim every group, plan in result { plan.round == round and plan.is_calm == is_calm[group] }
 
-  claim count_withdrawals(result, links, layout, leaving)
+  claim count_withdrawals(result, links, layout, withdrawing)
   claim aim_rightly(result, links, layout, settings)
-  claim foresee_starts(result, links, layout, leaving)
-  claim foresee_newcomers(result, links, layout, leaving, settings)
-  claim foresee_rises(result, links, layout, leaving, settings)
-  claim limit_safely(result, links, layout, leaving, settings)
-  claim limit_with_cause(result, links, layout, leaving, settings)
+  claim foresee_starts(result, links, layout, withdrawing)
+  claim foresee_newcomers(result, links, layout, withdrawing, settings)
+  claim foresee_rises(result, links, layout, withdrawing, settings)
+  claim limit_safely(result, links, layout, withdrawing, settings)
+  claim limit_with_cause(result, links, layout, withdrawing, settings)
 
-  has_weak_link = layout.any(links, links.map((_, link) => link.is_out_of_power()))
+  has_short_at_top = layout.any(links, links.map((_, link) => link.is_short_at_top()))
   has_start = layout.any(links, links.map((name, link) => {
-    link.starts(is_calm[link.group], round) or (link.is_paused and not leaving.has(name))
+    link.starts(is_calm[link.group], round) or (link.is_paused and not withdrawing.has(name))
   }))
 
-  has_newcomer = layout.any(links, links.map((name, link) => {
-    link.will_be_newcomer(settings, is_calm[link.group], round) and not leaving.has(name)
+  has_undemoted_newcomer = layout.any(links, links.map((name, link) => {
+    link.will_be_undemoted_newcomer(settings, is_calm[link.group], round)
+      and not withdrawing.has(name)
   }))
 
-  turnover = count_turnover(links, layout, leaving)
+  turnover = count_turnover(links, layout, withdrawing)
 
   // A target matters more than a margin, so links give way to a neighbor that can't rescue itself.
   // A withdrawal may be enough to save it, so they wait for a round in which no neighbor withdraws.
   drafts = List.filled_by(layout.zones.size, group => Plan {
     round,
     is_calm: is_calm[group],
-    aim: if has_weak_link[group] and turnover[group].leaving == 0 { 0 } else { settings.margin },
+    aim: if has_short_at_top[group] and turnover[group].withdrawing == 0 {
+      0
+    } else {
+      settings.margin
+    },
     limit: 0,
     widest_rise: 0,
     has_start: has_start[group],
-    has_newcomer: has_newcomer[group],
-    leaving: turnover[group].leaving,
+    has_undemoted_newcomer: has_undemoted_newcomer[group],
+    withdrawing: turnover[group].withdrawing,
     staying: turnover[group].staying,
   })
 
-  limit = limits.safe_limits(links, layout, drafts, leaving, settings)
+  limit = limits.safe_limits(links, layout, drafts, withdrawing, settings)
   rises: List<Limit> = links.map((name, link) => {
     rise = link.rise(settings.margin, drafts[link.group], limit[link.group])
-    if leaving.has(name) { 0 } else { rise }
+    if withdrawing.has(name) { 0 } else { rise }
   })
 
   widest = layout.highest(links, rises)
@@ -259,7 +273,7 @@ pub fn plans(
   prove every at, rise in rises {
     link = links.value_at(at)
     rise
-      == if leaving.has(links.key_at(at)) {
+      == if withdrawing.has(links.key_at(at)) {
         0
       } else {
         link.planned_rise(finished[link.group], settings)
@@ -275,7 +289,7 @@ pub fn demotions(
   links: Map<Text, Link>,
   layout: Layout,
   plans: [Plan],
-  leaving: Set<Text>,
+  withdrawing: Set<Text>,
   settings: Settings,
 ) -> Set<Text> {
   proved require layout.covers(links) and plans.size == layout.zones.size
@@ -283,14 +297,14 @@ pub fn demotions(
     not result.has(name) or link.deferred_rise(plans[link.group]) is not none
   }
 
-  claim demote_with_cause(result, links, layout, plans, leaving, settings)
+  claim demote_with_cause(result, links, layout, plans, withdrawing, settings)
 
   var demoted = Set<Text>()
   if links.all((_, link) => link.deferred_rise(plans[link.group]) is none) { return demoted }
 
   // What a link can bear is taken from the widest possible rise, so that the least is the highest.
   cuts = layout.highest_of_others(links, links.map((name, link) => {
-    if leaving.has(name) { 0 } else { link.cut_after_move(settings, plans[link.group]) }
+    if withdrawing.has(name) { 0 } else { link.cut_after_move(settings, plans[link.group]) }
   }))
 
   prove every at, cut in cuts {
@@ -303,7 +317,7 @@ pub fn demotions(
         links,
         layout,
         plans,
-        leaving,
+        withdrawing,
         settings,
       )
     }
@@ -327,38 +341,43 @@ pub fn demotions(
   demoted
 }
 
-data Turnover { leaving: Size, staying: Size }
+data Turnover { withdrawing: Size, staying: Size }
 
-// For each group, how many neighbors withdraw, and if any do, how many stay on the air.
-fn count_turnover(links: Map<Text, Link>, layout: Layout, leaving: Set<Text>) -> List<Turnover> {
+// For each group, how many neighbors withdraw, and if any do, how many stay active.
+fn count_turnover(
+  links: Map<Text, Link>,
+  layout: Layout,
+  withdrawing: Set<Text>,
+) -> List<Turnover> {
   proved require layout.covers(links)
   claim result.size == layout.zones.size
   claim every group, each in result {
-    each.leaving == leaving_near(group, links, layout, leaving)
-      and (each.leaving == 0 or each.staying == staying_near(group, links, layout, leaving))
+    each.withdrawing == withdrawing_near(group, links, layout, withdrawing)
+      and (each.withdrawing == 0 or each.staying == staying_near(group, links, layout, withdrawing))
   }
 
   var going = Tally.new(layout), staying = Tally.new(layout), turnover = List<Turnover>()
-  if not leaving.is_empty() {
+  if not withdrawing.is_empty() {
     for position in 0..links.size {
       spec done = links.entry_list()[..position]
 
       invariant going.is_for(layout) and staying.is_for(layout)
       invariant every group in 0..layout.zones.size {
-        going.groups.count(other => layout.are_near(group, other))
-          == done.count(each => leaving.has(each.key) and layout.are_near(group, each.value.group))
+        going.groups.count(other => layout.are_near(group, other)) == done.count(
+          each => withdrawing.has(each.key) and layout.are_near(group, each.value.group)
+        )
       }
 
       invariant every group in 0..layout.zones.size {
         staying.groups.count(other => layout.are_near(group, other)) == done.count(
-          each => not leaving.has(each.key)
+          each => not withdrawing.has(each.key)
             and each.value.is_active()
             and layout.are_near(group, each.value.group)
         )
       }
 
       link = links.value_at(position)
-      if leaving.has(links.key_at(position)) {
+      if withdrawing.has(links.key_at(position)) {
         going.add(layout, link.group)
       } else if link.is_active() {
         staying.add(layout, link.group)
@@ -369,12 +388,12 @@ fn count_turnover(links: Map<Text, Link>, layout: Layout, leaving: Set<Text>) ->
   spec (gone, stayed) = (going.groups, staying.groups)
   prove every group in 0..layout.zones.size {
     gone.count(other => layout.are_near(group, other))
-      == leaving_near(group, links, layout, leaving)
+      == withdrawing_near(group, links, layout, withdrawing)
   }
 
-  prove leaving.is_empty() or every group in 0..layout.zones.size {
+  prove withdrawing.is_empty() or every group in 0..layout.zones.size {
     stayed.count(other => layout.are_near(group, other))
-      == staying_near(group, links, layout, leaving)
+      == staying_near(group, links, layout, withdrawing)
   }
 
   for group in 0..layout.zones.size {
@@ -383,13 +402,14 @@ fn count_turnover(links: Map<Text, Link>, layout: Layout, leaving: Set<Text>) ->
       and going.groups == gone
       and staying.groups == stayed
     invariant turnover.size == group and every done, each in turnover {
-      each.leaving == leaving_near(done, links, layout, leaving)
-        and (each.leaving == 0 or each.staying == staying_near(done, links, layout, leaving))
+      each.withdrawing == withdrawing_near(done, links, layout, withdrawing)
+        and (each.withdrawing == 0
+          or each.staying == staying_near(done, links, layout, withdrawing))
     }
 
     count = going.near(layout, group)
     turnover.push(Turnover {
-      leaving: count,
+      withdrawing: count,
       staying: if count > 0 { staying.near(layout, group) } else { 0 },
     })
   }
@@ -409,14 +429,14 @@ pub spec fn is_near_newcomer(group: Int, links: Map<Text, Link>, layout: Layout)
   }
 }
 
-pub spec fn is_near_distress(
+pub spec fn is_near_need_for_room(
   group: Int,
   links: Map<Text, Link>,
   layout: Layout,
   settings: Settings,
 ) -> Bool {
   any _, link in links {
-    link.is_in_distress(settings.patience) and layout.are_near(group, link.group)
+    link.needs_room(settings.patience) and layout.are_near(group, link.group)
   }
 }
 
@@ -429,33 +449,34 @@ pub spec fn is_near_one_of(
   any name, link in links { names.has(name) and layout.are_near(group, link.group) }
 }
 
-spec fn leaving_near(
+spec fn withdrawing_near(
   group: Int,
   links: Map<Text, Link>,
   layout: Layout,
-  leaving: Set<Text>,
+  withdrawing: Set<Text>,
 ) -> Int {
-  claim (result > 0) == is_near_one_of(leaving, group, links, layout)
+  claim (result > 0) == is_near_one_of(withdrawing, group, links, layout)
 
-  links.count((name, link) => leaving.has(name) and layout.are_near(group, link.group))
+  links.count((name, link) => withdrawing.has(name) and layout.are_near(group, link.group))
 }
 
 spec fn staying_near(
   group: Int,
   links: Map<Text, Link>,
   layout: Layout,
-  leaving: Set<Text>,
+  withdrawing: Set<Text>,
 ) -> Int {
-  claim result + leaving_near(group, links, layout, leaving) <= count_near(group, links, layout)
+  claim result + withdrawing_near(group, links, layout, withdrawing)
+    <= count_near(group, links, layout)
   claim every name, link in links {
     result > 0
-      or leaving.has(name)
+      or withdrawing.has(name)
       or not link.is_active()
       or not layout.are_near(group, link.group)
   }
 
   links.count(
-    (name, link) => not leaving.has(name)
+    (name, link) => not withdrawing.has(name)
       and link.is_active()
       and layout.are_near(group, link.group)
   )
@@ -470,7 +491,7 @@ pub spec fn demote_with_cause(
   links: Map<Text, Link>,
   layout: Layout,
   plans: [Plan],
-  leaving: Set<Text>,
+  withdrawing: Set<Text>,
   settings: Settings,
 ) -> Bool {
   opaque
@@ -479,7 +500,7 @@ pub spec fn demote_with_cause(
     demoted.has(name)
       == (plans.get(link.group) is some(own)
         and link.deferred_rise(own) is some(rise)
-        and is_unbearable(rise, name, link.group, links, layout, plans, leaving, settings))
+        and is_unbearable(rise, name, link.group, links, layout, plans, withdrawing, settings))
   }
 }
 
@@ -491,12 +512,12 @@ spec fn is_unbearable(
   links: Map<Text, Link>,
   layout: Layout,
   plans: [Plan],
-  leaving: Set<Text>,
+  withdrawing: Set<Text>,
   settings: Settings,
 ) -> Bool {
   any other, neighbor in links {
     other != name
-      and not leaving.has(other)
+      and not withdrawing.has(other)
       and layout.are_near(group, neighbor.group)
       and plans.get(neighbor.group) is some(plan)
       and rise > 20_000 - neighbor.cut_after_move(settings, plan)
@@ -509,14 +530,14 @@ pub spec fn count_withdrawals(
   plans: [Plan],
   links: Map<Text, Link>,
   layout: Layout,
-  leaving: Set<Text>,
+  withdrawing: Set<Text>,
 ) -> Bool {
   opaque
 
   every name, link in links {
     plans.get(link.group) is some(plan)
-      and (plan.leaving > 0) == is_near_one_of(leaving, link.group, links, layout)
-      and if plan.leaving > 0 and link.is_active() and not leaving.has(name) {
+      and (plan.withdrawing > 0) == is_near_one_of(withdrawing, link.group, links, layout)
+      and if plan.withdrawing > 0 and link.is_active() and not withdrawing.has(name) {
         0 < plan.staying < count_near(link.group, links, layout)
       }
   }
@@ -531,8 +552,8 @@ pub spec fn aim_rightly(
   opaque
 
   every group, plan in plans {
-    gives_way = plan.leaving == 0 and any _, link in links {
-      link.is_out_of_power() and layout.are_near(group, link.group)
+    gives_way = plan.withdrawing == 0 and any _, link in links {
+      link.is_short_at_top() and layout.are_near(group, link.group)
     }
 
     plan.aim == if gives_way { 0 } else { settings.margin }
@@ -543,14 +564,14 @@ pub spec fn foresee_starts(
   plans: [Plan],
   links: Map<Text, Link>,
   layout: Layout,
-  leaving: Set<Text>,
+  withdrawing: Set<Text>,
 ) -> Bool {
   opaque
 
   every group, plan in plans {
     plan.has_start == any name, link in links {
       plans.get(link.group) is some(own)
-        and (link.starts(own.is_calm, own.round) or (link.is_paused and not leaving.has(name)))
+        and (link.starts(own.is_calm, own.round) or (link.is_paused and not withdrawing.has(name)))
         and layout.are_near(group, link.group)
     }
   }
@@ -560,16 +581,16 @@ pub spec fn foresee_newcomers(
   plans: [Plan],
   links: Map<Text, Link>,
   layout: Layout,
-  leaving: Set<Text>,
+  withdrawing: Set<Text>,
   settings: Settings,
 ) -> Bool {
   opaque
 
   every group, plan in plans {
-    plan.has_newcomer == any name, link in links {
+    plan.has_undemoted_newcomer == any name, link in links {
       plans.get(link.group) is some(own)
-        and link.will_be_newcomer(settings, own.is_calm, own.round)
-        and not leaving.has(name)
+        and link.will_be_undemoted_newcomer(settings, own.is_calm, own.round)
+        and not withdrawing.has(name)
         and layout.are_near(group, link.group)
     }
   }
@@ -580,7 +601,7 @@ pub spec fn foresee_rises(
   plans: [Plan],
   links: Map<Text, Link>,
   layout: Layout,
-  leaving: Set<Text>,
+  withdrawing: Set<Text>,
   settings: Settings,
 ) -> Bool {
   opaque
@@ -589,13 +610,13 @@ pub spec fn foresee_rises(
     (every name, link in links {
       plans.get(link.group) is some(own)
         and (link.planned_rise(own, settings) <= plan.widest_rise
-          or leaving.has(name)
+          or withdrawing.has(name)
           or not layout.are_near(group, link.group))
     })
       and (plan.widest_rise == 0 or any name, link in links {
         plans.get(link.group) is some(own)
           and link.planned_rise(own, settings) == plan.widest_rise
-          and not leaving.has(name)
+          and not withdrawing.has(name)
           and layout.are_near(group, link.group)
       })
   }
@@ -605,13 +626,13 @@ pub spec fn limit_safely(
   plans: [Plan],
   links: Map<Text, Link>,
   layout: Layout,
-  leaving: Set<Text>,
+  withdrawing: Set<Text>,
   settings: Settings,
 ) -> Bool {
   opaque
 
   every name, link in links {
-    if not leaving.has(name)
+    if not withdrawing.has(name)
         and plans.get(link.group) is some(own)
         and link.bearable_rise(settings, own, own.limit) is some(bearable) {
       every group, plan in plans {
@@ -625,7 +646,7 @@ pub spec fn limit_with_cause(
   plans: [Plan],
   links: Map<Text, Link>,
   layout: Layout,
-  leaving: Set<Text>,
+  withdrawing: Set<Text>,
   settings: Settings,
 ) -> Bool {
   opaque
@@ -633,9 +654,9 @@ pub spec fn limit_with_cause(
   every name, link in links {
     if plans.get(link.group) is some(own)
         and link.denied_rise(settings.margin, own, own.limit) is some(denied) {
-      not link.needs_rescue() and any other, neighbor in links {
+      not link.is_short() and any other, neighbor in links {
         other != name
-          and not leaving.has(other)
+          and not withdrawing.has(other)
           and layout.are_near(link.group, neighbor.group)
           and plans.get(neighbor.group) is some(plan)
           and neighbor.bearable_rise(settings, plan, plan.limit) is some(bearable)

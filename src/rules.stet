@@ -88,7 +88,7 @@ pub spec fn is_idle(link: Link, settings: Settings) -> Bool {
 
 // The link has just reported, at a level that it still has, and with no neighbor pausing.
 pub spec fn has_sound_report(link: Link) -> Bool {
-  link.measured is not none and not link.ladder.is_displaced() and not link.is_flattered
+  link.measured is not none and not link.ladder.is_displaced() and not link.is_measured_in_pause
 }
 
 // The link is a newcomer, and its last report since it became one met its target, and with
@@ -103,9 +103,10 @@ pub spec fn has_good_report(link: Link, settings: Settings) -> Bool {
 
 // A newcomer that waits doesn't count as stalled until it has had twice its patience.
 pub spec fn stalls(link: Link, settings: Settings) -> Bool {
-  waits = has_good_report(link, settings) and not has_sound_report(link)
+  waits_for_report = has_good_report(link, settings) and not has_sound_report(link)
   is_idle(link, settings)
-    and link.watch.idle_rounds + 1 >= if waits { 2 * settings.patience } else { settings.patience }
+    and link.watch.idle_rounds + 1
+      >= if waits_for_report { 2 * settings.patience } else { settings.patience }
 }
 
 // The link is established, and has one of the three reasons to send the newcomers near it away.
@@ -118,13 +119,13 @@ pub spec fn needs_room(link: Link, settings: Settings) -> Bool {
 }
 
 // Some neighbor needs room.
-pub spec fn is_crowded(link: Link, links: Map<Text, Link>, settings: Settings) -> Bool {
+pub spec fn neighbor_needs_room(link: Link, links: Map<Text, Link>, settings: Settings) -> Bool {
   opaque
 
   any _, other in links { are_neighbors(link, other) and needs_room(other, settings) }
 }
 
-// Some neighbor is on the air as a newcomer.
+// Some neighbor is a newcomer, whether it's on the air or pausing.
 pub spec fn has_newcomer(link: Link, links: Map<Text, Link>) -> Bool {
   opaque
 
@@ -136,9 +137,8 @@ pub spec fn is_demoted(link: Link) -> Bool {
   link.status == :newcomer and link.is_paused and link.watch == Watch.new()
 }
 
-// Some neighbor is on the air as a newcomer, leaving out those that have been silent since they
-// became one.
-pub spec fn has_heard_newcomer(link: Link, links: Map<Text, Link>) -> Bool {
+// The same, but without those that are demoted, which have been silent since they became newcomers.
+pub spec fn has_undemoted_newcomer(link: Link, links: Map<Text, Link>) -> Bool {
   opaque
 
   claim not result or has_newcomer(link, links)
@@ -185,7 +185,7 @@ pub spec fn has_withdrawal(link: Link, links: Map<Text, Link>, after: Map<Text, 
   }
 }
 
-// How a round changes the mark of a link that's still on the air, its last report and its count of
+// How a round changes the mark of a link that's still active, its last report and its count of
 // idle rounds. A change of status clears them, and so does an established link's meeting its
 // target.
 pub spec fn is_counted(
@@ -281,7 +281,7 @@ pub spec fn moves_toward_aim(before: Link, after: Link, settings: Settings, aim:
       surplus_on(rung - 1, before, aim) is some(surplus) and surplus < 0
     } else if change < 0 {
       before.status == :established
-        and not before.is_flattered
+        and not before.is_measured_in_pause
         and surplus_on(rung, before, aim) is some(surplus)
         and surplus >= 0
     }
@@ -431,12 +431,12 @@ pub spec fn all_carry_over_safely(links: Map<Text, Link>, after: Map<Text, Link>
   every name, before in links {
     after.has(name)
       and if after[name].protection is :assured(left) {
-        spare_ratio(before, after[name]) is some(spare)
-          and left <= spare
+        headroom_after_move(before, after[name]) is some(headroom)
+          and left <= headroom
           and every other, link in links {
             after.has(other)
               and if are_neighbors(before, link) {
-                left <= spare - after[other].change_from(link)
+                left <= headroom - after[other].change_from(link)
                   and (link.is_on_air() or not after[other].is_on_air())
               }
           }
@@ -444,7 +444,7 @@ pub spec fn all_carry_over_safely(links: Map<Text, Link>, after: Map<Text, Link>
   }
 }
 
-// A round puts a link at risk only if a neighbor starts, or rises by more than it has to spare, or
+// A round puts a link at risk only if a neighbor starts, or rises by more than its headroom, or
 // if it's displaced and drops by more than that.
 pub spec fn all_risks_have_cause(links: Map<Text, Link>, after: Map<Text, Link>) -> Bool {
   opaque
@@ -453,14 +453,14 @@ pub spec fn all_risks_have_cause(links: Map<Text, Link>, after: Map<Text, Link>)
     after.has(name)
       and if after[name].protection == :at_risk and before.protection != :at_risk {
         (before.ladder.is_displaced()
-            and spare_ratio(before, after[name]) is some(left)
+            and headroom_after_move(before, after[name]) is some(left)
             and left < 0)
           or any other, link in links {
             are_neighbors(before, link)
               and after.has(other)
               and if link.is_on_air() {
-                spare_ratio(before, after[name]) is some(spare)
-                  and after[other].change_from(link) > spare
+                headroom_after_move(before, after[name]) is some(headroom)
+                  and after[other].change_from(link) > headroom
               } else {
                 after[other].is_on_air()
               }
@@ -471,7 +471,7 @@ pub spec fn all_risks_have_cause(links: Map<Text, Link>, after: Map<Text, Link>)
 
 // An established link loses its protection when it has gone unmeasured for `patience` rounds in a
 // row, and has none until it's measured again. If it's at risk, those rounds also have to be among
-// its latest `clear_rounds`, which had no neighbor on the air as a newcomer.
+// its latest `clear_rounds`, which had no undemoted newcomer as a neighbor.
 pub spec fn keeps_protection(before: Link, after: Link, settings: Settings) -> Bool {
   opaque
 
@@ -489,18 +489,22 @@ pub spec fn keeps_protection(before: Link, after: Link, settings: Settings) -> B
   }
 }
 
-// A link that's on the air counts the rounds in a row that begin with no newcomer as a neighbor.
-pub spec fn counts_clear_rounds(before: Link, after: Link, has_newcomer_now: Bool) -> Bool {
+// An active link counts the rounds in a row that begin with no undemoted newcomer as a neighbor.
+pub spec fn counts_clear_rounds(
+  before: Link,
+  after: Link,
+  has_undemoted_newcomer_now: Bool,
+) -> Bool {
   not after.is_active()
-    or after.clear_rounds == if has_newcomer_now { 0 } else { before.clear_rounds + 1 }
+    or after.clear_rounds == if has_undemoted_newcomer_now { 0 } else { before.clear_rounds + 1 }
 }
 
-// No link counts the present round as clear, if a neighbor is on the air as a newcomer.
+// No link counts the present round as clear, if a neighbor is an undemoted newcomer.
 pub spec fn all_count_newcomers(links: Map<Text, Link>) -> Bool {
   opaque
 
   every _, link in links {
-    not link.is_active() or link.clear_rounds == 0 or not has_heard_newcomer(link, links)
+    not link.is_active() or link.clear_rounds == 0 or not has_undemoted_newcomer(link, links)
   }
 }
 
@@ -509,13 +513,13 @@ pub spec fn all_heed_pauses(links: Map<Text, Link>) -> Bool {
   opaque
 
   every _, link in links {
-    link.measured is none or link.is_flattered or not has_pause(link, links)
+    link.measured is none or link.is_measured_in_pause or not has_pause(link, links)
   }
 }
 
 // How far above its target a protected link would be after a round, if its interference stayed as
 // it was. A link is protected from the round that admits it.
-pub spec fn spare_ratio(before: Link, after: Link) -> Gain? {
+pub spec fn headroom_after_move(before: Link, after: Link) -> Gain? {
   if before.protection is :assured(headroom) { return headroom + after.change_from(before) }
   if before.status == :newcomer
       and after.status == :established
@@ -526,15 +530,15 @@ pub spec fn spare_ratio(before: Link, after: Link) -> Gain? {
   none
 }
 
-// How far a link's interference may rise in a round. One that's at risk has nothing to spare, and
+// How far a link's interference may rise in a round. One that's at risk has no headroom, and
 // can bear only as much as it rises itself. Nor has one that a displacement takes below its target.
 pub spec fn bearable_rise(before: Link, after: Link) -> Gain? {
   if before.protection == :at_risk and not after.is_active() { return none }
-  spare = if before.protection == :at_risk {
+  headroom = if before.protection == :at_risk {
     after.change_from(before)
   } else {
-    try spare_ratio(before, after)
+    try headroom_after_move(before, after)
   }
 
-  if before.ladder.is_displaced() { max(spare, 0) } else { spare }
+  if before.ladder.is_displaced() { max(headroom, 0) } else { headroom }
 }

@@ -41,12 +41,12 @@ pub fn Watch.has_stalled(self, patience: Rounds) -> Bool { @idle_rounds >= patie
 pub fn Watch.is_on_last_chance(self) -> Bool { @rivals == 0 }
 
 // Gives a link that stays some time to show whether a withdrawal has helped it. It can wait for
-// each of the links that were on the air with it, and no more, or worse links that kept coming back
+// each of the links that were active with it, and no more, or worse links that kept coming back
 // would put off its own withdrawal for ever.
-pub fn Watch.extend_patience(edit self, leaving: Size, staying: Size) {
+pub fn Watch.extend_patience(edit self, withdrawing: Size, staying: Size) {
   if @is_on_last_chance() { return }
   @idle_rounds = 0
-  @rivals = max(if @rivals is some(rivals) { rivals - leaving } else { staying - 1 }, 0)
+  @rivals = max(if @rivals is some(rivals) { rivals - withdrawing } else { staying - 1 }, 0)
 }
 
 pub spec fn Watch.is_fresh(self) -> Bool { @idle_rounds == 0 and @rivals is none }

@@ -26,7 +26,7 @@ type Radio {
   // What it has to spare, if it's protected. One that's at risk has less than nothing.
   spare: Gain? = none,
 
-  // For each round since it was last measured, whether a neighbor was on the air as a newcomer.
+  // For each round since it was last measured, whether a neighbor was an undemoted newcomer.
   unmeasured: List<Bool> = [],
 }
 
@@ -59,7 +59,7 @@ fn Radio.changes(self) -> List<Gain> {
 // What a radio's neighbors are doing in a round.
 type View {
   neighbors: List<Int>,
-  is_leaving: Bool,
+  is_withdrawing: Bool,
   is_calm: Bool,
   has_withdrawal: Bool,
   has_pause: Bool,
@@ -70,22 +70,22 @@ fn View.of(radio: Radio, radios: [Radio], round: Round) -> View {
   near = radios.filter(other => are_neighbors(radio.zones, other.zones))
   gone = withdrawn_names(round)
   has_withdrawal = near.any(other => gone.has(other.name))
-  has_weak_link = near.any(other => other.is_short() and other.is_at_top())
+  has_short_at_top = near.any(other => other.is_short() and other.is_at_top())
   View {
     neighbors: List
       .filled_by(radios.size, i => i)
       .filter(i => are_neighbors(radio.zones, radios[i].zones)),
-    is_leaving: gone.has(radio.name),
+    is_withdrawing: gone.has(radio.name),
     is_calm: not near.any(other => other.is_at_risk()),
     has_withdrawal,
     has_pause: near.any(other => other.is_paused),
-    aim: if has_weak_link and not has_withdrawal { 0 } else { margin },
+    aim: if has_short_at_top and not has_withdrawal { 0 } else { margin },
   }
 }
 
 // The rises that a radio would make if its neighbors could bear them, starting with none at all.
 fn Radio.wanted_rises(self, view: View) -> List<Gain> {
-  if @is_displaced() and not view.is_leaving { return @displaced_changes() }
+  if @is_displaced() and not view.is_withdrawing { return @displaced_changes() }
   var rises: List<Gain> = [0]
   ratio = @ratio else return rises
   if view.has_withdrawal or (@is_newcomer() and not view.is_calm) { return rises }
@@ -105,7 +105,7 @@ fn expected_rises(radios: [Radio], views: [View]) -> List<Gain> {
     rises = wanted.map(each => each[each.size - 1])
     too_loud = List.filled_by(radios.size, i => i).first_where(i => {
       not radios[i].is_short() and views[i].neighbors.any(other => {
-        not views[other].is_leaving
+        not views[other].is_withdrawing
           and radios[other].spare is some(spare)
           and max(max(spare, 0) + rises[other], 0) < rises[i]
       })
@@ -156,7 +156,7 @@ fn expect_round(edit radios: List<Radio>, round: Round, patience: Int) {
   views = before.map(each => View.of(each, before, round))
   rises = expected_rises(before, views)
   starts = List.filled_by(before.size, i => {
-    if before[i].is_paused { return not views[i].is_leaving }
+    if before[i].is_paused { return not views[i].is_withdrawing }
     before[i].power is none and views[i].is_calm and round.number >= before[i].retry_round
   })
 
@@ -192,7 +192,7 @@ fn expect_round(edit radios: List<Radio>, round: Round, patience: Int) {
 
     each.is_demoted = before[i].is_established and each.is_paused and neighbors.any(other => {
       other != i
-        and not views[other].is_leaving
+        and not views[other].is_withdrawing
         and before[other].spare is some(spare)
         and each.power is some(power)
         and each.levels[0] - power > max(max(spare, 0) + changes[other], 0)

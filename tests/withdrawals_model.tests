@@ -6,7 +6,7 @@ import ./helpers { any_levels_near, any_zones, are_neighbors, whole_levels, with
 
 const target: Decibels = 10
 
-// A link that's on the air, or pausing.
+// An active link, which is on the air or pausing.
 type Account {
   name: Text,
   zones: List<Text>,
