@@ -19,6 +19,7 @@ import ./src/pauses { Pauses }
 import ./src/planning
 import ./src/rules
 import ./src/settings
+import ./src/watch { Watch }
 
 pub type Decibels = decibels.Decibels
 pub type Gain = decibels.Gain
@@ -257,9 +258,14 @@ pub fn Controller.advance(edit self) -> Round {
   claim every name, before in links {
     if before.status == :established {
       (@links[name].status == :newcomer)
-          == (@links[name].is_paused and rules.is_lowest_level_unbearable(name, links, @links))
-        and (@links[name].status == :newcomer) == rules.is_demoted(@links[name])
+        == (@links[name].is_paused and rules.is_lowest_level_unbearable(name, links, @links))
     }
+  }
+
+  claim every name, before in links {
+    after = @links[name]
+    after.is_demoted == (before.status == :established and after.status == :newcomer)
+      and (not after.is_demoted or (after.is_paused and after.watch == Watch.new()))
   }
 
   // While a neighbor is pausing, a link isn't admitted, and drops only if it's displaced.
@@ -455,7 +461,7 @@ pub fn Controller.advance(edit self) -> Round {
   // while a neighbor is an undemoted one, unless it's demoted itself.
   claim every name, before in links {
     if rules.has_undemoted_newcomer(before, links) and before.protection == :at_risk {
-      @links[name].protection == :at_risk or rules.is_demoted(@links[name])
+      @links[name].protection == :at_risk or @links[name].is_demoted
     }
   }
 
@@ -591,8 +597,7 @@ fn carry_out(
   claim every name, before in old links {
     withdrawing.has(name)
       or (links[name].moves_as_foreseen(plans[before.group], before, settings)
-        and demoted.has(name)
-          == (before.status == :established and links[name].status == :newcomer))
+        and demoted.has(name) == links[name].is_demoted)
   }
 
   claim every name, before in old links {
@@ -630,10 +635,12 @@ fn carry_out(
       was_established = each.status == :established
       retry_round = each.withdraw(settings, round, edit rng)
       withdrawn.push(Withdrawal { name, was_established, retry_round })
+    } else if demoted.has(name) {
+      each.demote(settings, plans[each.group])
     } else {
       plan = plans[each.group]
       if each.earns_admission(settings, plan.is_calm) { admitted.push(name) }
-      each.advance(settings, plan, demoted.has(name))
+      each.advance(settings, plan)
     }
   }
 

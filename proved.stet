@@ -98,7 +98,7 @@ pub fn History.advance(edit self) {
     prove every name, other in before.links {
       not rules.are_neighbors(link, other)
         or @control.links[name].status != :newcomer
-        or rules.is_demoted(@control.links[name])
+        or @control.links[name].is_demoted
     }
   }
 

@@ -206,7 +206,7 @@ proof fn withdrawals_have_cause(t: Trace) {
 
   // A link that comes on the air as a newcomer does so in calm.
   prove every name, before in t.links {
-    if t.after[name].status == :newcomer and not rules.is_demoted(t.after[name]) {
+    if t.after[name].status == :newcomer and not t.after[name].is_demoted {
       before.status == :newcomer or rules.is_calm(before, t.links)
     }
   }
@@ -281,7 +281,7 @@ proof fn counters_are_kept(t: Trace) {
   claim rules.all_count_newcomers(t.after)
 
   prove every name, link in t.watched {
-    (t.after[name].status == :newcomer and not rules.is_demoted(t.after[name]))
+    (t.after[name].status == :newcomer and not t.after[name].is_demoted)
       == (link.will_be_undemoted_newcomer(t.settings, t.plans[link.group].is_calm, t.round)
         and not t.withdrawing.has(name))
   }
@@ -494,8 +494,7 @@ proof fn demotions_have_cause(t: Trace, demoted: Set<Text>) {
   require every name, link in t.watched {
     t.withdrawing.has(name)
       or (t.after[name].moves_as_foreseen(t.plans[link.group], link, t.settings)
-        and demoted.has(name)
-          == (link.status == :established and t.after[name].status == :newcomer))
+        and demoted.has(name) == t.after[name].is_demoted)
   }
 
   claim every name, before in t.links {
@@ -544,7 +543,7 @@ proof fn risks_outlast_newcomers(t: Trace) {
 
   claim every name, before in t.links {
     if rules.has_undemoted_newcomer(before, t.links) and before.protection == :at_risk {
-      t.after[name].protection == :at_risk or rules.is_demoted(t.after[name])
+      t.after[name].protection == :at_risk or t.after[name].is_demoted
     }
   }
 }

@@ -66,6 +66,9 @@ pub type Link {
   // It's silent for this round only, since all of its new levels were higher than it could rise.
   pub readonly is_paused: Bool = false,
 
+  // It was established, and became a newcomer as its present pause began. This ends with the pause.
+  pub readonly is_demoted: Bool = false,
+
   // The ratio that was measured at this round's powers, if any was.
   pub readonly measured: Decibels? = none,
 
@@ -84,6 +87,7 @@ pub type Link {
   pub readonly rest_limit: Rounds? = none,
 }
   claim @is_active() or (not @is_paused and @watch == Watch.new())
+  claim not @is_demoted or (@status == :newcomer and @is_paused)
   claim @is_on_air() or (@ladder.rung == 0 and not @ladder.is_displaced() and @measured is none)
   claim @status == :established or @protection == :unprotected
   claim @measured is none or @unmeasured_rounds == 0
@@ -342,37 +346,50 @@ fn Link.next_protection(self, change: Gain, settings: Settings, plan: Plan) -> P
   protection_with(headroom + change - plan.widest_rise)
 }
 
-// Moves the link on to the next round. One that's demoted becomes a newcomer as it pauses.
-pub fn Link.advance(edit self, settings: Settings, plan: Plan, is_demoted: Bool) {
+// A link goes on to the next round by one of three calls: `advance`, `demote` or `withdraw`. This
+// is the usual one, which moves it as its plan says.
+pub fn Link.advance(edit self, settings: Settings, plan: Plan) {
   proved require @planned_rise(plan, settings) <= plan.widest_rise
-  proved require not is_demoted or @deferred_rise(plan) is not none
-  claim @follows(old self) and @obeys(plan, old self, settings)
-  claim is_demoted == ((old self).status == :established and @status == :newcomer)
-  claim @moves_as_foreseen(plan, old self, settings)
-  claim @keeps_within(plan, old self, settings) and @keeps_watch(plan, old self)
-  claim @moves_by(plan, old self, settings) and @is_put_at_risk_by(plan, old self)
-  claim rules.keeps_protection(old self, self, settings)
-    and rules.counts_clear_rounds(old self, self, plan.has_undemoted_newcomer)
-  claim rules.rests_in_turn(old self, self, settings, plan.round)
+  claim @follows(old self) and @carries_out(plan, old self, settings) and not @is_demoted
 
   rung = @next_rung(settings.margin, plan)
   protection = @next_protection(rung.map(to => @ladder.gain_to(to)) else 0, settings, plan)
-  if @earns_admission(settings, plan.is_calm) {
+  is_admitted = @earns_admission(settings, plan.is_calm)
+  @begin_round(rung, plan)
+  if is_admitted {
     @status = :established
     @watch = Watch.new()
     @rest_limit = none
-  } else if is_demoted or @starts(plan.is_calm, plan.round) {
+  } else if @starts(plan.is_calm, plan.round) {
     @status = :newcomer
-    @watch = Watch.new()
   } else if plan.withdrawing > 0 and @is_active() {
     @watch.extend_patience(plan.withdrawing, plan.staying)
   }
 
+  @protection = protection
+}
+
+// Pauses an established link, and makes it a newcomer that has to be admitted again.
+pub fn Link.demote(edit self, settings: Settings, plan: Plan) {
+  proved require @deferred_rise(plan) is not none
+  claim @follows(old self) and @carries_out(plan, old self, settings) and @is_demoted
+
+  @begin_round(none, plan)
+  @status = :newcomer
+  @is_demoted = true
+  @protection = :unprotected
+  @watch = Watch.new()
+}
+
+// Moves the link to that rung, or pauses it if there's none, and forgets the last round's report.
+fn Link.begin_round(edit self, rung: Size?, plan: Plan) {
+  proved require (rung else 0) < @ladder.levels.size and (@is_active() or rung == 0)
+
   @is_paused = rung is none
+  @is_demoted = false
   @ladder.move_to(rung else 0)
   if @measured is none { @unmeasured_rounds += 1 }
   if plan.has_undemoted_newcomer { @clear_rounds = 0 } else { @clear_rounds += 1 }
-  @protection = if is_demoted { :unprotected } else { protection }
   @measured = none
   @is_measured_in_pause = false
 }
@@ -412,6 +429,7 @@ pub spec fn Link.is_same_but_for_levels(self, other: Link) -> Bool {
 spec fn Link.has_same_place(self, other: Link) -> Bool {
   identical(@ladder, other.ladder)
     and @is_paused == other.is_paused
+    and @is_demoted == other.is_demoted
     and @target == other.target
     and @zones == other.zones
     and @status == other.status
@@ -462,6 +480,8 @@ pub spec fn Link.follows(self, before: Link) -> Bool {
     and @measured is none
     and not @ladder.is_displaced()
     and (before.ladder.is_displaced() or not @is_paused)
+    and @is_demoted == (before.status == :established and @status == :newcomer)
+    and (not @is_demoted or @watch == Watch.new())
     and (before.is_on_air() or @ladder.rung == 0)
     and (before.status != :newcomer
       or @ladder.rung == 0
@@ -471,14 +491,27 @@ pub spec fn Link.follows(self, before: Link) -> Bool {
       or (@change_from(before) < 0 and before.ladder.is_displaced()))
 }
 
-// What holds of a link that hasn't withdrawn in this round.
+// All that holds of a link that hasn't withdrawn in this round.
+pub spec fn Link.carries_out(self, plan: Plan, before: Link, settings: Settings) -> Bool {
+  @obeys(plan, before, settings)
+    and @moves_as_foreseen(plan, before, settings)
+    and @keeps_within(plan, before, settings)
+    and @keeps_watch(plan, before)
+    and @moves_by(plan, before, settings)
+    and @is_put_at_risk_by(plan, before)
+    and rules.keeps_protection(before, self, settings)
+    and rules.counts_clear_rounds(before, self, plan.has_undemoted_newcomer)
+    and rules.rests_in_turn(before, self, settings, plan.round)
+}
+
+// The link has the status that its plan gives it, unless it's demoted.
 pub spec fn Link.obeys(self, plan: Plan, before: Link, settings: Settings) -> Bool {
   if before.earns_admission(settings, plan.is_calm) {
     @status == :established
   } else if before.starts(plan.is_calm, plan.round) {
     @status == :newcomer
   } else {
-    @status == before.status or (before.status == :established and rules.is_demoted(self))
+    @status == before.status or @is_demoted
   }
 }
 

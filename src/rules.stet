@@ -7,7 +7,6 @@
 import ./decibels { Decibels, Gain, Rise }
 import ./link { Link }
 import ./settings { Settings }
-import ./watch { Watch }
 
 // There's a level, and each but the highest has another above it within the margin.
 pub spec fn are_usable(levels: [Decibels], margin: Rise) -> Bool {
@@ -132,11 +131,6 @@ pub spec fn has_newcomer(link: Link, links: Map<Text, Link>) -> Bool {
   any _, other in links { are_neighbors(link, other) and other.status == :newcomer }
 }
 
-// The link became a newcomer as its present pause began, so no round has counted toward its stall.
-pub spec fn is_demoted(link: Link) -> Bool {
-  link.status == :newcomer and link.is_paused and link.watch == Watch.new()
-}
-
 // The same, but without those that are demoted, which have been silent since they became newcomers.
 pub spec fn has_undemoted_newcomer(link: Link, links: Map<Text, Link>) -> Bool {
   opaque
@@ -144,7 +138,7 @@ pub spec fn has_undemoted_newcomer(link: Link, links: Map<Text, Link>) -> Bool {
   claim not result or has_newcomer(link, links)
 
   any _, other in links {
-    are_neighbors(link, other) and other.status == :newcomer and not is_demoted(other)
+    are_neighbors(link, other) and other.status == :newcomer and not other.is_demoted
   }
 }
 
