@@ -432,7 +432,7 @@ proof fn rises_are_borne(t: Trace) {
       bearable >= 0
         and not t.withdrawing.has(name)
         and (plan.widest_rise <= bearable
-          or t.watched[name].bearable_rise(t.settings, plan, plan.limit) == bearable)
+          or t.watched[name].bearable_under(t.settings, plan, plan.limit) == bearable)
     }
   }
 
@@ -471,7 +471,7 @@ proof fn moves_are_widest(t: Trace) {
   prove every name, link in t.watched {
     plan = t.plans[link.group]
     if not t.withdrawing.has(name)
-        and link.bearable_rise(t.settings, plan, plan.limit) is some(planned) {
+        and link.bearable_under(t.settings, plan, plan.limit) is some(planned) {
       rules.bearable_rise(t.links[name], t.after[name]) is some(bearable) and bearable <= planned
     }
   }
@@ -509,12 +509,8 @@ proof fn demotions_have_cause(t: Trace, demoted: Set<Text>) {
     if t.withdrawing.has(name) {
       rules.bearable_rise(before, t.after[name]) is none
     } else {
-      link.cut_after_move(t.settings, t.plans[link.group])
-        == if rules.bearable_rise(before, t.after[name]) is some(bearable) {
-          max(20_000 - bearable, 0)
-        } else {
-          0
-        }
+      link.bearable_after_move(t.settings, t.plans[link.group])
+        == rules.bearable_rise(before, t.after[name])
     }
   }
 

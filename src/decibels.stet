@@ -8,6 +8,10 @@ pub type Gain = Decimal(2)
 // wide enough for every ratio that a float can hold.
 pub type Decibels = Gain where -10_000 <= it <= 10_000
 
+// From one end of that range to the other. No power can rise by more, and no ratio can be further
+// above its target.
+pub const widest_gain: Gain = 20_000
+
 // A number of decibels that's more than 0.
 pub type Rise = Gain where 0 < it <= 10_000
 

@@ -3,7 +3,9 @@
 // Links with the same zones have the same neighbors, so they're taken together as a group. Groups
 // and zones are numbered afresh in each round, so nothing is left of a zone that's no longer used.
 
+import ./decibels { widest_gain }
 import ./link { Limit, Link }
+import ./lows { Amount, Lows }
 import ./rules
 
 pub type Layout {
@@ -91,7 +93,7 @@ pub fn Layout.highest(self, links: Map<Text, Link>, amounts: [Limit]) -> List<Li
     }
   }
 
-  var own = List<Limit>.filled(@zones.size, 0), peaks = Peaks.new(self)
+  var own = List<Limit>.filled(@zones.size, 0)
   for at, amount in amounts {
     invariant every done in 0..at { amounts[done] <= own[links.value_at(done).group] }
     invariant every group, most in own {
@@ -105,22 +107,25 @@ pub fn Layout.highest(self, links: Map<Text, Link>, amounts: [Limit]) -> List<Li
     own[group] = max(own[group], amount)
   }
 
+  // The highest of the amounts is the lowest of their negatives.
+  var negatives = Lows.new(self, 0)
   for group, here in own {
     invariant every near in 0..own.size {
       every done in 0..group {
-        own[done] <= peaks.at(self, near) or not @are_near(near, done)
+        negatives.at(self, near) <= -own[done] or not @are_near(near, done)
       }
     }
 
     invariant every near in 0..own.size {
-      peaks.at(self, near) == 0
-        or any done in 0..group { own[done] == peaks.at(self, near) and @are_near(near, done) }
+      negatives.at(self, near) == 0 or any done in 0..group {
+        negatives.at(self, near) == -own[done] and @are_near(near, done)
+      }
     }
 
-    peaks.note(self, group, here)
+    negatives.note(self, group, -here)
   }
 
-  List.filled_by(@zones.size, group => peaks.near(self, group))
+  List.filled_by(@zones.size, group => Limit(-negatives.near(self, group)))
 }
 
 // For each group, whether any of its neighbors matches, given which links do in their order.
@@ -134,60 +139,62 @@ pub fn Layout.any(self, links: Map<Text, Link>, matches: [Bool]) -> List<Bool> {
   @highest(links, matches.map(is_match => if is_match { 1 } else { 0 })).map(most => most > 0)
 }
 
-// For each link, the highest amount among its neighbors other than itself. Both lists are in the
-// links' order.
-pub fn Layout.highest_of_others(self, links: Map<Text, Link>, amounts: [Limit]) -> List<Limit> {
+// For each link, the lowest amount among its neighbors other than itself, or `widest_gain` if
+// that's lower. Both lists are in the links' order.
+pub fn Layout.lowest_of_others(self, links: Map<Text, Link>, amounts: [Amount]) -> List<Amount> {
   proved require @covers(links) and amounts.size == links.size
   claim result.size == amounts.size
-  claim every at, highest in result {
-    @is_highest_outside(highest, links.value_at(at).group, links, amounts, at, at + 1)
+  claim every at, lowest in result {
+    @is_lowest_outside(lowest, links.value_at(at).group, links, amounts, at, at + 1)
   }
 
-  var highest = List<Limit>(), earlier = Peaks.new(self), later = Peaks.new(self)
+  var lowest = List<Amount>()
+  var earlier = Lows.new(self, widest_gain)
+  var later = Lows.new(self, widest_gain)
   for at, amount in amounts {
     invariant every group in 0..@zones.size {
-      @is_highest_outside(earlier.at(self, group), group, links, amounts, at, amounts.size)
+      @is_lowest_outside(earlier.at(self, group), group, links, amounts, at, amounts.size)
     }
 
     group = links.value_at(at).group
-    highest.push(earlier.near(self, group))
+    lowest.push(earlier.near(self, group))
     earlier.note(self, group, amount)
   }
 
   for at in reverse 0..amounts.size {
     invariant every group in 0..@zones.size {
-      @is_highest_outside(later.at(self, group), group, links, amounts, 0, at)
+      @is_lowest_outside(later.at(self, group), group, links, amounts, 0, at)
     }
 
-    invariant every each, most in highest {
+    invariant every each, least in lowest {
       end = if each < at { amounts.size } else { each + 1 }
-      @is_highest_outside(most, links.value_at(each).group, links, amounts, each, end)
+      @is_lowest_outside(least, links.value_at(each).group, links, amounts, each, end)
     }
 
     group = links.value_at(at).group
-    highest[at] = max(highest[at], later.near(self, group))
+    lowest[at] = min(lowest[at], later.near(self, group))
     later.note(self, group, amounts[at])
   }
 
-  highest
+  lowest
 }
 
-// That's the highest amount among the group's neighbors, leaving out those from `start` to `end`.
-pub spec fn Layout.is_highest_outside(
+// That's the lowest amount among the group's neighbors, leaving out those from `start` to `end`.
+pub spec fn Layout.is_lowest_outside(
   self,
-  highest: Limit,
+  lowest: Amount,
   group: Int,
   links: Map<Text, Link>,
-  amounts: [Limit],
+  amounts: [Amount],
   start: Int,
   end: Int,
 ) -> Bool {
   amounts.size == links.size
     and (every at, amount in amounts {
-      amount <= highest or start <= at < end or not @are_near(group, links.value_at(at).group)
+      lowest <= amount or start <= at < end or not @are_near(group, links.value_at(at).group)
     })
-    and (highest == 0 or any at, amount in amounts {
-      amount == highest and not (start <= at < end) and @are_near(group, links.value_at(at).group)
+    and (lowest == widest_gain or any at, amount in amounts {
+      amount == lowest and not (start <= at < end) and @are_near(group, links.value_at(at).group)
     })
 }
 
@@ -227,90 +234,4 @@ pub spec fn Layout.are_near(self, one: Int, other: Int) -> Bool {
 pub proof fn nearness_is_mutual(layout: Layout, one: Int, other: Int) {
   about layout.are_near(one, other)
   claim layout.are_near(one, other) == layout.are_near(other, one)
-}
-
-// Keeps the highest amount that's been noted near each group, or 0 if none has.
-pub type Peaks {
-  pub readonly by_zone: List<Limit>,
-
-  // The highest of the groups that have no zones, and the highest of all.
-  unzoned: Limit = 0,
-  overall: Limit = 0,
-}
-
-pub fn Peaks.new(layout: Layout) -> Peaks {
-  claim result.by_zone.size == layout.zone_count
-  claim every group in 0..layout.zones.size { result.at(layout, group) == 0 }
-
-  Peaks { by_zone: List.filled(layout.zone_count, 0) }
-}
-
-// Returns whether that changed anything.
-pub fn Peaks.note(edit self, layout: Layout, group: Size, amount: Limit) -> ignorable Bool {
-  proved require @by_zone.size == layout.zone_count and group < layout.zones.size
-  claim @by_zone.size == layout.zone_count
-  claim if result { @room() < (old self).room() } else { identical(self, old self) }
-  claim result or every zone in layout.zones[group] { @by_zone[zone] >= amount }
-  claim every other in 0..layout.zones.size {
-    before = (old self).at(layout, other)
-    @at(layout, other) == if layout.are_near(other, group) { max(before, amount) } else { before }
-  }
-
-  zones = layout.zones[group]
-  var has_risen = raise(edit @overall, amount)
-  if zones.is_empty() and raise(edit @unzoned, amount) { has_risen = true }
-  for at, zone in zones {
-    invariant every each, peak in @by_zone {
-      peak
-        == if zones[..at].has(each) {
-          max((old @by_zone)[each], amount)
-        } else {
-          (old @by_zone)[each]
-        }
-    }
-
-    if raise(edit @by_zone[zone], amount) { has_risen = true }
-  }
-
-  has_risen
-}
-
-fn raise(edit peak: Limit, amount: Limit) -> Bool {
-  if amount <= peak { return false }
-  peak = amount
-  true
-}
-
-pub fn Peaks.near(self, layout: Layout, group: Size) -> Limit {
-  proved require @by_zone.size == layout.zone_count and group < layout.zones.size
-  claim result == @at(layout, group)
-
-  zones = layout.zones[group]
-  if zones.is_empty() { return @overall }
-  var peak = @unzoned
-  for zone in zones { peak = max(peak, @by_zone[zone]) }
-
-  peak
-}
-
-pub spec fn Peaks.at(self, layout: Layout, group: Int) -> Limit {
-  opaque
-
-  zones = layout.zones.get(group) else return 0
-  if zones.is_empty() { @overall } else { @highest_in(zones) }
-}
-
-spec fn Peaks.highest_in(self, zones: [Size]) -> Limit {
-  claim result >= @unzoned and every zone in zones { result >= (@by_zone.get(zone) else 0) }
-  claim result == @unzoned or any zone in zones { result == (@by_zone.get(zone) else 0) }
-
-  last = zones.last() else return @unzoned
-  max(@highest_in(zones[..zones.size - 1]), @by_zone.get(last) else 0)
-}
-
-// How much further the peaks could rise, in all.
-pub spec fn Peaks.room(self) -> Int {
-  claim result >= 0
-
-  (40_000 - @unzoned - @overall).units + @by_zone.sum(peak => (20_000 - peak).units)
 }

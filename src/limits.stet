@@ -1,13 +1,14 @@
 // Works out how far each group of links may rise.
 
-import ./decibels { Gain }
-import ./layout { Layout, Peaks }
+import ./decibels { Gain, widest_gain }
+import ./layout { Layout }
 import ./link { Limit, Link, Plan }
+import ./lows { Lows }
 import ./settings { Settings }
 
 // For each group, the widest rise that every protected neighbor can bear, unless it's withdrawing.
 // A lower limit also holds back the rises by which links keep up, so the limits start at a ceiling
-// that holds nobody back, and are cut until they're consistent.
+// that holds nobody back, and are lowered until they're consistent.
 pub fn safe_limits(
   links: Map<Text, Link>,
   layout: Layout,
@@ -24,24 +25,23 @@ pub fn safe_limits(
   claim deny_with_cause(links, layout, plans, withdrawing, result, settings)
 
   ceiling = widest_move(links, settings)
-  var cuts = Peaks.new(layout), cut_zones = Set<Size>()
+  var lows = Lows.new(layout, ceiling), lowered_zones = Set<Size>()
   loop {
-    decreases cuts.room()
-    invariant are_justified(cuts, links, layout, plans, withdrawing, settings, ceiling)
+    decreases lows.total_height()
+    invariant are_justified(lows, links, layout, plans, withdrawing, settings, ceiling)
 
-    spec start = cuts
-    var has_cut = false
+    spec start = lows
+    var has_lowered = false
     for position in 0..links.size {
-      invariant if has_cut { cuts.room() < start.room() } else { identical(cuts, start) }
-      invariant has_cut or every done in 0..position {
+      invariant if has_lowered {
+        lows.total_height() < start.total_height()
+      } else {
+        identical(lows, start)
+      }
+
+      invariant has_lowered or every done in 0..position {
         withdrawing.has(links.key_at(done))
-          or is_protected(
-            links.value_at(done),
-            layout,
-            plans,
-            limits_after(start, layout, ceiling),
-            settings,
-          )
+          or is_protected(links.value_at(done), layout, plans, limits_in(start, layout), settings)
       }
 
       if protect(
@@ -52,21 +52,30 @@ pub fn safe_limits(
         withdrawing,
         settings,
         ceiling,
-        edit cuts,
-        edit cut_zones,
+        edit lows,
+        edit lowered_zones,
       ) {
-        has_cut = true
+        has_lowered = true
       }
     }
 
-    if not has_cut { break }
+    if not has_lowered { break }
     if plans.size > 1 {
-      follow_cuts(links, layout, plans, withdrawing, settings, ceiling, edit cuts, edit cut_zones)
+      pass_limits_on(
+        links,
+        layout,
+        plans,
+        withdrawing,
+        settings,
+        ceiling,
+        edit lows,
+        edit lowered_zones,
+      )
     }
   }
 
-  limits = List.filled_by(plans.size, group => Limit(ceiling - cuts.near(layout, group)))
-  prove limits == limits_after(cuts, layout, ceiling)
+  limits = List.filled_by(plans.size, group => Limit(lows.near(layout, group)))
+  prove limits == limits_in(lows, layout)
   limits
 }
 
@@ -84,35 +93,37 @@ fn widest_move(links: Map<Text, Link>, settings: Settings) -> Limit {
   widest
 }
 
-// A cut can travel the length of a corridor, and a pass over all the links might move it on by only
-// one room. So this follows it from zone to zone, and looks only at links with a rise to lose.
-fn follow_cuts(
+// One lower limit can lead to another all along a corridor, and a pass over all the links might get
+// only one room further. So this goes from zone to zone, and looks only at links with a rise to
+// lose.
+fn pass_limits_on(
   links: Map<Text, Link>,
   layout: Layout,
   plans: [Plan],
   withdrawing: Set<Text>,
   settings: Settings,
   ceiling: Limit,
-  edit cuts: Peaks,
-  edit cut_zones: Set<Size>,
+  edit lows: Lows,
+  edit lowered_zones: Set<Size>,
 ) {
   proved require layout.covers(links) and plans.size == layout.zones.size
-  proved require are_justified(cuts, links, layout, plans, withdrawing, settings, ceiling)
-  proved require every zone in cut_zones { zone < layout.zone_count }
-  claim are_justified(cuts, links, layout, plans, withdrawing, settings, ceiling)
-    and cuts.room() <= (old cuts).room()
-  claim cut_zones.is_empty()
+  proved require are_justified(lows, links, layout, plans, withdrawing, settings, ceiling)
+  proved require every zone in lowered_zones { zone < layout.zone_count }
+  claim are_justified(lows, links, layout, plans, withdrawing, settings, ceiling)
+    and lows.total_height() <= (old lows).total_height()
+  claim lowered_zones.is_empty()
 
   rising = rising_by_zone(links, layout, plans, settings, ceiling)
-  while not cut_zones.is_empty() {
-    decreases (cuts.room(), cut_zones.size)
+  while not lowered_zones.is_empty() {
+    decreases (lows.total_height(), lowered_zones.size)
 
-    spec room = cuts.room()
-    for zone in replace(edit cut_zones, Set()) {
-      invariant every each in cut_zones { each < layout.zone_count }
+    spec height = lows.total_height()
+    for zone in replace(edit lowered_zones, Set()) {
+      invariant every each in lowered_zones { each < layout.zone_count }
 
       for position in rising[zone] {
-        invariant cuts.room() < room or (cuts.room() == room and cut_zones.is_empty())
+        invariant lows.total_height() < height
+          or (lows.total_height() == height and lowered_zones.is_empty())
 
         _ = protect(
           links,
@@ -122,8 +133,8 @@ fn follow_cuts(
           withdrawing,
           settings,
           ceiling,
-          edit cuts,
-          edit cut_zones,
+          edit lows,
+          edit lowered_zones,
         )
       }
     }
@@ -154,7 +165,7 @@ fn rising_by_zone(
   rising
 }
 
-// Cuts the limits of one link's neighbors to what it can bear. Returns whether that cut anything.
+// Lowers the limits of one link's neighbors to what it can bear. Returns whether any was higher.
 fn protect(
   links: Map<Text, Link>,
   position: Size,
@@ -163,69 +174,62 @@ fn protect(
   withdrawing: Set<Text>,
   settings: Settings,
   ceiling: Limit,
-  edit cuts: Peaks,
-  edit cut_zones: Set<Size>,
+  edit lows: Lows,
+  edit lowered_zones: Set<Size>,
 ) -> Bool {
   proved require layout.covers(links) and plans.size == layout.zones.size and position < links.size
-  proved require are_justified(cuts, links, layout, plans, withdrawing, settings, ceiling)
-  claim are_justified(cuts, links, layout, plans, withdrawing, settings, ceiling)
-  claim every zone in cut_zones { (old cut_zones).has(zone) or zone < layout.zone_count }
+  proved require are_justified(lows, links, layout, plans, withdrawing, settings, ceiling)
+  claim are_justified(lows, links, layout, plans, withdrawing, settings, ceiling)
+  claim every zone in lowered_zones { (old lowered_zones).has(zone) or zone < layout.zone_count }
   claim if result {
-    cuts.room() < (old cuts).room()
+    lows.total_height() < (old lows).total_height()
   } else {
-    identical(cuts, old cuts)
-      and cut_zones.size == (old cut_zones).size
+    identical(lows, old lows)
+      and lowered_zones.size == (old lowered_zones).size
       and (withdrawing.has(links.key_at(position))
-        or is_protected(
-          links.value_at(position),
-          layout,
-          plans,
-          limits_after(cuts, layout, ceiling),
-          settings,
-        ))
+        or is_protected(links.value_at(position), layout, plans, limits_in(lows, layout), settings))
   }
 
   link = links.value_at(position)
-  limit = ceiling - cuts.near(layout, link.group)
-  bearable = link.bearable_rise(settings, plans[link.group], limit) else return false
+  limit = lows.near(layout, link.group)
+  bearable = link.bearable_under(settings, plans[link.group], limit) else return false
   if bearable >= ceiling or withdrawing.has(links.key_at(position)) { return false }
 
-  cut = ceiling - bearable
   for zone in layout.zones[link.group] {
-    invariant cut_zones.size == (old cut_zones).size
-      or any each in layout.zones[link.group] { cuts.by_zone[each] < cut }
+    invariant lowered_zones.size == (old lowered_zones).size
+      or any each in layout.zones[link.group] { lows.by_zone[each] > bearable }
 
-    if cuts.by_zone[zone] < cut { cut_zones.add(zone) }
+    if lows.by_zone[zone] > bearable { lowered_zones.add(zone) }
   }
 
-  has_cut = cuts.note(layout, link.group, cut)
-  proof cut_has_cause(
+  has_lowered = lows.note(layout, link.group, bearable)
+  proof lowering_has_cause(
     links,
     links.key_at(position),
     bearable,
     layout,
     plans,
     withdrawing,
-    limits_after(old cuts, layout, ceiling),
-    limits_after(cuts, layout, ceiling),
+    limits_in(old lows, layout),
+    limits_in(lows, layout),
     settings,
   )
-  has_cut
+  has_lowered
 }
 
-spec fn limits_after(cuts: Peaks, layout: Layout, ceiling: Limit) -> [Limit] {
+spec fn limits_in(lows: Lows, layout: Layout) -> [Limit] {
   opaque
 
   claim result.size == layout.zones.size
-  claim every group, limit in result { limit == max(ceiling - cuts.at(layout, group), 0) }
+  claim every group, limit in result { limit == as_limit(lows.at(layout, group)) }
 
-  range_list(0, layout.zones.size).map(group => limit_after(cuts.at(layout, group), ceiling))
+  range_list(0, layout.zones.size).map(group => as_limit(lows.at(layout, group)))
 }
 
-spec fn limit_after(cut: Limit, ceiling: Limit) -> Limit { max(ceiling - cut, 0) }
+spec fn as_limit(low: Gain) -> Limit { low.clamp(0, widest_gain) }
 
 spec fn are_justified(
-  cuts: Peaks,
+  lows: Lows,
   links: Map<Text, Link>,
   layout: Layout,
   plans: [Plan],
@@ -233,16 +237,9 @@ spec fn are_justified(
   settings: Settings,
   ceiling: Limit,
 ) -> Bool {
-  cuts.by_zone.size == layout.zone_count
-    and (every group in 0..layout.zones.size { cuts.at(layout, group) <= ceiling })
-    and deny_with_cause(
-      links,
-      layout,
-      plans,
-      withdrawing,
-      limits_after(cuts, layout, ceiling),
-      settings,
-    )
+  lows.by_zone.size == layout.zone_count
+    and (every group in 0..layout.zones.size { 0 <= lows.at(layout, group) <= ceiling })
+    and deny_with_cause(links, layout, plans, withdrawing, limits_in(lows, layout), settings)
 }
 
 // What the link can bear under its group's limit.
@@ -254,7 +251,7 @@ pub spec fn bearable_under(
 ) -> Gain? {
   opaque
 
-  link.bearable_rise(settings, try plans.get(link.group), try limits.get(link.group))
+  link.bearable_under(settings, try plans.get(link.group), try limits.get(link.group))
 }
 
 pub spec fn denied_under(link: Link, plans: [Plan], limits: [Limit], settings: Settings) -> Gain? {
@@ -302,9 +299,9 @@ pub spec fn deny_with_cause(
   }
 }
 
-// Whatever a cut newly denies is more than the named link can bear, and the link itself loses none
-// of its own rise.
-proof fn cut_has_cause(
+// Whatever the lower limits newly deny is more than the named link can bear, and the link itself
+// loses none of its own rise.
+proof fn lowering_has_cause(
   links: Map<Text, Link>,
   name: Str,
   bearable: Gain,

@@ -5,7 +5,7 @@
 // own change of power, less that limit.
 
 import random { Rng }
-import ./decibels { Decibels, Gain, Rise }
+import ./decibels { Decibels, Gain, Rise, widest_gain }
 import ./ladder { Ladder, levels_and_power_decide }
 import ./rules
 import ./settings { Rounds, Settings }
@@ -16,10 +16,10 @@ import ./watch { Watch }
 pub type Status = waiting | newcomer | established | withdrawn(Int)
 
 // How far a link is above its target.
-pub type Headroom = Gain where 0 <= it <= 20_000
+pub type Headroom = Gain where 0 <= it <= widest_gain
 
 // A limit on how far links rise in a round. A displaced link may have the whole range to cross.
-pub type Limit = Gain where 0 <= it <= 20_000
+pub type Limit = Gain where 0 <= it <= widest_gain
 
 // What's known of an established link. It's `assured` of at least that much headroom, or `at_risk`
 // if it may be below its target. A link is `unprotected` if it isn't established, or has gone
@@ -145,7 +145,7 @@ pub fn Link.record(edit self, ratio: Decibels, is_measured_in_pause: Bool) {
 }
 
 fn protection_with(headroom: Gain) -> Protection {
-  require headroom <= 20_000
+  require headroom <= widest_gain
 
   if headroom >= 0 { :assured(headroom) } else { :at_risk }
 }
@@ -294,12 +294,6 @@ pub fn Link.rise(self, margin: Rise, plan: Plan, limit: Limit) -> Limit {
   max(@change_under(margin, plan, limit), 0)
 }
 
-// How much more interference the link can take once it has made that change, or none if it isn't
-// protected.
-pub fn Link.bearable_rise(self, settings: Settings, plan: Plan, limit: Limit) -> Gain? {
-  max((try @headroom(settings, plan.is_calm)) + @change_under(settings.margin, plan, limit), 0)
-}
-
 // A link gives up only the power that it won't need for its aim once the others have risen, or
 // two links could trade places for ever. It drops by no more than the margin, so that a single
 // measurement that's too good can't cost it its target. Returns none if the link has to pause.
@@ -321,10 +315,22 @@ fn Link.next_change(self, margin: Rise, plan: Plan) -> Gain {
   @ladder.gain_to(@next_rung(margin, plan) else return 0)
 }
 
-// How much less than the widest possible rise the link can bear, once it has made that change.
-pub fn Link.cut_after_move(self, settings: Settings, plan: Plan) -> Limit {
-  headroom = @headroom(settings, plan.is_calm) else return 0
-  20_000 - (headroom + @next_change(settings.margin, plan)).clamp(0, 20_000)
+// How much more interference the link can take once its own power has changed by that much, or none
+// if it isn't protected.
+fn Link.bearable_rise(self, change: Gain, settings: Settings, is_calm: Bool) -> Gain? {
+  require -widest_gain <= change <= widest_gain
+
+  max((try @headroom(settings, is_calm)) + change, 0)
+}
+
+// What the link can bear under this limit, while the plans are still being made.
+pub fn Link.bearable_under(self, settings: Settings, plan: Plan, limit: Limit) -> Gain? {
+  @bearable_rise(@change_under(settings.margin, plan, limit), settings, plan.is_calm)
+}
+
+// What it can bear under its finished plan, which counts a drop that it chooses.
+pub fn Link.bearable_after_move(self, settings: Settings, plan: Plan) -> Gain? {
+  @bearable_rise(@next_change(settings.margin, plan), settings, plan.is_calm)
 }
 
 // If the link is established and has to pause, how much louder it will be when it comes back.
@@ -334,7 +340,7 @@ pub fn Link.deferred_rise(self, plan: Plan) -> Gain? {
 }
 
 fn Link.next_protection(self, change: Gain, settings: Settings, plan: Plan) -> Protection {
-  require -20_000 <= change <= plan.widest_rise
+  require -widest_gain <= change <= plan.widest_rise
 
   // A newcomer may have been drowning a link that's at risk, so that link needs time to be heard
   // once they've all gone.
@@ -586,12 +592,7 @@ pub spec fn Link.moves_as_foreseen(self, plan: Plan, before: Link, settings: Set
 
   pauses = before.status == :established and @is_paused
   before.deferred_rise(plan) == (if pauses { before.ladder.gain_to(0) } else { none })
-    and before.cut_after_move(settings, plan)
-      == if rules.bearable_rise(before, self) is some(bearable) {
-        max(20_000 - bearable, 0)
-      } else {
-        0
-      }
+    and before.bearable_after_move(settings, plan) == rules.bearable_rise(before, self)
 }
 
 // How much the link rises under this plan.

@@ -1,6 +1,6 @@
 // Decides which links withdraw in a round, and what each group of links goes by.
 
-import ./decibels { Gain }
+import ./decibels { Gain, widest_gain }
 import ./layout { Layout }
 import ./limits
 import ./link { Limit, Link, Plan }
@@ -264,7 +264,7 @@ pub fn plans(
     plan = finished[link.group]
     link.planned_rise(plan, settings)
         == link.rise(settings.margin, drafts[link.group], limit[link.group])
-      and link.bearable_rise(settings, plan, plan.limit)
+      and link.bearable_under(settings, plan, plan.limit)
         == limits.bearable_under(link, drafts, limit, settings)
       and link.denied_rise(settings.margin, plan, plan.limit)
         == limits.denied_under(link, drafts, limit, settings)
@@ -302,15 +302,16 @@ pub fn demotions(
   var demoted = Set<Text>()
   if links.all((_, link) => link.deferred_rise(plans[link.group]) is none) { return demoted }
 
-  // What a link can bear is taken from the widest possible rise, so that the least is the highest.
-  cuts = layout.highest_of_others(links, links.map((name, link) => {
-    if withdrawing.has(name) { 0 } else { link.cut_after_move(settings, plans[link.group]) }
+  // A link that withdraws or isn't protected can bear any rise.
+  bearable = layout.lowest_of_others(links, links.map((name, link) => {
+    if withdrawing.has(name) { return widest_gain }
+    link.bearable_after_move(settings, plans[link.group]) else widest_gain
   }))
 
-  prove every at, cut in cuts {
+  prove every at, most in bearable {
     link = links.value_at(at)
     if link.deferred_rise(plans[link.group]) is some(rise) {
-      (rise > 20_000 - cut) == is_unbearable(
+      (rise > most) == is_unbearable(
         rise,
         links.key_at(at),
         link.group,
@@ -323,17 +324,17 @@ pub fn demotions(
     }
   }
 
-  for at, cut in cuts {
+  for at, most in bearable {
     invariant every each in 0..links.size {
       link = links.value_at(each)
       demoted.has(links.key_at(each))
         == (each < at
           and link.deferred_rise(plans[link.group]) is some(rise)
-          and rise > 20_000 - cuts[each])
+          and rise > bearable[each])
     }
 
     link = links.value_at(at)
-    if link.deferred_rise(plans[link.group]) is some(rise) and rise > 20_000 - cut {
+    if link.deferred_rise(plans[link.group]) is some(rise) and rise > most {
       demoted.add(links.key_at(at))
     }
   }
@@ -520,7 +521,8 @@ spec fn is_unbearable(
       and not withdrawing.has(other)
       and layout.are_near(group, neighbor.group)
       and plans.get(neighbor.group) is some(plan)
-      and rise > 20_000 - neighbor.cut_after_move(settings, plan)
+      and neighbor.bearable_after_move(settings, plan) is some(bearable)
+      and bearable < rise
   }
 }
 
@@ -634,7 +636,7 @@ pub spec fn limit_safely(
   every name, link in links {
     if not withdrawing.has(name)
         and plans.get(link.group) is some(own)
-        and link.bearable_rise(settings, own, own.limit) is some(bearable) {
+        and link.bearable_under(settings, own, own.limit) is some(bearable) {
       every group, plan in plans {
         plan.limit <= bearable or not layout.are_near(group, link.group)
       }
@@ -659,7 +661,7 @@ pub spec fn limit_with_cause(
           and not withdrawing.has(other)
           and layout.are_near(link.group, neighbor.group)
           and plans.get(neighbor.group) is some(plan)
-          and neighbor.bearable_rise(settings, plan, plan.limit) is some(bearable)
+          and neighbor.bearable_under(settings, plan, plan.limit) is some(bearable)
           and bearable < denied
       }
     }
