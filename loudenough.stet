@@ -12,14 +12,17 @@ part proofs/round
 
 import random { Rng }
 import ./src/decibels
+import ./src/demotions
 import ./src/ladder { Ladder }
 import ./src/layout { Layout }
 import ./src/link { Link, Plan }
+import ./src/neighbors
 import ./src/pauses { Pauses }
 import ./src/planning
 import ./src/rules
 import ./src/settings
 import ./src/watch { Watch }
+import ./src/withdrawals
 
 pub type Decibels = decibels.Decibels
 pub type Gain = decibels.Gain
@@ -470,10 +473,10 @@ pub fn Controller.advance(edit self) -> Round {
   @round += 1
   layout = survey(edit @links, @settings)
   spec watched = @links
-  is_calm = planning.calm_groups(@links, layout)
-  withdrawing = planning.withdrawals(@links, layout, is_calm, @settings)
+  is_calm = neighbors.calm_groups(@links, layout)
+  withdrawing = withdrawals.choose(@links, layout, is_calm, @settings)
   plans = planning.plans(@links, layout, is_calm, @settings, @round, withdrawing)
-  demoted = planning.demotions(@links, layout, plans, withdrawing, @settings)
+  demoted = demotions.choose(@links, layout, plans, withdrawing, @settings)
   (admitted, withdrawn) =
     carry_out(edit @links, plans, withdrawing, demoted, @settings, @round, edit @rng)
   @pauses = Pauses.of(@links)
@@ -518,7 +521,8 @@ fn survey(edit links: Map<Text, Link>, settings: Settings) -> Layout {
   }
 
   claim every name, before in old links {
-    planning.count_near(links[name].group, links, result) == rules.neighbor_count(before, old links)
+    neighbors.count_near(links[name].group, links, result)
+      == rules.neighbor_count(before, old links)
   }
 
   var groups = Map<List<Text>, ()>()
@@ -545,7 +549,8 @@ fn survey(edit links: Map<Text, Link>, settings: Settings) -> Layout {
 
   prove every position in 0..links.size { links.key_at(position) == (old links).key_at(position) }
   prove every name, before in old links {
-    planning.count_near(links[name].group, links, layout) == rules.neighbor_count(before, old links)
+    neighbors.count_near(links[name].group, links, layout)
+      == rules.neighbor_count(before, old links)
   } by {
     counts_agree(old links, links, layout, before, links[name].group, links.size)
   }

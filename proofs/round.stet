@@ -126,14 +126,14 @@ spec fn Trace.is_aimed(self) -> Bool {
 proof fn calm_and_withdrawals_fit(t: Trace) {
   require t.is_surveyed(), t.is_obeyed()
   require every group, plan in t.plans {
-    plan.is_calm == not planning.is_near_risk(group, t.watched, t.layout)
+    plan.is_calm == not neighbors.is_near_risk(group, t.watched, t.layout)
   }
 
-  require planning.count_withdrawals(t.plans, t.watched, t.layout, t.withdrawing)
+  require planning.withdrawals_are_counted(t.plans, t.watched, t.layout, t.withdrawing)
 
   claim t.is_informed()
   claim every name, before in t.links {
-    planning.is_near_one_of(t.withdrawing, t.watched[name].group, t.watched, t.layout)
+    neighbors.is_near_one_of(t.withdrawing, t.watched[name].group, t.watched, t.layout)
       == rules.has_withdrawal(before, t.links, t.after)
   }
 
@@ -150,19 +150,19 @@ proof fn calm_and_withdrawals_fit(t: Trace) {
   }
 
   prove every name, before in t.links {
-    planning.is_near_one_of(t.withdrawing, t.watched[name].group, t.watched, t.layout)
+    neighbors.is_near_one_of(t.withdrawing, t.watched[name].group, t.watched, t.layout)
       == rules.has_withdrawal(before, t.links, t.after)
   }
 
   prove every name, before in t.links {
-    planning.is_near_risk(t.watched[name].group, t.watched, t.layout)
+    neighbors.is_near_risk(t.watched[name].group, t.watched, t.layout)
       == not rules.is_calm(before, t.links)
   }
 }
 
 proof fn aims_fit(t: Trace) {
   require t.is_surveyed(), t.is_informed()
-  require planning.aim_rightly(t.plans, t.watched, t.layout, t.settings)
+  require planning.aims_are_right(t.plans, t.watched, t.layout, t.settings)
 
   claim t.is_aimed()
 
@@ -176,12 +176,12 @@ proof fn withdrawals_have_cause(t: Trace) {
 
   claim every name, before in t.links {
     group = t.watched[name].group
-    planning.is_near_newcomer(group, t.watched, t.layout) == rules.has_newcomer(before, t.links)
+    withdrawals.is_near_newcomer(group, t.watched, t.layout) == rules.has_newcomer(before, t.links)
   }
 
   claim every name, before in t.links {
     group = t.watched[name].group
-    planning.is_near_need_for_room(group, t.watched, t.layout, t.settings)
+    withdrawals.is_near_need_for_room(group, t.watched, t.layout, t.settings)
       == rules.neighbor_needs_room(before, t.links, t.settings)
   }
 
@@ -217,13 +217,13 @@ proof fn withdrawals_have_cause(t: Trace) {
 
 proof fn stalls_are_counted(t: Trace) {
   require t.is_surveyed(), t.is_obeyed(), t.is_informed()
-  require planning.count_withdrawals(t.plans, t.watched, t.layout, t.withdrawing)
+  require planning.withdrawals_are_counted(t.plans, t.watched, t.layout, t.withdrawing)
   require every name, link in t.watched {
     t.withdrawing.has(name) or t.after[name].keeps_watch(t.plans[link.group], link)
   }
 
   require every name, before in t.links {
-    planning.count_near(t.watched[name].group, t.watched, t.layout)
+    neighbors.count_near(t.watched[name].group, t.watched, t.layout)
       == rules.neighbor_count(before, t.links)
   }
 
@@ -244,7 +244,7 @@ proof fn stalls_are_counted(t: Trace) {
 
 proof fn counters_are_kept(t: Trace) {
   require t.is_surveyed(), t.is_obeyed()
-  require planning.foresee_newcomers(t.plans, t.watched, t.layout, t.withdrawing, t.settings)
+  require planning.newcomers_are_foreseen(t.plans, t.watched, t.layout, t.withdrawing, t.settings)
   require every name, link in t.watched {
     t.withdrawing.has(name) or t.after[name].keeps_watch(t.plans[link.group], link)
   }
@@ -364,8 +364,8 @@ spec fn Trace.has_real_starts(self) -> Bool {
 
 proof fn rises_are_real(t: Trace) {
   require t.is_surveyed(), t.is_obeyed(), t.is_moved()
-  require planning.count_withdrawals(t.plans, t.watched, t.layout, t.withdrawing)
-  require planning.foresee_rises(t.plans, t.watched, t.layout, t.withdrawing, t.settings)
+  require planning.withdrawals_are_counted(t.plans, t.watched, t.layout, t.withdrawing)
+  require planning.rises_are_foreseen(t.plans, t.watched, t.layout, t.withdrawing, t.settings)
 
   claim t.has_real_rises()
 
@@ -386,7 +386,7 @@ proof fn rises_are_real(t: Trace) {
 
 proof fn starts_are_real(t: Trace) {
   require t.is_surveyed(), t.is_obeyed()
-  require planning.foresee_starts(t.plans, t.watched, t.layout, t.withdrawing)
+  require planning.starts_are_foreseen(t.plans, t.watched, t.layout, t.withdrawing)
 
   claim t.has_real_starts()
 
@@ -415,7 +415,7 @@ proof fn rises_are_borne(t: Trace) {
     t.withdrawing.has(name) or t.after[name].keeps_within(t.plans[link.group], link, t.settings)
   }
 
-  require planning.limit_safely(t.plans, t.watched, t.layout, t.withdrawing, t.settings)
+  require planning.limits_are_safe(t.plans, t.watched, t.layout, t.withdrawing, t.settings)
 
   claim rules.all_are_spared(t.links, t.after)
   claim rules.all_drop_safely(t.links, t.after)
@@ -455,7 +455,7 @@ proof fn moves_are_widest(t: Trace) {
     t.is_informed(),
     t.is_aimed(),
     t.has_real_rises()
-  require planning.limit_with_cause(t.plans, t.watched, t.layout, t.withdrawing, t.settings)
+  require planning.limits_have_cause(t.plans, t.watched, t.layout, t.withdrawing, t.settings)
 
   claim rules.all_rise(t.links, t.after, t.settings)
   claim rules.all_drop(t.links, t.after, t.settings)
@@ -488,9 +488,7 @@ proof fn moves_are_widest(t: Trace) {
 
 proof fn demotions_have_cause(t: Trace, demoted: Set<Text>) {
   require t.is_surveyed(), t.is_obeyed()
-  require planning.demote_with_cause(
-    demoted, t.watched, t.layout, t.plans, t.withdrawing, t.settings,
-  )
+  require demotions.are_exact(demoted, t.watched, t.layout, t.plans, t.withdrawing, t.settings)
   require every name, link in t.watched {
     t.withdrawing.has(name)
       or (t.after[name].moves_as_foreseen(t.plans[link.group], link, t.settings)

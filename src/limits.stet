@@ -22,7 +22,7 @@ pub fn safe_limits(
     withdrawing.has(name) or is_protected(link, layout, plans, result, settings)
   }
 
-  claim deny_with_cause(links, layout, plans, withdrawing, result, settings)
+  claim denials_have_cause(links, layout, plans, withdrawing, result, settings)
 
   ceiling = widest_move(links, settings)
   var lows = Lows.new(layout, ceiling), lowered_zones = Set<Size>()
@@ -239,7 +239,7 @@ spec fn are_justified(
 ) -> Bool {
   lows.by_zone.size == layout.zone_count
     and (every group in 0..layout.zones.size { 0 <= lows.at(layout, group) <= ceiling })
-    and deny_with_cause(links, layout, plans, withdrawing, limits_in(lows, layout), settings)
+    and denials_have_cause(links, layout, plans, withdrawing, limits_in(lows, layout), settings)
 }
 
 // What the link can bear under its group's limit.
@@ -276,7 +276,7 @@ pub spec fn is_protected(
 }
 
 // A link is held back only if some other neighbor can't bear its next level.
-pub spec fn deny_with_cause(
+pub spec fn denials_have_cause(
   links: Map<Text, Link>,
   layout: Layout,
   plans: [Plan],
@@ -314,14 +314,14 @@ proof fn lowering_has_cause(
 ) {
   require layout.covers(links), links.has(name), not withdrawing.has(name)
   require plans.size == layout.zones.size, high.size == plans.size, low.size == plans.size
-  require deny_with_cause(links, layout, plans, withdrawing, high, settings)
+  require denials_have_cause(links, layout, plans, withdrawing, high, settings)
   require bearable_under(links[name], plans, high, settings) == bearable
   require every group, limit in high {
     low[group]
       == if layout.are_near(group, links[name].group) { min(limit, bearable) } else { limit }
   }
 
-  claim deny_with_cause(links, layout, plans, withdrawing, low, settings)
+  claim denials_have_cause(links, layout, plans, withdrawing, low, settings)
 
   prove every _, each in links {
     if bearable_under(each, plans, high, settings) is some(before) {
