@@ -19,9 +19,9 @@ import ./src/link { Link, Plan }
 import ./src/neighbors
 import ./src/pauses { Pauses }
 import ./src/planning
+import ./src/promises
 import ./src/rules
 import ./src/settings
-import ./src/watch { Watch }
 import ./src/withdrawals
 
 pub type Decibels = decibels.Decibels
@@ -201,275 +201,52 @@ pub fn Controller.report(edit self, name: Str, round: Int, ratio: Decibels) -> B
 pub fn Controller.advance(edit self) -> Round {
   spec links = old @links
 
-  // The result gives every link's power, and no measurement is used twice.
   claim result.number == @round and @round == old @round + 1 and @settings == old @settings
-  claim every name: Text {
-    @links.has(name) == links.has(name) and result.powers.has(name) == links.has(name)
-  }
 
-  claim every name, before in links {
-    after = @links[name]
-    result.powers[name] == after.power()
-      and after.measured is none
-      and after.ladder.levels == before.ladder.levels
-      and after.target == before.target
-      and after.zones == before.zones
-  }
+  // Powers
+  claim promises.powers_are_listed(links, @links, result)
+  claim promises.powers_are_permitted(links, result)
+  claim promises.newcomers_skip_no_level(links, result)
+  claim promises.unmeasured_links_never_rise(links, result)
+  claim promises.only_reports_are_forgotten(links, @links)
+  claim promises.links_move_toward_their_aims(links, @links, @settings)
+  claim promises.withdrawals_stop_rises(links, @links)
+  claim promises.links_rise_as_far_as_they_may(links, @links, @settings)
+  claim promises.links_drop_as_far_as_they_may(links, @links, @settings)
+  claim promises.drops_keep_targets(links, @links)
 
-  // Power is always one of the link's permitted levels.
-  claim every name, before in links {
-    if result.powers[name] is some(power) { before.ladder.levels.has(power) }
-  }
+  // Changing levels
+  claim promises.only_displaced_links_pause(links, @links)
+  claim promises.demotions_have_cause(links, @links)
+  claim promises.demotions_are_recorded(links, @links)
+  claim promises.pauses_bar_admissions_and_drops(links, @links, result)
 
-  // Only a displaced link pauses, and none is left displaced.
-  claim every name, before in links {
-    not @links[name].ladder.is_displaced()
-      and (before.ladder.is_displaced() or not @links[name].is_paused)
-  }
+  // Protection
+  claim promises.only_rescues_are_unbearable(links, @links)
+  claim promises.headroom_allows_for_rises(links, @links)
+  claim promises.newcomers_rise_only_in_calm(links, @links)
+  claim promises.risks_have_cause(links, @links)
+  claim promises.only_quiet_links_lose_protection(links, @links, @settings)
+  claim promises.risks_outlast_newcomers(links, @links)
 
-  // A link starts at its lowest level, and a newcomer never skips one.
-  claim every name, before in links {
-    if (before.status != :established or before.is_paused) and result.powers[name] is some(power) {
-      every level in before.ladder.levels {
-        level >= power or (before.power() is some(earlier) and level <= earlier)
-      }
-    }
-  }
+  // Admission
+  claim promises.waiting_links_start_in_calm(links, @links)
+  claim promises.admissions_are_earned(links, @settings, result)
+  claim promises.margins_are_needed_only_if_set(links, @settings, result)
+  claim promises.admissions_are_listed(links, @links, result)
 
-  // A link with no fresh measurement keeps its power, or falls silent. If it's displaced it may
-  // drop, but it still never rises.
-  claim every name, before in links {
-    if before.power() is some(earlier)
-        and before.measured is none
-        and result.powers[name] is some(power) {
-      power == earlier or (power < earlier and before.ladder.is_displaced())
-    }
-  }
+  // Withdrawal
+  claim promises.newcomers_withdraw_first(links, @links)
+  claim promises.withdrawals_have_cause(links, @links, @settings)
+  claim promises.good_newcomers_wait_for_reports(links, @links, @settings)
+  claim promises.stalls_are_counted(links, @links, @settings)
+  claim promises.stalls_lead_to_withdrawals(links, @links, @settings)
+  claim promises.withdrawals_are_listed(links, @links, result)
 
-  // An established link withdraws only if it was just measured below its target, and no neighbor is
-  // a newcomer in this round, or an undemoted one in the next.
-  claim every name, before in links {
-    if before.status == :established and not @links[name].is_active() {
-      rules.is_short(before)
-        and not rules.has_newcomer(before, links)
-        and not rules.has_undemoted_newcomer(before, @links)
-    }
-  }
+  // Rests
+  claim promises.rests_grow_within_limits(links, @links, @settings, result)
+  claim promises.rests_end_on_time(links, @links, result)
 
-  // An established link becomes a newcomer just if it pauses, and some other protected neighbor
-  // can't bear the rise to its lowest level.
-  claim every name, before in links {
-    if before.status == :established {
-      (@links[name].status == :newcomer)
-        == (@links[name].is_paused and rules.is_lowest_level_unbearable(name, links, @links))
-    }
-  }
-
-  claim every name, before in links {
-    after = @links[name]
-    after.is_demoted == (before.status == :established and after.status == :newcomer)
-      and (not after.is_demoted or (after.is_paused and after.watch == Watch.new()))
-  }
-
-  // While a neighbor is pausing, a link isn't admitted, and drops only if it's displaced.
-  claim every name, before in links {
-    if rules.has_pause(before, links) {
-      not result.admitted.has(name)
-        and (@links[name].change_from(before) >= 0 or before.ladder.is_displaced())
-    }
-  }
-
-  // A newcomer whose last report was good doesn't withdraw for missing one, or for a pause or a
-  // displacement, until it has had twice its patience. Nor does it withdraw on a report that it
-  // could be admitted on.
-  claim every name, before in links {
-    if rules.has_good_report(before, @settings) and not @links[name].is_active() {
-      rules.neighbor_needs_room(before, links, @settings)
-        or if rules.has_sound_report(before) {
-          not rules.is_calm(before, links)
-        } else {
-          before.watch.idle_rounds + 1 >= 2 * @settings.patience
-        }
-    }
-  }
-
-  // A newcomer withdraws only if it has stalled, or an established neighbor needs room, and then it
-  // always does. An established link withdraws only if it has stalled.
-  claim every name, before in links {
-    if before.status == :newcomer and rules.neighbor_needs_room(before, links, @settings) {
-      not @links[name].is_active()
-    } else if before.is_active() and not @links[name].is_active() {
-      rules.stalls(before, @settings)
-    }
-  }
-
-  // A stall is counted from the link's start, admission or last progress. A withdrawal gives the
-  // neighbors that stay their whole patience again, unless they're on their last chance.
-  claim every name, before in links {
-    if @links[name].is_active() {
-      rules.is_counted(before, @links[name], @settings, rules.has_withdrawal(before, links, @links))
-    }
-  }
-
-  // A link that stalls and isn't admitted stays only if neighbors withdraw in its place, and it has
-  // only so many chances. On its last it goes, once no newcomer is left to go first. proved.stet
-  // shows what this comes to over many rounds.
-  claim every name, before in links {
-    if rules.stalls(before, @settings) and @links[name].status == before.status {
-      rules.has_withdrawal(before, links, @links)
-        and (before.watch.rivals != 0
-          or (before.status == :established and rules.has_newcomer(before, links)))
-    }
-  }
-
-  claim every name, before in links {
-    if @links[name].is_active() {
-      rules.spends_chance(
-        before,
-        @links[name],
-        @settings,
-        rules.has_withdrawal(before, links, @links),
-        rules.neighbor_count(before, links),
-      )
-    }
-  }
-
-  // Admission takes a sound report that meets the target, while no neighbor is at risk. A newcomer
-  // that has its margin too is never refused.
-  claim every name, before in links {
-    is_admitted = before.status != :established and @links[name].status == :established
-    result.admitted.has(name) == is_admitted
-      and if rules.is_calm(before, links)
-          and before.status == :newcomer
-          and rules.has_sound_report(before)
-          and before.measured is some(ratio) {
-            (not is_admitted or ratio >= before.target)
-              and (is_admitted or ratio < before.target + @settings.margin)
-          } else {
-            not is_admitted
-          }
-  }
-
-  // With `must_have_margin`, nothing less will do. Without it, the bare target is enough for a
-  // newcomer that's at its highest level.
-  claim every name, before in links {
-    if rules.is_calm(before, links)
-        and before.status == :newcomer
-        and rules.has_sound_report(before)
-        and before.measured is some(ratio) {
-      if @settings.must_have_margin {
-        result.admitted.has(name) == (ratio >= before.target + @settings.margin)
-      } else if before.power() == before.ladder.levels.last() {
-        result.admitted.has(name) == (ratio >= before.target)
-      }
-    }
-  }
-
-  // The lists name no link twice, and none that wasn't active.
-  claim result.admitted.all_distinct(name => name)
-  claim every name in result.admitted { links.has(name) }
-  claim result.withdrawn.all_distinct(each => each.name)
-  claim every each in result.withdrawn {
-    links.has(each.name)
-      and links[each.name].is_active()
-      and each.was_established == (links[each.name].status == :established)
-  }
-
-  // A link that has joined comes on the air as soon as no neighbor is at risk.
-  claim every name, before in links {
-    if before.status == :waiting {
-      @links[name].status == if rules.is_calm(before, links) { :newcomer } else { :waiting }
-    }
-  }
-
-  // Every link that withdraws is told when it may retry, and comes back no sooner. After that,
-  // only a neighbor that's at risk keeps it waiting.
-  claim every name, before in links {
-    if before.is_active() and not @links[name].is_active() {
-      any each in result.withdrawn { each.name == name }
-    }
-  }
-
-  claim every each in result.withdrawn {
-    @status(each.name) == :withdrawn(each.retry_round)
-      and @round < each.retry_round <= @round + @settings.longest_rest
-  }
-
-  claim every name, before in links {
-    if before.status is :withdrawn(retry_round) {
-      @links[name].status
-        == if rules.is_calm(before, links) and @round >= retry_round {
-          :newcomer
-        } else {
-          before.status
-        }
-    }
-  }
-
-  // Rests grow with each failure, and start over once the link is admitted.
-  claim every name, before in links { rules.rests_in_turn(before, @links[name], @settings, @round) }
-
-  // A link that stays active moves toward its aim, by at most the margin. That's its target and
-  // margin, or its bare target if it gives way. A displaced link goes to its nearest level.
-  claim every name, before in links {
-    if @links[name].is_active() {
-      rules.moves_toward_aim(
-        before,
-        @links[name],
-        @settings,
-        rules.aim_of(before, links, @links, @settings),
-      )
-    }
-  }
-
-  // A link doesn't rise in a round in which a neighbor withdraws, unless it's displaced.
-  claim every name, before in links {
-    not rules.has_withdrawal(before, links, @links)
-      or @links[name].change_from(before) <= 0
-      or before.ladder.is_displaced()
-  }
-
-  // Links move as far as they may, unless a neighbor gives them cause not to.
-  claim rules.all_rise(links, @links, @settings)
-  claim rules.all_drop(links, @links, @settings)
-
-  // Giving up power never costs a link its target, unless it's displaced.
-  claim rules.all_drop_safely(links, @links)
-
-  // A newcomer that isn't displaced rises only while no neighbor is at risk, and so never during a
-  // neighbor's rescue.
-  claim every name, before in links {
-    if before.status == :newcomer
-        and not before.ladder.is_displaced()
-        and @links[name].change_from(before) > 0 {
-      rules.is_calm(before, links) and every _, other in links {
-        not (rules.are_neighbors(before, other) and rules.is_short(other))
-      }
-    }
-  }
-
-  // Only a link that's being rescued rises by more than a protected neighbor can bear. The headroom
-  // that a link carries over, in case it isn't measured, allows for every neighbor's rise.
-  claim rules.all_are_spared(links, @links)
-  claim rules.all_carry_over_safely(links, @links)
-
-  // A link is at risk only with cause, and loses its protection only by going unmeasured.
-  claim rules.all_risks_have_cause(links, @links)
-  claim every name, before in links { rules.keeps_protection(before, @links[name], @settings) }
-  claim every name, before in links {
-    rules.counts_clear_rounds(before, @links[name], rules.has_undemoted_newcomer(before, @links))
-  }
-
-  // A link that's at risk may be unheard because of a newcomer, so it never loses its protection
-  // while a neighbor is an undemoted one, unless it's demoted itself.
-  claim every name, before in links {
-    if rules.has_undemoted_newcomer(before, links) and before.protection == :at_risk {
-      @links[name].protection == :at_risk or @links[name].is_demoted
-    }
-  }
-
-  // The helpers' claims start from the watched links and their groups, and the lemmas in
-  // proofs/round.stet carry them back to the links as they were found, and their neighbors.
   @round += 1
   layout = survey(edit @links, @settings)
   spec watched = @links
@@ -480,20 +257,28 @@ pub fn Controller.advance(edit self) -> Round {
   (admitted, withdrawn) =
     carry_out(edit @links, plans, withdrawing, demoted, @settings, @round, edit @rng)
   @pauses = Pauses.of(@links)
+  round = Round { number: @round, powers: powers_of(@links), admitted, withdrawn }
 
+  // The helpers' claims start from the watched links and their groups, and the lemmas in
+  // proofs/round.stet carry them back to the links as they were found, and their neighbors.
   spec trace = Trace {
     links,
     watched,
     after: @links,
     layout,
+    is_calm,
     plans,
     withdrawing,
+    demoted,
     settings: @settings,
-    round: @round,
+    round,
   }
 
+  proof plans_are_carried_out(trace)
+  proof powers_are_levels(trace)
   proof calm_and_withdrawals_fit(trace)
   proof aims_fit(trace)
+  proof needs_and_newcomers_fit(trace)
   proof withdrawals_have_cause(trace)
   proof stalls_are_counted(trace)
   proof counters_are_kept(trace)
@@ -503,10 +288,14 @@ pub fn Controller.advance(edit self) -> Round {
   proof starts_are_real(trace)
   proof risks_have_cause(trace)
   proof rises_are_borne(trace)
+  proof bearable_rises_fit(trace)
+  proof denials_have_cause(trace)
   proof moves_are_widest(trace)
-  proof demotions_have_cause(trace, demoted)
+  proof demotions_have_cause(trace)
   proof risks_outlast_newcomers(trace)
-  Round { number: @round, powers: @powers(), admitted, withdrawn }
+  proof admissions_are_earned(trace)
+  proof withdrawals_are_listed(trace)
+  round
 }
 
 // Counts the round toward each link's stall, and puts the links with the same zones in one group.
@@ -578,31 +367,12 @@ fn carry_out(
   claim every name: Text { links.has(name) == (old links).has(name) }
   claim every name, before in old links {
     links[name].follows(before)
-      and rules.keeps_protection(before, links[name], settings)
-      and rules.counts_clear_rounds(before, links[name], plans[before.group].has_undemoted_newcomer)
-  }
-
-  claim every name, before in old links {
-    plan = plans[before.group]
-    if withdrawing.has(name) {
-      links[name].status is :withdrawn(_) and any each in result.1 { each.name == name }
-    } else {
-      links[name].obeys(plan, before, settings) and links[name].keeps_within(plan, before, settings)
-    }
-  }
-
-  claim every name, before in old links {
-    plan = plans[before.group]
-    withdrawing.has(name)
-      or (links[name].keeps_watch(plan, before)
-        and links[name].moves_by(plan, before, settings)
-        and links[name].is_put_at_risk_by(plan, before))
-  }
-
-  claim every name, before in old links {
-    withdrawing.has(name)
-      or (links[name].moves_as_foreseen(plans[before.group], before, settings)
-        and demoted.has(name) == links[name].is_demoted)
+      and if withdrawing.has(name) {
+        links[name].has_withdrawn(before, settings, round)
+      } else {
+        links[name].carries_out(plans[before.group], before, settings)
+          and links[name].is_demoted == demoted.has(name)
+      }
   }
 
   claim every name, before in old links {
@@ -611,9 +381,9 @@ fn carry_out(
       == (not withdrawing.has(name) and before.earns_admission(settings, plan.is_calm))
   }
 
-  claim every name, before in old links {
-    if before.is_active() or not withdrawing.has(name) {
-      rules.rests_in_turn(before, links[name], settings, round)
+  claim every name, _ in old links {
+    if withdrawing.has(name) {
+      any each in result.1 { each.name == name }
     }
   }
 
@@ -652,13 +422,13 @@ fn carry_out(
   (admitted, withdrawn)
 }
 
-fn Controller.powers(self) -> Map<Text, Decibels?> {
-  claim every name: Text { result.has(name) == @links.has(name) }
-  claim every name, each in @links { result[name] == each.power() }
+fn powers_of(links: Map<Text, Link>) -> Map<Text, Decibels?> {
+  claim every name: Text { result.has(name) == links.has(name) }
+  claim every name, each in links { result[name] == each.power() }
 
   var powers = Map<Text, Decibels?>()
-  powers.reserve(@links.size)
-  for name, each in @links { powers[name] = each.power() }
+  powers.reserve(links.size)
+  for name, each in links { powers[name] = each.power() }
   powers
 }
 

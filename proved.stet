@@ -95,6 +95,13 @@ pub fn History.advance(edit self) {
     prove link.protection == :at_risk
 
     // The newcomers near it all withdraw, and no neighbor starts while it's at risk.
+    prove every _, other in before.links {
+      if rules.are_neighbors(link, other) {
+        rules.neighbor_needs_room(other, before.links, settings)
+          and not rules.is_calm(other, before.links)
+      }
+    }
+
     prove every name, other in before.links {
       not rules.are_neighbors(link, other)
         or @control.links[name].status != :newcomer

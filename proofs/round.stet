@@ -57,10 +57,12 @@ spec data Trace {
   watched: Map<Text, Link>,
   after: Map<Text, Link>,
   layout: Layout,
+  is_calm: List<Bool>,
   plans: List<Plan>,
   withdrawing: Set<Text>,
+  demoted: Set<Text>,
   settings: Settings,
-  round: Int,
+  round: Round,
 }
 
 spec fn Trace.is_surveyed(self) -> Bool {
@@ -86,7 +88,7 @@ spec fn Trace.is_obeyed(self) -> Bool {
   every name, link in @watched {
     @after.has(name)
       and @plans.get(link.group) is some(plan)
-      and plan.round == @round
+      and plan.round == @round.number
       and if @withdrawing.has(name) {
         link.is_active()
           and link.protection is not :assured(_)
@@ -123,6 +125,65 @@ spec fn Trace.is_aimed(self) -> Bool {
   }
 }
 
+// The plans go by the same calm as the withdrawals.
+spec fn Trace.is_planned(self) -> Bool {
+  @is_calm.size == @plans.size and every group, plan in @plans {
+    plan.round == @round.number and plan.is_calm == @is_calm[group]
+  }
+}
+
+// Takes apart what `carry_out` claims, so that each lemma below can ask for just what it needs.
+proof fn plans_are_carried_out(t: Trace) {
+  require t.is_surveyed(), t.is_planned()
+  require withdrawals.all_have_cause(t.withdrawing, t.watched, t.layout, t.is_calm, t.settings)
+  require every name, link in t.watched {
+    if t.withdrawing.has(name) {
+      t.after[name].has_withdrawn(link, t.settings, t.round.number)
+    } else {
+      t.after[name].carries_out(t.plans[link.group], link, t.settings)
+    }
+  }
+
+  claim t.is_obeyed()
+  claim t.is_moved()
+  claim every name, link in t.watched {
+    t.withdrawing.has(name) or t.after[name].keeps_watch(t.plans[link.group], link)
+  }
+
+  claim every name, link in t.watched {
+    t.withdrawing.has(name) or t.after[name].keeps_within(t.plans[link.group], link, t.settings)
+  }
+
+  claim every name, link in t.watched {
+    t.withdrawing.has(name) or t.after[name].is_put_at_risk_by(t.plans[link.group], link)
+  }
+
+  claim every name, link in t.watched {
+    t.withdrawing.has(name)
+      or t.after[name].moves_as_foreseen(t.plans[link.group], link, t.settings)
+  }
+
+  claim every name, link in t.watched {
+    rules.keeps_protection(link, t.after[name], t.settings)
+      and rules.rests_in_turn(link, t.after[name], t.settings, t.round.number)
+      and rules.counts_clear_rounds(link, t.after[name], t.plans[link.group].has_undemoted_newcomer)
+  }
+}
+
+proof fn powers_are_levels(t: Trace) {
+  require t.is_surveyed()
+  require every name: Text { t.round.powers.has(name) == t.after.has(name) }
+  require every name, moved in t.after { t.round.powers[name] == moved.power() }
+
+  claim promises.powers_are_listed(t.links, t.after, t.round)
+  claim promises.powers_are_permitted(t.links, t.round)
+  claim promises.newcomers_skip_no_level(t.links, t.round)
+  claim promises.unmeasured_links_never_rise(t.links, t.round)
+  claim promises.only_reports_are_forgotten(t.links, t.after)
+  claim promises.only_displaced_links_pause(t.links, t.after)
+  claim promises.demotions_are_recorded(t.links, t.after)
+}
+
 proof fn calm_and_withdrawals_fit(t: Trace) {
   require t.is_surveyed(), t.is_obeyed()
   require every group, plan in t.plans {
@@ -135,14 +196,6 @@ proof fn calm_and_withdrawals_fit(t: Trace) {
   claim every name, before in t.links {
     neighbors.is_near_one_of(t.withdrawing, t.watched[name].group, t.watched, t.layout)
       == rules.has_withdrawal(before, t.links, t.after)
-  }
-
-  claim every _, before in t.links {
-    if rules.is_calm(before, t.links) {
-      every _, other in t.links {
-        not (rules.are_neighbors(before, other) and rules.is_short(other))
-      }
-    }
   }
 
   prove every name, before in t.links {
@@ -171,19 +224,20 @@ proof fn aims_fit(t: Trace) {
   }
 }
 
-proof fn withdrawals_have_cause(t: Trace) {
+spec fn Trace.knows_needs_and_newcomers(self) -> Bool {
+  every name, before in @links {
+    @watched.get(name) is some(link)
+      and withdrawals.is_near_newcomer(link.group, @watched, @layout)
+        == rules.has_newcomer(before, @links)
+      and withdrawals.is_near_need_for_room(link.group, @watched, @layout, @settings)
+        == rules.neighbor_needs_room(before, @links, @settings)
+  }
+}
+
+proof fn needs_and_newcomers_fit(t: Trace) {
   require t.is_surveyed(), t.is_obeyed(), t.is_informed()
 
-  claim every name, before in t.links {
-    group = t.watched[name].group
-    withdrawals.is_near_newcomer(group, t.watched, t.layout) == rules.has_newcomer(before, t.links)
-  }
-
-  claim every name, before in t.links {
-    group = t.watched[name].group
-    withdrawals.is_near_need_for_room(group, t.watched, t.layout, t.settings)
-      == rules.neighbor_needs_room(before, t.links, t.settings)
-  }
+  claim t.knows_needs_and_newcomers()
 
   // No neighbor of a link that's at risk starts.
   claim every _, before in t.links {
@@ -215,6 +269,28 @@ proof fn withdrawals_have_cause(t: Trace) {
   prove every name, moved in t.after { t.links.has(name) and moved.zones == t.links[name].zones }
 }
 
+proof fn withdrawals_have_cause(t: Trace) {
+  require t.is_surveyed(), t.is_planned(), t.is_obeyed(), t.is_informed()
+  require t.knows_needs_and_newcomers()
+  require withdrawals.all_have_cause(t.withdrawing, t.watched, t.layout, t.is_calm, t.settings)
+  require withdrawals.stalls_are_answered(t.withdrawing, t.watched, t.layout, t.is_calm, t.settings)
+  require every name, before in t.links {
+    neighbors.is_near_one_of(t.withdrawing, t.watched[name].group, t.watched, t.layout)
+      == rules.has_withdrawal(before, t.links, t.after)
+  }
+
+  require every _, before in t.links {
+    if before.protection == :at_risk and not rules.has_newcomer(before, t.links) {
+      not rules.has_undemoted_newcomer(before, t.after)
+    }
+  }
+
+  claim promises.newcomers_withdraw_first(t.links, t.after)
+  claim promises.withdrawals_have_cause(t.links, t.after, t.settings)
+  claim promises.good_newcomers_wait_for_reports(t.links, t.after, t.settings)
+  claim promises.stalls_lead_to_withdrawals(t.links, t.after, t.settings)
+}
+
 proof fn stalls_are_counted(t: Trace) {
   require t.is_surveyed(), t.is_obeyed(), t.is_informed()
   require planning.withdrawals_are_counted(t.plans, t.watched, t.layout, t.withdrawing)
@@ -227,19 +303,7 @@ proof fn stalls_are_counted(t: Trace) {
       == rules.neighbor_count(before, t.links)
   }
 
-  claim every name, before in t.links {
-    has_withdrawal = rules.has_withdrawal(before, t.links, t.after)
-    if t.after[name].is_active() {
-      rules.is_counted(before, t.after[name], t.settings, has_withdrawal)
-        and rules.spends_chance(
-          before,
-          t.after[name],
-          t.settings,
-          has_withdrawal,
-          rules.neighbor_count(before, t.links),
-        )
-    }
-  }
+  claim promises.stalls_are_counted(t.links, t.after, t.settings)
 }
 
 proof fn counters_are_kept(t: Trace) {
@@ -251,13 +315,20 @@ proof fn counters_are_kept(t: Trace) {
 
   require every name, link in t.watched {
     rules.keeps_protection(link, t.after[name], t.settings)
-      and rules.rests_in_turn(link, t.after[name], t.settings, t.round)
+      and rules.rests_in_turn(link, t.after[name], t.settings, t.round.number)
       and rules.counts_clear_rounds(link, t.after[name], t.plans[link.group].has_undemoted_newcomer)
   }
 
+  claim promises.only_quiet_links_lose_protection(t.links, t.after, t.settings)
+  claim rules.all_count_newcomers(t.after)
   claim every name, before in t.links {
     rules.keeps_protection(before, t.after[name], t.settings)
-      and rules.rests_in_turn(before, t.after[name], t.settings, t.round)
+      and rules.rests_in_turn(before, t.after[name], t.settings, t.round.number)
+  }
+
+  prove every name, before in t.links {
+    rules.keeps_protection(before, t.after[name], t.settings)
+      and rules.rests_in_turn(before, t.after[name], t.settings, t.round.number)
   } by {
     counters_as_watched(
       before,
@@ -268,29 +339,30 @@ proof fn counters_are_kept(t: Trace) {
     )
   }
 
-  claim every name, before in t.links {
+  prove every name, link in t.watched {
+    (t.after[name].status == :newcomer and not t.after[name].is_demoted)
+      == (link.will_be_undemoted_newcomer(t.settings, t.plans[link.group].is_calm, t.round.number)
+        and not t.withdrawing.has(name))
+  }
+
+  prove every name, before in t.links {
     t.plans[t.watched[name].group].has_undemoted_newcomer
       == rules.has_undemoted_newcomer(before, t.after)
   }
 
-  claim every name, before in t.links {
+  prove every name, before in t.links {
     rules.has_undemoted_newcomer(t.after[name], t.after)
       == rules.has_undemoted_newcomer(before, t.after)
-  }
-
-  claim rules.all_count_newcomers(t.after)
-
-  prove every name, link in t.watched {
-    (t.after[name].status == :newcomer and not t.after[name].is_demoted)
-      == (link.will_be_undemoted_newcomer(t.settings, t.plans[link.group].is_calm, t.round)
-        and not t.withdrawing.has(name))
   }
 }
 
 proof fn moves_are_aimed(t: Trace) {
   require t.is_surveyed(), t.is_obeyed(), t.is_moved(), t.is_informed(), t.is_aimed()
 
-  claim every name, before in t.links {
+  claim promises.links_move_toward_their_aims(t.links, t.after, t.settings)
+  claim promises.withdrawals_stop_rises(t.links, t.after)
+
+  prove every name, before in t.links {
     t.withdrawing.has(name)
       or rules.moves_toward_aim(
         before,
@@ -307,12 +379,6 @@ proof fn moves_are_aimed(t: Trace) {
       t.plans[t.watched[name].group],
     )
   }
-
-  claim every name, before in t.links {
-    not rules.has_withdrawal(before, t.links, t.after)
-      or t.after[name].change_from(before) <= 0
-      or before.ladder.is_displaced()
-  }
 }
 
 proof fn newcomers_rise_in_calm(t: Trace) {
@@ -321,13 +387,7 @@ proof fn newcomers_rise_in_calm(t: Trace) {
     t.withdrawing.has(name) or t.after[name].keeps_within(t.plans[link.group], link, t.settings)
   }
 
-  claim every name, before in t.links {
-    if before.status == :newcomer
-        and not before.ladder.is_displaced()
-        and t.after[name].change_from(before) > 0 {
-      rules.is_calm(before, t.links)
-    }
-  }
+  claim promises.newcomers_rise_only_in_calm(t.links, t.after)
 }
 
 // A plan's widest rise is a real one: some neighbor makes it, and none makes a wider one.
@@ -392,7 +452,7 @@ proof fn starts_are_real(t: Trace) {
 
   prove every name, before in t.links {
     link = t.watched[name]
-    (link.starts(t.plans[link.group].is_calm, t.round)
+    (link.starts(t.plans[link.group].is_calm, t.round.number)
         or (link.is_paused and not t.withdrawing.has(name)))
       == (not before.is_on_air() and t.after[name].is_on_air())
   }
@@ -404,7 +464,7 @@ proof fn risks_have_cause(t: Trace) {
     t.withdrawing.has(name) or t.after[name].is_put_at_risk_by(t.plans[link.group], link)
   }
 
-  claim rules.all_risks_have_cause(t.links, t.after)
+  claim promises.risks_have_cause(t.links, t.after)
 }
 
 // Only a rescue goes past its limit, so a link that can bear its neighbors' limits can bear every
@@ -417,9 +477,9 @@ proof fn rises_are_borne(t: Trace) {
 
   require planning.limits_are_safe(t.plans, t.watched, t.layout, t.withdrawing, t.settings)
 
-  claim rules.all_are_spared(t.links, t.after)
-  claim rules.all_drop_safely(t.links, t.after)
-  claim rules.all_carry_over_safely(t.links, t.after)
+  claim promises.only_rescues_are_unbearable(t.links, t.after)
+  claim promises.drops_keep_targets(t.links, t.after)
+  claim promises.headroom_allows_for_rises(t.links, t.after)
 
   prove every name, before in t.links {
     rules.is_short(before)
@@ -446,19 +506,69 @@ proof fn rises_are_borne(t: Trace) {
   }
 }
 
+// What each link was taken to be able to bear after its move is what the rules say that it can.
+spec fn Trace.knows_what_is_bearable(self) -> Bool {
+  every name, before in @links {
+    @watched.get(name) is some(link)
+      and @after.has(name)
+      and @plans.get(link.group) is some(plan)
+      and rules.bearable_rise(before, @after[name])
+        == if @withdrawing.has(name) { none } else { link.bearable_after_move(@settings, plan) }
+  }
+}
+
+proof fn bearable_rises_fit(t: Trace) {
+  require t.is_surveyed(), t.is_obeyed()
+  require every name, link in t.watched {
+    t.withdrawing.has(name)
+      or t.after[name].moves_as_foreseen(t.plans[link.group], link, t.settings)
+  }
+
+  claim t.knows_what_is_bearable()
+}
+
+// A link is denied a rise only if some other neighbor can't bear it, and never if it's short.
+spec fn Trace.has_cause_for_denials(self) -> Bool {
+  every name, before in @links {
+    @watched.get(name) is some(watched)
+      and @plans.get(watched.group) is some(plan)
+      and if watched.denied_rise(@settings.margin, plan, plan.limit) is some(rise) {
+        not rules.is_short(before) and any other, link in @links {
+          other != name
+            and rules.are_neighbors(before, link)
+            and @after.has(other)
+            and rules.bearable_rise(link, @after[other]) is some(bearable)
+            and bearable < rise
+        }
+      }
+  }
+}
+
+proof fn denials_have_cause(t: Trace) {
+  require t.is_surveyed(), t.knows_what_is_bearable()
+  require planning.limits_have_cause(t.plans, t.watched, t.layout, t.withdrawing, t.settings)
+
+  claim t.has_cause_for_denials()
+
+  prove every name, each in t.watched {
+    plan = t.plans[each.group]
+    if not t.withdrawing.has(name)
+        and each.bearable_under(t.settings, plan, plan.limit) is some(planned) {
+      rules.bearable_rise(t.links[name], t.after[name]) is some(bearable) and bearable <= planned
+    }
+  } by {
+    link.move_bears_no_more(each, t.settings, t.plans[each.group])
+  }
+}
+
 // What a link forgoes is down to its limit, and some neighbor can't bear a higher one. What it
 // keeps is down to the widest rise.
 proof fn moves_are_widest(t: Trace) {
-  require t.is_surveyed(),
-    t.is_obeyed(),
-    t.is_moved(),
-    t.is_informed(),
-    t.is_aimed(),
-    t.has_real_rises()
-  require planning.limits_have_cause(t.plans, t.watched, t.layout, t.withdrawing, t.settings)
+  require t.is_surveyed(), t.is_obeyed(), t.is_moved(), t.is_informed(), t.is_aimed()
+  require t.has_real_rises(), t.has_cause_for_denials()
 
-  claim rules.all_rise(t.links, t.after, t.settings)
-  claim rules.all_drop(t.links, t.after, t.settings)
+  claim promises.links_rise_as_far_as_they_may(t.links, t.after, t.settings)
+  claim promises.links_drop_as_far_as_they_may(t.links, t.after, t.settings)
 
   prove every name, before in t.links {
     aim = t.plans[t.watched[name].group].aim
@@ -466,14 +576,6 @@ proof fn moves_are_widest(t: Trace) {
         == rules.forgone_rise(t.watched[name], t.after[name], t.settings, aim)
       and rules.forgone_drop(before, t.after[name], t.settings, aim)
         == rules.forgone_drop(t.watched[name], t.after[name], t.settings, aim)
-  }
-
-  prove every name, link in t.watched {
-    plan = t.plans[link.group]
-    if not t.withdrawing.has(name)
-        and link.bearable_under(t.settings, plan, plan.limit) is some(planned) {
-      rules.bearable_rise(t.links[name], t.after[name]) is some(bearable) and bearable <= planned
-    }
   }
 
   prove every name, before in t.links {
@@ -484,33 +586,27 @@ proof fn moves_are_widest(t: Trace) {
       t.watched[name].denied_rise(t.settings.margin, plan, plan.limit) == rise
     }
   }
+
+  // A drop that's forgone would have left less than the widest rise.
+  prove every name, before in t.links {
+    plan = t.plans[t.watched[name].group]
+    if not t.withdrawing.has(name)
+        and rules.forgone_drop(before, t.after[name], t.settings, plan.aim) is some(surplus) {
+      0 <= surplus < plan.widest_rise
+    }
+  }
 }
 
-proof fn demotions_have_cause(t: Trace, demoted: Set<Text>) {
-  require t.is_surveyed(), t.is_obeyed()
-  require demotions.are_exact(demoted, t.watched, t.layout, t.plans, t.withdrawing, t.settings)
+proof fn demotions_have_cause(t: Trace) {
+  require t.is_surveyed(), t.is_obeyed(), t.knows_what_is_bearable()
+  require demotions.are_exact(t.demoted, t.watched, t.layout, t.plans, t.withdrawing, t.settings)
   require every name, link in t.watched {
     t.withdrawing.has(name)
       or (t.after[name].moves_as_foreseen(t.plans[link.group], link, t.settings)
-        and demoted.has(name) == t.after[name].is_demoted)
+        and t.demoted.has(name) == t.after[name].is_demoted)
   }
 
-  claim every name, before in t.links {
-    if before.status == :established {
-      (t.after[name].status == :newcomer)
-        == (t.after[name].is_paused and rules.is_lowest_level_unbearable(name, t.links, t.after))
-    }
-  }
-
-  prove every name, before in t.links {
-    link = t.watched[name]
-    if t.withdrawing.has(name) {
-      rules.bearable_rise(before, t.after[name]) is none
-    } else {
-      link.bearable_after_move(t.settings, t.plans[link.group])
-        == rules.bearable_rise(before, t.after[name])
-    }
-  }
+  claim promises.demotions_have_cause(t.links, t.after)
 
   prove every name, before in t.links {
     link = t.watched[name]
@@ -523,21 +619,59 @@ proof fn demotions_have_cause(t: Trace, demoted: Set<Text>) {
 
 // A link beside a newcomer has had no clear rounds, and it isn't withdrawn before the newcomer.
 proof fn risks_outlast_newcomers(t: Trace) {
-  require t.is_surveyed(), t.is_obeyed(), rules.all_carry_over_safely(t.links, t.after)
+  require t.is_surveyed(), t.is_obeyed(), promises.headroom_allows_for_rises(t.links, t.after)
   require every name, before in t.links {
     rules.keeps_protection(before, t.after[name], t.settings)
   }
 
   require rules.all_count_newcomers(t.links)
-  require every name, before in t.links {
-    before.status != :established
-      or not t.withdrawing.has(name)
-      or not rules.has_newcomer(before, t.links)
+  require promises.newcomers_withdraw_first(t.links, t.after)
+
+  claim promises.risks_outlast_newcomers(t.links, t.after)
+}
+
+proof fn admissions_are_earned(t: Trace) {
+  require t.is_surveyed(), t.is_planned(), t.is_obeyed(), t.is_informed()
+  require withdrawals.all_have_cause(t.withdrawing, t.watched, t.layout, t.is_calm, t.settings)
+  require rules.all_heed_pauses(t.links)
+  require promises.links_move_toward_their_aims(t.links, t.after, t.settings)
+  require t.round.admitted.all_distinct(name => name)
+  require every name in t.round.admitted { t.after.has(name) }
+  require every name, link in t.watched {
+    t.round.admitted.has(name)
+      == (not t.withdrawing.has(name)
+        and link.earns_admission(t.settings, t.plans[link.group].is_calm))
   }
 
-  claim every name, before in t.links {
-    if rules.has_undemoted_newcomer(before, t.links) and before.protection == :at_risk {
-      t.after[name].protection == :at_risk or t.after[name].is_demoted
+  claim promises.waiting_links_start_in_calm(t.links, t.after)
+  claim promises.admissions_are_earned(t.links, t.settings, t.round)
+  claim promises.margins_are_needed_only_if_set(t.links, t.settings, t.round)
+  claim promises.admissions_are_listed(t.links, t.after, t.round)
+  claim promises.pauses_bar_admissions_and_drops(t.links, t.after, t.round)
+}
+
+proof fn withdrawals_are_listed(t: Trace) {
+  require t.is_surveyed(), t.is_obeyed(), t.is_informed()
+  require t.round.withdrawn.all_distinct(each => each.name)
+  require every name, _ in t.watched {
+    if t.withdrawing.has(name) {
+      any each in t.round.withdrawn { each.name == name }
     }
   }
+
+  require every each in t.round.withdrawn {
+    t.after.has(each.name)
+      and t.withdrawing.has(each.name)
+      and each.was_established == (t.watched[each.name].status == :established)
+      and t.after[each.name].status == :withdrawn(each.retry_round)
+      and t.round.number < each.retry_round <= t.round.number + t.settings.longest_rest
+  }
+
+  require every name, before in t.links {
+    rules.rests_in_turn(before, t.after[name], t.settings, t.round.number)
+  }
+
+  claim promises.withdrawals_are_listed(t.links, t.after, t.round)
+  claim promises.rests_grow_within_limits(t.links, t.after, t.settings, t.round)
+  claim promises.rests_end_on_time(t.links, t.after, t.round)
 }

@@ -404,8 +404,7 @@ fn Link.begin_round(edit self, rung: Size?, plan: Plan) {
 // The rest is drawn at random, so that links that withdraw together don't come back together.
 pub fn Link.withdraw(edit self, settings: Settings, round: Int, edit rng: Rng) -> Int {
   claim @status == :withdrawn(result) and round < result <= round + settings.longest_rest
-  claim @follows(old self)
-  claim if (old self).is_active() { rules.rests_in_turn(old self, self, settings, round) }
+  claim @follows(old self) and @has_withdrawn(old self, settings, round)
 
   doubled = if @rest_limit is some(last) { 2 * last } else { settings.first_rest }
   rest_limit = min(doubled, settings.longest_rest)
@@ -497,8 +496,18 @@ pub spec fn Link.follows(self, before: Link) -> Bool {
       or (@change_from(before) < 0 and before.ladder.is_displaced()))
 }
 
-// All that holds of a link that hasn't withdrawn in this round.
+// What holds of a link that has withdrawn in this round.
+pub spec fn Link.has_withdrawn(self, before: Link, settings: Settings, round: Int) -> Bool {
+  opaque
+
+  @status is :withdrawn(_)
+    and if before.is_active() { rules.rests_in_turn(before, self, settings, round) }
+}
+
+// All that holds of a link that hasn't.
 pub spec fn Link.carries_out(self, plan: Plan, before: Link, settings: Settings) -> Bool {
+  opaque
+
   @obeys(plan, before, settings)
     and @moves_as_foreseen(plan, before, settings)
     and @keeps_within(plan, before, settings)
@@ -633,5 +642,12 @@ pub proof fn lower_limit(link: Link, margin: Rise, plan: Plan, low: Limit, high:
       and not link.is_short()
       and (denied <= link.rise(margin, plan, high)
         or link.denied_rise(margin, plan, high) == denied)
+  }
+}
+
+// A link can bear no more after its move than was counted on, since it may choose to drop.
+pub proof fn move_bears_no_more(link: Link, settings: Settings, plan: Plan) {
+  claim if link.bearable_under(settings, plan, plan.limit) is some(planned) {
+    link.bearable_after_move(settings, plan) is some(bearable) and bearable <= planned
   }
 }

@@ -1,8 +1,8 @@
-// The terms that the controller's claims use. A `link` or a `before` is as `advance` finds it, with
-// its measurement, and an `after` is as `advance` leaves it.
+// The terms that the controller's claims use, and above all those in promises.stet. A `link` or a
+// `before` is as `advance` finds it, with its report, and an `after` is as `advance` leaves it.
 //
-// They're written from NOTES.md, and are kept apart from the code that decides, however alike they
-// look, so that one slip can't change both.
+// They're written from README.md and NOTES.md, and are kept apart from the code that decides,
+// however alike they look, so that one slip can't change both.
 
 import ./decibels { Decibels, Gain, Rise }
 import ./link { Link }
@@ -88,6 +88,12 @@ pub spec fn is_idle(link: Link, settings: Settings) -> Bool {
 // The link has just reported, at a level that it still has, and with no neighbor pausing.
 pub spec fn has_sound_report(link: Link) -> Bool {
   link.measured is not none and not link.ladder.is_displaced() and not link.is_measured_in_pause
+}
+
+// The ratio that a newcomer may be admitted on: a sound report, while no neighbor is at risk.
+pub spec fn admissible_ratio(link: Link, links: Map<Text, Link>) -> Decibels? {
+  is_admissible = link.status == :newcomer and has_sound_report(link) and is_calm(link, links)
+  if is_admissible { link.measured } else { none }
 }
 
 // The link is a newcomer, and its last report since it became one met its target, and with
@@ -302,28 +308,6 @@ pub spec fn is_free_to_rise(link: Link, is_calm: Bool, has_withdrawal: Bool) -> 
   link.ladder.is_displaced() or (not has_withdrawal and (is_calm or link.status == :established))
 }
 
-// Of the links that are free to, an established one that's below its target rises as far as it may.
-// So does any other, unless some neighbor can't bear that much.
-pub spec fn all_rise(links: Map<Text, Link>, after: Map<Text, Link>, settings: Settings) -> Bool {
-  opaque
-
-  every name, before in links {
-    if is_free_to_rise(before, is_calm(before, links), has_withdrawal(before, links, after))
-        and after.get(name) is some(moved)
-        and moved.is_active()
-        and forgone_rise(before, moved, settings, aim_of(before, links, after, settings))
-          is some(rise) {
-      not is_short(before) and any other, link in links {
-        other != name
-          and are_neighbors(before, link)
-          and after.has(other)
-          and bearable_rise(link, after[other]) is some(bearable)
-          and bearable < rise
-      }
-    }
-  }
-}
-
 // The rise that would have taken a link one level further, if it's still short of its aim and
 // that rise is one that it's allowed to make in a round.
 pub spec fn forgone_rise(before: Link, after: Link, settings: Settings, aim: Gain) -> Gain? {
@@ -345,24 +329,6 @@ spec fn forgone_displacement(before: Link, after: Link) -> Gain? {
   if before.measured is not none and is_nearer { rise } else { none }
 }
 
-// An established link drops as far as it may, unless a neighbor's rise could use up that power.
-pub spec fn all_drop(links: Map<Text, Link>, after: Map<Text, Link>, settings: Settings) -> Bool {
-  opaque
-
-  every name, before in links {
-    if after.get(name) is some(moved)
-        and moved.is_active()
-        and forgone_drop(before, moved, settings, aim_of(before, links, after, settings))
-          is some(surplus) {
-      any other, link in links {
-        are_neighbors(before, link)
-          and after.has(other)
-          and after[other].change_from(link) > surplus
-      }
-    }
-  }
-}
-
 // What an established link would have beyond its aim one level lower, if it could have dropped that
 // far in a round and still had it.
 pub spec fn forgone_drop(before: Link, after: Link, settings: Settings, aim: Gain) -> Gain? {
@@ -376,90 +342,6 @@ pub spec fn forgone_drop(before: Link, after: Link, settings: Settings, aim: Gai
     surplus
   } else {
     none
-  }
-}
-
-// A link that chooses to drop still meets its target, even if all of its interference came from
-// whichever neighbor rose most, and even if that was a rescue.
-pub spec fn all_drop_safely(links: Map<Text, Link>, after: Map<Text, Link>) -> Bool {
-  opaque
-
-  every name, before in links {
-    if after.get(name) is some(moved)
-        and not before.ladder.is_displaced()
-        and moved.change_from(before) < 0 {
-      before.measured is some(ratio) and every other, link in links {
-        after.has(other)
-          and if are_neighbors(before, link) {
-            ratio + moved.change_from(before) - max(after[other].change_from(link), 0)
-              >= before.target
-          }
-      }
-    }
-  }
-}
-
-// Rescues aside, say that all of a link's interference came from whichever neighbor rose most. If
-// it met its target it still would, and if it may not have, it would be no worse off.
-pub spec fn all_are_spared(links: Map<Text, Link>, after: Map<Text, Link>) -> Bool {
-  opaque
-
-  every name, before in links {
-    after.has(name)
-      and if bearable_rise(before, after[name]) is some(bearable) {
-        bearable >= 0 and every other, link in links {
-          after.has(other)
-            and if are_neighbors(before, link) {
-              is_short(link) or after[other].change_from(link) <= bearable
-            }
-        }
-      }
-  }
-}
-
-// The headroom that a link carries over assumes that same worst case, and doesn't outlast a
-// neighbor's start.
-pub spec fn all_carry_over_safely(links: Map<Text, Link>, after: Map<Text, Link>) -> Bool {
-  opaque
-
-  every name, before in links {
-    after.has(name)
-      and if after[name].protection is :assured(left) {
-        headroom_after_move(before, after[name]) is some(headroom)
-          and left <= headroom
-          and every other, link in links {
-            after.has(other)
-              and if are_neighbors(before, link) {
-                left <= headroom - after[other].change_from(link)
-                  and (link.is_on_air() or not after[other].is_on_air())
-              }
-          }
-      }
-  }
-}
-
-// A round puts a link at risk only if a neighbor starts, or rises by more than its headroom, or
-// if it's displaced and drops by more than that.
-pub spec fn all_risks_have_cause(links: Map<Text, Link>, after: Map<Text, Link>) -> Bool {
-  opaque
-
-  every name, before in links {
-    after.has(name)
-      and if after[name].protection == :at_risk and before.protection != :at_risk {
-        (before.ladder.is_displaced()
-            and headroom_after_move(before, after[name]) is some(left)
-            and left < 0)
-          or any other, link in links {
-            are_neighbors(before, link)
-              and after.has(other)
-              and if link.is_on_air() {
-                headroom_after_move(before, after[name]) is some(headroom)
-                  and after[other].change_from(link) > headroom
-              } else {
-                after[other].is_on_air()
-              }
-          }
-      }
   }
 }
 

@@ -16,33 +16,8 @@ pub fn choose(
   proved require layout.covers(links) and is_calm.size == layout.zones.size
   proved require every group, calm in is_calm { calm == not is_near_risk(group, links, layout) }
   claim every name in result { links.has(name) }
-  claim every name, link in links {
-    if result.has(name) {
-      (link.status == :newcomer and not link.earns_admission(settings, is_calm[link.group]))
-        or (link.is_short() and not is_near_newcomer(link.group, links, layout))
-    }
-  }
-
-  // A link withdraws only if it has stalled, or to make room for an established neighbor.
-  claim every name, link in links {
-    if link.status == :newcomer and is_near_need_for_room(link.group, links, layout, settings) {
-      result.has(name)
-    } else {
-      not result.has(name)
-        or (link.has_stalled(settings.patience) and is_failing(link, settings, is_calm[link.group]))
-    }
-  }
-
-  // If a link has stalled, some neighbor withdraws. If it's on its last chance, that neighbor is
-  // itself, or a newcomer that has to go first.
-  claim every name, link in links {
-    if is_failing(link, settings, is_calm[link.group]) and link.has_stalled(settings.patience) {
-      is_near_one_of(result, link.group, links, layout)
-        and (result.has(name)
-          or not link.is_on_last_chance()
-          or (link.is_short() and is_near_newcomer(link.group, links, layout)))
-    }
-  }
+  claim all_have_cause(result, links, layout, is_calm, settings)
+  claim stalls_are_answered(result, links, layout, is_calm, settings)
 
   patience = settings.patience
   neighbor_needs_room = layout.any(links, links.map((_, link) => link.needs_room(patience)))
@@ -95,8 +70,73 @@ pub fn choose(
     }
   }
 
+  spec sent_away = withdrawing
   choose_among(links, layout, stalled, edit withdrawing)
+
+  // The newcomers that were sent away still withdraw.
+  prove every _, link in links {
+    if is_near_one_of(sent_away, link.group, links, layout) {
+      is_near_one_of(withdrawing, link.group, links, layout)
+    }
+  }
+
+  prove every name, link in links {
+    if stalled.has(name) {
+      is_near_one_of(withdrawing, link.group, links, layout)
+        and (withdrawing.has(name) or not link.is_on_last_chance())
+    }
+  }
+
   withdrawing
+}
+
+// A link withdraws only if it has stalled, or to make room for an established neighbor, and an
+// established link only if no neighbor is a newcomer.
+pub spec fn all_have_cause(
+  withdrawing: Set<Text>,
+  links: Map<Text, Link>,
+  layout: Layout,
+  is_calm: [Bool],
+  settings: Settings,
+) -> Bool {
+  opaque
+
+  every name, link in links {
+    is_calm.get(link.group) is some(calm)
+      and (if withdrawing.has(name) {
+        (link.status == :newcomer and not link.earns_admission(settings, calm))
+          or (link.is_short() and not is_near_newcomer(link.group, links, layout))
+      })
+      and if link.status == :newcomer
+          and is_near_need_for_room(link.group, links, layout, settings) {
+            withdrawing.has(name)
+          } else {
+            not withdrawing.has(name)
+              or (link.has_stalled(settings.patience) and is_failing(link, settings, calm))
+          }
+  }
+}
+
+// If a link has stalled, some neighbor withdraws. If it's on its last chance, that neighbor is
+// itself, or a newcomer that has to go first.
+pub spec fn stalls_are_answered(
+  withdrawing: Set<Text>,
+  links: Map<Text, Link>,
+  layout: Layout,
+  is_calm: [Bool],
+  settings: Settings,
+) -> Bool {
+  opaque
+
+  every name, link in links {
+    is_calm.get(link.group) is some(calm)
+      and if is_failing(link, settings, calm) and link.has_stalled(settings.patience) {
+        is_near_one_of(withdrawing, link.group, links, layout)
+          and (withdrawing.has(name)
+            or not link.is_on_last_chance()
+            or (link.is_short() and is_near_newcomer(link.group, links, layout)))
+      }
+  }
 }
 
 pub spec fn is_near_newcomer(group: Int, links: Map<Text, Link>, layout: Layout) -> Bool {
