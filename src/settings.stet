@@ -4,8 +4,8 @@ import ./decibels { Rise }
 pub type Rounds = Int where 1 <= it <= 1 << 32
 
 pub data Settings {
-  // How far above its target an established link aims. It's also the most that any power changes
-  // in a round, so it has to be at least the widest step between a link's levels.
+  // How far above its target an established link aims. It's also the most that a power changes in a
+  // round, unless the link is displaced, so it has to be at least the widest step between levels.
   margin: Rise,
 
   // A newcomer is admitted when it has its target and margin. One that meets its target and can get

@@ -7,22 +7,22 @@ import ./positions { Positions }
 // About what it costs to look up a list of zones and begin to merge them.
 const steps_to_merge = 256
 
-// How many of the links have been looked at, and how many of those counted.
-data Progress { seen: Size = 0, count: Size = 0 }
+// Of the first `seen` links that were added, `count` are in at least one of some zones.
+data UnionCount { seen: Size = 0, count: Size = 0 }
 
 pub type Tally {
-  // The group of each link that's been added.
+  // The group of each link that's been added, and how many of those links have no zones.
   pub readonly groups: List<Size> = [],
-
-  // The same for the links in each zone, and how many have no zones.
-  by_zone: List<List<Size>>,
   unzoned: Size = 0,
 
-  // Where each zone's links are among all those that have been added.
+  // Each zone's links are kept in two forms, since neither is quick for zones of every size. A
+  // small zone's are looked at one by one, which takes a list of their groups. Large zones are
+  // merged 64 links at a time, which takes their positions in `groups` as bits.
+  by_zone: List<List<Size>>,
   positions: List<Positions>,
 
-  // How far `count_in_any` has got with each list of zones.
-  progress: Map<List<Size>, Progress> = Map(),
+  // The last count for each list of zones that's been merged, so that the next goes on from there.
+  unions: Map<List<Size>, UnionCount> = Map(),
 }
 
 pub fn Tally.new(layout: Layout) -> Tally {
@@ -101,11 +101,11 @@ fn Tally.count_in_any(edit self, layout: Layout, zones: [Size]) -> Size {
   claim result == @groups.count(group => layout.meets(group, zones))
 
   if zones is [zone] { return @by_zone[zone].size }
-  edit progress = @progress.get_or_insert(zones, Progress {})
-  proof positions_agree(@positions, @groups, zones, layout, progress.seen, @groups.size)
-  progress.count += positions.count_union(@positions, zones, progress.seen, @groups.size)
-  progress.seen = @groups.size
-  progress.count
+  edit union = @unions.get_or_insert(zones, UnionCount {})
+  proof positions_agree(@positions, @groups, zones, layout, union.seen, @groups.size)
+  union.count += positions.count_union(@positions, zones, union.seen, @groups.size)
+  union.seen = @groups.size
+  union.count
 }
 
 pub spec fn Tally.is_for(self, layout: Layout) -> Bool {
@@ -117,9 +117,9 @@ pub spec fn Tally.is_for(self, layout: Layout) -> Bool {
     and (every zone, members in @by_zone { members == members_of(zone, @groups, layout) })
     and @positions.size == layout.zone_count
     and (every zone, set in @positions { are_positions_of(set, zone, @groups, layout) })
-    and every zones, progress in @progress {
-      progress.seen <= @groups.size
-        and progress.count == @groups[..progress.seen].count(group => layout.meets(group, zones))
+    and every zones, union in @unions {
+      union.seen <= @groups.size
+        and union.count == @groups[..union.seen].count(group => layout.meets(group, zones))
     }
 }
 
