@@ -122,7 +122,7 @@ pub fn Layout.highest(self, links: Map<Text, Link>, amounts: [Limit]) -> List<Li
       }
     }
 
-    negatives.note(self, group, -here)
+    if here > 0 { negatives.note(self, group, -here) }
   }
 
   List.filled_by(@zones.size, group => Limit(-negatives.near(self, group)))

@@ -315,22 +315,15 @@ fn Link.next_change(self, margin: Rise, plan: Plan) -> Gain {
   @ladder.gain_to(@next_rung(margin, plan) else return 0)
 }
 
-// How much more interference the link can take once its own power has changed by that much, or none
-// if it isn't protected.
-fn Link.bearable_rise(self, change: Gain, settings: Settings, is_calm: Bool) -> Gain? {
-  require -widest_gain <= change <= widest_gain
-
-  max((try @headroom(settings, is_calm)) + change, 0)
-}
-
-// What the link can bear under this limit, while the plans are still being made.
+// How much more interference the link can take once it has moved under this limit, or none if it
+// isn't protected.
 pub fn Link.bearable_under(self, settings: Settings, plan: Plan, limit: Limit) -> Gain? {
-  @bearable_rise(@change_under(settings.margin, plan, limit), settings, plan.is_calm)
+  max((try @headroom(settings, plan.is_calm)) + @change_under(settings.margin, plan, limit), 0)
 }
 
-// What it can bear under its finished plan, which counts a drop that it chooses.
+// The same under its finished plan, which counts a drop that it chooses.
 pub fn Link.bearable_after_move(self, settings: Settings, plan: Plan) -> Gain? {
-  @bearable_rise(@next_change(settings.margin, plan), settings, plan.is_calm)
+  max((try @headroom(settings, plan.is_calm)) + @next_change(settings.margin, plan), 0)
 }
 
 // If the link is established and has to pause, how much louder it will be when it comes back.
