@@ -70,14 +70,20 @@ pub fn plans(
     widest_rise: widest[group],
   })
 
+  proof limits_carry_over(links, layout, drafts, limit, finished, withdrawing, settings)
+
+  // The finished plans keep what was found about newcomers.
+  prove every group, plan in finished {
+    plan.has_undemoted_newcomer == any name, link in links {
+      link.will_be_undemoted_newcomer(settings, is_calm[link.group], round)
+        and not withdrawing.has(name)
+        and layout.are_near(group, link.group)
+    }
+  }
+
   prove every _, link in links {
-    plan = finished[link.group]
-    link.planned_rise(plan, settings)
-        == link.rise(settings.margin, drafts[link.group], limit[link.group])
-      and link.bearable_under(settings, plan, plan.limit)
-        == limits.bearable_under(link, drafts, limit, settings)
-      and link.denied_rise(settings.margin, plan, plan.limit)
-        == limits.denied_under(link, drafts, limit, settings)
+    link.planned_rise(finished[link.group], settings)
+      == link.rise(settings.margin, drafts[link.group], limit[link.group])
   }
 
   prove every at, rise in rises {
@@ -236,5 +242,40 @@ pub spec fn limits_have_cause(
           and bearable < denied
       }
     }
+  }
+}
+
+// What `safe_limits` claims of the drafts and their limits holds of the finished plans.
+proof fn limits_carry_over(
+  links: Map<Text, Link>,
+  layout: Layout,
+  drafts: [Plan],
+  limit: [Limit],
+  plans: [Plan],
+  withdrawing: Set<Text>,
+  settings: Settings,
+) {
+  require layout.covers(links), plans.size == layout.zones.size
+  require drafts.size == plans.size, limit.size == plans.size
+  require every group, plan in plans {
+    plan == Plan { ..drafts[group], limit: limit[group], widest_rise: plan.widest_rise }
+  }
+
+  require every name, link in links {
+    withdrawing.has(name) or limits.is_protected(link, layout, drafts, limit, settings)
+  }
+
+  require limits.denials_have_cause(links, layout, drafts, withdrawing, limit, settings)
+
+  claim limits_are_safe(plans, links, layout, withdrawing, settings)
+  claim limits_have_cause(plans, links, layout, withdrawing, settings)
+
+  // Neither depends on the widest rise.
+  prove every _, link in links {
+    plan = plans[link.group]
+    link.bearable_under(settings, plan, plan.limit)
+        == limits.bearable_under(link, drafts, limit, settings)
+      and link.denied_rise(settings.margin, plan, plan.limit)
+        == limits.denied_under(link, drafts, limit, settings)
   }
 }
