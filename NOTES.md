@@ -1,5 +1,5 @@
 # Notes
-README.md explains the terms that are used here. A link is *active* if it's a newcomer or established. It's *on the air* if it's active and isn't pausing.
+README.md explains the terms that are used here. A link is *active* if it's a newcomer or established. It's *on the air* if it's active and isn't pausing. Its *bare target* is its target with no margin.
 
 ## Rules that must always hold
 1. **Levels.** A link is never told to use a power that isn't one of its permitted levels, which are the last list that was accepted for it. A withdrawn link is silent, and has no power at all.
@@ -19,20 +19,33 @@ README.md explains the terms that are used here. A link is *active* if it's a ne
 15. **The package.** It can be added to a project as README.md says, with no error and no step beforehand. It never stops a program, except where it says so explicitly.
 
 ## Other rules that a user would notice
-- Any text is a zone's name, even an empty one.
-- A link that makes no progress waits for only as many more withdrawals of neighbors as there were other active neighbors left at the first. That's its *last chance*: it gets no more patience, and goes at its next stall even if others are worse.
-- Stalled newcomers that an established link sends away count toward the half that spares another stalled newcomer, both as stalled neighbors and as ones that withdraw. Those that hadn't stalled count as neither.
-- Among stalled links that are equally far below their targets, the last to join withdraws first.
-- A link that has lost its protection keeps its power.
+**Zones and reports**
+- Zones' names match exactly, and their order and repeats don't matter. Any text is a name, even an empty one. A link keeps its zones until it leaves.
+- If a link reports twice in a round, the last report counts.
+- A report still counts if another link then leaves in that round, so a link can be withdrawn just as the cause of its stall has gone.
+- Conversions from floats round down. No signal counts as -10,000 dB, and no interference as 10,000 dB.
+
+**Powers and protection**
+- A link that gives way drops as far as its report allows, less the widest rise among its neighbors. If it's short itself, its rescue stops at the first level that gives its bare target.
+- The established neighbors of a link that's at risk gain margin no faster than it rises itself.
+- A link that has lost its protection keeps its power, and no longer holds the others back. It's never withdrawn for going unmeasured.
 - A link that isn't at risk loses its protection after `patience` unmeasured rounds, even if a newcomer starts just then.
 - A round isn't free of newcomers if a neighbor was one for any of it, even one that then left.
+
+**Withdrawals**
+- They're decided in three steps. In the last two, stalled links are taken in turn, the furthest below its target first, and in a tie the last to join.
+  1. An established link that needs room sends away the newcomers among its neighbors.
+  2. Each other stalled newcomer withdraws, unless at least half of the stalled newcomers among its neighbors already do. Those that are being admitted, or wait for a report, are left out. Those that were sent away count, both as stalled and as withdrawing, but only if they had stalled.
+  3. Each stalled link that's short, and has no newcomer as a neighbor, withdraws unless a neighbor already does.
+- A withdrawal gives the neighbors that stay their whole patience again. A link that makes no progress waits for only as many more withdrawals of neighbors as there were other active neighbors left at the first. That's its *last chance*: it gets no more patience, and goes at its next stall even if others are worse.
 - A newcomer's rounds count toward a stall even when it's unmeasured or held back.
-- A report still counts if another link then leaves in that round, so a link can be withdrawn just as the cause of its stall has gone.
+
+**Changes of levels**
+- Levels may be given in any order. The last list that's accepted in a round counts, whether it comes before or after the link's report.
+- A link whose power is among its new levels carries on from there. A silent link stays so for as long as it would have, and then starts at its new lowest level.
+- A displaced link goes to its nearest level however far that is, and even if a neighbor withdraws in that round. Its report still counts toward its stall and its protection.
+- A link that's short above its new highest level counts as being at its highest level.
+- A displaced link's drop comes out of its headroom. If that leaves less than nothing, only a rescue rises beside it, and it's at risk until it's measured again.
 - A demoted link's pause counts toward its stall, and like any newcomer it can be withdrawn before it's back.
 - What a neighbor can bear of a demoted link's rise counts the neighbor's own move in that round, even a drop that it chose.
 - If a pausing link leaves, the reports that came before that still count as taken during its pause, and later ones don't.
-- A displaced link's report still counts toward its stall and its protection.
-- A link that reports less than its target from above its new highest level counts as being at its highest level.
-- A displaced link's drop comes out of its headroom. If that leaves less than nothing, only a rescue rises beside it, and it's at risk until it's measured again.
-- If a link reports twice in a round, the last report counts.
-- Conversions from floats round down. No signal counts as -10,000 dB, and no interference as 10,000 dB.
