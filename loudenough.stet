@@ -165,7 +165,11 @@ pub fn Controller.leave(edit self, name: Str) fails Mistake {
 }
 
 // Returns none if no link has that name.
-pub fn Controller.status(self, name: Str) -> Status? { @links.get(name)?.status }
+pub fn Controller.status(self, name: Str) -> Status? {
+  claim result == if @links.has(name) { @links[name].status } else { none }
+
+  @links.get(name)?.status
+}
 
 // Records a link's ratio of signal to interference and noise, as measured at the powers of the
 // given round. Returns false, and records nothing, if that round is over or the link is silent.

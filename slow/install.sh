@@ -1,7 +1,8 @@
 #!/bin/sh
-# Goes through what a user does with the package: adding it, upgrading to it, proving it, and
-# building and releasing a program. Every step has to go without a complaint. Each project starts
-# with nothing proved, so this takes several minutes. Run it from the top of a full git clone.
+# Goes through what a user does with the package: adding it, upgrading to it, proving it and
+# claims that rest on it, and building and releasing a program. Every step has to go without a
+# complaint. Each project starts with nothing proved, so this takes several minutes. Run it from the
+# top of a full git clone.
 set -eu
 
 package=$PWD
@@ -78,6 +79,27 @@ door: report 11, power 10.00
 scale: report 11, power 10.00
 mower: report 11, power 10.00
 END
+
+start_project claims
+passes stet add "$package" radio/loudenough
+cat > src/main.stet <<'END'
+import radio/loudenough { Controller, Round, Settings }
+
+fn next_round(edit control: Controller) -> Round {
+  claim every name in result.admitted { control.status(name) == :established }
+  claim every each in result.withdrawn {
+    each.retry_round > result.number and control.status(each.name) == :withdrawn(each.retry_round)
+  }
+
+  control.advance()
+}
+
+fn main() {
+  var control = Controller.new(Settings { margin: 3 })
+  Console.print("{next_round(edit control).number}")
+}
+END
+passes stet prove
 
 start_project example
 write_first_example

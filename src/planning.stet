@@ -58,9 +58,13 @@ pub fn plans(
   })
 
   limit = limits.safe_limits(links, layout, drafts, withdrawing, settings)
-  rises: List<Limit> = links.map((name, link) => {
+
+  // With `links.map` here, a user's claim that rests on `advance` couldn't be proved, since the
+  // library's claim on `map` fails for these types. slow/install.sh checks for that.
+  rises = List<Limit>.filled_by(links.size, at => {
+    link = links.value_at(at)
     rise = link.rise(settings.margin, drafts[link.group], limit[link.group])
-    if withdrawing.has(name) { 0 } else { rise }
+    if withdrawing.has(links.key_at(at)) { 0 } else { rise }
   })
 
   widest = layout.highest(links, rises)
