@@ -100,7 +100,7 @@ test "a link that hasn't started yet starts on its new lowest level, and keeps i
   expect round.powers.keys() == ["a", "b"] and round.powers.values() == [-5, 0]
 }
 
-test "a displaced link's drop comes out of what it has to spare" {
+test "a displaced link's drop comes out of its headroom" {
   (top, rise) = each((8, 1), (7, 0), (4, 0))
   var bench = with_radios(["radio", "other"])
   bench.control.set_levels("radio", whole_levels(0, top))
@@ -151,7 +151,7 @@ test "a displaced link takes the level below if a neighbor can't bear the neares
   expect round.powers["radio"] == Decibels(power)
 }
 
-test "links with nothing to spare can be shifted up together" {
+test "links with no headroom can be shifted up together" {
   var bench = with_radios(["radio", "other"])
   for name in ["radio", "other"] { bench.control.set_levels(name, [15]) }
   expect bench.step([("radio", 10), ("other", 10)]).powers.values() == [15, 15]

@@ -3,8 +3,8 @@
 import loudenough { Controller, Round }
 import ./helpers { join, step, with_pinned_link_and_established }
 
-// Runs on in a steady room. "pinned" has 0.5 dB to spare, and loses whatever "near" gains. "near"
-// meets its target but not its margin. No other link affects them.
+// Runs on in a steady room. "pinned" has 0.5 dB of headroom, and loses whatever "near" gains.
+// "near" meets its target but not its margin. No other link affects them.
 fn expect_pinned_to_stay(edit control: Controller, first: Round) {
   var round = first
   for _ in 0..30 {

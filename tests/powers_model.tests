@@ -23,15 +23,15 @@ type Radio {
   // It became a newcomer as its present pause began.
   is_demoted: Bool = false,
 
-  // What it has to spare, if it's protected. One that's at risk has less than nothing.
-  spare: Gain? = none,
+  // How far it's above its target, if it's protected. One that's at risk has less than nothing.
+  headroom: Gain? = none,
 
   // For each round since it was last measured, whether a neighbor was an undemoted newcomer.
   unmeasured: List<Bool> = [],
 }
 
 fn Radio.is_newcomer(self) -> Bool { @power is not none and not @is_established }
-fn Radio.is_at_risk(self) -> Bool { @spare is some(spare) and spare < 0 }
+fn Radio.is_at_risk(self) -> Bool { @headroom is some(headroom) and headroom < 0 }
 fn Radio.is_short(self) -> Bool { @is_established and @ratio is some(ratio) and ratio < target }
 
 fn Radio.is_displaced(self) -> Bool {
@@ -106,8 +106,8 @@ fn expected_rises(radios: [Radio], views: [View]) -> List<Gain> {
     too_loud = List.filled_by(radios.size, i => i).first_where(i => {
       not radios[i].is_short() and views[i].neighbors.any(other => {
         not views[other].is_withdrawing
-          and radios[other].spare is some(spare)
-          and max(max(spare, 0) + rises[other], 0) < rises[i]
+          and radios[other].headroom is some(headroom)
+          and max(max(headroom, 0) + rises[other], 0) < rises[i]
       })
     }) else return rises
 
@@ -134,21 +134,21 @@ fn Radio.expect_admission(self, view: View, is_admitted: Bool) {
 }
 
 fn Radio.end_round(edit self, change: Gain, widest_rise: Gain, has_start: Bool, patience: Int) {
-  spare = @spare else return
-  had_its_time = spare >= 0 or not @unmeasured.last_items(patience).has(true)
-  @spare = if @unmeasured.size >= patience and had_its_time {
+  headroom = @headroom else return
+  had_its_time = headroom >= 0 or not @unmeasured.last_items(patience).has(true)
+  @headroom = if @unmeasured.size >= patience and had_its_time {
     none
-  } else if has_start or spare < 0 {
+  } else if has_start or headroom < 0 {
     -1
   } else {
-    spare + change - widest_rise
+    headroom + change - widest_rise
   }
 }
 
 fn expect_round(edit radios: List<Radio>, round: Round, patience: Int) {
   for edit each in radios {
     if (each.is_established or round.admitted.has(each.name)) and each.ratio is some(ratio) {
-      each.spare = ratio - target
+      each.headroom = ratio - target
     }
   }
 
@@ -193,14 +193,14 @@ fn expect_round(edit radios: List<Radio>, round: Round, patience: Int) {
     each.is_demoted = before[i].is_established and each.is_paused and neighbors.any(other => {
       other != i
         and not views[other].is_withdrawing
-        and before[other].spare is some(spare)
+        and before[other].headroom is some(headroom)
         and each.power is some(power)
-        and each.levels[0] - power > max(max(spare, 0) + changes[other], 0)
+        and each.levels[0] - power > max(max(headroom, 0) + changes[other], 0)
     })
 
     if each.is_demoted {
       each.is_established = false
-      each.spare = none
+      each.headroom = none
     }
   }
 }
@@ -210,7 +210,7 @@ fn any_levels(edit rng: Rng) -> List<Decibels> {
   List.filled_by(if rng.chance(0.2) { 1 } else { 40 }, i => step * i)
 }
 
-// Ratios are mostly just above the target, so that links have little to spare.
+// Ratios are mostly just above the target, so that links have little headroom.
 test "every power is the one that a plain model gives" (seed: Int) {
   var rng = random.new(seed), radios = List<Radio>()
   settings = Settings { margin, patience: rng.between(2, 5), first_rest: 4, longest_rest: 4, seed }

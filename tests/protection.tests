@@ -15,7 +15,7 @@ test "a link that can keep up doesn't hold a newcomer back" {
   expect round.powers["old"] == 3 and round.powers["new"] == 1
 }
 
-test "links with nothing to spare rise together" {
+test "links with no headroom rise together" {
   var control = with_established(["a", "b"])
   round = step(edit control, [("a", 10), ("b", 10)])
   expect round.powers["a"] == 3 and round.powers["b"] == 3

@@ -9,7 +9,7 @@ import ./helpers { with_pinned_link_and_newcomer, withdrawn_names }
 type Fate = admitted(Int) | withdrawn(Int)
 
 // "new" starts in round 3, and makes the given report in each round. It can't rise, since "old" has
-// a single level and only 0.5 dB to spare.
+// a single level and only 0.5 dB of headroom.
 fn fate_of(report_in: fn(Int) -> Decibels?, must_have_margin: Bool = false) -> Fate {
   var control = Controller.new(Settings { margin: 3, must_have_margin })
   control.join("old", [0], 10)

@@ -67,7 +67,7 @@ fn with_three_rooms() -> Controller {
   control
 }
 
-test "a link with little to spare doesn't hold back a newcomer in another zone" {
+test "a link with little headroom doesn't hold back a newcomer in another zone" {
   var control = with_newcomers_in_zones([("new", [each("y", "X", "x ", "")])])
   for power in 0..=10 {
     round = step(edit control, [("pinned", 10.5), ("new", Decibels(power + 3))])
