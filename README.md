@@ -207,4 +207,4 @@ These are tested on generated histories, or on chosen cases:
 - The answers in 40,000 drawn rounds are those that earlier versions gave.
 - Rests differ from link to link, a refused call gives the right failure, and floats are converted correctly.
 
-To run the proofs and tests, use `stet prove --thorough` and `stet test --thorough --scripts`. The scripts add the package to an empty project, and time sites of up to 100,000 links. After a change to the code or its proofs, also run slow/install.sh, which takes about five minutes. It upgrades to the package, proves it from scratch, and runs the first program above.
+To run the proofs and tests, use `stet prove --thorough` and `stet test --thorough --scripts`. The scripts add the package to an empty project, and time sites of up to 100,000 links. After a change to the code or its proofs, also run slow/install.sh, which takes about eight minutes. It upgrades to the package, proves it and a user's claims from scratch, and runs the first program above.
